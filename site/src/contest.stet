@@ -1,0 +1,30 @@
+// An election as it stands before the count: who is standing, for how many seats, on which papers.
+import ./votes { Thousandths, one_vote }
+
+// A candidate's position in the contest's list of names.
+pub type Candidate = Size
+
+// Some papers that are all marked alike. The ranking has the voter's first choice first.
+pub data Ballot { ranking: List<Candidate>, papers: Size }
+
+pub data Contest { names: List<Text>, seats: Size, ballots: List<Ballot> }
+  where 1 <= seats < names.size and ballots.all(ballot => is_valid(ballot, names.size))
+
+fn is_valid(ballot: Ballot, candidates: Size) -> Bool {
+  ballot.papers > 0 and ballot.ranking.all(choice => choice < candidates)
+}
+
+pub fn Contest.papers(self) -> Size { @ballots.sum(ballot => ballot.papers) }
+
+// The Droop quota: the fewest whole votes that too many candidates can't all reach.
+pub fn quota_for(papers: Size, seats: Size) -> Thousandths {
+  claim result % one_vote == 0
+  claim result * (seats + 1) > papers * one_vote
+  claim (result - one_vote) * (seats + 1) <= papers * one_vote
+
+  (papers / (seats + 1) + 1) * one_vote
+}
+
+expect quota_for(100, 3) == 26_000
+expect quota_for(99, 3) == 25_000
+expect quota_for(1, 1) == 1000

@@ -1,20 +1,24 @@
 // An election as it stands before the count: who is standing, for how many seats, on which papers.
 import ./votes { Thousandths, one_vote }
 
+pub const max_papers = 10_000_000
+
+pub type Papers = Int where 1 <= it <= max_papers
+
 // A candidate's position in the contest's list of names.
 pub type Candidate = Size
 
 // Some papers that are all marked alike. The ranking has the voter's first choice first.
-pub data Ballot { ranking: List<Candidate>, papers: Size }
+pub data Ballot { ranking: List<Candidate>, papers: Papers }
 
 pub data Contest { names: List<Text>, seats: Size, ballots: List<Ballot> }
   where 1 <= seats < names.size and ballots.all(ballot => is_valid(ballot, names.size))
 
 fn is_valid(ballot: Ballot, candidates: Size) -> Bool {
-  ballot.papers > 0 and ballot.ranking.all(choice => choice < candidates)
+  ballot.ranking.all(choice => choice < candidates)
 }
 
-pub fn Contest.papers(self) -> Size { @ballots.sum(ballot => ballot.papers) }
+pub fn Contest.papers(self) -> Size { @ballots.sum(ballot => Int(ballot.papers)) }
 
 // The Droop quota: the fewest whole votes that too many candidates can't all reach.
 pub fn quota_for(papers: Size, seats: Size) -> Thousandths {

@@ -4,6 +4,9 @@ pub const one_vote = 1000
 
 pub type Thousandths = Size
 
+// What one paper is worth, which is never more than a vote.
+pub type Value = Int where 0 <= it <= one_vote
+
 // Always has three places, so that figures line up: "1,204.050".
 pub fn exact(amount: Int) -> Text {
   sign = if amount < 0 { "−" } else { "" }

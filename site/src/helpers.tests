@@ -1,0 +1,35 @@
+// Contests for the other tests to share.
+import ./contest { Ballot, Candidate, Contest }
+
+// Builds a contest from lines such as (3, "AB"), which is three papers for A and then B.
+pub fn contest_of(candidates: Size, seats: Size, lines: [(Int, Str)]) -> Contest {
+  Contest {
+    names: List.filled_by(candidates, at => "{Char(u8('A' + at))}"),
+    seats,
+    ballots: lines.map(((papers, marks)) => Ballot {
+      ranking: marks.bytes.map(mark => Size(mark - 'A')),
+      papers,
+    }),
+  }
+}
+
+type Choice = Int where 0 <= it < 6
+type Copies = Int where 1 <= it <= 9
+pub data Marked { first: Choice, rest: List<Choice>, copies: Copies }
+
+// The numbers are small, so that ties and exact quotas are common.
+pub data Drawn { candidates: Choice, seats: Choice, papers: List<Marked> }
+
+pub fn Drawn.contest(self) -> Contest {
+  size = max(6 - @candidates, 2)
+  ballots = @papers.first_items(14).map(marked => {
+    var ranking: List<Candidate> = [marked.first % size]
+    for choice in marked.rest {
+      if not ranking.has(choice % size) { ranking.push(choice % size) }
+    }
+
+    Ballot { ranking, papers: marked.copies }
+  })
+
+  Contest { ..contest_of(size, @seats % (size - 1) + 1, []), ballots }
+}

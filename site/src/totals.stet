@@ -1,0 +1,68 @@
+// The figures at the foot of each column. Every total that the page shows comes from here.
+import ./board { Board }
+import ./contest { Candidate }
+import ./papers { Column }
+import ./votes { Thousandths, one_vote }
+
+pub data Tally { papers: Size, votes: Thousandths }
+
+pub type Totals {
+  pub readonly candidates: List<Tally>,
+  pub readonly exhausted: Tally,
+  pub readonly lost: Thousandths,
+  pub readonly cast: Size,
+}
+  // The columns hold every paper once.
+  claim @candidates.sum(tally => tally.papers) + @exhausted.papers == @cast
+  // With what was lost to rounding, they add up to one vote for each paper.
+  claim @candidates.sum(tally => tally.votes) + @exhausted.votes + @lost == @cast * one_vote
+
+pub fn Totals.new(board: Board) -> Totals {
+  claim result.cast == board.cast and result.lost == board.lost
+  claim result.candidates.size == board.standings.size
+  claim every candidate, tally in result.candidates {
+    tally.papers == board.bundles.sum(bundle => bundle.papers_with(candidate))
+      and tally.votes
+        == board.standings[candidate].kept()
+          + board.bundles.sum(bundle => bundle.worth_to(candidate))
+  }
+
+  var candidates = board.standings.map(standing => Tally { papers: 0, votes: standing.kept() })
+  var exhausted = Tally { papers: 0, votes: 0 }
+  for at, bundle in board.bundles {
+    spec done = board.bundles[..at]
+
+    invariant candidates.size == board.standings.size
+    invariant candidates.sum(tally => tally.papers) + exhausted.papers == done.sum(it => it.papers)
+    invariant candidates.sum(tally => tally.votes) + exhausted.votes
+      == done.sum(it => it.worth()) + board.standings.sum(standing => standing.kept())
+    invariant every candidate, tally in candidates {
+      tally.papers == done.sum(it => it.papers_with(candidate))
+        and tally.votes
+          == board.standings[candidate].kept() + done.sum(it => it.worth_to(candidate))
+    }
+
+    match bundle.column {
+      :candidate(holder) => candidates[holder].add(bundle.papers, bundle.worth())
+      :exhausted => exhausted.add(bundle.papers, bundle.worth())
+    }
+  }
+
+  Totals { candidates, exhausted, lost: board.lost, cast: board.cast }
+}
+
+fn Tally.add(edit self, papers: Size, votes: Thousandths) {
+  @papers += papers
+  @votes += votes
+}
+
+pub fn Totals.votes(self, candidate: Candidate) -> Thousandths { @candidates[candidate].votes }
+
+pub fn Totals.at(self, column: Column) -> Tally {
+  if column is :candidate(candidate) { @candidates[candidate] } else { @exhausted }
+}
+
+// The votes in all the columns, without those lost to rounding.
+pub fn Totals.in_columns(self) -> Thousandths {
+  @candidates.sum(tally => tally.votes) + @exhausted.votes
+}

@@ -1,0 +1,111 @@
+// Reads pasted ballots. They're either rankings, such as "12 x Ann > Bob", or a spreadsheet's grid,
+// which has a row of names and then a row of preference numbers for each paper.
+import unicode
+import ./contest { Ballot, Candidate, Papers, max_papers }
+import ./lines { Mistake, cells_of, is_row_of_numbers, names_in, order_of_numbers, split_copies }
+
+pub const max_candidates = 24
+
+// Lines count from 1.
+pub data Problem { line: Size, mistake: Mistake }
+
+// A line that has a problem adds nothing, so the rest can't be counted until there are none.
+pub data Reading { names: List<Text>, ballots: List<Ballot>, problems: List<Problem> }
+
+type Reader {
+  names: List<Text> = [],
+  // Each name's `name_key`, in the same order.
+  keys: List<Text> = [],
+  // Once the candidates have been listed, any other name is taken for a slip.
+  is_list_closed: Bool = false,
+  piles: Map<List<Candidate>, Papers> = Map(),
+  papers: Size = 0,
+}
+
+pub fn read_ballots(text: Str) -> Reading {
+  lines = text.trim_prefix("\u{feff}").lines()
+  is_grid = lines.filter(has_content).get(1) is some(second) and is_row_of_numbers(second)
+  var reader = Reader {}, problems = List<Problem>()
+  for at, line in lines {
+    if not has_content(line) { continue }
+    reader.read_line(line, is_grid) catch mistake {
+      problems.push(Problem { line: at + 1, mistake })
+
+      // Without its headings, nothing in a grid can be read.
+      if is_grid and not reader.is_list_closed { break }
+    }
+  }
+
+  ballots = reader.piles.map((ranking, papers) => Ballot { ranking, papers })
+  Reading { names: reader.names, ballots, problems }
+}
+
+fn has_content(line: Str) -> Bool {
+  not cells_of(line).all(cell => cell.is_empty()) and not line.trim().starts_with("#")
+}
+
+fn Reader.read_line(edit self, line: Str, is_grid: Bool) {
+  (label, rest) = line.cut(':')
+  if rest is some(names) and unicode.name_key(label) == "candidates" {
+    @list_candidates(names)
+  } else if is_grid and not @is_list_closed {
+    // A blank heading would shift every number after it to the wrong candidate.
+    if cells_of(line.trim_end()).has("") { fail Mistake.blank_heading }
+    @list_candidates(line)
+  } else if is_grid {
+    @add(order_of_numbers(line, @names.size), 1)
+  } else {
+    (copies, names) = split_copies(line)
+    @add(@ranking_of(names_in(names)), copies)
+  }
+}
+
+fn Reader.list_candidates(edit self, line: Str) {
+  if not @names.is_empty() { fail Mistake.late_list }
+  _ = @ranking_of(names_in(line))
+  @is_list_closed = true
+}
+
+fn Reader.ranking_of(edit self, names: [Text]) -> List<Candidate> {
+  var ranking = List<Candidate>()
+  for name in names {
+    candidate = @candidate_named(name)
+    if ranking.has(candidate) { fail Mistake.repeated(name) }
+    ranking.push(candidate)
+  }
+
+  ranking
+}
+
+fn Reader.candidate_named(edit self, name: Str) -> Candidate {
+  key = unicode.name_key(name)
+  if @keys.find(key) is some(known) { return known }
+  if @is_list_closed { fail Mistake.unknown(name) }
+  if @names.size == max_candidates { fail Mistake.too_many_candidates }
+  @names.push(name)
+  @keys.push(key)
+  @names.size - 1
+}
+
+fn Reader.add(edit self, ranking: List<Candidate>, copies: Papers) {
+  if @papers + copies > max_papers { fail Mistake.too_many_papers }
+  @piles[ranking] = (@piles.get(ranking).map(papers => Int(papers)) else 0) + copies
+  @papers += copies
+}
+
+pub fn explain(mistake: Mistake) -> Text {
+  match mistake {
+    :no_names => "There are no names here."
+    :not_a_name(text) => "“{text}” isn't a name. Write a line like 12 x Ann > Bob."
+    :equal_ranks => "Choices can't be ranked equally. Put > between them."
+    :repeated(name) => "{name} appears twice."
+    :unknown(name) => "{name} isn't in the list of candidates."
+    :late_list => "The candidates can be listed only once, above the papers."
+    :blank_heading => "Each column needs a candidate's name at its top."
+    :bad_numbers => "Number the choices 1, 2, 3 and so on, with no gaps or repeats."
+    :too_many_cells => "There's a number here with no candidate above it."
+    :no_copies => "The number of papers has to be at least 1."
+    :too_many_papers => "The table holds at most {max_papers.with_commas()} papers."
+    :too_many_candidates => "The table holds at most {max_candidates} candidates."
+  }
+}

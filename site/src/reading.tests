@@ -1,0 +1,85 @@
+import ./helpers { Drawn }
+
+fn summary(text: Str) -> List<Text> {
+  reading = read_ballots(text)
+  expect reading.problems == []
+  reading.ballots.map(
+    ballot => "{ballot.papers} {ballot.ranking.map(it => reading.names[it]).join(">")}"
+  )
+}
+
+fn problems(text: Str) -> List<(Size, Mistake)> {
+  read_ballots(text).problems.map(problem => (problem.line, problem.mistake))
+}
+
+test "a ranking can be written in several ways" {
+  line = each(
+    "12 x Ann > Bob",
+    "12x Ann,Bob",
+    "12 × Ann; Bob",
+    "12: Ann > Bob >",
+    "12\tAnn\tBob",
+    "12 Ann > Bob",
+    `12,"Ann","Bob"`,
+  )
+  expect summary(line) == ["12 Ann>Bob"]
+}
+
+test "papers that are marked alike are put together, whatever their case" {
+  expect summary("\u{feff}# A note\r\nAnn > Éva\r\n\r\nÉva\r\n2 x ANN > éva")
+    == ["3 Ann>Éva", "1 Éva"]
+}
+
+test "an x can be a name or begin one" {
+  expect summary("3 Xena\n2 X > Y\n4 x X") == ["3 Xena", "2 X>Y", "4 X"]
+}
+
+test "a list of candidates sets their order and catches misspellings" {
+  expect read_ballots("Candidates: Cat, Bob, Ann\nAnn").names == ["Cat", "Bob", "Ann"]
+  expect problems("Candidates: Ann, Bob\nAnn > Bbo") == [(2, :unknown("Bbo"))]
+  expect problems("Ann\nCandidates: Ann, Bob") == [(2, :late_list)]
+}
+
+test "a spreadsheet's grid has a paper in each row" {
+  expect summary("Ann\tBob\tCat\n2\t\t1\n\t1\t\n\t\t\n2\t\t1") == ["2 Cat>Ann", "1 Bob"]
+  expect problems("Ann,Bob\n1,1\n1,3\n1,2,3\n1,x")
+    == [(2, :bad_numbers), (3, :bad_numbers), (4, :too_many_cells), (5, :bad_numbers)]
+  expect problems(",Ann,Bob\n1,2,3") == [(1, :blank_heading)]
+}
+
+test "each line that can't be read is reported, and not guessed at" {
+  expect problems("Ann > ann\nAnn = Bob\n0 x Ann\n1,200 x Ann\n1.5 x Ann\n-2 x Ann\n4:") == [
+    (1, :repeated("ann")),
+    (2, :equal_ranks),
+    (3, :no_copies),
+    (4, :not_a_name("200 x Ann")),
+    (5, :not_a_name("1.5 x Ann")),
+    (6, :not_a_name("-2 x Ann")),
+    (7, :no_names),
+  ]
+}
+
+test "the limits are kept" {
+  expect problems("99999999999999999999 x Ann") == [(1, :too_many_papers)]
+  expect problems("10000000 x Ann\nBob") == [(2, :too_many_papers)]
+  crowd = List.filled_by(25, n => "Name {n}")
+  expect problems(crowd.join("\n")) == [(25, :too_many_candidates)]
+}
+
+test "written ballots read back with every paper" (drawn: Drawn) {
+  contest = drawn.contest()
+  var text = "Candidates: {contest.names.join(", ")}"
+  for ballot in contest.ballots {
+    text.add("\n{ballot.papers} x {ballot.ranking.map(it => contest.names[it]).join(" > ")}")
+  }
+
+  reading = read_ballots(text)
+  expect reading.names == contest.names and reading.problems == []
+  expect one_by_one(reading.ballots) == one_by_one(contest.ballots)
+}
+
+fn one_by_one(ballots: [Ballot]) -> List<List<Candidate>> {
+  ballots.flat_map(ballot => List.filled(ballot.papers, ballot.ranking)).sorted()
+}
+
+test "any text can be read without a panic" (text: Text) { _ = read_ballots(text) }

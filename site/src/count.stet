@@ -70,6 +70,12 @@ pub fn Count.eliminated(self) -> List<Candidate> {
   @rounds.filter_map(round => if round.next is :eliminate(loser) { some(loser) } else { none })
 }
 
+// The round in which papers from this sender reached their column. First choices have no sender.
+pub fn Count.round_of_arrival(self, sender: Candidate?) -> Size {
+  if sender is none { return 1 }
+  2 + (@rounds.find_where(round => round.next.candidate() == sender) else panic("nothing was sent"))
+}
+
 // Begins the next round, if this is the step that the rules call for.
 pub fn Count.call(edit self, step: Step) {
   claim if fails { identical(self, old self) }

@@ -5,6 +5,17 @@ import ./votes { Thousandths, Value }
 
 pub type Column = candidate(Candidate) | exhausted
 
+pub fn Column.owner(self) -> Candidate? {
+  if self is :candidate(candidate) { candidate } else { none }
+}
+
+// Its position on the table, where the exhausted column comes after the candidates'.
+pub fn Column.place(self, candidates: Size) -> Size { @owner() else candidates }
+
+pub fn Column.name(self, names: [Text]) -> Text {
+  if self is :candidate(candidate) { names[candidate] } else { "Exhausted" }
+}
+
 // A winner is `settled` once they've kept a quota and let their papers go at a reduced value.
 pub type Standing = continuing | elected | settled(kept: Thousandths) | eliminated
 

@@ -1,0 +1,22 @@
+main {
+  display: grid;
+  grid-template-columns: minmax(0, 1fr);
+  align-items: start;
+  gap: 1rem 1.5rem;
+  max-width: 96rem;
+  margin-inline: auto;
+  padding: 0.85rem clamp(0.5rem, 2vw, 1.5rem) 3rem;
+}
+
+.masthead {
+  display: flex;
+  flex-wrap: wrap;
+  align-items: baseline;
+  gap: 0.25rem 1.25rem;
+}
+
+h1 { margin: 0; font-size: 1.5rem }
+h1 span { color: var(--primary-text); font-style: italic; font-weight: 400 }
+
+#facts { margin: 0; color: var(--muted-foreground); overflow-wrap: anywhere }
+#facts b { color: var(--foreground) }

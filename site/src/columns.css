@@ -1,0 +1,109 @@
+.columns-of-papers {
+  display: grid;
+  grid-template-columns: repeat(auto-fit, minmax(4.75rem, 1fr));
+  gap: 0.5rem;
+}
+
+.column {
+  position: relative;
+  display: flex;
+  flex-direction: column;
+  min-width: 0;
+  padding-bottom: 0.5rem;
+  border-radius: 0.5rem;
+  background: var(--baize-deep);
+  text-align: center;
+}
+
+header {
+  padding: 0.3rem 0.2rem 0.25rem;
+  border-top: 0.3rem solid var(--tint);
+  border-radius: 0.5rem 0.5rem 0 0;
+  background: var(--paper);
+  color: var(--ink);
+}
+
+h3, p { margin: 0 }
+
+h3 {
+  overflow: hidden;
+  font-size: 1rem;
+  line-height: 1.25;
+  text-overflow: ellipsis;
+  white-space: nowrap;
+}
+
+.standing {
+  display: flex;
+  justify-content: center;
+  align-items: center;
+  gap: 0.15rem;
+  color: #615a4b;
+  font-size: 0.7rem;
+  white-space: nowrap;
+}
+
+.standing.seated { color: var(--ink); font-weight: 700 }
+header:has(.seated) { background: var(--brass) }
+.out header { background: #2f584b; color: var(--chalk) }
+.out h3 { text-decoration: line-through }
+.out .standing { color: var(--chalk-faint) }
+
+.stack-of-piles {
+  position: relative;
+  display: flex;
+  flex-direction: column-reverse;
+  height: clamp(7rem, 21vh, 15rem);
+  margin: 0.6rem 0.5rem 0.3rem;
+  border-bottom: 1px solid #ffffff40;
+}
+
+/* The fine lines are the edges of the papers. */
+.pile {
+  flex: none;
+  border-radius: 2px;
+  background: repeating-linear-gradient(to top, #0000 0 2px, #0000001a 2px 3px), var(--tint);
+  box-shadow: inset 0 1px #12352b99;
+  color: var(--ink);
+  transition: height 0.45s ease;
+
+  @starting-style { height: 0 !important }
+}
+
+/* A winner's quota is value with no papers behind it. */
+.pile.kept { background: var(--tint-pale) }
+
+.pile span {
+  display: grid;
+  place-items: center;
+  height: 100%;
+  overflow: hidden;
+  font-size: 0.7rem;
+  font-weight: 600;
+  line-height: 1;
+  white-space: nowrap;
+}
+
+.quota {
+  position: absolute;
+  inset-inline: -0.5rem;
+  border-top: 1px dashed var(--brass);
+  pointer-events: none;
+}
+
+.votes {
+  font-size: 1.05rem;
+  font-weight: 700;
+  font-variant-numeric: tabular-nums;
+  line-height: 1.3;
+}
+
+.papers { color: var(--chalk-faint); font-size: 0.75rem }
+
+@media (width < 40rem) {
+  .columns-of-papers { grid-template-columns: repeat(auto-fit, minmax(4.5rem, 1fr)); gap: 0.3rem }
+  .stack-of-piles { height: 3.5rem }
+  .pile span { display: none }
+  h3, .votes { font-size: 0.875rem }
+  .standing { font-size: 0.625rem }
+}

@@ -1,0 +1,93 @@
+// The columns on the table: one for each candidate, and one for exhausted papers.
+import icons { Icon }
+import ./hues { hue_of }
+import ./papers { Column, Standing }
+import ./piles { Pile, piles_in }
+import ./session
+import ./votes { Thousandths, brief, exact }
+
+// A thinner pile has no room for its figures, and leaves them to its tooltip.
+const least_labeled_percent = 8.0
+
+pub view Columns() {
+  <div class="columns-of-papers">
+    for candidate, _ in session.names key candidate {
+      <PaperColumn column={:candidate(candidate)}/>
+    }
+    <PaperColumn column={:exhausted}/>
+  </div>
+}
+
+view PaperColumn(column: Column) {
+  live owner = column.owner()
+  live standing = @owner.map(candidate => session.count.board.standings[candidate])
+  live tally = session.totals.at(column)
+  live name = column.name(session.names)
+
+  <section
+    id="column-{column.place(session.names.size)}"
+    class="column tinted"
+    class.neutral={@owner is none}
+    class.out={@standing == :eliminated}
+    style.--hue={hue_of(@owner)}
+    aria-label={@name}
+  >
+    <header>
+      <h3 title={@name}>{@name}</h3>
+      <StandingLine standing={@standing}/>
+    </header>
+    <Stack column={column} kept={@standing?.kept() else 0}/>
+    <p class="votes">{exact(@tally.votes)}</p>
+    <p class="papers">{@tally.papers.with_noun("paper", "papers")}</p>
+  </section>
+}
+
+view StandingLine(standing: Standing?) {
+  <p class="standing" class.seated={standing?.has_seat() else false}>
+    match standing {
+      none => "No choices left"
+      some(:continuing) => if session.count.is_over() { "Not elected" } else { "Continuing" }
+      some(:eliminated) => "Eliminated"
+      else => { <Icon name={icons.award}/> "Elected" }
+    }
+  </p>
+}
+
+// The column's value, drawn to the same scale as the others.
+view Stack(column: Column, kept: Thousandths) {
+  live owner = column.owner()
+
+  <div class="stack-of-piles" aria-hidden="true">
+    if kept > 0 {
+      <div class="pile kept" style.height="{percent(kept)}%">
+        <span>"Keeps {brief(kept)}"</span>
+      </div>
+    }
+    for pile in piles_in(session.count, column) key (pile.sender, pile.value) {
+      <div
+        class="pile tinted"
+        style.--hue={hue_of(if pile.sender is none { @owner } else { pile.sender })}
+        style.height="{percent(pile.worth())}%"
+        data-tip={origin(pile)}
+      >
+        if percent(pile.worth()) >= least_labeled_percent {
+          <span>"{pile.papers.with_commas()} × {brief(pile.value)}"</span>
+        }
+      </div>
+    }
+    if @owner is not none {
+      <div class="quota" style.bottom="{percent(session.count.quota)}%"></div>
+    }
+  </div>
+}
+
+fn percent(votes: Thousandths) -> F64 { 100.0 * F64(votes) / F64(session.tallest) }
+
+fn origin(pile: Pile) -> Text {
+  papers = "{pile.papers.with_noun("paper", "papers")} at {exact(pile.value)}"
+  if pile.sender is some(sender) {
+    "{papers}, from {session.names[sender]}"
+  } else {
+    "{papers}, first choices"
+  }
+}

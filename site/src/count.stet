@@ -24,6 +24,10 @@ pub data Round {
   next: Step,
 }
 
+pub fn Round.continuing(self) -> List<Candidate> {
+  @order.filter(candidate => @standings[candidate] == :continuing)
+}
+
 pub type OutOfTurn {}
 
 pub type Count {

@@ -1,4 +1,5 @@
-// Sorts the board's papers into what's drawn: the piles in each column.
+// Sorts the board's papers into what's drawn: the piles in each column, and the parcels to carry.
+import ./board { Board, Parcel, parcel_of }
 import ./contest { Candidate }
 import ./count { Count }
 import ./papers { Column }
@@ -27,4 +28,27 @@ pub fn piles_in(count: Count, column: Column) -> List<Pile> {
 pub fn tallest_column(complete: Count) -> Thousandths {
   tallies = complete.rounds.flat_map(round => round.totals.candidates + [round.totals.exhausted])
   max(tallies.map(tally => tally.votes).max() else 0, complete.quota)
+}
+
+// A parcel, with its number of papers and the ranking on the one that lies on top.
+pub data Waiting { parcel: Parcel, papers: Size, top: List<Candidate> }
+
+// The largest parcel is first. Each has on top the paper that takes the most reading.
+pub fn waiting_parcels(board: Board) -> List<Waiting> {
+  var found = Map<Parcel, Waiting>()
+  for bundle in board.bundles {
+    parcel = parcel_of(bundle, board.standings) else continue
+    edit waiting = found.get_or_insert(parcel, Waiting { parcel, papers: 0, top: bundle.ranking })
+    waiting.papers += bundle.papers
+    if depth(bundle.ranking, parcel.next) > depth(waiting.top, parcel.next) {
+      waiting.top = bundle.ranking
+    }
+  }
+
+  found.values().sorted_by(waiting => -waiting.papers)
+}
+
+// How many choices have to be passed over to reach this column.
+fn depth(ranking: [Candidate], column: Column) -> Size {
+  ranking.find_where(choice => column == :candidate(choice)) else ranking.size
 }

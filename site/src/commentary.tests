@@ -1,0 +1,24 @@
+import ./helpers { contest_of }
+
+const names: List<Text> = ["A", "B", "C", "D"]
+
+test "a tie is explained, both when it's called wrongly and when it's called" {
+  var count = Count(contest_of(3, 1, [(3, "A"), (2, "B"), (2, "C")]))
+  expect why_not_called(:eliminate(1), count, names)
+    == "B is tied with C, and the rule for ties picks C."
+  count.call(:eliminate(2))
+  expect working(count, names)
+    == "C lost a tie for last place, with 2 votes. Each paper keeps its value."
+}
+
+test "the larger surplus goes first" {
+  count = Count(contest_of(4, 3, [(7, "A"), (9, "B"), (2, "C"), (1, "D")]))
+  expect outcome(count, names) == "B and A are elected, having reached the quota."
+  expect why_not_called(:share(0), count, names) == "Another winner has a larger surplus than A."
+}
+
+test "a seat can be won without a quota" {
+  count = Count.complete(contest_of(3, 1, [(3, "A"), (2, "B"), (2, "C")]))
+  expect outcome(count, names)
+    == "A is elected, as there are only as many candidates left as seats."
+}

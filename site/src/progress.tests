@@ -1,0 +1,21 @@
+import sim
+import ./helpers { Drawn }
+import ./piles { waiting_parcels }
+
+test "replaying the progress gives the same count as making the moves" (drawn: Drawn) {
+  contest = drawn.contest()
+  var count = Count(contest), progress = Progress {}
+  while not count.is_over() {
+    waiting = waiting_parcels(count.board)
+    if waiting.is_empty() {
+      progress = progress.after(:call(count.step()), count)
+      count.call(count.step())
+    } else {
+      parcel = waiting[Sim.below(waiting.size)].parcel
+      progress = progress.after(:carry(parcel, parcel.next), count)
+      count.carry(parcel, parcel.next)
+    }
+
+    expect progress.resume(Count.after(contest, progress.rounds_done)) == count
+  }
+}

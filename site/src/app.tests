@@ -1,23 +1,93 @@
 import test_tabs { css, open_tab }
+import ./helpers { remark_in, votes_in }
 
 with test_tabs
 
-test "the table opens on the first choices" {
+test "the table opens with the first surplus ready to carry" {
   tab = open_tab("/")
   expect tab.texts(css("#facts")) == ["Harbour Ward · 3 seats · 270 papers · quota 68"]
   expect tab.texts(css(".column h3"))
     == ["Amara", "Bruno", "Cleo", "Dev", "Esme", "Farid", "Greta", "Exhausted"]
-  expect tab.texts(css(".votes"))
-    == ["93.000", "27.000", "28.000", "28.000", "22.000", "32.000", "40.000", "0.000"]
+  expect tab.texts(css("#working")) == [
+    "Still in Amara's column: 93 papers. Amara has 93 votes, 25 over the quota."
+      + " Each paper moves at its value × 25 ÷ 93, rounded down, which loses 0.076 in all.",
+  ]
+  expect tab.texts(css(".parcel .slip b"))
+    == ["25 papers", "22 papers", "20 papers", "19 papers", "7 papers"]
+  expect tab.texts(css(".parcel:first-child .box")) == ["1", "", "4", "5", "", "2", "3"]
+
+  // The parcels count as Amara's until they're carried.
+  expect votes_in(tab) == "92.924 27.000 28.000 28.000 22.000 32.000 40.000 0.000"
+  expect tab.texts(css("#ledger")) == ["269.924 in the columns + 0.076 lost to rounding = 270"]
 }
 
-test "a surplus leaves a quota behind, and the round adds up" {
+test "a parcel is picked and carried, and the round still adds up" {
   tab = open_tab("/")
-  tab.click("Finish round")
-  expect tab.texts(css(".votes"))
-    == ["68.000", "27.000", "28.000", "33.360", "23.876", "38.700", "45.092", "5.896"]
-  expect tab.texts(css("#column-0 .pile")) == ["Keeps 68"]
+  tab.click("20 papers at 0.268, marked Amara, Dev, Farid")
+  tab.click("Carry to Dev")
+  expect remark_in(tab) == "20 papers went to Dev, worth 5.360 votes."
+  expect votes_in(tab) == "87.564 27.000 28.000 33.360 22.000 32.000 40.000 0.000"
+  expect tab.texts(css(".column .papers")).map(it => it.cut(' ').0.text()).join(" ")
+    == "73 27 28 48 22 32 40 0"
   expect tab.attribute(css("#column-3 .pile:nth-child(2)"), "data-tip")
     == "20 papers at 0.268, from Amara"
   expect tab.texts(css("#ledger")) == ["269.924 in the columns + 0.076 lost to rounding = 270"]
+}
+
+test "the last parcel ends the round" {
+  tab = open_tab("/")
+  for column in ["Farid", "Exhausted", "Dev", "Greta", "Esme"] { tab.click("Carry to {column}") }
+  expect tab.is_visible("Round 2 is counted") and tab.is_visible("Whose papers move next?")
+  expect votes_in(tab) == "68.000 27.000 28.000 33.360 23.876 38.700 45.092 5.896"
+  expect tab.texts(css("#column-0 .pile")) == ["Keeps 68"]
+}
+
+test "a wrong column is refused with a reason, and nothing moves" {
+  tab = open_tab("/")
+  tab.click("Finish round")
+  tab.click("Finish round")
+  tab.click("Eliminate Bruno")
+  tab.click("9 papers at 1.000, marked Bruno, Esme, Dev")
+  before = votes_in(tab)
+  expect tab.count(css(".struck")) == 0
+  tab.click("Carry to Amara")
+  expect remark_in(tab) == "Amara is already elected, and takes no more papers."
+  tab.click("Carry to Esme")
+  expect remark_in(tab) == "Esme is eliminated, and takes no more papers."
+  tab.click("Carry to Cleo")
+  expect remark_in(tab) == "The top paper has no number for Cleo."
+  tab.click("Carry to Exhausted")
+  expect remark_in(tab) == "The top paper still has a choice who is continuing."
+  expect tab.texts(css(".struck .name")) == ["Amara", "Bruno", "Esme"]
+  tab.click("14 papers at 1.000, marked Bruno, Farid, Cleo")
+  tab.click("Carry to Cleo")
+  expect remark_in(tab) == "The top paper ranks another continuing candidate above Cleo."
+  expect votes_in(tab) == before
+}
+
+test "the wrong candidate can't be eliminated" {
+  tab = open_tab("/")
+  tab.click("Finish round")
+  tab.click("Eliminate Bruno")
+  expect remark_in(tab) == "Bruno has 27 votes, and someone else has fewer."
+  for _ in 0..3 { tab.click("Finish round") }
+  expect tab.texts(css("#outcome")) == ["Greta is elected, having reached the quota."]
+  tab.click("Eliminate Farid")
+  expect remark_in(tab) == "Nobody is eliminated while a winner still has a surplus to share."
+  tab.click("Share Greta's surplus")
+  expect tab.is_visible("Round 6: Greta's surplus")
+}
+
+test "a double click makes one move" {
+  tab = open_tab("/")
+  tab.double_click("Carry to Farid")
+  expect remark_in(tab) == "25 papers went to Farid, worth 6.700 votes."
+}
+
+test "Show me plays the whole count" {
+  tab = open_tab("/")
+  while tab.is_enabled("Show me") { tab.click("Show me") }
+  expect tab.texts(css("#result")) == ["Amara, Greta and Dev are elected."]
+  expect votes_in(tab) == "68.000 0.000 0.000 68.333 0.000 0.000 68.000 65.569"
+  expect tab.texts(css("#ledger")) == ["269.902 in the columns + 0.098 lost to rounding = 270"]
 }

@@ -100,6 +100,36 @@ header:has(.seated) { background: var(--brass) }
 
 .papers { color: var(--chalk-faint); font-size: 0.75rem }
 
+.action { height: 1.6rem; margin: 0.3rem 0.35rem 0 }
+
+.move {
+  width: 100%;
+  height: 100%;
+  min-height: 0;
+  padding: 0;
+  border: 1px solid #ffffff38;
+  background: none;
+  box-shadow: none;
+  color: var(--chalk);
+  font-size: 0.75rem;
+}
+
+.column:has(.move) { cursor: pointer }
+.column:has(.move):hover { background: #17463a }
+.column:hover .move { border-color: var(--brass); color: var(--brass) }
+
+.source { box-shadow: 0 0 0 2px var(--tint) }
+
+.refused {
+  box-shadow: 0 0 0 2px var(--chalk-red);
+  animation: shake 0.3s;
+}
+
+@keyframes shake {
+  25% { translate: -4px 0 }
+  75% { translate: 4px 0 }
+}
+
 @media (width < 40rem) {
   .columns-of-papers { grid-template-columns: repeat(auto-fit, minmax(4.5rem, 1fr)); gap: 0.3rem }
   .stack-of-piles { height: 3.5rem }

@@ -1,5 +1,7 @@
 // The columns on the table: one for each candidate, and one for exhausted papers.
 import icons { Icon }
+import ./commentary { papers_in_words }
+import ./hand
 import ./hues { hue_of }
 import ./papers { Column, Standing }
 import ./piles { Pile, piles_in }
@@ -22,15 +24,24 @@ view PaperColumn(column: Column) {
   live owner = column.owner()
   live standing = @owner.map(candidate => session.count.board.standings[candidate])
   live tally = session.totals.at(column)
+  live is_source = @owner is not none and @owner == hand.in_hand?.parcel.from
   live name = column.name(session.names)
+
+  // The second half of a double click would land on the next parcel, or on the next round.
+  fn press(clicks: Int) {
+    if clicks < 2 { hand.press(column) }
+  }
 
   <section
     id="column-{column.place(session.names.size)}"
     class="column tinted"
     class.neutral={@owner is none}
     class.out={@standing == :eliminated}
+    class.source={@is_source}
+    class.refused={hand.remark?.refused_at == column}
     style.--hue={hue_of(@owner)}
     aria-label={@name}
+    on.click={press(event.click_count)}
   >
     <header>
       <h3 title={@name}>{@name}</h3>
@@ -38,8 +49,26 @@ view PaperColumn(column: Column) {
     </header>
     <Stack column={column} kept={@standing?.kept() else 0}/>
     <p class="votes">{exact(@tally.votes)}</p>
-    <p class="papers">{@tally.papers.with_noun("paper", "papers")}</p>
+    <p class="papers">{papers_in_words(@tally.papers)}</p>
+    <div class="action">
+      if not @is_source { <ColumnButton column={column}/> }
+    </div>
   </section>
+}
+
+// It says what a press on the column will do, and lets the keyboard make one. Its click bubbles up.
+view ColumnButton(column: Column) {
+  name = column.name(session.names)
+
+  if hand.in_hand is not none {
+    <button class="move" aria-label="Carry to {name}">"Put here"</button>
+  } else if column.owner() is some(owner) and session.count.step_by(owner) is some(step) {
+    if step is :share(_) {
+      <button class="move" aria-label="Share {name}'s surplus">"Share"</button>
+    } else {
+      <button class="move" aria-label="Eliminate {name}">"Eliminate"</button>
+    }
+  }
 }
 
 view StandingLine(standing: Standing?) {
@@ -84,7 +113,7 @@ view Stack(column: Column, kept: Thousandths) {
 fn percent(votes: Thousandths) -> F64 { 100.0 * F64(votes) / F64(session.tallest) }
 
 fn origin(pile: Pile) -> Text {
-  papers = "{pile.papers.with_noun("paper", "papers")} at {exact(pile.value)}"
+  papers = "{papers_in_words(pile.papers)} at {exact(pile.value)}"
   if pile.sender is some(sender) {
     "{papers}, from {session.names[sender]}"
   } else {

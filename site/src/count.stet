@@ -67,6 +67,17 @@ pub fn Count.is_carrying(self) -> Bool {
   @step().candidate() is some(source) and @board.standings[source].lets_papers_go()
 }
 
+// The step that would move this candidate's papers, if they have any to move, whether or not it's
+// due.
+pub fn Count.step_by(self, candidate: Candidate) -> Step? {
+  if @is_over() { return none }
+  match @board.standings[candidate] {
+    :continuing => :eliminate(candidate)
+    :elected if @latest().totals.votes(candidate) > @quota => :share(candidate)
+    else => none
+  }
+}
+
 // In the order of their election.
 pub fn Count.winners(self) -> List<Candidate> { @rounds.flat_map(round => round.elected) }
 

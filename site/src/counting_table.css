@@ -19,6 +19,18 @@ header, footer {
 }
 
 h2, p { margin: 0 }
+h2 { font: 700 1.3rem / 1.2 var(--font-heading) }
+
+.controls { display: flex; flex-wrap: wrap; gap: 0.35rem }
+
+button {
+  border: 1px solid #ffffff45;
+  background: #ffffff14;
+  box-shadow: none;
+  color: var(--chalk);
+}
+
+button:hover:enabled { background: #ffffff2e }
 
 footer {
   color: var(--chalk-faint);

@@ -1,19 +1,30 @@
 // The table itself, with its columns and the sum that shows they add up.
 import ./columns { Columns }
+import ./commentary { heading }
+import ./hand
 import ./session
+import ./tray { Tray }
 import ./votes { brief, exact }
 
 pub view CountingTable() {
   <section id="table" class="counting-table dark" aria-label="Counting table">
     <header>
-      <h2>"Round {session.count.rounds.size}"</h2>
-      <button disabled={session.count.is_over()} on.click={session.finish_round()}>
-        "Finish round"
-      </button>
+      <h2>{heading(session.count, session.names)}</h2>
+      <Controls/>
     </header>
     <Columns/>
+    <Tray/>
     <Ledger/>
   </section>
+}
+
+view Controls() {
+  <div class="controls">
+    <button disabled={session.count.is_over()} on.click={hand.show_me()}>"Show me"</button>
+    <button disabled={session.count.is_over()} on.click={hand.finish_round()}>
+      "Finish round"
+    </button>
+  </div>
 }
 
 view Ledger() {

@@ -1,4 +1,5 @@
-// Contests for the other tests to share.
+// Contests, and ways to read the page, for the other tests to share.
+import test_tabs { BrowserTab, css }
 import ./contest { Ballot, Candidate, Contest }
 
 // Builds a contest from lines such as (3, "AB"), which is three papers for A and then B.
@@ -33,3 +34,8 @@ pub fn Drawn.contest(self) -> Contest {
 
   Contest { ..contest_of(size, @seats % (size - 1) + 1, []), ballots }
 }
+
+// The total at the foot of each column, from left to right.
+pub fn votes_in(tab: BrowserTab) -> Text { tab.texts(css(".column .votes")).join(" ") }
+
+pub fn remark_in(tab: BrowserTab) -> Text { tab.texts(css("#remark")).join("") }

@@ -2,19 +2,24 @@
 import ./count { Count }
 import ./entry { harbour }
 import ./piles { tallest_column }
+import ./progress { Move, Progress }
 import ./totals { Totals }
 
-var rounds_done: Size = 1
+// A first visit opens with parcels ready to carry.
+pub var progress = Progress { carried: some([]) }
 
 pub live entry = harbour
 pub live contest = @entry.contest() catch _ { panic("the entry can't be counted") }
 pub live names = @contest.names
 
-// The count as it will be at the end, and as it is now.
+// The count as it will be at the end, as it was after the latest round, and as it is now.
 pub live complete = Count.complete(@contest)
-pub live count = Count.after(@contest, @rounds_done)
+live rounds_done = @progress.rounds_done
+live between_rounds = Count.after(@contest, @rounds_done)
+pub live count = @progress.resume(@between_rounds)
 
 pub live totals = Totals(@count.board)
 pub live tallest = tallest_column(@complete)
 
-pub fn finish_round() { @rounds_done += 1 }
+// Fails, and changes nothing, if the board refuses the move.
+pub fn play(move: Move) { @progress = @progress.after(move, @count) }

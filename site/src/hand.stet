@@ -1,0 +1,66 @@
+// What a person does at the table: the parcel in their hand, and the table's answer to each move.
+import ./board { Parcel, Refusal }
+import ./commentary
+import ./count { Step }
+import ./papers { Column }
+import ./piles { waiting_parcels }
+import ./session
+
+// `refused_at` is the column of a move that wasn't allowed.
+pub data Remark { text: Text, refused_at: Column? = none }
+
+pub var remark: Remark? = none
+var picked: Parcel? = none
+
+pub live waiting = waiting_parcels(session.count.board)
+
+// Unless another has been picked, the first parcel is in hand.
+pub live in_hand = @waiting[..].get(@waiting.find_where(it => it.parcel == @picked) else 0)
+
+pub fn pick(parcel: Parcel) {
+  if @in_hand?.parcel != parcel { @remark = none }
+  @picked = parcel
+}
+
+// A column takes the parcel in hand. Between rounds, a press calls for its own papers to move.
+pub fn press(column: Column) {
+  if @in_hand is not none { return carry_to(column) }
+  if column.owner() is some(owner) and session.count.step_by(owner) is some(step) { call(step) }
+}
+
+pub fn carry_to(column: Column) {
+  held = @in_hand else return
+
+  // Putting a parcel back where it came from is a change of mind, and no mistake.
+  if column == :candidate(held.parcel.from) { return }
+  session.play(:carry(held.parcel, column)) catch Refusal(refusal) {
+    return refuse(commentary.why_not_carried(refusal, held, column, session.names), column)
+  }
+
+  @picked = none
+  @remark = Remark { text: commentary.delivered(held, session.names) }
+}
+
+fn call(step: Step) {
+  source = step.candidate() else return
+  session.play(:call(step)) catch _ {
+    return refuse(commentary.why_not_called(step, session.count, session.names), :candidate(source))
+  }
+
+  @remark = none
+  if not session.count.is_carrying() {
+    @remark = Remark { text: "{session.names[source]} is eliminated, with no papers to carry." }
+  }
+}
+
+fn refuse(reason: Text, column: Column) { @remark = Remark { text: reason, refused_at: column } }
+
+// Makes the next move, and makes it correctly.
+pub fn show_me() {
+  if @in_hand is some(held) { carry_to(held.parcel.next) } else { call(session.count.step()) }
+}
+
+pub fn finish_round() {
+  session.play(:finish_round)
+  @remark = none
+}

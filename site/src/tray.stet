@@ -1,0 +1,83 @@
+// The front of the table. It spreads out the parcels that are waiting in a column, or else says how
+// the latest round ended.
+import icons { Icon }
+import ./ballot_paper { BallotPaper, describe }
+import ./commentary { are_elected, outcome, papers_in_words, working }
+import ./contest { Candidate }
+import ./hand
+import ./hues { hue_of }
+import ./piles { Waiting }
+import ./session
+
+pub view Tray() {
+  live source = hand.in_hand?.parcel.from
+
+  <div
+    id="tray"
+    class="tray tinted"
+    class.open={@source is not none}
+    style.--hue={hue_of(@source)}
+    tabindex="-1"
+  >
+    if @source is some(source) { <Parcels source={source}/> } else { <Interval/> }
+    <div id="remark" role="status"><Remark/></div>
+  </div>
+}
+
+view Parcels(source: Candidate) {
+  left = session.totals.candidates[source].papers
+
+  <p id="working">
+    <b>"Still in {session.names[source]}'s column: {papers_in_words(left)}. "</b>
+    {working(session.count, session.names)}
+  </p>
+  <div class="parcels" role="group" aria-label="Parcels to carry">
+    for waiting in hand.waiting key waiting.parcel { <ParcelButton waiting={waiting}/> }
+  </div>
+}
+
+view ParcelButton(waiting: Waiting) {
+  live is_in_hand = hand.in_hand?.parcel == waiting.parcel
+
+  <button
+    class="parcel plain"
+    aria-label={describe(waiting)}
+    aria-pressed={@is_in_hand}
+    on.click={hand.pick(waiting.parcel)}
+  >
+    <BallotPaper
+      waiting={waiting}
+      shows_hint={@is_in_hand and hand.remark?.refused_at is not none}
+    />
+  </button>
+}
+
+view Interval() {
+  <div class="interval">
+    <p id="outcome">{outcome(session.count, session.names)}</p>
+    if session.count.is_over() {
+      <p id="result" class="question">"{are_elected(session.count.winners(), session.names)}."</p>
+    } else {
+      <p class="question">"Whose papers move next?"</p>
+      <p class="rule">
+        "The largest surplus is shared first. If there's none, whoever has the fewest votes is"
+        " eliminated. Choose a column above."
+      </p>
+    }
+  </div>
+}
+
+view Remark() {
+  if hand.remark is some(remark) {
+    is_refusal = remark.refused_at is not none
+    <p class="remark" class.refusal={is_refusal}>
+      <Icon name={if is_refusal { icons.circle_x } else { icons.circle_check }}/>
+      {remark.text}
+    </p>
+  } else if hand.in_hand is not none {
+    <p class="remark prompt">
+      <Icon name={icons.hand}/>
+      "Drag each parcel to its top paper's best continuing choice, or pick it and press that column."
+    </p>
+  }
+}

@@ -1,5 +1,5 @@
 import test_tabs { css, open_tab }
-import ./helpers { remark_in, votes_in }
+import ./page_helpers { remark_in, votes_in }
 
 with test_tabs
 

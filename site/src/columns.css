@@ -125,6 +125,8 @@ header:has(.seated) { background: var(--brass) }
   animation: shake 0.3s;
 }
 
+.column.aimed { background: #22604f; box-shadow: 0 0 0 3px var(--brass) }
+
 @keyframes shake {
   25% { translate: -4px 0 }
   75% { translate: 4px 0 }

@@ -3,13 +3,16 @@ import ./board { Parcel, Refusal }
 import ./commentary
 import ./count { Step }
 import ./papers { Column }
-import ./piles { waiting_parcels }
+import ./piles { Waiting, waiting_parcels }
 import ./session
 
 // `refused_at` is the column of a move that wasn't allowed.
 pub data Remark { text: Text, refused_at: Column? = none }
 
 pub var remark: Remark? = none
+
+// The column that a dragged parcel is over.
+pub var aimed: Column? = none
 var picked: Parcel? = none
 
 pub live waiting = waiting_parcels(session.count.board)
@@ -22,15 +25,15 @@ pub fn pick(parcel: Parcel) {
   @picked = parcel
 }
 
+pub fn aim_at(column: Column?) { @aimed = column }
+
 // A column takes the parcel in hand. Between rounds, a press calls for its own papers to move.
 pub fn press(column: Column) {
-  if @in_hand is not none { return carry_to(column) }
+  if @in_hand is some(held) { return carry(held, column) }
   if column.owner() is some(owner) and session.count.step_by(owner) is some(step) { call(step) }
 }
 
-pub fn carry_to(column: Column) {
-  held = @in_hand else return
-
+pub fn carry(held: Waiting, column: Column) {
   // Putting a parcel back where it came from is a change of mind, and no mistake.
   if column == :candidate(held.parcel.from) { return }
   session.play(:carry(held.parcel, column)) catch Refusal(refusal) {
@@ -57,7 +60,7 @@ fn refuse(reason: Text, column: Column) { @remark = Remark { text: reason, refus
 
 // Makes the next move, and makes it correctly.
 pub fn show_me() {
-  if @in_hand is some(held) { carry_to(held.parcel.next) } else { call(session.count.step()) }
+  if @in_hand is some(held) { carry(held, held.parcel.next) } else { call(session.count.step()) }
 }
 
 pub fn finish_round() {

@@ -1,5 +1,4 @@
-// Contests, and ways to read the page, for the other tests to share.
-import test_tabs { BrowserTab, css }
+// Contests for the other tests to share.
 import ./contest { Ballot, Candidate, Contest }
 
 // Builds a contest from lines such as (3, "AB"), which is three papers for A and then B.
@@ -34,8 +33,3 @@ pub fn Drawn.contest(self) -> Contest {
 
   Contest { ..contest_of(size, @seats % (size - 1) + 1, []), ballots }
 }
-
-// The total at the foot of each column, from left to right.
-pub fn votes_in(tab: BrowserTab) -> Text { tab.texts(css(".column .votes")).join(" ") }
-
-pub fn remark_in(tab: BrowserTab) -> Text { tab.texts(css("#remark")).join("") }

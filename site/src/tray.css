@@ -21,33 +21,6 @@ p { margin: 0 }
 #working { color: var(--chalk-faint); font-size: 0.85rem; line-height: 1.35 }
 #working b { color: var(--tint) }
 
-.parcels {
-  display: flex;
-  align-items: start;
-  gap: 0.85rem;
-  margin-inline: -0.75rem;
-  padding: 0.6rem 0.75rem;
-  overflow-x: auto;
-  scrollbar-color: var(--chalk-faint) transparent;
-}
-
-.parcel {
-  flex: none;
-  width: auto;
-  height: auto;
-  padding: 0;
-  border-radius: 2px;
-  background: none;
-  transition: translate 0.15s, rotate 0.15s;
-  user-select: none;
-}
-
-.parcel:nth-child(odd) { rotate: -0.8deg }
-.parcel:nth-child(even) { rotate: 0.7deg }
-.parcel:hover { translate: 0 -2px }
-.parcel[aria-pressed="true"] { outline: 3px solid var(--brass); outline-offset: 2px; rotate: 0deg }
-.parcel:focus-visible { outline: 3px dashed white; outline-offset: 2px }
-
 .interval {
   display: grid;
   place-content: center;

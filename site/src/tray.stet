@@ -1,12 +1,11 @@
 // The front of the table. It spreads out the parcels that are waiting in a column, or else says how
 // the latest round ended.
 import icons { Icon }
-import ./ballot_paper { BallotPaper, describe }
 import ./commentary { are_elected, outcome, papers_in_words, working }
 import ./contest { Candidate }
 import ./hand
 import ./hues { hue_of }
-import ./piles { Waiting }
+import ./parcels { Parcels }
 import ./session
 
 pub view Tray() {
@@ -19,37 +18,18 @@ pub view Tray() {
     style.--hue={hue_of(@source)}
     tabindex="-1"
   >
-    if @source is some(source) { <Parcels source={source}/> } else { <Interval/> }
+    if @source is some(source) { <Working source={source}/> <Parcels/> } else { <Interval/> }
     <div id="remark" role="status"><Remark/></div>
   </div>
 }
 
-view Parcels(source: Candidate) {
+view Working(source: Candidate) {
   left = session.totals.candidates[source].papers
 
   <p id="working">
     <b>"Still in {session.names[source]}'s column: {papers_in_words(left)}. "</b>
     {working(session.count, session.names)}
   </p>
-  <div class="parcels" role="group" aria-label="Parcels to carry">
-    for waiting in hand.waiting key waiting.parcel { <ParcelButton waiting={waiting}/> }
-  </div>
-}
-
-view ParcelButton(waiting: Waiting) {
-  live is_in_hand = hand.in_hand?.parcel == waiting.parcel
-
-  <button
-    class="parcel plain"
-    aria-label={describe(waiting)}
-    aria-pressed={@is_in_hand}
-    on.click={hand.pick(waiting.parcel)}
-  >
-    <BallotPaper
-      waiting={waiting}
-      shows_hint={@is_in_hand and hand.remark?.refused_at is not none}
-    />
-  </button>
 }
 
 view Interval() {

@@ -1,0 +1,66 @@
+import test_tabs { BrowserTab, css, open_tab, wait }
+import ./page_helpers { remark_in, votes_in }
+
+with test_tabs
+
+const for_dev = "20 papers at 0.268, marked Amara, Dev, Farid"
+const untouched = "92.924 27.000 28.000 28.000 22.000 32.000 40.000 0.000"
+
+fn open_table() -> BrowserTab {
+  tab = open_tab("/")
+  tab.resize(1280, 800)
+  tab
+}
+
+fn hold_over(tab: BrowserTab, parcel: Str, place: Str) {
+  tab.point_at(parcel, 30.0, 30.0)
+  tab.pointer_down()
+  tab.point_at(parcel, 50.0, 10.0)
+  tab.point_at(css(place), 30.0, 20.0)
+}
+
+test "a dragged parcel lights up the column under it, and lands there" {
+  tab = open_table()
+  hold_over(tab, for_dev, "#column-3")
+  expect tab.texts(css(".aimed h3")) == ["Dev"] and tab.count(css(".ghost-parcel")) == 1
+  expect votes_in(tab) == untouched
+  tab.pointer_up()
+  expect votes_in(tab) == "87.564 27.000 28.000 33.360 22.000 32.000 40.000 0.000"
+  expect tab.count(css(".aimed")) == 0 and tab.count(css(".ghost-parcel")) == 0
+}
+
+test "a parcel dropped on the wrong column is refused" {
+  tab = open_table()
+  hold_over(tab, for_dev, "#column-5")
+  tab.pointer_up()
+  expect remark_in(tab) == "The top paper ranks another continuing candidate above Farid."
+  expect votes_in(tab) == untouched
+}
+
+test "a parcel dropped off the columns, or on its own, just goes back" {
+  tab = open_table()
+  hold_over(tab, for_dev, each("#facts", "#column-0"))
+  tab.pointer_up()
+  expect votes_in(tab) == untouched and tab.count(css(".refusal")) == 0
+}
+
+test "Escape abandons a drag" {
+  tab = open_table()
+  hold_over(tab, for_dev, "#column-3")
+  tab.press("escape")
+  tab.pointer_up()
+  expect votes_in(tab) == untouched and tab.count(css(".aimed")) == 0
+}
+
+test "a finger rests on a parcel to lift it, and an interrupted touch drops nothing" {
+  tab = open_table()
+  for is_interrupted in [true, false] {
+    tab.finger_down(for_dev, 30.0, 30.0)
+    wait(1s)
+    tab.finger_move(css("#column-3"), 30.0, 60.0)
+    if is_interrupted { tab.cancel_touch() } else { tab.finger_up() }
+    expect (votes_in(tab) == untouched) == is_interrupted
+  }
+
+  expect remark_in(tab) == "20 papers went to Dev, worth 5.360 votes."
+}

@@ -20,6 +20,19 @@ fn is_valid(ballot: Ballot, candidates: Size) -> Bool {
 
 pub fn Contest.papers(self) -> Size { @ballots.sum(ballot => Int(ballot.papers)) }
 
+// The same contest with some of its papers ruled out.
+pub fn Contest.without(self, struck: [Ballot]) -> Contest {
+  var ballots = @ballots
+  for gone in struck {
+    for _ in 0..gone.papers {
+      at = ballots.find_where(it => it.ranking == gone.ranking) else panic("no such paper was cast")
+      if ballots[at].papers == 1 { _ = ballots.remove(at) } else { ballots[at].papers -= 1 }
+    }
+  }
+
+  Contest { ..self, ballots }
+}
+
 // The Droop quota: the fewest whole votes that too many candidates can't all reach.
 pub fn quota_for(papers: Size, seats: Size) -> Thousandths {
   claim result % one_vote == 0

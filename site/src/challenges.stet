@@ -1,0 +1,146 @@
+// Finds the rounds where a few challenged papers could matter. The search only proposes papers to
+// rule out. What they would change is always found by counting the whole contest again without
+// them.
+import ./contest { Ballot, Candidate, Contest }
+import ./count { Count, Step }
+import ./margins { Margin, margin_of }
+import ./votes { Thousandths, one_vote }
+
+// The most papers that a scrutineer hopes to have ruled out.
+pub type Few = Int where 1 <= it <= max_few
+pub const max_few = 10
+
+// Up to this many different rankings, every one of them is tried.
+pub const all_tried_up_to = 100
+
+// Papers whose loss changes who is eliminated when, or who is elected. `round` is the first round
+// after which the recount takes another turn.
+pub data Challenge {
+  papers: List<Ballot>,
+  round: Size,
+  // What follows that round in the count, and what follows it in the recount.
+  replaces: Step,
+  instead: Step,
+  seated: List<Candidate>,
+  unseated: List<Candidate>,
+}
+
+pub fn Challenge.changes_seat(self) -> Bool { not @seated.is_empty() }
+
+pub fn Challenge.size(self) -> Size { @papers.sum(ballot => ballot.papers) }
+
+// One round as a scrutineer sees it. Its challenges are the smallest that was found, and then the
+// smallest that changes a seat if that's another one.
+pub data Lookout {
+  key round: Size,
+  margin: Margin?,
+  gap: Thousandths?,
+  challenges: List<Challenge>,
+}
+
+pub fn Lookout.is_close(self, few: Few) -> Bool {
+  not @challenges.is_empty() or (@gap is some(gap) and gap <= few * one_vote)
+}
+
+pub fn Lookout.changes_seat(self) -> Bool { @challenges.any(challenge => challenge.changes_seat()) }
+
+// There's one for each round.
+pub fn lookouts(contest: Contest, few: Few) -> List<Lookout> {
+  official = Count.complete(contest)
+  trials = trials_at_margins(contest, few) + trials_of_one_ranking(contest, few)
+  found = trials.filter_map(papers => try_challenge(contest, official, papers))
+  List.filled_by(official.rounds.size, at => {
+    round = official.rounds[at]
+    margin = margin_of(round, official.quota)
+    Lookout {
+      round: at + 1,
+      margin,
+      gap: margin.map(it => it.gap(round, official.quota)),
+      challenges: best_of(found.filter(challenge => challenge.round == at + 1)),
+    }
+  })
+}
+
+fn best_of(challenges: [Challenge]) -> List<Challenge> {
+  smallest = challenges.min_by(it => (it.size(), not it.changes_seat())) else return []
+  for_seat = challenges.filter(it => it.changes_seat()).min_by(it => it.size())
+  if for_seat is some(other) and not smallest.changes_seat() {
+    [smallest, other]
+  } else {
+    [smallest]
+  }
+}
+
+fn try_challenge(contest: Contest, official: Count, papers: [Ballot]) -> Challenge? {
+  recount = Count.complete(contest.without(papers))
+  if recount.board.cast == 0 { return none }
+  seated = recount.winners().filter(it => not official.winners().has(it))
+  unseated = official.winners().filter(it => not recount.winners().has(it))
+
+  // A count that just stops sooner or later has eliminated the same people in the same order.
+  (before, after) = (official.eliminated(), recount.eliminated())
+  if seated.is_empty() and (before.starts_with(after) or after.starts_with(before)) { return none }
+
+  var round = 1
+  while round < official.rounds.size
+      and official.rounds[round - 1].next == recount.rounds[round - 1].next {
+    round += 1
+  }
+
+  (replaces, instead) = (official.rounds[round - 1].next, recount.rounds[round - 1].next)
+  Challenge { papers, round, replaces, instead, seated, unseated }
+}
+
+// Takes papers from each candidate who is just above a round's margin.
+fn trials_at_margins(contest: Contest, few: Few) -> List<List<Ballot>> {
+  var trials = List<List<Ballot>>(), count = Count(contest)
+  loop {
+    for suspect in suspects(count, few) {
+      for size in 1..=few { trials.push(weightiest_papers(count, suspect, size)) }
+    }
+
+    if count.is_over() { return trials }
+    count.finish_round()
+  }
+}
+
+fn suspects(count: Count, few: Few) -> List<Candidate> {
+  round = count.latest()
+  margin = margin_of(round, count.quota) else return []
+
+  // A paper can close a gap by more than its value, since it also lowers the quota.
+  reach = margin.floor(round, count.quota) + 2 * few * one_vote
+  above = if margin is :elimination(_, behind) {
+    round.continuing().filter(it => it != behind)
+  } else {
+    [margin.leader()].list()
+  }
+
+  above.filter(candidate => round.totals.votes(candidate) <= reach)
+}
+
+// Those that arrived last are preferred, since they did the least in earlier rounds.
+fn weightiest_papers(count: Count, candidate: Candidate, size: Size) -> List<Ballot> {
+  held = count.board.bundles.filter(bundle => bundle.is_with(candidate))
+  var chosen = List<Ballot>(), wanted = size
+  for bundle in held.sorted_by(it => (-it.value, -count.round_of_arrival(it.sender))) {
+    if wanted == 0 { break }
+    papers = min(wanted, bundle.papers)
+    chosen.push(Ballot { ranking: bundle.ranking, papers })
+    wanted -= papers
+  }
+
+  chosen
+}
+
+// Any paper can matter through the quota or a surplus, wherever it lies. A large contest has too
+// many rankings to try them all.
+fn trials_of_one_ranking(contest: Contest, few: Few) -> List<List<Ballot>> {
+  var trials = List<List<Ballot>>()
+  if contest.ballots.size > all_tried_up_to { return trials }
+  for ballot in contest.ballots {
+    for papers in 1..=min(few, ballot.papers) { trials.push([Ballot { ..ballot, papers }]) }
+  }
+
+  trials
+}

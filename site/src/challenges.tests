@@ -1,0 +1,76 @@
+import ./entry { harbour, riverside }
+import ./helpers { Drawn, contest_of }
+
+fn close_rounds(contest: Contest, few: Few) -> List<Size> {
+  lookouts(contest, few).filter(it => it.is_close(few)).map(it => it.round)
+}
+
+test "each round of the harbour count has the margin that its sheet shows" {
+  found = lookouts(harbour.contest(), 3)
+  expect found.map(it => it.gap) == [25_000, 3124, 1000, 18_968, 1968, 1687, none]
+  expect found.map(it => it.margin) == [
+    :quota(0),
+    :elimination(1, 4),
+    :elimination(2, 1),
+    :elimination(6, 2),
+    :quota(6),
+    :elimination(3, 5),
+    none,
+  ]
+}
+
+test "one paper changes the harbour's order of elimination, and two change a seat" {
+  found = lookouts(harbour.contest(), 3)
+  expect found[2].challenges.map(it => (it.size(), it.changes_seat())) == [(1, false)]
+  expect found[5].challenges.map(it => (it.size(), it.changes_seat())) == [(2, true)]
+  expect close_rounds(harbour.contest(), 3) == [3, 5, 6]
+  expect close_rounds(harbour.contest(), 1) == [3]
+}
+
+test "two papers leave the riverside's winners alone, but three don't" {
+  expect not lookouts(riverside.contest(), 2).any(it => it.changes_seat())
+  expect lookouts(riverside.contest(), 3)[7].changes_seat()
+}
+
+test "a challenge can mix papers that are marked differently" {
+  contest = contest_of(3, 1, [(5, "A"), (1, "BA"), (1, "BC"), (1, "B"), (1, "BCA"), (3, "CB")])
+  expect lookouts(contest, 1)[0].challenges == []
+  expect lookouts(contest, 2)[0].challenges.map(it => it.size()) == [2]
+}
+
+test "a landslide has no close rounds" {
+  expect close_rounds(contest_of(3, 1, [(90, "A"), (20, "B"), (10, "C")]), 10) == []
+}
+
+test "ruling out the only paper is no challenge" {
+  expect lookouts(contest_of(2, 1, [(1, "B")]), 1)[0].challenges == []
+}
+
+// Two counts differ if their winners do, or if at some turn they eliminate different people.
+fn differs(official: Count, recount: Count) -> Bool {
+  (ours, theirs) = (official.eliminated(), recount.eliminated())
+  not official.winners().all(winner => recount.winners().has(winner))
+    or List.filled_by(min(ours.size, theirs.size), at => ours[at] != theirs[at]).has(true)
+}
+
+test "every listed challenge is of real papers, and does what it says" (drawn: Drawn) {
+  contest = drawn.contest()
+  official = Count.complete(contest)
+  for challenge in lookouts(contest, 3).flat_map(it => it.challenges) {
+    recount = Count.complete(contest.without(challenge.papers))
+    expect 1 <= challenge.size() <= 3 and recount.board.cast == contest.papers() - challenge.size()
+    expect differs(official, recount)
+    expect challenge.changes_seat() == recount.winners().any(it => not official.winners().has(it))
+    for at in 0..challenge.round - 1 { expect recount.rounds[at].next == official.rounds[at].next }
+  }
+}
+
+test "no single paper that matters is missed" (drawn: Drawn) {
+  contest = drawn.contest()
+  official = Count.complete(contest)
+  matters = contest.papers() > 1
+    and contest.ballots.any(ballot => differs(official, Count.complete(contest.without([
+      Ballot { ..ballot, papers: 1 },
+    ]))))
+  expect lookouts(contest, 1).any(it => not it.challenges.is_empty()) == matters
+}

@@ -20,3 +20,8 @@ h1 span { color: var(--primary-text); font-style: italic; font-weight: 400 }
 
 #facts { margin: 0; color: var(--muted-foreground); overflow-wrap: anywhere }
 #facts b { color: var(--foreground) }
+
+@media (width >= 70rem) {
+  main { grid-template-columns: minmax(0, 1fr) clamp(18rem, 24vw, 23rem) }
+  .masthead { grid-column: 1 / -1 }
+}

@@ -3,11 +3,13 @@ import widgets/tooltips
 import ./counting_table { CountingTable }
 import ./session
 import ./votes { brief }
+import ./watch_list { WatchList }
 
 view Page() {
   <main>
     <Masthead/>
     <CountingTable/>
+    <WatchList/>
     <tooltips.Tooltips/>
   </main>
 }

@@ -63,12 +63,10 @@ pub fn lookouts(contest: Contest, few: Few) -> List<Lookout> {
 
 fn best_of(challenges: [Challenge]) -> List<Challenge> {
   smallest = challenges.min_by(it => (it.size(), not it.changes_seat())) else return []
-  for_seat = challenges.filter(it => it.changes_seat()).min_by(it => it.size())
-  if for_seat is some(other) and not smallest.changes_seat() {
-    [smallest, other]
-  } else {
-    [smallest]
-  }
+  if smallest.changes_seat() { return [smallest] }
+  for_seat =
+    challenges.filter(it => it.changes_seat()).min_by(it => it.size()) else return [smallest]
+  [smallest, for_seat]
 }
 
 fn try_challenge(contest: Contest, official: Count, papers: [Ballot]) -> Challenge? {

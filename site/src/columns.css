@@ -33,6 +33,8 @@ h3 {
   white-space: nowrap;
 }
 
+.watched h3::before { content: "★ " / ""; font-size: 0.8em }
+
 .standing {
   display: flex;
   justify-content: center;

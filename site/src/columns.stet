@@ -38,6 +38,7 @@ view PaperColumn(column: Column) {
     class.neutral={@owner is none}
     class.out={@standing == :eliminated}
     class.source={@is_source}
+    class.watched={@owner is not none and @owner == session.watched}
     class.aimed={hand.aimed == column}
     class.refused={hand.remark?.refused_at == column}
     style.--hue={hue_of(@owner)}

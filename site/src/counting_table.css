@@ -19,7 +19,7 @@ header, footer {
 }
 
 h2, p { margin: 0 }
-h2 { font: 700 1.3rem / 1.2 var(--font-heading) }
+h2 { flex: 1 1 14rem; overflow-wrap: anywhere; font: 700 1.3rem / 1.2 var(--font-heading) }
 
 .controls { display: flex; flex-wrap: wrap; gap: 0.35rem }
 

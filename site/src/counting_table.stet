@@ -2,6 +2,7 @@
 import ./columns { Columns }
 import ./commentary { heading }
 import ./hand
+import ./round_track { RoundTrack }
 import ./session
 import ./tray { Tray }
 import ./votes { brief, exact }
@@ -10,6 +11,7 @@ pub view CountingTable() {
   <section id="table" class="counting-table dark" aria-label="Counting table">
     <header>
       <h2>{heading(session.count, session.names)}</h2>
+      <RoundTrack/>
       <Controls/>
     </header>
     <Columns/>

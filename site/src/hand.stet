@@ -67,3 +67,9 @@ pub fn finish_round() {
   session.play(:finish_round)
   @remark = none
 }
+
+pub fn go_to(round: Size) {
+  session.go_to(round)
+  @remark = none
+  Window.scroll_into_view("table")
+}

@@ -1,4 +1,6 @@
 // The contest that's on the table, and how far its count has got.
+import ./challenges { Few }
+import ./contest { Candidate }
 import ./count { Count }
 import ./entry { harbour }
 import ./piles { tallest_column }
@@ -7,6 +9,9 @@ import ./totals { Totals }
 
 // A first visit opens with parcels ready to carry.
 pub var progress = Progress { carried: some([]) }
+
+pub var few: Few = 3
+pub var watched: Candidate? = none
 
 pub live entry = harbour
 pub live contest = @entry.contest() catch _ { panic("the entry can't be counted") }
@@ -21,5 +26,14 @@ pub live count = @progress.resume(@between_rounds)
 pub live totals = Totals(@count.board)
 pub live tallest = tallest_column(@complete)
 
+pub live lookouts = challenges.lookouts(@contest, @few)
+
 // Fails, and changes nothing, if the board refuses the move.
 pub fn play(move: Move) { @progress = @progress.after(move, @count) }
+
+pub fn go_to(round: Size) { @progress = Progress { rounds_done: round } }
+
+pub fn set_few(few: Few) { @few = few }
+
+// A number that's no candidate's stands for nobody in particular.
+pub fn watch(candidate: Int) { @watched = Candidate.of(candidate) }

@@ -32,6 +32,16 @@ p { margin: 0 }
 .question { color: var(--brass); font: 700 1.75rem / 1.2 var(--font-heading) }
 .rule { max-width: 28rem; color: var(--chalk-faint) }
 
+#warning {
+  display: flex;
+  align-items: center;
+  gap: 0.45rem;
+  padding: 0.3rem 0.8rem;
+  border-radius: 1rem;
+  background: var(--brass);
+  color: var(--ink);
+}
+
 #remark { min-height: 1.5rem }
 .remark { display: flex; align-items: center; gap: 0.45rem; color: #b4efc6 }
 .tray:not(.open) .remark { justify-content: center }

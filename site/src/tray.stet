@@ -1,6 +1,7 @@
 // The front of the table. It spreads out the parcels that are waiting in a column, or else says how
 // the latest round ended.
 import icons { Icon }
+import ./advice { warning }
 import ./commentary { are_elected, outcome, papers_in_words, working }
 import ./contest { Candidate }
 import ./hand
@@ -43,6 +44,9 @@ view Interval() {
         "The largest surplus is shared first. If there's none, whoever has the fewest votes is"
         " eliminated. Choose a column above."
       </p>
+    }
+    if warning(session.lookouts[session.count.rounds.size - 1]) is some(words) {
+      <p id="warning"><Icon name={icons.flag}/>{words}</p>
     }
   </div>
 }

@@ -1,0 +1,76 @@
+// Puts margins and challenges into words for a scrutineer.
+import ./challenges { Challenge, Lookout }
+import ./commentary { listed }
+import ./contest { Ballot, Candidate }
+import ./margins { Margin }
+import ./votes { Thousandths, in_words }
+
+pub fn margin_in_words(margin: Margin, gap: Thousandths, names: [Text]) -> Text {
+  votes = in_words(gap)
+  match margin {
+    :elimination(ahead, behind) if gap == 0 =>
+      "{names[behind]} goes out on a tie with {names[ahead]}."
+    :elimination(ahead, behind) => "{names[behind]} goes out, {votes} behind {names[ahead]}."
+    :quota(ahead) => "{names[ahead]} is over the quota by {votes}."
+    :surpluses(ahead, behind) if gap == 0 =>
+      "{names[ahead]}'s surplus moves first, on a tie with {names[behind]}'s."
+    :surpluses(ahead, behind) =>
+      "{names[ahead]}'s surplus moves first, {votes} larger than {names[behind]}'s."
+    :last_seat(ahead, behind) =>
+      "{names[ahead]} takes the last seat, {votes} ahead of {names[behind]}."
+  }
+}
+
+pub fn marks_of(ballot: Ballot, names: [Text]) -> Text {
+  ballot.ranking.map(choice => names[choice]).join(" › ")
+}
+
+pub fn consequence(challenge: Challenge, names: [Text]) -> Text {
+  turn = match challenge.instead {
+    :eliminate(loser) => "{names[loser]} goes out next instead"
+    :share(winner) => "{names[winner]}'s surplus moves next instead"
+    :declare => "The count ends here"
+  }
+
+  if not challenge.changes_seat() {
+    return "{turn}. The order of elimination changes, but not the winners."
+  }
+
+  verb = if challenge.seated.size == 1 { "wins" } else { "win" }
+  "{turn}, and {listed(challenge.seated, names)} {verb} in place of {listed(challenge.unseated, names)}."
+}
+
+// It's shown before the next step is called, so it names nobody.
+pub fn warning(lookout: Lookout) -> Text? {
+  challenge = try lookout.challenges.last()
+  papers = challenge.size().with_noun("challenged paper", "challenged papers")
+  prize = if challenge.changes_seat() { "a seat" } else { "the order of elimination" }
+  "Look closely: {papers} could change {prize} here."
+}
+
+// What a challenge would do for the candidate whom a scrutineer is watching for.
+pub table Stake | is_welcome: Bool | words: Str {
+  wins_seat     | true             | "would win a seat"
+  loses_seat    | false            | "would lose their seat"
+  is_spared     | true             | "would survive this round"
+  goes_out      | false            | "would go out in this round"
+}
+
+pub fn stake_of(candidate: Candidate, challenge: Challenge) -> Stake? {
+  if challenge.seated.has(candidate) { return :wins_seat }
+  if challenge.unseated.has(candidate) { return :loses_seat }
+  if challenge.replaces == :eliminate(candidate) and challenge.instead != :declare {
+    return :is_spared
+  }
+
+  if challenge.instead == :eliminate(candidate) { return :goes_out }
+  none
+}
+
+expect margin_in_words(:elimination(0, 1), 0, ["A", "B"]) == "B goes out on a tie with A."
+
+expect margin_in_words(:last_seat(0, 1), 1500, ["A", "B"])
+  == "A takes the last seat, 1.500 votes ahead of B."
+
+expect margin_in_words(:surpluses(1, 0), 1000, ["A", "B"])
+  == "B's surplus moves first, 1 vote larger than A's."

@@ -1,0 +1,103 @@
+// The list of rounds where a few challenged papers could matter.
+import icons { Icon }
+import ./advice { consequence, margin_in_words, marks_of, stake_of }
+import ./challenges { Challenge, Few, Lookout, all_tried_up_to, max_few }
+import ./commentary { papers_in_words }
+import ./hand
+import ./session
+
+pub view WatchList() {
+  live close = session.lookouts.filter(lookout => lookout.is_close(session.few))
+
+  <aside class="watch-list" aria-labelledby="watch-title">
+    <h2 id="watch-title">"Where to look"</h2>
+    <Settings/>
+    if @close.is_empty() {
+      <p class="all-clear">
+        "Every margin is wider than {session.few.with_noun("vote", "votes")}, and no challenge that was"
+        " tried changed the order of elimination or the winners."
+      </p>
+    }
+    <ol>
+      for lookout in @close { <CloseRound lookout={lookout}/> }
+    </ol>
+    <p class="small-print">
+      "Each challenge is checked by a full recount without those papers. The search tries the papers"
+      " just above each margin"
+      if session.contest.ballots.size <= all_tried_up_to { ", and each ranking by itself" }
+      ". Another mix of papers could matter too."
+    </p>
+  </aside>
+}
+
+view Settings() {
+  <div class="settings">
+    <label>
+      "I'm watching for"
+      <select value={session.watched else -1} on.change={session.watch(value)}>
+        <option value="-1">"Everyone"</option>
+        for candidate, name in session.names key candidate {
+          <option value="{candidate}">{name}</option>
+        }
+      </select>
+    </label>
+    <label>
+      "Challenging up to"
+      <select
+        value={Int(session.few)}
+        on.change={if Few.of(value) is some(few) { session.set_few(few) }}
+      >
+        for few in 1..=max_few { <option value="{few}">{papers_in_words(few)}</option> }
+      </select>
+    </label>
+  </div>
+}
+
+view CloseRound(lookout: Lookout) {
+  <li
+    class="close-round"
+    class.seat={lookout.changes_seat()}
+    class.order={not lookout.challenges.is_empty()}
+  >
+    <header>
+      <h3>
+        <button class="link" on.click={hand.go_to(lookout.round)}>
+          "End of round {lookout.round}"
+        </button>
+      </h3>
+      if lookout.changes_seat() {
+        <span class="badge danger">"A seat at stake"</span>
+      } else if lookout.challenges.is_empty() {
+        <span class="badge">"Narrow"</span>
+      } else {
+        <span class="badge warning">"Order at stake"</span>
+      }
+    </header>
+    if lookout.margin is some(margin) and lookout.gap is some(gap) {
+      <p class="margin">{margin_in_words(margin, gap, session.names)}</p>
+    }
+    for at, challenge in lookout.challenges key at { <Suggestion challenge={challenge}/> }
+    if lookout.challenges.is_empty() {
+      <p class="harmless">"No challenge was found that turns the count here."</p>
+    }
+  </li>
+}
+
+view Suggestion(challenge: Challenge) {
+  <div class="challenge">
+    <p>
+      <b>"With {papers_in_words(challenge.size())} ruled out: "</b>
+      {consequence(challenge, session.names)}
+    </p>
+    <ul class="struck-papers">
+      for at, ballot in challenge.papers key at {
+        <li>"{ballot.papers} × {marks_of(ballot, session.names)}"</li>
+      }
+    </ul>
+    if session.watched is some(watched) and stake_of(watched, challenge) is some(stake) {
+      <p class="stake" class.success={stake.is_welcome} class.danger={not stake.is_welcome}>
+        <Icon name={icons.eye}/> "{session.names[watched]} {stake.words}."
+      </p>
+    }
+  </div>
+}

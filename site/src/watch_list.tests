@@ -1,0 +1,58 @@
+import test_tabs { css, open_tab }
+import ./page_helpers { votes_in }
+
+with test_tabs
+
+test "the close rounds are listed with their margins and the papers to challenge" {
+  tab = open_tab("/")
+  expect tab.texts(css(".close-round h3")) == ["End of round 3", "End of round 5", "End of round 6"]
+  expect tab.texts(css(".close-round .badge")) == ["Order at stake", "Narrow", "A seat at stake"]
+  expect tab.texts(css(".margin")) == [
+    "Bruno goes out, 1 vote behind Cleo.",
+    "Greta is over the quota by 1.968 votes.",
+    "Farid goes out, 1.687 votes behind Dev.",
+  ]
+  expect tab.texts(css(".challenge > p:first-child")) == [
+    "With 1 paper ruled out: Cleo goes out next instead. The order of elimination changes, but not the winners.",
+    "With 2 papers ruled out: Dev goes out next instead, and Farid wins in place of Dev.",
+  ]
+  expect tab.texts(css(".struck-papers li"))
+    == ["1 × Cleo › Greta › Farid", "2 × Bruno › Esme › Dev"]
+  expect tab.texts(css(".round-track .close")) == ["3", "5", "6"]
+}
+
+test "a smaller challenge has fewer places to look" {
+  tab = open_tab("/")
+  tab.type("Challenging up to", "1 paper")
+  expect tab.texts(css(".close-round h3")) == ["End of round 3"]
+}
+
+test "a scrutineer is told what's at stake for their own candidate" {
+  tab = open_tab("/")
+  for (name, stakes) in [
+    ("Dev", "Dev would lose their seat."),
+    ("Farid", "Farid would win a seat."),
+    ("Bruno", "Bruno would survive this round."),
+    ("Cleo", "Cleo would go out in this round."),
+    ("Amara", ""),
+  ] {
+    tab.type("I'm watching for", name)
+    expect tab.texts(css(".stake")).join(" ") == stakes
+    expect tab.texts(css(".watched h3")) == [name]
+  }
+
+  tab.type("I'm watching for", "Everyone")
+  expect tab.count(css(".watched")) == 0
+}
+
+test "a listed round can be put on the table" {
+  tab = open_tab("/")
+  tab.click("End of round 6")
+  expect tab.is_visible("Round 6 is counted")
+  expect votes_in(tab) == "68.000 0.000 0.000 60.500 0.000 58.813 68.000 14.589"
+  expect tab.texts(css("#warning"))
+    == ["Look closely: 2 challenged papers could change a seat here."]
+  tab.click("Go to the end of round 1")
+  expect votes_in(tab) == "93.000 27.000 28.000 28.000 22.000 32.000 40.000 0.000"
+  expect tab.count(css("#warning")) == 0
+}

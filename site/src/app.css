@@ -21,7 +21,12 @@ h1 span { color: var(--primary-text); font-style: italic; font-weight: 400 }
 #facts { margin: 0; color: var(--muted-foreground); overflow-wrap: anywhere }
 #facts b { color: var(--foreground) }
 
+#sheet { margin-top: 1rem }
+#sheet h2 { margin: 0 0 0.6rem; font: 700 1.3rem / 1.2 var(--font-heading) }
+
 @media (width >= 70rem) {
   main { grid-template-columns: minmax(0, 1fr) clamp(18rem, 24vw, 23rem) }
-  .masthead { grid-column: 1 / -1 }
+  .masthead, main > :global(#rules) { grid-column: 1 / -1 }
+  main > :global(aside) { grid-row: span 2 }
+  main { grid-template-rows: auto auto 1fr }
 }

@@ -1,6 +1,8 @@
 // A practice table for counting ranked ballots.
 import widgets/tooltips
+import ./count_sheet { CountSheet }
 import ./counting_table { CountingTable }
+import ./rules { Rules }
 import ./session
 import ./votes { brief }
 import ./watch_list { WatchList }
@@ -10,6 +12,11 @@ view Page() {
     <Masthead/>
     <CountingTable/>
     <WatchList/>
+    <section id="sheet" aria-labelledby="sheet-title">
+      <h2 id="sheet-title">"Count sheet"</h2>
+      <CountSheet count={session.count} names={session.names} label="Count sheet"/>
+    </section>
+    <Rules/>
     <tooltips.Tooltips/>
   </main>
 }

@@ -4,6 +4,7 @@ import ./advice { consequence, margin_in_words, marks_of, stake_of }
 import ./challenges { Challenge, Few, Lookout, all_tried_up_to, max_few }
 import ./commentary { papers_in_words }
 import ./hand
+import ./recount { Recount }
 import ./session
 
 pub view WatchList() {
@@ -84,6 +85,8 @@ view CloseRound(lookout: Lookout) {
 }
 
 view Suggestion(challenge: Challenge) {
+  var shows_recount = false
+
   <div class="challenge">
     <p>
       <b>"With {papers_in_words(challenge.size())} ruled out: "</b>
@@ -98,6 +101,16 @@ view Suggestion(challenge: Challenge) {
       <p class="stake" class.success={stake.is_welcome} class.danger={not stake.is_welcome}>
         <Icon name={icons.eye}/> "{session.names[watched]} {stake.words}."
       </p>
+    }
+    <button
+      class="link"
+      aria-label="See the recount without {papers_in_words(challenge.size())}, for round {challenge.round}"
+      on.click={@shows_recount = true}
+    >
+      "See the recount"
+    </button>
+    if @shows_recount {
+      <Recount challenge={challenge} on.close={@shows_recount = false}/>
     }
   </div>
 }

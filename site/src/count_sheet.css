@@ -1,0 +1,29 @@
+.count-sheet { min-width: 0; font-variant-numeric: tabular-nums }
+.count-sheet :global(td) { height: 2.5rem; padding-block: 0.15rem }
+.count-sheet :global(tbody tr:last-child) { --row-background: var(--muted); font-weight: 700 }
+
+.line-label.candidate::before {
+  content: "";
+  display: inline-block;
+  width: 0.7rem;
+  height: 0.7rem;
+  margin-inline-end: 0.5rem;
+  border-radius: 2px;
+  background: var(--tint);
+}
+
+.figure { display: inline-grid; justify-items: end; line-height: 1.15; vertical-align: middle }
+.change { color: var(--muted-foreground); font-size: 0.7rem }
+.amount { display: flex; align-items: center; gap: 0.2rem }
+.nothing .amount { color: var(--muted-foreground) }
+
+[data-mark="elected"] .amount {
+  margin-inline-end: -0.3rem;
+  padding: 0.05rem 0.3rem;
+  border-radius: 0.25rem;
+  background: var(--brass);
+  color: var(--ink);
+  font-weight: 700;
+}
+
+[data-mark="last"] .amount { color: var(--destructive) }

@@ -1,0 +1,60 @@
+// The count sheet, which has each round's totals side by side.
+import icons { Icon }
+import extra/data_table
+import ./count { Count }
+import ./hues { hue_of }
+import ./sheet { Figure, Line, caption, lines_of, signed }
+import ./votes { exact }
+
+// The longest sheet fits on one page of this size.
+const whole_sheet = data_table.Query { page_size: 50 }
+
+pub view CountSheet(count: Count, names: List<Text>, label: Str) {
+  live columns = [data_table.column("label", "Round", sortable: false)] + List.filled_by(
+    count.rounds.size,
+    at => data_table.column(
+      "{at}",
+      "{at + 1}. {caption(count, at + 1, names)}",
+      numeric: true,
+      has_data: false,
+    ),
+  )
+  live table =
+    data_table.table(lines_of(count, names), line => "{line.place}", @columns, whole_sheet)
+
+  <div class="count-sheet">
+    <data_table.Table table={@table} label={label} cards={false} class="pin-first">
+      view cell(line, field) {
+        if field.to_int() is some(at) {
+          if line.figures.get(at) is some(figure) { <Amount figure={figure}/> }
+        } else {
+          <Label line={line}/>
+        }
+      }
+    </data_table.Table>
+  </div>
+}
+
+view Label(line: Line) {
+  <span
+    class="line-label tinted"
+    class.candidate={line.candidate is not none}
+    style.--hue={hue_of(line.candidate)}
+  >
+    {line.label}
+  </span>
+}
+
+view Amount(figure: Figure) {
+  <span class="figure" class.nothing={figure.votes == 0} data-mark={figure.mark}>
+    if figure.change != 0 { <small class="change">{signed(figure.change)}</small> " " }
+    <span class="amount">
+      match figure.mark {
+        some(:elected) => <Icon name={icons.award} role="img" aria-label="Elected"/>
+        some(:last) => <Icon name={icons.x} role="img" aria-label="Eliminated"/>
+        none => {}
+      }
+      {exact(figure.votes)}
+    </span>
+  </span>
+}

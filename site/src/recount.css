@@ -1,0 +1,3 @@
+.recount { width: min(68rem, 96vw); max-width: none }
+h2 { font-family: var(--font-heading) }
+footer { display: flex; justify-content: end; margin-top: 1rem }

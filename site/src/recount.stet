@@ -1,0 +1,26 @@
+// The whole count as it would go without some challenged papers.
+import widgets/dialog
+import ./advice { marks_of }
+import ./challenges { Challenge }
+import ./commentary { are_elected, papers_in_words }
+import ./count { Count }
+import ./count_sheet { CountSheet }
+import ./session
+import ./votes { brief }
+
+pub view Recount(challenge: Challenge, on.close) {
+  live recount = Count.complete(session.contest.without(challenge.papers))
+  live struck =
+    challenge.papers.map(ballot => "{ballot.papers} × {marks_of(ballot, session.names)}")
+
+  <dialog.Dialog class="recount" aria-labelledby="recount-title" on.close={on.close()}>
+    <h2 id="recount-title">"The recount, with {papers_in_words(challenge.size())} ruled out"</h2>
+    <p id="recount-summary">
+      "Without {@struck.join(" and ")}, the quota is {brief(@recount.quota)}, and the count takes"
+      " another turn after round {challenge.round}. "
+      <b>"{are_elected(@recount.winners(), session.names)}."</b>
+    </p>
+    <CountSheet count={@recount} names={session.names} label="Recount sheet"/>
+    <footer><button on.click={on.close()}>"Close"</button></footer>
+  </dialog.Dialog>
+}

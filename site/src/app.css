@@ -15,6 +15,8 @@ main {
   gap: 0.25rem 1.25rem;
 }
 
+.links { display: flex; gap: 0.4rem; align-self: center; margin-inline-start: auto }
+
 h1 { margin: 0; font-size: 1.5rem }
 h1 span { color: var(--primary-text); font-style: italic; font-weight: 400 }
 

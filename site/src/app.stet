@@ -1,7 +1,9 @@
 // A practice table for counting ranked ballots.
+import icons { Icon }
 import widgets/tooltips
 import ./count_sheet { CountSheet }
 import ./counting_table { CountingTable }
+import ./editor { Editor }
 import ./rules { Rules }
 import ./session
 import ./votes { brief }
@@ -17,6 +19,7 @@ view Page() {
       <CountSheet count={session.count} names={session.names} label="Count sheet"/>
     </section>
     <Rules/>
+    <Editor/>
     <tooltips.Tooltips/>
   </main>
 }
@@ -30,5 +33,11 @@ view Masthead() {
       " · {session.totals.cast.with_noun("paper", "papers")}"
       " · quota {brief(session.count.quota)}"
     </p>
+    <div class="links">
+      <a class="button ghost" href="#rules">"Rules"</a>
+      <button class="primary" on.click={editor.open()}>
+        <Icon name={icons.clipboard_paste}/> "Paste ballots"
+      </button>
+    </div>
   </header>
 }

@@ -2,6 +2,7 @@
 import ./board { Parcel, Refusal }
 import ./commentary
 import ./count { Step }
+import ./entry { Entry }
 import ./papers { Column }
 import ./piles { Waiting, waiting_parcels }
 import ./session
@@ -72,4 +73,9 @@ pub fn go_to(round: Size) {
   session.go_to(round)
   @remark = none
   Window.scroll_into_view("table")
+}
+
+pub fn lay_out(entry: Entry) {
+  session.lay_out(entry)
+  (@remark, @picked) = (none, none)
 }

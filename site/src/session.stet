@@ -2,7 +2,7 @@
 import ./challenges { Few }
 import ./contest { Candidate }
 import ./count { Count }
-import ./entry { harbour }
+import ./entry { Entry, harbour }
 import ./piles { tallest_column }
 import ./progress { Move, Progress }
 import ./totals { Totals }
@@ -13,7 +13,7 @@ pub var progress = Progress { carried: some([]) }
 pub var few: Few = 3
 pub var watched: Candidate? = none
 
-pub live entry = harbour
+pub var entry = harbour
 pub live contest = @entry.contest() catch _ { panic("the entry can't be counted") }
 pub live names = @contest.names
 
@@ -30,6 +30,13 @@ pub live lookouts = challenges.lookouts(@contest, @few)
 
 // Fails, and changes nothing, if the board refuses the move.
 pub fn play(move: Move) { @progress = @progress.after(move, @count) }
+
+// The same candidate is still watched if they're standing in the new contest.
+pub fn lay_out(entry: Entry) {
+  name = @watched.map(candidate => @names[candidate])
+  (@entry, @progress) = (entry, Progress {})
+  @watched = @names.find_where(other => other == name).map(at => Candidate(at))
+}
 
 pub fn go_to(round: Size) { @progress = Progress { rounds_done: round } }
 

@@ -1,0 +1,169 @@
+// The form where ballots are pasted. Nothing reaches the table until all of it can be read.
+import icons { Icon }
+import uploads
+import extra/code_view { CodeField, Mark }
+import widgets/dialog
+import ./commentary { papers_in_words }
+import ./entry { Entry, Obstacle, contest_from, samples }
+import ./hand
+import ./reading { Problem, Reading, explain, read_ballots }
+import ./session
+
+const most_problems_shown = 4
+
+var is_open = false
+
+// Escape closes the form but keeps what was typed. Only Cancel throws that away.
+var has_draft = false
+var title = ""
+var seats: Int? = none
+var ballots = ""
+var file_problem: Text? = none
+
+live reading = read_ballots(@ballots)
+live obstacle = obstacle_to(@reading, @seats else 0)
+
+fn obstacle_to(reading: Reading, seats: Int) -> Obstacle? {
+  _ = contest_from(reading, seats) catch obstacle { return obstacle }
+  none
+}
+
+pub fn open() {
+  if not @has_draft { fill(session.entry) }
+  @is_open = true
+}
+
+fn fill(entry: Entry) {
+  (@title, @seats, @ballots) = (entry.title, entry.seats, entry.ballots)
+  @file_problem = none
+}
+
+fn close(keeps_draft: Bool) {
+  @has_draft = keeps_draft and draft() != session.entry
+  @is_open = false
+}
+
+fn draft() -> Entry {
+  Entry {
+    title: if @title.is_blank() { "Your contest" } else { @title.trim() },
+    seats: @seats else 0,
+    ballots: @ballots,
+  }
+}
+
+fn submit() {
+  if @obstacle is not none { return }
+  hand.lay_out(draft())
+  close(keeps_draft: false)
+}
+
+action open_file(file: File) {
+  restart if running
+
+  if await Files.read_text(file) is some(text) {
+    (@ballots, @file_problem) = (text, none)
+  } else {
+    @file_problem = "That file isn't UTF-8 text. Save it as CSV or plain text, and try again."
+  }
+}
+
+pub view Editor() {
+  if not @is_open { return }
+  <dialog.AlertDialog
+    class="editor"
+    aria-labelledby="editor-title"
+    on.close={close(keeps_draft: true)}
+  >
+    <form on.submit={submit()}>
+      <h2 id="editor-title">"Ballots for the table"</h2>
+      <Sources/>
+      <div class="fields">
+        <label>"Contest" <input maxlength="60" value={edit @title}/></label>
+        <label>"Seats" <input inputmode="numeric" value={edit @seats}/></label>
+      </div>
+      <div class="paste">
+        <CodeField
+          aria-label="Ballots"
+          value={edit @ballots}
+          marks={marks_for(@reading.problems, @ballots)}
+        />
+        <Formats/>
+      </div>
+      <Verdict/>
+      <footer>
+        <button type="button" on.click={close(keeps_draft: false)}>"Cancel"</button>
+        <button class="primary" disabled={@obstacle is not none}>"Start the count"</button>
+      </footer>
+    </form>
+  </dialog.AlertDialog>
+}
+
+view Sources() {
+  <div class="sources">
+    <button
+      type="button"
+      class="small"
+      on.click={fill(Entry { title: "", seats: @seats else 2, ballots: "" })}
+    >
+      <Icon name={icons.eraser}/> "Clear"
+    </button>
+    <uploads.FileButton
+      class="small"
+      accept=".txt,.csv,.tsv"
+      multiple={false}
+      on.files={for file in value { open_file(file) }}
+    >
+      <Icon name={icons.folder_open}/> "Open a file"
+    </uploads.FileButton>
+    <span class="muted">"or a made-up sample:"</span>
+    for sample in samples key sample.title {
+      <button type="button" class="small" on.click={fill(sample)}>{sample.title}</button>
+    }
+  </div>
+}
+
+view Formats() {
+  <div class="formats">
+    <p>"Put one ranking on each line, with a number in front for several papers alike."</p>
+    <pre>"12 x Ann > Bob > Cat\nBob, Ann"</pre>
+    <p>"To catch misspelled names, list the candidates first."</p>
+    <pre>"Candidates: Ann, Bob, Cat"</pre>
+    <p>"Or paste a spreadsheet with names across the top and a paper in each row."</p>
+    <pre>"Ann, Bob, Cat\n2,   1,   3"</pre>
+  </div>
+}
+
+view Verdict() {
+  problems = @reading.problems
+
+  <div id="verdict" role="status">
+    if @file_problem is some(words) { <p class="danger">{words}</p> }
+    for problem in problems.first_items(most_problems_shown) key problem.line {
+      <p class="danger">"Line {problem.line}: {explain(problem.mistake)}"</p>
+    }
+    match @obstacle {
+      none => {
+        papers = papers_in_words(@reading.ballots.sum(ballot => ballot.papers))
+        <p class="success">
+          "{papers} for {@reading.names.size} candidates: {@reading.names.join(", ")}."
+        </p>
+      }
+      some(:unread_lines) => if problems.size > most_problems_shown {
+        <p class="danger">
+          "And {(problems.size - most_problems_shown).with_noun("more line", "more lines")}."
+        </p>
+      }
+      some(:no_papers) => <p>"Paste some ballots to count."</p>
+      some(:one_candidate) => <p class="danger">"A contest needs at least two candidates."</p>
+      some(:seats(most)) => <p class="danger">
+        "There has to be at least 1 seat, and fewer seats than the {most + 1} candidates."
+      </p>
+    }
+  </div>
+}
+
+fn marks_for(problems: [Problem], text: Str) -> List<Mark> {
+  if problems.is_empty() { return [] }
+  lines = text.lines()
+  problems.map(problem => Mark { line: problem.line, start: 0, end: lines[problem.line - 1].size })
+}

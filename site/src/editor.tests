@@ -1,0 +1,93 @@
+import test_tabs { BrowserTab, css, open_tab, wait }
+import ./page_helpers { remark_in, votes_in }
+
+with test_tabs
+
+fn open_editor() -> BrowserTab {
+  tab = open_tab("/")
+  tab.click("Paste ballots")
+  tab
+}
+
+fn paste(tab: BrowserTab, ballots: Str, seats: Str) {
+  tab.click("Clear")
+  tab.paste("Ballots", ballots)
+  tab.type("Seats", seats)
+}
+
+fn verdict(tab: BrowserTab) -> List<Text> { tab.texts(css("#verdict p")) }
+
+test "pasted ballots replace the contest, and start at the first round" {
+  tab = open_editor()
+  paste(tab, "30 x Ann > Bob\n8 x Bob\n20 x Cat\nann", "2")
+  expect verdict(tab) == ["59 papers for 3 candidates: Ann, Bob, Cat."]
+  tab.click("Start the count")
+  expect tab.texts(css("#facts")) == ["Your contest · 2 seats · 59 papers · quota 20"]
+  expect votes_in(tab) == "31.000 8.000 20.000 0.000"
+  expect tab.texts(css("#result")) == ["Ann and Cat are elected."]
+  expect tab.is_disabled("Show me")
+}
+
+test "lines that can't be read are named, and stop the count" {
+  tab = open_editor()
+  paste(tab, "Candidates: Ann, Bob\nAnn > Bbo\nBob > Bob\nAnn", "1")
+  expect verdict(tab)
+    == ["Line 2: Bbo isn't in the list of candidates.", "Line 3: Bob appears twice."]
+  expect tab.is_disabled("Start the count")
+  tab.press_in("Seats", "enter")
+  expect tab.has_text(css("#facts"), "Harbour Ward")
+}
+
+test "the seats have to leave someone to lose" {
+  tab = open_editor()
+  tab.type("Seats", each("", "0", "7", "two"))
+  expect verdict(tab) == ["There has to be at least 1 seat, and fewer seats than the 7 candidates."]
+  expect tab.is_disabled("Start the count")
+}
+
+test "Escape keeps a half-filled form, and Cancel drops it" {
+  tab = open_editor()
+  paste(tab, "Ann > Bob", "1")
+  tab.press("escape")
+  tab.click("Paste ballots")
+  expect tab.value("Ballots") == "Ann > Bob"
+  tab.click("Cancel")
+  tab.click("Paste ballots")
+  expect tab.value("Contest") == "Harbour Ward" and tab.value("Seats") == "3"
+}
+
+test "a sample replaces the contest, and the candidate who was being watched" {
+  tab = open_tab("/")
+  tab.type("I'm watching for", "Bruno")
+  tab.click("Paste ballots")
+  tab.click("Book club")
+  tab.click("Start the count")
+  expect tab.texts(css("#facts")) == ["Book club · 2 seats · 20 papers · quota 7"]
+  expect tab.count(css(".watched")) == 0
+}
+
+test "a file can be opened" {
+  tab = open_editor()
+  tab.add_file("votes.csv", "text/csv", "A,B,C,D\r\n1,2,,\r\n,,1,2\r\n".bytes)
+  tab.add_file("votes.xls", "text/csv", [0xff, 0xfe, 0xfd])
+  tab.type(css("input[type=file]"), "votes.xls")
+  expect verdict(tab)[0].starts_with("That file isn't UTF-8 text.")
+  tab.type(css("input[type=file]"), "votes.csv")
+  expect verdict(tab) == ["2 papers for 4 candidates: A, B, C, D."]
+}
+
+test "a candidate with no papers goes out with nothing to carry" {
+  tab = open_editor()
+  paste(tab, "Candidates: Ann, Bob, Cat\n20 x Ann\n20 x Bob", "1")
+  tab.click("Start the count")
+  tab.click("Eliminate Cat")
+  expect remark_in(tab) == "Cat is eliminated, with no papers to carry."
+  expect tab.is_visible("Round 2 is counted")
+}
+
+test "a landslide has nowhere to look" {
+  tab = open_editor()
+  paste(tab, "90 x Ann\n20 x Bob", "1")
+  tab.click("Start the count")
+  expect tab.count(css(".close-round")) == 0 and tab.is_visible(css(".all-clear"))
+}

@@ -1,6 +1,7 @@
 // A practice table for counting ranked ballots.
 import icons { Icon }
 import widgets/tooltips
+import ./commands
 import ./count_sheet { CountSheet }
 import ./counting_table { CountingTable }
 import ./editor { Editor }
@@ -10,7 +11,7 @@ import ./votes { brief }
 import ./watch_list { WatchList }
 
 view Page() {
-  <main>
+  <main on.keydown={commands.press(event)}>
     <Masthead/>
     <CountingTable/>
     <WatchList/>

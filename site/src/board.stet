@@ -1,5 +1,6 @@
 // The counting table. It keeps the rules about papers and value, whatever order things are done in.
 // count.stet decides that order.
+import json { Json }
 import ./contest { Candidate, Contest }
 import ./papers { Bundle, Column, Standing, is_continuing, is_next_choice, next_choice }
 import ./surplus { is_marked_down, mark_down }
@@ -7,6 +8,7 @@ import ./votes { Thousandths, Value, one_vote }
 
 // All the papers in one candidate's column that have the same value and the same next choice.
 pub data Parcel { from: Candidate, next: Column, value: Value }
+pub Parcel is Json
 
 pub type Refusal = not_waiting | already_elected | already_eliminated | not_next_choice
 

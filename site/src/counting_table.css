@@ -8,6 +8,7 @@
   background: radial-gradient(ellipse at 50% 20%, #26604e, var(--baize) 75%);
   box-shadow: inset 0 0 1.5rem #0006, 0 0.5rem 1.5rem #2a1c0a33;
   color: var(--chalk);
+  outline: none;
 }
 
 header, footer {
@@ -20,17 +21,6 @@ header, footer {
 
 h2, p { margin: 0 }
 h2 { flex: 1 1 14rem; overflow-wrap: anywhere; font: 700 1.3rem / 1.2 var(--font-heading) }
-
-.controls { display: flex; flex-wrap: wrap; gap: 0.35rem }
-
-button {
-  border: 1px solid #ffffff45;
-  background: #ffffff14;
-  box-shadow: none;
-  color: var(--chalk);
-}
-
-button:hover:enabled { background: #ffffff2e }
 
 footer {
   color: var(--chalk-faint);

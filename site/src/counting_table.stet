@@ -1,14 +1,14 @@
 // The table itself, with its columns and the sum that shows they add up.
 import ./columns { Columns }
+import ./commands { Controls }
 import ./commentary { heading }
-import ./hand
 import ./round_track { RoundTrack }
 import ./session
 import ./tray { Tray }
 import ./votes { brief, exact }
 
 pub view CountingTable() {
-  <section id="table" class="counting-table dark" aria-label="Counting table">
+  <section id="table" class="counting-table dark" aria-label="Counting table" tabindex="-1">
     <header>
       <h2>{heading(session.count, session.names)}</h2>
       <RoundTrack/>
@@ -18,15 +18,6 @@ pub view CountingTable() {
     <Tray/>
     <Ledger/>
   </section>
-}
-
-view Controls() {
-  <div class="controls">
-    <button disabled={session.count.is_over()} on.click={hand.show_me()}>"Show me"</button>
-    <button disabled={session.count.is_over()} on.click={hand.finish_round()}>
-      "Finish round"
-    </button>
-  </div>
 }
 
 view Ledger() {

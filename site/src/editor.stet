@@ -5,7 +5,6 @@ import extra/code_view { CodeField, Mark }
 import widgets/dialog
 import ./commentary { papers_in_words }
 import ./entry { Entry, Obstacle, contest_from, samples }
-import ./hand
 import ./reading { Problem, Reading, explain, read_ballots }
 import ./session
 
@@ -53,7 +52,7 @@ fn draft() -> Entry {
 
 fn submit() {
   if @obstacle is not none { return }
-  hand.lay_out(draft())
+  session.lay_out(draft())
   close(keeps_draft: false)
 }
 

@@ -2,15 +2,17 @@
 import ./board { Parcel, Refusal }
 import ./commentary
 import ./count { Step }
-import ./entry { Entry }
 import ./papers { Column }
 import ./piles { Waiting, waiting_parcels }
 import ./session
 
 // `refused_at` is the column of a move that wasn't allowed.
-pub data Remark { text: Text, refused_at: Column? = none }
+pub data Remark { text: Text, refused_at: Column?, revision: Int }
 
-pub var remark: Remark? = none
+var latest: Remark? = none
+
+// A remark lapses as soon as the table changes again, whatever changed it.
+pub live remark = if @latest?.revision == session.revision { @latest } else { none }
 
 // The column that a dragged parcel is over.
 pub var aimed: Column? = none
@@ -22,7 +24,7 @@ pub live waiting = waiting_parcels(session.count.board)
 pub live in_hand = @waiting[..].get(@waiting.find_where(it => it.parcel == @picked) else 0)
 
 pub fn pick(parcel: Parcel) {
-  if @in_hand?.parcel != parcel { @remark = none }
+  if @in_hand?.parcel != parcel { @latest = none }
   @picked = parcel
 }
 
@@ -38,44 +40,35 @@ pub fn carry(held: Waiting, column: Column) {
   // Putting a parcel back where it came from is a change of mind, and no mistake.
   if column == :candidate(held.parcel.from) { return }
   session.play(:carry(held.parcel, column)) catch Refusal(refusal) {
-    return refuse(commentary.why_not_carried(refusal, held, column, session.names), column)
+    return say(commentary.why_not_carried(refusal, held, column, session.names), refused_at: column)
   }
 
   @picked = none
-  @remark = Remark { text: commentary.delivered(held, session.names) }
+  say(commentary.delivered(held, session.names))
 }
 
 fn call(step: Step) {
   source = step.candidate() else return
   session.play(:call(step)) catch _ {
-    return refuse(commentary.why_not_called(step, session.count, session.names), :candidate(source))
+    reason = commentary.why_not_called(step, session.count, session.names)
+    return say(reason, refused_at: Column.candidate(source))
   }
 
-  @remark = none
   if not session.count.is_carrying() {
-    @remark = Remark { text: "{session.names[source]} is eliminated, with no papers to carry." }
+    say("{session.names[source]} is eliminated, with no papers to carry.")
   }
 }
 
-fn refuse(reason: Text, column: Column) { @remark = Remark { text: reason, refused_at: column } }
+fn say(text: Text, refused_at: Column? = none) {
+  @latest = Remark { text, refused_at, revision: session.revision }
+}
 
 // Makes the next move, and makes it correctly.
 pub fn show_me() {
   if @in_hand is some(held) { carry(held, held.parcel.next) } else { call(session.count.step()) }
 }
 
-pub fn finish_round() {
-  session.play(:finish_round)
-  @remark = none
-}
-
 pub fn go_to(round: Size) {
   session.go_to(round)
-  @remark = none
   Window.scroll_into_view("table")
-}
-
-pub fn lay_out(entry: Entry) {
-  session.lay_out(entry)
-  (@remark, @picked) = (none, none)
 }

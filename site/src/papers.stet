@@ -1,9 +1,11 @@
 // Ballot papers as they lie on the table: where they are, what they're worth and where they go
 // next.
+import json { Json }
 import ./contest { Candidate, Papers }
 import ./votes { Thousandths, Value }
 
 pub type Column = candidate(Candidate) | exhausted
+pub Column is Json
 
 pub fn Column.owner(self) -> Candidate? {
   if self is :candidate(candidate) { candidate } else { none }

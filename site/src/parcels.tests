@@ -64,3 +64,13 @@ test "a finger rests on a parcel to lift it, and an interrupted touch drops noth
 
   expect remark_in(tab) == "20 papers went to Dev, worth 5.360 votes."
 }
+
+test "a parcel that's carried by a key in the middle of its drag isn't dropped as well" {
+  tab = open_table()
+  hold_over(tab, for_dev, "#column-5")
+  tab.press(each("s", "f"))
+  carried = votes_in(tab)
+  tab.pointer_up()
+  expect carried != untouched and votes_in(tab) == carried
+  expect tab.count(css(".aimed, .ghost-parcel, .refusal")) == 0
+}

@@ -1,11 +1,13 @@
 // How far a person has taken the count. The board is always worked out again from this and the
 // ballots, so nothing that's saved or undone can put it in a state that the rules don't allow.
+import json { Json }
 import ./board { Parcel }
 import ./count { Count, Step }
 import ./papers { Column }
 
 // `carried` is none until the next round has been called.
 pub data Progress { rounds_done: Size = 1, carried: List<Parcel>? = none }
+pub Progress is Json
 
 pub type Move = call(Step) | carry(Parcel, Column) | finish_round
 

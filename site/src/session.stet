@@ -1,46 +1,103 @@
-// The contest that's on the table, and how far its count has got.
+// The contest that's on the table, and how far its count has got. It's saved in the browser.
+import json { Json }
+import storage
+import extra/undo
 import ./challenges { Few }
-import ./contest { Candidate }
+import ./contest { Candidate, Contest }
 import ./count { Count }
 import ./entry { Entry, harbour }
 import ./piles { tallest_column }
 import ./progress { Move, Progress }
 import ./totals { Totals }
 
+// The part of the session that Undo covers.
+data Work { entry: Entry, progress: Progress }
+Work is Json
+
+// A candidate is watched by name, so that they still are after the ballots are edited.
+data Interests { few: Few = 3, watched: Text? = none }
+Interests is Json
+
 // A first visit opens with parcels ready to carry.
-pub var progress = Progress { carried: some([]) }
+const first_visit = Work { entry: harbour, progress: Progress { carried: some([]) } }
 
-pub var few: Few = 3
-pub var watched: Candidate? = none
+var history = undo.History<Work>.new(max_steps: 200)
 
-pub var entry = harbour
-pub live contest = @entry.contest() catch _ { panic("the entry can't be counted") }
+// It goes up whenever the work changes.
+pub var revision = 0
+
+live work = storage.slot("count", first_visit, on.outside_change: adopt_other_tab())
+live interests = storage.slot("interests", Interests {})
+
+live saved_entry = @work.value.entry
+pub live (entry, contest) = countable(@saved_entry)
 pub live names = @contest.names
 
 // The count as it will be at the end, as it was after the latest round, and as it is now.
 pub live complete = Count.complete(@contest)
-live rounds_done = @progress.rounds_done
+live rounds_done = @work.value.progress.rounds_done
 live between_rounds = Count.after(@contest, @rounds_done)
-pub live count = @progress.resume(@between_rounds)
+pub live count = @work.value.progress.resume(@between_rounds)
 
 pub live totals = Totals(@count.board)
 pub live tallest = tallest_column(@complete)
 
+pub live few = @interests.value.few
+
+pub live watched =
+  @names.find_where(name => name == @interests.value.watched).map(at => Candidate(at))
+
 pub live lookouts = challenges.lookouts(@contest, @few)
 
-// Fails, and changes nothing, if the board refuses the move.
-pub fn play(move: Move) { @progress = @progress.after(move, @count) }
+pub live can_undo = @history.can_undo()
+pub live can_redo = @history.can_redo()
 
-// The same candidate is still watched if they're standing in the new contest.
-pub fn lay_out(entry: Entry) {
-  name = @watched.map(candidate => @names[candidate])
-  (@entry, @progress) = (entry, Progress {})
-  @watched = @names.find_where(other => other == name).map(at => Candidate(at))
+// The form saves only what can be counted, but storage can be edited by hand.
+fn countable(entry: Entry) -> (Entry, Contest) {
+  (entry, entry.contest() catch _ { return countable(harbour) })
 }
 
-pub fn go_to(round: Size) { @progress = Progress { rounds_done: round } }
+fn save(work: Work) {
+  if work == @work.value { return }
+  @history.record(@work.value)
+  show(work)
+}
 
-pub fn set_few(few: Few) { @few = few }
+fn show(work: Work) {
+  @work.set(work)
+  @revision += 1
+}
+
+// An Undo from here would erase what the other tab did.
+fn adopt_other_tab() {
+  @history.clear()
+  @revision += 1
+}
+
+// Fails, and changes nothing, if the board refuses the move.
+pub fn play(move: Move) {
+  save(Work { entry: @entry, progress: @work.value.progress.after(move, @count) })
+}
+
+pub fn go_to(round: Size) {
+  save(Work { entry: @entry, progress: Progress { rounds_done: round } })
+}
+
+pub fn lay_out(entry: Entry) { save(Work { entry, progress: Progress {} }) }
+
+pub fn step_back() {
+  var restored = copy @work.value
+  if @history.undo(edit restored) { show(restored) }
+}
+
+pub fn step_forward() {
+  var restored = copy @work.value
+  if @history.redo(edit restored) { show(restored) }
+}
+
+pub fn set_few(few: Few) { @interests.set(Interests { ..@interests.value, few }) }
 
 // A number that's no candidate's stands for nobody in particular.
-pub fn watch(candidate: Int) { @watched = Candidate.of(candidate) }
+pub fn watch(candidate: Int) {
+  @interests.set(Interests { ..@interests.value, watched: @names.get(candidate) })
+}

@@ -1,0 +1,92 @@
+import test_tabs { css, open_blank_tab, open_tab }
+import ./page_helpers { remark_in, votes_in }
+
+with test_tabs
+
+const untouched = "92.924 27.000 28.000 28.000 22.000 32.000 40.000 0.000"
+const after_one = "86.224 27.000 28.000 28.000 22.000 38.700 40.000 0.000"
+
+test "a reload keeps a half-carried round, and what's being watched" {
+  tab = open_tab("/")
+  tab.click("Carry to Farid")
+  tab.type("I'm watching for", "Dev")
+  tab.type("Challenging up to", "1 paper")
+  tab.reload()
+  expect votes_in(tab) == after_one and tab.count(css(".parcel")) == 4
+  expect tab.texts(css(".watched h3")) == ["Dev"] and tab.count(css(".close-round")) == 1
+}
+
+test "moves can be undone and redone, and a refused one leaves nothing to undo" {
+  tab = open_tab("/")
+  tab.click("Carry to Dev")
+  expect tab.is_disabled("Undo")
+  tab.click("Carry to Farid")
+  tab.press("f")
+  expect tab.is_visible("Round 2 is counted")
+  tab.press("ctrl+z")
+  expect votes_in(tab) == after_one
+  tab.click("Undo")
+  expect votes_in(tab) == untouched and not remark_in(tab).contains("went to")
+  tab.click("Redo")
+  expect votes_in(tab) == after_one
+}
+
+test "Undo brings back a contest that was replaced" {
+  tab = open_tab("/")
+  tab.press("s")
+  tab.click("Paste ballots")
+  tab.click("Book club")
+  tab.click("Start the count")
+  tab.click("Undo")
+  expect tab.has_text(css("#facts"), "Harbour Ward") and votes_in(tab) == after_one
+}
+
+test "keys pressed in the form don't move papers" {
+  tab = open_tab("/")
+  tab.click("Paste ballots")
+  tab.press_in("Cancel", "f")
+  tab.click("Cancel")
+  expect votes_in(tab) == untouched
+}
+
+test "typing a name's first letter in the list doesn't move papers" {
+  tab = open_tab("/")
+  tab.press_in("I'm watching for", "f")
+  expect votes_in(tab) == untouched
+}
+
+test "two tabs share one count, and neither can undo the other's work" {
+  (first, second) = (open_tab("/"), open_tab("/"))
+  first.click("Carry to Farid")
+  second.click("Carry to Exhausted")
+  expect votes_in(first) == "80.328 27.000 28.000 28.000 22.000 38.700 40.000 5.896"
+  expect votes_in(second) == votes_in(first) and first.is_disabled("Undo")
+  expect not remark_in(first).contains("went to")
+}
+
+test "the count goes on when storage is full" {
+  tab = open_tab("/")
+  tab.set_storage_full(true)
+  tab.click("Carry to Farid")
+  expect votes_in(tab) == after_one
+}
+
+test "saved text that's damaged can't break the table" {
+  tab = open_blank_tab()
+  tab.store(
+    :local,
+    "count",
+    each(
+      "not JSON",
+      `{"entry":{"title":"Bad","seats":9,"ballots":"Ann"},"progress":{"rounds_done":99}}`,
+      `{"entry":{"title":"Bad","seats":9,"ballots":""},"progress":{"rounds_done":0,"carried":[{"from":40,"next":"exhausted","value":1}]}}`,
+    ),
+  )
+  tab.visit("/")
+  expect tab.has_text(css("#facts"), "Harbour Ward") and tab.has_text(css("#ledger"), "= 270")
+}
+
+test "nothing that a person does at random breaks the page" {
+  set_time_limit(120s)
+  open_tab("/").run_random_steps(80)
+}

@@ -4,14 +4,8 @@
 import ./contest { Ballot, Candidate, Contest }
 import ./count { Count, Step }
 import ./margins { Margin, margin_of }
+import ./trials { Few }
 import ./votes { Thousandths, one_vote }
-
-// The most papers that a scrutineer hopes to have ruled out.
-pub type Few = Int where 1 <= it <= max_few
-pub const max_few = 10
-
-// Up to this many different rankings, every one of them is tried.
-pub const all_tried_up_to = 100
 
 // Papers whose loss changes who is eliminated when, or who is elected. `round` is the first round
 // after which the recount takes another turn.
@@ -45,10 +39,7 @@ pub fn Lookout.is_close(self, few: Few) -> Bool {
 pub fn Lookout.changes_seat(self) -> Bool { @challenges.any(challenge => challenge.changes_seat()) }
 
 // There's one for each round.
-pub fn lookouts(contest: Contest, few: Few) -> List<Lookout> {
-  official = Count.complete(contest)
-  trials = trials_at_margins(contest, few) + trials_of_one_ranking(contest, few)
-  found = trials.filter_map(papers => try_challenge(contest, official, papers))
+pub fn lookouts(official: Count, found: [Challenge]) -> List<Lookout> {
   List.filled_by(official.rounds.size, at => {
     round = official.rounds[at]
     margin = margin_of(round, official.quota)
@@ -69,7 +60,8 @@ fn best_of(challenges: [Challenge]) -> List<Challenge> {
   [smallest, for_seat]
 }
 
-fn try_challenge(contest: Contest, official: Count, papers: [Ballot]) -> Challenge? {
+// It's none if ruling these papers out wouldn't matter.
+pub fn try_challenge(contest: Contest, official: Count, papers: [Ballot]) -> Challenge? {
   recount = Count.complete(contest.without(papers))
   if recount.board.cast == 0 { return none }
   seated = recount.winners().filter(it => not official.winners().has(it))
@@ -87,58 +79,4 @@ fn try_challenge(contest: Contest, official: Count, papers: [Ballot]) -> Challen
 
   (replaces, instead) = (official.rounds[round - 1].next, recount.rounds[round - 1].next)
   Challenge { papers, round, replaces, instead, seated, unseated }
-}
-
-// Takes papers from each candidate who is just above a round's margin.
-fn trials_at_margins(contest: Contest, few: Few) -> List<List<Ballot>> {
-  var trials = List<List<Ballot>>(), count = Count(contest)
-  loop {
-    for suspect in suspects(count, few) {
-      for size in 1..=few { trials.push(weightiest_papers(count, suspect, size)) }
-    }
-
-    if count.is_over() { return trials }
-    count.finish_round()
-  }
-}
-
-fn suspects(count: Count, few: Few) -> List<Candidate> {
-  round = count.latest()
-  margin = margin_of(round, count.quota) else return []
-
-  // A paper can close a gap by more than its value, since it also lowers the quota.
-  reach = margin.floor(round, count.quota) + 2 * few * one_vote
-  above = if margin is :elimination(_, behind) {
-    round.continuing().filter(it => it != behind)
-  } else {
-    [margin.leader()].list()
-  }
-
-  above.filter(candidate => round.totals.votes(candidate) <= reach)
-}
-
-// Those that arrived last are preferred, since they did the least in earlier rounds.
-fn weightiest_papers(count: Count, candidate: Candidate, size: Size) -> List<Ballot> {
-  held = count.board.bundles.filter(bundle => bundle.is_with(candidate))
-  var chosen = List<Ballot>(), wanted = size
-  for bundle in held.sorted_by(it => (-it.value, -count.round_of_arrival(it.sender))) {
-    if wanted == 0 { break }
-    papers = min(wanted, bundle.papers)
-    chosen.push(Ballot { ranking: bundle.ranking, papers })
-    wanted -= papers
-  }
-
-  chosen
-}
-
-// Any paper can matter through the quota or a surplus, wherever it lies. A large contest has too
-// many rankings to try them all.
-fn trials_of_one_ranking(contest: Contest, few: Few) -> List<List<Ballot>> {
-  var trials = List<List<Ballot>>()
-  if contest.ballots.size > all_tried_up_to { return trials }
-  for ballot in contest.ballots {
-    for papers in 1..=min(few, ballot.papers) { trials.push([Ballot { ..ballot, papers }]) }
-  }
-
-  trials
 }

@@ -1,12 +1,21 @@
 import ./entry { harbour, riverside }
 import ./helpers { Drawn, contest_of }
+import ./trials { trials }
+
+fn search(contest: Contest, few: Few) -> List<Lookout> {
+  official = Count.complete(contest)
+  lookouts(
+    official,
+    trials(contest, few).filter_map(papers => try_challenge(contest, official, papers)),
+  )
+}
 
 fn close_rounds(contest: Contest, few: Few) -> List<Size> {
-  lookouts(contest, few).filter(it => it.is_close(few)).map(it => it.round)
+  search(contest, few).filter(it => it.is_close(few)).map(it => it.round)
 }
 
 test "each round of the harbour count has the margin that its sheet shows" {
-  found = lookouts(harbour.contest(), 3)
+  found = search(harbour.contest(), 3)
   expect found.map(it => it.gap) == [25_000, 3124, 1000, 18_968, 1968, 1687, none]
   expect found.map(it => it.margin) == [
     :quota(0),
@@ -20,7 +29,7 @@ test "each round of the harbour count has the margin that its sheet shows" {
 }
 
 test "one paper changes the harbour's order of elimination, and two change a seat" {
-  found = lookouts(harbour.contest(), 3)
+  found = search(harbour.contest(), 3)
   expect found[2].challenges.map(it => (it.size(), it.changes_seat())) == [(1, false)]
   expect found[5].challenges.map(it => (it.size(), it.changes_seat())) == [(2, true)]
   expect close_rounds(harbour.contest(), 3) == [3, 5, 6]
@@ -28,14 +37,14 @@ test "one paper changes the harbour's order of elimination, and two change a sea
 }
 
 test "two papers leave the riverside's winners alone, but three don't" {
-  expect not lookouts(riverside.contest(), 2).any(it => it.changes_seat())
-  expect lookouts(riverside.contest(), 3)[7].changes_seat()
+  expect not search(riverside.contest(), 2).any(it => it.changes_seat())
+  expect search(riverside.contest(), 3)[7].changes_seat()
 }
 
 test "a challenge can mix papers that are marked differently" {
   contest = contest_of(3, 1, [(5, "A"), (1, "BA"), (1, "BC"), (1, "B"), (1, "BCA"), (3, "CB")])
-  expect lookouts(contest, 1)[0].challenges == []
-  expect lookouts(contest, 2)[0].challenges.map(it => it.size()) == [2]
+  expect search(contest, 1)[0].challenges == []
+  expect search(contest, 2)[0].challenges.map(it => it.size()) == [2]
 }
 
 test "a landslide has no close rounds" {
@@ -43,7 +52,7 @@ test "a landslide has no close rounds" {
 }
 
 test "ruling out the only paper is no challenge" {
-  expect lookouts(contest_of(2, 1, [(1, "B")]), 1)[0].challenges == []
+  expect search(contest_of(2, 1, [(1, "B")]), 1)[0].challenges == []
 }
 
 // Two counts differ if their winners do, or if at some turn they eliminate different people.
@@ -56,7 +65,7 @@ fn differs(official: Count, recount: Count) -> Bool {
 test "every listed challenge is of real papers, and does what it says" (drawn: Drawn) {
   contest = drawn.contest()
   official = Count.complete(contest)
-  for challenge in lookouts(contest, 3).flat_map(it => it.challenges) {
+  for challenge in search(contest, 3).flat_map(it => it.challenges) {
     recount = Count.complete(contest.without(challenge.papers))
     expect 1 <= challenge.size() <= 3 and recount.board.cast == contest.papers() - challenge.size()
     expect differs(official, recount)
@@ -72,5 +81,5 @@ test "no single paper that matters is missed" (drawn: Drawn) {
     and contest.ballots.any(ballot => differs(official, Count.complete(contest.without([
       Ballot { ..ballot, papers: 1 },
     ]))))
-  expect lookouts(contest, 1).any(it => not it.challenges.is_empty()) == matters
+  expect search(contest, 1).any(it => not it.challenges.is_empty()) == matters
 }

@@ -1,11 +1,12 @@
 // A button for the end of each round, with a flag on those that are close.
 import ./challenges { Lookout }
 import ./hand
+import ./search
 import ./session
 
 pub view RoundTrack() {
   <div class="round-track" role="group" aria-label="Rounds">
-    for lookout in session.lookouts { <RoundButton lookout={lookout}/> }
+    for lookout in search.lookouts { <RoundButton lookout={lookout}/> }
   </div>
 }
 

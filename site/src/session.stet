@@ -2,13 +2,13 @@
 import json { Json }
 import storage
 import extra/undo
-import ./challenges { Few }
 import ./contest { Candidate, Contest }
 import ./count { Count }
 import ./entry { Entry, harbour }
 import ./piles { tallest_column }
 import ./progress { Move, Progress }
 import ./totals { Totals }
+import ./trials { Few }
 
 // The part of the session that Undo covers.
 data Work { entry: Entry, progress: Progress }
@@ -46,8 +46,6 @@ pub live few = @interests.value.few
 
 pub live watched =
   @names.find_where(name => name == @interests.value.watched).map(at => Candidate(at))
-
-pub live lookouts = challenges.lookouts(@contest, @few)
 
 pub live can_undo = @history.can_undo()
 pub live can_redo = @history.can_redo()

@@ -7,6 +7,7 @@ import ./contest { Candidate }
 import ./hand
 import ./hues { hue_of }
 import ./parcels { Parcels }
+import ./search
 import ./session
 
 pub view Tray() {
@@ -45,7 +46,7 @@ view Interval() {
         " eliminated. Choose a column above."
       </p>
     }
-    if warning(session.lookouts[session.count.rounds.size - 1]) is some(words) {
+    if warning(search.lookouts[session.count.rounds.size - 1]) is some(words) {
       <p id="warning"><Icon name={icons.flag}/>{words}</p>
     }
   </div>

@@ -1,19 +1,25 @@
 // The list of rounds where a few challenged papers could matter.
 import icons { Icon }
 import ./advice { consequence, margin_in_words, marks_of, stake_of }
-import ./challenges { Challenge, Few, Lookout, all_tried_up_to, max_few }
+import ./challenges { Challenge, Lookout }
 import ./commentary { papers_in_words }
 import ./hand
 import ./recount { Recount }
+import ./search
 import ./session
+import ./trials { Few, all_tried_up_to, max_few }
 
 pub view WatchList() {
-  live close = session.lookouts.filter(lookout => lookout.is_close(session.few))
+  live close = search.lookouts.filter(lookout => lookout.is_close(session.few))
 
   <aside class="watch-list" aria-labelledby="watch-title">
     <h2 id="watch-title">"Where to look"</h2>
     <Settings/>
-    if @close.is_empty() {
+    if search.percent_done is some(percent) {
+      <label>
+        "Recounting without each set of papers…" <progress max="100" value={percent}></progress>
+      </label>
+    } else if @close.is_empty() {
       <p class="all-clear">
         "Every margin is wider than {session.few.with_noun("vote", "votes")}, and no challenge that was"
         " tried changed the order of elimination or the winners."
@@ -78,7 +84,7 @@ view CloseRound(lookout: Lookout) {
       <p class="margin">{margin_in_words(margin, gap, session.names)}</p>
     }
     for at, challenge in lookout.challenges key at { <Suggestion challenge={challenge}/> }
-    if lookout.challenges.is_empty() {
+    if lookout.challenges.is_empty() and search.percent_done is none {
       <p class="harmless">"No challenge was found that turns the count here."</p>
     }
   </li>

@@ -1,4 +1,4 @@
-import test_tabs { css, open_tab }
+import test_tabs { becomes_true, css, open_tab }
 import ./page_helpers { votes_in }
 
 with test_tabs
@@ -55,4 +55,17 @@ test "a listed round can be put on the table" {
   tab.click("Go to the end of round 1")
   expect votes_in(tab) == "93.000 27.000 28.000 28.000 22.000 32.000 40.000 0.000"
   expect tab.count(css("#warning")) == 0
+}
+
+test "a long search says that it's under way, and starts again for a new contest" {
+  tab = open_tab("/")
+  tab.type("Challenging up to", "10 papers")
+  tab.click("Paste ballots")
+  tab.click("Riverside Council")
+  tab.click("Start the count")
+  expect tab.count(css("progress")) == 1
+    and tab.count(css(".challenge, .harmless, .all-clear")) == 0
+  expect becomes_true(5s, () => tab.count(css("progress")) == 0)
+  expect tab.texts(css(".close-round.seat .margin"))
+    == ["Lindqvist goes out, 3.397 votes behind Tuiasosopo."]
 }

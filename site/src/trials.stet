@@ -1,0 +1,82 @@
+// Proposes sets of papers to challenge. It needn't be right, since challenges.stet tries each one.
+import ./contest { Ballot, Candidate, Contest }
+import ./count { Count }
+import ./margins { margin_of }
+import ./papers { Bundle }
+import ./votes { one_vote }
+
+// The most papers that a scrutineer hopes to have ruled out.
+pub type Few = Int where 1 <= it <= max_few
+pub const max_few = 10
+
+// Up to this many different rankings, every one of them is tried.
+pub const all_tried_up_to = 100
+
+pub fn trials(contest: Contest, few: Few) -> List<List<Ballot>> {
+  var seen = Set<List<Ballot>>(), distinct = List<List<Ballot>>()
+  for papers in trials_at_margins(contest, few) + trials_of_one_ranking(contest, few) {
+    if seen.add(papers) { distinct.push(papers) }
+  }
+
+  distinct
+}
+
+// Takes papers from each candidate who is just above a round's margin.
+fn trials_at_margins(contest: Contest, few: Few) -> List<List<Ballot>> {
+  var trials = List<List<Ballot>>(), count = Count(contest)
+  loop {
+    for suspect in suspects(count, few) {
+      held = weightiest_papers(count, suspect)
+      for size in 1..=few { trials.push(first_papers(held, size)) }
+    }
+
+    if count.is_over() { return trials }
+    count.finish_round()
+  }
+}
+
+fn suspects(count: Count, few: Few) -> List<Candidate> {
+  round = count.latest()
+  margin = margin_of(round, count.quota) else return []
+
+  // A paper can close a gap by more than its value, since it also lowers the quota.
+  reach = margin.floor(round, count.quota) + 2 * few * one_vote
+  above = if margin is :elimination(_, behind) {
+    round.continuing().filter(it => it != behind)
+  } else {
+    [margin.leader()].list()
+  }
+
+  above.filter(candidate => round.totals.votes(candidate) <= reach)
+}
+
+// The most valuable come first, and then the latest to arrive, which did the least in earlier
+// rounds.
+fn weightiest_papers(count: Count, candidate: Candidate) -> List<Bundle> {
+  held = count.board.bundles.filter(bundle => bundle.is_with(candidate))
+  held.sorted_by(bundle => (-bundle.value, -count.round_of_arrival(bundle.sender)))
+}
+
+fn first_papers(bundles: [Bundle], size: Size) -> List<Ballot> {
+  var chosen = List<Ballot>(), wanted = size
+  for bundle in bundles {
+    if wanted == 0 { break }
+    papers = min(wanted, bundle.papers)
+    chosen.push(Ballot { ranking: bundle.ranking, papers })
+    wanted -= papers
+  }
+
+  chosen
+}
+
+// Any paper can matter through the quota or a surplus, wherever it lies. A large contest has too
+// many rankings to try them all.
+fn trials_of_one_ranking(contest: Contest, few: Few) -> List<List<Ballot>> {
+  var trials = List<List<Ballot>>()
+  if contest.ballots.size > all_tried_up_to { return trials }
+  for ballot in contest.ballots {
+    for papers in 1..=min(few, ballot.papers) { trials.push([Ballot { ..ballot, papers }]) }
+  }
+
+  trials
+}

@@ -32,6 +32,7 @@ view PaperColumn(column: Column) {
     if clicks < 2 { hand.press(column) }
   }
 
+  // allow(a11y): The keyboard has the button inside, whose click bubbles up to here.
   <section
     id="column-{column.place(session.names.size)}"
     class="column tinted"
@@ -58,7 +59,7 @@ view PaperColumn(column: Column) {
   </section>
 }
 
-// It says what a press on the column will do, and lets the keyboard make one. Its click bubbles up.
+// It says what a press on the column will do, and lets the keyboard make one.
 view ColumnButton(column: Column) {
   name = column.name(session.names)
 

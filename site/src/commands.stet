@@ -29,7 +29,7 @@ fn run(command: Command) {
     :undo => session.step_back()
     :redo => session.step_forward()
     :show_me => hand.show_me()
-    :finish_round => session.play(:finish_round)
+    :finish_round => session.finish_round()
   }
 }
 

@@ -1,5 +1,5 @@
 // What a person does at the table: the parcel in their hand, and the table's answer to each move.
-import ./board { Parcel, Refusal }
+import ./board { Parcel }
 import ./commentary
 import ./count { Step }
 import ./papers { Column }
@@ -39,7 +39,7 @@ pub fn press(column: Column) {
 pub fn carry(held: Waiting, column: Column) {
   // Putting a parcel back where it came from is a change of mind, and no mistake.
   if column == :candidate(held.parcel.from) { return }
-  session.play(:carry(held.parcel, column)) catch Refusal(refusal) {
+  session.carry(held.parcel, column) catch refusal {
     return say(commentary.why_not_carried(refusal, held, column, session.names), refused_at: column)
   }
 
@@ -49,7 +49,7 @@ pub fn carry(held: Waiting, column: Column) {
 
 fn call(step: Step) {
   source = step.candidate() else return
-  session.play(:call(step)) catch _ {
+  session.call(step) catch _ {
     reason = commentary.why_not_called(step, session.count, session.names)
     return say(reason, refused_at: Column.candidate(source))
   }

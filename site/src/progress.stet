@@ -9,8 +9,6 @@ import ./papers { Column }
 pub data Progress { rounds_done: Size = 1, carried: List<Parcel>? = none }
 pub Progress is Json
 
-pub type Move = call(Step) | carry(Parcel, Column) | finish_round
-
 // Replays the round that's under way, given the count as it was before that round.
 pub fn Progress.resume(self, take count: Count) -> Count {
   carried = @carried else return count
@@ -24,21 +22,23 @@ pub fn Progress.resume(self, take count: Count) -> Count {
   count
 }
 
-// The progress after one more move on `count`. It fails if the board refuses that move.
-pub fn Progress.after(self, move: Move, take count: Count) -> Progress {
-  var carried = @carried else List<Parcel>()
-  match move {
-    :call(step) => {
-      count.call(step)
-      carried.clear()
-    }
-    :carry(parcel, to) => {
-      count.carry(parcel, to)
-      carried.push(parcel)
-    }
-    :finish_round => count.finish_round()
-  }
+// These three make one move on `count`, and give the progress after it. They fail if it's refused.
+pub fn after_call(take count: Count, step: Step) -> Progress {
+  count.call(step)
+  progress_of(count, [])
+}
 
+pub fn Progress.after_carry(self, take count: Count, parcel: Parcel, to: Column) -> Progress {
+  count.carry(parcel, to)
+  progress_of(count, (@carried else List<Parcel>()) + [parcel])
+}
+
+pub fn after_round(take count: Count) -> Progress {
+  count.finish_round()
+  progress_of(count, [])
+}
+
+fn progress_of(count: Count, take carried: List<Parcel>) -> Progress {
   Progress {
     rounds_done: count.rounds.size,
     carried: if count.is_carrying() { carried } else { none },

@@ -8,11 +8,11 @@ test "replaying the progress gives the same count as making the moves" (drawn: D
   while not count.is_over() {
     waiting = waiting_parcels(count.board)
     if waiting.is_empty() {
-      progress = progress.after(:call(count.step()), count)
+      progress = after_call(count, count.step())
       count.call(count.step())
     } else {
       parcel = waiting[Sim.below(waiting.size)].parcel
-      progress = progress.after(:carry(parcel, parcel.next), count)
+      progress = progress.after_carry(count, parcel, parcel.next)
       count.carry(parcel, parcel.next)
     }
 

@@ -2,11 +2,13 @@
 import json { Json }
 import storage
 import extra/undo
+import ./board { Parcel }
 import ./contest { Candidate, Contest }
-import ./count { Count }
+import ./count { Count, Step }
 import ./entry { Entry, harbour }
+import ./papers { Column }
 import ./piles { tallest_column }
-import ./progress { Move, Progress }
+import ./progress { Progress, after_call, after_round }
 import ./totals { Totals }
 import ./trials { Few }
 
@@ -72,14 +74,18 @@ fn adopt_other_tab() {
   @revision += 1
 }
 
-// Fails, and changes nothing, if the board refuses the move.
-pub fn play(move: Move) {
-  save(Work { entry: @entry, progress: @work.value.progress.after(move, @count) })
+fn advance(progress: Progress) { save(Work { entry: @entry, progress }) }
+
+// These two fail, and change nothing, if the move is refused.
+pub fn call(step: Step) { advance(after_call(@count, step)) }
+
+pub fn carry(parcel: Parcel, to: Column) {
+  advance(@work.value.progress.after_carry(@count, parcel, to))
 }
 
-pub fn go_to(round: Size) {
-  save(Work { entry: @entry, progress: Progress { rounds_done: round } })
-}
+pub fn finish_round() { advance(after_round(@count)) }
+
+pub fn go_to(round: Size) { advance(Progress { rounds_done: round }) }
 
 pub fn lay_out(entry: Entry) { save(Work { entry, progress: Progress {} }) }
 

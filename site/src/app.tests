@@ -90,4 +90,6 @@ test "Show me plays the whole count" {
   expect tab.texts(css("#result")) == ["Amara, Greta and Dev are elected."]
   expect votes_in(tab) == "68.000 0.000 0.000 68.333 0.000 0.000 68.000 65.569"
   expect tab.texts(css("#ledger")) == ["269.902 in the columns + 0.098 lost to rounding = 270"]
+  tab.click("Count it again")
+  expect tab.is_visible("Round 1 is counted")
 }

@@ -23,11 +23,13 @@ p { margin: 0 }
 
 .interval {
   display: grid;
-  place-content: center;
-  justify-items: center;
-  gap: 0.5rem;
-  text-align: center;
+  grid-template-columns: repeat(auto-fit, minmax(min(19rem, 100%), 1fr));
+  align-items: center;
+  gap: 0.5rem 1.5rem;
 }
+
+.words { display: grid; justify-items: start; gap: 0.5rem; overflow-wrap: anywhere }
+.words button { background: var(--chalk); color: var(--ink) }
 
 .question { color: var(--brass); font: 700 1.75rem / 1.2 var(--font-heading) }
 .rule { max-width: 28rem; color: var(--chalk-faint) }
@@ -37,14 +39,13 @@ p { margin: 0 }
   align-items: center;
   gap: 0.45rem;
   padding: 0.3rem 0.8rem;
-  border-radius: 1rem;
+  border-radius: 0.4rem;
   background: var(--brass);
   color: var(--ink);
 }
 
 #remark { min-height: 1.5rem }
 .remark { display: flex; align-items: center; gap: 0.45rem; color: #b4efc6 }
-.tray:not(.open) .remark { justify-content: center }
-.remark :global(svg) { flex: none }
+:is(.remark, #warning) :global(svg) { flex: none }
 .remark.prompt { color: var(--chalk) }
 .remark.refusal { color: var(--chalk-red); font-weight: 600 }

@@ -7,6 +7,7 @@ import ./contest { Candidate }
 import ./hand
 import ./hues { hue_of }
 import ./parcels { Parcels }
+import ./race_chart { RaceChart }
 import ./search
 import ./session
 
@@ -36,20 +37,30 @@ view Working(source: Candidate) {
 
 view Interval() {
   <div class="interval">
-    <p id="outcome">{outcome(session.count, session.names)}</p>
-    if session.count.is_over() {
-      <p id="result" class="question">"{are_elected(session.count.winners(), session.names)}."</p>
-    } else {
-      <p class="question">"Whose papers move next?"</p>
-      <p class="rule">
-        "The largest surplus is shared first. If there's none, whoever has the fewest votes is"
-        " eliminated. Choose a column above."
-      </p>
-    }
-    if warning(search.lookouts[session.count.rounds.size - 1]) is some(words) {
-      <p id="warning"><Icon name={icons.flag}/>{words}</p>
-    }
+    <div class="words">
+      <p id="outcome">{outcome(session.count, session.names)}</p>
+      if session.count.is_over() { <Declaration/> } else { <Question/> }
+      if warning(search.lookouts[session.count.rounds.size - 1]) is some(words) {
+        <p id="warning"><Icon name={icons.flag}/>{words}</p>
+      }
+    </div>
+    <RaceChart/>
   </div>
+}
+
+view Question() {
+  <p class="question">"Whose papers move next?"</p>
+  <p class="rule">
+    "The largest surplus is shared first. If there's none, whoever has the fewest votes is"
+    " eliminated. Choose a column above."
+  </p>
+}
+
+view Declaration() {
+  <p id="result" class="question">"{are_elected(session.count.winners(), session.names)}."</p>
+  if session.count.rounds.size > 1 {
+    <button on.click={hand.go_to(1)}><Icon name={icons.rotate_ccw}/> "Count it again"</button>
+  }
 }
 
 view Remark() {

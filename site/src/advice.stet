@@ -1,7 +1,7 @@
 // Puts margins and challenges into words for a scrutineer.
 import ./challenges { Challenge, Lookout }
 import ./commentary { listed }
-import ./contest { Ballot, Candidate }
+import ./contest { Candidate }
 import ./margins { Margin }
 import ./votes { Thousandths, in_words }
 
@@ -21,8 +21,8 @@ pub fn margin_in_words(margin: Margin, gap: Thousandths, names: [Text]) -> Text 
   }
 }
 
-pub fn marks_of(ballot: Ballot, names: [Text]) -> Text {
-  ballot.ranking.map(choice => names[choice]).join(" › ")
+pub fn marks_of(ranking: [Candidate], names: [Text]) -> Text {
+  ranking.map(choice => names[choice]).join(" › ")
 }
 
 pub fn consequence(challenge: Challenge, names: [Text]) -> Text {

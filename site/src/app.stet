@@ -5,6 +5,7 @@ import ./commands
 import ./count_sheet { CountSheet }
 import ./counting_table { CountingTable }
 import ./editor { Editor }
+import ./inspector { Inspector }
 import ./rules { Rules }
 import ./session
 import ./votes { brief }
@@ -21,6 +22,7 @@ view Page() {
     </section>
     <Rules/>
     <Editor/>
+    <Inspector/>
     <tooltips.Tooltips/>
   </main>
 }

@@ -102,6 +102,8 @@ header:has(.seated) { background: var(--brass) }
 
 .papers { color: var(--chalk-faint); font-size: 0.75rem }
 
+.papers button { color: inherit; font-size: inherit; text-decoration-style: dotted }
+
 .action { height: 1.6rem; margin: 0.3rem 0.35rem 0 }
 
 .move {

@@ -3,6 +3,7 @@ import icons { Icon }
 import ./commentary { papers_in_words }
 import ./hand
 import ./hues { hue_of }
+import ./inspector { inspect }
 import ./papers { Column, Standing }
 import ./piles { Pile, piles_in }
 import ./session
@@ -52,11 +53,35 @@ view PaperColumn(column: Column) {
     </header>
     <Stack column={column} kept={@standing?.kept() else 0}/>
     <p class="votes">{exact(@tally.votes)}</p>
-    <p class="papers">{papers_in_words(@tally.papers)}</p>
+    <PaperCount column={column} papers={@tally.papers}/>
     <div class="action">
       if not @is_source { <ColumnButton column={column}/> }
     </div>
   </section>
+}
+
+view PaperCount(column: Column, papers: Size) {
+  fn open(click: PointerEvent) {
+    // Looking at a column's papers isn't a press on the column.
+    click.stop_propagation()
+    inspect(column)
+  }
+
+  words = papers_in_words(papers)
+
+  <p class="papers">
+    if papers == 0 {
+      {words}
+    } else {
+      <button
+        class="link"
+        aria-label="{words} with {column.name(session.names)}"
+        on.click={open(event)}
+      >
+        {words}
+      </button>
+    }
+  </p>
 }
 
 // It says what a press on the column will do, and lets the keyboard make one.

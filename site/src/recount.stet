@@ -11,7 +11,7 @@ import ./votes { brief }
 pub view Recount(challenge: Challenge, on.close) {
   live recount = Count.complete(session.contest.without(challenge.papers))
   live struck =
-    challenge.papers.map(ballot => "{ballot.papers} × {marks_of(ballot, session.names)}")
+    challenge.papers.map(ballot => "{ballot.papers} × {marks_of(ballot.ranking, session.names)}")
 
   <dialog.Dialog class="recount" aria-labelledby="recount-title" on.close={on.close()}>
     <h2 id="recount-title">"The recount, with {papers_in_words(challenge.size())} ruled out"</h2>

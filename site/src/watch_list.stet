@@ -100,7 +100,7 @@ view Suggestion(challenge: Challenge) {
     </p>
     <ul class="struck-papers">
       for at, ballot in challenge.papers key at {
-        <li>"{ballot.papers} × {marks_of(ballot, session.names)}"</li>
+        <li>"{ballot.papers} × {marks_of(ballot.ranking, session.names)}"</li>
       }
     </ul>
     if session.watched is some(watched) and stake_of(watched, challenge) is some(stake) {

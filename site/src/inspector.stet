@@ -1,0 +1,63 @@
+// A look through all the papers in one column.
+import fields
+import extra/data_table { DataTable }
+import widgets/dialog
+import ./advice { marks_of }
+import ./commentary { papers_in_words }
+import ./papers { Column }
+import ./session
+import ./votes { exact, in_words }
+
+data Row { marks: Text, papers: Int, value: Int, round: Int }
+Row is fields.Fields
+
+var inspected: Column? = none
+
+pub fn inspect(column: Column) { @inspected = column }
+
+// Another tab may put a different contest on the table.
+task close_on_new_contest {
+  restart on session.contest
+
+  @inspected = none
+}
+
+pub view Inspector() {
+  if @inspected is some(column) { <Papers column={column}/> }
+}
+
+view Papers(column: Column) {
+  live rows = rows_in(column)
+  live columns = [
+    data_table.column("marks", "Choices", cell_class: "wrap"),
+    data_table.column("papers", "Papers", searchable: false),
+    data_table.column("value", "Value of each", searchable: false),
+    data_table.column("round", "Came in round", searchable: false),
+  ]
+  live table = data_table.table(@rows, row => row.marks, @columns, default_sort: "-papers")
+
+  <dialog.Dialog class="inspector" aria-labelledby="inspector-title" on.close={@inspected = none}>
+    <h2 id="inspector-title">
+      "{column.name(session.names)}: {papers_in_words(@rows.sum(row => row.papers))},"
+      " worth {in_words(@rows.sum(row => row.papers * row.value))}"
+    </h2>
+    <data_table.Search table={@table} label="Find a ranking"/>
+    <data_table.Table table={@table} label="Papers">
+      view cell(row, field) {
+        if field == "value" { {exact(row.value)} } else { {@table.cell_text(row, field)} }
+      }
+    </data_table.Table>
+    <data_table.Footer table={@table}/>
+    <footer><button on.click={@inspected = none}>"Close"</button></footer>
+  </dialog.Dialog>
+}
+
+fn rows_in(column: Column) -> List<Row> {
+  held = session.count.board.bundles.filter(bundle => bundle.column == column)
+  held.map(bundle => Row {
+    marks: marks_of(bundle.ranking, session.names),
+    papers: bundle.papers,
+    value: bundle.value,
+    round: session.count.round_of_arrival(bundle.sender),
+  })
+}

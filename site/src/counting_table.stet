@@ -2,6 +2,7 @@
 import ./columns { Columns }
 import ./commands { Controls }
 import ./commentary { heading }
+import ./flight { FlyingParcel }
 import ./round_track { RoundTrack }
 import ./session
 import ./tray { Tray }
@@ -17,6 +18,7 @@ pub view CountingTable() {
     <Columns/>
     <Tray/>
     <Ledger/>
+    <FlyingParcel/>
   </section>
 }
 

@@ -2,6 +2,7 @@
 import ./board { Parcel }
 import ./commentary
 import ./count { Step }
+import ./flight
 import ./papers { Column }
 import ./piles { Waiting, waiting_parcels }
 import ./session
@@ -43,6 +44,7 @@ pub fn carry(held: Waiting, column: Column) {
     return say(commentary.why_not_carried(refusal, held, column, session.names), refused_at: column)
   }
 
+  flight.launch(held, column)
   @picked = none
   say(commentary.delivered(held, session.names))
 }

@@ -74,3 +74,11 @@ test "a parcel that's carried by a key in the middle of its drag isn't dropped a
   expect carried != untouched and votes_in(tab) == carried
   expect tab.count(css(".aimed, .ghost-parcel, .refusal")) == 0
 }
+
+test "a carried parcel is seen on its way, and then is gone" {
+  tab = open_table()
+  tab.click("Show me")
+  expect tab.count(css(".flying")) == 1
+  wait(1s)
+  expect tab.count(css(".flying")) == 0
+}

@@ -17,13 +17,21 @@ main {
 
 .links { display: flex; gap: 0.4rem; align-self: center; margin-inline-start: auto }
 
-h1 { margin: 0; font-size: 1.5rem }
+h1 { margin: 0; font-size: clamp(1.25rem, 5vw, 1.5rem) }
 h1 span { color: var(--primary-text); font-style: italic; font-weight: 400 }
 
 #facts { margin: 0; color: var(--muted-foreground); overflow-wrap: anywhere }
 #facts b { color: var(--foreground) }
 
-#sheet { margin-top: 1rem }
+#sheet {
+  --background: var(--card);
+  margin-top: 0.5rem;
+  padding: 0.85rem 1.1rem;
+  border: 1px solid var(--border);
+  border-radius: 0.75rem;
+  background: var(--card);
+}
+
 #sheet h2 { margin: 0 0 0.6rem; font: 700 1.3rem / 1.2 var(--font-heading) }
 
 @media (width >= 70rem) {

@@ -9,7 +9,7 @@ test "the table opens with the first surplus ready to carry" {
   expect tab.texts(css(".column h3"))
     == ["Amara", "Bruno", "Cleo", "Dev", "Esme", "Farid", "Greta", "Exhausted"]
   expect tab.texts(css("#working")) == [
-    "Still in Amara's column: 93 papers. Amara has 93 votes, 25 over the quota."
+    "Still in Amara's column: 93 papers in 5 parcels. Amara has 93 votes, 25 over the quota."
       + " Each paper moves at its value × 25 ÷ 93, rounded down, which loses 0.076 in all.",
   ]
   expect tab.texts(css(".parcel .slip b"))

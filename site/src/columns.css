@@ -1,11 +1,11 @@
 .columns-of-papers {
   display: grid;
-  grid-template-columns: repeat(auto-fit, minmax(4.75rem, 1fr));
+  grid-template-columns: repeat(auto-fit, minmax(max(4.75rem, var(--digits) * 0.56rem), 1fr));
   gap: 0.5rem;
 }
 
 .column {
-  position: relative;
+  container-type: inline-size;
   display: flex;
   flex-direction: column;
   min-width: 0;
@@ -27,8 +27,8 @@ h3, p { margin: 0 }
 
 h3 {
   overflow: hidden;
-  font-size: 1rem;
-  line-height: 1.25;
+  font-size: clamp(0.75rem, 16cqi, 1.05rem);
+  line-height: 1.25rem;
   text-overflow: ellipsis;
   white-space: nowrap;
 }
@@ -41,7 +41,7 @@ h3 {
   align-items: center;
   gap: 0.15rem;
   color: #615a4b;
-  font-size: 0.7rem;
+  font-size: min(0.7rem, 13cqi);
   white-space: nowrap;
 }
 
@@ -94,7 +94,7 @@ header:has(.seated) { background: var(--brass) }
 }
 
 .votes {
-  font-size: 1.05rem;
+  font-size: 1rem;
   font-weight: 700;
   font-variant-numeric: tabular-nums;
   line-height: 1.3;
@@ -129,17 +129,22 @@ header:has(.seated) { background: var(--brass) }
   animation: shake 0.3s;
 }
 
-.column.aimed { background: #22604f; box-shadow: 0 0 0 3px var(--brass) }
+.column.aimed, .column.aimed:hover { background: #22604f; box-shadow: 0 0 0 3px var(--brass) }
+
+/* A pile's tooltip would cover the parcel that's being dragged. */
+.aimed .pile { pointer-events: none }
 
 @keyframes shake {
   25% { translate: -4px 0 }
   75% { translate: 4px 0 }
 }
 
+.crowded .stack-of-piles { height: 3.5rem }
+.crowded .pile span { display: none }
+
 @media (width < 40rem) {
-  .columns-of-papers { grid-template-columns: repeat(auto-fit, minmax(4.5rem, 1fr)); gap: 0.3rem }
+  .columns-of-papers { grid-template-columns: repeat(auto-fit, minmax(max(4.5rem, var(--digits) * 0.5rem), 1fr)); gap: 0.3rem }
   .stack-of-piles { height: 3.5rem }
   .pile span { display: none }
-  h3, .votes { font-size: 0.875rem }
-  .standing { font-size: 0.625rem }
+  .votes { font-size: 0.8rem }
 }

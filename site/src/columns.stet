@@ -12,8 +12,15 @@ import ./votes { Thousandths, brief, exact }
 // A thinner pile has no room for its figures, and leaves them to its tooltip.
 const least_labeled_percent = 8.0
 
+// With more candidates the columns wrap, and are made shorter to leave the tray in sight.
+const most_in_a_row = 9
+
 pub view Columns() {
-  <div class="columns-of-papers">
+  <div
+    class="columns-of-papers"
+    class.crowded={session.names.size > most_in_a_row}
+    style.--digits={exact(session.tallest).size}
+  >
     for candidate, _ in session.names key candidate {
       <PaperColumn column={:candidate(candidate)}/>
     }

@@ -18,7 +18,6 @@
 .nothing .amount { color: var(--muted-foreground) }
 
 [data-mark="elected"] .amount {
-  margin-inline-end: -0.3rem;
   padding: 0.05rem 0.3rem;
   border-radius: 0.25rem;
   background: var(--brass);

@@ -1,4 +1,5 @@
-// Shows a parcel traveling to its column. The move has been made by then, so this is only for the eye.
+// Shows a parcel traveling to its column. The move has been made by then, so this is only for the
+// eye.
 import page { Rect }
 import ./ballot_paper { BallotPaper }
 import ./papers { Column }
@@ -25,6 +26,7 @@ fn flight_of(waiting: Waiting, column: Column) -> Flight? {
 
 pub view FlyingParcel() {
   Flight { waiting, from, to } = @flight else return
+
   <div
     key={waiting.parcel}
     class="flying"

@@ -49,3 +49,11 @@ p { margin: 0 }
 :is(.remark, #warning) :global(svg) { flex: none }
 .remark.prompt { color: var(--chalk) }
 .remark.refusal { color: var(--chalk-red); font-weight: 600 }
+
+/* On a phone, the answer to a move and the parcels come first, to be in sight with the columns. */
+@media (width < 40rem) {
+  .tray.open { grid-template-rows: auto; align-content: start }
+  #remark { order: -1; min-height: 2.3rem; font-size: 0.8rem; line-height: 1.35 }
+  #working { order: 1 }
+  .question { font-size: 1.4rem }
+}

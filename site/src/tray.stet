@@ -27,10 +27,11 @@ pub view Tray() {
 }
 
 view Working(source: Candidate) {
-  left = session.totals.candidates[source].papers
+  papers = papers_in_words(session.totals.candidates[source].papers)
+  parcels = hand.waiting.size.with_noun("parcel", "parcels")
 
   <p id="working">
-    <b>"Still in {session.names[source]}'s column: {papers_in_words(left)}. "</b>
+    <b>"Still in {session.names[source]}'s column: {papers} in {parcels}. "</b>
     {working(session.count, session.names)}
   </p>
 }
@@ -73,7 +74,7 @@ view Remark() {
   } else if hand.in_hand is not none {
     <p class="remark prompt">
       <Icon name={icons.hand}/>
-      "Drag each parcel to its top paper's best continuing choice, or pick it and press that column."
+      "Drag each parcel to its next choice who's still continuing, or pick it and press that column."
     </p>
   }
 }

@@ -55,12 +55,14 @@ pub fn Board.new(contest: Contest) -> Board {
 
 pub fn Board.elect(edit self, candidate: Candidate) {
   require is_continuing(@standings, candidate)
+  claim only_marks(old self, self, candidate, :elected)
 
   @standings[candidate] = :elected
 }
 
 pub fn Board.eliminate(edit self, candidate: Candidate) {
   require is_continuing(@standings, candidate)
+  claim only_marks(old self, self, candidate, :eliminated)
 
   @standings[candidate] = :eliminated
 }
@@ -96,8 +98,17 @@ pub fn Board.settle(edit self, winner: Candidate, quota: Thousandths) {
 
 // The parcel that these papers are waiting to be carried in, if they are waiting.
 pub fn parcel_of(bundle: Bundle, standings: [Standing]) -> Parcel? {
+  claim (result is not none)
+    == (bundle.column is :candidate(holder)
+      and standings.get(holder) is some(:eliminated) | some(:settled(_)))
+  claim if result is some(parcel) {
+    bundle.is_with(parcel.from)
+      and parcel.value == bundle.value
+      and is_next_choice(bundle.ranking, standings, parcel.next)
+  }
+
   :candidate(from) = bundle.column else return none
-  if not standings[from].lets_papers_go() { return none }
+  if not (try standings.get(from)).lets_papers_go() { return none }
   Parcel { from, next: next_choice(bundle.ranking, standings), value: bundle.value }
 }
 
@@ -149,6 +160,14 @@ fn Board.objection_to(self, column: Column) -> Refusal {
     some(:eliminated) => :already_eliminated
     else => :not_next_choice
   }
+}
+
+// Nothing has changed but this one candidate's standing.
+spec fn only_marks(before: Board, after: Board, candidate: Candidate, standing: Standing) -> Bool {
+  after.standings == before.standings.with_item_at(candidate, standing)
+    and after.bundles == before.bundles
+    and after.cast == before.cast
+    and after.lost == before.lost
 }
 
 // Nothing has changed but where some papers are, and each of those has made a fair move.

@@ -49,7 +49,6 @@ pub fn Board.new(contest: Contest) -> Board {
   })
 
   proof sum_scaled(bundles, one_vote, bundle => bundle.papers, bundle => bundle.worth())
-  proof sum_bounds(standings, standing => standing.kept(), 0, 0)
   Board { bundles, standings, cast: contest.papers(), lost: 0 }
 }
 

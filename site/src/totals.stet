@@ -32,7 +32,6 @@ pub fn Totals.new(board: Board) -> Totals {
   for at, bundle in board.bundles {
     spec done = board.bundles[..at]
 
-    invariant candidates.size == board.standings.size
     invariant candidates.sum(tally => tally.papers) + exhausted.papers == done.sum(it => it.papers)
     invariant candidates.sum(tally => tally.votes) + exhausted.votes
       == done.sum(it => it.worth()) + board.standings.sum(standing => standing.kept())

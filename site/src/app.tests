@@ -1,4 +1,4 @@
-import test_tabs { css, open_tab }
+import test_tabs { css, open_tab, wait }
 import ./page_helpers { remark_in, votes_in }
 
 with test_tabs
@@ -92,4 +92,36 @@ test "Show me plays the whole count" {
   expect tab.texts(css("#ledger")) == ["269.902 in the columns + 0.098 lost to rounding = 270"]
   tab.click("Count it again")
   expect tab.is_visible("Round 1 is counted")
+}
+
+test "a later surplus states its own loss, and each parcel has its hardest paper on top" {
+  tab = open_tab("/")
+  tab.click("Go to the end of round 5")
+  tab.click("Share Greta's surplus")
+  expect tab.has_text(css("#working"), "× 1.968 ÷ 69.968, rounded down, which loses 0.022 in all.")
+  expect tab.is_visible("23 papers at 0.028, marked Cleo, Bruno, Amara, Greta")
+}
+
+test "the piles and the quota line are drawn to one scale" {
+  tab = open_tab("/")
+  tab.click("Finish round")
+  wait(1s)
+  stack = tab.bounding_box(css("#column-3 .stack-of-piles"))
+  pixels_a_vote = (stack.height - 1.0) / 93.0
+  heights = tab.bounding_boxes(css("#column-3 .pile")).map(box => box.height / pixels_a_vote)
+  expect heights.map(votes => votes.round()) == [28.0, 5.0]
+  line = tab.bounding_box(css("#column-3 .quota"))
+  expect ((stack.y + stack.height - 1.0 - line.y - line.height) / pixels_a_vote).round() == 68.0
+}
+
+test "whoever is still standing at the end is not elected" {
+  tab = open_tab("/")
+  tab.click("Paste ballots")
+  tab.click("Book club")
+  tab.click("Start the count")
+  expect tab.texts(css(".standing"))
+    == ["Elected", "Continuing", "Continuing", "Continuing", "No choices left"]
+  tab.click("Go to the end of round 3")
+  expect tab.texts(css(".standing"))
+    == ["Elected", "Not elected", "Elected", "Eliminated", "No choices left"]
 }

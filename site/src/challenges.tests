@@ -83,3 +83,25 @@ test "no single paper that matters is missed" (drawn: Drawn) {
     ]))))
   expect search(contest, 1).any(it => not it.challenges.is_empty()) == matters
 }
+
+test "a margin of exactly a few votes is close, even with no challenge" {
+  lookout = Lookout { round: 1, margin: :quota(0), gap: 3000, challenges: [] }
+  expect lookout.is_close(3) and not lookout.is_close(2)
+}
+
+fn made_up(papers: Int, seated: List<Candidate>) -> Challenge {
+  Challenge {
+    papers: [Ballot { ranking: [0], papers }],
+    round: 1,
+    replaces: :eliminate(1),
+    instead: :eliminate(0),
+    seated,
+    unseated: seated.map(_ => 0),
+  }
+}
+
+test "a larger challenge is listed too only if it changes a seat" {
+  expect best_of([made_up(4, [1]), made_up(2, []), made_up(1, []), made_up(3, [1])])
+    == [made_up(1, []), made_up(3, [1])]
+  expect best_of([made_up(2, []), made_up(2, [1])]) == [made_up(2, [1])]
+}

@@ -52,8 +52,8 @@ pub fn warning(lookout: Lookout) -> Text? {
 pub table Stake | is_welcome: Bool | words: Str {
   wins_seat     | true             | "would win a seat"
   loses_seat    | false            | "would lose their seat"
-  is_spared     | true             | "would survive this round"
-  goes_out      | false            | "would go out in this round"
+  is_spared     | true             | "would stay in for now"
+  goes_out      | false            | "would go out next"
 }
 
 pub fn stake_of(candidate: Candidate, challenge: Challenge) -> Stake? {

@@ -32,8 +32,8 @@ test "a scrutineer is told what's at stake for their own candidate" {
   for (name, stakes) in [
     ("Dev", "Dev would lose their seat."),
     ("Farid", "Farid would win a seat."),
-    ("Bruno", "Bruno would survive this round."),
-    ("Cleo", "Cleo would go out in this round."),
+    ("Bruno", "Bruno would stay in for now."),
+    ("Cleo", "Cleo would go out next."),
     ("Amara", ""),
   ] {
     tab.type("I'm watching for", name)

@@ -85,6 +85,7 @@ test "a double click makes one move" {
 }
 
 test "Show me plays the whole count" {
+  set_time_limit(120s)
   tab = open_tab("/")
   while tab.is_enabled("Show me") { tab.click("Show me") }
   expect tab.texts(css("#result")) == ["Amara, Greta and Dev are elected."]

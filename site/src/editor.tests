@@ -91,3 +91,15 @@ test "a landslide has nowhere to look" {
   tab.click("Start the count")
   expect tab.count(css(".close-round")) == 0 and tab.is_visible(css(".all-clear"))
 }
+
+test "the largest contest adds up too" {
+  tab = open_editor()
+  paste(tab, "7000001 x Ann > Bob\n999999 x Bob\n2000000 x Cat", "2")
+  tab.click("Start the count")
+  tab.click("Finish round")
+
+  // The quota is 3,333,334, so each of Ann's papers moves at 0.523.
+  expect votes_in(tab) == "3,333,334.000 4,660,999.523 2,000,000.000 0.000"
+  expect tab.texts(css("#ledger"))
+    == ["9,994,333.523 in the columns + 5,666.477 lost to rounding = 10,000,000"]
+}

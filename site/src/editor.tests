@@ -103,3 +103,54 @@ test "the largest contest adds up too" {
   expect tab.texts(css("#ledger"))
     == ["9,994,333.523 in the columns + 5,666.477 lost to rounding = 10,000,000"]
 }
+
+test "a spreadsheet with surnames first gives each candidate their own votes" {
+  (headings, mark) = each(
+    ("SMITH, Ann\tJONES, Bob\tLEE, Cat", "\t"),
+    (`"SMITH, Ann","JONES, Bob","LEE, Cat"`, ","),
+    ("SMITH, Ann;JONES, Bob;LEE, Cat", ";"),
+  )
+  rows = "\n1 2 3".repeat(2) + "\n2 1 3".repeat(3) + "\n3 2 1".repeat(4)
+  tab = open_editor()
+  paste(tab, "{headings}{rows.replace(" ", mark)}", "1")
+  tab.click("Start the count")
+  expect tab.texts(css(".column h3")) == ["SMITH, Ann", "JONES, Bob", "LEE, Cat", "Exhausted"]
+  expect tab.texts(css("#facts")) == ["Your contest · 1 seat · 9 papers · quota 5"]
+  expect votes_in(tab) == "2.000 3.000 4.000 0.000"
+  tab.click("Finish round")
+  expect votes_in(tab) == "0.000 5.000 4.000 0.000"
+  expect tab.texts(css("#result")) == ["JONES, Bob is elected."]
+}
+
+const quoted_rankings = """
+  4 x "SMITH, Ann" > "JONES, Bob"
+  3 x "JONES, Bob"
+  2 x "LEE, Cat" > "JONES, Bob"
+  """
+
+test "a name in quotes is one name in a ranking" {
+  tab = open_editor()
+  paste(tab, quoted_rankings, "1")
+  tab.click("Start the count")
+  expect votes_in(tab) == "4.000 3.000 2.000 0.000"
+  tab.click("Finish round")
+  expect votes_in(tab) == "4.000 5.000 0.000 0.000"
+  expect tab.texts(css("#result")) == ["JONES, Bob is elected."]
+}
+
+test "a ranking that mixes commas with arrows is refused, and told to use quotes" {
+  tab = open_editor()
+  paste(tab, quoted_rankings.replace("\"", ""), "1")
+  advice = "These names are parted by more than one kind of mark. Put quotes round a name that"
+    + ` holds a comma, as in "SMITH, Ann".`
+  expect verdict(tab) == ["Line 1: {advice}", "Line 3: {advice}"]
+  expect tab.is_disabled("Start the count")
+}
+
+test "the comma after a number of papers doesn't part names" {
+  tab = open_editor()
+  paste(tab, "12, Ann > Bob\nBob, Ann", "1")
+  expect verdict(tab) == ["13 papers for 2 candidates: Ann, Bob."]
+  tab.click("Start the count")
+  expect votes_in(tab) == "12.000 1.000 0.000"
+}

@@ -33,3 +33,24 @@ pub fn Drawn.contest(self) -> Contest {
 
   Contest { ..contest_of(size, @seats % (size - 1) + 1, []), ballots }
 }
+
+// What a name may hold besides letters. Most of these also mean something in a line of ballots.
+pub table Oddity | written: Str {
+  comma          | ", "
+  semicolon      | ";"
+  tab            | "\t"
+  angle          | " > "
+  chevron        | "›"
+  dart           | "->"
+  quote          | "\""
+  colon          | ":"
+  accent         | "é"
+}
+
+// The same contest, with the oddities dealt out among its names.
+pub fn Drawn.oddly_named(self, oddities: [Oddity]) -> Contest {
+  contest = @contest()
+  var names = contest.names
+  for at, oddity in oddities { names[at % names.size].add(oddity.written) }
+  Contest { ..contest, names: names.map(name => "{name}z") }
+}

@@ -1,4 +1,5 @@
-import ./helpers { Drawn }
+import ./contest { Contest }
+import ./helpers { Drawn, Oddity }
 
 fn summary(text: Str) -> List<Text> {
   reading = read_ballots(text)
@@ -73,6 +74,10 @@ test "written ballots read back with every paper" (drawn: Drawn) {
     text.add("\n{ballot.papers} x {ballot.ranking.map(it => contest.names[it]).join(" > ")}")
   }
 
+  expect_to_read_as(text, contest)
+}
+
+fn expect_to_read_as(text: Str, contest: Contest) {
   reading = read_ballots(text)
   expect reading.names == contest.names and reading.problems == []
   expect one_by_one(reading.ballots) == one_by_one(contest.ballots)
@@ -80,6 +85,72 @@ test "written ballots read back with every paper" (drawn: Drawn) {
 
 fn one_by_one(ballots: [Ballot]) -> List<List<Candidate>> {
   ballots.flat_map(ballot => List.filled(ballot.papers, ballot.ranking)).sorted()
+}
+
+table Parting | written: Str | kind: Str {
+  comma       | ","          | "comma"
+  semicolon   | ";"          | "semicolon"
+  tab         | "\t"         | "tab"
+  angle       | ">"          | "arrow"
+}
+
+fn quoted(name: Str) -> Text { "\"{name.replace("\"", "\"\"")}\"" }
+
+test "any name in quotes reads back from a ranking" (
+  drawn: Drawn,
+  oddities: List<Oddity>,
+  parting: Parting,
+) {
+  contest = drawn.oddly_named(oddities)
+  names = contest.names.map(name => quoted(name))
+  var text = "Candidates: {names.join(parting.written)}"
+  for ballot in contest.ballots {
+    text.add(
+      "\n{ballot.papers} x {ballot.ranking.map(it => names[it]).join(" {parting.written} ")}"
+    )
+  }
+
+  expect_to_read_as(text, contest)
+}
+
+test "each number in a spreadsheet counts for the heading above it" (
+  drawn: Drawn,
+  oddities: List<Oddity>,
+  parting: Parting,
+  quotes_all: Bool,
+) {
+  contest = drawn.oddly_named(oddities)
+  headings = contest.names.map(name => {
+    needs_quotes = match parting {
+      :tab => name.has('\t')
+      :semicolon => name.has('\t') or name.has(';')
+      else => true
+    }
+
+    if quotes_all or needs_quotes or name.has('"') { quoted(name) } else { name }
+  })
+
+  var text = headings.join(parting.written)
+  for ranking in one_by_one(contest.ballots) {
+    numbers = List.filled_by(headings.size, it => ranking.find(it).map(at => "{at + 1}") else "")
+    text.add("\n{numbers.join(parting.written)}")
+  }
+
+  if not contest.ballots.is_empty() { expect_to_read_as(text, contest) }
+}
+
+test "a line's names have to be parted by one kind of mark" (partings: List<Parting>) {
+  start = each("", "Candidates: ", "12 x ", "12, ", "12;", "12\t", "12 > ")
+  between = partings.first_items(3)
+  var line = "{start}Ann"
+  for at, parting in between { line.add("{parting.written}Name {at}") }
+
+  reading = read_ballots("{line}{each("", ",,", " >", "\t")}")
+  if between.all(parting => parting.kind == between[0].kind) {
+    expect reading.problems == [] and reading.names.size == between.size + 1
+  } else {
+    expect reading.problems.size == 1 and reading.ballots == []
+  }
 }
 
 test "any text can be read without a panic" (text: Text) { _ = read_ballots(text) }

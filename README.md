@@ -20,9 +20,23 @@ margins decide it. It's a web page with no server, written in Stet, whose pages 
 - **Paste your own ballots,** one ranking to a line, as in `12 x Ann > Bob > Cat`. A spreadsheet with
   names across the top and preference numbers below works too. The table takes up to 24 candidates
   and 10,000,000 papers. The three samples are made up.
+- **Put a name that holds a comma in double quotes,** as in `4 x "SMITH, Ann" > "JONES, Bob"`. Headings
+  that are copied from a spreadsheet need none. **A ranking that's just `SMITH, Ann`, unquoted, can't
+  be told from two choices, and is read as two.** A `Candidates:` line at the top catches that.
 
 The count is saved in the browser and shared by its tabs. Undo goes back through the moves, and
 through a change of contest, until the page is reloaded or another tab makes a move.
+
+## How ballots are read
+
+- Names are parted by `>`, commas, semicolons or tabs. A ranking or a `Candidates:` line that parts
+  its names by more than one kind is refused. A mark before the first name, such as the one after a
+  number of papers, doesn't count, and nor does one after the last.
+- A name in double quotes is one name, and two quotes inside it stand for one. A name that opens a
+  quote and doesn't close it is refused. A quote in the middle of a name opens nothing.
+- A spreadsheet's cells are parted by tabs if its heading row has any outside quotes, otherwise by
+  semicolons if it has any, and otherwise by any of the marks. A number counts for the candidate whose
+  heading is above it, or else its line is refused.
 
 ## The rules that it keeps
 
@@ -68,7 +82,7 @@ They cover the calls that return, and not one that panics.
 - A tie that no earlier round parts goes by the order of the candidates, where a real count would
   draw lots. Without a `Candidates:` line, that's the order in which they first appear.
 - A line that can't be read stops the count until it's mended, and so do equal or skipped preference
-  numbers. A blank line or row isn't a paper. A name can't begin with a digit or hold a comma.
+  numbers. A blank line or row isn't a paper. A name can't begin with a digit.
 
 ## The code
 
@@ -77,7 +91,7 @@ It's all in site/src, with each file's tests and styles beside it.
 | | |
 |-|-|
 | The rules | votes, contest, papers, surplus, board, totals, count |
-| Reading ballots | lines, reading, entry |
+| Reading ballots | cells, lines, reading, entry |
 | Close rounds | margins, trials, challenges |
 | Figures and words to show | piles, sheet, race, commentary, advice, hues |
 | State | progress, session, hand, search |

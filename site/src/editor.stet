@@ -125,6 +125,8 @@ view Formats() {
   <div class="formats">
     <p>"Put one ranking on each line, with a number in front for several papers alike."</p>
     <pre>"12 x Ann > Bob > Cat\nBob, Ann"</pre>
+    <p>"Put quotes round a name that holds a comma."</p>
+    <pre>`"SMITH, Ann" > "JONES, Bob"`</pre>
     <p>"To catch misspelled names, list the candidates first."</p>
     <pre>"Candidates: Ann, Bob, Cat"</pre>
     <p>"Or paste a spreadsheet with names across the top and a paper in each row."</p>

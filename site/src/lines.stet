@@ -1,10 +1,12 @@
 // The parts of one line of pasted ballots.
-import unicode
+import ./cells { Cell, Separator, cells_of, starts_with_separator }
 import ./contest { Candidate, Papers }
 
 pub type Mistake =
   | no_names
   | not_a_name(Text)
+  | unclosed_quote
+  | mixed_separators
   | equal_ranks
   | repeated(Text)
   | unknown(Text)
@@ -16,16 +18,26 @@ pub type Mistake =
   | too_many_papers
   | too_many_candidates
 
-const separators = ascii_set(">,;\t")
 const digits = ascii_set("0123456789")
-const quotes = ascii_set("\"")
 
-pub fn cells_of(line: Str) -> List<Text> {
-  line.split_in(separators).map(cell => unicode.trim(unicode.trim(cell).trim_chars(quotes)))
+// The names in a ranking, or in a list of candidates.
+pub fn names_in(line: Str) -> List<Text> {
+  cells = cells_of(line)
+  names = names_among(cells)
+
+  // A separator before the first name or after the last doesn't part any.
+  first = cells.find_where(is_filled) else panic("there is a name")
+  last = cells.find_last_where(is_filled) else panic("there is a name")
+  if is_mixed(cells[first..last]) { fail Mistake.mixed_separators }
+  names
 }
 
-pub fn names_in(line: Str) -> List<Text> {
-  names = cells_of(line).filter(cell => not cell.is_empty())
+fn is_filled(cell: Cell) -> Bool { not cell.text.is_empty() }
+
+fn is_mixed(cells: [Cell]) -> Bool { cells.any(cell => cell.ended_by != cells[0].ended_by) }
+
+fn names_among(cells: [Cell]) -> List<Text> {
+  names = cells.filter(is_filled).map(cell => cell.text)
   if names.is_empty() { fail Mistake.no_names }
   for name in names {
     // This is what stops "1,200 x Ann" from being one paper for someone called "200 x Ann".
@@ -44,8 +56,8 @@ pub fn split_copies(line: Str) -> (Papers, Str) {
   if number.is_empty() { return (1, text) }
 
   names = after_times_sign(rest.trim_start()) else rest
-  if names == rest and rest.get(0) is some(next) and next != ' ' and not separators.has(next) {
-    fail Mistake.not_a_name(cells_of(text)[0])
+  if names == rest and not (rest.is_empty() or rest[0] == ' ' or starts_with_separator(rest)) {
+    fail Mistake.not_a_name(cells_of(text)[0].text)
   }
 
   if number.to_int() == 0 { fail Mistake.no_copies }
@@ -60,20 +72,38 @@ fn after_times_sign(text: Str) -> Str? {
 
   // An x may also begin a name, or be one.
   rest = text.strip_prefix("x ") else try text.strip_prefix("X ")
-  if cells_of(rest)[0].is_empty() { none } else { rest }
+  if is_filled(cells_of(rest)[0]) { rest } else { none }
+}
+
+pub fn has_only_blanks(line: Str) -> Bool {
+  not (cells_of(line) catch _ { return false }).any(is_filled)
 }
 
 pub fn is_row_of_numbers(line: Str) -> Bool {
-  cells_of(line).all(cell => cell.trim_chars(digits).is_empty())
+  (cells_of(line) catch _ { return false }).all(cell => cell.text.trim_chars(digits).is_empty())
+}
+
+// The one separator that parts a grid's cells, given its heading row. It's none if any of them does.
+pub fn separator_of_grid(line: Str) -> Separator? {
+  cells = cells_of(line)
+  [Separator.tab, :semicolon].first_where(it => cells.any(cell => cell.ended_by == it))
+}
+
+pub fn headings_in(line: Str, separator: Separator?) -> List<Text> {
+  cells = cells_of(line.trim_end(), only: separator)
+
+  // A blank heading would shift every number after it to the wrong candidate.
+  if not cells.all(is_filled) { fail Mistake.blank_heading }
+  names_among(cells)
 }
 
 // Turns a grid's row, such as "2,,1", into a ranking.
-pub fn order_of_numbers(line: Str, candidates: Size) -> List<Candidate> {
+pub fn order_of_numbers(line: Str, separator: Separator?, candidates: Size) -> List<Candidate> {
   var marks = List<(Int, Candidate)>()
-  for candidate, cell in cells_of(line) {
-    if cell.is_empty() { continue }
+  for candidate, cell in cells_of(line, only: separator) {
+    if not is_filled(cell) { continue }
     if candidate >= candidates { fail Mistake.too_many_cells }
-    marks.push((cell.to_int() else fail Mistake.bad_numbers, candidate))
+    marks.push((cell.text.to_int() else fail Mistake.bad_numbers, candidate))
   }
 
   marks.sort()

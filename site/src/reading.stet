@@ -1,8 +1,12 @@
 // Reads pasted ballots. They're either rankings, such as "12 x Ann > Bob", or a spreadsheet's grid,
 // which has a row of names and then a row of preference numbers for each paper.
 import unicode
+import ./cells { Separator }
 import ./contest { Ballot, Candidate, Papers, max_papers }
-import ./lines { Mistake, cells_of, is_row_of_numbers, names_in, order_of_numbers, split_copies }
+import ./lines {
+  Mistake, has_only_blanks, headings_in, is_row_of_numbers, names_in, order_of_numbers,
+  separator_of_grid, split_copies,
+}
 
 pub const max_candidates = 24
 
@@ -18,6 +22,8 @@ type Reader {
   keys: List<Text> = [],
   // Once the candidates have been listed, any other name is taken for a slip.
   is_list_closed: Bool = false,
+  // A grid's headings decide what parts the cells below them.
+  separator: Separator? = none,
   piles: Map<List<Candidate>, Papers> = Map(),
   papers: Size = 0,
 }
@@ -41,28 +47,27 @@ pub fn read_ballots(text: Str) -> Reading {
 }
 
 fn has_content(line: Str) -> Bool {
-  not cells_of(line).all(cell => cell.is_empty()) and not line.trim().starts_with("#")
+  not has_only_blanks(line) and not line.trim().starts_with("#")
 }
 
 fn Reader.read_line(edit self, line: Str, is_grid: Bool) {
   (label, rest) = line.cut(':')
   if rest is some(names) and unicode.name_key(label) == "candidates" {
-    @list_candidates(names)
+    @list_candidates(names_in(names))
   } else if is_grid and not @is_list_closed {
-    // A blank heading would shift every number after it to the wrong candidate.
-    if cells_of(line.trim_end()).has("") { fail Mistake.blank_heading }
-    @list_candidates(line)
+    @separator = separator_of_grid(line)
+    @list_candidates(headings_in(line, @separator))
   } else if is_grid {
-    @add(order_of_numbers(line, @names.size), 1)
+    @add(order_of_numbers(line, @separator, @names.size), 1)
   } else {
     (copies, names) = split_copies(line)
     @add(@ranking_of(names_in(names)), copies)
   }
 }
 
-fn Reader.list_candidates(edit self, line: Str) {
+fn Reader.list_candidates(edit self, names: [Text]) {
   if not @names.is_empty() { fail Mistake.late_list }
-  _ = @ranking_of(names_in(line))
+  _ = @ranking_of(names)
   @is_list_closed = true
 }
 
@@ -97,6 +102,8 @@ pub fn explain(mistake: Mistake) -> Text {
   match mistake {
     :no_names => "There are no names here."
     :not_a_name(text) => "“{text}” isn't a name. Write a line like 12 x Ann > Bob."
+    :unclosed_quote => "A name opens with a quote, and has none to close it."
+    :mixed_separators => "These names are parted by more than one kind of mark. Put quotes round a name that holds a comma, as in \"SMITH, Ann\"."
     :equal_ranks => "Choices can't be ranked equally. Put > between them."
     :repeated(name) => "{name} appears twice."
     :unknown(name) => "{name} isn't in the list of candidates."

@@ -60,6 +60,27 @@ test "each line that can't be read is reported, and not guessed at" {
   ]
 }
 
+test "a quote that opens a name has to close it" {
+  line =
+    each(`"SMITH, Ann`, `2 x Cat > "Ann""`, `"SMITH, Ann > "JONES, Bob"`, `Candidates: "Ann`, `"`)
+  expect problems("{line}\n# A \"note\nBob") == [(1, :unclosed_quote)]
+  expect problems("Ann,\"Bob\n1,2") == [(1, :unclosed_quote)]
+  expect problems("Ann,Bob\n1,2\n1,\"2") == [(3, :unclosed_quote)]
+}
+
+test "two quotes stand for one inside quotes, and a quote in the middle of a name is a letter" {
+  expect summary(`"Ann ""Nan"" Lee" > O"Neil` + "\n" + `Ann "Nan" Lee > " O""Neil "`)
+    == [`2 Ann "Nan" Lee>O"Neil`]
+}
+
+test "a spreadsheet's rows are parted as its headings are" {
+  expect summary("A;a\tB, b\t\n2\t1\t") == ["1 B, b>A;a"]
+  expect summary("\"A\ta\";B, b\n;\"1\"") == ["1 B, b"]
+  expect summary("\"A;a\",B > C\n3\t2;1") == ["1 C>B>A;a"]
+  expect problems("Ann\tBob\tCat\n1,2\t3\n1;2") == [(2, :bad_numbers), (3, :bad_numbers)]
+  expect problems("Ann;Bob\n1,2\n\t1\t2") == [(2, :bad_numbers), (3, :bad_numbers)]
+}
+
 test "the limits are kept" {
   expect problems("99999999999999999999 x Ann") == [(1, :too_many_papers)]
   expect problems("10000000 x Ann\nBob") == [(2, :too_many_papers)]

@@ -81,6 +81,13 @@ test "a spreadsheet's rows are parted as its headings are" {
   expect problems("Ann;Bob\n1,2\n\t1\t2") == [(2, :bad_numbers), (3, :bad_numbers)]
 }
 
+test "a blank cell can't shift a number to the next candidate" {
+  expect problems("Candidates: Ann,,Bob\n,1") == [(1, :blank_heading)]
+  expect problems("Candidates:\tAnn\tBob\n\t1\t") == [(1, :blank_heading)]
+  expect read_ballots("Ann, Bob, Cat\n1,\t2").ballots == []
+  expect summary("Candidates: Ann; Bob;\n2,1\n,1,\t") == ["1 Bob>Ann", "1 Bob"]
+}
+
 test "the limits are kept" {
   expect problems("99999999999999999999 x Ann") == [(1, :too_many_papers)]
   expect problems("10000000 x Ann\nBob") == [(2, :too_many_papers)]

@@ -167,6 +167,30 @@ test "each number in a spreadsheet counts for the heading above it" (
   if not contest.ballots.is_empty() { expect_to_read_as(text, contest) }
 }
 
+type Place = Int where 0 <= it < 4
+
+test "in an untidy spreadsheet, a number counts for its heading or is refused" (
+  parting: Parting,
+  marked: Place,
+  blank: Place?,
+  padded: Place?,
+) {
+  headings = List.filled_by(4, at => if blank == at { "" } else { "Name {at}" })
+  row = List.filled_by(4, at => {
+    padding = if padded == at and parting != :tab { "\t" } else { "" }
+    if marked == at { "{padding}1" } else { padding }
+  })
+
+  reading = read_ballots(
+    "{each("", "Candidates: ")}{headings.join(parting.written)}\n{row.join(parting.written)}"
+  )
+  if reading.problems.is_empty() {
+    expect reading.ballots.map(ballot => reading.names[ballot.ranking[0]]) == [headings[marked]]
+  } else {
+    expect blank is not none or padded is not none
+  }
+}
+
 test "a line's names have to be parted by one kind of mark" (partings: List<Parting>) {
   start = each("", "Candidates: ", "12 x ", "12, ", "12;", "12\t", "12 > ")
   between = partings.first_items(3)

@@ -36,7 +36,8 @@ through a change of contest, until the page is reloaded or another tab makes a m
   quote and doesn't close it is refused. A quote in the middle of a name opens nothing.
 - A spreadsheet's cells are parted by tabs if its heading row has any outside quotes, otherwise by
   semicolons if it has any, and otherwise by any of the marks. A number counts for the candidate whose
-  heading is above it, or else its line is refused.
+  heading is above it, or else its line is refused. So a blank heading is refused, even in a
+  `Candidates:` line above the rows, and so is a row that mixes marks and has a blank before a number.
 
 ## The rules that it keeps
 

@@ -12,6 +12,7 @@ pub type Mistake =
   | unknown(Text)
   | late_list
   | blank_heading
+  | uncertain_column
   | bad_numbers
   | too_many_cells
   | no_copies
@@ -35,6 +36,10 @@ pub fn names_in(line: Str) -> List<Text> {
 fn is_filled(cell: Cell) -> Bool { not cell.text.is_empty() }
 
 fn is_mixed(cells: [Cell]) -> Bool { cells.any(cell => cell.ended_by != cells[0].ended_by) }
+
+fn has_blank_before_text(cells: [Cell]) -> Bool {
+  cells.find_last_where(is_filled) is some(last) and not cells[..last].all(is_filled)
+}
 
 fn names_among(cells: [Cell]) -> List<Text> {
   names = cells.filter(is_filled).map(cell => cell.text)
@@ -97,10 +102,23 @@ pub fn headings_in(line: Str, separator: Separator?) -> List<Text> {
   names_among(cells)
 }
 
+// A list of candidates may stand in place of a grid's headings.
+pub fn names_above_grid(line: Str) -> List<Text> {
+  if has_blank_before_text(cells_of(line)) { fail Mistake.blank_heading }
+  names_in(line)
+}
+
 // Turns a grid's row, such as "2,,1", into a ranking.
 pub fn order_of_numbers(line: Str, separator: Separator?, candidates: Size) -> List<Candidate> {
+  cells = cells_of(line.trim_end(), only: separator)
+
+  // A tab beside a comma may end a blank cell, or may only line the row up.
+  if is_mixed(cells[..cells.size - 1]) and has_blank_before_text(cells) {
+    fail Mistake.uncertain_column
+  }
+
   var marks = List<(Int, Candidate)>()
-  for candidate, cell in cells_of(line, only: separator) {
+  for candidate, cell in cells {
     if not is_filled(cell) { continue }
     if candidate >= candidates { fail Mistake.too_many_cells }
     marks.push((cell.text.to_int() else fail Mistake.bad_numbers, candidate))

@@ -4,8 +4,8 @@ import unicode
 import ./cells { Separator }
 import ./contest { Ballot, Candidate, Papers, max_papers }
 import ./lines {
-  Mistake, has_only_blanks, headings_in, is_row_of_numbers, names_in, order_of_numbers,
-  separator_of_grid, split_copies,
+  Mistake, has_only_blanks, headings_in, is_row_of_numbers, names_above_grid, names_in,
+  order_of_numbers, separator_of_grid, split_copies,
 }
 
 pub const max_candidates = 24
@@ -53,7 +53,7 @@ fn has_content(line: Str) -> Bool {
 fn Reader.read_line(edit self, line: Str, is_grid: Bool) {
   (label, rest) = line.cut(':')
   if rest is some(names) and unicode.name_key(label) == "candidates" {
-    @list_candidates(names_in(names))
+    @list_candidates(if is_grid { names_above_grid(names) } else { names_in(names) })
   } else if is_grid and not @is_list_closed {
     @separator = separator_of_grid(line)
     @list_candidates(headings_in(line, @separator))
@@ -109,6 +109,8 @@ pub fn explain(mistake: Mistake) -> Text {
     :unknown(name) => "{name} isn't in the list of candidates."
     :late_list => "The candidates can be listed only once, above the papers."
     :blank_heading => "Each column needs a candidate's name at its top."
+    :uncertain_column =>
+      "It isn't clear whose columns these numbers are in. Part them by one kind of mark."
     :bad_numbers => "Number the choices 1, 2, 3 and so on, with no gaps or repeats."
     :too_many_cells => "There's a number here with no candidate above it."
     :no_copies => "The number of papers has to be at least 1."

@@ -84,7 +84,7 @@ test "a spreadsheet's rows are parted as its headings are" {
 test "a blank cell can't shift a number to the next candidate" {
   expect problems("Candidates: Ann,,Bob\n,1") == [(1, :blank_heading)]
   expect problems("Candidates:\tAnn\tBob\n\t1\t") == [(1, :blank_heading)]
-  expect read_ballots("Ann, Bob, Cat\n1,\t2").ballots == []
+  expect problems("Ann, Bob, Cat\n1,\t2") == [(2, :uncertain_column)]
   expect summary("Candidates: Ann; Bob;\n2,1\n,1,\t") == ["1 Bob>Ann", "1 Bob"]
 }
 

@@ -113,6 +113,7 @@ test "a spreadsheet with surnames first gives each candidate their own votes" {
   rows = "\n1 2 3".repeat(2) + "\n2 1 3".repeat(3) + "\n3 2 1".repeat(4)
   tab = open_editor()
   paste(tab, "{headings}{rows.replace(" ", mark)}", "1")
+  expect verdict(tab) == ["9 papers for 3 candidates: SMITH, Ann; JONES, Bob; LEE, Cat."]
   tab.click("Start the count")
   expect tab.texts(css(".column h3")) == ["SMITH, Ann", "JONES, Bob", "LEE, Cat", "Exhausted"]
   expect tab.texts(css("#facts")) == ["Your contest · 1 seat · 9 papers · quota 5"]
@@ -153,4 +154,19 @@ test "the comma after a number of papers doesn't part names" {
   expect verdict(tab) == ["13 papers for 2 candidates: Ann, Bob."]
   tab.click("Start the count")
   expect votes_in(tab) == "12.000 1.000 0.000"
+}
+
+test "semicolons part the names in a sentence if one of them holds a comma" {
+  tab = open_editor()
+  paste(tab, "9 x Ann > Bob > Dan\n8 x Bob > \"LEE, Cat\"\n7 x \"LEE, Cat\"\nDan\nEve", "4")
+  expect verdict(tab) == ["26 papers for 5 candidates: Ann; Bob; Dan; LEE, Cat; Eve."]
+  tab.click("Start the count")
+  expect tab.texts(css("#outcome"))
+    == ["Ann; Bob and LEE, Cat are elected, having reached the quota."]
+  tab.click("Show me")
+  expect tab.is_visible("9 papers at 0.333, marked Ann, Bob, Dan")
+  for _ in 0..2 { tab.click("Show me") }
+  expect tab.is_visible("8 papers at 0.250, marked Bob; LEE, Cat")
+  while tab.is_enabled("Finish round") { tab.click("Finish round") }
+  expect tab.texts(css("#result")) == ["Ann; Bob; LEE, Cat and Dan are elected."]
 }

@@ -22,3 +22,12 @@ test "a seat can be won without a quota" {
   expect outcome(count, names)
     == "A is elected, as there are only as many candidates left as seats."
 }
+
+test "a list in a sentence can be cut back into its names" (surname_first: List<Bool>) {
+  people =
+    List.filled_by(surname_first.size, at => if surname_first[at] { "LEE, {at}" } else { "{at}" })
+  mark = if surname_first.has(true) { "; " } else { ", " }
+  (others, some(last)) =
+    listed(List.filled_by(people.size, it => Size(it)), people).cut_text(" and ") else return
+  expect others.split_text(mark).map(name => name.text()) + [last.text()] == people
+}

@@ -38,6 +38,7 @@ through a change of contest, until the page is reloaded or another tab makes a m
   semicolons if it has any, and otherwise by any of the marks. A number counts for the candidate whose
   heading is above it, or else its line is refused. So a blank heading is refused, even in a
   `Candidates:` line above the rows, and so is a row that mixes marks and has a blank before a number.
+- Where a sentence lists names and one of them holds a comma, semicolons part them.
 
 ## The rules that it keeps
 

@@ -1,5 +1,5 @@
 // A parcel, drawn as the ballot paper that lies on top of it.
-import ./commentary { papers_in_words }
+import ./commentary { in_series, papers_in_words }
 import ./contest { Candidate }
 import ./hues { hue_of }
 import ./piles { Waiting }
@@ -32,6 +32,6 @@ fn is_out(candidate: Candidate) -> Bool { session.count.board.standings[candidat
 
 // What a screen reader says in place of the drawing.
 pub fn describe(waiting: Waiting) -> Text {
-  marks = waiting.top.map(choice => session.names[choice]).join(", ")
+  marks = in_series(waiting.top.map(choice => session.names[choice]))
   "{papers_in_words(waiting.papers)} at {exact(waiting.parcel.value)}, marked {marks}"
 }

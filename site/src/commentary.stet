@@ -10,11 +10,16 @@ pub fn papers_in_words(papers: Size) -> Text {
   if papers == 1 { "1 paper" } else { "{papers.with_commas()} papers" }
 }
 
+// As in "Ann, Bob, Cat", or "SMITH, Ann; JONES, Bob".
+pub fn in_series(names: [Text]) -> Text { names.join(mark_between(names)) }
+
+fn mark_between(names: [Text]) -> Str { if names.any(name => name.has(',')) { "; " } else { ", " } }
+
 // As in "Ann, Bob and Cat".
 pub fn listed(candidates: [Candidate], names: [Text]) -> Text {
   words = candidates.map(candidate => names[candidate])
   if words.size < 2 { return words.join("") }
-  "{words[..words.size - 1].join(", ")} and {words[words.size - 1]}"
+  "{words[..words.size - 1].join(mark_between(words))} and {words[words.size - 1]}"
 }
 
 pub fn are_elected(candidates: [Candidate], names: [Text]) -> Text {

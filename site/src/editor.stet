@@ -3,7 +3,7 @@ import icons { Icon }
 import uploads
 import extra/code_view { CodeField, Mark }
 import widgets/dialog
-import ./commentary { papers_in_words }
+import ./commentary { in_series, papers_in_words }
 import ./entry { Entry, Obstacle, contest_from, samples }
 import ./reading { Problem, Reading, explain, read_ballots }
 import ./session
@@ -146,7 +146,7 @@ view Verdict() {
       none => {
         papers = papers_in_words(@reading.ballots.sum(ballot => ballot.papers))
         <p class="success">
-          "{papers} for {@reading.names.size} candidates: {@reading.names.join(", ")}."
+          "{papers} for {@reading.names.size} candidates: {in_series(@reading.names)}."
         </p>
       }
       some(:unread_lines) => if problems.size > most_problems_shown {

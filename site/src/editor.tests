@@ -170,3 +170,13 @@ test "semicolons part the names in a sentence if one of them holds a comma" {
   while tab.is_enabled("Finish round") { tab.click("Finish round") }
   expect tab.texts(css("#result")) == ["Ann; Bob; LEE, Cat and Dan are elected."]
 }
+
+test "every kind of arrow parts names" {
+  tab = open_editor()
+  paste(tab, "4 × Ann › Bob\n3 x Bob -> Ann\n2 x Cat → Bob > Ann", "1")
+  expect verdict(tab) == ["9 papers for 3 candidates: Ann, Bob, Cat."]
+  tab.click("Start the count")
+  tab.click("Finish round")
+  expect votes_in(tab) == "4.000 5.000 0.000 0.000"
+  expect tab.texts(css("#result")) == ["Bob is elected."]
+}

@@ -1,3 +1,4 @@
+import ./advice { marks_of }
 import ./contest { Contest }
 import ./helpers { Drawn, Oddity }
 
@@ -33,6 +34,10 @@ test "papers that are marked alike are put together, whatever their case" {
 
 test "an x can be a name or begin one" {
   expect summary("3 Xena\n2 X > Y\n4 x X") == ["3 Xena", "2 X>Y", "4 X"]
+}
+
+test "a hyphen or a curly apostrophe is no arrow" {
+  expect summary("2 X → Anne-Marie->O’Neil") == ["2 X>Anne-Marie>O’Neil"]
 }
 
 test "a list of candidates sets their order and catches misspellings" {
@@ -105,6 +110,12 @@ test "written ballots read back with every paper" (drawn: Drawn) {
   expect_to_read_as(text, contest)
 }
 
+test "papers read back as the page prints them" (drawn: Drawn) {
+  contest = drawn.contest()
+  papers = contest.ballots.map(it => "{it.papers} × {marks_of(it.ranking, contest.names)}")
+  expect_to_read_as("Candidates: {contest.names.join(", ")}\n{papers.join("\n")}", contest)
+}
+
 fn expect_to_read_as(text: Str, contest: Contest) {
   reading = read_ballots(text)
   expect reading.names == contest.names and reading.problems == []
@@ -120,6 +131,9 @@ table Parting | written: Str | kind: Str {
   semicolon   | ";"          | "semicolon"
   tab         | "\t"         | "tab"
   angle       | ">"          | "arrow"
+  chevron     | "›"          | "arrow"
+  arrow       | "→"          | "arrow"
+  dart        | "->"         | "arrow"
 }
 
 fn quoted(name: Str) -> Text { "\"{name.replace("\"", "\"\"")}\"" }
@@ -192,7 +206,7 @@ test "in an untidy spreadsheet, a number counts for its heading or is refused" (
 }
 
 test "a line's names have to be parted by one kind of mark" (partings: List<Parting>) {
-  start = each("", "Candidates: ", "12 x ", "12, ", "12;", "12\t", "12 > ")
+  start = each("", "Candidates: ", "12 x ", "12, ", "12;", "12\t", "12 > ", "12›", "12->")
   between = partings.first_items(3)
   var line = "{start}Ann"
   for at, parting in between { line.add("{parting.written}Name {at}") }

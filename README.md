@@ -29,9 +29,10 @@ through a change of contest, until the page is reloaded or another tab makes a m
 
 ## How ballots are read
 
-- Names are parted by `>`, commas, semicolons or tabs. A ranking or a `Candidates:` line that parts
-  its names by more than one kind is refused. A mark before the first name, such as the one after a
-  number of papers, doesn't count, and nor does one after the last.
+- Names are parted by arrows, commas, semicolons or tabs. The arrows `>`, `›`, `→` and `->` are one
+  kind of mark. A ranking or a `Candidates:` line that parts its names by more than one kind is
+  refused. A mark before the first name, such as the one after a number of papers, doesn't count, and
+  nor does one after the last.
 - A name in double quotes is one name, and two quotes inside it stand for one. A name that opens a
   quote and doesn't close it is refused. A quote in the middle of a name opens nothing.
 - A spreadsheet's cells are parted by tabs if its heading row has any outside quotes, otherwise by

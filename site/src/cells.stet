@@ -7,6 +7,8 @@ pub type Separator = arrow | comma | semicolon | tab
 // The last cell of a line has no separator after it.
 pub data Cell { text: Text, ended_by: Separator? }
 
+// The last two begin with the byte 0xe2.
+const long_arrows: List<Text> = ["->", "›", "→"]
 const quotes = ascii_set("\"")
 
 // With `only`, the other separators are ordinary text.
@@ -66,6 +68,7 @@ fn separator_at(text: Str, at: Size) -> (Separator, Size)? {
     ',' => (:comma, 1)
     ';' => (:semicolon, 1)
     '\t' => (:tab, 1)
+    '-' | 0xe2 => (:arrow, (try long_arrows.first_where(it => text[at..].starts_with(it))).size)
     else => none
   }
 }

@@ -180,3 +180,16 @@ test "every kind of arrow parts names" {
   expect votes_in(tab) == "4.000 5.000 0.000 0.000"
   expect tab.texts(css("#result")) == ["Bob is elected."]
 }
+
+test "a winner with a quota is said to have reached it, even beside one who hasn't" {
+  tab = open_editor()
+  paste(tab, "6 x Ann\n5 x Bob\n4 x Cat > Ann\n3 x Dan", "2")
+  tab.click("Start the count")
+  tab.click("Go to the end of round 3")
+  expect tab.texts(css("#facts")) == ["Your contest · 2 seats · 18 papers · quota 7"]
+  expect votes_in(tab) == "10.000 5.000 0.000 0.000 3.000"
+  expect tab.texts(css("#outcome")) == [
+    "Ann is elected, having reached the quota."
+      + " Bob is elected, as there are only as many candidates left as seats.",
+  ]
+}

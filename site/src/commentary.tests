@@ -1,4 +1,4 @@
-import ./helpers { contest_of }
+import ./helpers { Drawn, contest_of }
 
 const names: List<Text> = ["A", "B", "C", "D"]
 
@@ -30,4 +30,28 @@ test "a list in a sentence can be cut back into its names" (surname_first: List<
   (others, some(last)) =
     listed(List.filled_by(people.size, it => Size(it)), people).cut_text(" and ") else return
   expect others.split_text(mark).map(name => name.text()) + [last.text()] == people
+}
+
+// The candidates whom the words name for this reason. Each name is one letter.
+fn named_for(reason: Str, words: Str) -> List<Candidate> {
+  sentences = words.split('.').list().filter(sentence => sentence.ends_with(reason))
+  sentences.flat_map(sentence => {
+    letters = sentence.replace(",", "").words().list().filter(word => word.size == 1)
+    letters.map(letter => Candidate(letter[0] - 'A'))
+  })
+}
+
+test "each winner is named once, with a reason that's true of them" (drawn: Drawn) {
+  contest = drawn.contest()
+  for rounds in 1..=contest.names.size {
+    count = Count.after(contest, rounds)
+    round = count.latest()
+    words = outcome(count, contest.names)
+    by_quota = named_for("having reached the quota", words)
+    unopposed = named_for("only as many candidates left as seats", words)
+    expect (by_quota + unopposed).sorted() == round.elected.sorted()
+    expect by_quota.all(winner => round.totals.votes(winner) >= count.quota)
+    expect unopposed.all(winner => round.totals.votes(winner) < count.quota)
+    expect unopposed.is_empty() or contest.names.size - count.eliminated().size == contest.seats
+  }
 }

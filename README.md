@@ -67,6 +67,8 @@ They cover the calls that return, and not one that panics.
 
 - Who is elected or eliminated and when, the breaking of ties, and that the count ends with every
   seat filled. These are compared with a plain count, one paper at a time, on generated contests.
+- That the reason given for an election is true of each person it names. Whoever has a quota is said
+  to have reached it, and only the others to be elected for want of rivals.
 - Reading the pasted ballots, and replaying a saved count.
 - The margins and the challenges.
 - All that's drawn, and the dragging, which have been tried only in Chromium and Stet's simulated

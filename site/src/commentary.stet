@@ -13,7 +13,9 @@ pub fn papers_in_words(papers: Size) -> Text {
 // As in "Ann, Bob, Cat", or "SMITH, Ann; JONES, Bob".
 pub fn in_series(names: [Text]) -> Text { names.join(mark_between(names)) }
 
-fn mark_between(names: [Text]) -> Str { if names.any(name => name.has(',')) { "; " } else { ", " } }
+fn mark_between(names: [Text]) -> Str {
+  if names.any(name => name.has(',')) { "; " } else { ", " }
+}
 
 // As in "Ann, Bob and Cat".
 pub fn listed(candidates: [Candidate], names: [Text]) -> Text {
@@ -61,11 +63,18 @@ pub fn working(count: Count, names: [Text]) -> Text {
 pub fn outcome(count: Count, names: [Text]) -> Text {
   round = count.latest()
   if round.elected.is_empty() { return "Nobody new has reached the quota." }
-  if round.elected.all(winner => round.totals.votes(winner) >= count.quota) {
-    return "{are_elected(round.elected, names)}, having reached the quota."
+  by_quota = round.elected.filter(winner => round.totals.votes(winner) >= count.quota)
+  unopposed = round.elected.filter(winner => not by_quota.has(winner))
+  var sentences = List<Text>()
+  if not by_quota.is_empty() {
+    sentences.push("{are_elected(by_quota, names)}, having reached the quota.")
   }
 
-  "{are_elected(round.elected, names)}, as there are only as many candidates left as seats."
+  if not unopposed.is_empty() {
+    sentences.push("{are_elected(unopposed, names)}, as there are only as many candidates left as seats.")
+  }
+
+  sentences.join(" ")
 }
 
 pub fn why_not_called(step: Step, count: Count, names: [Text]) -> Text {

@@ -1,4 +1,4 @@
-import test_tabs { css, open_tab }
+import test_tabs { BoundingBox, BrowserTab, css, open_tab }
 
 with test_tabs
 
@@ -21,3 +21,70 @@ test "the whole table is on a laptop's first screen" {
   box = tab.bounding_box(css("#table"))
   expect box.y + box.height <= 800.0
 }
+
+// The first two candidates last until the final round, and the last one's papers move first.
+fn table_for(names: [Text], width: Int) -> BrowserTab {
+  lines = List.filled_by(
+    names.size,
+    at => "{30 - at} x \"{names[at]}\"{if at > 1 { " > \"{names[at % 2]}\"" } else { "" }}",
+  )
+  tab = open_tab("/")
+  tab.resize(width, 900)
+  tab.click("Paste ballots")
+  tab.click("Clear")
+  tab.paste("Ballots", lines.join("\n"))
+  tab.type("Seats", "1")
+  tab.click("Start the count")
+  tab
+}
+
+fn is_within(inner: BoundingBox, outer: BoundingBox) -> Bool {
+  outer.x <= inner.x
+    and inner.x + inner.width <= outer.x + outer.width
+    and outer.y <= inner.y
+    and inner.y + inner.height <= outer.y + outer.height
+}
+
+fn expect_whole(tab: BrowserTab, name: Str, selector: Str, frame: Str) {
+  expect tab.texts(css(selector)) == [name.text()]
+  expect not tab.overflows_horizontally(css(selector))
+  expect is_within(tab.bounding_box(css(selector)), tab.bounding_box(css(frame)))
+}
+
+fn expect_whole_in_chart(tab: BrowserTab, names: [Text]) {
+  labels = tab.texts(css(".race .name"))
+  expect labels.sorted() == names.sorted()
+  chart = tab.bounding_box(css(".race"))
+  expect tab.bounding_boxes(css(".race .name")).all(label => is_within(label, chart))
+}
+
+fn expect_readable(names: [Text]) {
+  tab = table_for(names, 1440)
+  expect_whole_in_chart(tab, names)
+  tab.click("Show me")
+  for at, name in names {
+    expect_whole(tab, name, "#column-{at} h3", "#column-{at} header")
+    expect_whole(tab, name, ".parcel .line:nth-child({at + 2}) .name", ".parcel")
+  }
+
+  // A paper has to be in sight together with the columns that it's matched to.
+  paper = tab.bounding_box(css(".parcel"))
+  expect paper.y + paper.height <= 900.0
+  tab.click("Go to the end of round {tab.count(css(".round-track button"))}")
+  expect_whole_in_chart(tab, names.filter(name => tab.texts(css(".out h3")).all(it => it != name)))
+}
+
+const surnames_first: List<Text> = [
+  "MACDONALD, Aileen",
+  "MACDONALD, Angus",
+  "MACLEOD, Catriona",
+  "LI, Tom",
+  "ADEYEMI, Oluwaseun",
+  "MORRISON, Iain",
+  "RAY, Ann",
+  "CAMPBELL, Fraser",
+  "NOWAK, Marta",
+  "MUNRO, Mary-Margaret",
+]
+
+test "two MacDonalds among ten candidates can be told apart" { expect_readable(surnames_first) }

@@ -88,3 +88,35 @@ const surnames_first: List<Text> = [
 ]
 
 test "two MacDonalds among ten candidates can be told apart" { expect_readable(surnames_first) }
+
+// The names differ only in their first letter.
+fn names_ending(rest: Str, candidates: Size) -> List<Text> {
+  List.filled_by(candidates, at => "{Char(u8('M' + at))}{rest}")
+}
+
+test "any name of 20 characters can be read whole, with up to ten candidates" {
+  set_time_limit(120s)
+  (rest, candidates) = each(
+    ("W".repeat(19), 10),
+    ("OJCIECHOWSKA, Marta", 9),
+    (" mmmmmmmm wwwwwwwww", 7),
+    ("Щ".repeat(19), 6),
+    ("e\u{301}".repeat(19), 3),
+  )
+  expect_readable(names_ending(rest, candidates))
+}
+
+test "names that take more lines than their neighbors leave the quota line level" {
+  tab = table_for(surnames_first, 1440)
+  lines = tab.bounding_boxes(css(".column .quota"))
+  expect lines.size == 10 and lines.all(line => line.y == lines[0].y)
+}
+
+test "long names fit a phone" {
+  set_time_limit(120s)
+  tab = table_for(each(surnames_first, names_ending("W".repeat(60), 10)), 360)
+  expect not tab.overflows_horizontally(css("html"))
+  tab.click("Show me")
+  expect not tab.overflows_horizontally(css("html"))
+  expect tab.bounding_box(css(".parcel")).width <= tab.bounding_box(css("#tray")).width
+}

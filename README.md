@@ -24,6 +24,9 @@ margins decide it. It's a web page with no server, written in Stet, whose pages 
   that are copied from a spreadsheet need none. **A ranking that's just `SMITH, Ann`, unquoted, can't
   be told from two choices, and is read as two.** A `Candidates:` line at the top catches that.
 
+With up to ten candidates in a window 1440 wide, a name of up to 20 characters is whole at the head of
+its column, on the papers and in the chart. Longer ones wrap, except in the chart, which cuts them.
+
 The count is saved in the browser and shared by its tabs. Undo goes back through the moves, and
 through a change of contest, until the page is reloaded or another tab makes a move.
 
@@ -98,7 +101,7 @@ It's all in site/src, with each file's tests and styles beside it.
 | The rules | votes, contest, papers, surplus, board, totals, count |
 | Reading ballots | cells, lines, reading, entry |
 | Close rounds | margins, trials, challenges |
-| Figures and words to show | piles, sheet, race, commentary, advice, hues |
+| Figures and words to show | piles, sheet, race, commentary, advice, hues, lettering |
 | State | progress, session, hand, search |
 | Views | app, and the rest |
 

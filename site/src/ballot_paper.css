@@ -1,6 +1,8 @@
 .ballot-paper {
   display: block;
-  width: 7.9rem;
+  width: max-content;
+  min-width: 7.9rem;
+  max-width: min(20rem, 70vw);
   padding-bottom: 0.3rem;
   border-radius: 2px;
   background: var(--paper);
@@ -16,7 +18,9 @@
   box-shadow: 1px 1px #a9a08b, 2px 2px var(--paper), 3px 3px #a9a08b, 4px 4px var(--paper), 4px 6px 6px #0007;
 }
 
+/* The names set the paper's width, and the slip wraps to fit. */
 .slip {
+  contain: inline-size;
   display: block;
   margin-bottom: 0.3rem;
   padding: 0.2rem 0.4rem;
@@ -38,5 +42,5 @@
   text-align: center;
 }
 
-.name { overflow: hidden; text-overflow: ellipsis; white-space: nowrap }
+.name { overflow-wrap: anywhere; white-space: normal }
 .struck .name { color: #a3301c; text-decoration: line-through }

@@ -1,6 +1,10 @@
+/* --word is the width in ems of the widest word in any name. The names shrink until it fits on a
+   line, then the columns widen, and only then is it broken. */
 .columns-of-papers {
+  --smallest-name: 0.68rem;
+  --room-for-word: min(var(--word) * var(--smallest-name) + 0.4rem, 9rem);
   display: grid;
-  grid-template-columns: repeat(auto-fit, minmax(max(4.75rem, var(--digits) * 0.56rem), 1fr));
+  grid-template-columns: repeat(auto-fit, minmax(max(4.75rem, var(--digits) * 0.56rem, var(--room-for-word)), 1fr));
   gap: 0.5rem;
 }
 
@@ -15,7 +19,11 @@
   text-align: center;
 }
 
+/* It grows to match the tallest in its row, which keeps the quota line level. */
 header {
+  flex: 1;
+  display: flex;
+  flex-direction: column;
   padding: 0.3rem 0.2rem 0.25rem;
   border-top: 0.3rem solid var(--tint);
   border-radius: 0.5rem 0.5rem 0 0;
@@ -26,11 +34,11 @@ header {
 h3, p { margin: 0 }
 
 h3 {
-  overflow: hidden;
-  font-size: clamp(0.75rem, 16cqi, 1.05rem);
-  line-height: 1.25rem;
-  text-overflow: ellipsis;
-  white-space: nowrap;
+  margin-block: auto;
+  padding-block: calc((1.25rem - 1.15em) / 2);
+  font-size: clamp(var(--smallest-name), min(16cqi, (100cqi - 0.4rem) / var(--word)), 1.05rem);
+  line-height: 1.15;
+  overflow-wrap: anywhere;
 }
 
 .watched h3::before { content: "★ " / ""; font-size: 0.8em }
@@ -139,6 +147,7 @@ header:has(.seated) { background: var(--brass) }
   75% { translate: 4px 0 }
 }
 
+.crowded { column-gap: 0.3rem }
 .crowded .stack-of-piles { height: 3.5rem }
 .crowded .pile span { display: none }
 

@@ -4,6 +4,7 @@ import ./commentary { papers_in_words }
 import ./hand
 import ./hues { hue_of }
 import ./inspector { inspect }
+import ./lettering { widest_word }
 import ./papers { Column, Standing }
 import ./piles { Pile, piles_in }
 import ./session
@@ -12,13 +13,19 @@ import ./votes { Thousandths, brief, exact }
 // A thinner pile has no room for its figures, and leaves them to its tooltip.
 const least_labeled_percent = 8.0
 
-// With more candidates the columns wrap, and are made shorter to leave the tray in sight.
+// With more candidates or longer words the columns wrap, and are made shorter to leave the tray in
+// sight.
 const most_in_a_row = 9
+const most_ems_in_a_row = 66.0
 
 pub view Columns() {
+  live word = widest_word(session.names)
+  live ems = @word * F64(session.names.size + 1)
+
   <div
     class="columns-of-papers"
-    class.crowded={session.names.size > most_in_a_row}
+    class.crowded={session.names.size > most_in_a_row or @ems > most_ems_in_a_row}
+    style.--word={@word}
     style.--digits={exact(session.tallest).size}
   >
     for candidate, _ in session.names key candidate {

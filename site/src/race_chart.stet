@@ -1,5 +1,7 @@
 // A chart of the count so far. The count sheet has the same figures as text.
+import unicode
 import ./hues { hue_of }
+import ./lettering { ems_of }
 import ./race { Run, runs_of, spread }
 import ./search
 import ./session
@@ -12,9 +14,23 @@ const top = 10.0
 const floor = 206.0
 
 // The names go to the right of the last round, if there's room for all of them.
-const right = 335.0
 const label_gap = 13.0
+const label_indent = 9.0
 const most_labels = 15
+const most_letters = 20
+const least_label_width = 76.0
+
+// The type is 12 units high, and this allows for a font that's a fifth wider than most.
+const units_an_em = 14.4
+
+live labels = session.names.map(name => label_for(name))
+live label_width = @labels.map(label => ems_of(label) * units_an_em).max() else 0.0
+live right = width - label_indent - max(@label_width, least_label_width)
+
+fn label_for(name: Str) -> Text {
+  letters = unicode.graphemes(name).list()
+  if letters.size <= most_letters { name } else { "{letters[..most_letters].join("")}…" }
+}
 
 pub view RaceChart() {
   live runs = runs_of(session.count)
@@ -40,7 +56,7 @@ pub view RaceChart() {
     <line
       class="quota"
       x1={left}
-      x2={right}
+      x2={@right}
       y1={y_of(session.count.quota)}
       y2={y_of(session.count.quota)}
     />
@@ -82,16 +98,16 @@ view Names(runs: List<Run>) {
     <text
       class="name tinted"
       style.--hue={hue_of(run.candidate)}
-      x={x_of(run.totals.size) + 9.0}
+      x={x_of(run.totals.size) + label_indent}
       y={places[at] + 4.0}
     >
-      {session.names[run.candidate].first_chars(12)}
+      {@labels[run.candidate]}
     </text>
   }
 }
 
 fn x_of(round: Size) -> F64 {
-  left + (right - left) * F64(round - 1) / F64(max(session.complete.rounds.size - 1, 1))
+  left + (@right - left) * F64(round - 1) / F64(max(session.complete.rounds.size - 1, 1))
 }
 
 fn y_of(votes: Thousandths) -> F64 { floor - (floor - top) * F64(votes) / F64(session.tallest) }

@@ -8,6 +8,7 @@
   border-radius: 0.6rem;
   outline: none;
   background: #12352b80;
+  overflow-wrap: anywhere;
 }
 
 .tray.open {
@@ -28,7 +29,7 @@ p { margin: 0 }
   gap: 0.5rem 1.5rem;
 }
 
-.words { display: grid; justify-items: start; gap: 0.5rem; overflow-wrap: anywhere }
+.words { display: grid; justify-items: start; gap: 0.5rem }
 .words button { background: var(--chalk); color: var(--ink) }
 
 .question { color: var(--brass); font: 700 1.75rem / 1.2 var(--font-heading) }

@@ -12,6 +12,7 @@ p { margin: 0 }
   --code-max-height: 18rem;
   display: grid;
   grid-template-columns: minmax(0, 1fr);
+  align-items: start;
   gap: 1rem;
 }
 

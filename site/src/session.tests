@@ -90,3 +90,39 @@ test "nothing that a person does at random breaks the page" {
   set_time_limit(120s)
   open_tab("/").run_random_steps(80)
 }
+
+test "saved ballots that are now refused are kept until they're mended or replaced" {
+  tab = open_blank_tab()
+  tab.store(
+    :local,
+    "count",
+    `{"entry":{"title":"Mine","seats":1,"ballots":"2 x Ann > Bob, Cat\nBob"},"progress":{"rounds_done":1}}`,
+  )
+  tab.visit("/")
+  tab.click("Show me")
+  tab.reload()
+  expect tab.has_text(css("#unread"), "Mine") and votes_in(tab) == untouched
+  tab.click("Paste ballots")
+  expect tab.value("Ballots") == "2 x Ann > Bob, Cat\nBob"
+  expect tab.has_text(css("#verdict"), "Line 1: These names are parted")
+  tab.type("Ballots", "2 x Ann > Bob > Cat\nBob")
+  tab.click("Start the count")
+  expect tab.count(css("#unread")) == 0 and votes_in(tab) == "2.000 1.000 0.000 0.000"
+}
+
+test "a half-carried round goes on when its ballots are now read another way" {
+  // When names were split at their commas, this parcel went from LEE to Cat.
+  ballots =
+    `4 x \"SMITH, Ann\"\n3 x \"JONES, Bob\"\n2 x \"LEE, Cat\" > \"JONES, Bob\"\n\"LEE, Cat\"`
+  progress = `{"rounds_done":1,"carried":[{"from":4,"next":{"candidate":5},"value":1000}]}`
+  tab = open_blank_tab()
+  tab.store(
+    :local,
+    "count",
+    `{"entry":{"title":"Mine","seats":1,"ballots":"` + ballots + `"},"progress":` + progress + "}",
+  )
+  tab.visit("/")
+  expect tab.is_visible("Round 2: LEE, Cat is eliminated")
+  tab.click("Carry to JONES, Bob")
+  expect votes_in(tab) == "4.000 5.000 1.000 0.000"
+}

@@ -1,4 +1,5 @@
 import sim
+import ./board { Parcel }
 import ./helpers { Drawn }
 import ./piles { waiting_parcels }
 
@@ -18,4 +19,17 @@ test "replaying the progress gives the same count as making the moves" (drawn: D
 
     expect progress.resume(Count.after(contest, progress.rounds_done)) == count
   }
+}
+
+test "a move takes effect, whatever parcels were saved before it" (
+  drawn: Drawn,
+  saved: List<Parcel>,
+) {
+  before = Count(drawn.contest())
+  progress = Progress { carried: some(saved) }
+  var count = progress.resume(before)
+  parcel = waiting_parcels(count.board).first()?.parcel else return
+  after = progress.after_carry(count, parcel, parcel.next)
+  count.carry(parcel, parcel.next)
+  expect after.resume(Count.after(drawn.contest(), after.rounds_done)) == count
 }

@@ -28,7 +28,8 @@ With up to ten candidates in a window 1440 wide, a name of up to 20 characters i
 its column, on the papers and in the chart. Longer ones wrap, except in the chart, which cuts them.
 
 The count is saved in the browser and shared by its tabs. Undo goes back through the moves, and
-through a change of contest, until the page is reloaded or another tab makes a move.
+through a change of contest, until the page is reloaded or another tab makes a move. If saved ballots
+can't be counted, the page says so and shows a sample, and keeps them in the form to be mended.
 
 ## How ballots are read
 

@@ -22,6 +22,7 @@ h1 span { color: var(--primary-text); font-style: italic; font-weight: 400 }
 
 #facts { margin: 0; color: var(--muted-foreground); overflow-wrap: anywhere }
 #facts b { color: var(--foreground) }
+#unread { flex-basis: 100%; margin: 0; overflow-wrap: anywhere }
 
 #sheet {
   --background: var(--card);

@@ -42,5 +42,11 @@ view Masthead() {
         <Icon name={icons.clipboard_paste}/> "Paste ballots"
       </button>
     </div>
+    if session.saved_entry != session.entry {
+      <p id="unread" class="danger">
+        "The ballots saved as “{session.saved_entry.title}” can't be counted as they're written, so this"
+        " is a sample. Press Paste ballots to mend them."
+      </p>
+    }
   </header>
 }

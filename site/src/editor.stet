@@ -28,7 +28,7 @@ fn obstacle_to(reading: Reading, seats: Int) -> Obstacle? {
 }
 
 pub fn open() {
-  if not @has_draft { fill(session.entry) }
+  if not @has_draft { fill(session.saved_entry) }
   @is_open = true
 }
 
@@ -38,7 +38,7 @@ fn fill(entry: Entry) {
 }
 
 fn close(keeps_draft: Bool) {
-  @has_draft = keeps_draft and draft() != session.entry
+  @has_draft = keeps_draft and draft() != session.saved_entry
   @is_open = false
 }
 

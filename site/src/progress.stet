@@ -12,13 +12,11 @@ pub Progress is Json
 // Replays the round that's under way, given the count as it was before that round.
 pub fn Progress.resume(self, take count: Count) -> Count {
   carried = @carried else return count
-  {
-    count.call(count.step())
-    for parcel in carried { count.carry(parcel, parcel.next) }
-  } catch _ {
-    // Saved progress may have been edited by hand. It then stops at its last legal move.
-  }
 
+  // Saved progress may not fit the ballots as they're now read. A move that's refused is passed over,
+  // so that those made after it still count.
+  count.call(count.step()) catch _ {}
+  for parcel in carried { count.carry(parcel, parcel.next) catch _ {} }
   count
 }
 

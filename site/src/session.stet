@@ -31,7 +31,7 @@ pub var revision = 0
 live work = storage.slot("count", first_visit, on.outside_change: adopt_other_tab())
 live interests = storage.slot("interests", Interests {})
 
-live saved_entry = @work.value.entry
+pub live saved_entry = @work.value.entry
 pub live (entry, contest) = countable(@saved_entry)
 pub live names = @contest.names
 
@@ -52,7 +52,8 @@ pub live watched =
 pub live can_undo = @history.can_undo()
 pub live can_redo = @history.can_redo()
 
-// The form saves only what can be counted, but storage can be edited by hand.
+// The form saves only what can be counted, but storage can be edited by hand, or hold lines that an
+// earlier version took. A sample then stands in, and the saved entry is kept to be mended.
 fn countable(entry: Entry) -> (Entry, Contest) {
   (entry, entry.contest() catch _ { return countable(harbour) })
 }
@@ -74,7 +75,7 @@ fn adopt_other_tab() {
   @revision += 1
 }
 
-fn advance(progress: Progress) { save(Work { entry: @entry, progress }) }
+fn advance(progress: Progress) { save(Work { entry: @saved_entry, progress }) }
 
 // These two fail, and change nothing, if the move is refused.
 pub fn call(step: Step) { advance(after_call(@count, step)) }

@@ -71,7 +71,9 @@ pub fn outcome(count: Count, names: [Text]) -> Text {
   }
 
   if not unopposed.is_empty() {
-    sentences.push("{are_elected(unopposed, names)}, as there are only as many candidates left as seats.")
+    sentences.push(
+      "{are_elected(unopposed, names)}, as there are only as many candidates left as seats."
+    )
   }
 
   sentences.join(" ")

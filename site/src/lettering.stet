@@ -20,10 +20,10 @@ pub fn widest_word(names: [Text]) -> F64 {
 // A letter outside ASCII is taken to be as wide as it's tall.
 table ems_of_letter(first_byte: u8) -> F64 {
   'i' or 'j' or 'l' or 'I' or ' ' or ',' or '.' => 0.3
-  'm' or 'w' or 'M' or 'W' or '@' or '%'        => 0.95
-  'a'..='z'                                     => 0.6
-  0..=127                                       => 0.73
-  else                                          => 1.0
+  'm' or 'w' or 'M' or 'W' or '@' or '%' => 0.95
+  'a'..='z'                              => 0.6
+  0..=127                                => 0.73
+  else                                   => 1.0
 }
 
 expect ems_of("Wil") < ems_of("WWW") and ems_of("e\u{301}") == ems_of("e")

@@ -88,7 +88,8 @@ pub fn is_row_of_numbers(line: Str) -> Bool {
   (cells_of(line) catch _ { return false }).all(cell => cell.text.trim_chars(digits).is_empty())
 }
 
-// The one separator that parts a grid's cells, given its heading row. It's none if any of them does.
+// The one separator that parts a grid's cells, given its heading row. It's none if any of them
+// does.
 pub fn separator_of_grid(line: Str) -> Separator? {
   cells = cells_of(line)
   [Separator.tab, :semicolon].first_where(it => cells.any(cell => cell.ended_by == it))

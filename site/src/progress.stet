@@ -13,10 +13,13 @@ pub Progress is Json
 pub fn Progress.resume(self, take count: Count) -> Count {
   carried = @carried else return count
 
-  // Saved progress may not fit the ballots as they're now read. A move that's refused is passed over,
-  // so that those made after it still count.
+  // Saved progress may not fit the ballots as they're now read. A move that's refused is passed
+  // over, so that those made after it still count.
   count.call(count.step()) catch _ {}
-  for parcel in carried { count.carry(parcel, parcel.next) catch _ {} }
+  for parcel in carried {
+    count.carry(parcel, parcel.next) catch _ {}
+  }
+
   count
 }
 

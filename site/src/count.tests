@@ -1,6 +1,7 @@
 import sim
 import ./board { parcel_of }
-import ./helpers { Drawn, contest_of }
+import ./helpers { Drawn, Ward, contest_of }
+import ./plain { plain_count }
 
 fn votes_in(round: Round) -> List<Int> { round.totals.candidates.map(tally => Int(tally.votes)) }
 
@@ -64,8 +65,8 @@ test "every count ends with just enough winners" (drawn: Drawn) {
   expect count.winners().size == contest.seats
 }
 
-test "parcels can be carried in any order" (drawn: Drawn) {
-  var count = Count(drawn.contest())
+fn counted_by_hand(contest: Contest) -> Count {
+  var count = Count(contest)
   while not count.is_over() {
     parcels = count.board.bundles.filter_map(bundle => parcel_of(bundle, count.board.standings))
     if parcels.is_empty() {
@@ -76,57 +77,37 @@ test "parcels can be carried in any order" (drawn: Drawn) {
     }
   }
 
-  expect count == Count.complete(drawn.contest())
+  count
 }
 
-// The rules as the page prints them, followed one paper at a time. It shares no code with the
-// count.
-data Paper { marks: List<Candidate>, value: Int, holder: Int }
-
-fn plain_count(contest: Contest) -> (List<List<Int>>, List<Int>) {
-  everyone = List.filled_by(contest.names.size, it => it)
-  var papers = contest.ballots.flat_map(ballot => List.filled(ballot.papers, Paper {
-    marks: ballot.ranking,
-    value: 1000,
-    holder: ballot.ranking[0],
-  }))
-
-  quota = (papers.size / (contest.seats + 1) + 1) * 1000
-  var hopeful = copy everyone
-  var winners = List<Int>()
-  var shared = List<Int>()
-  var sheet = List<List<Int>>()
-  loop {
-    totals = everyone.map(who => if shared.has(who) {
-      quota
-    } else {
-      papers.filter(it => it.holder == who).sum(it => it.value)
-    })
-
-    sheet.push(totals)
-    ranked = everyone.sorted_by(who => (sheet.reversed().map(row => -row[who]), who))
-    is_walkover = hopeful.size + winners.size == contest.seats
-    winners.extend(ranked.filter(who => hopeful.has(who) and (is_walkover or totals[who] >= quota)))
-    hopeful.retain(who => not winners.has(who))
-    if winners.size == contest.seats { return (sheet, winners) }
-
-    over = ranked.filter(who => totals[who] > quota)
-    source = over.first() else ranked.last_where(who => hopeful.has(who)) else panic("no one left")
-    if over.is_empty() { hopeful.retain(who => who != source) } else { shared.push(source) }
-    for edit paper in papers {
-      if paper.holder != source { continue }
-      if not over.is_empty() {
-        paper.value = paper.value * (totals[source] - quota) / totals[source]
-      }
-
-      paper.holder = paper.marks.first_where(who => hopeful.has(who)).map(who => Int(who)) else -1
-    }
-  }
+test "parcels can be carried in any order" (drawn: Drawn) {
+  expect counted_by_hand(drawn.contest()) == Count.complete(drawn.contest())
 }
 
-test "the count agrees with a plain one" (drawn: Drawn) {
-  count = Count.complete(drawn.contest())
-  (sheet, winners) = plain_count(drawn.contest())
-  expect count.rounds.map(votes_in) == sheet
-  expect count.winners().map(winner => Int(winner)) == winners
+test "a whole ward's parcels can be carried in any order" (ward: Ward) {
+  contest = ward.contest()
+  expect counted_by_hand(contest) == Count.complete(contest)
+}
+
+fn agrees_with_plain(contest: Contest) {
+  count = Count.complete(contest)
+  plain = plain_count(contest)
+  expect count.quota == plain.quota
+  expect count.rounds.map(votes_in) == plain.sheet
+  expect count.rounds.map(round => Int(round.totals.exhausted.votes)) == plain.exhausted
+  expect count.rounds.map(round => Int(round.totals.lost)) == plain.lost
+  expect steps(count) == plain.steps
+  expect count.winners() == plain.winners and count.eliminated() == plain.eliminated
+}
+
+test "the count agrees with a plain one" (drawn: Drawn) { agrees_with_plain(drawn.contest()) }
+
+test "the count of a whole ward agrees with a plain one" (ward: Ward) {
+  agrees_with_plain(ward.contest())
+}
+
+test "the count agrees with a plain one for the most candidates that the table takes" {
+  agrees_with_plain(
+    Ward { seed: 1, candidates: 24, seats: each(1, 9, 23), rankings: 300 }.contest()
+  )
 }

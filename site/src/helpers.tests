@@ -1,4 +1,5 @@
 // Contests for the other tests to share.
+import random
 import ./contest { Ballot, Candidate, Contest }
 
 // Builds a contest from lines such as (3, "AB"), which is three papers for A and then B.
@@ -32,6 +33,33 @@ pub fn Drawn.contest(self) -> Contest {
   })
 
   Contest { ..contest_of(size, @seats % (size - 1) + 1, []), ballots }
+}
+
+type Field = Int where 6 <= it <= 24
+type Seats = Int where 1 <= it <= 23
+type Rankings = Int where 101 <= it <= 300
+
+// A contest the size of a real one, with more different rankings than the search tries one by one.
+pub data Ward { seed: u32, candidates: Field, seats: Seats, rankings: Rankings }
+
+// Some candidates are far more popular than others, so there are surpluses as well as near ties.
+pub fn Ward.contest(self) -> Contest {
+  var rng = random.new(@seed), cast = Map<List<Candidate>, Int>()
+  appeal = List.filled_by(@candidates, _ => if rng.chance(0.2) { 4.0 } else { 1.0 })
+  while cast.size < @rankings {
+    var ranking: List<Candidate> = [rng.weighted(appeal) else panic("nobody is standing")]
+    for _ in 0..rng.below(@candidates + 2) {
+      choice = rng.below(@candidates)
+      if not ranking.has(choice) { ranking.push(choice) }
+    }
+
+    cast[ranking] = if rng.chance(0.7) { 1 } else { 2 + rng.below(5) }
+  }
+
+  Contest {
+    ..contest_of(@candidates, (@seats - 1) % (@candidates - 1) + 1, []),
+    ballots: cast.map((ranking, papers) => Ballot { ranking, papers }),
+  }
 }
 
 // What a name may hold besides letters. Most of these also mean something in a line of ballots.

@@ -1,4 +1,4 @@
-// The rules of the count, as the page prints them. count.tests follows these words in its plain
+// The rules of the count, as the page prints them. plain.tests follows these words in its plain
 // count.
 import ./session
 import ./votes { brief }

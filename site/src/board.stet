@@ -116,6 +116,10 @@ pub fn Board.is_waiting(self, parcel: Parcel) -> Bool {
 }
 
 pub fn Board.has_parcels(self) -> Bool {
+  claim result == any bundle in @bundles {
+    bundle.column is :candidate(holder) and @standings[holder] is :eliminated | :settled(_)
+  }
+
   @bundles.any(bundle => parcel_of(bundle, @standings) is not none)
 }
 

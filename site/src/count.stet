@@ -2,7 +2,7 @@
 import ./board { Board, Parcel }
 import ./contest { Candidate, Contest, quota_for }
 import ./papers { Column, Standing }
-import ./totals { Totals }
+import ./totals { Totals, are_totals_of }
 import ./votes { Thousandths }
 
 // What follows a round.
@@ -37,12 +37,35 @@ pub type Count {
   // The rounds that have ended. The first is the count of first choices.
   pub readonly rounds: List<Round>,
 }
+  claim @rounds.size > 0
+  claim is_possible(@rounds[@rounds.size - 1].next, @board.standings)
+  // Parcels wait only while a round is under way, and that round lasts until none is left.
+  claim @board.has_parcels() == is_called(@rounds[@rounds.size - 1].next, @board.standings)
+  // Between rounds, the latest round's record is what lies on the board.
+  claim if not @board.has_parcels() { is_record_of(@rounds[@rounds.size - 1], @board) }
+
+spec fn is_possible(step: Step, standings: [Standing]) -> Bool {
+  match step {
+    :share(winner) => winner < standings.size and standings[winner].has_seat()
+    :eliminate(loser) => loser < standings.size and not standings[loser].has_seat()
+    :declare => true
+  }
+}
+
+spec fn is_called(step: Step, standings: [Standing]) -> Bool {
+  step.candidate() is some(source)
+    and standings.get(source) is some(:eliminated) | some(:settled(_))
+}
+
+spec fn is_record_of(round: Round, board: Board) -> Bool {
+  are_totals_of(round.totals, board) and round.standings == board.standings
+}
 
 pub fn Count.new(contest: Contest) -> Count {
   quota = quota_for(contest.papers(), contest.seats)
-  var count = Count { seats: contest.seats, quota, board: Board(contest), rounds: [] }
-  count.end_round()
-  count
+  var board = Board(contest), rounds = List<Round>()
+  end_round(edit board, edit rounds, contest.seats, quota)
+  Count { seats: contest.seats, quota, board, rounds }
 }
 
 // The count with no more than this many rounds done.
@@ -103,7 +126,7 @@ pub fn Count.call(edit self, step: Step) {
     :declare => fail OutOfTurn {}
   }
 
-  if not @board.has_parcels() { @end_round() }
+  if not @board.has_parcels() { end_round(edit @board, edit @rounds, @seats, @quota) }
 }
 
 // The round ends with its last parcel.
@@ -111,7 +134,7 @@ pub fn Count.carry(edit self, parcel: Parcel, to: Column) {
   claim if fails { identical(self, old self) }
 
   @board.carry(parcel, to)
-  if not @board.has_parcels() { @end_round() }
+  if not @board.has_parcels() { end_round(edit @board, edit @rounds, @seats, @quota) }
 }
 
 // Does all that's left of the round that is under way or due.
@@ -120,28 +143,44 @@ pub fn Count.finish_round(edit self) {
   @call(@step()) catch _ {}
   if @is_carrying() {
     @board.carry_all()
-    @end_round()
+    end_round(edit @board, edit @rounds, @seats, @quota)
   }
 }
 
-fn Count.end_round(edit self) {
-  totals = Totals(@board)
-  order = strongest_first(totals, @rounds)
-  continuing = order.filter(candidate => @board.standings[candidate] == :continuing)
-  vacancies = @seats - @board.standings.count(standing => standing.has_seat())
-  elected = continuing.filter(
-    candidate => totals.votes(candidate) >= @quota or continuing.size <= vacancies
-  )
-  for winner in elected { @board.elect(winner) }
+// It's given a Count's fields, since the Count's claims don't hold again until it's done.
+fn end_round(edit board: Board, edit rounds: List<Round>, seats: Size, quota: Thousandths) {
+  proved require not board.has_parcels()
+  claim not board.has_parcels()
+  claim rounds.size == (old rounds).size + 1 and rounds[..rounds.size - 1] == old rounds
+  claim is_record_of(rounds[rounds.size - 1], board)
+  claim is_possible(rounds[rounds.size - 1].next, board.standings)
+  claim not is_called(rounds[rounds.size - 1].next, board.standings)
 
-  next = if elected.size >= vacancies { Step.declare } else { @step_for(order, totals) }
-  @rounds.push(Round { totals, standings: @board.standings, order, elected, next })
+  totals = Totals(board)
+  order = strongest_first(totals, rounds)
+  continuing = order.filter(candidate => board.standings[candidate] == :continuing)
+  vacancies = seats - board.standings.count(standing => standing.has_seat())
+  elected =
+    continuing.filter(candidate => totals.votes(candidate) >= quota or continuing.size <= vacancies)
+  for winner in elected {
+    invariant not board.has_parcels() and are_totals_of(totals, board)
+
+    board.elect(winner)
+  }
+
+  standings = board.standings
+  next = if elected.size >= vacancies {
+    Step.declare
+  } else {
+    step_for(order, standings, totals, quota)
+  }
+
+  rounds.push(Round { totals, standings, order, elected, next })
 }
 
 // The largest surplus goes first. If there's none, the weakest candidate is eliminated.
-fn Count.step_for(self, order: [Candidate], totals: Totals) -> Step {
-  standings = @board.standings
-  if order.first_where(it => standings[it] == :elected and totals.votes(it) > @quota)
+fn step_for(order: [Candidate], standings: [Standing], totals: Totals, quota: Thousandths) -> Step {
+  if order.first_where(it => standings[it] == :elected and totals.votes(it) > quota)
       is some(winner) {
     return :share(winner)
   }

@@ -51,6 +51,14 @@ pub fn Bundle.worth_to(self, candidate: Candidate) -> Thousandths {
   if @is_with(candidate) { @worth() } else { 0 }
 }
 
+pub spec fn Bundle.papers_in(self, column: Column) -> Int {
+  if @column == column { @papers } else { 0 }
+}
+
+pub spec fn Bundle.worth_in(self, column: Column) -> Int {
+  if @column == column { @worth() } else { 0 }
+}
+
 pub fn is_continuing(standings: [Standing], candidate: Candidate) -> Bool {
   candidate < standings.size and standings[candidate] == :continuing
 }

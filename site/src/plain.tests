@@ -1,5 +1,5 @@
-// The rules as the page prints them, followed one paper at a time. Other tests compare with this, so
-// it uses the page's types and none of its functions.
+// The rules as the page prints them, followed one paper at a time. Other tests compare with this,
+// so it uses the page's types and none of its functions.
 import ./contest { Candidate, Contest }
 import ./count { Step }
 

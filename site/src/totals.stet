@@ -17,15 +17,23 @@ pub type Totals {
   // With what was lost to rounding, they add up to one vote for each paper.
   claim @candidates.sum(tally => tally.votes) + @exhausted.votes + @lost == @cast * one_vote
 
+// Each figure is what lies in that column of the board, with any quota that its candidate has kept.
+pub spec fn are_totals_of(totals: Totals, board: Board) -> Bool {
+  totals.cast == board.cast
+    and totals.lost == board.lost
+    and totals.candidates.size == board.standings.size
+    and totals.exhausted.papers == board.bundles.sum(bundle => bundle.papers_in(:exhausted))
+    and totals.exhausted.votes == board.bundles.sum(bundle => bundle.worth_in(:exhausted))
+    and every candidate, tally in totals.candidates {
+      tally.papers == board.bundles.sum(bundle => bundle.papers_with(candidate))
+        and tally.votes
+          == board.standings[candidate].kept()
+            + board.bundles.sum(bundle => bundle.worth_to(candidate))
+    }
+}
+
 pub fn Totals.new(board: Board) -> Totals {
-  claim result.cast == board.cast and result.lost == board.lost
-  claim result.candidates.size == board.standings.size
-  claim every candidate, tally in result.candidates {
-    tally.papers == board.bundles.sum(bundle => bundle.papers_with(candidate))
-      and tally.votes
-        == board.standings[candidate].kept()
-          + board.bundles.sum(bundle => bundle.worth_to(candidate))
-  }
+  claim are_totals_of(result, board)
 
   var candidates = board.standings.map(standing => Tally { papers: 0, votes: standing.kept() })
   var exhausted = Tally { papers: 0, votes: 0 }
@@ -35,6 +43,8 @@ pub fn Totals.new(board: Board) -> Totals {
     invariant candidates.sum(tally => tally.papers) + exhausted.papers == done.sum(it => it.papers)
     invariant candidates.sum(tally => tally.votes) + exhausted.votes
       == done.sum(it => it.worth()) + board.standings.sum(standing => standing.kept())
+    invariant exhausted.papers == done.sum(it => it.papers_in(:exhausted))
+    invariant exhausted.votes == done.sum(it => it.worth_in(:exhausted))
     invariant every candidate, tally in candidates {
       tally.papers == done.sum(it => it.papers_with(candidate))
         and tally.votes

@@ -100,7 +100,7 @@ It's all in site/src, with each file's tests and styles beside it.
 
 | | |
 |-|-|
-| The rules | votes, contest, papers, surplus, board, totals, count |
+| The rules | votes, contest, papers, surplus, board, totals, round, count |
 | Reading ballots | cells, lines, reading, entry |
 | Close rounds | margins, trials, challenges |
 | Figures and words to show | piles, sheet, race, commentary, advice, hues, lettering |

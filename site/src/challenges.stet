@@ -2,8 +2,9 @@
 // rule out. What they would change is always found by counting the whole contest again without
 // them.
 import ./contest { Ballot, Candidate, Contest }
-import ./count { Count, Step }
+import ./count { Count }
 import ./margins { Margin, margin_of }
+import ./round { Step }
 import ./trials { Few }
 import ./votes { Thousandths, one_vote }
 

@@ -1,9 +1,10 @@
 // What the table says about the count, and about each move that a person tries.
 import ./board { Refusal }
 import ./contest { Candidate }
-import ./count { Count, Step }
+import ./count { Count }
 import ./papers { Column }
 import ./piles { Waiting }
+import ./round { Step }
 import ./votes { brief, exact, in_words }
 
 pub fn papers_in_words(papers: Size) -> Text {

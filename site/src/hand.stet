@@ -1,10 +1,10 @@
 // What a person does at the table: the parcel in their hand, and the table's answer to each move.
 import ./board { Parcel }
 import ./commentary
-import ./count { Step }
 import ./flight
 import ./papers { Column }
 import ./piles { Waiting, waiting_parcels }
+import ./round { Step }
 import ./session
 
 // `refused_at` is the column of a move that wasn't allowed.

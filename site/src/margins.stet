@@ -1,6 +1,6 @@
 // The gap that decided what followed each round.
 import ./contest { Candidate }
-import ./count { Round }
+import ./round { Round }
 import ./votes { Thousandths }
 
 pub type Margin =

@@ -1,7 +1,7 @@
 // The rules as the page prints them, followed one paper at a time. Other tests compare with this,
 // so it uses the page's types and none of its functions.
 import ./contest { Candidate, Contest }
-import ./count { Step }
+import ./round { Step }
 
 // The sheet has each candidate's votes in each round.
 pub data Plain {

@@ -2,8 +2,9 @@
 // ballots, so nothing that's saved or undone can put it in a state that the rules don't allow.
 import json { Json }
 import ./board { Parcel }
-import ./count { Count, Step }
+import ./count { Count }
 import ./papers { Column }
+import ./round { Step }
 
 // `carried` is none until the next round has been called.
 pub data Progress { rounds_done: Size = 1, carried: List<Parcel>? = none }

@@ -4,11 +4,12 @@ import storage
 import extra/undo
 import ./board { Parcel }
 import ./contest { Candidate, Contest }
-import ./count { Count, Step }
+import ./count { Count }
 import ./entry { Entry, harbour }
 import ./papers { Column }
 import ./piles { tallest_column }
 import ./progress { Progress, after_call, after_round }
+import ./round { Step }
 import ./totals { Totals }
 import ./trials { Few }
 

@@ -1,7 +1,8 @@
 // The count sheet's figures: a line for each column, then the loss to rounding, then their total.
 import fields
 import ./contest { Candidate }
-import ./count { Count, Round }
+import ./count { Count }
+import ./round { Round }
 import ./votes { exact }
 
 pub type Mark = elected | last

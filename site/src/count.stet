@@ -1,9 +1,12 @@
 // The count, as a board and the rounds that have ended. It takes moves only in their turn.
 import ./board { Board, Parcel }
 import ./contest { Candidate, Contest, quota_for }
-import ./papers { Column }
-import ./round { Round, Step, end_round, is_called, is_possible, is_record_of }
-import ./votes { Thousandths }
+import ./papers { Column, Standing }
+import ./round {
+  Round, Step, end_round, is_possible, is_record_of, keeps_to_seats, lists_everyone,
+  winners_have_quota,
+}
+import ./votes { Thousandths, one_vote }
 
 pub type OutOfTurn {}
 
@@ -14,18 +17,41 @@ pub type Count {
   // The rounds that have ended. The first is the count of first choices.
   pub readonly rounds: List<Round>,
 }
-  claim @rounds.size > 0
-  claim is_possible(@rounds[@rounds.size - 1].next, @board.standings)
-  // Parcels wait only while a round is under way, and that round lasts until none is left.
-  claim @board.has_parcels() == is_called(@rounds[@rounds.size - 1].next, @board.standings)
-  // Between rounds, the latest round's record is what lies on the board.
-  claim if not @board.has_parcels() { is_record_of(@rounds[@rounds.size - 1], @board) }
+  claim @rounds.size > 0 and @quota * (@seats + 1) > @board.cast * one_vote
+  claim every round in @rounds {
+    keeps_to_seats(round, @seats)
+      and is_possible(round.next, round.standings)
+      and lists_everyone(round.order, @board.standings.size)
+  }
+  // While no parcel is waiting, the latest round's record is what lies on the board. Parcels wait
+  // only once that round's step has been called.
+  claim if @board.has_parcels() {
+    is_called(last_of(@rounds), @board.standings, @quota)
+  } else {
+    is_record_of(last_of(@rounds), @board)
+  }
+  claim if last_of(@rounds).next != :declare { winners_have_quota(@board, @quota) }
+
+spec fn last_of(rounds: [Round]) -> Round {
+  require rounds.size > 0
+
+  rounds[rounds.size - 1]
+}
+
+// The step that follows this round has been taken, and nobody else's standing has changed.
+spec fn is_called(round: Round, standings: [Standing], quota: Thousandths) -> Bool {
+  is_possible(round.next, round.standings) and match round.next {
+    :share(winner) => standings == round.standings.with_item_at(winner, :settled(quota))
+    :eliminate(loser) => standings == round.standings.with_item_at(loser, :eliminated)
+    :declare => false
+  }
+}
 
 pub fn Count.new(contest: Contest) -> Count {
   quota = quota_for(contest.papers(), contest.seats)
-  var board = Board(contest), rounds = List<Round>()
-  end_round(edit board, edit rounds, contest.seats, quota)
-  Count { seats: contest.seats, quota, board, rounds }
+  var board = Board(contest)
+  first = end_round(edit board, [], contest.seats, quota)
+  Count { seats: contest.seats, quota, board, rounds: [first] }
 }
 
 // The count with no more than this many rounds done.
@@ -86,7 +112,9 @@ pub fn Count.call(edit self, step: Step) {
     :declare => fail OutOfTurn {}
   }
 
-  if not @board.has_parcels() { end_round(edit @board, edit @rounds, @seats, @quota) }
+  if not @board.has_parcels() {
+    @rounds.push(end_round(edit @board, @rounds, @seats, @quota))
+  }
 }
 
 // The round ends with its last parcel.
@@ -94,7 +122,9 @@ pub fn Count.carry(edit self, parcel: Parcel, to: Column) {
   claim if fails { identical(self, old self) }
 
   @board.carry(parcel, to)
-  if not @board.has_parcels() { end_round(edit @board, edit @rounds, @seats, @quota) }
+  if not @board.has_parcels() {
+    @rounds.push(end_round(edit @board, @rounds, @seats, @quota))
+  }
 }
 
 // Does all that's left of the round that is under way or due.
@@ -103,6 +133,6 @@ pub fn Count.finish_round(edit self) {
   @call(@step()) catch _ {}
   if @is_carrying() {
     @board.carry_all()
-    end_round(edit @board, edit @rounds, @seats, @quota)
+    @rounds.push(end_round(edit @board, @rounds, @seats, @quota))
   }
 }

@@ -2,8 +2,8 @@
 import ./board { Board }
 import ./contest { Candidate }
 import ./papers { Standing }
-import ./totals { Totals, are_totals_of }
-import ./votes { Thousandths }
+import ./totals { Tally, Totals, are_totals_of }
+import ./votes { Thousandths, one_vote }
 
 // What follows a round.
 pub type Step = share(Candidate) | eliminate(Candidate) | declare
@@ -28,52 +28,102 @@ pub fn Round.continuing(self) -> List<Candidate> {
   @order.filter(candidate => @standings[candidate] == :continuing)
 }
 
-pub spec fn is_possible(step: Step, standings: [Standing]) -> Bool {
-  match step {
-    :share(winner) => winner < standings.size and standings[winner].has_seat()
-    :eliminate(loser) => loser < standings.size and not standings[loser].has_seat()
-    :declare => true
-  }
+pub spec fn seated(standings: [Standing]) -> Int {
+  standings.count(standing => standing.has_seat())
 }
 
-pub spec fn is_called(step: Step, standings: [Standing]) -> Bool {
-  step.candidate() is some(source)
-    and standings.get(source) is some(:eliminated) | some(:settled(_))
+pub spec fn still_in(standings: [Standing]) -> Int {
+  standings.count(standing => standing == :continuing)
 }
 
 pub spec fn is_record_of(round: Round, board: Board) -> Bool {
   are_totals_of(round.totals, board) and round.standings == board.standings
 }
 
+// There are never more winners than seats, and the count is over just when every seat is filled.
+// Until then, more candidates are left than there are seats.
+pub spec fn keeps_to_seats(round: Round, seats: Size) -> Bool {
+  seated(round.standings) <= seats
+    and (round.next == :declare) == (seated(round.standings) == seats)
+    and if round.next != :declare { seated(round.standings) + still_in(round.standings) > seats }
+}
+
+pub spec fn is_possible(step: Step, standings: [Standing]) -> Bool {
+  match step {
+    :share(winner) => standings.get(winner) == some(:elected)
+    :eliminate(loser) => standings.get(loser) == some(:continuing)
+    :declare => true
+  }
+}
+
+pub spec fn winners_have_quota(board: Board, quota: Thousandths) -> Bool {
+  every candidate, standing in board.standings {
+    (if standing is :settled(kept) { kept == quota })
+      and if standing == :elected { board.bundles.sum(it => it.worth_to(candidate)) >= quota }
+  }
+}
+
+pub spec fn lists_everyone(order: [Candidate], candidates: Size) -> Bool {
+  is_permutation(order, range_list(0, candidates))
+}
+
 // It's given a Count's fields, since the Count's claims don't hold again until it's done.
-pub fn end_round(edit board: Board, edit rounds: List<Round>, seats: Size, quota: Thousandths) {
-  proved require not board.has_parcels()
-  claim not board.has_parcels()
-  claim rounds.size == (old rounds).size + 1 and rounds[..rounds.size - 1] == old rounds
-  claim is_record_of(rounds[rounds.size - 1], board)
-  claim is_possible(rounds[rounds.size - 1].next, board.standings)
-  claim not is_called(rounds[rounds.size - 1].next, board.standings)
+pub fn end_round(edit board: Board, earlier: [Round], seats: Size, quota: Thousandths) -> Round {
+  proved require not board.has_parcels() and winners_have_quota(board, quota)
+  proved require quota * (seats + 1) > board.cast * one_vote
+  proved require seated(board.standings)
+    < seats
+    <= seated(board.standings) + still_in(board.standings)
+  proved require every round in earlier { lists_everyone(round.order, board.standings.size) }
+  claim not board.has_parcels() and board.cast == old board.cast
+  claim board.standings.size == old board.standings.size
+  claim is_record_of(result, board) and keeps_to_seats(result, seats)
+  claim is_possible(result.next, result.standings)
+  claim lists_everyone(result.order, board.standings.size)
+  claim if result.next != :declare { winners_have_quota(board, quota) }
 
   totals = Totals(board)
-  order = strongest_first(totals, rounds)
+  order = strongest_first(totals, earlier)
   continuing = order.filter(candidate => board.standings[candidate] == :continuing)
   vacancies = seats - board.standings.count(standing => standing.has_seat())
   elected =
     continuing.filter(candidate => totals.votes(candidate) >= quota or continuing.size <= vacancies)
-  for winner in elected {
-    invariant not board.has_parcels() and are_totals_of(totals, board)
-
-    board.elect(winner)
-  }
+  proof continuing_are_counted(order, board.standings)
+  prove continuing.size == still_in(board.standings)
+  elect_all(edit board, elected)
 
   standings = board.standings
+  prove every candidate, standing in standings {
+    standing.kept() == (old board).standings[candidate].kept()
+  }
+
+  prove are_totals_of(totals, board)
+  prove if continuing.size > vacancies { seated(standings) <= seats } by {
+    quotas_add_up(standings, totals.candidates, quota)
+  }
+
   next = if elected.size >= vacancies {
     Step.declare
   } else {
     step_for(order, standings, totals, quota)
   }
 
-  rounds.push(Round { totals, standings, order, elected, next })
+  Round { totals, standings, order, elected, next }
+}
+
+fn elect_all(edit board: Board, winners: [Candidate]) {
+  claim identical(board.bundles, old board.bundles)
+    and board.cast == old board.cast
+    and board.lost == old board.lost
+  claim board.standings.size == old board.standings.size
+  claim every candidate, standing in old board.standings {
+    board.standings[candidate] == if winners.has(candidate) { Standing.elected } else { standing }
+  }
+
+  claim seated(board.standings) == seated(old board.standings) + winners.size
+  claim still_in(board.standings) == still_in(old board.standings) - winners.size
+
+  for winner in winners { board.elect(winner) }
 }
 
 // The largest surplus goes first. If there's none, the weakest candidate is eliminated.
@@ -90,6 +140,31 @@ fn step_for(order: [Candidate], standings: [Standing], totals: Totals, quota: Th
 
 // The sort is stable, so a tie keeps the order of the round before, and at first that of the list.
 fn strongest_first(totals: Totals, earlier: [Round]) -> List<Candidate> {
+  proved require every round in earlier { lists_everyone(round.order, totals.candidates.size) }
+  claim lists_everyone(result, totals.candidates.size)
+
   before = earlier.last()?.order else List.filled_by(totals.candidates.size, it => Size(it))
+  prove if earlier.is_empty() { before == range_list(0, totals.candidates.size) }
+  prove lists_everyone(before, totals.candidates.size)
   before.sorted_by(candidate => -totals.votes(candidate))
+}
+
+proof fn continuing_are_counted(order: [Candidate], standings: [Standing]) {
+  require lists_everyone(order, standings.size)
+  claim order.count(it => standings.get(it) == some(:continuing)) == still_in(standings)
+}
+
+// Each winner has a quota of the votes, so there can be only so many of them.
+proof fn quotas_add_up(standings: [Standing], tallies: [Tally], quota: Thousandths) {
+  require standings.size == tallies.size
+  require every at, standing in standings {
+    if standing.has_seat() { tallies[at].votes >= quota }
+  }
+
+  claim seated(standings) * quota <= tallies.sum(tally => tally.votes)
+
+  if standings.size > 0 {
+    last = standings.size - 1
+    quotas_add_up(standings[..last], tallies[..last], quota)
+  }
 }

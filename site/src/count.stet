@@ -3,8 +3,8 @@ import ./board { Board, Parcel }
 import ./contest { Candidate, Contest, quota_for }
 import ./papers { Column, Standing }
 import ./round {
-  Round, Step, end_round, is_possible, is_record_of, keeps_to_seats, lists_everyone,
-  winners_have_quota,
+  Round, Step, end_round, gone, is_possible, is_record_of, keeps_to_seats, lists_everyone, seated,
+  still_in, winners_have_quota,
 }
 import ./votes { Thousandths, one_vote }
 
@@ -31,6 +31,14 @@ pub type Count {
     is_record_of(last_of(@rounds), @board)
   }
   claim if last_of(@rounds).next != :declare { winners_have_quota(@board, @quota) }
+  // Each round after the first takes out one candidate.
+  claim @rounds.size == 1 + gone(last_of(@rounds).standings)
+  // Those whom the rounds name as elected are just those who have a seat.
+  claim @rounds.flat_map(round => round.elected).size == seated(@board.standings)
+  claim every candidate: Candidate {
+    @rounds.flat_map(round => round.elected).has(candidate)
+      == (candidate < @board.standings.size and @board.standings[candidate].has_seat())
+  }
 
 spec fn last_of(rounds: [Round]) -> Round {
   require rounds.size > 0
@@ -40,6 +48,8 @@ spec fn last_of(rounds: [Round]) -> Round {
 
 // The step that follows this round has been taken, and nobody else's standing has changed.
 spec fn is_called(round: Round, standings: [Standing], quota: Thousandths) -> Bool {
+  claim if result { gone(standings) == gone(round.standings) + 1 }
+
   is_possible(round.next, round.standings) and match round.next {
     :share(winner) => standings == round.standings.with_item_at(winner, :settled(quota))
     :eliminate(loser) => standings == round.standings.with_item_at(loser, :eliminated)
@@ -47,7 +57,36 @@ spec fn is_called(round: Round, standings: [Standing], quota: Thousandths) -> Bo
   }
 }
 
+// The count is for this contest's seats and quota, and has just its papers on the board.
+pub spec fn is_count_of(count: Count, contest: Contest) -> Bool {
+  count.seats == contest.seats
+    and count.quota == (count.board.cast / (contest.seats + 1) + 1) * one_vote
+    and count.board.standings.size == contest.names.size
+    and count.board.bundles.size == contest.ballots.size
+    and every at, ballot in contest.ballots {
+      count.board.bundles[at].ranking == ballot.ranking
+        and count.board.bundles[at].papers == ballot.papers
+    }
+}
+
+// The count has the same papers, seats and quota, and the rounds that had ended are as they were.
+spec fn goes_on_from(before: Count, after: Count) -> Bool {
+  after.seats == before.seats
+    and after.quota == before.quota
+    and after.board.cast == before.board.cast
+    and after.board.standings.size == before.board.standings.size
+    and after.rounds.size >= before.rounds.size
+    and (every at, round in before.rounds { identical(after.rounds[at], round) })
+    and after.board.bundles.size == before.board.bundles.size
+    and every at, bundle in before.board.bundles {
+      after.board.bundles[at].ranking == bundle.ranking
+        and after.board.bundles[at].papers == bundle.papers
+    }
+}
+
 pub fn Count.new(contest: Contest) -> Count {
+  claim is_count_of(result, contest) and result.rounds.size == 1 and not result.board.has_parcels()
+
   quota = quota_for(contest.papers(), contest.seats)
   var board = Board(contest)
   first = end_round(edit board, [], contest.seats, quota)
@@ -56,13 +95,35 @@ pub fn Count.new(contest: Contest) -> Count {
 
 // The count with no more than this many rounds done.
 pub fn Count.after(contest: Contest, rounds: Size) -> Count {
+  claim terminates
+  claim is_count_of(result, contest) and not result.board.has_parcels()
+  claim result.rounds.size == max(rounds, 1) or (result.rounds.size < rounds and result.is_over())
+
   var count = Count(contest)
-  while count.rounds.size < rounds and not count.is_over() { count.finish_round() }
+  while count.rounds.size < rounds and not count.is_over() {
+    invariant is_count_of(count, contest) and not count.board.has_parcels()
+    invariant count.rounds.size <= max(rounds, 1)
+    decreases rounds - count.rounds.size
+
+    count.finish_round()
+  }
+
   count
 }
 
 // Each round after the first takes out one candidate, so there are no more rounds than candidates.
-pub fn Count.complete(contest: Contest) -> Count { Count.after(contest, contest.names.size) }
+pub fn Count.complete(contest: Contest) -> Count {
+  claim is_count_of(result, contest) and result.is_over()
+  claim seated(result.board.standings) == contest.seats
+
+  count = Count.after(contest, contest.names.size)
+  proof gone_or_still_in(count.board.standings)
+  count
+}
+
+proof fn gone_or_still_in(standings: [Standing]) {
+  claim gone(standings) + still_in(standings) <= standings.size
+}
 
 pub fn Count.latest(self) -> read Round { @rounds[@rounds.size - 1] }
 
@@ -73,6 +134,8 @@ pub fn Count.is_over(self) -> Bool { @step() == :declare }
 
 // Whether the step has been called, and has parcels left to carry.
 pub fn Count.is_carrying(self) -> Bool {
+  claim result == @board.has_parcels()
+
   @step().candidate() is some(source) and @board.standings[source].lets_papers_go()
 }
 
@@ -88,7 +151,15 @@ pub fn Count.step_by(self, candidate: Candidate) -> Step? {
 }
 
 // In the order of their election.
-pub fn Count.winners(self) -> List<Candidate> { @rounds.flat_map(round => round.elected) }
+pub fn Count.winners(self) -> List<Candidate> {
+  claim result.size <= @seats and (result.size == @seats) == @is_over()
+  claim every candidate: Candidate {
+    result.has(candidate)
+      == (candidate < @board.standings.size and @board.standings[candidate].has_seat())
+  }
+
+  @rounds.flat_map(round => round.elected)
+}
 
 pub fn Count.eliminated(self) -> List<Candidate> {
   @rounds.filter_map(round => if round.next is :eliminate(loser) { some(loser) } else { none })
@@ -102,7 +173,12 @@ pub fn Count.round_of_arrival(self, sender: Candidate?) -> Size {
 
 // Begins the next round, if this is the step that the rules call for.
 pub fn Count.call(edit self, step: Step) {
+  claim succeeds == (step == old @step() and step != :declare and not old @board.has_parcels())
   claim if fails { identical(self, old self) }
+  claim goes_on_from(old self, self)
+  claim if succeeds {
+    @rounds.size == old @rounds.size + if @board.has_parcels() { 0 } else { 1 }
+  }
 
   if step != @step() or @is_carrying() { fail OutOfTurn {} }
   match step {
@@ -119,7 +195,12 @@ pub fn Count.call(edit self, step: Step) {
 
 // The round ends with its last parcel.
 pub fn Count.carry(edit self, parcel: Parcel, to: Column) {
+  claim succeeds == (old @board.is_waiting(parcel) and to == parcel.next)
   claim if fails { identical(self, old self) }
+  claim goes_on_from(old self, self)
+  claim if succeeds {
+    @rounds.size == old @rounds.size + if @board.has_parcels() { 0 } else { 1 }
+  }
 
   @board.carry(parcel, to)
   if not @board.has_parcels() {
@@ -129,6 +210,9 @@ pub fn Count.carry(edit self, parcel: Parcel, to: Column) {
 
 // Does all that's left of the round that is under way or due.
 pub fn Count.finish_round(edit self) {
+  claim goes_on_from(old self, self) and not @board.has_parcels()
+  claim @rounds.size == old @rounds.size + if old @is_over() { 0 } else { 1 }
+
   // A step that's out of turn has been called already, or there's none left.
   @call(@step()) catch _ {}
   if @is_carrying() {

@@ -36,6 +36,10 @@ pub spec fn still_in(standings: [Standing]) -> Int {
   standings.count(standing => standing == :continuing)
 }
 
+pub spec fn gone(standings: [Standing]) -> Int {
+  standings.count(standing => standing.lets_papers_go())
+}
+
 pub spec fn is_record_of(round: Round, board: Board) -> Bool {
   are_totals_of(round.totals, board) and round.standings == board.standings
 }
@@ -63,6 +67,17 @@ pub spec fn winners_have_quota(board: Board, quota: Thousandths) -> Bool {
   }
 }
 
+// These candidates were continuing and are now elected, and nobody else's standing has changed.
+pub spec fn only_elects(before: [Standing], after: [Standing], winners: [Candidate]) -> Bool {
+  after.size == before.size
+    and seated(after) == seated(before) + winners.size
+    and gone(after) == gone(before)
+    and (every winner in winners { before.get(winner) == some(:continuing) })
+    and every candidate, standing in before {
+      after[candidate] == if winners.has(candidate) { Standing.elected } else { standing }
+    }
+}
+
 pub spec fn lists_everyone(order: [Candidate], candidates: Size) -> Bool {
   is_permutation(order, range_list(0, candidates))
 }
@@ -76,7 +91,8 @@ pub fn end_round(edit board: Board, earlier: [Round], seats: Size, quota: Thousa
     <= seated(board.standings) + still_in(board.standings)
   proved require every round in earlier { lists_everyone(round.order, board.standings.size) }
   claim not board.has_parcels() and board.cast == old board.cast
-  claim board.standings.size == old board.standings.size
+  claim identical(board.bundles, old board.bundles)
+    and only_elects(old board.standings, board.standings, result.elected)
   claim is_record_of(result, board) and keeps_to_seats(result, seats)
   claim is_possible(result.next, result.standings)
   claim lists_everyone(result.order, board.standings.size)
@@ -115,12 +131,7 @@ fn elect_all(edit board: Board, winners: [Candidate]) {
   claim identical(board.bundles, old board.bundles)
     and board.cast == old board.cast
     and board.lost == old board.lost
-  claim board.standings.size == old board.standings.size
-  claim every candidate, standing in old board.standings {
-    board.standings[candidate] == if winners.has(candidate) { Standing.elected } else { standing }
-  }
-
-  claim seated(board.standings) == seated(old board.standings) + winners.size
+  claim only_elects(old board.standings, board.standings, winners)
   claim still_in(board.standings) == still_in(old board.standings) - winners.size
 
   for winner in winners { board.elect(winner) }

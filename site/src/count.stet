@@ -3,8 +3,8 @@ import ./board { Board, Parcel }
 import ./contest { Candidate, Contest, quota_for }
 import ./papers { Column, Standing }
 import ./round {
-  Round, Step, end_round, gone, is_possible, is_record_of, keeps_to_seats, lists_everyone, seated,
-  still_in, winners_have_quota,
+  Round, Step, end_round, gone, is_possible, is_record_of, keeps_to_seats, elects_by_quota, is_due,
+  is_strongest_first, seated, still_in, winners_have_quota,
 }
 import ./votes { Thousandths, one_vote }
 
@@ -18,10 +18,13 @@ pub type Count {
   pub readonly rounds: List<Round>,
 }
   claim @rounds.size > 0 and @quota * (@seats + 1) > @board.cast * one_vote
+  // Every round has ended by the rules.
   claim every round in @rounds {
-    keeps_to_seats(round, @seats)
-      and is_possible(round.next, round.standings)
-      and lists_everyone(round.order, @board.standings.size)
+    round.standings.size == @board.standings.size
+      and keeps_to_seats(round, @seats)
+      and elects_by_quota(round, @quota)
+      and is_due(round.next, round.standings, round.totals.candidates, @quota)
+      and is_strongest_first(round.order, round.totals.candidates)
   }
   // While no parcel is waiting, the latest round's record is what lies on the board. Parcels wait
   // only once that round's step has been called.

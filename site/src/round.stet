@@ -60,6 +60,44 @@ pub spec fn is_possible(step: Step, standings: [Standing]) -> Bool {
   }
 }
 
+// Everyone who has a quota is elected, and anyone else only if no rival is left.
+pub spec fn elects_by_quota(round: Round, quota: Thousandths) -> Bool {
+  round.totals.candidates.size == round.standings.size
+    and every candidate, standing in round.standings {
+      votes = round.totals.candidates[candidate].votes
+      (if standing == :continuing { votes < quota })
+        and if standing.has_seat() { votes >= quota or still_in(round.standings) == 0 }
+    }
+}
+
+// The largest surplus is shared first. Only if there's none is anyone eliminated, and then nobody
+// who's continuing has fewer votes than they do.
+pub spec fn is_due(
+  step: Step,
+  standings: [Standing],
+  tallies: [Tally],
+  quota: Thousandths,
+) -> Bool {
+  tallies.size == standings.size and is_possible(step, standings) and match step {
+    :share(winner) => tallies[winner].votes > quota and every other, standing in standings {
+      if standing == :elected { tallies[other].votes <= tallies[winner].votes }
+    }
+    :eliminate(loser) => every other, standing in standings {
+      (if standing == :elected { tallies[other].votes <= quota })
+        and if standing == :continuing { tallies[other].votes >= tallies[loser].votes }
+    }
+    :declare => true
+  }
+}
+
+pub spec fn is_strongest_first(order: [Candidate], tallies: [Tally]) -> Bool {
+  lists_everyone(order, tallies.size)
+    and (every candidate in order { candidate < tallies.size })
+    and every later in 0..order.size {
+      every earlier in 0..later { tallies[order[earlier]].votes >= tallies[order[later]].votes }
+    }
+}
+
 pub spec fn winners_have_quota(board: Board, quota: Thousandths) -> Bool {
   every candidate, standing in board.standings {
     (if standing is :settled(kept) { kept == quota })
@@ -94,8 +132,9 @@ pub fn end_round(edit board: Board, earlier: [Round], seats: Size, quota: Thousa
   claim identical(board.bundles, old board.bundles)
     and only_elects(old board.standings, board.standings, result.elected)
   claim is_record_of(result, board) and keeps_to_seats(result, seats)
-  claim is_possible(result.next, result.standings)
-  claim lists_everyone(result.order, board.standings.size)
+  claim elects_by_quota(result, quota)
+  claim is_due(result.next, result.standings, result.totals.candidates, quota)
+  claim is_strongest_first(result.order, result.totals.candidates)
   claim if result.next != :declare { winners_have_quota(board, quota) }
 
   totals = Totals(board)
@@ -104,6 +143,7 @@ pub fn end_round(edit board: Board, earlier: [Round], seats: Size, quota: Thousa
   vacancies = seats - board.standings.count(standing => standing.has_seat())
   elected =
     continuing.filter(candidate => totals.votes(candidate) >= quota or continuing.size <= vacancies)
+  proof is_listed(order, board.standings.size)
   proof continuing_are_counted(order, board.standings)
   prove continuing.size == still_in(board.standings)
   elect_all(edit board, elected)
@@ -139,6 +179,13 @@ fn elect_all(edit board: Board, winners: [Candidate]) {
 
 // The largest surplus goes first. If there's none, the weakest candidate is eliminated.
 fn step_for(order: [Candidate], standings: [Standing], totals: Totals, quota: Thousandths) -> Step {
+  proved require totals.candidates.size == standings.size
+    and is_strongest_first(order, totals.candidates)
+  proved require still_in(standings) > 0
+  claim never panics
+  claim result != :declare and is_due(result, standings, totals.candidates, quota)
+
+  proof is_listed(order, standings.size)
   if order.first_where(it => standings[it] == :elected and totals.votes(it) > quota)
       is some(winner) {
     return :share(winner)
@@ -152,7 +199,7 @@ fn step_for(order: [Candidate], standings: [Standing], totals: Totals, quota: Th
 // The sort is stable, so a tie keeps the order of the round before, and at first that of the list.
 fn strongest_first(totals: Totals, earlier: [Round]) -> List<Candidate> {
   proved require every round in earlier { lists_everyone(round.order, totals.candidates.size) }
-  claim lists_everyone(result, totals.candidates.size)
+  claim is_strongest_first(result, totals.candidates)
 
   before = earlier.last()?.order else List.filled_by(totals.candidates.size, it => Size(it))
   prove if earlier.is_empty() { before == range_list(0, totals.candidates.size) }
@@ -178,4 +225,9 @@ proof fn quotas_add_up(standings: [Standing], tallies: [Tally], quota: Thousandt
     last = standings.size - 1
     quotas_add_up(standings[..last], tallies[..last], quota)
   }
+}
+
+proof fn is_listed(order: [Candidate], candidates: Size) {
+  require lists_everyone(order, candidates)
+  claim every candidate in 0..candidates { order.has(candidate) }
 }

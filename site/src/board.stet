@@ -1,7 +1,7 @@
 // The counting table. It keeps the rules about papers and value, whatever order things are done in.
 // count.stet decides that order.
 import json { Json }
-import ./contest { Candidate, Contest }
+import ./contest { Candidate, Contest, max_papers }
 import ./papers { Bundle, Column, Standing, is_continuing, is_next_choice, next_choice }
 import ./surplus { is_marked_down, mark_down }
 import ./votes { Thousandths, Value, one_vote }
@@ -21,7 +21,7 @@ pub type Board {
   pub readonly lost: Thousandths,
 }
   // No paper appears or disappears, and each is in a column that exists.
-  claim @bundles.sum(bundle => bundle.papers) == @cast
+  claim @bundles.sum(bundle => bundle.papers) == @cast and @cast <= max_papers
   claim every bundle in @bundles {
     if bundle.column is :candidate(holder) { holder < @standings.size }
   }
@@ -31,6 +31,7 @@ pub type Board {
 
 // Lays each paper in the column of its first choice, at full value.
 pub fn Board.new(contest: Contest) -> Board {
+  require contest.papers() <= max_papers
   claim result.cast == contest.papers() and result.lost == 0
   claim result.bundles.size == contest.ballots.size
   claim every i, bundle in result.bundles {
@@ -68,12 +69,17 @@ pub fn Board.eliminate(edit self, candidate: Candidate) {
 
 // The value of the papers in a candidate's column.
 pub fn Board.held_by(self, candidate: Candidate) -> Thousandths {
+  claim never panics
+  claim result == @bundles.sum(bundle => bundle.worth_to(candidate)) and result <= @cast * one_vote
+
+  proof sum_le(@bundles, bundle => bundle.worth_to(candidate), bundle => bundle.worth())
   @bundles.sum(bundle => bundle.worth_to(candidate))
 }
 
 // The winner keeps a quota, and their papers are marked down to share what's over.
 pub fn Board.settle(edit self, winner: Candidate, quota: Thousandths) {
   require @standings.get(winner) == some(:elected) and quota < @held_by(winner)
+  claim never panics
   claim @standings == (old @standings).with_item_at(winner, :settled(quota)) and @cast == old @cast
   claim is_marked_down(
     old @bundles,

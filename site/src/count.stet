@@ -35,7 +35,7 @@ pub type Count {
   }
   claim if last_of(@rounds).next != :declare { winners_have_quota(@board, @quota) }
   // Each round after the first takes out one candidate.
-  claim @rounds.size == 1 + gone(last_of(@rounds).standings)
+  claim gone(@board.standings) == if @board.has_parcels() { @rounds.size } else { @rounds.size - 1 }
   // Those whom the rounds name as elected are just those who have a seat.
   claim @rounds.flat_map(round => round.elected).size == seated(@board.standings)
   claim every candidate: Candidate {
@@ -176,6 +176,7 @@ pub fn Count.round_of_arrival(self, sender: Candidate?) -> Size {
 
 // Begins the next round, if this is the step that the rules call for.
 pub fn Count.call(edit self, step: Step) {
+  claim never panics
   claim succeeds == (step == old @step() and step != :declare and not old @board.has_parcels())
   claim if fails { identical(self, old self) }
   claim goes_on_from(old self, self)
@@ -198,6 +199,7 @@ pub fn Count.call(edit self, step: Step) {
 
 // The round ends with its last parcel.
 pub fn Count.carry(edit self, parcel: Parcel, to: Column) {
+  claim never panics
   claim succeeds == (old @board.is_waiting(parcel) and to == parcel.next)
   claim if fails { identical(self, old self) }
   claim goes_on_from(old self, self)
@@ -213,6 +215,7 @@ pub fn Count.carry(edit self, parcel: Parcel, to: Column) {
 
 // Does all that's left of the round that is under way or due.
 pub fn Count.finish_round(edit self) {
+  claim never panics
   claim goes_on_from(old self, self) and not @board.has_parcels()
   claim @rounds.size == old @rounds.size + if old @is_over() { 0 } else { 1 }
 

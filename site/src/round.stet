@@ -128,6 +128,7 @@ pub fn end_round(edit board: Board, earlier: [Round], seats: Size, quota: Thousa
     < seats
     <= seated(board.standings) + still_in(board.standings)
   proved require every round in earlier { lists_everyone(round.order, board.standings.size) }
+  claim never panics
   claim not board.has_parcels() and board.cast == old board.cast
   claim identical(board.bundles, old board.bundles)
     and only_elects(old board.standings, board.standings, result.elected)
@@ -146,6 +147,8 @@ pub fn end_round(edit board: Board, earlier: [Round], seats: Size, quota: Thousa
   proof is_listed(order, board.standings.size)
   proof continuing_are_counted(order, board.standings)
   prove continuing.size == still_in(board.standings)
+  prove continuing.all_distinct(it => it)
+  prove elected.all_distinct(it => it)
   elect_all(edit board, elected)
 
   standings = board.standings
@@ -168,6 +171,9 @@ pub fn end_round(edit board: Board, earlier: [Round], seats: Size, quota: Thousa
 }
 
 fn elect_all(edit board: Board, winners: [Candidate]) {
+  proved require winners.all_distinct(winner => winner)
+  proved require every winner in winners { board.standings.get(winner) == some(:continuing) }
+  claim never panics
   claim identical(board.bundles, old board.bundles)
     and board.cast == old board.cast
     and board.lost == old board.lost
@@ -199,6 +205,7 @@ fn step_for(order: [Candidate], standings: [Standing], totals: Totals, quota: Th
 // The sort is stable, so a tie keeps the order of the round before, and at first that of the list.
 fn strongest_first(totals: Totals, earlier: [Round]) -> List<Candidate> {
   proved require every round in earlier { lists_everyone(round.order, totals.candidates.size) }
+  claim never panics
   claim is_strongest_first(result, totals.candidates)
 
   before = earlier.last()?.order else List.filled_by(totals.candidates.size, it => Size(it))
@@ -230,4 +237,5 @@ proof fn quotas_add_up(standings: [Standing], tallies: [Tally], quota: Thousandt
 proof fn is_listed(order: [Candidate], candidates: Size) {
   require lists_everyone(order, candidates)
   claim every candidate in 0..candidates { order.has(candidate) }
+  claim order.all_distinct(candidate => candidate)
 }

@@ -1,7 +1,7 @@
 // Sharing a winner's surplus among their papers. This is the only place where anything is rounded.
-import ./contest { Candidate }
+import ./contest { Candidate, max_papers }
 import ./papers { Bundle }
-import ./votes { Thousandths }
+import ./votes { Thousandths, one_vote }
 
 // Each of the winner's papers is worth `value × surplus ÷ total`, rounded down, and nothing else
 // has changed.
@@ -29,6 +29,8 @@ pub fn mark_down(
   total: Thousandths,
 ) -> Thousandths {
   proved require 0 < total and total == bundles.sum(bundle => bundle.worth_to(winner))
+  proved require surplus <= total <= max_papers * one_vote
+  claim never panics
   claim is_marked_down(old bundles, bundles, winner, surplus, total)
   claim result == bundles.sum(bundle => bundle.worth_to(winner))
   claim bundles.sum(bundle => bundle.worth())

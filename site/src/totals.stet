@@ -33,6 +33,7 @@ pub spec fn are_totals_of(totals: Totals, board: Board) -> Bool {
 }
 
 pub fn Totals.new(board: Board) -> Totals {
+  claim never panics
   claim are_totals_of(result, board)
 
   var candidates = board.standings.map(standing => Tally { papers: 0, votes: standing.kept() })

@@ -1,7 +1,7 @@
 // Finds the rounds where a few challenged papers could matter. The search only proposes papers to
 // rule out. What they would change is always found by counting the whole contest again without
 // them.
-import ./contest { Ballot, Candidate, Contest }
+import ./contest { Ballot, Candidate, Contest, papers_marked }
 import ./count { Count }
 import ./margins { Margin, margin_of }
 import ./round { Step }
@@ -61,9 +61,23 @@ fn best_of(challenges: [Challenge]) -> List<Challenge> {
   [smallest, for_seat]
 }
 
+// The whole count again. It has every paper that was cast apart from those that are ruled out, and
+// the quota for that many.
+pub fn recount_without(contest: Contest, struck: [Ballot]) -> Count {
+  claim result.is_over() and result.seats == contest.seats
+  claim result.board.standings.size == contest.names.size
+  claim result.quota == (result.board.cast / (contest.seats + 1) + 1) * one_vote
+  claim every ranking: List<Candidate> {
+    result.board.bundles.sum(bundle => if bundle.ranking == ranking { bundle.papers } else { 0 })
+      == papers_marked(contest.ballots, ranking) - papers_marked(struck, ranking)
+  }
+
+  Count.complete(contest.without(struck))
+}
+
 // It's none if ruling these papers out wouldn't matter.
 pub fn try_challenge(contest: Contest, official: Count, papers: [Ballot]) -> Challenge? {
-  recount = Count.complete(contest.without(papers))
+  recount = recount_without(contest, papers)
   if recount.board.cast == 0 { return none }
   seated = recount.winners().filter(it => not official.winners().has(it))
   unseated = official.winners().filter(it => not recount.winners().has(it))

@@ -1,5 +1,6 @@
 import ./entry { harbour, riverside }
 import ./helpers { Drawn, contest_of }
+import ./plain { Plain, plain_count, plain_without }
 import ./trials { trials }
 
 fn search(contest: Contest, few: Few) -> List<Lookout> {
@@ -55,30 +56,54 @@ test "ruling out the only paper is no challenge" {
   expect search(contest_of(2, 1, [(1, "B")]), 1)[0].challenges == []
 }
 
+test "a recount leaves out the challenged papers, and none that only begin like them" {
+  contest = contest_of(3, 1, [(3, "AB"), (2, "A"), (1, "ABC"), (4, "B"), (2, "CA")])
+  recount = recount_without(contest, contest_of(3, 1, [(2, "A"), (1, "B"), (1, "B")]).ballots)
+  expect recount.board.bundles.map(it => Ballot { ranking: it.ranking, papers: it.papers })
+    == contest_of(3, 1, [(3, "AB"), (1, "ABC"), (2, "B"), (2, "CA")]).ballots
+  expect recount.quota == 5000
+}
+
 // Two counts differ if their winners do, or if at some turn they eliminate different people.
-fn differs(official: Count, recount: Count) -> Bool {
-  (ours, theirs) = (official.eliminated(), recount.eliminated())
-  not official.winners().all(winner => recount.winners().has(winner))
+fn differs(official: Plain, recount: Plain) -> Bool {
+  (ours, theirs) = (official.eliminated, recount.eliminated)
+  official.winners.sorted() != recount.winners.sorted()
     or List.filled_by(min(ours.size, theirs.size), at => ours[at] != theirs[at]).has(true)
 }
 
-test "every listed challenge is of real papers, and does what it says" (drawn: Drawn) {
+// Both counts are the plain ones, and the papers are left out in the plain way.
+fn does_what_it_says(contest: Contest, challenge: Challenge) {
+  official = plain_count(contest)
+  recount = plain_count(plain_without(contest, challenge.papers))
+  expect differs(official, recount)
+  expect challenge.seated == recount.winners.filter(it => not official.winners.has(it))
+  expect challenge.unseated == official.winners.filter(it => not recount.winners.has(it))
+
+  at = challenge.round - 1
+  expect official.steps[..at] == recount.steps[..at]
+  expect (challenge.replaces, challenge.instead) == (official.steps[at], recount.steps[at])
+  expect challenge.replaces != challenge.instead or challenge.instead == :declare
+
+  shown = recount_without(contest, challenge.papers)
+  expect shown.rounds.map(round => round.totals.candidates.map(it => Int(it.votes)))
+    == recount.sheet
+}
+
+test "every listed challenge is of real papers, and does what it says" (drawn: Drawn, few: Few) {
   contest = drawn.contest()
-  official = Count.complete(contest)
-  for challenge in search(contest, 3).flat_map(it => it.challenges) {
-    recount = Count.complete(contest.without(challenge.papers))
-    expect 1 <= challenge.size() <= 3 and recount.board.cast == contest.papers() - challenge.size()
-    expect differs(official, recount)
-    expect challenge.changes_seat() == recount.winners().any(it => not official.winners().has(it))
-    for at in 0..challenge.round - 1 { expect recount.rounds[at].next == official.rounds[at].next }
+  for lookout in search(contest, few) {
+    for challenge in lookout.challenges {
+      expect 1 <= challenge.size() <= few and challenge.round == lookout.round
+      does_what_it_says(contest, challenge)
+    }
   }
 }
 
 test "no single paper that matters is missed" (drawn: Drawn) {
   contest = drawn.contest()
-  official = Count.complete(contest)
+  official = plain_count(contest)
   matters = contest.papers() > 1
-    and contest.ballots.any(ballot => differs(official, Count.complete(contest.without([
+    and contest.ballots.any(ballot => differs(official, plain_count(plain_without(contest, [
       Ballot { ..ballot, papers: 1 },
     ]))))
   expect search(contest, 1).any(it => not it.challenges.is_empty()) == matters

@@ -20,11 +20,34 @@ fn is_valid(ballot: Ballot, candidates: Size) -> Bool {
 
 pub fn Contest.papers(self) -> Size { @ballots.sum(ballot => Int(ballot.papers)) }
 
+// How many of these papers are marked with just this ranking.
+pub spec fn papers_marked(ballots: [Ballot], ranking: [Candidate]) -> Int {
+  ballots.sum(ballot => if ballot.ranking == ranking { ballot.papers } else { 0 })
+}
+
 // The same contest with some of its papers ruled out.
 pub fn Contest.without(self, struck: [Ballot]) -> Contest {
+  claim result.names == @names and result.seats == @seats
+  claim every ranking: List<Candidate> {
+    papers_marked(result.ballots, ranking)
+      == papers_marked(@ballots, ranking) - papers_marked(struck, ranking)
+  }
+
   var ballots = @ballots
-  for gone in struck {
-    for _ in 0..gone.papers {
+  for done, gone in struck {
+    invariant every ranking: List<Candidate> {
+      papers_marked(ballots, ranking)
+        == papers_marked(@ballots, ranking) - papers_marked(struck[..done], ranking)
+    }
+
+    for taken in 0..gone.papers {
+      invariant every ranking: List<Candidate> {
+        papers_marked(ballots, ranking)
+          == papers_marked(@ballots, ranking)
+            - papers_marked(struck[..done], ranking)
+            - if gone.ranking == ranking { taken } else { 0 }
+      }
+
       at = ballots.find_where(it => it.ranking == gone.ranking) else panic("no such paper was cast")
       if ballots[at].papers == 1 { _ = ballots.remove(at) } else { ballots[at].papers -= 1 }
     }

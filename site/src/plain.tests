@@ -1,6 +1,6 @@
 // The rules as the page prints them, followed one paper at a time. Other tests compare with this,
 // so it uses the page's types and none of its functions.
-import ./contest { Candidate, Contest }
+import ./contest { Ballot, Candidate, Contest }
 import ./round { Step }
 
 // The sheet has each candidate's votes in each round.
@@ -70,4 +70,15 @@ pub fn plain_count(contest: Contest) -> Plain {
       paper.holder = paper.marks.first_where(who => hopeful.has(who))
     }
   }
+}
+
+// Lays out the papers singly, and takes away each one that's struck. It panics if one wasn't cast.
+pub fn plain_without(contest: Contest, struck: [Ballot]) -> Contest {
+  var left = singly(contest.ballots)
+  for paper in singly(struck) { _ = left.remove(left.find(paper) else panic("it wasn't cast")) }
+  Contest { ..contest, ballots: left }
+}
+
+fn singly(ballots: [Ballot]) -> List<Ballot> {
+  ballots.flat_map(ballot => List.filled(ballot.papers, Ballot { ..ballot, papers: 1 }))
 }

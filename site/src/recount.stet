@@ -1,15 +1,14 @@
 // The whole count as it would go without some challenged papers.
 import widgets/dialog
 import ./advice { marks_of }
-import ./challenges { Challenge }
+import ./challenges { Challenge, recount_without }
 import ./commentary { are_elected, papers_in_words }
-import ./count { Count }
 import ./count_sheet { CountSheet }
 import ./session
 import ./votes { brief }
 
 pub view Recount(challenge: Challenge, on.close) {
-  live recount = Count.complete(session.contest.without(challenge.papers))
+  live recount = recount_without(session.contest, challenge.papers)
   live struck =
     challenge.papers.map(ballot => "{ballot.papers} × {marks_of(ballot.ranking, session.names)}")
 

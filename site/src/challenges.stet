@@ -4,7 +4,7 @@
 import ./contest { Ballot, Candidate, Contest, papers_marked }
 import ./count { Count }
 import ./margins { Margin, margin_of }
-import ./round { Step }
+import ./round { Round, Step }
 import ./trials { Few }
 import ./votes { Thousandths, one_vote }
 
@@ -41,6 +41,12 @@ pub fn Lookout.changes_seat(self) -> Bool { @challenges.any(challenge => challen
 
 // There's one for each round.
 pub fn lookouts(official: Count, found: [Challenge]) -> List<Lookout> {
+  claim result.size == official.rounds.size
+  claim every at, lookout in result {
+    lookout.round == at + 1
+      and are_best_of(lookout.challenges, found.filter(challenge => challenge.round == at + 1))
+  }
+
   List.filled_by(official.rounds.size, at => {
     round = official.rounds[at]
     margin = margin_of(round, official.quota)
@@ -53,7 +59,19 @@ pub fn lookouts(official: Count, found: [Challenge]) -> List<Lookout> {
   })
 }
 
+// Only what was found is listed. Whatever was found, one that's listed needs no more papers, and
+// changes a seat if that does.
+spec fn are_best_of(listed: [Challenge], found: [Challenge]) -> Bool {
+  (every challenge in listed { found.has(challenge) }) and every challenge in found {
+    any best in listed {
+      best.size() <= challenge.size() and (best.changes_seat() or not challenge.changes_seat())
+    }
+  }
+}
+
 fn best_of(challenges: [Challenge]) -> List<Challenge> {
+  claim are_best_of(result, challenges)
+
   smallest = challenges.min_by(it => (it.size(), not it.changes_seat())) else return []
   if smallest.changes_seat() { return [smallest] }
   for_seat =
@@ -75,8 +93,40 @@ pub fn recount_without(contest: Contest, struck: [Ballot]) -> Count {
   Count.complete(contest.without(struck))
 }
 
+// Two counts differ if their winners do, or if at some turn they eliminate different people.
+spec fn differ(official: Count, recount: Count) -> Bool {
+  (ours, theirs) = (official.eliminated(), recount.eliminated())
+  (any winner in recount.winners() { not official.winners().has(winner) })
+    or any at in 0..min(ours.size, theirs.size) { ours[at] != theirs[at] }
+}
+
+// The two counts take the same steps until the challenge's round, and then those that it names.
+spec fn turns_at(challenge: Challenge, official: [Round], recount: [Round]) -> Bool {
+  1 <= challenge.round <= min(official.size, recount.size)
+    and (every at in 0..challenge.round - 1 { official[at].next == recount[at].next })
+    and challenge.replaces == official[challenge.round - 1].next
+    and challenge.instead == recount[challenge.round - 1].next
+    and (challenge.replaces != challenge.instead or challenge.round == official.size)
+}
+
+spec fn changes_seats_as_said(challenge: Challenge, official: Count, recount: Count) -> Bool {
+  every candidate: Candidate {
+    (won, wins) = (official.winners().has(candidate), recount.winners().has(candidate))
+    challenge.seated.has(candidate) == (wins and not won)
+      and challenge.unseated.has(candidate) == (won and not wins)
+  }
+}
+
 // It's none if ruling these papers out wouldn't matter.
 pub fn try_challenge(contest: Contest, official: Count, papers: [Ballot]) -> Challenge? {
+  spec again = recount_without(contest, papers)
+  claim (result is not none) == (again.board.cast > 0 and differ(official, again))
+  claim if result is some(challenge) {
+    challenge.papers == papers
+      and turns_at(challenge, official.rounds, again.rounds)
+      and changes_seats_as_said(challenge, official, again)
+  }
+
   recount = recount_without(contest, papers)
   if recount.board.cast == 0 { return none }
   seated = recount.winners().filter(it => not official.winners().has(it))

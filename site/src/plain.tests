@@ -75,7 +75,10 @@ pub fn plain_count(contest: Contest) -> Plain {
 // Lays out the papers singly, and takes away each one that's struck. It panics if one wasn't cast.
 pub fn plain_without(contest: Contest, struck: [Ballot]) -> Contest {
   var left = singly(contest.ballots)
-  for paper in singly(struck) { _ = left.remove(left.find(paper) else panic("it wasn't cast")) }
+  for paper in singly(struck) {
+    _ = left.remove(left.find(paper) else panic("it wasn't cast"))
+  }
+
   Contest { ..contest, ballots: left }
 }
 

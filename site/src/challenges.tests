@@ -1,5 +1,5 @@
 import ./entry { harbour, riverside }
-import ./helpers { Drawn, contest_of }
+import ./helpers { Drawn, Ward, contest_of }
 import ./plain { Plain, plain_count, plain_without }
 import ./trials { trials }
 
@@ -89,13 +89,67 @@ fn does_what_it_says(contest: Contest, challenge: Challenge) {
     == recount.sheet
 }
 
-test "every listed challenge is of real papers, and does what it says" (drawn: Drawn, few: Few) {
-  contest = drawn.contest()
+fn lists_only_true_challenges(contest: Contest, few: Few) {
   for lookout in search(contest, few) {
     for challenge in lookout.challenges {
       expect 1 <= challenge.size() <= few and challenge.round == lookout.round
       does_what_it_says(contest, challenge)
     }
+  }
+}
+
+test "every listed challenge is of real papers, and does what it says" (drawn: Drawn, few: Few) {
+  lists_only_true_challenges(drawn.contest(), few)
+}
+
+test "so is every challenge that's listed for a whole ward" (ward: Ward, few: Few) {
+  contest = ward.contest()
+  expect contest.ballots.size > trials.all_tried_up_to
+  lists_only_true_challenges(contest, few)
+}
+
+// The votes of those who are neither elected nor eliminated as a round ends, with the fewest first.
+fn votes_of_hopeful(plain: Plain, at: Size) -> List<Int> {
+  everyone = List.filled_by(plain.sheet[at].size, it => Candidate(it))
+  hopeful = everyone.filter(who => plain.sheet[..=at].all(row => row[who] < plain.quota))
+  hopeful
+    .filter(who => not plain.steps[..at].has(:eliminate(who)))
+    .map(who => plain.sheet[at][who])
+    .sorted()
+}
+
+test "in a whole ward, every elimination has its margin, and the narrow ones are listed" (
+  ward: Ward,
+  few: Few,
+) {
+  contest = ward.contest()
+  plain = plain_count(contest)
+  found = search(contest, few)
+  expect found.size == plain.steps.size
+  for at, step in plain.steps {
+    if step is not :eliminate(_) { continue }
+    votes = votes_of_hopeful(plain, at)
+    gap = votes[1] - votes[0]
+    expect found[at].gap == gap
+    expect found[at].is_close(few) or gap > few * 1000
+  }
+}
+
+// While nobody is near a quota, each paper is a whole vote. So taking more papers than the margin
+// from the next to last puts them out, unless it has changed an earlier elimination.
+test "in a whole ward, papers are found for an early elimination that a few would change" (
+  ward: Ward,
+  few: Few,
+) {
+  contest = Ward { ..ward, seats: 1 + ward.seats % 2 }.contest()
+  plain = plain_count(contest)
+  found = search(contest, few)
+  for at, row in plain.sheet {
+    if plain.steps[at] == :declare or row.any(votes => votes >= plain.quota - few * 1000) { return }
+    votes = votes_of_hopeful(plain, at)
+    needed = (votes[1] - votes[0]) / 1000 + 1
+    if needed > few or votes[0] == 0 { continue }
+    expect found[..=at].any(lookout => lookout.challenges.any(it => it.size() <= needed))
   }
 }
 

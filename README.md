@@ -87,7 +87,8 @@ They cover the calls that return, and not one that panics.
   number of papers that you'd challenge. A challenge belongs to the round after which the recount
   first takes another turn.
 - **The search can miss a challenge.** It tries the papers of the candidates just above each margin.
-  If there are at most 100 different rankings, it also tries each ranking by itself. It doesn't try
+  If there are at most 100 different rankings, it also tries each ranking by itself. With more, it
+  tries some of each candidate's first choices if any total comes near the quota. It doesn't try
   every mix. Each challenge that it does list has been checked by a full recount.
 - A tie that no earlier round parts goes by the order of the candidates, where a real count would
   draw lots. Without a `Candidates:` line, that's the order in which they first appear.

@@ -153,6 +153,38 @@ test "in a whole ward, papers are found for an early elimination that a few woul
   }
 }
 
+// The rounds after which the count takes another turn without some one paper.
+fn turned_by_one_paper(contest: Contest) -> List<Size> {
+  official = plain_count(contest)
+  contest.ballots.filter_map(ballot => {
+    recount = plain_count(plain_without(contest, [Ballot { ..ballot, papers: 1 }]))
+    if not differs(official, recount) { return none }
+    var round = 1
+    while round < official.steps.size and official.steps[round - 1] == recount.steps[round - 1] {
+      round += 1
+    }
+
+    Size(round)
+  })
+}
+
+// These wards were found by trying every paper of 3,000. Each has a round with a wide margin that
+// dozens of its papers would turn, because a total is on the quota or just short of it.
+test "in a whole ward, a round is listed if it's the quota that's close" {
+  seed = each(222, 254, 535, 673, 1109, 1330, 1474, 2083, 2861)
+  contest = Ward {
+    seed: u32(seed),
+    candidates: 6 + seed % 5,
+    seats: 1 + seed % 4,
+    rankings: 101 + seed % 100,
+  }.contest()
+
+  turned = turned_by_one_paper(contest)
+  listed = close_rounds(contest, 1)
+  expect not turned.is_empty() and turned.all(round => listed.has(round))
+  lists_only_true_challenges(contest, 1)
+}
+
 test "no single paper that matters is missed" (drawn: Drawn) {
   contest = drawn.contest()
   official = plain_count(contest)

@@ -3,7 +3,7 @@ import ./contest { Ballot, Candidate, Contest }
 import ./count { Count }
 import ./margins { margin_of }
 import ./papers { Bundle }
-import ./votes { one_vote }
+import ./votes { Thousandths, one_vote }
 
 // The most papers that a scrutineer hopes to have ruled out.
 pub type Few = Int where 1 <= it <= max_few
@@ -14,7 +14,13 @@ pub const all_tried_up_to = 100
 
 pub fn trials(contest: Contest, few: Few) -> List<List<Ballot>> {
   var seen = Set<List<Ballot>>(), distinct = List<List<Ballot>>()
-  for papers in trials_at_margins(contest, few) + trials_of_one_ranking(contest, few) {
+  others = if contest.ballots.size <= all_tried_up_to {
+    trials_of_one_ranking(contest, few)
+  } else {
+    trials_near_quota(contest, few)
+  }
+
+  for papers in trials_at_margins(contest, few) + others {
     if seen.add(papers) { distinct.push(papers) }
   }
 
@@ -38,9 +44,7 @@ fn trials_at_margins(contest: Contest, few: Few) -> List<List<Ballot>> {
 fn suspects(count: Count, few: Few) -> List<Candidate> {
   round = count.latest()
   margin = margin_of(round, count.quota) else return []
-
-  // A paper can close a gap by more than its value, since it also lowers the quota.
-  reach = margin.floor(round, count.quota) + 2 * few * one_vote
+  reach = margin.floor(round, count.quota) + swing(few)
   above = if margin is :elimination(_, behind) {
     round.continuing().filter(it => it != behind)
   } else {
@@ -49,6 +53,9 @@ fn suspects(count: Count, few: Few) -> List<Candidate> {
 
   above.filter(candidate => round.totals.votes(candidate) <= reach)
 }
+
+// A paper can close a gap by more than its value, since it also lowers the quota.
+fn swing(few: Few) -> Thousandths { 2 * few * one_vote }
 
 // The most valuable come first, and then the latest to arrive, which did the least in earlier
 // rounds.
@@ -73,10 +80,29 @@ fn first_papers(bundles: [Bundle], size: Size) -> List<Ballot> {
 // many rankings to try them all.
 fn trials_of_one_ranking(contest: Contest, few: Few) -> List<List<Ballot>> {
   var trials = List<List<Ballot>>()
-  if contest.ballots.size > all_tried_up_to { return trials }
   for ballot in contest.ballots {
     for papers in 1..=min(few, ballot.papers) { trials.push([Ballot { ..ballot, papers }]) }
   }
 
   trials
+}
+
+// A total that's on the quota, or just short of it, is no round's margin. Yet a paper of any
+// candidate's can turn the count there, so this takes some first choices from each of them.
+fn trials_near_quota(contest: Contest, few: Few) -> List<List<Ballot>> {
+  var trials = List<List<Ballot>>()
+  if not comes_near_quota(Count.complete(contest), few) { return trials }
+  first_count = Count(contest)
+  for candidate in 0..contest.names.size {
+    held = weightiest_papers(first_count, candidate)
+    for size in 1..=few { trials.push(first_papers(held, size)) }
+  }
+
+  trials
+}
+
+fn comes_near_quota(count: Count, few: Few) -> Bool {
+  count.rounds.any(round => (round.elected + round.continuing()).any(
+    candidate => (round.totals.votes(candidate) - count.quota).abs() <= swing(few)
+  ))
 }

@@ -31,7 +31,11 @@ pub view WatchList() {
     <p class="small-print">
       "Each challenge is checked by a full recount without those papers. The search tries the papers"
       " just above each margin"
-      if session.contest.ballots.size <= all_tried_up_to { ", and each ranking by itself" }
+      if session.contest.ballots.size <= all_tried_up_to {
+        ", and each ranking by itself"
+      } else {
+        ", and some of each candidate's first choices if a total comes near the quota"
+      }
       ". Another mix of papers could matter too."
     </p>
   </aside>

@@ -1,4 +1,5 @@
 import test_tabs { becomes_true, css, open_tab }
+import ./helpers { Ward }
 import ./page_helpers { votes_in }
 
 with test_tabs
@@ -68,4 +69,21 @@ test "a long search says that it's under way, and starts again for a new contest
   expect becomes_true(5s, () => tab.count(css("progress")) == 0)
   expect tab.texts(css(".close-round.seat .margin"))
     == ["Lindqvist goes out, 3.397 votes behind Tuiasosopo."]
+}
+
+test "a whole ward's list has a round that only the quota makes close" {
+  contest = Ward { seed: 254, candidates: 10, seats: 3, rankings: 155 }.contest()
+  lines = contest.ballots.map(
+    it => "{it.papers} x {it.ranking.map(who => contest.names[who]).join(" > ")}"
+  )
+  tab = open_tab("/")
+  tab.type("Challenging up to", "1 paper")
+  tab.click("Paste ballots")
+  tab.click("Clear")
+  tab.paste("Ballots", "Candidates: {contest.names.join(", ")}\n{lines.join("\n")}")
+  tab.type("Seats", "3")
+  tab.click("Start the count")
+  expect becomes_true(5s, () => tab.count(css("progress")) == 0)
+  expect tab.texts(css(".close-round.seat h3")) == ["End of round 3", "End of round 6"]
+  expect tab.has_text(css(".small-print"), "first choices if a total comes near the quota.")
 }

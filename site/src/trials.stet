@@ -1,4 +1,4 @@
-// Proposes sets of papers to challenge. It needn't be right, since challenges.stet tries each one.
+// Proposes sets of papers to challenge. They needn't matter, since challenges.stet tries each one.
 import ./contest { Ballot, Candidate, Contest }
 import ./count { Count }
 import ./margins { margin_of }
@@ -12,7 +12,13 @@ pub const max_few = 10
 // Up to this many different rankings, every one of them is tried.
 pub const all_tried_up_to = 100
 
+spec fn are_within(trials: [List<Ballot>], few: Few) -> Bool {
+  every papers in trials { papers.sum(ballot => ballot.papers) <= few }
+}
+
 pub fn trials(contest: Contest, few: Few) -> List<List<Ballot>> {
+  claim are_within(result, few)
+
   var seen = Set<List<Ballot>>(), distinct = List<List<Ballot>>()
   others = if contest.ballots.size <= all_tried_up_to {
     trials_of_one_ranking(contest, few)
@@ -29,6 +35,8 @@ pub fn trials(contest: Contest, few: Few) -> List<List<Ballot>> {
 
 // Takes papers from each candidate who is just above a round's margin.
 fn trials_at_margins(contest: Contest, few: Few) -> List<List<Ballot>> {
+  claim are_within(result, few)
+
   var trials = List<List<Ballot>>(), count = Count(contest)
   loop {
     for suspect in suspects(count, few) {
@@ -65,6 +73,8 @@ fn weightiest_papers(count: Count, candidate: Candidate) -> List<Bundle> {
 }
 
 fn first_papers(bundles: [Bundle], size: Size) -> List<Ballot> {
+  claim result.sum(ballot => ballot.papers) <= size
+
   var chosen = List<Ballot>(), wanted = size
   for bundle in bundles {
     if wanted == 0 { break }
@@ -79,6 +89,8 @@ fn first_papers(bundles: [Bundle], size: Size) -> List<Ballot> {
 // Any paper can matter through the quota or a surplus, wherever it lies. A large contest has too
 // many rankings to try them all.
 fn trials_of_one_ranking(contest: Contest, few: Few) -> List<List<Ballot>> {
+  claim are_within(result, few)
+
   var trials = List<List<Ballot>>()
   for ballot in contest.ballots {
     for papers in 1..=min(few, ballot.papers) { trials.push([Ballot { ..ballot, papers }]) }
@@ -90,6 +102,8 @@ fn trials_of_one_ranking(contest: Contest, few: Few) -> List<List<Ballot>> {
 // A total that's on the quota, or just short of it, is no round's margin. Yet a paper of any
 // candidate's can turn the count there, so this takes some first choices from each of them.
 fn trials_near_quota(contest: Contest, few: Few) -> List<List<Ballot>> {
+  claim are_within(result, few)
+
   var trials = List<List<Ballot>>()
   if not comes_near_quota(Count.complete(contest), few) { return trials }
   first_count = Count(contest)
@@ -102,7 +116,9 @@ fn trials_near_quota(contest: Contest, few: Few) -> List<List<Ballot>> {
 }
 
 fn comes_near_quota(count: Count, few: Few) -> Bool {
-  count.rounds.any(round => (round.elected + round.continuing()).any(
-    candidate => (round.totals.votes(candidate) - count.quota).abs() <= swing(few)
-  ))
+  count.rounds.any(
+    round => (round.elected + round.continuing()).any(
+      candidate => (round.totals.votes(candidate) - count.quota).abs() <= swing(few)
+    )
+  )
 }

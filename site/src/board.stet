@@ -38,6 +38,7 @@ pub fn Board.new(contest: Contest) -> Board {
     bundle.ranking == contest.ballots[i].ranking
       and bundle.papers == contest.ballots[i].papers
       and bundle.value == one_vote
+      and bundle.sender is none
       and is_next_choice(bundle.ranking, result.standings, bundle.column)
   }
 
@@ -191,15 +192,19 @@ pub spec fn only_carries(before: Board, after: Board) -> Bool {
 }
 
 // Papers keep their marks and their value. They only leave someone who is out of the count, never
-// go to someone who is elected or eliminated, and never skip a choice who is still in it.
+// go to someone who is elected or eliminated, and never skip a choice who is still in it. Their
+// sender is whoever they last left.
 spec fn is_fair_move(before: Bundle, after: Bundle, standings: [Standing]) -> Bool {
   after.ranking == before.ranking
     and after.papers == before.papers
     and after.value == before.value
     and if after.column != before.column {
       before.column is :candidate(from)
+        and after.sender == from
         and standings[from] is :eliminated | :settled(_)
         and (if after.column is :candidate(to) { standings.get(to) == some(:continuing) })
         and is_next_choice(before.ranking, standings, after.column)
+    } else {
+      after.sender == before.sender
     }
 }

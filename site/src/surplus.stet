@@ -16,6 +16,7 @@ pub spec fn is_marked_down(
     after[i].ranking == bundle.ranking
       and after[i].papers == bundle.papers
       and after[i].column == bundle.column
+      and after[i].sender == bundle.sender
       and after[i].value
         == if bundle.is_with(winner) { bundle.value * surplus / total } else { bundle.value }
   }

@@ -21,6 +21,7 @@ pub type Count {
   // Every round has ended by the rules.
   claim every round in @rounds {
     round.standings.size == @board.standings.size
+      and round.totals.cast == @board.cast
       and keeps_to_seats(round, @seats)
       and elects_by_quota(round, @quota)
       and is_due(round.next, round.standings, round.totals.candidates, @quota)

@@ -3,7 +3,7 @@ import fields
 import ./contest { Candidate }
 import ./count { Count }
 import ./round { Round }
-import ./votes { exact }
+import ./votes { exact, one_vote }
 
 pub type Mark = elected | last
 
@@ -13,7 +13,24 @@ pub data Figure { votes: Int, change: Int, mark: Mark? }
 pub data Line { place: Int, label: Text, candidate: Candidate?, figures: List<Figure> }
 pub Line is fields.Fields
 
+// What belongs on this line for a round. The total is one vote for each paper that was cast.
+spec fn amount_on(place: Int, round: Round, cast: Size) -> Int {
+  candidates = round.totals.candidates
+  if 0 <= place < candidates.size { return candidates[place].votes }
+  if place == candidates.size { return round.totals.exhausted.votes }
+  if place == candidates.size + 1 { round.totals.lost } else { cast * one_vote }
+}
+
 pub fn lines_of(count: Count, names: [Text]) -> List<Line> {
+  require names.size == count.board.standings.size
+  claim result.map(line => line.label) == names + ["Exhausted", "Lost to rounding", "Total"]
+  claim every place, line in result {
+    line.figures.size == count.rounds.size and every at, figure in line.figures {
+      figure.votes == amount_on(place, count.rounds[at], count.board.cast)
+        and figure.change == if at == 0 { 0 } else { figure.votes - line.figures[at - 1].votes }
+    }
+  }
+
   labels = names + ["Exhausted", "Lost to rounding", "Total"]
   amounts = count.rounds.map(amounts_in)
   List.filled_by(labels.size, place => Line {
@@ -29,6 +46,9 @@ pub fn lines_of(count: Count, names: [Text]) -> List<Line> {
 }
 
 fn amounts_in(round: Round) -> List<Int> {
+  claim result.size == round.totals.candidates.size + 3
+  claim every place, amount in result { amount == amount_on(place, round, round.totals.cast) }
+
   totals = round.totals
   parts = totals.candidates.map(tally => Int(tally.votes))
     + [Int(totals.exhausted.votes), Int(totals.lost)]

@@ -74,5 +74,7 @@ pub fn Totals.at(self, column: Column) -> Tally {
 
 // The votes in all the columns, without those lost to rounding.
 pub fn Totals.in_columns(self) -> Thousandths {
+  claim result + @lost == @cast * one_vote
+
   @candidates.sum(tally => tally.votes) + @exhausted.votes
 }

@@ -1,0 +1,30 @@
+import ./helpers { Drawn }
+import ./plain { plain_count }
+
+test "the sheet marks each winner and each loser once, in the round that decided it" (
+  drawn: Drawn,
+) {
+  contest = drawn.contest()
+  plain = plain_count(contest)
+  lines = lines_of(Count.complete(contest), contest.names)
+  for place, line in lines {
+    marks = line.figures.map(figure => figure.mark)
+    expect marks.count(mark => mark is not none) <= 1
+    expect marks.find(some(:last)) == plain.steps.find(:eliminate(place))
+
+    // A winner who never reaches the quota is elected in the last round.
+    elected_at = if plain.winners.has(place) {
+      some(plain.sheet.find_where(row => row[place] >= plain.quota) else plain.sheet.size - 1)
+    } else {
+      none
+    }
+
+    expect marks.find(some(:elected)) == elected_at
+  }
+}
+
+test "the sheet doesn't mark a loser before their round is counted" (drawn: Drawn) {
+  contest = drawn.contest()
+  lines = lines_of(Count(contest), contest.names)
+  expect lines.all(line => line.figures[0].mark != :last)
+}

@@ -1,7 +1,18 @@
 // Ways to read the page, for the page tests to share.
 import test_tabs { BrowserTab, css }
+import ./contest { Contest }
 
 // The total at the foot of each column, from left to right.
 pub fn votes_in(tab: BrowserTab) -> Text { tab.texts(css(".column .votes")).join(" ") }
 
 pub fn remark_in(tab: BrowserTab) -> Text { tab.texts(css("#remark")).join("") }
+
+// Puts a contest on the table by way of the form.
+pub fn start_count(tab: BrowserTab, contest: Contest) {
+  lines = contest.ballots.map(it => "{it.papers} x {it.ranking.map(who => contest.names[who]).join(" > ")}")
+  tab.click("Paste ballots")
+  tab.click("Clear")
+  tab.paste("Ballots", "Candidates: {contest.names.join(", ")}\n{lines.join("\n")}")
+  tab.type("Seats", "{contest.seats}")
+  tab.click("Start the count")
+}

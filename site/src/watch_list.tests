@@ -1,6 +1,6 @@
 import test_tabs { becomes_true, css, open_tab }
-import ./helpers { Ward }
-import ./page_helpers { votes_in }
+import ./helpers { Ward, contest_of }
+import ./page_helpers { start_count, votes_in }
 
 with test_tabs
 
@@ -72,18 +72,22 @@ test "a long search says that it's under way, and starts again for a new contest
 }
 
 test "a whole ward's list has a round that only the quota makes close" {
-  contest = Ward { seed: 254, candidates: 10, seats: 3, rankings: 155 }.contest()
-  lines = contest.ballots.map(
-    it => "{it.papers} x {it.ranking.map(who => contest.names[who]).join(" > ")}"
-  )
   tab = open_tab("/")
   tab.type("Challenging up to", "1 paper")
-  tab.click("Paste ballots")
-  tab.click("Clear")
-  tab.paste("Ballots", "Candidates: {contest.names.join(", ")}\n{lines.join("\n")}")
-  tab.type("Seats", "3")
-  tab.click("Start the count")
+  start_count(tab, Ward { seed: 254, candidates: 10, seats: 3, rankings: 155 }.contest())
   expect becomes_true(5s, () => tab.count(css("progress")) == 0)
   expect tab.texts(css(".close-round.seat h3")) == ["End of round 3", "End of round 6"]
   expect tab.has_text(css(".small-print"), "first choices if a total comes near the quota.")
+}
+
+test "a recount that's open doesn't outlive its contest, when another tab replaces that" {
+  (first, second) = (open_tab("/"), open_tab("/"))
+  first.click("See the recount without 2 papers, for round 6")
+  expect first.count(css("dialog")) == 1
+
+  // This has a challenge in its first round, and far fewer candidates.
+  start_count(second, contest_of(3, 1, [(4, "A"), (3, "BC"), (2, "CB")]))
+  expect first.count(css("dialog")) == 0
+  expect first.texts(css(".struck-papers li")) == second.texts(css(".struck-papers li"))
+  expect first.texts(css(".close-round h3")) == ["End of round 1", "End of round 2"]
 }

@@ -1,6 +1,10 @@
 import test_tabs { becomes_true, css, open_tab }
+import ./challenges { lookouts, try_challenge }
+import ./contest { Contest }
+import ./count { Count }
 import ./helpers { Ward, contest_of }
 import ./page_helpers { start_count, votes_in }
+import ./trials { trials }
 
 with test_tabs
 
@@ -90,4 +94,20 @@ test "a recount that's open doesn't outlive its contest, when another tab replac
   expect first.count(css("dialog")) == 0
   expect first.texts(css(".struck-papers li")) == second.texts(css(".struck-papers li"))
   expect first.texts(css(".close-round h3")) == ["End of round 1", "End of round 2"]
+}
+
+// The search takes two slices here, and one of its last trials is among the best.
+test "a search that goes in slices lists what one that didn't pause would" {
+  ward = Ward { seed: 6, candidates: 8, seats: 3, rankings: 101 }.contest()
+  contest = Contest { ..ward, ballots: ward.ballots[..100].list() }
+  official = Count.complete(contest)
+  found = trials(contest, 3).filter_map(papers => try_challenge(contest, official, papers))
+  struck = lookouts(official, found).flat_map(it => it.challenges).flat_map(it => it.papers)
+
+  tab = open_tab("/")
+  start_count(tab, contest)
+  expect tab.count(css("progress")) == 1
+  expect becomes_true(5s, () => tab.count(css("progress")) == 0)
+  expect tab.texts(css(".struck-papers li"))
+    == struck.map(it => "{it.papers} × {marks_of(it.ranking, contest.names)}")
 }

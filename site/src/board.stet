@@ -73,7 +73,6 @@ pub fn Board.held_by(self, candidate: Candidate) -> Thousandths {
   claim never panics
   claim result == @bundles.sum(bundle => bundle.worth_to(candidate)) and result <= @cast * one_vote
 
-  proof sum_le(@bundles, bundle => bundle.worth_to(candidate), bundle => bundle.worth())
   @bundles.sum(bundle => bundle.worth_to(candidate))
 }
 

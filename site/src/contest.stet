@@ -35,11 +35,6 @@ pub fn Contest.without(self, struck: [Ballot]) -> Contest {
 
   var ballots = @ballots
   for done, gone in struck {
-    invariant every ranking: List<Candidate> {
-      papers_marked(ballots, ranking)
-        == papers_marked(@ballots, ranking) - papers_marked(struck[..done], ranking)
-    }
-
     for taken in 0..gone.papers {
       invariant every ranking: List<Candidate> {
         papers_marked(ballots, ranking)

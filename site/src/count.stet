@@ -3,8 +3,8 @@ import ./board { Board, Parcel }
 import ./contest { Candidate, Contest, quota_for }
 import ./papers { Column, Standing }
 import ./round {
-  Round, Step, end_round, gone, is_possible, is_record_of, keeps_to_seats, elects_by_quota, is_due,
-  is_strongest_first, seated, still_in, winners_have_quota,
+  Round, Step, elects_by_quota, end_round, gone, is_due, is_possible, is_record_of,
+  is_strongest_first, keeps_to_seats, seated, still_in, winners_have_quota,
 }
 import ./votes { Thousandths, one_vote }
 
@@ -105,8 +105,6 @@ pub fn Count.after(contest: Contest, rounds: Size) -> Count {
 
   var count = Count(contest)
   while count.rounds.size < rounds and not count.is_over() {
-    invariant is_count_of(count, contest) and not count.board.has_parcels()
-    invariant count.rounds.size <= max(rounds, 1)
     decreases rounds - count.rounds.size
 
     count.finish_round()

@@ -9,7 +9,9 @@ pub fn remark_in(tab: BrowserTab) -> Text { tab.texts(css("#remark")).join("") }
 
 // Puts a contest on the table by way of the form.
 pub fn start_count(tab: BrowserTab, contest: Contest) {
-  lines = contest.ballots.map(it => "{it.papers} x {it.ranking.map(who => contest.names[who]).join(" > ")}")
+  lines = contest.ballots.map(
+    it => "{it.papers} x {it.ranking.map(who => contest.names[who]).join(" > ")}"
+  )
   tab.click("Paste ballots")
   tab.click("Clear")
   tab.paste("Ballots", "Candidates: {contest.names.join(", ")}\n{lines.join("\n")}")

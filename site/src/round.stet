@@ -36,6 +36,7 @@ pub spec fn still_in(standings: [Standing]) -> Int {
   standings.count(standing => standing == :continuing)
 }
 
+// How many have been eliminated, or have shared a surplus.
 pub spec fn gone(standings: [Standing]) -> Int {
   standings.count(standing => standing.lets_papers_go())
 }
@@ -120,6 +121,7 @@ pub spec fn lists_everyone(order: [Candidate], candidates: Size) -> Bool {
   is_permutation(order, range_list(0, candidates))
 }
 
+// Elects whoever has won, and gives the round's record.
 // It's given a Count's fields, since the Count's claims don't hold again until it's done.
 pub fn end_round(edit board: Board, earlier: [Round], seats: Size, quota: Thousandths) -> Round {
   proved require not board.has_parcels() and winners_have_quota(board, quota)
@@ -157,6 +159,9 @@ pub fn end_round(edit board: Board, earlier: [Round], seats: Size, quota: Thousa
   }
 
   prove are_totals_of(totals, board)
+
+  // Unless everyone left was elected, each winner has a quota, and there are too few votes for more
+  // quotas than seats.
   prove if continuing.size > vacancies { seated(standings) <= seats } by {
     quotas_add_up(standings, totals.candidates, quota)
   }
@@ -191,7 +196,6 @@ fn step_for(order: [Candidate], standings: [Standing], totals: Totals, quota: Th
   claim never panics
   claim result != :declare and is_due(result, standings, totals.candidates, quota)
 
-  proof is_listed(order, standings.size)
   if order.first_where(it => standings[it] == :elected and totals.votes(it) > quota)
       is some(winner) {
     return :share(winner)
@@ -210,7 +214,6 @@ fn strongest_first(totals: Totals, earlier: [Round]) -> List<Candidate> {
 
   before = earlier.last()?.order else List.filled_by(totals.candidates.size, it => Size(it))
   prove if earlier.is_empty() { before == range_list(0, totals.candidates.size) }
-  prove lists_everyone(before, totals.candidates.size)
   before.sorted_by(candidate => -totals.votes(candidate))
 }
 

@@ -64,20 +64,58 @@ a surplus that's shared among all of the winner's papers, at a value rounded dow
   exhausted papers and the loss to rounding, the totals make one vote for each paper, at the end of
   each round and in the middle of one.
 - The quota is the fewest whole votes that one more candidate than there are seats can't all reach.
+- A round ends when its last parcel is carried, and never while one is waiting. The totals that it
+  records are the board's at that moment, and no later move changes them.
+- Everyone who has a quota at the end of a round is elected, and anyone else only if no rival is
+  left. The largest surplus is shared first. Only if there's none is anyone eliminated, and then
+  nobody who's continuing has fewer votes. That step is accepted, and no other.
+- There are never more winners than seats. The count ends, and it ends just when every seat is
+  filled. Once the papers are laid out, no move can panic.
 
-The claims are in board.stet, papers.stet, surplus.stet, totals.stet, contest.stet and count.stet.
-They cover the calls that return, and not one that panics.
+**Proved** of the figures that the page is given to draw:
+
+- The count sheet has each round's recorded totals and their changes, and its last line is one vote
+  for each paper.
+- A column's piles have all of its papers and their value. Each has just the papers that came from
+  its sender at its value.
+- Every waiting paper is in exactly one of the tray's parcels, and each parcel has the number that
+  it says. The paper on top is one of its own, so its next choice is the whole parcel's.
+
+**Proved** of the challenges:
+
+- A recount has every paper that was cast except those that are challenged, and the quota for that
+  many. It's a full count, so all of the rules above hold for it.
+- A set of papers that's tried is a challenge just when its recount, with some paper left, changes a
+  winner or the order of elimination. The round, the steps and the seats that it names are the
+  recount's. No set that's tried has more papers than you'd challenge.
+- Each round lists only challenges that were found for it. They include the smallest, and the
+  smallest that changes a seat.
+
+The claims are in the files of rules and of close rounds below, and in piles.stet and sheet.stet.
+Apart from those on moves, they cover the calls that return, and not one that panics. They take
+Stet's own library on trust. No claim covers the page's state or its views, so it's only tested that
+these functions are given the right contest, and that their answers are drawn.
+
+**Checked on every call,** with a panic if it's false:
+
+- A contest has at most 10,000,000 papers, fewer seats than candidates, and no mark for someone who
+  isn't standing. The form refuses one that doesn't.
+- A challenged paper is one that was cast.
 
 **Only tested:**
 
-- Who is elected or eliminated and when, the breaking of ties, and that the count ends with every
-  seat filled. These are compared with a plain count, one paper at a time, on generated contests.
+- The breaking of ties, and the order in which winners and losers are listed. Whole counts are
+  compared with a plain one in plain.tests, which goes one paper at a time and shares no code with
+  the page. The generated contests have up to 24 candidates and 300 rankings.
+- The margins, and how much the search finds. Listed challenges are compared with the plain count
+  too, on both sides of 100 rankings. In small contests, if any one paper matters, a challenge is
+  found. In wards, papers are found for a narrow elimination that comes before anyone nears a quota.
 - That the reason given for an election is true of each person it names. Whoever has a quota is said
-  to have reached it, and only the others to be elected for want of rivals.
+  to have reached it, and only the others to be elected for want of rivals. All other wording, too.
+- The sheet's marks, the chart's lines, the order of piles, and the list of a column's papers.
 - Reading the pasted ballots, and replaying a saved count.
-- The margins and the challenges.
 - All that's drawn, and the dragging, which have been tried only in Chromium and Stet's simulated
-  browser.
+  browser. One test counts a ward by reading the page alone, and adds up what it shows in each round.
 
 ## Where the brief was silent
 
@@ -89,7 +127,10 @@ They cover the calls that return, and not one that panics.
 - **The search can miss a challenge.** It tries the papers of the candidates just above each margin.
   If there are at most 100 different rankings, it also tries each ranking by itself. With more, it
   tries some of each candidate's first choices if any total comes near the quota. It doesn't try
-  every mix. Each challenge that it does list has been checked by a full recount.
+  every mix. Each challenge that it does list has been checked by a full recount. So in a large
+  contest, look at a round that's marked Narrow too. Of 3,000 generated wards of 101 to 200 rankings,
+  one paper could change a seat in 456, and a search for one paper didn't find that in 28. In just
+  one of the 3,000 was a round that one paper could turn left off the list.
 - A tie that no earlier round parts goes by the order of the candidates, where a real count would
   draw lots. Without a `Candidates:` line, that's the order in which they first appear.
 - A line that can't be read stops the count until it's mended, and so do equal or skipped preference

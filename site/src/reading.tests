@@ -14,6 +14,8 @@ fn problems(text: Str) -> List<(Size, Mistake)> {
   read_ballots(text).problems.map(problem => (problem.line, problem.mistake))
 }
 
+fn lines_refused(text: Str) -> List<Size> { read_ballots(text).problems.map(it => it.line) }
+
 test "a ranking can be written in several ways" {
   line = each(
     "12 x Ann > Bob",
@@ -220,3 +222,11 @@ test "a line's names have to be parted by one kind of mark" (partings: List<Part
 }
 
 test "any text can be read without a panic" (text: Text) { _ = read_ballots(text) }
+
+test "a paper that begins with # isn't passed over as a note" {
+  expect lines_refused("#Yes > No\n# A note\n#Yes\n2 x No > #Yes") == [1, 3]
+  expect lines_refused("Ann,Bob\n1,2\n#N/A,1\n2,1") == [3]
+
+  // Without its headings, each row's own number would be taken for a number of papers.
+  expect lines_refused("#\tFirst\tSecond\n1\tAnn\tBob\n2\tBob\tAnn") == [1]
+}

@@ -230,3 +230,11 @@ test "a paper that begins with # isn't passed over as a note" {
   // Without its headings, each row's own number would be taken for a number of papers.
   expect lines_refused("#\tFirst\tSecond\n1\tAnn\tBob\n2\tBob\tAnn") == [1]
 }
+
+// Each mark is tried by itself and before a space, in a ranking and in a spreadsheet's row.
+test "whatever a name or a row begins with, its paper is counted or the text is refused" {
+  start = "{Char(u8(each(33..127)))}{each("", " ")}"
+  reading =
+    read_ballots(each("{start}Ann > Bob\n1 x Bob > {start}Ann", "Ann,Bob\n1,2\n{start.trim()}x,1"))
+  expect not reading.problems.is_empty() or reading.ballots.sum(it => it.papers) == 2
+}

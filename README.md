@@ -44,6 +44,8 @@ can't be counted, the page says so and shows a sample, and keeps them in the for
   semicolons if it has any, and otherwise by any of the marks. A number counts for the candidate whose
   heading is above it, or else its line is refused. So a blank heading is refused, even in a
   `Candidates:` line above the rows, and so is a row that mixes marks and has a blank before a number.
+- A line that begins with `#` and a space is a note, and so is one that's nothing but `#` marks. Any
+  other line that begins with `#` is refused, so put quotes round a name such as `"#Yes"`.
 - Where a sentence lists names and one of them holds a comma, semicolons part them.
 
 ## The rules that it keeps

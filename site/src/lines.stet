@@ -5,6 +5,7 @@ import ./contest { Candidate, Papers }
 pub type Mistake =
   | no_names
   | not_a_name(Text)
+  | note_or_paper
   | unclosed_quote
   | mixed_separators
   | equal_ranks
@@ -20,6 +21,14 @@ pub type Mistake =
   | too_many_candidates
 
 const digits = ascii_set("0123456789")
+const hashes = ascii_set("#")
+
+// A note begins with # and a space, or is nothing but those marks.
+pub fn is_note(line: Str) -> Bool {
+  text = line.trim()
+  rest = text.trim_start_chars(hashes)
+  rest != text and (rest.is_empty() or rest.starts_with(" "))
+}
 
 // The names in a ranking, or in a list of candidates.
 pub fn names_in(line: Str) -> List<Text> {
@@ -47,6 +56,9 @@ fn names_among(cells: [Cell]) -> List<Text> {
   for name in names {
     // This is what stops "1,200 x Ann" from being one paper for someone called "200 x Ann".
     if name[0] is '0'..='9' | '-' | '+' | '.' { fail Mistake.not_a_name(name) }
+
+    // This candidate's papers would be passed over wherever the name began a line.
+    if is_note(name) { fail Mistake.not_a_name(name) }
     if name.has('=') { fail Mistake.equal_ranks }
   }
 

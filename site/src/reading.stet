@@ -4,7 +4,7 @@ import unicode
 import ./cells { Separator }
 import ./contest { Ballot, Candidate, Papers, max_papers }
 import ./lines {
-  Mistake, has_only_blanks, headings_in, is_row_of_numbers, names_above_grid, names_in,
+  Mistake, has_only_blanks, headings_in, is_note, is_row_of_numbers, names_above_grid, names_in,
   order_of_numbers, separator_of_grid, split_copies,
 }
 
@@ -46,11 +46,10 @@ pub fn read_ballots(text: Str) -> Reading {
   Reading { names: reader.names, ballots, problems }
 }
 
-fn has_content(line: Str) -> Bool {
-  not has_only_blanks(line) and not line.trim().starts_with("#")
-}
+fn has_content(line: Str) -> Bool { not has_only_blanks(line) and not is_note(line) }
 
 fn Reader.read_line(edit self, line: Str, is_grid: Bool) {
+  if line.trim().starts_with("#") { fail Mistake.note_or_paper }
   (label, rest) = line.cut(':')
   if rest is some(names) and unicode.name_key(label) == "candidates" {
     @list_candidates(if is_grid { names_above_grid(names) } else { names_in(names) })
@@ -102,6 +101,8 @@ pub fn explain(mistake: Mistake) -> Text {
   match mistake {
     :no_names => "There are no names here."
     :not_a_name(text) => "“{text}” isn't a name. Write a line like 12 x Ann > Bob."
+    :note_or_paper =>
+      "Put a space after the # to make this a note, or quotes round a name that begins with #."
     :unclosed_quote => "A name opens with a quote, and has none to close it."
     :mixed_separators => "These names are parted by more than one kind of mark. Put quotes round a name that holds a comma, as in \"SMITH, Ann\"."
     :equal_ranks => "Choices can't be ranked equally. Put > between them."

@@ -238,3 +238,7 @@ test "whatever a name or a row begins with, its paper is counted or the text is 
     read_ballots(each("{start}Ann > Bob\n1 x Bob > {start}Ann", "Ann,Bob\n1,2\n{start.trim()}x,1"))
   expect not reading.problems.is_empty() or reading.ballots.sum(it => it.papers) == 2
 }
+
+test "notes are passed over, and a name may begin with # if it doesn't begin a line" {
+  expect summary("####\n## Box 1\n # 2 x No\n\"#Yes\" > No\n2 x #Yes") == ["1 #Yes>No", "2 #Yes"]
+}

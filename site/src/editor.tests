@@ -193,3 +193,13 @@ test "a winner with a quota is said to have reached it, even beside one who hasn
       + " Bob is elected, as there are only as many candidates left as seats.",
   ]
 }
+
+test "a file whose lines end in a carriage return is counted as the form shows it" {
+  tab = open_editor()
+  tab.type("Seats", "1")
+  tab.add_file("votes.csv", "text/csv", "3 x Ann > Bob\r4 x Cat\r".bytes)
+  tab.type(css("input[type=file]"), "votes.csv")
+  expect verdict(tab) == ["7 papers for 3 candidates: Ann, Bob, Cat."]
+  expect tab.value("Ballots").lines() == ["3 x Ann > Bob", "4 x Cat"]
+  expect not tab.has_text(css(".paste"), "U+000D")
+}

@@ -242,3 +242,21 @@ test "whatever a name or a row begins with, its paper is counted or the text is 
 test "notes are passed over, and a name may begin with # if it doesn't begin a line" {
   expect summary("####\n## Box 1\n # 2 x No\n\"#Yes\" > No\n2 x #Yes") == ["1 #Yes>No", "2 #Yes"]
 }
+
+table Ending      | written: Str {
+  line_feed       | "\n"
+  carriage_return | "\r"
+  both            | "\r\n"
+}
+
+test "papers and problems are the same however each line ends" (
+  drawn: Drawn,
+  endings: List<Ending>,
+) {
+  contest = drawn.contest()
+  lines = contest.ballots.map(it => "{it.papers} × {marks_of(it.ranking, contest.names)}")
+    + ["# A note", "0 x A", "B"]
+  var text = ""
+  for at, line in lines { text.add("{line}{endings.get(at)?.written else "\n"}") }
+  expect read_ballots(text) == read_ballots(lines.join("\n"))
+}

@@ -5,6 +5,7 @@ import extra/code_view { CodeField, Mark }
 import widgets/dialog
 import ./commentary { in_series, papers_in_words }
 import ./entry { Entry, Obstacle, contest_from, samples }
+import ./lines { lines_in }
 import ./reading { Problem, Reading, explain, read_ballots }
 import ./session
 
@@ -60,7 +61,7 @@ action open_file(file: File) {
   restart if running
 
   if await Files.read_text(file) is some(text) {
-    (@ballots, @file_problem) = (text, none)
+    (@ballots, @file_problem) = (lines_in(text).join("\n"), none)
   } else {
     @file_problem = "That file isn't UTF-8 text. Save it as CSV or plain text, and try again."
   }
@@ -165,6 +166,6 @@ view Verdict() {
 
 fn marks_for(problems: [Problem], text: Str) -> List<Mark> {
   if problems.is_empty() { return [] }
-  lines = text.lines()
+  lines = lines_in(text)
   problems.map(problem => Mark { line: problem.line, start: 0, end: lines[problem.line - 1].size })
 }

@@ -23,6 +23,11 @@ pub type Mistake =
 const digits = ascii_set("0123456789")
 const hashes = ascii_set("#")
 
+// A line ends at LF, at CR LF or at CR alone, as it does in the form's field.
+pub fn lines_in(text: Str) -> List<Text> {
+  text.replace("\r\n", "\n").replace("\r", "\n").lines().map(line => line.text())
+}
+
 // A note begins with # and a space, or is nothing but those marks.
 pub fn is_note(line: Str) -> Bool {
   text = line.trim()

@@ -4,8 +4,8 @@ import unicode
 import ./cells { Separator }
 import ./contest { Ballot, Candidate, Papers, max_papers }
 import ./lines {
-  Mistake, has_only_blanks, headings_in, is_note, is_row_of_numbers, names_above_grid, names_in,
-  order_of_numbers, separator_of_grid, split_copies,
+  Mistake, has_only_blanks, headings_in, is_note, is_row_of_numbers, lines_in, names_above_grid,
+  names_in, order_of_numbers, separator_of_grid, split_copies,
 }
 
 pub const max_candidates = 24
@@ -29,7 +29,7 @@ type Reader {
 }
 
 pub fn read_ballots(text: Str) -> Reading {
-  lines = text.trim_prefix("\u{feff}").lines()
+  lines = lines_in(text)
   is_grid = lines.filter(has_content).get(1) is some(second) and is_row_of_numbers(second)
   var reader = Reader {}, problems = List<Problem>()
   for at, line in lines {

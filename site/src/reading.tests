@@ -260,3 +260,10 @@ test "papers and problems are the same however each line ends" (
   for at, line in lines { text.add("{line}{endings.get(at)?.written else "\n"}") }
   expect read_ballots(text) == read_ballots(lines.join("\n"))
 }
+
+test "names that look the same on the page are one candidate" {
+  expect summary("3 x Ann Lee\n3 x Ann  Lee\n3 x Ann\u{a0}Lee\n4 x Bob\nBob\u{200b}")
+    == ["9 Ann Lee", "5 Bob"]
+  expect summary("O'Neil\nO’Neil") == ["2 O'Neil"]
+  expect summary("\u{200e}12 x Ann\n\u{200b}\n3 x\u{a0}Ann") == ["15 Ann"]
+}

@@ -267,3 +267,34 @@ test "names that look the same on the page are one candidate" {
   expect summary("O'Neil\nO’Neil") == ["2 O'Neil"]
   expect summary("\u{200e}12 x Ann\n\u{200b}\n3 x\u{a0}Ann") == ["15 Ann"]
 }
+
+// What takes the place of a space, and looks like one.
+table Gap  | written: Str {
+  doubled  | "  "
+  no_break | "\u{a0}"
+  narrow   | "\u{202f}"
+  marked   | "\u{200e} \u{200b}"
+}
+
+// What shows as nothing at the start or the end of a line.
+table Margin  | written: Str {
+  nothing     | ""
+  no_break    | "\u{a0}"
+  zero_width  | "\u{200b}"
+  direction   | "\u{200f}"
+  soft_hyphen | "\u{ad}"
+}
+
+test "what can't be seen in a line doesn't change whose papers they are" (
+  drawn: Drawn,
+  disguises: List<(Gap, Margin)>,
+) {
+  contest = Contest { ..drawn.contest(), names: drawn.contest().names.map(it => "Mary Jo {it}") }
+  var lines = contest.ballots.map(it => "{it.papers} x {marks_of(it.ranking, contest.names)}")
+    + ["", "# A note"]
+  for at, (gap, margin) in disguises.first_items(lines.size) {
+    lines[at] = "{margin.written}{lines[at].replace(" ", gap.written)}{margin.written}"
+  }
+
+  expect_to_read_as("Candidates: {contest.names.join(", ")}\n{lines.join("\n")}", contest)
+}

@@ -44,6 +44,8 @@ can't be counted, the page says so and shows a sample, and keeps them in the for
   semicolons if it has any, and otherwise by any of the marks. A number counts for the candidate whose
   heading is above it, or else its line is refused. So a blank heading is refused, even in a
   `Candidates:` line above the rows, and so is a row that mixes marks and has a blank before a number.
+- Names are one candidate's if they differ only in case, in the spaces between their words, in a curly
+  or a straight apostrophe, or in characters that don't show.
 - A line that begins with `#` and a space is a note, and so is one that's nothing but `#` marks. Any
   other line that begins with `#` is refused, so put quotes round a name such as `"#Yes"`.
 - Where a sentence lists names and one of them holds a comma, semicolons part them.
@@ -145,7 +147,7 @@ It's all in site/src, with each file's tests and styles beside it.
 | | |
 |-|-|
 | The rules | votes, contest, papers, surplus, board, totals, round, count |
-| Reading ballots | cells, lines, reading, entry |
+| Reading ballots | spelling, cells, lines, reading, entry |
 | Close rounds | margins, trials, challenges |
 | Figures and words to show | piles, sheet, race, commentary, advice, hues, lettering |
 | State | progress, session, hand, search |

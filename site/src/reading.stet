@@ -1,12 +1,12 @@
 // Reads pasted ballots. They're either rankings, such as "12 x Ann > Bob", or a spreadsheet's grid,
 // which has a row of names and then a row of preference numbers for each paper.
-import unicode
 import ./cells { Separator }
 import ./contest { Ballot, Candidate, Papers, max_papers }
 import ./lines {
   Mistake, has_only_blanks, headings_in, is_note, is_row_of_numbers, lines_in, names_above_grid,
   names_in, order_of_numbers, separator_of_grid, split_copies,
 }
+import ./spelling { as_seen, key_of }
 
 pub const max_candidates = 24
 
@@ -18,7 +18,7 @@ pub data Reading { names: List<Text>, ballots: List<Ballot>, problems: List<Prob
 
 type Reader {
   names: List<Text> = [],
-  // Each name's `name_key`, in the same order.
+  // Each name's `key_of`, in the same order.
   keys: List<Text> = [],
   // Once the candidates have been listed, any other name is taken for a slip.
   is_list_closed: Bool = false,
@@ -29,7 +29,7 @@ type Reader {
 }
 
 pub fn read_ballots(text: Str) -> Reading {
-  lines = lines_in(text)
+  lines = lines_in(text).map(line => as_seen(line))
   is_grid = lines.filter(has_content).get(1) is some(second) and is_row_of_numbers(second)
   var reader = Reader {}, problems = List<Problem>()
   for at, line in lines {
@@ -51,7 +51,7 @@ fn has_content(line: Str) -> Bool { not has_only_blanks(line) and not is_note(li
 fn Reader.read_line(edit self, line: Str, is_grid: Bool) {
   if line.trim().starts_with("#") { fail Mistake.note_or_paper }
   (label, rest) = line.cut(':')
-  if rest is some(names) and unicode.name_key(label) == "candidates" {
+  if rest is some(names) and key_of(label) == "candidates" {
     @list_candidates(if is_grid { names_above_grid(names) } else { names_in(names) })
   } else if is_grid and not @is_list_closed {
     @separator = separator_of_grid(line)
@@ -82,7 +82,8 @@ fn Reader.ranking_of(edit self, names: [Text]) -> List<Candidate> {
 }
 
 fn Reader.candidate_named(edit self, name: Str) -> Candidate {
-  key = unicode.name_key(name)
+  if @names.find(name) is some(known) { return known }
+  key = key_of(name)
   if @keys.find(key) is some(known) { return known }
   if @is_list_closed { fail Mistake.unknown(name) }
   if @names.size == max_candidates { fail Mistake.too_many_candidates }

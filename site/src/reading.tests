@@ -298,3 +298,10 @@ test "what can't be seen in a line doesn't change whose papers they are" (
 
   expect_to_read_as("Candidates: {contest.names.join(", ")}\n{lines.join("\n")}", contest)
 }
+
+test "the x after a number of papers isn't elected" {
+  expect lines_refused("12 x\tAnn\tBob\n5 x\tBob\n4 x Cat") == [1, 2]
+  expect lines_refused("12,x,Ann,Bob\n5,x,Bob") == [1, 2]
+  expect lines_refused("12 x\n5 x Bob > Ann") == [1]
+  expect summary(`12 x"Ann" > Bob`) == ["12 Ann>Bob"]
+}

@@ -305,3 +305,18 @@ test "the x after a number of papers isn't elected" {
   expect lines_refused("12 x\n5 x Bob > Ann") == [1]
   expect summary(`12 x"Ann" > Bob`) == ["12 Ann>Bob"]
 }
+
+test "however a times sign is set off, it's read as one or its line is refused" {
+  before = each("", " ", "\t", ",", "; ")
+  sign = each("x", "X", "×", "*", ":")
+  mark = each(",", ";", "\t")
+  after = each(" ", mark, "{mark} ", " {mark}")
+  text = "12{before}{sign}{after}Ann{mark}Bob\n3 x Bob"
+  if lines_refused(text) != [1] { expect summary(text) == ["12 Ann>Bob", "3 Bob"] }
+}
+
+test "X is a candidate wherever some line shows that they're one" {
+  shown = each("Candidates: X, Y", "X", "1 Y,X", "1 X > Y", "1 × X", "1 x X")
+  reading = read_ballots("{shown}\n3,X,Y\n2 X")
+  expect reading.problems == [] and reading.names.sorted() == ["X", "Y"]
+}

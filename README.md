@@ -46,6 +46,8 @@ can't be counted, the page says so and shows a sample, and keeps them in the for
   `Candidates:` line above the rows, and so is a row that mixes marks and has a blank before a number.
 - Names are one candidate's if they differ only in case, in the spaces between their words, in a curly
   or a straight apostrophe, or in characters that don't show.
+- In `12,x,Ann` or `12 X`, the x may be a times sign or a name. Such a line is refused unless another
+  line shows that it's a candidate, or an arrow follows it.
 - A line that begins with `#` and a space is a note, and so is one that's nothing but `#` marks. Any
   other line that begins with `#` is refused, so put quotes round a name such as `"#Yes"`.
 - Where a sentence lists names and one of them holds a comma, semicolons part them.
@@ -147,7 +149,7 @@ It's all in site/src, with each file's tests and styles beside it.
 | | |
 |-|-|
 | The rules | votes, contest, papers, surplus, board, totals, round, count |
-| Reading ballots | spelling, cells, lines, reading, entry |
+| Reading ballots | spelling, cells, lines, doubts, reading, entry |
 | Close rounds | margins, trials, challenges |
 | Figures and words to show | piles, sheet, race, commentary, advice, hues, lettering |
 | State | progress, session, hand, search |

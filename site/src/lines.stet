@@ -6,6 +6,7 @@ pub type Mistake =
   | no_names
   | not_a_name(Text)
   | note_or_paper
+  | sign_or_name(Text)
   | unclosed_quote
   | mixed_separators
   | equal_ranks
@@ -19,6 +20,9 @@ pub type Mistake =
   | no_copies
   | too_many_papers
   | too_many_candidates
+
+// Lines count from 1.
+pub data Problem { line: Size, mistake: Mistake }
 
 const digits = ascii_set("0123456789")
 const hashes = ascii_set("#")
@@ -93,8 +97,19 @@ fn after_times_sign(text: Str) -> Str? {
   }
 
   // An x may also begin a name, or be one.
-  rest = text.strip_prefix("x ") else try text.strip_prefix("X ")
+  rest = text.strip_prefix("x") else try text.strip_prefix("X")
+  if not (rest.starts_with(" ") or rest.starts_with("\"")) { return none }
   if is_filled(cells_of(rest)[0]) { rest } else { none }
+}
+
+// In "12,x,Ann", the x is read as the first choice, but may be a times sign. An arrow after it
+// would show that it's a name.
+pub fn may_open_with_sign(line: Str) -> Bool {
+  text = line.trim()
+  rest = text.trim_start_chars(digits)
+  if rest == text or after_times_sign(rest.trim_start()) is not none { return false }
+  first = cells_of(rest).first_where(is_filled) else return false
+  first.text.cut(' ').0 is "x" | "X" | "×" | "*" | ":" and first.ended_by != :arrow
 }
 
 pub fn has_only_blanks(line: Str) -> Bool {

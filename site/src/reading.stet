@@ -2,18 +2,16 @@
 // which has a row of names and then a row of preference numbers for each paper.
 import ./cells { Separator }
 import ./contest { Ballot, Candidate, Papers, max_papers }
+import ./doubts { Taken, doubts }
 import ./lines {
-  Mistake, has_only_blanks, headings_in, is_note, is_row_of_numbers, lines_in, names_above_grid,
-  names_in, order_of_numbers, separator_of_grid, split_copies,
+  Mistake, Problem, has_only_blanks, headings_in, is_note, is_row_of_numbers, lines_in,
+  may_open_with_sign, names_above_grid, names_in, order_of_numbers, separator_of_grid, split_copies,
 }
 import ./spelling { as_seen, key_of }
 
 pub const max_candidates = 24
 
-// Lines count from 1.
-pub data Problem { line: Size, mistake: Mistake }
-
-// A line that has a problem adds nothing, so the rest can't be counted until there are none.
+// The names and ballots can't be relied on until there are no problems.
 pub data Reading { names: List<Text>, ballots: List<Ballot>, problems: List<Problem> }
 
 type Reader {
@@ -26,6 +24,7 @@ type Reader {
   separator: Separator? = none,
   piles: Map<List<Candidate>, Papers> = Map(),
   papers: Size = 0,
+  taken: List<Taken> = [],
 }
 
 pub fn read_ballots(text: Str) -> Reading {
@@ -34,12 +33,17 @@ pub fn read_ballots(text: Str) -> Reading {
   var reader = Reader {}, problems = List<Problem>()
   for at, line in lines {
     if not has_content(line) { continue }
-    reader.read_line(line, is_grid) catch mistake {
+    reader.read_line(line, at + 1, is_grid) catch mistake {
       problems.push(Problem { line: at + 1, mistake })
 
       // Without its headings, nothing in a grid can be read.
       if is_grid and not reader.is_list_closed { break }
     }
+  }
+
+  if not reader.is_list_closed {
+    problems.append(doubts(reader.taken, reader.names))
+    problems.sort_by(problem => problem.line)
   }
 
   ballots = reader.piles.map((ranking, papers) => Ballot { ranking, papers })
@@ -48,7 +52,7 @@ pub fn read_ballots(text: Str) -> Reading {
 
 fn has_content(line: Str) -> Bool { not has_only_blanks(line) and not is_note(line) }
 
-fn Reader.read_line(edit self, line: Str, is_grid: Bool) {
+fn Reader.read_line(edit self, line: Str, number: Size, is_grid: Bool) {
   if line.trim().starts_with("#") { fail Mistake.note_or_paper }
   (label, rest) = line.cut(':')
   if rest is some(names) and key_of(label) == "candidates" {
@@ -60,7 +64,9 @@ fn Reader.read_line(edit self, line: Str, is_grid: Bool) {
     @add(order_of_numbers(line, @separator, @names.size), 1)
   } else {
     (copies, names) = split_copies(line)
-    @add(@ranking_of(names_in(names)), copies)
+    ranking = @ranking_of(names_in(names))
+    @add(ranking, copies)
+    @taken.push(Taken { line: number, ranking, may_open_with_sign: may_open_with_sign(line) })
   }
 }
 
@@ -104,6 +110,8 @@ pub fn explain(mistake: Mistake) -> Text {
     :not_a_name(text) => "“{text}” isn't a name. Write a line like 12 x Ann > Bob."
     :note_or_paper =>
       "Put a space after the # to make this a note, or quotes round a name that begins with #."
+    :sign_or_name(name) =>
+      "Is “{name}” a candidate? If so, list the candidates first. If not, write 12 x Ann > Bob."
     :unclosed_quote => "A name opens with a quote, and has none to close it."
     :mixed_separators => "These names are parted by more than one kind of mark. Put quotes round a name that holds a comma, as in \"SMITH, Ann\"."
     :equal_ranks => "Choices can't be ranked equally. Put > between them."

@@ -203,3 +203,11 @@ test "a file whose lines end in a carriage return is counted as the form shows i
   expect tab.value("Ballots").lines() == ["3 x Ann > Bob", "4 x Cat"]
   expect not tab.has_text(css(".paste"), "U+000D")
 }
+
+test "quoting just the lines that were refused doesn't leave a name in two" {
+  tab = open_editor()
+  paste(tab, quoted_rankings.replace(`3 x "JONES, Bob"`, "3 x JONES, Bob"), "1")
+  expect verdict(tab)
+    == ["Line 2: JONES, Bob is one name on another line, so put quotes round it here too."]
+  expect tab.is_disabled("Start the count")
+}

@@ -320,3 +320,26 @@ test "X is a candidate wherever some line shows that they're one" {
   reading = read_ballots("{shown}\n3,X,Y\n2 X")
   expect reading.problems == [] and reading.names.sorted() == ["X", "Y"]
 }
+
+test "a name that's whole on one line is never read in parts on another" (
+  drawn: Drawn,
+  inside: Parting,
+  between: Parting,
+  is_bare: List<Bool>,
+) {
+  contest = drawn.contest()
+  names = contest.names.map(name => "Mac{name}{inside.written}Jo {name}")
+  papers = contest.ballots.map(ballot => ballot.ranking.map(it => names[it]))
+  var lines = papers.map(marks => marks.map(name => quoted(name)).join(between.written))
+  var refused = List<Size>()
+  for at, marks in papers {
+    if is_bare.get(at) != true { continue }
+    lines[at] = marks.join(between.written)
+    refused.push(at + 2)
+  }
+
+  // Everyone is quoted once, either above these lines or below them.
+  everyone = names.map(name => quoted(name)).join(">")
+  (above, below) = each((everyone, ""), ("", everyone))
+  expect lines_refused("{above}\n{lines.join("\n")}\n{below}") == refused
+}

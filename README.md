@@ -21,9 +21,9 @@ margins decide it. It's a web page with no server, written in Stet, whose pages 
   names across the top and preference numbers below works too. The table takes up to 24 candidates
   and 10,000,000 papers. The three samples are made up.
 - **Put a name that holds a comma in double quotes,** as in `4 x "SMITH, Ann" > "JONES, Bob"`. Headings
-  that are copied from a spreadsheet need none. **A ranking that's just `SMITH, Ann`, unquoted, can't
-  be told from two choices, and is read as two.** A `Candidates:` line with the names in quotes
-  catches that. The page prints names without quotes, so add them to a paper that you copy from it.
+  that are copied from a spreadsheet need none. **If no line has `SMITH, Ann` in quotes, it can't be
+  told from two choices, and is read as two.** Once any line has, those that lack them are refused.
+  The page prints names without quotes, so add them to a paper that you copy from it.
 
 With up to ten candidates in a window 1440 wide, a name of up to 20 characters is whole at the head of
 its column, on the papers and in the chart. Longer ones wrap, except in the chart, which cuts them.

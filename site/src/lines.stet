@@ -7,6 +7,7 @@ pub type Mistake =
   | not_a_name(Text)
   | note_or_paper
   | sign_or_name(Text)
+  | split_name(Text)
   | unclosed_quote
   | mixed_separators
   | equal_ranks

@@ -112,6 +112,7 @@ pub fn explain(mistake: Mistake) -> Text {
       "Put a space after the # to make this a note, or quotes round a name that begins with #."
     :sign_or_name(name) =>
       "Is “{name}” a candidate? If so, list the candidates first. If not, write 12 x Ann > Bob."
+    :split_name(name) => "{name} is one name on another line, so put quotes round it here too."
     :unclosed_quote => "A name opens with a quote, and has none to close it."
     :mixed_separators => "These names are parted by more than one kind of mark. Put quotes round a name that holds a comma, as in \"SMITH, Ann\"."
     :equal_ranks => "Choices can't be ranked equally. Put > between them."

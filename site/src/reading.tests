@@ -343,3 +343,8 @@ test "a name that's whole on one line is never read in parts on another" (
   (above, below) = each((everyone, ""), ("", everyone))
   expect lines_refused("{above}\n{lines.join("\n")}\n{below}") == refused
 }
+
+test "curly quotes hold a name together, and a nickname keeps its own" {
+  expect summary("4 x “SMITH, Ann”\n3 x “JONES, Bob”") == ["4 SMITH, Ann", "3 JONES, Bob"]
+  expect summary(`Robert "Bob" > "Buddy" Holly`) == [`1 Robert "Bob">"Buddy" Holly`]
+}

@@ -348,3 +348,17 @@ test "curly quotes hold a name together, and a nickname keeps its own" {
   expect summary("4 x “SMITH, Ann”\n3 x “JONES, Bob”") == ["4 SMITH, Ann", "3 JONES, Bob"]
   expect summary(`Robert "Bob" > "Buddy" Holly`) == [`1 Robert "Bob">"Buddy" Holly`]
 }
+
+test "a name is the same in straight quotes, in curly ones, or in none if it needs none" (
+  parting: Parting,
+) {
+  (opening, closing) = each(("\"", "\""), ("“", "”"))
+  nickname = "{opening}Nan{closing}"
+  name = each("{nickname} Lee", "Ann {nickname} Lee", "Ann {nickname}")
+  expect summary("{name}{parting.written}Bob\n2 x {quoted(name)} > Bob") == ["3 {name}>Bob"]
+
+  marked = "LEE{parting.written}Ann"
+  expect summary("{quoted(marked)} > Bob\n2 x{opening}{marked}{closing} > Bob")
+    == ["3 {marked}>Bob"]
+  expect problems("{opening}{marked} > Bob") == [(1, :unclosed_quote)]
+}

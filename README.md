@@ -38,8 +38,9 @@ can't be counted, the page says so and shows a sample, and keeps them in the for
   kind of mark. A ranking or a `Candidates:` line that parts its names by more than one kind is
   refused. A mark before the first name, such as the one after a number of papers, doesn't count, and
   nor does one after the last.
-- A name in double quotes is one name, and two quotes inside it stand for one. A name that opens a
-  quote and doesn't close it is refused. A quote in the middle of a name opens nothing.
+- A name in double quotes, straight or curly, is one name, and two quotes inside it stand for one. A
+  name that opens a quote and doesn't close it is refused. A quote in the middle of a name opens
+  nothing.
 - A spreadsheet's cells are parted by tabs if its heading row has any outside quotes, otherwise by
   semicolons if it has any, and otherwise by any of the marks. A number counts for the candidate whose
   heading is above it, or else its line is refused. So a blank heading is refused, even in a

@@ -27,28 +27,44 @@ data Found { separator: Separator, start: Size, end: Size }
 fn first_cell(text: Str, only: Separator?) -> (Text, Found?) {
   ending = find_separator(text, 0, only)
   plain = unicode.trim(text[..ending?.start else text.size])
-  if plain.starts_with("\"") {
-    opening = text.find('"') else panic("the cell begins with a quote")
-    closing = closing_quote(text, opening)
-    next = find_separator(text, closing, only)
-    if unicode.trim(text[closing + 1..next?.start else text.size]).is_empty() {
-      return (unicode.trim(text[opening + 1..closing]).replace("\"\"", "\""), next)
+  if quoting_of(plain) is some(quoting) {
+    opening = text.find_bytes(quoting.opening) else panic("the cell begins with a quote")
+    start = opening + quoting.opening.size
+    closing = closing_quote(text, start, quoting)
+    if quoting == :curly and text[start..closing].contains("“") { fail Mistake.unclosed_quote }
+    end = closing + quoting.closing.size
+    next = find_separator(text, end, only)
+    if unicode.trim(text[end..next?.start else text.size]).is_empty() {
+      doubled = quoting.closing.repeat(2)
+      return (unicode.trim(text[start..closing]).replace(doubled, quoting.closing), next)
     }
 
     // In `"Ann > "Bob"`, the quote that seems to close one name opens another.
     if next != ending { fail Mistake.unclosed_quote }
   }
 
-  (unicode.trim(plain.trim_chars(quotes)), ending)
+  // A pair of quotes belongs to the name, as in `Robert "Bob"`. An odd one at its end is a slip.
+  is_paired = plain.bytes.count(byte => byte == '"') % 2 == 0
+  (if is_paired { plain } else { unicode.trim(plain.trim_chars(quotes)) }, ending)
 }
 
+table Quoting | opening: Str | closing: Str {
+  straight | "\"" | "\""
+  curly | "“" | "”"
+}
+
+fn quoting_of(text: Str) -> Quoting? { Quoting.all.first_where(it => text.starts_with(it.opening)) }
+
+pub fn starts_with_quote(text: Str) -> Bool { quoting_of(text) is not none }
+
 // Two quotes together stand for one, and close nothing.
-fn closing_quote(text: Str, opening: Size) -> Size {
-  var at = opening + 1
+fn closing_quote(text: Str, from: Size, quoting: Quoting) -> Size {
+  quote = quoting.closing
+  var at = from
   loop {
-    at += text[at..].find('"') else fail Mistake.unclosed_quote
-    if text.get(at + 1) != '"' { return at }
-    at += 2
+    at += text[at..].find_bytes(quote) else fail Mistake.unclosed_quote
+    if not text[at + quote.size..].starts_with(quote) { return at }
+    at += 2 * quote.size
   }
 }
 

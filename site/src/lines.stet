@@ -1,5 +1,5 @@
 // The parts of one line of pasted ballots.
-import ./cells { Cell, Separator, cells_of, starts_with_separator }
+import ./cells { Cell, Separator, cells_of, starts_with_quote, starts_with_separator }
 import ./contest { Candidate, Papers }
 
 pub type Mistake =
@@ -99,7 +99,7 @@ fn after_times_sign(text: Str) -> Str? {
 
   // An x may also begin a name, or be one.
   rest = text.strip_prefix("x") else try text.strip_prefix("X")
-  if not (rest.starts_with(" ") or rest.starts_with("\"")) { return none }
+  if not (rest.starts_with(" ") or starts_with_quote(rest)) { return none }
   if is_filled(cells_of(rest)[0]) { rest } else { none }
 }
 

@@ -361,4 +361,5 @@ test "a name is the same in straight quotes, in curly ones, or in none if it nee
   expect summary("{quoted(marked)} > Bob\n2 x{opening}{marked}{closing} > Bob")
     == ["3 {marked}>Bob"]
   expect problems("{opening}{marked} > Bob") == [(1, :unclosed_quote)]
+  expect problems("{opening}{marked} > {opening}Bob{closing}") == [(1, :unclosed_quote)]
 }

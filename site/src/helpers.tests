@@ -62,6 +62,21 @@ pub fn Ward.contest(self) -> Contest {
   }
 }
 
+// A two-seat contest of 59,999 papers, in which a surplus moves at exactly 0.200. Without one of the
+// winner's papers it moves at 0.199, and B has 25 votes fewer.
+pub fn decided_by_rounding() -> Contest {
+  var lines: List<(Int, Text)> = [(25_000, "AB"), (15_010, "B"), (19_869, "C")]
+  for second in "DEFGHI".chars {
+    for third in "DEFGHI".chars {
+      for fourth in "DEFGHI".chars {
+        if Set.of([second, third, fourth]).size == 3 { lines.push((1, "C{second}{third}{fourth}")) }
+      }
+    }
+  }
+
+  contest_of(9, 2, lines.map(line => (line.0, line.1[..])))
+}
+
 // What a name may hold besides letters. Most of these also mean something in a line of ballots.
 pub table Oddity | written: Str {
   comma          | ", "

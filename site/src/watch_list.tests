@@ -2,7 +2,7 @@ import test_tabs { becomes_true, css, open_tab }
 import ./challenges { lookouts, try_challenge }
 import ./contest { Contest }
 import ./count { Count }
-import ./helpers { Ward, contest_of }
+import ./helpers { Ward, contest_of, decided_by_rounding }
 import ./page_helpers { start_count, votes_in }
 import ./trials { trials }
 
@@ -82,6 +82,15 @@ test "a whole ward's list has a round that only the quota makes close" {
   expect becomes_true(5s, () => tab.count(css("progress")) == 0)
   expect tab.texts(css(".close-round.seat h3")) == ["End of round 3", "End of round 6"]
   expect tab.has_text(css(".small-print"), "first choices if a total comes near the quota.")
+}
+
+test "a seat that one paper decides through rounding is listed, though its margin is wide" {
+  tab = open_tab("/")
+  start_count(tab, decided_by_rounding())
+  expect becomes_true(5s, () => tab.count(css("progress")) == 0)
+  expect tab.texts(css(".close-round.seat .margin"))
+    == ["B takes the last seat, 21 votes ahead of C."]
+  expect tab.texts(css(".struck-papers li")) == ["1 × A › B"]
 }
 
 test "a recount that's open doesn't outlive its contest, when another tab replaces that" {

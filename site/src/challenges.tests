@@ -1,5 +1,5 @@
 import ./entry { harbour, riverside }
-import ./helpers { Drawn, Ward, contest_of }
+import ./helpers { City, Drawn, Ward, contest_of }
 import ./plain { Plain, plain_count, plain_without }
 import ./trials { trials }
 
@@ -183,6 +183,23 @@ test "in a whole ward, a round is listed if it's the quota that's close" {
   listed = close_rounds(contest, 1)
   expect not turned.is_empty() and turned.all(round => listed.has(round))
   lists_only_true_challenges(contest, 1)
+}
+
+test "in a city, a seat that a few papers decide is listed, however wide its margin" (
+  city: City,
+  few: Few,
+) {
+  contest = city.contest()
+  official = Count.complete(contest)
+  listed = search(contest, few).flat_map(it => it.challenges).filter(it => it.changes_seat())
+  for ballot in contest.ballots[..3] {
+    for papers in 1..=few {
+      recount = recount_without(contest, [Ballot { ..ballot, papers }])
+      if recount.winners().sorted() != official.winners().sorted() {
+        expect listed.any(challenge => challenge.size() <= papers)
+      }
+    }
+  }
 }
 
 test "no single paper that matters is missed" (drawn: Drawn) {

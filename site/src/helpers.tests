@@ -62,19 +62,35 @@ pub fn Ward.contest(self) -> Contest {
   }
 }
 
-// A two-seat contest of 59,999 papers, in which a surplus moves at exactly 0.200. Without one of the
-// winner's papers it moves at 0.199, and B has 25 votes fewer.
-pub fn decided_by_rounding() -> Contest {
-  var lines: List<(Int, Text)> = [(25_000, "AB"), (15_010, "B"), (19_869, "C")]
-  for second in "DEFGHI".chars {
-    for third in "DEFGHI".chars {
-      for fourth in "DEFGHI".chars {
-        if Set.of([second, third, fourth]).size == 3 { lines.push((1, "C{second}{third}{fourth}")) }
+type Thousands = Int where 10 <= it <= 90
+type Share = Int where 50 <= it <= 300
+type Nudge = Int where -2 <= it <= 2
+type Lead = Int where -90 <= it <= 90
+
+// Two seats and tens of thousands of papers. A has about `thousands` thousand of them, and they
+// move to B at close to `share` thousandths, after which B leads C by about `lead` votes. One paper
+// can tip the rounding of that value, and so move `thousands` votes.
+pub data City { thousands: Thousands, share: Share, nudge: Nudge, spare: Nudge, lead: Lead }
+
+pub fn City.contest(self) -> Contest {
+  surplus = @thousands * @share
+  quota = @thousands * 1000 - surplus
+  for_a = @thousands * 1000 + @nudge
+  others = 3 * quota - 1 - @spare.abs() - for_a
+  for_b = (others - surplus + @lead) / 2
+  var ballots = contest_of(9, 2, [(for_a, "AB"), (for_b, "B"), (others - for_b - 120, "C")]).ballots
+
+  // These 120 papers for C are all marked differently.
+  for second in 3..9 {
+    for third in 3..9 {
+      for fourth in 3..9 {
+        ranking: List<Candidate> = [2, second, third, fourth]
+        if Set.of(ranking).size == 4 { ballots.push(Ballot { ranking, papers: 1 }) }
       }
     }
   }
 
-  contest_of(9, 2, lines.map(line => (line.0, line.1[..])))
+  Contest { ..contest_of(9, 2, []), ballots }
 }
 
 // What a name may hold besides letters. Most of these also mean something in a line of ballots.

@@ -2,7 +2,7 @@ import test_tabs { becomes_true, css, open_tab }
 import ./challenges { lookouts, try_challenge }
 import ./contest { Contest }
 import ./count { Count }
-import ./helpers { Ward, contest_of, decided_by_rounding }
+import ./helpers { City, Ward, contest_of }
 import ./page_helpers { start_count, votes_in }
 import ./trials { trials }
 
@@ -86,7 +86,9 @@ test "a whole ward's list has a round that only the quota makes close" {
 
 test "a seat that one paper decides through rounding is listed, though its margin is wide" {
   tab = open_tab("/")
-  start_count(tab, decided_by_rounding())
+
+  // A's 25,000 papers move at 0.200, and without one of them at 0.199.
+  start_count(tab, City { thousands: 25, share: 200, nudge: 0, spare: 0, lead: 21 }.contest())
   expect becomes_true(5s, () => tab.count(css("progress")) == 0)
   expect tab.texts(css(".close-round.seat .margin"))
     == ["B takes the last seat, 21 votes ahead of C."]

@@ -131,9 +131,9 @@ these functions are given the right contest, and that their answers are drawn.
 - A round is listed if a challenge was found for it, or if its margin is no more votes than the
   number of papers that you'd challenge. A challenge belongs to the round after which the recount
   first takes another turn.
-- **The search can miss a challenge.** It tries the papers of the candidates just above each margin.
-  If there are at most 100 different rankings, it also tries each ranking by itself. With more, it
-  tries some of each candidate's first choices if any total comes near the quota. It doesn't try
+- **The search can miss a challenge.** It tries the papers of the candidates just above each margin,
+  and some of each candidate's first choices. If there are at most 100 different rankings, it also
+  tries each ranking by itself. It doesn't try
   every mix. Each challenge that it does list has been checked by a full recount. So in a large
   contest, look at a round that's marked Narrow too. Of 3,000 generated wards of 101 to 200 rankings,
   one paper could change a seat in 456, and a search for one paper didn't find that in 28. In just

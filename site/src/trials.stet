@@ -20,13 +20,9 @@ pub fn trials(contest: Contest, few: Few) -> List<List<Ballot>> {
   claim are_within(result, few)
 
   var seen = Set<List<Ballot>>(), distinct = List<List<Ballot>>()
-  others = if contest.ballots.size <= all_tried_up_to {
-    trials_of_one_ranking(contest, few)
-  } else {
-    trials_near_quota(contest, few)
-  }
-
-  for papers in trials_at_margins(contest, few) + others {
+  var proposed = trials_at_margins(contest, few)
+  if contest.ballots.size <= all_tried_up_to { proposed += trials_of_one_ranking(contest, few) }
+  for papers in proposed + trials_of_first_choices(contest, few) {
     if seen.add(papers) { distinct.push(papers) }
   }
 
@@ -99,13 +95,13 @@ fn trials_of_one_ranking(contest: Contest, few: Few) -> List<List<Ballot>> {
   trials
 }
 
-// A total that's on the quota, or just short of it, is no round's margin. Yet a paper of any
-// candidate's can turn the count there, so this takes some first choices from each of them.
-fn trials_near_quota(contest: Contest, few: Few) -> List<List<Ballot>> {
+// A paper of any candidate's can turn a round whose margin is wide. It can lower the quota to a total
+// that's just short of it. Or it can tip a surplus's rounded value by a thousandth, which moves a
+// vote for each thousand of the winner's papers.
+fn trials_of_first_choices(contest: Contest, few: Few) -> List<List<Ballot>> {
   claim are_within(result, few)
 
   var trials = List<List<Ballot>>()
-  if not comes_near_quota(Count.complete(contest), few) { return trials }
   first_count = Count(contest)
   for candidate in 0..contest.names.size {
     held = weightiest_papers(first_count, candidate)
@@ -113,12 +109,4 @@ fn trials_near_quota(contest: Contest, few: Few) -> List<List<Ballot>> {
   }
 
   trials
-}
-
-fn comes_near_quota(count: Count, few: Few) -> Bool {
-  count.rounds.any(
-    round => (round.elected + round.continuing()).any(
-      candidate => (round.totals.votes(candidate) - count.quota).abs() <= swing(few)
-    )
-  )
 }

@@ -30,11 +30,11 @@ pub view WatchList() {
     </ol>
     <p class="small-print">
       "Each challenge is checked by a full recount without those papers. The search tries the papers"
-      " just above each margin"
+      " just above each margin, and some of each candidate's first choices"
       if session.contest.ballots.size <= all_tried_up_to {
-        ", and each ranking by itself"
+        ". It also tries each ranking by itself"
       } else {
-        ", and some of each candidate's first choices if a total comes near the quota"
+        ". There are too many rankings here to try each one"
       }
       ". Another mix of papers could matter too."
     </p>

@@ -81,7 +81,7 @@ test "a whole ward's list has a round that only the quota makes close" {
   start_count(tab, Ward { seed: 254, candidates: 10, seats: 3, rankings: 155 }.contest())
   expect becomes_true(5s, () => tab.count(css("progress")) == 0)
   expect tab.texts(css(".close-round.seat h3")) == ["End of round 3", "End of round 6"]
-  expect tab.has_text(css(".small-print"), "first choices if a total comes near the quota.")
+  expect tab.has_text(css(".small-print"), "too many rankings here to try each one.")
 }
 
 test "a seat that one paper decides through rounding is listed, though its margin is wide" {

@@ -168,21 +168,33 @@ fn turned_by_one_paper(contest: Contest) -> List<Size> {
   })
 }
 
+fn ward_numbered(seed: u16) -> Contest {
+  Ward { seed, candidates: 6 + seed % 5, seats: 1 + seed % 4, rankings: 101 + seed % 100 }.contest()
+}
+
 // These wards were found by trying every paper of 3,000. Each has a round with a wide margin that
 // dozens of its papers would turn, because a total is on the quota or just short of it.
 test "in a whole ward, a round is listed if it's the quota that's close" {
   seed = each(222, 254, 535, 673, 1109, 1330, 1474, 2083, 2861)
-  contest = Ward {
-    seed: u32(seed),
-    candidates: 6 + seed % 5,
-    seats: 1 + seed % 4,
-    rankings: 101 + seed % 100,
-  }.contest()
-
+  contest = ward_numbered(u16(seed))
   turned = turned_by_one_paper(contest)
   listed = close_rounds(contest, 1)
   expect not turned.is_empty() and turned.all(round => listed.has(round))
   lists_only_true_challenges(contest, 1)
+}
+
+fn one_paper_changes_seat(contest: Contest) -> Bool {
+  winners = plain_count(contest).winners.sorted()
+  contest.ballots.any(ballot => {
+    plain_count(plain_without(contest, [Ballot { ..ballot, papers: 1 }])).winners.sorted()
+      != winners
+  })
+}
+
+test "in a whole ward, a seat is at stake even if only an unlikely paper decides it" {
+  contest = ward_numbered(u16(each(138, 162, 279, 293, 303, 517, 734, 742)))
+  expect one_paper_changes_seat(contest)
+  expect search(contest, 1).any(it => it.changes_seat())
 }
 
 test "in a city, a seat that a few papers decide is listed, however wide its margin" (

@@ -49,8 +49,8 @@ fn first_cell(text: Str, only: Separator?) -> (Text, Found?) {
 }
 
 table Quoting | opening: Str | closing: Str {
-  straight | "\"" | "\""
-  curly | "“" | "”"
+  straight    | "\""         | "\""
+  curly       | "“"          | "”"
 }
 
 fn quoting_of(text: Str) -> Quoting? { Quoting.all.first_where(it => text.starts_with(it.opening)) }

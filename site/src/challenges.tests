@@ -197,6 +197,14 @@ test "in a whole ward, a seat is at stake even if only an unlikely paper decides
   expect search(contest, 1).any(it => it.changes_seat())
 }
 
+test "in a whole ward, every round and seat that one paper would turn has a challenge" (seed: u16) {
+  contest = ward_numbered(seed)
+  found = search(contest, 1)
+  expect found.any(it => it.changes_seat()) == one_paper_changes_seat(contest)
+  expect Set.of(found.filter(it => not it.challenges.is_empty()).map(it => it.round))
+    == Set.of(turned_by_one_paper(contest).sorted())
+}
+
 test "in a city, a seat that a few papers decide is listed, however wide its margin" (
   city: City,
   few: Few,

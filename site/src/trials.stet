@@ -16,8 +16,18 @@ spec fn are_within(trials: [List<Ballot>], few: Few) -> Bool {
   every papers in trials { papers.sum(ballot => ballot.papers) <= few }
 }
 
+// Each ranking is tried with one of its papers, with two, and so on up to a few.
+spec fn try_each(trials: [List<Ballot>], ballots: [Ballot], few: Few) -> Bool {
+  every ballot in ballots {
+    every papers in 1..=min(few, ballot.papers) { trials.has([Ballot { ..ballot, papers }]) }
+  }
+}
+
 pub fn trials(contest: Contest, few: Few) -> List<List<Ballot>> {
   claim are_within(result, few)
+
+  // In a contest the size of a council ward, no paper goes untried.
+  claim if contest.ballots.size <= 2000 { try_each(result, contest.ballots, few) }
 
   var seen = Set<List<Ballot>>(), distinct = List<List<Ballot>>()
   var proposed = trials_at_margins(contest, few)
@@ -95,9 +105,9 @@ fn trials_of_one_ranking(contest: Contest, few: Few) -> List<List<Ballot>> {
   trials
 }
 
-// A paper of any candidate's can turn a round whose margin is wide. It can lower the quota to a total
-// that's just short of it. Or it can tip a surplus's rounded value by a thousandth, which moves a
-// vote for each thousand of the winner's papers.
+// A paper of any candidate's can turn a round whose margin is wide. It can lower the quota to a
+// total that's just short of it. Or it can tip a surplus's rounded value by a thousandth, which
+// moves a vote for each thousand of the winner's papers.
 fn trials_of_first_choices(contest: Contest, few: Few) -> List<List<Ballot>> {
   claim are_within(result, few)
 

@@ -95,6 +95,8 @@ a surplus that's shared among all of the winner's papers, at a value rounded dow
 - A set of papers that's tried is a challenge just when its recount, with some paper left, changes a
   winner or the order of elimination. The round, the steps and the seats that it names are the
   recount's. No set that's tried has more papers than you'd challenge.
+- With at most 2,000 different rankings, each is tried with one of its papers, with two, and so on up
+  to the number that you'd challenge. So no single paper goes untried.
 - Each round lists only challenges that were found for it. They include the smallest, and the
   smallest that changes a seat.
 
@@ -115,8 +117,9 @@ these functions are given the right contest, and that their answers are drawn.
   compared with a plain one in plain.tests, which goes one paper at a time and shares no code with
   the page. The generated contests have up to 24 candidates and 300 rankings.
 - The margins, and how much the search finds. Listed challenges are compared with the plain count
-  too, on both sides of 100 rankings. In small contests, if any one paper matters, a challenge is
-  found. In wards, papers are found for a narrow elimination that comes before anyone nears a quota.
+  too. In small contests and in wards, if any one paper matters, a challenge is listed. The shorter
+  search for more than 2,000 rankings finds papers for a narrow elimination that comes before anyone
+  nears a quota, and for a seat that turns on the rounding of the first surplus.
 - That the reason given for an election is true of each person it names. Whoever has a quota is said
   to have reached it, and only the others to be elected for want of rivals. All other wording, too.
 - The sheet's marks, the chart's lines, the order of piles, and the list of a column's papers.
@@ -132,12 +135,10 @@ these functions are given the right contest, and that their answers are drawn.
   number of papers that you'd challenge. A challenge belongs to the round after which the recount
   first takes another turn.
 - **The search can miss a challenge.** It tries the papers of the candidates just above each margin,
-  and some of each candidate's first choices. If there are at most 100 different rankings, it also
-  tries each ranking by itself. It doesn't try
-  every mix. Each challenge that it does list has been checked by a full recount. So in a large
-  contest, look at a round that's marked Narrow too. Of 3,000 generated wards of 101 to 200 rankings,
-  one paper could change a seat in 456, and a search for one paper didn't find that in 28. In just
-  one of the 3,000 was a round that one paper could turn left off the list.
+  and some of each candidate's first choices. If there are at most 2,000 different rankings, it also
+  tries each ranking by itself, which takes some seconds near that limit, and up to a minute with 24
+  candidates and ten papers to challenge. It doesn't try every mix of rankings. Each challenge that
+  it does list has been checked by a full recount. So look at a round that's marked Narrow too.
 - A tie that no earlier round parts goes by the order of the candidates, where a real count would
   draw lots. Without a `Candidates:` line, that's the order in which they first appear.
 - A line that can't be read stops the count until it's mended, and so do equal or skipped preference

@@ -1,14 +1,21 @@
 import ./entry { harbour, riverside }
 import ./helpers { City, Drawn, Ward, contest_of }
 import ./plain { Plain, plain_count, plain_without }
-import ./trials { trials }
+import ./trials { all_tried_up_to, likely_trials, trials }
+
+fn search_among(proposed: [List<Ballot>], contest: Contest) -> List<Lookout> {
+  official = Count.complete(contest)
+  lookouts(official, proposed.filter_map(papers => try_challenge(contest, official, papers)))
+}
 
 fn search(contest: Contest, few: Few) -> List<Lookout> {
-  official = Count.complete(contest)
-  lookouts(
-    official,
-    trials(contest, few).filter_map(papers => try_challenge(contest, official, papers)),
-  )
+  search_among(trials(contest, few), contest)
+}
+
+// The search as it is when there are too many rankings to try each one. It's tested on wards, which
+// are small enough for the plain count.
+fn short_search(contest: Contest, few: Few) -> List<Lookout> {
+  search_among(likely_trials(contest, few), contest)
 }
 
 fn close_rounds(contest: Contest, few: Few) -> List<Size> {
@@ -89,8 +96,8 @@ fn does_what_it_says(contest: Contest, challenge: Challenge) {
     == recount.sheet
 }
 
-fn lists_only_true_challenges(contest: Contest, few: Few) {
-  for lookout in search(contest, few) {
+fn lists_only_true_challenges(found: [Lookout], contest: Contest, few: Few) {
+  for lookout in found {
     for challenge in lookout.challenges {
       expect 1 <= challenge.size() <= few and challenge.round == lookout.round
       does_what_it_says(contest, challenge)
@@ -99,13 +106,12 @@ fn lists_only_true_challenges(contest: Contest, few: Few) {
 }
 
 test "every listed challenge is of real papers, and does what it says" (drawn: Drawn, few: Few) {
-  lists_only_true_challenges(drawn.contest(), few)
+  lists_only_true_challenges(search(drawn.contest(), few), drawn.contest(), few)
 }
 
 test "so is every challenge that's listed for a whole ward" (ward: Ward, few: Few) {
   contest = ward.contest()
-  expect contest.ballots.size > trials.all_tried_up_to
-  lists_only_true_challenges(contest, few)
+  lists_only_true_challenges(short_search(contest, few), contest, few)
 }
 
 // The votes of those who are neither elected nor eliminated as a round ends, with the fewest first.
@@ -124,7 +130,7 @@ test "in a whole ward, every elimination has its margin, and the narrow ones are
 ) {
   contest = ward.contest()
   plain = plain_count(contest)
-  found = search(contest, few)
+  found = short_search(contest, few)
   expect found.size == plain.steps.size
   for at, step in plain.steps {
     if step is not :eliminate(_) { continue }
@@ -143,7 +149,7 @@ test "in a whole ward, papers are found for an early elimination that a few woul
 ) {
   contest = Ward { ..ward, seats: 1 + ward.seats % 2 }.contest()
   plain = plain_count(contest)
-  found = search(contest, few)
+  found = short_search(contest, few)
   for at, row in plain.sheet {
     if plain.steps[at] == :declare or row.any(votes => votes >= plain.quota - few * 1000) { return }
     votes = votes_of_hopeful(plain, at)
@@ -178,9 +184,9 @@ test "in a whole ward, a round is listed if it's the quota that's close" {
   seed = each(222, 254, 535, 673, 1109, 1330, 1474, 2083, 2861)
   contest = ward_numbered(u16(seed))
   turned = turned_by_one_paper(contest)
-  listed = close_rounds(contest, 1)
-  expect not turned.is_empty() and turned.all(round => listed.has(round))
-  lists_only_true_challenges(contest, 1)
+  found = short_search(contest, 1)
+  expect not turned.is_empty() and turned.all(round => found[round - 1].is_close(1))
+  lists_only_true_challenges(found, contest, 1)
 }
 
 fn one_paper_changes_seat(contest: Contest) -> Bool {
@@ -210,6 +216,7 @@ test "in a city, a seat that a few papers decide is listed, however wide its mar
   few: Few,
 ) {
   contest = city.contest()
+  expect contest.ballots.size > all_tried_up_to
   official = Count.complete(contest)
   listed = search(contest, few).flat_map(it => it.challenges).filter(it => it.changes_seat())
   for ballot in contest.ballots[..3] {

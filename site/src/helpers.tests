@@ -78,19 +78,18 @@ pub fn City.contest(self) -> Contest {
   for_a = @thousands * 1000 + @nudge
   others = 3 * quota - 1 - @spare.abs() - for_a
   for_b = (others - surplus + @lead) / 2
-  var ballots = contest_of(9, 2, [(for_a, "AB"), (for_b, "B"), (others - for_b - 120, "C")]).ballots
 
-  // These 120 papers for C are all marked differently.
-  for second in 3..9 {
-    for third in 3..9 {
-      for fourth in 3..9 {
-        ranking: List<Candidate> = [2, second, third, fourth]
-        if Set.of(ranking).size == 4 { ballots.push(Ballot { ranking, papers: 1 }) }
-      }
-    }
+  // Some of C's papers are all marked differently, with four of the nine others after C.
+  var rankings: List<List<Candidate>> = [[2]]
+  for _ in 0..4 {
+    rankings = rankings.flat_map(ranking => {
+      List.filled_by(9, at => Candidate(3 + at)).filter(it => not ranking.has(it)).map(it => ranking + [it])
+    })
   }
 
-  Contest { ..contest_of(9, 2, []), ballots }
+  for_c = others - for_b - rankings.size
+  contest = contest_of(12, 2, [(for_a, "AB"), (for_b, "B"), (for_c, "C")])
+  Contest { ..contest, ballots: contest.ballots + rankings.map(ranking => Ballot { ranking, papers: 1 }) }
 }
 
 // What a name may hold besides letters. Most of these also mean something in a line of ballots.

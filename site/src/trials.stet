@@ -9,8 +9,9 @@ import ./votes { Thousandths, one_vote }
 pub type Few = Int where 1 <= it <= max_few
 pub const max_few = 10
 
-// Up to this many different rankings, every one of them is tried.
-pub const all_tried_up_to = 100
+// Up to this many different rankings, every one of them is tried. The time that takes grows with
+// their square, and is some seconds here.
+pub const all_tried_up_to = 2000
 
 spec fn are_within(trials: [List<Ballot>], few: Few) -> Bool {
   every papers in trials { papers.sum(ballot => ballot.papers) <= few }
@@ -29,10 +30,22 @@ pub fn trials(contest: Contest, few: Few) -> List<List<Ballot>> {
   // In a contest the size of a council ward, no paper goes untried.
   claim if contest.ballots.size <= 2000 { try_each(result, contest.ballots, few) }
 
+  if contest.ballots.size > all_tried_up_to { return likely_trials(contest, few) }
+  without_repeats(likely_trials(contest, few) + trials_of_one_ranking(contest, few))
+}
+
+// These are tried in a contest of any size.
+pub fn likely_trials(contest: Contest, few: Few) -> List<List<Ballot>> {
+  claim are_within(result, few)
+
+  without_repeats(trials_at_margins(contest, few) + trials_of_first_choices(contest, few))
+}
+
+fn without_repeats(trials: [List<Ballot>]) -> List<List<Ballot>> {
+  claim every papers: List<Ballot> { result.has(papers) == trials.has(papers) }
+
   var seen = Set<List<Ballot>>(), distinct = List<List<Ballot>>()
-  var proposed = trials_at_margins(contest, few)
-  if contest.ballots.size <= all_tried_up_to { proposed += trials_of_one_ranking(contest, few) }
-  for papers in proposed + trials_of_first_choices(contest, few) {
+  for papers in trials {
     if seen.add(papers) { distinct.push(papers) }
   }
 
@@ -95,7 +108,7 @@ fn first_papers(bundles: [Bundle], size: Size) -> List<Ballot> {
 // Any paper can matter through the quota or a surplus, wherever it lies. A large contest has too
 // many rankings to try them all.
 fn trials_of_one_ranking(contest: Contest, few: Few) -> List<List<Ballot>> {
-  claim are_within(result, few)
+  claim are_within(result, few) and try_each(result, contest.ballots, few)
 
   var trials = List<List<Ballot>>()
   for ballot in contest.ballots {

@@ -81,7 +81,7 @@ test "a whole ward's list has a round that only the quota makes close" {
   start_count(tab, Ward { seed: 254, candidates: 10, seats: 3, rankings: 155 }.contest())
   expect becomes_true(5s, () => tab.count(css("progress")) == 0)
   expect tab.texts(css(".close-round.seat h3")) == ["End of round 3", "End of round 6"]
-  expect tab.has_text(css(".small-print"), "too many rankings here to try each one.")
+  expect tab.has_text(css(".small-print"), "It also tries each ranking by itself.")
 }
 
 test "a seat that one paper decides through rounding is listed, though its margin is wide" {
@@ -93,6 +93,7 @@ test "a seat that one paper decides through rounding is listed, though its margi
   expect tab.texts(css(".close-round.seat .margin"))
     == ["B takes the last seat, 21 votes ahead of C."]
   expect tab.texts(css(".struck-papers li")) == ["1 × A › B"]
+  expect tab.has_text(css(".small-print"), "There are too many rankings here to try each one.")
 }
 
 test "a recount that's open doesn't outlive its contest, when another tab replaces that" {

@@ -8,6 +8,29 @@ margins decide it. It's a web page with no server, written in Stet, whose pages 
     stet prove          # proves the claims
     stet release        # writes the site to site/dist
 
+## Questions for the owner
+
+Each of these can mislead someone or lose their work, and the brief doesn't settle it.
+
+1. **Should a `Candidates:` line be required above rankings?** Without one, any words are names. A
+   heading such as `ID,First,Second` is a paper for three more candidates, and row numbers below it are
+   numbers of papers. `SMITH, Ann` is two people if it's never in quotes. The form lists whom it
+   found and how many papers, but lets the count start. Requiring the line would refuse such
+   headings and names, and would make a quick paste one line longer.
+2. **Should the search try harder?** Two differently marked papers could change a seat in 510 of 1,000
+   generated contests of 40 rankings. In 19 of those no seat was marked as at stake, though some
+   round was listed. Above 2,000 rankings a single paper can be missed too: on smaller wards, that
+   shorter search missed 22 of 456 such seats. Trying everything would take from minutes to days.
+3. **Should the page keep more than one contest?** Starting a sample replaces your ballots, and after a
+   reload Undo can't bring them back. In the form, Clear, a sample, a file or a reload replaces what
+   was typed, without asking.
+4. **Should a challenge include a paper that's read another way, or let back in?** Only ruling out is
+   tried. A paper that moves from one rival to the other closes a gap twice as fast.
+5. **Should spoiled papers be set aside?** One row with a repeated or skipped number stops the whole
+   count until it's mended, where a real count would reject it or use the numbers before the slip.
+6. **Should a person draw the lot for a tie?** It goes by the order of the candidates, so without a
+   `Candidates:` line, sorting the same ballots differently can change a winner.
+
 ## Using it
 
 - **Carry the parcels.** Read the paper on top of a parcel, and drag it to its next choice who's
@@ -28,8 +51,8 @@ margins decide it. It's a web page with no server, written in Stet, whose pages 
 With up to ten candidates in a window 1440 wide, a name of up to 20 characters is whole at the head of
 its column, on the papers and in the chart. Longer ones wrap, except in the chart, which cuts them.
 
-The count is saved in the browser and shared by its tabs. Undo goes back through the moves, and
-through a change of contest, until the page is reloaded or another tab makes a move. If saved ballots
+The count is saved in the browser and shared by its tabs. Undo goes back through the last 200 moves
+and changes of contest, until the page is reloaded or another tab makes a move. If saved ballots
 can't be counted, the page says so and shows a sample, and keeps them in the form to be mended.
 
 ## How ballots are read
@@ -113,9 +136,10 @@ these functions are given the right contest, and that their answers are drawn.
 
 **Only tested:**
 
-- The breaking of ties, and the order in which winners and losers are listed. Whole counts are
-  compared with a plain one in plain.tests, which goes one paper at a time and shares no code with
-  the page. The generated contests have up to 24 candidates and 300 rankings.
+- The breaking of ties, and the order in which winners and losers are listed. The claims on challenges
+  take the order of elimination from that list of losers. Whole counts are compared with a plain one
+  in plain.tests, which goes one paper at a time and shares no code with the page. Those contests
+  have up to 24 candidates and 300 rankings.
 - The margins, and how much the search finds. Listed challenges are compared with the plain count
   too. In small contests and in wards, if any one paper matters, a challenge is listed. The shorter
   search for more than 2,000 rankings finds papers for a narrow elimination that comes before anyone
@@ -142,7 +166,8 @@ these functions are given the right contest, and that their answers are drawn.
 - A tie that no earlier round parts goes by the order of the candidates, where a real count would
   draw lots. Without a `Candidates:` line, that's the order in which they first appear.
 - A line that can't be read stops the count until it's mended, and so do equal or skipped preference
-  numbers. A blank line or row isn't a paper. A name can't begin with a digit.
+  numbers. A blank line or row isn't a paper. Even in quotes, a name can't hold `=`, or begin with a
+  digit, `-`, `+`, `.`, or `#` and a space.
 
 ## The code
 

@@ -83,13 +83,19 @@ pub fn City.contest(self) -> Contest {
   var rankings: List<List<Candidate>> = [[2]]
   for _ in 0..4 {
     rankings = rankings.flat_map(ranking => {
-      List.filled_by(9, at => Candidate(3 + at)).filter(it => not ranking.has(it)).map(it => ranking + [it])
+      List
+        .filled_by(9, at => Candidate(3 + at))
+        .filter(it => not ranking.has(it))
+        .map(it => ranking + [it])
     })
   }
 
   for_c = others - for_b - rankings.size
   contest = contest_of(12, 2, [(for_a, "AB"), (for_b, "B"), (for_c, "C")])
-  Contest { ..contest, ballots: contest.ballots + rankings.map(ranking => Ballot { ranking, papers: 1 }) }
+  Contest {
+    ..contest,
+    ballots: contest.ballots + rankings.map(ranking => Ballot { ranking, papers: 1 }),
+  }
 }
 
 // What a name may hold besides letters. Most of these also mean something in a line of ballots.

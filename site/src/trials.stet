@@ -105,8 +105,7 @@ fn first_papers(bundles: [Bundle], size: Size) -> List<Ballot> {
   chosen
 }
 
-// Any paper can matter through the quota or a surplus, wherever it lies. A large contest has too
-// many rankings to try them all.
+// Any paper can matter through the quota or a surplus, wherever it lies.
 fn trials_of_one_ranking(contest: Contest, few: Few) -> List<List<Ballot>> {
   claim are_within(result, few) and try_each(result, contest.ballots, few)
 

@@ -20,7 +20,8 @@ Each of these can mislead someone or lose their work, and the brief doesn't sett
 2. **Should the search try harder?** Two differently marked papers could change a seat in 510 of 1,000
    generated contests of 40 rankings. In 19 of those no seat was marked as at stake, though some
    round was listed. Above 2,000 rankings a single paper can be missed too: on smaller wards, that
-   shorter search missed 22 of 456 such seats. Trying everything would take from minutes to days.
+   shorter search missed 22 of 456 such seats. Trying every ranking would take many minutes in a
+   city's count, and there are far too many mixes to try them all.
 3. **Should the page keep more than one contest?** Starting a sample replaces your ballots, and after a
    reload Undo can't bring them back. In the form, Clear, a sample, a file or a reload replaces what
    was typed, without asking.

@@ -211,3 +211,19 @@ test "quoting just the lines that were refused doesn't leave a name in two" {
     == ["Line 2: JONES, Bob is one name on another line, so put quotes round it here too."]
   expect tab.is_disabled("Start the count")
 }
+
+const unnumbered_rows = "Ann,Bob\nAnn,Bob\nAnn,Bob\nAnn,Bob\nBob,Ann\nBob,Ann\nBob,Ann"
+
+test "row numbers are refused, and not counted as papers" {
+  (list, line) = each(("", 1), ("Candidates: Ann, Bob\n", 2))
+  rows = "1,Ann,Bob\n2,Ann,Bob\n3,Ann,Bob\n4,Ann,Bob\n5,Bob,Ann\n6,Bob,Ann\n7,Bob,Ann"
+  tab = open_editor()
+  paste(tab, "{list}{rows}", "1")
+  expect verdict(tab)
+    == ["Line {line}: These look like row numbers. Remove them, or write 12 x for several papers."]
+  expect tab.is_disabled("Start the count")
+  tab.type("Ballots", "{list}{unnumbered_rows}")
+  tab.click("Start the count")
+  expect tab.texts(css("#facts")) == ["Your contest · 1 seat · 7 papers · quota 4"]
+  expect tab.texts(css("#result")) == ["Ann is elected."]
+}

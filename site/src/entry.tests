@@ -17,3 +17,13 @@ test "an entry that can't be counted says why" {
   expect Entry { ..harbour, ballots: "3 x Ann" }.contest() fails Obstacle.one_candidate
   expect Entry { ..harbour, seats: each(0, 7) }.contest() fails Obstacle.seats(6)
 }
+
+fn papers_and_winners(ballots: Str, seats: Int) -> (Size, List<Text>) {
+  entry = Entry { title: "", seats, ballots }
+  (entry.contest().papers(), winners_of(entry))
+}
+
+test "numbers that fall, or that have an x, are still numbers of papers" {
+  expect papers_and_winners("4,Ann,Bob\n3,Bob,Ann\n2,Bob", 1) == (9, ["Bob"])
+  expect papers_and_winners("1 x Ann\n2 x Bob\n3 x Cat", 1) == (6, ["Cat"])
+}

@@ -363,3 +363,7 @@ test "a name is the same in straight quotes, in curly ones, or in none if it nee
   expect problems("{opening}{marked} > Bob") == [(1, :unclosed_quote)]
   expect problems("{opening}{marked} > {opening}Bob{closing}") == [(1, :unclosed_quote)]
 }
+
+test "row numbers needn't start at 1 or go up by 1" {
+  expect lines_refused("1001\tAnn\n1002\tAnn\n1005\tBob") == [1]
+}

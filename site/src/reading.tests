@@ -367,3 +367,48 @@ test "a name is the same in straight quotes, in curly ones, or in none if it nee
 test "row numbers needn't start at 1 or go up by 1" {
   expect lines_refused("1001\tAnn\n1002\tAnn\n1005\tBob") == [1]
 }
+
+// What may come between a number and the first name of its ranking.
+table Lead  | written: Str | is_times: Bool {
+  comma     | ","          | false
+  semicolon | "; "         | false
+  tab       | "\t"         | false
+  space     | " "          | false
+  colon     | ": "         | false
+  star      | " * "        | false
+  arrow     | " > "        | false
+  letter    | " x "        | true
+  capital   | "X "         | true
+  times     | " × "        | true
+}
+
+type Rise = Int where -1 <= it <= 8
+type Row = note | unnumbered | numbered(Rise, Lead)
+
+test "numbers with no x are refused just when three or more of them all rise" (rows: List<Row>) {
+  var lines: List<Text> = [each("", "Candidates: Xena, Bob")]
+  var bare = List<(Size, Int)>(), number = 5, papers = 0
+  for row in rows.first_items(6) {
+    match row {
+      :note => lines.push("# 1 note")
+      :unnumbered => {
+        lines.push("Bob > Xena")
+        papers += 1
+      }
+      :numbered(rise, lead) => {
+        number = max(number + rise, 1)
+        lines.push("{number.zero_pad(if rise == 2 { 3 } else { 1 })}{lead.written}Xena,Bob")
+        papers += number
+        if not lead.is_times { bare.push((lines.size, number)) }
+      }
+    }
+  }
+
+  numbers = bare.map(it => it.1)
+  if numbers.size >= 3 and numbers == Set.of(numbers).keys().sorted() {
+    expect lines_refused(lines.join("\n")) == [bare[0].0]
+  } else {
+    reading = read_ballots(lines.join("\n"))
+    expect reading.problems == [] and reading.ballots.sum(it => it.papers) == papers
+  }
+}

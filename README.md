@@ -73,6 +73,12 @@ can't be counted, the page says so and shows a sample, and keeps them in the for
   or a straight apostrophe, or in characters that don't show.
 - In `12,x,Ann` or `12 X`, the x may be a times sign or a name. Such a line is refused unless another
   line shows that it's a candidate, or an arrow follows it.
+- **Row numbers are refused.** If three or more rankings begin with a number that has no `x` or `×`
+  after it, and each of those numbers is larger than the one before, the first such line is refused,
+  even under a `Candidates:` line. Remove the numbers, or write `12 x` for several papers. A `:`, a
+  `*` or a name such as X is no `x`. This can't catch fewer than three numbered rows, or numbers
+  that anywhere fall or repeat, as in rows that were sorted or two lists that were joined. **Those
+  are counted as numbers of papers,** so check the total that the form gives.
 - A line that begins with `#` and a space is a note, and so is one that's nothing but `#` marks. Any
   other line that begins with `#` is refused, so put quotes round a name such as `"#Yes"`.
 - Where a sentence lists names and one of them holds a comma, semicolons part them.

@@ -1,8 +1,8 @@
 // Some lines can be read in two ways, and only the rest of the text shows that they've been read
-// wrongly. A list of the candidates leaves no such doubt.
+// wrongly.
 import ./cells { cells_of }
 import ./contest { Candidate }
-import ./lines { Mistake, Problem }
+import ./lines { Line, Mistake, Problem, bare_number }
 import ./spelling { key_of }
 
 // How a line was read.
@@ -11,6 +11,29 @@ pub data Taken { line: Size, ranking: List<Candidate>, may_open_with_sign: Bool 
 // A name such as "SMITH, Ann", whose parts have been read as candidates too.
 data Split { name: Text, parts: List<Candidate> }
 
+const fewest_row_numbers = 3
+const zeros = ascii_set("0")
+
+// If the numbers in front of these rankings look like row numbers, it's the first line with one.
+pub fn first_row_number(rankings: [Line]) -> Size? {
+  var first: Size? = none, previous = "", seen = 0
+  for line in rankings {
+    // They're compared as digits, since a paper's serial number may not fit an Int.
+    number = (bare_number(line.text) else continue).trim_start_chars(zeros)
+    if seen == 0 {
+      first = line.number
+    } else if (number.size, number) <= (previous.size, previous[..]) {
+      return none
+    }
+
+    previous = number
+    seen += 1
+  }
+
+  if seen >= fewest_row_numbers { first } else { none }
+}
+
+// A list of the candidates leaves none of these doubts about names.
 pub fn doubts(lines: [Taken], names: [Text]) -> List<Problem> {
   surely_named = surely_named_in(lines)
   splits = names.filter_map(name => split_of(name, names))

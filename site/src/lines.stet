@@ -8,6 +8,7 @@ pub type Mistake =
   | note_or_paper
   | sign_or_name(Text)
   | split_name(Text)
+  | row_numbers
   | unclosed_quote
   | mixed_separators
   | equal_ranks
@@ -23,6 +24,7 @@ pub type Mistake =
   | too_many_candidates
 
 // Lines count from 1.
+pub data Line { number: Size, text: Text }
 pub data Problem { line: Size, mistake: Mistake }
 
 const digits = ascii_set("0123456789")
@@ -75,16 +77,21 @@ fn names_among(cells: [Cell]) -> List<Text> {
   names
 }
 
-// Takes the number of papers off the front of a line, as in "12 x Ann", "12: Ann" or "12, Ann".
-pub fn split_copies(line: Str) -> (Papers, Str) {
+// The digits that a line begins with, and what follows them.
+fn split_number(line: Str) -> (Str, Str) {
   text = line.trim()
   rest = text.trim_start_chars(digits)
-  number = text[..text.size - rest.size]
-  if number.is_empty() { return (1, text) }
+  (text[..text.size - rest.size], rest)
+}
+
+// Takes the number of papers off the front of a line, as in "12 x Ann", "12: Ann" or "12, Ann".
+pub fn split_copies(line: Str) -> (Papers, Str) {
+  (number, rest) = split_number(line)
+  if number.is_empty() { return (1, rest) }
 
   names = after_times_sign(rest.trim_start()) else rest
   if names == rest and not (rest.is_empty() or rest[0] == ' ' or starts_with_separator(rest)) {
-    fail Mistake.not_a_name(cells_of(text)[0].text)
+    fail Mistake.not_a_name(cells_of(line.trim())[0].text)
   }
 
   if number.to_int() == 0 { fail Mistake.no_copies }
@@ -106,11 +113,19 @@ fn after_times_sign(text: Str) -> Str? {
 // In "12,x,Ann", the x is read as the first choice, but may be a times sign. An arrow after it
 // would show that it's a name.
 pub fn may_open_with_sign(line: Str) -> Bool {
-  text = line.trim()
-  rest = text.trim_start_chars(digits)
-  if rest == text or after_times_sign(rest.trim_start()) is not none { return false }
+  (number, rest) = split_number(line)
+  if number.is_empty() or after_times_sign(rest.trim_start()) is not none { return false }
   first = cells_of(rest).first_where(is_filled) else return false
   first.text.cut(' ').0 is "x" | "X" | "×" | "*" | ":" and first.ended_by != :arrow
+}
+
+// The digits that a line begins with, unless an x or a × shows that they're a number of papers.
+pub fn bare_number(line: Str) -> Str? {
+  (number, rest) = split_number(line)
+  if number.is_empty() { return none }
+  after = rest.trim_start()
+  if after.starts_with("*") or after.starts_with(":") { return number }
+  if (after_times_sign(after) catch _ { return none }) is none { number } else { none }
 }
 
 pub fn has_only_blanks(line: Str) -> Bool {

@@ -2,9 +2,9 @@
 // which has a row of names and then a row of preference numbers for each paper.
 import ./cells { Separator }
 import ./contest { Ballot, Candidate, Papers, max_papers }
-import ./doubts { Taken, doubts }
+import ./doubts { Taken, doubts, first_row_number }
 import ./lines {
-  Mistake, Problem, has_only_blanks, headings_in, is_note, is_row_of_numbers, lines_in,
+  Line, Mistake, Problem, has_only_blanks, headings_in, is_note, is_row_of_numbers, lines_in,
   may_open_with_sign, names_above_grid, names_in, order_of_numbers, separator_of_grid, split_copies,
 }
 import ./spelling { as_seen, key_of }
@@ -28,29 +28,36 @@ type Reader {
 }
 
 pub fn read_ballots(text: Str) -> Reading {
-  lines = lines_in(text).map(line => as_seen(line))
-  is_grid = lines.filter(has_content).get(1) is some(second) and is_row_of_numbers(second)
-  var reader = Reader {}, problems = List<Problem>()
-  for at, line in lines {
-    if not has_content(line) { continue }
-    reader.read_line(line, at + 1, is_grid) catch mistake {
-      problems.push(Problem { line: at + 1, mistake })
+  lines = lines_with_content(text)
+  is_grid = lines.get(1) is some(second) and is_row_of_numbers(second.text)
+
+  // A line is refused for one reason, which is the last that's found.
+  var reader = Reader {}, mistakes = Map<Size, Mistake>()
+  for line in lines {
+    reader.read_line(line.text, line.number, is_grid) catch mistake {
+      mistakes[line.number] = mistake
 
       // Without its headings, nothing in a grid can be read.
       if is_grid and not reader.is_list_closed { break }
     }
   }
 
+  if not is_grid and first_row_number(lines) is some(line) { mistakes[line] = :row_numbers }
   if not reader.is_list_closed {
-    problems.append(doubts(reader.taken, reader.names))
-    problems.sort_by(problem => problem.line)
+    for doubt in doubts(reader.taken, reader.names) { mistakes[doubt.line] = doubt.mistake }
   }
 
+  problems = mistakes.map((line, mistake) => Problem { line, mistake }).sorted_by(it => it.line)
   ballots = reader.piles.map((ranking, papers) => Ballot { ranking, papers })
   Reading { names: reader.names, ballots, problems }
 }
 
-fn has_content(line: Str) -> Bool { not has_only_blanks(line) and not is_note(line) }
+fn lines_with_content(text: Str) -> List<Line> {
+  lines = lines_in(text)
+  List
+    .filled_by(lines.size, at => Line { number: at + 1, text: as_seen(lines[at]) })
+    .filter(line => not has_only_blanks(line.text) and not is_note(line.text))
+}
 
 fn Reader.read_line(edit self, line: Str, number: Size, is_grid: Bool) {
   if line.trim().starts_with("#") { fail Mistake.note_or_paper }
@@ -113,6 +120,7 @@ pub fn explain(mistake: Mistake) -> Text {
     :sign_or_name(name) =>
       "Is “{name}” a candidate? If so, list the candidates first. If not, write 12 x Ann > Bob."
     :split_name(name) => "{name} is one name on another line, so put quotes round it here too."
+    :row_numbers => "These look like row numbers. Remove them, or write 12 x for several papers."
     :unclosed_quote => "A name opens with a quote, and has none to close it."
     :mixed_separators => "These names are parted by more than one kind of mark. Put quotes round a name that holds a comma, as in \"SMITH, Ann\"."
     :equal_ranks => "Choices can't be ranked equally. Put > between them."

@@ -412,3 +412,24 @@ test "numbers with no x are refused just when three or more of them all rise" (r
     expect reading.problems == [] and reading.ballots.sum(it => it.papers) == papers
   }
 }
+
+test "row numbers are named as such, even where they couldn't be numbers of papers" {
+  text = each(
+    "0,Ann\n1,Bob\n2,Ann",
+    "1. Ann\n2. Bob\n3. Ann",
+    "99999999999999999998,Ann\n99999999999999999999,Bob\n100000000000000000000,Ann",
+    List.filled_by(5000, at => "{at + 1},Ann").join("\n"),
+  )
+  expect problems(text)[0] == (1, :row_numbers) and lines_refused(text).count(it => it == 1) == 1
+}
+
+test "a candidate called X doesn't hide row numbers, and a doubtful x isn't called one" {
+  expect problems("1,X,Y\n2,Y,X\n3,X,Y") == [(1, :row_numbers)]
+  expect problems("1,x,Ann\n2,x,Bob\n3,x,Ann").map(it => it.1)
+    == List.filled(3, Mistake.sign_or_name("x"))
+}
+
+test "a spreadsheet's rising preference numbers aren't row numbers" {
+  expect summary("{each("", "Candidates: ")}Ann,Bob,Cat\n1,2,3\n2,1,3\n3,2,1")
+    == ["1 Ann>Bob>Cat", "1 Bob>Ann>Cat", "1 Cat>Bob>Ann"]
+}

@@ -227,3 +227,17 @@ test "row numbers are refused, and not counted as papers" {
   expect tab.texts(css("#facts")) == ["Your contest · 1 seat · 7 papers · quota 4"]
   expect tab.texts(css("#result")) == ["Ann is elected."]
 }
+
+test "a heading is refused, and not counted as a paper" {
+  rows = "Ann\nAnn\nAnn\nBob\nBob\nCat"
+  tab = open_editor()
+  paste(tab, "First,Second\n{rows}", "2")
+  expect verdict(tab)
+    == ["Line 1: This looks like a heading. Remove it, or else list the candidates first."]
+  expect tab.is_disabled("Start the count")
+  tab.type("Ballots", rows)
+  expect verdict(tab) == ["6 papers for 3 candidates: Ann, Bob, Cat."]
+  tab.click("Start the count")
+  expect tab.texts(css("#facts")) == ["Your contest · 2 seats · 6 papers · quota 3"]
+  expect tab.texts(css("#result")) == ["Ann and Bob are elected."]
+}

@@ -27,3 +27,10 @@ test "numbers that fall, or that have an x, are still numbers of papers" {
   expect papers_and_winners("4,Ann,Bob\n3,Bob,Ann\n2,Bob", 1) == (9, ["Bob"])
   expect papers_and_winners("1 x Ann\n2 x Bob\n3 x Cat", 1) == (6, ["Cat"])
 }
+
+test "a paper that looks like a heading is counted under a list, or if it has arrows" {
+  expect papers_and_winners("Candidates: Ann, Bob, Cat, Dan\nAnn,Bob\nCat,Dan\nCat", 1)
+    == (3, ["Cat"])
+  expect papers_and_winners("Ann > Bob\nCat > Dan\nCat", 1) == (3, ["Cat"])
+  expect papers_and_winners("Ann,Bob\nCat,Dan\nCat", 1) fails Obstacle.unread_lines
+}

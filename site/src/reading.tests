@@ -433,3 +433,33 @@ test "a spreadsheet's rising preference numbers aren't row numbers" {
   expect summary("{each("", "Candidates: ")}Ann,Bob,Cat\n1,2,3\n2,1,3\n3,2,1")
     == ["1 Ann>Bob>Cat", "1 Bob>Ann>Cat", "1 Cat>Bob>Ann"]
 }
+
+type Columns = Int where 1 <= it <= 4
+type Echo = Int where 0 <= it < 8
+
+// `echo` is one of the first ranking's names, if it has that many, for the last line to repeat.
+test "a first ranking is refused just when it has every sign of a heading" (
+  drawn: Drawn,
+  columns: Columns,
+  parting: Parting,
+  echo: Echo,
+) {
+  contest = drawn.contest()
+  (has_list, copies) = each((false, ""), (false, "1 x "), (false, "1,"), (true, ""))
+  names = List.filled_by(columns, at => "Choice {at}")
+  var others = contest.ballots.map(it => "{it.papers} x {marks_of(it.ranking, contest.names)}")
+  if names.get(echo) is some(name) {
+    others.push("{each("", "2 x ", "2 A;")}{quoted(name.upper_ascii())}")
+  }
+
+  top = if has_list { "Candidates: {(names + contest.names).join(", ")}" } else { "# A note" }
+  first = "{copies}{names.join(parting.written)}{each("", ",", " >")}"
+  is_heading = not has_list
+    and copies == ""
+    and columns >= 2
+    and parting.kind != "arrow"
+    and not others.is_empty()
+    and echo >= columns
+  refused = lines_refused("{top}\n{first}\n\n{others.join("\n")}")
+  if is_heading { expect refused == [2] } else { expect refused == [] }
+}

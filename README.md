@@ -79,6 +79,13 @@ can't be counted, the page says so and shows a sample, and keeps them in the for
   `*` or a name such as X is no `x`. This can't catch fewer than three numbered rows, or numbers
   that anywhere fall or repeat, as in rows that were sorted or two lists that were joined. **Those
   are counted as numbers of papers,** so check the total that the form gives.
+- **A heading above rankings is refused.** Where there's no `Candidates:` line, the first ranking is
+  taken for one if it has no number of papers, it has two or more names parted by commas, semicolons
+  or tabs, there are other rankings, and none of its names is in any of them. Remove it, or if it's a
+  real paper, list the candidates first. This can't catch a heading of one name, one that's parted by
+  arrows, one below the first ranking, or one that shares a name with another line, as when it's
+  pasted twice. **Those are counted as papers,** unless there's a `Candidates:` line.
+- Neither of those two rules touches a spreadsheet of preference numbers.
 - A line that begins with `#` and a space is a note, and so is one that's nothing but `#` marks. Any
   other line that begins with `#` is refused, so put quotes round a name such as `"#Yes"`.
 - Where a sentence lists names and one of them holds a comma, semicolons part them.

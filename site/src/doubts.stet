@@ -2,7 +2,7 @@
 // wrongly.
 import ./cells { cells_of }
 import ./contest { Candidate }
-import ./lines { Line, Mistake, Problem, bare_number }
+import ./lines { Line, Mistake, Problem, bare_number, cells_after_number, is_row_of_names, listed_in }
 import ./spelling { key_of }
 
 // How a line was read.
@@ -31,6 +31,24 @@ pub fn first_row_number(rankings: [Line]) -> Size? {
   }
 
   if seen >= fewest_row_numbers { first } else { none }
+}
+
+// The names on lines that are refused count too, since a heading's can use up the room for theirs.
+pub fn looks_like_heading(first: Line, others: [Line]) -> Bool {
+  if others.is_empty() or not is_row_of_names(first.text) { return false }
+  keys = (cells_after_number(first.text) catch _ { return false }).map(cell => key_of(cell.text))
+  var seen = Set<Text>()
+  for line in others {
+    if listed_in(line.text) is not none { return false }
+
+    // There's no telling who is on a line with an unclosed quote, until it's mended.
+    cells = cells_after_number(line.text) catch _ { return false }
+    for cell in cells {
+      if seen.add(cell.text) and keys.has(key_of(cell.text)) { return false }
+    }
+  }
+
+  true
 }
 
 // A list of the candidates leaves none of these doubts about names.

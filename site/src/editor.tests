@@ -239,5 +239,6 @@ test "a heading is refused, and not counted as a paper" {
   expect verdict(tab) == ["6 papers for 3 candidates: Ann, Bob, Cat."]
   tab.click("Start the count")
   expect tab.texts(css("#facts")) == ["Your contest · 2 seats · 6 papers · quota 3"]
+  tab.click("Finish round")
   expect tab.texts(css("#result")) == ["Ann and Bob are elected."]
 }

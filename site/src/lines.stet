@@ -1,6 +1,7 @@
 // The parts of one line of pasted ballots.
 import ./cells { Cell, Separator, cells_of, starts_with_quote, starts_with_separator }
 import ./contest { Candidate, Papers }
+import ./spelling { key_of }
 
 pub type Mistake =
   | no_names
@@ -9,6 +10,7 @@ pub type Mistake =
   | sign_or_name(Text)
   | split_name(Text)
   | row_numbers
+  | heading
   | unclosed_quote
   | mixed_separators
   | equal_ranks
@@ -40,6 +42,12 @@ pub fn is_note(line: Str) -> Bool {
   text = line.trim()
   rest = text.trim_start_chars(hashes)
   rest != text and (rest.is_empty() or rest.starts_with(" "))
+}
+
+// What follows "Candidates:", if the line begins with that.
+pub fn listed_in(line: Str) -> Str? {
+  (label, rest) = line.cut(':')
+  if rest is not none and key_of(label) == "candidates" { rest } else { none }
 }
 
 // The names in a ranking, or in a list of candidates.
@@ -126,6 +134,19 @@ pub fn bare_number(line: Str) -> Str? {
   after = rest.trim_start()
   if after.starts_with("*") or after.starts_with(":") { return number }
   if (after_times_sign(after) catch _ { return none }) is none { number } else { none }
+}
+
+// Two or more names with no number of papers, parted as a spreadsheet's cells are.
+pub fn is_row_of_names(line: Str) -> Bool {
+  filled = (cells_of(line) catch _ { return false }).filter(is_filled)
+  split_number(line).0.is_empty() and filled.size >= 2 and filled[0].ended_by != :arrow
+}
+
+// The cells that would hold a ranking's names, whether or not they can all be names.
+pub fn cells_after_number(line: Str) -> List<Cell> {
+  (number, rest) = split_number(line)
+  cells_of(if number.is_empty() { rest } else { after_times_sign(rest.trim_start()) else rest })
+    .filter(is_filled)
 }
 
 pub fn has_only_blanks(line: Str) -> Bool {

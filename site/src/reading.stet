@@ -2,10 +2,11 @@
 // which has a row of names and then a row of preference numbers for each paper.
 import ./cells { Separator }
 import ./contest { Ballot, Candidate, Papers, max_papers }
-import ./doubts { Taken, doubts, first_row_number }
+import ./doubts { Taken, doubts, first_row_number, looks_like_heading }
 import ./lines {
   Line, Mistake, Problem, has_only_blanks, headings_in, is_note, is_row_of_numbers, lines_in,
-  may_open_with_sign, names_above_grid, names_in, order_of_numbers, separator_of_grid, split_copies,
+  listed_in, may_open_with_sign, names_above_grid, names_in, order_of_numbers, separator_of_grid,
+  split_copies,
 }
 import ./spelling { as_seen, key_of }
 
@@ -44,6 +45,12 @@ pub fn read_ballots(text: Str) -> Reading {
 
   if not is_grid and first_row_number(lines) is some(line) { mistakes[line] = :row_numbers }
   if not reader.is_list_closed {
+    if lines.first() is some(first)
+        and not mistakes.has(first.number)
+        and looks_like_heading(first, lines[1..]) {
+      mistakes[first.number] = :heading
+    }
+
     for doubt in doubts(reader.taken, reader.names) { mistakes[doubt.line] = doubt.mistake }
   }
 
@@ -61,8 +68,7 @@ fn lines_with_content(text: Str) -> List<Line> {
 
 fn Reader.read_line(edit self, line: Str, number: Size, is_grid: Bool) {
   if line.trim().starts_with("#") { fail Mistake.note_or_paper }
-  (label, rest) = line.cut(':')
-  if rest is some(names) and key_of(label) == "candidates" {
+  if listed_in(line) is some(names) {
     @list_candidates(if is_grid { names_above_grid(names) } else { names_in(names) })
   } else if is_grid and not @is_list_closed {
     @separator = separator_of_grid(line)
@@ -121,6 +127,7 @@ pub fn explain(mistake: Mistake) -> Text {
       "Is “{name}” a candidate? If so, list the candidates first. If not, write 12 x Ann > Bob."
     :split_name(name) => "{name} is one name on another line, so put quotes round it here too."
     :row_numbers => "These look like row numbers. Remove them, or write 12 x for several papers."
+    :heading => "This looks like a heading. Remove it, or else list the candidates first."
     :unclosed_quote => "A name opens with a quote, and has none to close it."
     :mixed_separators => "These names are parted by more than one kind of mark. Put quotes round a name that holds a comma, as in \"SMITH, Ann\"."
     :equal_ranks => "Choices can't be ranked equally. Put > between them."

@@ -463,3 +463,18 @@ test "a first ranking is refused just when it has every sign of a heading" (
   refused = lines_refused("{top}\n{first}\n\n{others.join("\n")}")
   if is_heading { expect refused == [2] } else { expect refused == [] }
 }
+
+test "a heading and the row numbers below it are both named" {
+  expect problems("ID,First,Second\n1,Ann,Bob\n2,Bob,Ann\n3,Ann,")
+    == [(1, :heading), (2, :row_numbers)]
+}
+
+test "a heading is named even if it leaves no room for the candidates" {
+  heading = List.filled_by(24, at => "Choice {at + 1}").join("\t")
+  expect problems("{heading}\nAnn\tBob") == [(1, :heading), (2, :too_many_candidates)]
+}
+
+test "a real paper isn't called a heading because the lines that share its names are refused" {
+  other = each("Cat > Dan, Ann", "0 x Ann", `"Ann`, "Candidates: Cat")
+  expect lines_refused("Ann,Bob\n{other}\nCat") == [2]
+}

@@ -126,3 +126,20 @@ test "a half-carried round goes on when its ballots are now read another way" {
   tab.click("Carry to JONES, Bob")
   expect votes_in(tab) == "4.000 5.000 1.000 0.000"
 }
+
+test "saved ballots with row numbers or a heading are kept in the form to be mended" {
+  (ballots, advice) = each(
+    ("1,Ann\n2,Ann\n3,Bob", "Line 1: These look like row numbers."),
+    ("First,Second\nAnn\nBob", "Line 1: This looks like a heading."),
+  )
+  tab = open_blank_tab()
+  tab.store(
+    :local,
+    "count",
+    `{"entry":{"title":"Mine","seats":1,"ballots":` + json.encode(ballots) + `},"progress":{}}`,
+  )
+  tab.visit("/")
+  expect tab.has_text(css("#unread"), "Mine") and tab.has_text(css("#facts"), "Harbour Ward")
+  tab.click("Paste ballots")
+  expect tab.value("Ballots") == ballots and tab.has_text(css("#verdict"), advice)
+}

@@ -18,3 +18,23 @@ pub fn start_count(tab: BrowserTab, contest: Contest) {
   tab.type("Seats", "{contest.seats}")
   tab.click("Start the count")
 }
+
+// The buttons in the form that fill it with a contest.
+pub fn offers_in(tab: BrowserTab) -> List<Text> {
+  tab.texts(css(".sources button")).map(label => label.trim().text())[2..].list()
+}
+
+pub fn start_offer(tab: BrowserTab, label: Str) {
+  tab.click("Paste ballots")
+  tab.click(label)
+  tab.click("Start the count")
+}
+
+pub fn start_ballots(tab: BrowserTab, title: Str, seats: Int, ballots: Str) {
+  tab.click("Paste ballots")
+  tab.click("Clear")
+  tab.type("Contest", title)
+  tab.type("Seats", "{seats}")
+  tab.paste("Ballots", ballots)
+  tab.click("Start the count")
+}

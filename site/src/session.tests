@@ -1,5 +1,5 @@
 import test_tabs { css, open_blank_tab, open_tab }
-import ./page_helpers { remark_in, votes_in }
+import ./page_helpers { offers_in, remark_in, start_ballots, start_offer, votes_in }
 
 with test_tabs
 
@@ -142,4 +142,42 @@ test "saved ballots with row numbers or a heading are kept in the form to be men
   expect tab.has_text(css("#unread"), "Mine") and tab.has_text(css("#facts"), "Harbour Ward")
   tab.click("Paste ballots")
   expect tab.value("Ballots") == ballots and tab.has_text(css("#verdict"), advice)
+}
+
+const sample_titles: List<Text> = ["Book club", "Harbour Ward", "Riverside Council"]
+
+test "a first visit offers only the samples" {
+  tab = open_tab("/")
+  tab.click("Paste ballots")
+  expect offers_in(tab) == sample_titles
+}
+
+test "my own contest is offered after samples and a reload" {
+  tab = open_tab("/")
+  start_ballots(tab, "North Ward", 1, "4 x Ann > Bob\n3 x Bob")
+  start_offer(tab, "Book club")
+  start_offer(tab, "Riverside Council")
+  tab.reload()
+  tab.click("Paste ballots")
+  expect offers_in(tab) == sample_titles + ["North Ward"]
+  tab.click("North Ward")
+  tab.click("Start the count")
+  expect tab.texts(css("#facts")) == ["North Ward · 1 seat · 7 papers · quota 4"]
+}
+
+test "a contest that an earlier version saved outlasts a sample, even if it's now refused" {
+  ballots = each("4 x Ann\n3 x Bob", "1,Ann\n2,Ann\n3,Bob")
+  tab = open_blank_tab()
+  tab.store(
+    :local,
+    "count",
+    `{"entry":{"title":"Mine","seats":1,"ballots":` + json.encode(ballots) + `},"progress":{}}`,
+  )
+  tab.visit("/")
+  start_offer(tab, "Book club")
+  tab.reload()
+  tab.click("Paste ballots")
+  expect offers_in(tab) == sample_titles + ["Mine"]
+  tab.click("Mine")
+  expect (tab.value("Contest"), tab.value("Seats"), tab.value("Ballots")) == ("Mine", "1", ballots)
 }

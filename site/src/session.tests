@@ -181,3 +181,64 @@ test "a contest that an earlier version saved outlasts a sample, even if it's no
   tab.click("Mine")
   expect (tab.value("Contest"), tab.value("Seats"), tab.value("Ballots")) == ("Mine", "1", ballots)
 }
+
+type Visit = north | south | sample | renamed_sample | undo | redo | move | reload | change_tab
+
+fn expect_own_after(visits: [Visit]) {
+  tabs = [open_tab("/"), open_tab("/")]
+  var at = 0, own: (Text, Text)? = none
+  for step, visit in visits {
+    tab = tabs[at]
+    match visit {
+      :north | :south => {
+        ballots = "{step + 2} x Ann > Bob\n{step + 2} x Bob\nCat"
+        start_ballots(tab, visit.name, 1, ballots)
+        own = (visit.name, ballots)
+      }
+      :sample => start_offer(tab, "Book club")
+      :renamed_sample => {
+        tab.click("Paste ballots")
+        tab.click("Book club")
+        tab.type("Contest", "Renamed")
+        tab.type("Seats", "1")
+        tab.click("Start the count")
+      }
+      :undo => tab.press("ctrl+z")
+      :redo => tab.press("ctrl+shift+z")
+      :move => tab.press("s")
+      :reload => tab.reload()
+      :change_tab => at = 1 - at
+    }
+  }
+
+  tab = tabs[at]
+  tab.click("Paste ballots")
+  (title, ballots) = own else {
+    expect offers_in(tab) == sample_titles
+    return
+  }
+
+  expect offers_in(tab) == sample_titles + [title]
+  tab.click(title)
+  expect (tab.value("Contest"), tab.value("Seats"), tab.value("Ballots")) == (title, "1", ballots)
+}
+
+test "whatever else I do, the form offers the last contest of my own that I started" (
+  visits: List<Visit>,
+) {
+  set_time_limit(120s)
+  expect_own_after([Visit.north].list() + visits.first_items(6))
+}
+
+test "Undo, a renamed sample and another tab don't change which contest is my last" {
+  set_time_limit(120s)
+  expect_own_after(
+    each(
+      [Visit.north, :undo, :reload].list(),
+      [Visit.north, :south, :undo, :sample, :undo, :move].list(),
+      [Visit.north, :sample, :south, :undo, :undo, :redo].list(),
+      [Visit.north, :change_tab, :renamed_sample, :change_tab, :move].list(),
+      [Visit.renamed_sample].list(),
+    )
+  )
+}

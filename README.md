@@ -56,6 +56,11 @@ The count is saved in the browser and shared by its tabs. Undo goes back through
 and changes of contest, until the page is reloaded or another tab makes a move. If saved ballots
 can't be counted, the page says so and shows a sample, and keeps them in the form to be mended.
 
+**Samples never cost you your last contest.** The form offers the last one of your own that you
+started, beside the samples, with its title, seats and ballots. Its count starts afresh. A contest is
+your own unless its ballots are exactly a sample's, whatever its title and seats. Only starting
+another of your own replaces it, and Undo and Redo don't.
+
 ## How ballots are read
 
 - Names are parted by arrows, commas, semicolons or tabs. The arrows `>`, `›`, `→` and `->` are one
@@ -137,7 +142,12 @@ a surplus that's shared among all of the winner's papers, at a value rounded dow
 - Each round lists only challenges that were found for it. They include the smallest, and the
   smallest that changes a seat.
 
-The claims are in the files of rules and of close rounds below, and in piles.stet and sheet.stet.
+**Proved** of the record that's saved:
+
+- Starting a contest of your own makes it your last. Starting a sample, or putting back any contest
+  as Undo does, leaves your last one as it was. Saving that record and offering it are only tested.
+
+The claims are in the files of rules and of close rounds below, and in piles, sheet and kept.
 Apart from those on moves, they cover the calls that return, and not one that panics. They take
 Stet's own library on trust. No claim covers the page's state or its views, so it's only tested that
 these functions are given the right contest, and that their answers are drawn.
@@ -193,7 +203,7 @@ It's all in site/src, with each file's tests and styles beside it.
 | Reading ballots | spelling, cells, lines, doubts, reading, entry |
 | Close rounds | margins, trials, challenges |
 | Figures and words to show | piles, sheet, race, commentary, advice, hues, lettering |
-| State | progress, session, hand, search |
+| State | progress, kept, session, hand, search |
 | Views | app, and the rest |
 
 It uses Stet's look, data tables, dialogs, tooltips, shortcuts, icons, code field, file button and

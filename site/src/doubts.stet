@@ -2,7 +2,9 @@
 // wrongly.
 import ./cells { cells_of }
 import ./contest { Candidate }
-import ./lines { Line, Mistake, Problem, bare_number, cells_after_number, is_row_of_names, listed_in }
+import ./lines {
+  Line, Mistake, Problem, bare_number, cells_after_number, is_row_of_names, listed_in,
+}
 import ./spelling { key_of }
 
 // How a line was read.

@@ -119,6 +119,13 @@ view Sources() {
     for sample in samples key sample.title {
       <button type="button" class="small" on.click={fill(sample)}>{sample.title}</button>
     }
+    if session.last_own is some(own) {
+      <span class="muted">"or your last:"</span>
+      <button type="button" class="small" on.click={fill(own)}>
+        {own.title}
+        if samples.any(sample => sample.title == own.title) { " (yours)" }
+      </button>
+    }
   </div>
 }
 

@@ -6,6 +6,7 @@ import ./board { Parcel }
 import ./contest { Candidate, Contest }
 import ./count { Count }
 import ./entry { Entry, harbour }
+import ./kept { Kept }
 import ./papers { Column }
 import ./piles { tallest_column }
 import ./progress { Progress, after_call, after_round }
@@ -15,32 +16,34 @@ import ./trials { Few }
 
 // The part of the session that Undo covers.
 data Work { entry: Entry, progress: Progress }
-Work is Json
 
 // A candidate is watched by name, so that they still are after the ballots are edited.
 data Interests { few: Few = 3, watched: Text? = none }
 Interests is Json
 
 // A first visit opens with parcels ready to carry.
-const first_visit = Work { entry: harbour, progress: Progress { carried: some([]) } }
+const first_visit = Kept(harbour, Progress { carried: some([]) })
 
 var history = undo.History<Work>.new(max_steps: 200)
 
 // It goes up whenever the work changes.
 pub var revision = 0
 
-live work = storage.slot("count", first_visit, on.outside_change: adopt_other_tab())
+live kept = storage.slot("count", first_visit, on.outside_change: adopt_other_tab())
 live interests = storage.slot("interests", Interests {})
 
-pub live saved_entry = @work.value.entry
+live work = Work { entry: @kept.value.entry, progress: @kept.value.progress }
+
+pub live last_own = @kept.value.last_own()
+pub live saved_entry = @work.entry
 pub live (entry, contest) = countable(@saved_entry)
 pub live names = @contest.names
 
 // The count as it will be at the end, as it was after the latest round, and as it is now.
 pub live complete = Count.complete(@contest)
-live rounds_done = @work.value.progress.rounds_done
+live rounds_done = @work.progress.rounds_done
 live between_rounds = Count.after(@contest, @rounds_done)
-pub live count = @work.value.progress.resume(@between_rounds)
+pub live count = @work.progress.resume(@between_rounds)
 
 pub live totals = Totals(@count.board)
 pub live tallest = tallest_column(@complete)
@@ -60,13 +63,13 @@ fn countable(entry: Entry) -> (Entry, Contest) {
 }
 
 fn save(work: Work) {
-  if work == @work.value { return }
-  @history.record(@work.value)
+  if work == @work { return }
+  @history.record(@work)
   show(work)
 }
 
 fn show(work: Work) {
-  @work.set(work)
+  @kept.change(it => it.show(work.entry, work.progress))
   @revision += 1
 }
 
@@ -81,23 +84,25 @@ fn advance(progress: Progress) { save(Work { entry: @saved_entry, progress }) }
 // These two fail, and change nothing, if the move is refused.
 pub fn call(step: Step) { advance(after_call(@count, step)) }
 
-pub fn carry(parcel: Parcel, to: Column) {
-  advance(@work.value.progress.after_carry(@count, parcel, to))
-}
+pub fn carry(parcel: Parcel, to: Column) { advance(@work.progress.after_carry(@count, parcel, to)) }
 
 pub fn finish_round() { advance(after_round(@count)) }
 
 pub fn go_to(round: Size) { advance(Progress { rounds_done: round }) }
 
-pub fn lay_out(entry: Entry) { save(Work { entry, progress: Progress {} }) }
+pub fn lay_out(entry: Entry) {
+  if @work != Work { entry, progress: Progress {} } { @history.record(@work) }
+  @kept.change(it => it.start(entry))
+  @revision += 1
+}
 
 pub fn step_back() {
-  var restored = copy @work.value
+  var restored = copy @work
   if @history.undo(edit restored) { show(restored) }
 }
 
 pub fn step_forward() {
-  var restored = copy @work.value
+  var restored = copy @work
   if @history.redo(edit restored) { show(restored) }
 }
 

@@ -1,3 +1,4 @@
+import random
 import test_tabs { css, open_blank_tab, open_tab }
 import ./page_helpers { offers_in, remark_in, start_ballots, start_offer, votes_in }
 
@@ -223,11 +224,12 @@ fn expect_own_after(visits: [Visit]) {
   expect (tab.value("Contest"), tab.value("Seats"), tab.value("Ballots")) == (title, "1", ballots)
 }
 
-test "whatever else I do, the form offers the last contest of my own that I started" (
-  visits: List<Visit>,
-) {
+// Each run needs Chromium and takes seconds, so there are only a few.
+test "whatever else I do, the form offers the last contest of my own that I started" {
   set_time_limit(120s)
-  expect_own_after([Visit.north].list() + visits.first_items(6))
+  var rng = random.new(u32(each(0..5))), visits = Visit.all.list()
+  rng.shuffle(edit visits)
+  expect_own_after(visits)
 }
 
 test "Undo, a renamed sample and another tab don't change which contest is my last" {
@@ -241,4 +243,23 @@ test "Undo, a renamed sample and another tab don't change which contest is my la
       [Visit.renamed_sample].list(),
     )
   )
+}
+
+test "my own contest can be told from the sample whose title it has" {
+  tab = open_tab("/")
+  start_ballots(tab, "Harbour Ward", 1, "4 x Ann\n3 x Bob")
+  start_offer(tab, "Harbour Ward")
+  expect tab.has_text(css("#facts"), "270 papers")
+  start_offer(tab, "Harbour Ward (yours)")
+  expect tab.texts(css("#facts")) == ["Harbour Ward · 1 seat · 7 papers · quota 4"]
+}
+
+test "my own contest outlasts a sample when storage is full" {
+  tab = open_tab("/")
+  tab.set_storage_full(true)
+  start_ballots(tab, "North Ward", 1, "4 x Ann\n3 x Bob")
+  start_offer(tab, "Book club")
+  tab.press("s")
+  start_offer(tab, "North Ward")
+  expect tab.texts(css("#facts")) == ["North Ward · 1 seat · 7 papers · quota 4"]
 }

@@ -1,5 +1,5 @@
 import test_tabs { BrowserTab, css, open_tab, wait }
-import ./page_helpers { remark_in, votes_in }
+import ./page_helpers { remark_in, start_ballots, votes_in }
 
 with test_tabs
 
@@ -241,4 +241,28 @@ test "a heading is refused, and not counted as a paper" {
   expect tab.texts(css("#facts")) == ["Your contest · 2 seats · 6 papers · quota 3"]
   tab.click("Finish round")
   expect tab.texts(css("#result")) == ["Ann and Bob are elected."]
+}
+
+const bring_back_label = "Bring back what I typed"
+
+fn form_in(tab: BrowserTab) -> (Text, Text, Text) {
+  (tab.value("Contest"), tab.value("Seats"), tab.value("Ballots"))
+}
+
+fn type_form(tab: BrowserTab, title: Str, seats: Str, ballots: Str) {
+  tab.type("Contest", title)
+  tab.type("Seats", seats)
+  tab.type("Ballots", ballots)
+}
+
+test "one press brings back the form that a sample replaced" {
+  tab = open_editor()
+  tab.click("Clear")
+  type_form(tab, "Draft", "1", "Ann > Bob\nBob")
+  expect not tab.is_visible(bring_back_label)
+  tab.click("Book club")
+  expect tab.value("Contest") == "Book club"
+  tab.click(bring_back_label)
+  expect form_in(tab) == ("Draft", "1", "Ann > Bob\nBob")
+  expect not tab.is_visible(bring_back_label) and tab.is_focused("Ballots")
 }

@@ -266,3 +266,29 @@ test "one press brings back the form that a sample replaced" {
   expect form_in(tab) == ("Draft", "1", "Ann > Bob\nBob")
   expect not tab.is_visible(bring_back_label) and tab.is_focused("Ballots")
 }
+
+fn choose_file(tab: BrowserTab, name: Str) {
+  tab.add_file(name, "text/csv", "5 x Dan\n4 x Eve".bytes)
+  tab.type(css("input[type=file]"), name)
+}
+
+// It finds the form's sources on the page, so one that's added later is tried too.
+test "whatever replaces typed ballots, and whatever follows it, one press brings them back" {
+  set_time_limit(120s)
+  tab = open_tab("/")
+  start_ballots(tab, "North Ward", 1, "4 x Ann\n3 x Bob")
+  tab.click("Paste ballots")
+  sources = tab.texts(css(".sources button")).map(label => label.trim().text())
+  expect sources.size >= 6
+  for at, source in sources {
+    typed: (Text, Text, Text) = (" Draft {at}", if at % 2 == 0 { "" } else { "9" }, "Ann >> {at}\n")
+    type_form(tab, typed.0, typed.1, typed.2)
+    for label in [source, sources[(at + 1) % sources.size]] {
+      if label == "Open a file" { choose_file(tab, "{at}.csv") } else { tab.click(label) }
+      expect tab.value("Ballots") != typed.2
+    }
+
+    tab.click(bring_back_label)
+    expect form_in(tab) == typed
+  }
+}

@@ -61,6 +61,10 @@ started, beside the samples, with its title, seats and ballots. Its count starts
 your own unless its ballots are exactly a sample's, whatever its title and seats. Only starting
 another of your own replaces it, and Undo and Redo don't.
 
+If Clear, a sample, your last contest or a file replaces ballots that you've typed or pasted, *Bring
+back what I typed* restores the title, seats and ballots. If that happens again, each earlier draft
+has a button too. They all go when the form closes, and a reload loses ballots that weren't counted.
+
 ## How ballots are read
 
 - Names are parted by arrows, commas, semicolons or tabs. The arrows `>`, `›`, `→` and `->` are one

@@ -20,6 +20,13 @@ var seats: Int? = none
 var ballots = ""
 var file_problem: Text? = none
 
+// The ballots that the form was last filled with. Any others in it have been typed or pasted.
+var filled_with = ""
+
+// The form as it was each time that typed ballots were replaced, with the latest last.
+data Replaced { title: Text, seats: Int?, ballots: Text }
+var replaced = List<Replaced>()
+
 live reading = read_ballots(@ballots)
 live obstacle = obstacle_to(@reading, @seats else 0)
 
@@ -35,11 +42,30 @@ pub fn open() {
 
 fn fill(entry: Entry) {
   (@title, @seats, @ballots) = (entry.title, entry.seats, entry.ballots)
-  @file_problem = none
+  (@filled_with, @file_problem) = (entry.ballots, none)
+}
+
+fn keep_what_was_typed() {
+  if @ballots == @filled_with or @ballots.is_blank() { return }
+  @replaced.push(Replaced { title: @title, seats: @seats, ballots: @ballots })
+}
+
+fn replace_with(entry: Entry) {
+  keep_what_was_typed()
+  fill(entry)
+}
+
+fn bring_back(at: Size) {
+  form = @replaced.remove(at)
+  keep_what_was_typed()
+  (@title, @seats, @ballots) = (form.title, form.seats, form.ballots)
+  (@filled_with, @file_problem) = ("", none)
+  Window.focus("ballots")
 }
 
 fn close(keeps_draft: Bool) {
   @has_draft = keeps_draft and draft() != session.saved_entry
+  @replaced = []
   @is_open = false
 }
 
@@ -61,7 +87,9 @@ action open_file(file: File) {
   restart if running
 
   if await Files.read_text(file) is some(text) {
-    (@ballots, @file_problem) = (lines_in(text).join("\n"), none)
+    keep_what_was_typed()
+    @ballots = lines_in(text).join("\n")
+    (@filled_with, @file_problem) = (@ballots, none)
   } else {
     @file_problem = "That file isn't UTF-8 text. Save it as CSV or plain text, and try again."
   }
@@ -77,12 +105,14 @@ pub view Editor() {
     <form on.submit={submit()}>
       <h2 id="editor-title">"Ballots for the table"</h2>
       <Sources/>
+      <WaysBack/>
       <div class="fields">
         <label>"Contest" <input maxlength="60" value={edit @title}/></label>
         <label>"Seats" <input inputmode="numeric" value={edit @seats}/></label>
       </div>
       <div class="paste">
         <CodeField
+          id="ballots"
           aria-label="Ballots"
           value={edit @ballots}
           marks={marks_for(@reading.problems, @ballots)}
@@ -103,7 +133,7 @@ view Sources() {
     <button
       type="button"
       class="small"
-      on.click={fill(Entry { title: "", seats: @seats else 2, ballots: "" })}
+      on.click={replace_with(Entry { title: "", seats: @seats else 2, ballots: "" })}
     >
       <Icon name={icons.eraser}/> "Clear"
     </button>
@@ -117,13 +147,29 @@ view Sources() {
     </uploads.FileButton>
     <span class="muted">"or a made-up sample:"</span>
     for sample in samples key sample.title {
-      <button type="button" class="small" on.click={fill(sample)}>{sample.title}</button>
+      <button type="button" class="small" on.click={replace_with(sample)}>{sample.title}</button>
     }
     if session.last_own is some(own) {
       <span class="muted">"or your last:"</span>
-      <button type="button" class="small" on.click={fill(own)}>
+      <button type="button" class="small" on.click={replace_with(own)}>
         {own.title}
         if samples.any(sample => sample.title == own.title) { " (yours)" }
+      </button>
+    }
+  </div>
+}
+
+view WaysBack() {
+  if @replaced.is_empty() { return }
+  <div class="ways-back">
+    for at in reverse 0..@replaced.size {
+      <button type="button" class="small" on.click={bring_back(at)}>
+        <Icon name={icons.undo_2}/>
+        if at == @replaced.size - 1 {
+          "Bring back what I typed"
+        } else {
+          "Bring back earlier draft {at + 1}"
+        }
       </button>
     }
   </div>

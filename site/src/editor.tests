@@ -292,3 +292,36 @@ test "whatever replaces typed ballots, and whatever follows it, one press brings
     expect form_in(tab) == typed
   }
 }
+
+test "a second draft doesn't cost me the first, and nor does bringing one back" {
+  tab = open_editor()
+  for title in ["One", "Two"] {
+    type_form(tab, title, "1", "{title} > Bob")
+    tab.click("Clear")
+  }
+
+  type_form(tab, "Three", "2", "Three > Bob")
+  tab.click("Bring back earlier draft 1")
+  expect form_in(tab) == ("One", "1", "One > Bob")
+  tab.click(bring_back_label)
+  expect form_in(tab) == ("Three", "2", "Three > Bob")
+  tab.click("Bring back earlier draft 1")
+  expect form_in(tab) == ("Two", "1", "Two > Bob")
+}
+
+test "only typed ballots are there to bring back, and only while the form stays open" {
+  tab = open_editor()
+  tab.click("Book club")
+  tab.type("Ballots", "Ann > Bob")
+  expect tab.count(css(".ways-back")) == 0
+
+  // Escape keeps them, and they're still uncounted.
+  tab.press("escape")
+  tab.click("Paste ballots")
+  tab.click("Book club")
+  expect tab.count(css(".ways-back button")) == 1
+  tab.click(each("Cancel", "Start the count"))
+  tab.click("Paste ballots")
+  tab.click("Clear")
+  expect tab.count(css(".ways-back")) == 0
+}

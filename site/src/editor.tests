@@ -325,3 +325,12 @@ test "only typed ballots are there to bring back, and only while the form stays 
   tab.click("Clear")
   expect tab.count(css(".ways-back")) == 0
 }
+
+test "a file gives the contest its name, unless I've typed a title" {
+  tab = open_editor()
+  choose_file(tab, "north.csv")
+  expect tab.value("Contest") == "north"
+  tab.type("Contest", "North Ward")
+  choose_file(tab, "south.csv")
+  expect tab.value("Contest") == "North Ward"
+}

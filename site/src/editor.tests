@@ -334,3 +334,40 @@ test "a file gives the contest its name, unless I've typed a title" {
   choose_file(tab, "south.csv")
   expect tab.value("Contest") == "North Ward"
 }
+
+test "no title outlasts a file but one that I've typed since the form opened" {
+  set_time_limit(120s)
+  tab = open_tab("/")
+  start_ballots(tab, "North Ward", 1, "4 x Ann\n3 x Bob")
+  for at, (steps, stays) in [
+    ("", false),
+    ("Book club", false),
+    ("North Ward", false),
+    ("file", false),
+    ("type/Book club", false),
+    ("type/Clear", false),
+    ("type/erase", false),
+    ("type/escape", false),
+    ("type/Clear/Bring back what I typed", true),
+    ("Clear/type/file", true),
+  ] {
+    tab.click("Paste ballots")
+    for step in steps.split('/') {
+      match step {
+        "" => {}
+        "type" => type_form(tab, "Typed", "1", "Ann > Bob")
+        "erase" => tab.type("Contest", "")
+        "file" => choose_file(tab, "earlier {at}.csv")
+        "escape" => {
+          tab.press("escape")
+          tab.click("Paste ballots")
+        }
+        else => tab.click(step)
+      }
+    }
+
+    choose_file(tab, "file {at}.csv")
+    expect tab.value("Contest") == if stays { "Typed" } else { "file {at}" }
+    tab.click("Cancel")
+  }
+}

@@ -44,6 +44,8 @@ Each of these can mislead someone or lose their work, and the brief doesn't sett
 - **Paste your own ballots,** one ranking to a line, as in `12 x Ann > Bob > Cat`. A spreadsheet with
   names across the top and preference numbers below works too. The table takes up to 24 candidates
   and 10,000,000 papers. The three samples are made up.
+- **Or open a file.** Its name, without the ending and cut to 60 characters, becomes the title, unless
+  the title is one that you've typed since you opened the form.
 - **Put a name that holds a comma in double quotes,** as in `4 x "SMITH, Ann" > "JONES, Bob"`. Headings
   that are copied from a spreadsheet need none. **If no line has `SMITH, Ann` in quotes, it can't be
   told from two choices, and is read as two.** Once any line has, those that lack them are refused.

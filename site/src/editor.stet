@@ -10,6 +10,7 @@ import ./reading { Reading, explain, read_ballots }
 import ./session
 
 const most_problems_shown = 4
+const longest_title = 60
 
 var is_open = false
 
@@ -20,11 +21,14 @@ var seats: Int? = none
 var ballots = ""
 var file_problem: Text? = none
 
+// A file's name doesn't replace a title that has been typed since the form was opened.
+var is_title_typed = false
+
 // The ballots that the form was last filled with. Any others in it have been typed or pasted.
 var filled_with = ""
 
 // The form as it was each time that typed ballots were replaced, with the latest last.
-data Replaced { title: Text, seats: Int?, ballots: Text }
+data Replaced { title: Text, is_title_typed: Bool, seats: Int?, ballots: Text }
 var replaced = List<Replaced>()
 
 live reading = read_ballots(@ballots)
@@ -37,17 +41,24 @@ fn obstacle_to(reading: Reading, seats: Int) -> Obstacle? {
 
 pub fn open() {
   if not @has_draft { fill(session.saved_entry) }
+  @is_title_typed = false
   @is_open = true
 }
 
 fn fill(entry: Entry) {
   (@title, @seats, @ballots) = (entry.title, entry.seats, entry.ballots)
   (@filled_with, @file_problem) = (entry.ballots, none)
+  @is_title_typed = false
 }
 
 fn keep_what_was_typed() {
   if @ballots == @filled_with or @ballots.is_blank() { return }
-  @replaced.push(Replaced { title: @title, seats: @seats, ballots: @ballots })
+  @replaced.push(Replaced {
+    title: @title,
+    is_title_typed: @is_title_typed,
+    seats: @seats,
+    ballots: @ballots,
+  })
 }
 
 fn replace_with(entry: Entry) {
@@ -60,6 +71,7 @@ fn bring_back(at: Size) {
   keep_what_was_typed()
   (@title, @seats, @ballots) = (form.title, form.seats, form.ballots)
   (@filled_with, @file_problem) = ("", none)
+  @is_title_typed = form.is_title_typed
   Window.focus("ballots")
 }
 
@@ -90,10 +102,13 @@ action open_file(file: File) {
     keep_what_was_typed()
     @ballots = lines_in(text).join("\n")
     (@filled_with, @file_problem) = (@ballots, none)
+    if not @is_title_typed { @title = title_for(Files.name(file)) }
   } else {
     @file_problem = "That file isn't UTF-8 text. Save it as CSV or plain text, and try again."
   }
 }
+
+fn title_for(file_name: Str) -> Text { file_name.cut_last('.').0.first_chars(longest_title) }
 
 pub view Editor() {
   if not @is_open { return }
@@ -107,7 +122,14 @@ pub view Editor() {
       <Sources/>
       <WaysBack/>
       <div class="fields">
-        <label>"Contest" <input maxlength="60" value={edit @title}/></label>
+        <label>
+          "Contest"
+          <input
+            maxlength={longest_title}
+            value={edit @title}
+            on.input={@is_title_typed = not value.is_blank()}
+          />
+        </label>
         <label>"Seats" <input inputmode="numeric" value={edit @seats}/></label>
       </div>
       <div class="paste">

@@ -371,3 +371,19 @@ test "no title outlasts a file but one that I've typed since the form opened" {
     tab.click("Cancel")
   }
 }
+
+test "a file's title has all of its name but the ending, up to 60 characters" {
+  tab = open_editor()
+  for (name, title) in [
+    ("St. Ann's 2027.txt".text(), "St. Ann's 2027".text()),
+    ("north", "north"),
+    ("{"é".repeat(61)}.csv", "é".repeat(60)),
+  ] {
+    choose_file(tab, name)
+    expect tab.value("Contest") == title
+  }
+
+  tab.add_file("unread.csv", "text/csv", [0xff, 0xfe, 0xfd])
+  tab.type(css("input[type=file]"), "unread.csv")
+  expect tab.value("Contest") == "é".repeat(60)
+}

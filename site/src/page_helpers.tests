@@ -1,20 +1,34 @@
 // Ways to read the page, for the page tests to share.
+import json
 import test_tabs { BrowserTab, css }
 import ./contest { Contest }
+import ./entry { Entry }
+import ./kept { Kept }
+import ./progress { Progress }
 
 // The total at the foot of each column, from left to right.
 pub fn votes_in(tab: BrowserTab) -> Text { tab.texts(css(".column .votes")).join(" ") }
 
 pub fn remark_in(tab: BrowserTab) -> Text { tab.texts(css("#remark")).join("") }
 
-// Puts a contest on the table by way of the form.
-pub fn start_count(tab: BrowserTab, contest: Contest) {
+fn written(contest: Contest) -> Text {
   lines = contest.ballots.map(
     it => "{it.papers} x {it.ranking.map(who => contest.names[who]).join(" > ")}"
   )
+  "Candidates: {contest.names.join(", ")}\n{lines.join("\n")}"
+}
+
+// Puts a contest on the table as another tab would, which needs no Chromium.
+pub fn store_count(tab: BrowserTab, contest: Contest) {
+  entry = Entry { title: "Mine", seats: contest.seats, ballots: written(contest) }
+  tab.store(:local, "count", json.encode(Kept(entry, Progress {})))
+}
+
+// Puts a contest on the table by way of the form.
+pub fn start_count(tab: BrowserTab, contest: Contest) {
   tab.click("Paste ballots")
   tab.click("Clear")
-  tab.paste("Ballots", "Candidates: {contest.names.join(", ")}\n{lines.join("\n")}")
+  tab.paste("Ballots", written(contest))
   tab.type("Seats", "{contest.seats}")
   tab.click("Start the count")
 }

@@ -1,9 +1,9 @@
-import test_tabs { becomes_true, css, open_tab }
+import test_tabs { BrowserTab, becomes_true, css, open_tab, wait }
 import ./challenges { lookouts, try_challenge }
-import ./contest { Contest }
+import ./contest { Ballot, Contest }
 import ./count { Count }
 import ./helpers { City, Ward, contest_of }
-import ./page_helpers { start_count, votes_in }
+import ./page_helpers { start_count, store_count, votes_in }
 import ./trials { trials }
 
 with test_tabs
@@ -122,4 +122,36 @@ test "a search that goes in slices lists what one that didn't pause would" {
   expect becomes_true(5s, () => tab.count(css("progress")) == 0)
   expect tab.texts(css(".struck-papers li"))
     == struck.map(it => "{it.papers} × {marks_of(it.ranking, contest.names)}")
+}
+
+// Each ranking of three people from A to M has 3 papers. Yan has 3 too, and Zed has 2.
+fn yan_and_zed() -> Contest {
+  var ballots = List<Ballot>()
+  for code in 0..13 * 13 * 13 {
+    ranking: List<Size> = [code / 169, code / 13 % 13, code % 13]
+    if Set.of(ranking).size == 3 { ballots.push(Ballot { ranking, papers: 3 }) }
+  }
+
+  contest = contest_of(15, 3, [(3, "N"), (2, "O")])
+  Contest {
+    ..contest,
+    names: contest.names[..13].list() + ["Yan", "Zed"],
+    ballots: ballots + contest.ballots,
+  }
+}
+
+fn is_searching(tab: BrowserTab) -> Bool { tab.count(css("progress")) == 1 }
+
+test "a challenge is shown as soon as it's found, and goes when I'd challenge fewer papers" {
+  tab = open_tab("/")
+  store_count(tab, yan_and_zed())
+  expect tab.has_text(css("#facts"), "3 seats · 5,153 papers") and is_searching(tab)
+  expect tab.texts(css(".close-round h3"))[0] == "End of round 1"
+  expect tab.has_text(
+    css(".close-round:first-child"),
+    "With 2 papers ruled out: Yan goes out next instead",
+  )
+  tab.type("Challenging up to", "1 paper")
+  expect is_searching(tab) and not tab.has_text(css(".watch-list ol"), "With 2 papers")
+  expect tab.texts(css(".close-round:first-child .badge")) == ["Narrow"]
 }

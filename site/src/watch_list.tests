@@ -155,3 +155,67 @@ test "a challenge is shown as soon as it's found, and goes when I'd challenge fe
   expect is_searching(tab) and not tab.has_text(css(".watch-list ol"), "With 2 papers")
   expect tab.texts(css(".close-round:first-child .badge")) == ["Narrow"]
 }
+
+// Each listed challenge, as its round's number and then its own words and papers.
+fn shown_in(tab: BrowserTab) -> List<Text> {
+  List
+    .filled_by(tab.count(css(".close-round")), at => ".close-round:nth-child({at + 1})")
+    .flat_map(card => {
+      round = tab.texts(css("{card} h3"))[0]
+      tab.texts(css("{card} .challenge")).map(words => "{round}{words}".words().list().join(""))
+    })
+}
+
+fn as_shown(challenge: Challenge, names: [Text]) -> Text {
+  papers = challenge.papers.map(it => "{it.papers} × {marks_of(it.ranking, names)}")
+  words = "End of round {challenge.round} With {papers_in_words(challenge.size())} ruled out:"
+    + " {consequence(challenge, names)} {papers.join(" ")} See the recount"
+  words.words().list().join("")
+}
+
+// Reads the page at each pause, up to a limit. The progress bar says how many have been tried.
+fn follow_search(tab: BrowserTab, contest: Contest, few: Few, pauses: Int) {
+  official = Count.complete(contest)
+  outcomes = trials(contest, few).map(papers => try_challenge(contest, official, papers))
+  found = outcomes.filter_map(it => it)
+  allowed = Set.of(found.filter(it => it.size() <= few).map(it => as_shown(it, contest.names)))
+  expect is_searching(tab)
+  for _ in 0..pauses {
+    shown = shown_in(tab)
+    if not is_searching(tab) {
+      expect shown == lookouts(official, found)
+        .flat_map(it => it.challenges)
+        .map(it => as_shown(it, contest.names))
+      return
+    }
+
+    percent = tab.attribute(css("progress"), "value")?.to_int() else panic("it has no value")
+    listed = found.filter(it => shown.has(as_shown(it, contest.names)))
+    for due in outcomes[..percent * outcomes.size / 100].filter_map(it => it) {
+      expect listed.any(
+        it => it.round == due.round
+          and it.size() <= due.size()
+          and (it.changes_seat() or not due.changes_seat())
+      )
+    }
+
+    expect shown.all(it => allowed.has(it)) and tab.count(css(".harmless, .all-clear")) == 0
+    wait(1ms)
+  }
+}
+
+test "at each pause the list has what's been found, for just this contest and this many papers" {
+  set_time_limit(120s)
+  seed = u32(each(0..4))
+  first = Ward { seed, candidates: 12, seats: 3, rankings: 160 }.contest()
+  second = Ward { seed: seed + 100, candidates: 8, seats: 2, rankings: 150 }.contest()
+  tab = open_tab("/")
+  tab.type("Challenging up to", "5 papers")
+  store_count(tab, first)
+  follow_search(tab, first, 5, 3)
+  tab.type("Challenging up to", "2 papers")
+  follow_search(tab, first, 2, 2)
+  store_count(tab, second)
+  follow_search(tab, second, 2, 100)
+  expect not is_searching(tab)
+}

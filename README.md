@@ -41,6 +41,9 @@ Each of these can mislead someone or lose their work, and the brief doesn't sett
   move for you, *Finish round* (F) makes the rest, and the numbered buttons go to any round.
 - **See where to look.** The list beside the table has the close rounds. It names the papers whose
   loss would change the order of elimination or a seat, and shows the recount without them.
+  Challenges appear as they're found, with the likeliest papers tried first, and the list says that
+  it's still looking until the search ends. A recount that you've opened stays as it is meanwhile. A
+  new contest or number of papers starts the search again, and closes any recount.
 - **Paste your own ballots,** one ranking to a line, as in `12 x Ann > Bob > Cat`. A spreadsheet with
   names across the top and preference numbers below works too. The table takes up to 24 candidates
   and 10,000,000 papers. The three samples are made up.
@@ -144,7 +147,8 @@ a surplus that's shared among all of the winner's papers, at a value rounded dow
   winner or the order of elimination. The round, the steps and the seats that it names are the
   recount's. No set that's tried has more papers than you'd challenge.
 - With at most 2,000 different rankings, each is tried with one of its papers, with two, and so on up
-  to the number that you'd challenge. So no single paper goes untried.
+  to the number that you'd challenge. So no single paper goes untried. The sets that are picked as
+  likely come before those. How well they're picked is only tested.
 - Each round lists only challenges that were found for it. They include the smallest, and the
   smallest that changes a seat.
 
@@ -174,6 +178,8 @@ these functions are given the right contest, and that their answers are drawn.
   too. In small contests and in wards, if any one paper matters, a challenge is listed. The shorter
   search for more than 2,000 rankings finds papers for a narrow elimination that comes before anyone
   nears a quota, and for a seat that turns on the rounding of the first surplus.
+- That the list has what's been found at each pause of a search, for just the contest on the table and
+  the number of papers that you've chosen, and ends as it would have without pausing.
 - That the reason given for an election is true of each person it names. Whoever has a quota is said
   to have reached it, and only the others to be elected for want of rivals. All other wording, too.
 - The sheet's marks, the chart's lines, the order of piles, and the list of a column's papers.

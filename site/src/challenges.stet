@@ -59,6 +59,11 @@ pub fn lookouts(official: Count, found: [Challenge]) -> List<Lookout> {
   })
 }
 
+// Those that are listed. No other could be listed later, whatever else is found.
+pub fn shortlist(official: Count, found: [Challenge]) -> List<Challenge> {
+  lookouts(official, found).flat_map(lookout => lookout.challenges)
+}
+
 // Only what was found is listed. Whatever was found, one that's listed needs no more papers, and
 // changes a seat if that does.
 spec fn are_best_of(listed: [Challenge], found: [Challenge]) -> Bool {

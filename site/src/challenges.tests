@@ -260,3 +260,15 @@ test "a larger challenge is listed too only if it changes a seat" {
     == [made_up(1, []), made_up(3, [1])]
   expect best_of([made_up(2, []), made_up(2, [1])]) == [made_up(2, [1])]
 }
+
+test "keeping only the best so far ends in the same list as keeping all" (drawn: Drawn, few: Few) {
+  contest = drawn.contest()
+  official = Count.complete(contest)
+  var best = List<Challenge>()
+  for papers in trials(contest, few) {
+    challenge = try_challenge(contest, official, papers) else continue
+    best = shortlist(official, best + [challenge])
+  }
+
+  expect lookouts(official, best) == search(contest, few)
+}

@@ -1,6 +1,6 @@
 // Runs the search for challenges. A large contest needs thousands of recounts, so it goes in slices
 // and the table can be used meanwhile.
-import ./challenges { Challenge, try_challenge }
+import ./challenges { Challenge, shortlist, try_challenge }
 import ./session
 import ./trials { trials }
 
@@ -8,23 +8,29 @@ import ./trials { trials }
 // frame.
 const looks_in_a_slice = 100_000
 
+// The best so far. A search can find thousands, and the list is worked out again for each one.
 var found = List<Challenge>()
+
+// The challenge whose recount is open. It stays, even if a better one takes its place in the list.
+pub var opened: Challenge? = none
 
 // How far the search has got, until it ends.
 pub var percent_done: Int? = none
 
 pub live lookouts = challenges.lookouts(session.complete, @found)
 
+pub fn open_recount(take challenge: Challenge?) { @opened = challenge }
+
+// A task restarts before the page is drawn again, so nothing shows from an earlier search.
 task find_challenges {
   restart on session.contest, session.few
 
-  @found = []
+  (@found, @opened) = ([], none)
   proposed = trials(session.contest, session.few)
   slice = max(looks_in_a_slice / (session.contest.ballots.size * session.names.size), 1)
-  var so_far = List<Challenge>()
   for at, papers in proposed {
     if try_challenge(session.contest, session.complete, papers) is some(challenge) {
-      so_far.push(challenge)
+      @found = shortlist(session.complete, @found + [challenge])
     }
 
     if (at + 1) % slice == 0 {
@@ -33,5 +39,5 @@ task find_challenges {
     }
   }
 
-  (@found, @percent_done) = (so_far, none)
+  @percent_done = none
 }

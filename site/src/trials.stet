@@ -27,6 +27,9 @@ spec fn try_each(trials: [List<Ballot>], ballots: [Ballot], few: Few) -> Bool {
 pub fn trials(contest: Contest, few: Few) -> List<List<Ballot>> {
   claim are_within(result, few)
 
+  // Challenges are shown as they're found, so the likeliest papers go first.
+  claim result.starts_with(likely_trials(contest, few))
+
   // In a contest the size of a council ward, no paper goes untried.
   claim if contest.ballots.size <= 2000 { try_each(result, contest.ballots, few) }
 
@@ -41,11 +44,27 @@ pub fn likely_trials(contest: Contest, few: Few) -> List<List<Ballot>> {
   without_repeats(trials_at_margins(contest, few) + trials_of_first_choices(contest, few))
 }
 
+spec fn are_distinct(trials: [List<Ballot>]) -> Bool {
+  every later in 0..trials.size {
+    every earlier in 0..later { trials[earlier] != trials[later] }
+  }
+}
+
 fn without_repeats(trials: [List<Ballot>]) -> List<List<Ballot>> {
   claim every papers: List<Ballot> { result.has(papers) == trials.has(papers) }
+  claim are_distinct(result)
+  claim every size in 0..=trials.size {
+    if are_distinct(trials[..size]) { result.starts_with(trials[..size]) }
+  }
 
   var seen = Set<List<Ballot>>(), distinct = List<List<Ballot>>()
-  for papers in trials {
+  for done, papers in trials {
+    invariant every size in 0..=done {
+      if are_distinct(trials[..size]) { distinct.starts_with(trials[..size]) }
+    }
+
+    invariant distinct.size <= done
+
     if seen.add(papers) { distinct.push(papers) }
   }
 

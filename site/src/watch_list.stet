@@ -17,7 +17,8 @@ pub view WatchList() {
     <Settings/>
     if search.percent_done is some(percent) {
       <label>
-        "Recounting without each set of papers…" <progress max="100" value={percent}></progress>
+        "Still looking. Recounting without each set of papers…"
+        <progress max="100" value={percent}></progress>
       </label>
     } else if @close.is_empty() {
       <p class="all-clear">
@@ -38,6 +39,9 @@ pub view WatchList() {
       }
       ". Another mix of papers could matter too."
     </p>
+    if search.opened is some(challenge) {
+      <Recount challenge={challenge} on.close={search.open_recount(none)}/>
+    }
   </aside>
 }
 
@@ -95,8 +99,6 @@ view CloseRound(lookout: Lookout) {
 }
 
 view Suggestion(challenge: Challenge) {
-  var shows_recount = false
-
   <div class="challenge">
     <p>
       <b>"With {papers_in_words(challenge.size())} ruled out: "</b>
@@ -115,12 +117,9 @@ view Suggestion(challenge: Challenge) {
     <button
       class="link"
       aria-label="See the recount without {papers_in_words(challenge.size())}, for round {challenge.round}"
-      on.click={@shows_recount = true}
+      on.click={search.open_recount(challenge)}
     >
       "See the recount"
     </button>
-    if @shows_recount {
-      <Recount challenge={challenge} on.close={@shows_recount = false}/>
-    }
   </div>
 }

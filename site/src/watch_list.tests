@@ -68,9 +68,10 @@ test "a long search says that it's under way, and starts again for a new contest
   tab.click("Paste ballots")
   tab.click("Riverside Council")
   tab.click("Start the count")
-  expect tab.count(css("progress")) == 1
-    and tab.count(css(".challenge, .harmless, .all-clear")) == 0
+  expect tab.count(css("progress")) == 1 and tab.count(css(".harmless, .all-clear")) == 0
+  expect tab.has_text(css(".watch-list"), "Still looking.")
   expect becomes_true(5s, () => tab.count(css("progress")) == 0)
+  expect not tab.has_text(css(".watch-list"), "Still looking.")
   expect tab.texts(css(".close-round.seat .margin"))
     == ["Lindqvist goes out, 3.397 votes behind Tuiasosopo."]
 }
@@ -218,4 +219,26 @@ test "at each pause the list has what's been found, for just this contest and th
   store_count(tab, second)
   follow_search(tab, second, 2, 100)
   expect not is_searching(tab)
+}
+
+test "a recount that's open stays the same when a smaller challenge takes its place" {
+  tab = open_tab("/")
+  store_count(tab, Ward { seed: 18, candidates: 12, seats: 3, rankings: 160 }.contest())
+  opener = "See the recount without 2 papers, for round 4"
+  tab.click(opener)
+  recount = tab.texts(css("dialog"))
+  expect is_searching(tab) and tab.has_text(css("dialog"), "The recount, with 2 papers ruled out")
+  expect becomes_true(5s, () => not is_searching(tab))
+  expect tab.texts(css("dialog")) == recount
+  tab.click("Close")
+  expect tab.count(css("dialog")) == 0 and not tab.is_visible(opener)
+  expect tab.is_visible("See the recount without 1 paper, for round 4")
+}
+
+test "a recount that's open goes when another tab would challenge fewer papers" {
+  (first, second) = (open_tab("/"), open_tab("/"))
+  first.click("See the recount without 2 papers, for round 6")
+  expect first.count(css("dialog")) == 1
+  second.type("Challenging up to", "1 paper")
+  expect first.count(css("dialog")) == 0
 }

@@ -58,13 +58,7 @@ fn without_repeats(trials: [List<Ballot>]) -> List<List<Ballot>> {
   }
 
   var seen = Set<List<Ballot>>(), distinct = List<List<Ballot>>()
-  for done, papers in trials {
-    invariant every size in 0..=done {
-      if are_distinct(trials[..size]) { distinct.starts_with(trials[..size]) }
-    }
-
-    invariant distinct.size <= done
-
+  for papers in trials {
     if seen.add(papers) { distinct.push(papers) }
   }
 

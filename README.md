@@ -8,30 +8,6 @@ margins decide it. It's a web page with no server, written in Stet, whose pages 
     stet prove          # proves the claims
     stet release        # writes the site to site/dist
 
-## Questions for the owner
-
-Each of these can mislead someone or lose their work, and the brief doesn't settle it.
-
-1. **Should a `Candidates:` line be required above rankings?** Without one, any words are names. A
-   heading such as `ID,First,Second` is a paper for three more candidates, and row numbers below it are
-   numbers of papers. `SMITH, Ann` is two people if it's never in quotes. The form lists whom it
-   found and how many papers, but lets the count start. Requiring the line would refuse such
-   headings and names, and would make a quick paste one line longer.
-2. **Should the search try harder?** Two differently marked papers could change a seat in 510 of 1,000
-   generated contests of 40 rankings. In 19 of those no seat was marked as at stake, though some
-   round was listed. Above 2,000 rankings a single paper can be missed too: on smaller wards, that
-   shorter search missed 22 of 456 such seats. Trying every ranking would take many minutes in a
-   city's count, and there are far too many mixes to try them all.
-3. **Should the page keep more than one contest?** Starting a sample replaces your ballots, and after a
-   reload Undo can't bring them back. In the form, Clear, a sample, a file or a reload replaces what
-   was typed, without asking.
-4. **Should a challenge include a paper that's read another way, or let back in?** Only ruling out is
-   tried. A paper that moves from one rival to the other closes a gap twice as fast.
-5. **Should spoiled papers be set aside?** One row with a repeated or skipped number stops the whole
-   count until it's mended, where a real count would reject it or use the numbers before the slip.
-6. **Should a person draw the lot for a tie?** It goes by the order of the candidates, so without a
-   `Candidates:` line, sorting the same ballots differently can change a winner.
-
 ## Using it
 
 - **Carry the parcels.** Read the paper on top of a parcel, and drag it to its next choice who's
@@ -183,27 +159,45 @@ these functions are given the right contest, and that their answers are drawn.
 - That the reason given for an election is true of each person it names. Whoever has a quota is said
   to have reached it, and only the others to be elected for want of rivals. All other wording, too.
 - The sheet's marks, the chart's lines, the order of piles, and the list of a column's papers.
-- Reading the pasted ballots, and replaying a saved count.
+- Reading the pasted ballots, which includes spotting row numbers and headings, and replaying a saved
+  count. Bringing back what was typed, and a file's title.
 - All that's drawn, and the dragging, which have been tried only in Chromium and Stet's simulated
   browser. One test counts a ward by reading the page alone, and adds up what it shows in each round.
 
-## Where the brief was silent
+## Limits
 
+The owner has settled these.
+
+- **The `Candidates:` line is optional, and without one, any words are names.** A misspelling is
+  another candidate, and so is a heading that the rule above can't catch. The form lists whom it
+  found and how many papers, so read that before you start.
+- Of your own contests, only the last is kept.
 - A challenged paper is one that's ruled out altogether, which can also lower the quota. A paper
-  that's read as another ranking, or a rejected one that's let back in, isn't considered.
-- A round is listed if a challenge was found for it, or if its margin is no more votes than the
-  number of papers that you'd challenge. A challenge belongs to the round after which the recount
-  first takes another turn.
+  that's read as another ranking, or a rejected one that's let back in, isn't considered. A paper that
+  moves from one rival to the other would close a gap twice as fast.
 - **The search can miss a challenge.** It tries the papers of the candidates just above each margin,
   and some of each candidate's first choices. If there are at most 2,000 different rankings, it also
   tries each ranking by itself, which takes some seconds near that limit, and up to a minute with 24
   candidates and ten papers to challenge. It doesn't try every mix of rankings. Each challenge that
   it does list has been checked by a full recount. So look at a round that's marked Narrow too.
+  - Two differently marked papers could change a seat in 510 of 1,000 generated contests of 40
+    rankings. In 19 of those no seat was marked as at stake, though some round was listed.
+  - Above 2,000 rankings a single paper can be missed too. On smaller wards, that shorter search
+    missed 22 of 456 such seats.
 - A tie that no earlier round parts goes by the order of the candidates, where a real count would
-  draw lots. Without a `Candidates:` line, that's the order in which they first appear.
+  draw lots. Without a `Candidates:` line, that's the order in which they first appear, so sorting the
+  same ballots differently can change a winner.
 - A line that can't be read stops the count until it's mended, and so do equal or skipped preference
-  numbers. A blank line or row isn't a paper. Even in quotes, a name can't hold `=`, or begin with a
-  digit, `-`, `+`, `.`, or `#` and a space.
+  numbers. A real count would reject such a paper, or use the numbers before the slip.
+- The page prints names without quotes. Even in quotes, a name can't hold `=`, or begin with a digit,
+  `-`, `+`, `.`, or `#` and a space.
+
+## Where the brief was silent
+
+- A round is listed if a challenge was found for it, or if its margin is no more votes than the
+  number of papers that you'd challenge. A challenge belongs to the round after which the recount
+  first takes another turn.
+- A blank line or row isn't a paper.
 
 ## The code
 

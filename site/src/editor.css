@@ -4,8 +4,8 @@ form { display: grid; grid-template-columns: minmax(0, 1fr); gap: 0.85rem; max-w
 h2 { margin: 0; font: 700 1.3rem / 1.2 var(--font-heading) }
 p { margin: 0 }
 
-.sources, .ways-back { display: flex; flex-wrap: wrap; align-items: center; gap: 0.4rem }
-.sources button { max-width: 100%; height: auto; white-space: normal; overflow-wrap: anywhere }
+.sources, .own, .ways-back { display: flex; flex-wrap: wrap; align-items: center; gap: 0.4rem }
+.own button { max-width: 100%; height: auto; white-space: normal; overflow-wrap: anywhere }
 .fields { display: grid; grid-template-columns: minmax(0, 1fr) 5rem; gap: 0.75rem }
 
 .paste {

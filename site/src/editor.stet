@@ -172,11 +172,13 @@ view Sources() {
       <button type="button" class="small" on.click={replace_with(sample)}>{sample.title}</button>
     }
     if session.last_own is some(own) {
-      <span class="muted">"or your last:"</span>
-      <button type="button" class="small" on.click={replace_with(own)}>
-        {own.title}
-        if samples.any(sample => sample.title == own.title) { " (yours)" }
-      </button>
+      <div class="own">
+        <span class="muted">"or your last contest:"</span>
+        <button type="button" class="small" on.click={replace_with(own)}>
+          {own.title}
+          if samples.any(sample => sample.title == own.title) { " (yours)" }
+        </button>
+      </div>
     }
   </div>
 }

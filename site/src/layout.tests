@@ -1,4 +1,5 @@
 import test_tabs { BoundingBox, BrowserTab, css, open_tab }
+import ./page_helpers { start_ballots }
 
 with test_tabs
 
@@ -119,4 +120,12 @@ test "long names fit a phone" {
   tab.click("Show me")
   expect not tab.overflows_horizontally(css("html"))
   expect tab.bounding_box(css(".parcel")).width <= tab.bounding_box(css("#tray")).width
+}
+
+test "the form fits a phone when my last contest has the longest title" {
+  tab = open_tab("/")
+  tab.resize(360, 800)
+  start_ballots(tab, "W".repeat(60), 1, "4 x Ann\n3 x Bob")
+  tab.click("Paste ballots")
+  expect tab.is_visible(css(".own button")) and not tab.overflows_horizontally(css("dialog"))
 }

@@ -263,3 +263,13 @@ test "my own contest outlasts a sample when storage is full" {
   start_offer(tab, "North Ward")
   expect tab.texts(css("#facts")) == ["North Ward · 1 seat · 7 papers · quota 4"]
 }
+
+test "a sample doesn't cost me a contest that another tab has only just started" {
+  tab = open_tab("/")
+  mine = `{"entry":{"title":"Mine","seats":1,"ballots":"4 x Ann\n3 x Bob"},"progress":{}}`
+  tab.store(:local, "count", mine, is_heard: false)
+  if each(true, false) { start_offer(tab, "Book club") } else { tab.click("Show me") }
+  tab.reload()
+  start_offer(tab, "Mine")
+  expect tab.texts(css("#facts")) == ["Mine · 1 seat · 7 papers · quota 4"]
+}

@@ -65,10 +65,11 @@ has a button too. They all go when the form closes, and a reload loses ballots t
   line shows that it's a candidate, or an arrow follows it.
 - **Row numbers are refused.** If three or more rankings begin with a number that has no `x` or `×`
   after it, and each of those numbers is larger than the one before, the first such line is refused,
-  even under a `Candidates:` line. Remove the numbers, or write `12 x` for several papers. A `:`, a
-  `*` or a name such as X is no `x`. This can't catch fewer than three numbered rows, or numbers
-  that anywhere fall or repeat, as in rows that were sorted or two lists that were joined. **Those
-  are counted as numbers of papers,** so check the total that the form gives.
+  even under a `Candidates:` line. Remove the numbers, or write `12 x` for several papers. A `:` or a
+  `*` doesn't do in place of the `x`, and nor does a candidate who is called X. This can't catch
+  fewer than three numbered rows, or numbers that anywhere fall or repeat, as in rows that were
+  sorted or two lists that were joined. **Those are counted as numbers of papers,** so check the
+  total that the form gives.
 - **A heading above rankings is refused.** Where there's no `Candidates:` line, the first ranking is
   taken for one if it has no number of papers, it has two or more names parted by commas, semicolons
   or tabs, there are other rankings, and none of its names is in any of them. Remove it, or if it's a
@@ -124,9 +125,9 @@ a surplus that's shared among all of the winner's papers, at a value rounded dow
   recount's. No set that's tried has more papers than you'd challenge.
 - With at most 2,000 different rankings, each is tried with one of its papers, with two, and so on up
   to the number that you'd challenge. So no single paper goes untried. The sets that are picked as
-  likely come before those. How well they're picked is only tested.
+  likely are tried first. How well they're picked is only tested.
 - Each round lists only challenges that were found for it. They include the smallest, and the
-  smallest that changes a seat.
+  smallest that changes a seat. Keeping just those as the search goes on is only tested.
 
 **Proved** of the record that's saved:
 

@@ -15,14 +15,18 @@ margins decide it. It's a web page with no server, written in Stet, whose pages 
   refused, with the reason.
 - **Call the next round** by pressing the column whose papers should move. *Show me* (S) makes one
   move for you, *Finish round* (F) makes the rest, and the numbered buttons go to any round.
-- **See where to look.** The list beside the table has the close rounds. It names the papers whose
-  loss would change the order of elimination or a seat, and shows the recount without them.
+- **See where to look.** The list beside the table has the close rounds. It names the papers that
+  would change the order of elimination or a seat, and shows the recount. Choose the kind of
+  challenge, which is remembered: ruling papers out, rereading them with their first two choices
+  swapped, or admitting rejected ones that have a first choice. Papers with a ruling are left out.
   Challenges appear as they're found, with the likeliest papers tried first, and the list says that
   it's still looking until the search ends. A recount that you've opened stays as it is meanwhile. A
-  new contest or number of papers starts the search again, and closes any recount.
+  new contest, ruling, kind or number of papers starts the search again, and closes its recount.
+- **Challenge papers yourself.** Press the number of papers under any column, and then *Challenge*
+  beside some that are marked alike. See "Challenges and rulings", below.
 - **Paste your own ballots,** one ranking to a line, as in `12 x Ann > Bob > Cat`. A spreadsheet with
   names across the top and preference numbers below works too. The table takes up to 24 candidates
-  and 10,000,000 papers. The three samples are made up.
+  and 10,000,000 papers, valid and rejected together. The three samples are made up.
 - **Or open a file.** Its name, without the ending and cut to 60 characters, becomes the title, unless
   the title is one that you've typed since you opened the form.
 - **Put a name that holds a comma in double quotes,** as in `4 x "SMITH, Ann" > "JONES, Bob"`. Headings
@@ -32,10 +36,13 @@ margins decide it. It's a web page with no server, written in Stet, whose pages 
 
 With up to ten candidates in a window 1440 wide, a name of up to 20 characters is whole at the head of
 its column, on the papers and in the chart. Longer ones wrap, except in the chart, which cuts them.
+Where Exhausted and Rejected don't fit beside the candidates, they share a low strip below them. The
+count sheet scrolls to its latest round, and keeps the names in view.
 
-The count is saved in the browser and shared by its tabs. Undo goes back through the last 200 moves
-and changes of contest, until the page is reloaded or another tab makes a move. If saved ballots
-can't be counted, the page says so and shows a sample, and keeps them in the form to be mended.
+The count and its rulings are saved in the browser and shared by its tabs. Undo goes back through the
+last 200 moves, rulings, withdrawals and changes of contest, until the page is reloaded or another tab
+makes a move. If saved ballots can't be counted, the page says so and shows a sample, and keeps them
+in the form to be mended.
 
 **Samples never cost you your last contest.** The form offers the last one of your own that you
 started, beside the samples, with its title, seats and ballots. Its count starts afresh. A contest is
@@ -46,8 +53,31 @@ If Clear, a sample, your last contest or a file replaces ballots that you've typ
 back what I typed* restores the title, seats and ballots. If that happens again, each earlier draft
 has a button too. They all go when the form closes, and a reload loses ballots that weren't counted.
 
+## Challenges and rulings
+
+- Rejected papers have a column of their own, when there are any, which lists them as marked. They
+  have no value, and no parcel goes there. The quota and each round's sum use only the valid papers.
+- Any number of valid papers that are marked alike can be **ruled out,** which makes them rejected, or
+  **reread** as another ranking. Rejected ones can be **admitted** with a ranking, which starts from
+  their marks up to the break. A ranking has one or more of the candidates, and none twice.
+- The recount comes first. It gives its quota, and says whether and how the order of elimination and
+  the seats change. Nothing else changes until you **uphold** it, as you can a listed challenge too.
+- That makes it a ruling, and the count restarts with the papers as ruled. Later challenges are
+  measured against that count. The page lists your rulings, and says how the winners differ from
+  those with none. You can **withdraw** any one, which also restarts the count.
+- A paper has one ruling at most. A challenge to more papers than are free of rulings is refused, and
+  so is a ruling or a withdrawal that would leave no valid paper.
+- Rulings never alter the pasted ballots or the candidates' order. A count that's started from the
+  form has none, and the form warns you if that drops any.
+
 ## How ballots are read
 
+- **A misnumbered paper counts up to the break.** A spreadsheet's row keeps its choices before the
+  first number that's skipped or repeated, and 0 is no mark. A ranking keeps those before the first
+  names that are joined by `=`.
+- **A paper with no first choice is rejected.** So is a ranking or a row that follows `Rejected:` on its
+  line, though its marks are kept. All of their names are read as usual, as are those after a break,
+  and other mistakes are still refused. A contest needs a valid paper.
 - Names are parted by arrows, commas, semicolons or tabs. The arrows `>`, `›`, `→` and `->` are one
   kind of mark. A ranking or a `Candidates:` line that parts its names by more than one kind is
   refused. A mark before the first name, such as the one after a number of papers, doesn't count, and
@@ -173,9 +203,6 @@ The owner has settled these.
   another candidate, and so is a heading that the rule above can't catch. The form lists whom it
   found and how many papers, so read that before you start.
 - Of your own contests, only the last is kept.
-- A challenged paper is one that's ruled out altogether, which can also lower the quota. A paper
-  that's read as another ranking, or a rejected one that's let back in, isn't considered. A paper that
-  moves from one rival to the other would close a gap twice as fast.
 - **The search can miss a challenge.** It tries the papers of the candidates just above each margin,
   and some of each candidate's first choices. If there are at most 2,000 different rankings, it also
   tries each ranking by itself, which takes some seconds near that limit, and up to a minute with 24
@@ -188,8 +215,7 @@ The owner has settled these.
 - A tie that no earlier round parts goes by the order of the candidates, where a real count would
   draw lots. Without a `Candidates:` line, that's the order in which they first appear, so sorting the
   same ballots differently can change a winner.
-- A line that can't be read stops the count until it's mended, and so do equal or skipped preference
-  numbers. A real count would reject such a paper, or use the numbers before the slip.
+- A line that can't be read stops the count until it's mended.
 - The page prints names without quotes. Even in quotes, a name can't hold `=`, or begin with a digit,
   `-`, `+`, `.`, or `#` and a space.
 

@@ -2,7 +2,7 @@
 import unicode
 import ./lines { Mistake }
 
-pub type Separator = arrow | comma | semicolon | tab
+pub type Separator = arrow | comma | semicolon | tab | equals
 
 // The last cell of a line has no separator after it.
 pub data Cell { text: Text, ended_by: Separator? }
@@ -11,11 +11,19 @@ pub data Cell { text: Text, ended_by: Separator? }
 const long_arrows: List<Text> = ["->", "›", "→"]
 const quotes = ascii_set("\"")
 
-// With `only`, the other separators are ordinary text.
+// An = is ordinary text here. With `only`, so are the other separators.
 pub fn cells_of(line: Str, only: Separator? = none) -> List<Cell> {
+  if only is some(separator) { return cut_at(line, [separator]) }
+  cut_at(line, [:arrow, :comma, :semicolon, :tab])
+}
+
+// In a ranking, an = parts names too.
+pub fn cells_of_ranking(line: Str) -> List<Cell> { cut_at(line, Separator.all) }
+
+fn cut_at(line: Str, separators: [Separator]) -> List<Cell> {
   var cells = List<Cell>(), rest = line
   loop {
-    (text, ending) = first_cell(rest, only)
+    (text, ending) = first_cell(rest, separators)
     cells.push(Cell { text, ended_by: ending?.separator })
     rest = rest[(ending?.end else return cells)..]
   }
@@ -24,8 +32,8 @@ pub fn cells_of(line: Str, only: Separator? = none) -> List<Cell> {
 // A separator, and the bytes that it takes up.
 data Found { separator: Separator, start: Size, end: Size }
 
-fn first_cell(text: Str, only: Separator?) -> (Text, Found?) {
-  ending = find_separator(text, 0, only)
+fn first_cell(text: Str, separators: [Separator]) -> (Text, Found?) {
+  ending = find_separator(text, 0, separators)
   plain = unicode.trim(text[..ending?.start else text.size])
   if quoting_of(plain) is some(quoting) {
     opening = text.find_bytes(quoting.opening) else panic("the cell begins with a quote")
@@ -33,7 +41,7 @@ fn first_cell(text: Str, only: Separator?) -> (Text, Found?) {
     closing = closing_quote(text, start, quoting)
     if quoting == :curly and text[start..closing].contains("“") { fail Mistake.unclosed_quote }
     end = closing + quoting.closing.size
-    next = find_separator(text, end, only)
+    next = find_separator(text, end, separators)
     if unicode.trim(text[end..next?.start else text.size]).is_empty() {
       doubled = quoting.closing.repeat(2)
       return (unicode.trim(text[start..closing]).replace(doubled, quoting.closing), next)
@@ -68,10 +76,10 @@ fn closing_quote(text: Str, from: Size, quoting: Quoting) -> Size {
   }
 }
 
-fn find_separator(text: Str, from: Size, only: Separator?) -> Found? {
+fn find_separator(text: Str, from: Size, separators: [Separator]) -> Found? {
   for start in from..text.size {
     (separator, size) = separator_at(text, start) else continue
-    if only is none or only == separator { return Found { separator, start, end: start + size } }
+    if separators.has(separator) { return Found { separator, start, end: start + size } }
   }
 
   none
@@ -84,6 +92,7 @@ fn separator_at(text: Str, at: Size) -> (Separator, Size)? {
     ',' => (:comma, 1)
     ';' => (:semicolon, 1)
     '\t' => (:tab, 1)
+    '=' => (:equals, 1)
     '-' | 0xe2 => (:arrow, (try long_arrows.first_where(it => text[at..].starts_with(it))).size)
     else => none
   }

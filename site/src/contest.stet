@@ -1,4 +1,5 @@
 // An election as it stands before the count: who is standing, for how many seats, on which papers.
+import ./preferences { Marks }
 import ./votes { Thousandths, one_vote }
 
 pub const max_papers = 10_000_000
@@ -11,7 +12,8 @@ pub type Candidate = Size
 // Some papers that are all marked alike. The ranking has the voter's first choice first.
 pub data Ballot { ranking: List<Candidate>, papers: Papers }
 
-pub data Contest { names: List<Text>, seats: Size, ballots: List<Ballot> }
+// The ballots are the valid papers. The rejected ones take no part in the count.
+pub data Contest { names: List<Text>, seats: Size, ballots: List<Ballot>, rejected: Map<Marks, Papers> = Map() }
   where 1 <= seats < names.size and ballots.all(ballot => is_valid(ballot, names.size))
 
 fn is_valid(ballot: Ballot, candidates: Size) -> Bool {

@@ -7,7 +7,7 @@ import ./lines {
 }
 import ./spelling { key_of }
 
-// How a line was read.
+// How a line was read. Its ranking has every name as it was written, even after a break.
 pub data Taken { line: Size, ranking: List<Candidate>, may_open_with_sign: Bool }
 
 // A name such as "SMITH, Ann", whose parts have been read as candidates too.
@@ -37,7 +37,7 @@ pub fn first_row_number(rankings: [Line]) -> Size? {
 
 // The names on lines that are refused count too, since a heading's can use up the room for theirs.
 pub fn looks_like_heading(first: Line, others: [Line]) -> Bool {
-  if others.is_empty() or not is_row_of_names(first.text) { return false }
+  if others.is_empty() or first.is_rejected or not is_row_of_names(first.text) { return false }
   keys = (cells_after_number(first.text) catch _ { return false }).map(cell => key_of(cell.text))
   var seen = Set<Text>()
   for line in others {

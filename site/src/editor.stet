@@ -209,6 +209,8 @@ view Formats() {
     <pre>"Candidates: Ann, Bob, Cat"</pre>
     <p>"Or paste a spreadsheet with names across the top and a paper in each row."</p>
     <pre>"Ann, Bob, Cat\n2,   1,   3"</pre>
+    <p>"A paper counts up to a tie or a skipped number. With no first choice, it's rejected."</p>
+    <pre>"Ann > Bob = Cat\nRejected: 4 x Cat > Ann"</pre>
   </div>
 }
 
@@ -221,24 +223,32 @@ view Verdict() {
       <p class="danger">"Line {problem.line}: {explain(problem.mistake)}"</p>
     }
     match @obstacle {
-      none => {
-        papers = papers_in_words(@reading.ballots.sum(ballot => ballot.papers))
-        <p class="success">
-          "{papers} for {@reading.names.size} candidates: {in_series(@reading.names)}."
-        </p>
-      }
+      none => <p class="success">
+        "{papers_read(@reading)} for {@reading.names.size} candidates: {in_series(@reading.names)}."
+      </p>
       some(:unread_lines) => if problems.size > most_problems_shown {
         <p class="danger">
           "And {(problems.size - most_problems_shown).with_noun("more line", "more lines")}."
         </p>
       }
       some(:no_papers) => <p>"Paste some ballots to count."</p>
+      some(:all_rejected) => <p class="danger">
+        "There are {papers_read(@reading)}. A count needs a valid paper."
+      </p>
       some(:one_candidate) => <p class="danger">"A contest needs at least two candidates."</p>
       some(:seats(most)) => <p class="danger">
         "There has to be at least 1 seat, and fewer seats than the {most + 1} candidates."
       </p>
     }
   </div>
+}
+
+fn papers_read(reading: Reading) -> Text {
+  valid = reading.ballots.sum(ballot => ballot.papers)
+  rejected = reading.rejected.values().sum()
+  if reading.cut_short == 0 and rejected == 0 { return papers_in_words(valid) }
+  "{valid.with_noun("valid paper", "valid papers")} ({reading.cut_short.with_commas()} cut short)"
+    + " and {rejected.with_commas()} rejected"
 }
 
 fn marks_for(problems: [Problem], text: Str) -> List<Mark> {

@@ -387,3 +387,35 @@ test "a file's title has all of its name but the ending, up to 60 characters" {
   tab.type(css("input[type=file]"), "unread.csv")
   expect tab.value("Contest") == "é".repeat(60)
 }
+
+test "a spreadsheet's misnumbered rows count up to the break" {
+  rows = "Ann,Bob,Cat\n1,2,3\n1,2,2\n1,,3\n2,1,\n0,1,0\n3,1,2\n2,4,1\n1,1,2\n,2,3\n0,0,0"
+  tab = open_editor()
+  paste(tab, "{rows}\n1,yes,2", "1")
+  expect verdict(tab)
+    == ["Line 12: Number the choices 1, 2, 3 and so on, and leave the rest blank or 0."]
+  tab.type("Ballots", "{rows}\n,,")
+  expect verdict(tab)
+    == ["7 valid papers (3 cut short) and 3 rejected for 3 candidates: Ann, Bob, Cat."]
+  tab.click("Start the count")
+  expect tab.texts(css(".legend")) == ["Quota 4"] and votes_in(tab) == "3.000 3.000 1.000 0.000"
+  tab.click("Finish round")
+  expect votes_in(tab) == "4.000 3.000 0.000 0.000"
+  expect tab.texts(css("#result")) == ["Ann is elected."]
+}
+
+test "rankings count up to a tie, and a count needs a valid paper" {
+  tab = open_editor()
+  paste(tab, "Ann = Bob", "1")
+  expect verdict(tab)
+    == ["There are 0 valid papers (0 cut short) and 1 rejected. A count needs a valid paper."]
+  expect tab.is_disabled("Start the count")
+  tab.type("Ballots", "3 x Ann > Bob = Cat\n4 x Bob\n2 x Cat\n5 x Ann = Cat > Bob")
+  expect verdict(tab)
+    == ["9 valid papers (3 cut short) and 5 rejected for 3 candidates: Ann, Bob, Cat."]
+  tab.click("Start the count")
+  tab.click("Go to the end of round 3")
+  expect tab.texts(css("#sheet th"))[2..] == ["2. Cat out", "3. Ann out"]
+  expect tab.texts(css(".legend")) == ["Quota 5"] and votes_in(tab) == "0.000 4.000 0.000 5.000"
+  expect tab.texts(css("#result")) == ["Bob is elected."]
+}

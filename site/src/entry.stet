@@ -7,16 +7,17 @@ pub data Entry { title: Text, seats: Int, ballots: Text }
 pub Entry is Json
 
 // Why an entry can't be counted.
-pub type Obstacle = unread_lines | no_papers | one_candidate | seats(most: Size)
+pub type Obstacle = unread_lines | no_papers | all_rejected | one_candidate | seats(most: Size)
 
 pub fn Entry.contest(self) -> Contest { contest_from(read_ballots(@ballots), @seats) }
 
 pub fn contest_from(reading: Reading, seats: Int) -> Contest {
   if not reading.problems.is_empty() { fail Obstacle.unread_lines }
-  if reading.ballots.is_empty() { fail Obstacle.no_papers }
+  if reading.ballots.is_empty() and reading.rejected.is_empty() { fail Obstacle.no_papers }
+  if reading.ballots.is_empty() { fail Obstacle.all_rejected }
   if reading.names.size < 2 { fail Obstacle.one_candidate }
   if not (1 <= seats < reading.names.size) { fail Obstacle.seats(reading.names.size - 1) }
-  Contest { names: reading.names, seats, ballots: reading.ballots }
+  Contest { names: reading.names, seats, ballots: reading.ballots, rejected: reading.rejected }
 }
 
 const book_club_ballots: Str = embed "samples/book_club.txt"

@@ -1,6 +1,7 @@
 // The parts of one line of pasted ballots.
-import ./cells { Cell, Separator, cells_of, starts_with_quote, starts_with_separator }
-import ./contest { Candidate, Papers }
+import ./cells { Cell, Separator, cells_of, cells_of_ranking, starts_with_quote, starts_with_separator }
+import ./contest { Papers }
+import ./preferences { Preference }
 import ./spelling { key_of }
 
 pub type Mistake =
@@ -13,7 +14,8 @@ pub type Mistake =
   | heading
   | unclosed_quote
   | mixed_separators
-  | equal_ranks
+  | stray_equals
+  | nothing_rejected
   | repeated(Text)
   | unknown(Text)
   | late_list
@@ -25,8 +27,8 @@ pub type Mistake =
   | too_many_papers
   | too_many_candidates
 
-// Lines count from 1.
-pub data Line { number: Size, text: Text }
+// Lines count from 1. If one begins with "Rejected:", its text is what follows that.
+pub data Line { number: Size, text: Text, is_rejected: Bool }
 pub data Problem { line: Size, mistake: Mistake }
 
 const digits = ascii_set("0123456789")
@@ -44,15 +46,38 @@ pub fn is_note(line: Str) -> Bool {
   rest != text and (rest.is_empty() or rest.starts_with(" "))
 }
 
-// What follows "Candidates:", if the line begins with that.
-pub fn listed_in(line: Str) -> Str? {
+fn after_label(line: Str, key: Str) -> Str? {
   (label, rest) = line.cut(':')
-  if rest is not none and key_of(label) == "candidates" { rest } else { none }
+  if rest is not none and key_of(label) == key { rest } else { none }
 }
 
-// The names in a ranking, or in a list of candidates.
-pub fn names_in(line: Str) -> List<Text> {
-  cells = cells_of(line)
+pub fn Line.new(number: Size, text: Str) -> Line {
+  paper = after_label(text, "rejected")
+  Line { number, text: paper else text, is_rejected: paper is not none }
+}
+
+// What follows "Candidates:", if the line begins with that.
+pub fn listed_in(line: Str) -> Str? { after_label(line, "candidates") }
+
+// The names in a list of candidates.
+pub fn names_in(line: Str) -> List<Text> { names_parted_alike(cells_of(line)) }
+
+// The names in a ranking, each with its place from 1. Those that are joined by = share a place.
+pub fn choices_in(line: Str) -> (List<Text>, List<Int>) {
+  cells = cells_of_ranking(line)
+  var places = List<Int>(), place = 1
+  for at, cell in cells {
+    is_tied = cell.ended_by == :equals
+    if is_tied and not (is_filled(cell) and is_filled(cells[at + 1])) { fail Mistake.stray_equals }
+    if not is_filled(cell) { continue }
+    places.push(place)
+    if not is_tied { place += 1 }
+  }
+
+  (names_parted_alike(cells), places)
+}
+
+fn names_parted_alike(cells: [Cell]) -> List<Text> {
   names = names_among(cells)
 
   // A separator before the first name or after the last doesn't part any.
@@ -64,7 +89,11 @@ pub fn names_in(line: Str) -> List<Text> {
 
 fn is_filled(cell: Cell) -> Bool { not cell.text.is_empty() }
 
-fn is_mixed(cells: [Cell]) -> Bool { cells.any(cell => cell.ended_by != cells[0].ended_by) }
+// An = goes with any other mark.
+fn is_mixed(cells: [Cell]) -> Bool {
+  first = cells.first_where(cell => cell.ended_by != :equals) else return false
+  cells.any(cell => cell.ended_by != :equals and cell.ended_by != first.ended_by)
+}
 
 fn has_blank_before_text(cells: [Cell]) -> Bool {
   cells.find_last_where(is_filled) is some(last) and not cells[..last].all(is_filled)
@@ -79,7 +108,7 @@ fn names_among(cells: [Cell]) -> List<Text> {
 
     // This candidate's papers would be passed over wherever the name began a line.
     if is_note(name) { fail Mistake.not_a_name(name) }
-    if name.has('=') { fail Mistake.equal_ranks }
+    if name.has('=') { fail Mistake.stray_equals }
   }
 
   names
@@ -99,7 +128,7 @@ pub fn split_copies(line: Str) -> (Papers, Str) {
 
   names = after_times_sign(rest.trim_start()) else rest
   if names == rest and not (rest.is_empty() or rest[0] == ' ' or starts_with_separator(rest)) {
-    fail Mistake.not_a_name(cells_of(line.trim())[0].text)
+    fail Mistake.not_a_name(cells_of_ranking(line.trim())[0].text)
   }
 
   if number.to_int() == 0 { fail Mistake.no_copies }
@@ -115,7 +144,7 @@ fn after_times_sign(text: Str) -> Str? {
   // An x may also begin a name, or be one.
   rest = text.strip_prefix("x") else try text.strip_prefix("X")
   if not (rest.starts_with(" ") or starts_with_quote(rest)) { return none }
-  if is_filled(cells_of(rest)[0]) { rest } else { none }
+  if is_filled(cells_of_ranking(rest)[0]) { rest } else { none }
 }
 
 // In "12,x,Ann", the x is read as the first choice, but may be a times sign. An arrow after it
@@ -123,7 +152,7 @@ fn after_times_sign(text: Str) -> Str? {
 pub fn may_open_with_sign(line: Str) -> Bool {
   (number, rest) = split_number(line)
   if number.is_empty() or after_times_sign(rest.trim_start()) is not none { return false }
-  first = cells_of(rest).first_where(is_filled) else return false
+  first = cells_of_ranking(rest).first_where(is_filled) else return false
   first.text.cut(' ').0 is "x" | "X" | "×" | "*" | ":" and first.ended_by != :arrow
 }
 
@@ -138,14 +167,15 @@ pub fn bare_number(line: Str) -> Str? {
 
 // Two or more names with no number of papers, parted as a spreadsheet's cells are.
 pub fn is_row_of_names(line: Str) -> Bool {
-  filled = (cells_of(line) catch _ { return false }).filter(is_filled)
+  cells = cells_of_ranking(line) catch _ { return false }
+  filled = cells.filter(cell => is_filled(cell) and cell.ended_by != :equals)
   split_number(line).0.is_empty() and filled.size >= 2 and filled[0].ended_by != :arrow
 }
 
 // The cells that would hold a ranking's names, whether or not they can all be names.
 pub fn cells_after_number(line: Str) -> List<Cell> {
   (number, rest) = split_number(line)
-  cells_of(if number.is_empty() { rest } else { after_times_sign(rest.trim_start()) else rest })
+  cells_of_ranking(if number.is_empty() { rest } else { after_times_sign(rest.trim_start()) else rest })
     .filter(is_filled)
 }
 
@@ -178,8 +208,8 @@ pub fn names_above_grid(line: Str) -> List<Text> {
   names_in(line)
 }
 
-// Turns a grid's row, such as "2,,1", into a ranking.
-pub fn order_of_numbers(line: Str, separator: Separator?, candidates: Size) -> List<Candidate> {
+// The numbers in a grid's row, such as "2,,1". A 0 is no mark.
+pub fn numbers_in(line: Str, separator: Separator?, candidates: Size) -> List<Preference> {
   cells = cells_of(line.trim_end(), only: separator)
 
   // A tab beside a comma may end a blank cell, or may only line the row up.
@@ -187,17 +217,14 @@ pub fn order_of_numbers(line: Str, separator: Separator?, candidates: Size) -> L
     fail Mistake.uncertain_column
   }
 
-  var marks = List<(Int, Candidate)>()
+  var marks = List<Preference>()
   for candidate, cell in cells {
     if not is_filled(cell) { continue }
     if candidate >= candidates { fail Mistake.too_many_cells }
-    marks.push((cell.text.to_int() else fail Mistake.bad_numbers, candidate))
+    number = cell.text.to_int() else fail Mistake.bad_numbers
+    if number < 0 { fail Mistake.bad_numbers }
+    if number > 0 { marks.push(Preference { number, candidate }) }
   }
 
-  marks.sort()
-  for at, mark in marks {
-    if mark.0 != at + 1 { fail Mistake.bad_numbers }
-  }
-
-  marks.map(mark => mark.1)
+  marks
 }

@@ -4,16 +4,24 @@ import ./cells { Separator }
 import ./contest { Ballot, Candidate, Papers, max_papers }
 import ./doubts { Taken, doubts, first_row_number, looks_like_heading }
 import ./lines {
-  Line, Mistake, Problem, has_only_blanks, headings_in, is_note, is_row_of_numbers, lines_in,
-  listed_in, may_open_with_sign, names_above_grid, names_in, order_of_numbers, separator_of_grid,
-  split_copies,
+  Line, Mistake, Problem, choices_in, has_only_blanks, headings_in, is_note, is_row_of_numbers,
+  lines_in, listed_in, may_open_with_sign, names_above_grid, names_in, numbers_in,
+  separator_of_grid, split_copies,
 }
+import ./preferences { Marks, Preference, in_order, up_to_break }
 import ./spelling { as_seen, key_of }
 
 pub const max_candidates = 24
 
 // The names and ballots can't be relied on until there are no problems.
-pub data Reading { names: List<Text>, ballots: List<Ballot>, problems: List<Problem> }
+pub data Reading {
+  names: List<Text>,
+  ballots: List<Ballot>,
+  // How many of the valid papers had marks after a break.
+  cut_short: Size,
+  rejected: Map<Marks, Papers>,
+  problems: List<Problem>,
+}
 
 type Reader {
   names: List<Text> = [],
@@ -24,18 +32,20 @@ type Reader {
   // A grid's headings decide what parts the cells below them.
   separator: Separator? = none,
   piles: Map<List<Candidate>, Papers> = Map(),
+  rejected: Map<Marks, Papers> = Map(),
   papers: Size = 0,
+  cut_short: Size = 0,
   taken: List<Taken> = [],
 }
 
 pub fn read_ballots(text: Str) -> Reading {
   lines = lines_with_content(text)
-  is_grid = lines.get(1) is some(second) and is_row_of_numbers(second.text)
+  is_grid = opens_grid(lines)
 
   // A line is refused for one reason, which is the last that's found.
   var reader = Reader {}, mistakes = Map<Size, Mistake>()
   for line in lines {
-    reader.read_line(line.text, line.number, is_grid) catch mistake {
+    reader.read_line(line, is_grid) catch mistake {
       mistakes[line.number] = mistake
 
       // Without its headings, nothing in a grid can be read.
@@ -56,30 +66,51 @@ pub fn read_ballots(text: Str) -> Reading {
 
   problems = mistakes.map((line, mistake) => Problem { line, mistake }).sorted_by(it => it.line)
   ballots = reader.piles.map((ranking, papers) => Ballot { ranking, papers })
-  Reading { names: reader.names, ballots, problems }
+  Reading {
+    names: reader.names,
+    ballots,
+    cut_short: reader.cut_short,
+    rejected: reader.rejected,
+    problems,
+  }
+}
+
+// A grid's first paper is a row of numbers. A "Rejected:" with nothing after it is no paper.
+fn opens_grid(lines: [Line]) -> Bool {
+  if lines.is_empty() or lines[0].is_rejected { return false }
+  lines[1..].first_where(it => not has_only_blanks(it.text)) is some(row) and is_row_of_numbers(row.text)
 }
 
 fn lines_with_content(text: Str) -> List<Line> {
   lines = lines_in(text)
   List
-    .filled_by(lines.size, at => Line { number: at + 1, text: as_seen(lines[at]) })
-    .filter(line => not has_only_blanks(line.text) and not is_note(line.text))
+    .filled_by(lines.size, at => Line(at + 1, as_seen(lines[at])))
+    .filter(line => line.is_rejected or not (has_only_blanks(line.text) or is_note(line.text)))
 }
 
-fn Reader.read_line(edit self, line: Str, number: Size, is_grid: Bool) {
-  if line.trim().starts_with("#") { fail Mistake.note_or_paper }
-  if listed_in(line) is some(names) {
+fn Reader.read_line(edit self, line: Line, is_grid: Bool) {
+  text = line.text
+  if line.is_rejected {
+    if has_only_blanks(text) or listed_in(text) is not none { fail Mistake.nothing_rejected }
+  } else if text.trim().starts_with("#") {
+    fail Mistake.note_or_paper
+  }
+
+  if listed_in(text) is some(names) {
     @list_candidates(if is_grid { names_above_grid(names) } else { names_in(names) })
   } else if is_grid and not @is_list_closed {
-    @separator = separator_of_grid(line)
-    @list_candidates(headings_in(line, @separator))
+    @separator = separator_of_grid(text)
+    @list_candidates(headings_in(text, @separator))
   } else if is_grid {
-    @add(order_of_numbers(line, @separator, @names.size), 1)
+    @add(numbers_in(text, @separator, @names.size), 1, line.is_rejected)
   } else {
-    (copies, names) = split_copies(line)
-    ranking = @ranking_of(names_in(names))
-    @add(ranking, copies)
-    @taken.push(Taken { line: number, ranking, may_open_with_sign: may_open_with_sign(line) })
+    (copies, choices) = split_copies(text)
+    (names, places) = choices_in(choices)
+    ranking = @ranking_of(names)
+    numbers =
+      List.filled_by(ranking.size, at => Preference { number: places[at], candidate: ranking[at] })
+    @add(numbers, copies, line.is_rejected)
+    @taken.push(Taken { line: line.number, ranking, may_open_with_sign: may_open_with_sign(text) })
   }
 }
 
@@ -111,10 +142,17 @@ fn Reader.candidate_named(edit self, name: Str) -> Candidate {
   @names.size - 1
 }
 
-fn Reader.add(edit self, ranking: List<Candidate>, copies: Papers) {
+fn Reader.add(edit self, numbers: [Preference], copies: Papers, is_rejected: Bool) {
   if @papers + copies > max_papers { fail Mistake.too_many_papers }
-  @piles[ranking] = (@piles.get(ranking).map(papers => Int(papers)) else 0) + copies
   @papers += copies
+  marks = in_order(numbers)
+  ranking = up_to_break(marks)
+  if is_rejected or ranking.is_empty() {
+    @rejected[marks] = (@rejected.get(marks).map(papers => Int(papers)) else 0) + copies
+  } else {
+    @piles[ranking] = (@piles.get(ranking).map(papers => Int(papers)) else 0) + copies
+    if ranking.size < marks.size { @cut_short += copies }
+  }
 }
 
 pub fn explain(mistake: Mistake) -> Text {
@@ -130,14 +168,15 @@ pub fn explain(mistake: Mistake) -> Text {
     :heading => "This looks like a heading. Remove it, or else list the candidates first."
     :unclosed_quote => "A name opens with a quote, and has none to close it."
     :mixed_separators => "These names are parted by more than one kind of mark. Put quotes round a name that holds a comma, as in \"SMITH, Ann\"."
-    :equal_ranks => "Choices can't be ranked equally. Put > between them."
+    :stray_equals => "An = can only join two names in a ranking, as in Ann > Bob = Cat."
+    :nothing_rejected => "Put a ranking or a row after Rejected:, on the same line."
     :repeated(name) => "{name} appears twice."
     :unknown(name) => "{name} isn't in the list of candidates."
     :late_list => "The candidates can be listed only once, above the papers."
     :blank_heading => "Each column needs a candidate's name at its top."
     :uncertain_column =>
       "It isn't clear whose columns these numbers are in. Part them by one kind of mark."
-    :bad_numbers => "Number the choices 1, 2, 3 and so on, with no gaps or repeats."
+    :bad_numbers => "Number the choices 1, 2, 3 and so on, and leave the rest blank or 0."
     :too_many_cells => "There's a number here with no candidate above it."
     :no_copies => "The number of papers has to be at least 1."
     :too_many_papers => "The table holds at most {max_papers.with_commas()} papers."

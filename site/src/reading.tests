@@ -50,15 +50,15 @@ test "a list of candidates sets their order and catches misspellings" {
 
 test "a spreadsheet's grid has a paper in each row" {
   expect summary("Ann\tBob\tCat\n2\t\t1\n\t1\t\n\t\t\n2\t\t1") == ["2 Cat>Ann", "1 Bob"]
-  expect problems("Ann,Bob\n1,1\n1,3\n1,2,3\n1,x")
-    == [(2, :bad_numbers), (3, :bad_numbers), (4, :too_many_cells), (5, :bad_numbers)]
+  expect problems("Ann,Bob\n1,1\n1,3\n1,2,3\n1,x\n1,-2\n1=2")
+    == [(4, :too_many_cells), (5, :bad_numbers), (6, :bad_numbers), (7, :bad_numbers)]
   expect problems(",Ann,Bob\n1,2,3") == [(1, :blank_heading)]
 }
 
 test "each line that can't be read is reported, and not guessed at" {
-  expect problems("Ann > ann\nAnn = Bob\n0 x Ann\n1,200 x Ann\n1.5 x Ann\n-2 x Ann\n4:") == [
+  expect problems("Ann > ann\nAnn => Bob\n0 x Ann\n1,200 x Ann\n1.5 x Ann\n-2 x Ann\n4:") == [
     (1, :repeated("ann")),
-    (2, :equal_ranks),
+    (2, :stray_equals),
     (3, :no_copies),
     (4, :not_a_name("200 x Ann")),
     (5, :not_a_name("1.5 x Ann")),
@@ -477,4 +477,126 @@ test "a heading is named even if it leaves no room for the candidates" {
 test "a real paper isn't called a heading because the lines that share its names are refused" {
   other = each("Cat > Dan, Ann", "0 x Ann", `"Ann`, "Candidates: Cat")
   expect lines_refused("Ann,Bob\n{other}\nCat") == [2]
+}
+
+// Each paper as the number beside each candidate, with 0 for no mark.
+fn rejected_rows(reading: Reading) -> List<List<Int>> {
+  var rows = List<List<Int>>()
+  for marks, papers in reading.rejected {
+    var row = List.filled(reading.names.size, 0)
+    for mark in marks { row[mark.candidate] = mark.number }
+    rows.append(List.filled(papers, row))
+  }
+
+  rows.sorted()
+}
+
+type Written = Int where 0 <= it <= 4
+data Doubtful { numbers: [Written; 4], is_rejected: Bool }
+
+fn expect_to_count_up_to_break(text: Str, papers: [(List<Int>, Bool)]) {
+  var valid = List<List<Candidate>>(), rejected = List<List<Int>>(), cut_short = 0
+  for (row, is_rejected) in papers {
+    var kept = List<Candidate>()
+    while row.count(it => it == kept.size + 1) == 1 {
+      kept.push(row.find(kept.size + 1) else panic("it's there once"))
+    }
+
+    if is_rejected or kept.is_empty() {
+      rejected.push(row)
+    } else {
+      if row.any(it => it > kept.size) { cut_short += 1 }
+      valid.push(kept)
+    }
+  }
+
+  reading = read_ballots(text)
+  expect reading.problems == [] and one_by_one(reading.ballots) == valid.sorted()
+  expect reading.cut_short == cut_short and rejected_rows(reading) == rejected.sorted()
+}
+
+test "any row of numbers counts up to its break, or is rejected as marked" (
+  papers: List<Doubtful>,
+  parting: Parting,
+) {
+  rows = papers.map(paper => (paper.numbers.map(it => Int(it)), paper.is_rejected))
+  var text = ["A", "B", "C", "D"].join(parting.written)
+  for at, (row, is_rejected) in rows {
+    cells = row.map(it => if it == 0 and at % 2 == 0 and row.sum() > 0 { "" } else { "{it}" })
+    text.add("\n{if is_rejected { "Rejected: " } else { "" }}{cells.join(parting.written)}")
+  }
+
+  if not rows.is_empty() { expect_to_count_up_to_break(text, rows) }
+}
+
+test "any ranking counts up to its first tie, or is rejected as marked" (
+  papers: List<Doubtful>,
+  parting: Parting,
+) {
+  names = ["Ann", `"LEE, Bob"`, "“LI; Cat”", "X"]
+  equals = each("=", " = ")
+  var text = "Candidates: {names.join(", ")}", rows = List<(List<Int>, Bool)>()
+  for paper in papers {
+    places = Set.of(paper.numbers.filter(it => it > 0)).keys().sorted()
+    if places.is_empty() { continue }
+    tied = places.map(
+      place => [3, 0, 2, 1]
+        .filter(it => paper.numbers[it] == place)
+        .map(it => names[it])
+        .join(equals)
+    )
+    text.add(
+      "\n{if paper.is_rejected { " REJECTED:" } else { "" }}2 x {tied.join(parting.written)}"
+    )
+    row = paper.numbers.map(it => places.find(it).map(at => Int(at) + 1) else 0)
+    rows.append(List.filled(2, (row, paper.is_rejected)))
+  }
+
+  expect_to_count_up_to_break(text, rows)
+}
+
+test "the names after a break or on a rejected paper are read as usual" {
+  expect read_ballots("Rejected: Dan\nAnn > Cat = Bob > Eve").names
+    == ["Dan", "Ann", "Cat", "Bob", "Eve"]
+  expect problems(
+    "Ann > Bob > Ann\nAnn > Bob = Cat > ann\nRejected: Bob = Bob\nAnn = Bob > Cat, Dan"
+  ) == [(1, :repeated("Ann")), (2, :repeated("ann")), (3, :repeated("Bob")), (4, :mixed_separators)]
+  expect problems("Candidates: Ann, Bob\nAnn > Bob = Dan\nRejected: Dan")
+    == [(2, :unknown("Dan")), (3, :unknown("Dan"))]
+  expect lines_refused("\"LEE, Cat\"\nRejected: LEE, Cat\nAnn = LEE, Cat") == [2, 3]
+}
+
+test "an = that doesn't join two names in a ranking is refused" {
+  line = each(
+    "=",
+    "Ann =",
+    "= Ann",
+    "2 = Ann",
+    "Ann == Bob",
+    "Ann >= Bob",
+    `"Ann = Bob"`,
+    "Candidates: Ann = Bob",
+    "Ann = Bob,Cat\n1,2",
+  )
+  expect problems(line) == [(1, :stray_equals)]
+}
+
+test "Rejected: isn't a heading for the lines below it" {
+  expect problems("Ann\nRejected:\nBob") == [(2, :nothing_rejected)]
+  expect problems("Ann,Bob\n1,2\nRejected:,\n2,1") == [(3, :nothing_rejected)]
+  expect problems("Rejected: Candidates: Ann, Bob") == [(1, :nothing_rejected)]
+  expect lines_refused("Rejected: Ann,Bob\n1,2") == [2]
+}
+
+test "doubtful papers don't hide row numbers, or make a paper look like a heading" {
+  expect problems("1,Ann\nRejected: 2,Bob\n3,Ann = Bob") == [(1, :row_numbers)]
+  expect problems("First,Second\nRejected: Ann\nBob = Cat") == [(1, :heading)]
+  expect problems(
+    each("Ann,Bob\nRejected: Ann", "Ann,Bob\nCat = Bob", "Ann = Bob\nCat", "Rejected: Ann,Bob\nCat")
+  ) == []
+}
+
+test "the limit on papers covers the rejected ones" {
+  expect problems("9999999 x Ann\nRejected: Bob") == []
+  expect problems("Rejected: 9999999 x Ann\nBob\nAnn = Bob") == [(3, :too_many_papers)]
 }

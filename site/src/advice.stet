@@ -1,8 +1,9 @@
 // Puts margins and challenges into words for a scrutineer.
 import ./challenges { Challenge, Lookout }
-import ./commentary { listed }
+import ./commentary { in_series, listed }
 import ./contest { Candidate }
 import ./margins { Margin }
+import ./preferences { Preference }
 import ./votes { Thousandths, in_words }
 
 pub fn margin_in_words(margin: Margin, gap: Thousandths, names: [Text]) -> Text {
@@ -23,6 +24,26 @@ pub fn margin_in_words(margin: Margin, gap: Thousandths, names: [Text]) -> Text 
 
 pub fn marks_of(ranking: [Candidate], names: [Text]) -> Text {
   ranking.map(choice => names[choice]).join(" › ")
+}
+
+// A rejected paper is written as a ranking, unless that would hide a skipped number.
+pub fn as_marked(marks: [Preference], names: [Text]) -> Text {
+  if marks.is_empty() { return "No marks" }
+  var words = "", previous = 0
+  for mark in marks {
+    if mark.number - 1 > previous {
+      return in_series(marks.map(it => "{names[it.candidate]} ({it.number})"))
+    }
+
+    if previous > 0 {
+      words.add(if mark.number == previous { " = " } else { " › " })
+    }
+
+    words.add(names[mark.candidate])
+    previous = mark.number
+  }
+
+  words
 }
 
 pub fn consequence(challenge: Challenge, names: [Text]) -> Text {

@@ -33,7 +33,12 @@ view Masthead() {
     <p id="facts">
       <b>{session.entry.title}</b>
       " · {session.contest.seats.with_noun("seat", "seats")}"
-      " · {session.totals.cast.with_noun("paper", "papers")}"
+      if session.rejected == 0 {
+        " · {session.totals.cast.with_noun("paper", "papers")}"
+      } else {
+        " · {session.totals.cast.with_noun("valid paper", "valid papers")}"
+        " · {session.rejected.with_commas()} rejected"
+      }
       " · quota {brief(session.count.quota)}"
     </p>
     <div class="links">

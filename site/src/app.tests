@@ -1,5 +1,6 @@
 import test_tabs { css, open_tab, wait }
-import ./page_helpers { remark_in, votes_in }
+import ./helpers { mill_ward }
+import ./page_helpers { remark_in, store_ballots, votes_in }
 
 with test_tabs
 
@@ -125,4 +126,25 @@ test "whoever is still standing at the end is not elected" {
   tab.click("Go to the end of round 3")
   expect tab.texts(css(".standing"))
     == ["Elected", "Not elected", "Elected", "Eliminated", "No choices left"]
+}
+
+test "rejected papers have a column, but no value, no part in the quota and no parcels" {
+  tab = open_tab("/")
+  store_ballots(tab, 1, mill_ward)
+  expect tab.texts(css("#facts")) == ["Mine · 1 seat · 22 valid papers · 4 rejected · quota 12"]
+  expect tab.texts(css(".column h3")) == ["Ann", "Bob", "Cat", "Exhausted", "Rejected"]
+  expect tab.has_text(css("#rules"), "Divide the valid papers")
+    and tab.has_text(css("#rules"), "adds up to the number of valid papers")
+  expect tab.texts(css("#quota-sum")) == ["22 ÷ 2 gives a quota of 12"]
+  tab.click("Eliminate Cat")
+  tab.click(css("#column-4 h3"))
+  expect remark_in(tab) == "These papers are valid. No parcel goes to Rejected."
+  expect votes_in(tab) == "9.000 8.000 5.000 0.000"
+  expect tab.is_visible("Carry to Exhausted") and not tab.is_visible("Carry to Rejected")
+  tab.click("Carry to Bob")
+  expect tab.texts(css(".column .papers"))
+    == ["9 papers", "13 papers", "0 papers", "0 papers", "4 papers"]
+  expect tab.texts(css("#ledger")) == ["22.000 in the columns + 0.000 lost to rounding = 22"]
+  expect tab.texts(css("#sheet tbody tr:last-child .amount")) == ["22.000", "22.000"]
+  expect tab.texts(css("#result")) == ["Bob is elected."]
 }

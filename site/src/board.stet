@@ -15,7 +15,7 @@ pub type Refusal = not_waiting | already_elected | already_eliminated | not_next
 pub type Board {
   pub readonly bundles: List<Bundle>,
   pub readonly standings: List<Standing>,
-  // The number of papers that were cast.
+  // The number of valid papers that were cast.
   pub readonly cast: Size,
   // The value that has been lost to rounding so far.
   pub readonly lost: Thousandths,
@@ -25,6 +25,8 @@ pub type Board {
   claim every bundle in @bundles {
     if bundle.column is :candidate(holder) { holder < @standings.size }
   }
+  // No valid paper is ever among the rejected ones.
+  claim every bundle in @bundles { bundle.column != :rejected }
   // Every vote is on a paper, or kept by a winner, or shown as lost.
   claim @bundles.sum(bundle => bundle.worth()) + @standings.sum(standing => standing.kept()) + @lost
     == @cast * one_vote

@@ -101,7 +101,7 @@ header:has(.seated) { background: var(--brass) }
   pointer-events: none;
 }
 
-.votes {
+.votes, .no-votes {
   font-size: 1rem;
   font-weight: 700;
   font-variant-numeric: tabular-nums;
@@ -155,5 +155,5 @@ header:has(.seated) { background: var(--brass) }
   .columns-of-papers { grid-template-columns: repeat(auto-fit, minmax(max(4.5rem, var(--digits) * 0.5rem), 1fr)); gap: 0.3rem }
   .stack-of-piles { height: 3.5rem }
   .pile span { display: none }
-  .votes { font-size: 0.8rem }
+  .votes, .no-votes { font-size: 0.8rem }
 }

@@ -1,4 +1,5 @@
-// The columns on the table: one for each candidate, and one for exhausted papers.
+// The columns on the table: one for each candidate, one for exhausted papers, and one for any that
+// are rejected.
 import icons { Icon }
 import ./commentary { papers_in_words }
 import ./hand
@@ -32,6 +33,7 @@ pub view Columns() {
       <PaperColumn column={:candidate(candidate)}/>
     }
     <PaperColumn column={:exhausted}/>
+    if session.rejected > 0 { <PaperColumn column={:rejected}/> }
   </div>
 }
 
@@ -63,13 +65,17 @@ view PaperColumn(column: Column) {
   >
     <header>
       <h3 title={@name}>{@name}</h3>
-      <StandingLine standing={@standing}/>
+      <StandingLine column={column} standing={@standing}/>
     </header>
     <Stack column={column} kept={@standing?.kept() else 0}/>
-    <p class="votes">{exact(@tally.votes)}</p>
-    <PaperCount column={column} papers={@tally.papers}/>
+    if @tally is some(tally) {
+      <p class="votes">{exact(tally.votes)}</p>
+    } else {
+      <p class="no-votes" aria-hidden="true">"–"</p>
+    }
+    <PaperCount column={column} papers={@tally?.papers else session.rejected}/>
     <div class="action">
-      if not @is_source { <ColumnButton column={column}/> }
+      if not @is_source and column != :rejected { <ColumnButton column={column}/> }
     </div>
   </section>
 }
@@ -113,10 +119,10 @@ view ColumnButton(column: Column) {
   }
 }
 
-view StandingLine(standing: Standing?) {
+view StandingLine(column: Column, standing: Standing?) {
   <p class="standing" class.seated={standing?.has_seat() else false}>
     match standing {
-      none => "No choices left"
+      none => if column == :rejected { "No value" } else { "No choices left" }
       some(:continuing) => if session.count.is_over() { "Not elected" } else { "Continuing" }
       some(:eliminated) => "Eliminated"
       else => { <Icon name={icons.award}/> "Elected" }

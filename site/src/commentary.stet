@@ -105,6 +105,7 @@ pub fn why_not_carried(refusal: Refusal, waiting: Waiting, to: Column, names: [T
     :not_waiting => "That parcel has been carried already."
     :already_elected => "{name} is already elected, and takes no more papers."
     :already_eliminated => "{name} is eliminated, and takes no more papers."
+    :not_next_choice if to == :rejected => "These papers are valid. No parcel goes to Rejected."
     :not_next_choice if to == :exhausted => "The top paper still has a choice who is continuing."
     :not_next_choice if waiting.top.any(choice => to == :candidate(choice)) =>
       "The top paper ranks another continuing candidate above {name}."

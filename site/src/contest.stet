@@ -13,14 +13,20 @@ pub type Candidate = Size
 pub data Ballot { ranking: List<Candidate>, papers: Papers }
 
 // The ballots are the valid papers. The rejected ones take no part in the count.
-pub data Contest { names: List<Text>, seats: Size, ballots: List<Ballot>, rejected: Map<Marks, Papers> = Map() }
-  where 1 <= seats < names.size and ballots.all(ballot => is_valid(ballot, names.size))
+pub data Contest {
+  names: List<Text>,
+  seats: Size,
+  ballots: List<Ballot>,
+  rejected: Map<Marks, Papers> = Map(),
+} where 1 <= seats < names.size and ballots.all(ballot => is_valid(ballot, names.size))
 
 fn is_valid(ballot: Ballot, candidates: Size) -> Bool {
   ballot.ranking.all(choice => choice < candidates)
 }
 
 pub fn Contest.papers(self) -> Size { @ballots.sum(ballot => Int(ballot.papers)) }
+
+pub fn Contest.rejected_papers(self) -> Size { @rejected.values().sum(papers => Int(papers)) }
 
 // How many of these papers are marked with just this ranking.
 pub spec fn papers_marked(ballots: [Ballot], ranking: [Candidate]) -> Int {

@@ -118,3 +118,11 @@ pub fn Drawn.oddly_named(self, oddities: [Oddity]) -> Contest {
   for at, oddity in oddities { names[at % names.size].add(oddity.written) }
   Contest { ..contest, names: names.map(name => "{name}z") }
 }
+
+pub const mill_ward = """
+  Candidates: Ann, Bob, Cat
+  9 x Ann
+  8 x Bob > Cat
+  5 x Cat > Bob
+  Rejected: 4 x Cat > Ann
+  """

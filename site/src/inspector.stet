@@ -2,13 +2,13 @@
 import fields
 import extra/data_table { DataTable }
 import widgets/dialog
-import ./advice { marks_of }
+import ./advice { as_marked, marks_of }
 import ./commentary { papers_in_words }
 import ./papers { Column }
 import ./session
 import ./votes { exact, in_words }
 
-data Row { marks: Text, papers: Int, value: Int, round: Int }
+data Row { id: Int, marks: Text, papers: Int, value: Int, round: Int? }
 Row is fields.Fields
 
 var inspected: Column? = none
@@ -28,18 +28,23 @@ pub view Inspector() {
 
 view Papers(column: Column) {
   live rows = rows_in(column)
+  live is_rejected = column == :rejected
   live columns = [
-    data_table.column("marks", "Choices", cell_class: "wrap"),
+    data_table.column("marks", if @is_rejected { "Marks" } else { "Choices" }, cell_class: "wrap"),
     data_table.column("papers", "Papers", searchable: false),
-    data_table.column("value", "Value of each", searchable: false),
-    data_table.column("round", "Came in round", searchable: false),
+    data_table.column("value", "Value of each", hidden: @is_rejected, searchable: false),
+    data_table.column("round", "Came in round", hidden: @is_rejected, searchable: false),
   ]
-  live table = data_table.table(@rows, row => row.marks, @columns, default_sort: "-papers")
+  live table = data_table.table(@rows, row => "{row.id}", @columns, default_sort: "-papers")
 
   <dialog.Dialog class="inspector" aria-labelledby="inspector-title" on.close={@inspected = none}>
     <h2 id="inspector-title">
       "{column.name(session.names)}: {papers_in_words(@rows.sum(row => row.papers))},"
-      " worth {in_words(@rows.sum(row => row.papers * row.value))}"
+      if @is_rejected {
+        " with no value"
+      } else {
+        " worth {in_words(@rows.sum(row => row.papers * row.value))}"
+      }
     </h2>
     <data_table.Search table={@table} label="Find a ranking"/>
     <data_table.Table table={@table} label="Papers">
@@ -53,11 +58,29 @@ view Papers(column: Column) {
 }
 
 fn rows_in(column: Column) -> List<Row> {
-  held = session.count.board.bundles.filter(bundle => bundle.column == column)
-  held.map(bundle => Row {
-    marks: marks_of(bundle.ranking, session.names),
-    papers: bundle.papers,
-    value: bundle.value,
-    round: session.count.round_of_arrival(bundle.sender),
-  })
+  var rows = List<Row>()
+  if column == :rejected {
+    for marks, papers in session.contest.rejected {
+      rows.push(Row {
+        id: rows.size,
+        marks: as_marked(marks, session.names),
+        papers,
+        value: 0,
+        round: none,
+      })
+    }
+  }
+
+  for bundle in session.count.board.bundles {
+    if bundle.column != column { continue }
+    rows.push(Row {
+      id: rows.size,
+      marks: marks_of(bundle.ranking, session.names),
+      papers: bundle.papers,
+      value: bundle.value,
+      round: session.count.round_of_arrival(bundle.sender),
+    })
+  }
+
+  rows
 }

@@ -1,5 +1,7 @@
 // The parts of one line of pasted ballots.
-import ./cells { Cell, Separator, cells_of, cells_of_ranking, starts_with_quote, starts_with_separator }
+import ./cells {
+  Cell, Separator, cells_of, cells_of_ranking, starts_with_quote, starts_with_separator,
+}
 import ./contest { Papers }
 import ./preferences { Preference }
 import ./spelling { key_of }
@@ -175,8 +177,9 @@ pub fn is_row_of_names(line: Str) -> Bool {
 // The cells that would hold a ranking's names, whether or not they can all be names.
 pub fn cells_after_number(line: Str) -> List<Cell> {
   (number, rest) = split_number(line)
-  cells_of_ranking(if number.is_empty() { rest } else { after_times_sign(rest.trim_start()) else rest })
-    .filter(is_filled)
+  cells_of_ranking(
+    if number.is_empty() { rest } else { after_times_sign(rest.trim_start()) else rest }
+  ).filter(is_filled)
 }
 
 pub fn has_only_blanks(line: Str) -> Bool {

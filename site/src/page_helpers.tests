@@ -20,7 +20,11 @@ fn written(contest: Contest) -> Text {
 
 // Puts a contest on the table as another tab would, which needs no Chromium.
 pub fn store_count(tab: BrowserTab, contest: Contest) {
-  entry = Entry { title: "Mine", seats: contest.seats, ballots: written(contest) }
+  store_ballots(tab, contest.seats, written(contest))
+}
+
+pub fn store_ballots(tab: BrowserTab, seats: Int, ballots: Str) {
+  entry = Entry { title: "Mine", seats, ballots }
   tab.store(:local, "count", json.encode(Kept(entry, Progress {})))
 }
 

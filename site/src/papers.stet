@@ -4,18 +4,29 @@ import json { Json }
 import ./contest { Candidate, Papers }
 import ./votes { Thousandths, Value }
 
-pub type Column = candidate(Candidate) | exhausted
+// The rejected papers stay with the contest, so the board never has any in their column.
+pub type Column = candidate(Candidate) | exhausted | rejected
 pub Column is Json
 
 pub fn Column.owner(self) -> Candidate? {
   if self is :candidate(candidate) { candidate } else { none }
 }
 
-// Its position on the table, where the exhausted column comes after the candidates'.
-pub fn Column.place(self, candidates: Size) -> Size { @owner() else candidates }
+// Its position on the table, where the exhausted and rejected columns come after the candidates'.
+pub fn Column.place(self, candidates: Size) -> Size {
+  match self {
+    :candidate(candidate) => candidate
+    :exhausted => candidates
+    :rejected => candidates + 1
+  }
+}
 
 pub fn Column.name(self, names: [Text]) -> Text {
-  if self is :candidate(candidate) { names[candidate] } else { "Exhausted" }
+  match self {
+    :candidate(candidate) => names[candidate]
+    :exhausted => "Exhausted"
+    :rejected => "Rejected"
+  }
 }
 
 // A winner is `settled` once they've kept a quota and let their papers go at a reduced value.
@@ -68,6 +79,7 @@ pub fn is_continuing(standings: [Standing], candidate: Candidate) -> Bool {
 pub spec fn is_next_choice(ranking: [Candidate], standings: [Standing], column: Column) -> Bool {
   match column {
     :exhausted => every choice in ranking { standings.get(choice) != some(:continuing) }
+    :rejected => false
     :candidate(chosen) => any at in 0..ranking.size {
       ranking[at] == chosen
         and standings.get(chosen) == some(:continuing)

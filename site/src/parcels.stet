@@ -106,10 +106,10 @@ view ParcelButton(waiting: Waiting, ...button) {
 
 fn column_at(point: Point) -> Column? {
   candidates = session.names.size
-  for place in 0..=candidates {
-    box = page.rect("#column-{place}") else continue
+  for column in List.filled_by(candidates, at => Column.candidate(at)) + [:exhausted, :rejected] {
+    box = page.rect("#column-{column.place(candidates)}") else continue
     if box.x <= point.x <= box.x + box.width and box.y <= point.y <= box.y + box.height {
-      return if place < candidates { Column.candidate(place) } else { Column.exhausted }
+      return column
     }
   }
 

@@ -1,5 +1,6 @@
 import test_tabs { BrowserTab, css, open_tab, wait }
-import ./page_helpers { remark_in, votes_in }
+import ./helpers { mill_ward }
+import ./page_helpers { remark_in, store_ballots, votes_in }
 
 with test_tabs
 
@@ -81,4 +82,14 @@ test "a carried parcel is seen on its way, and then is gone" {
   expect tab.count(css(".flying")) == 1
   wait(1s)
   expect tab.count(css(".flying")) == 0
+}
+
+test "a parcel dropped on the rejected papers is refused" {
+  tab = open_table()
+  store_ballots(tab, 1, mill_ward)
+  tab.click("Eliminate Cat")
+  hold_over(tab, "5 papers at 1.000, marked Cat, Bob", "#column-4")
+  tab.pointer_up()
+  expect remark_in(tab) == "These papers are valid. No parcel goes to Rejected."
+  expect votes_in(tab) == "9.000 8.000 5.000 0.000"
 }

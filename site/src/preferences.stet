@@ -27,8 +27,9 @@ spec fn is_only_one(marks: [Preference], at: Int, number: Int) -> Bool {
 // The choices before the first number that's skipped or repeated.
 pub fn up_to_break(marks: [Preference]) -> List<Candidate> {
   claim if is_in_order(marks) and marks.all(mark => mark.number >= 1) {
-    (every at, choice in result { is_only_one(marks, at, at + 1) and choice == marks[at].candidate })
-      and every at in 0..marks.size { not is_only_one(marks, at, result.size + 1) }
+    (every at, choice in result {
+      is_only_one(marks, at, at + 1) and choice == marks[at].candidate
+    }) and every at in 0..marks.size { not is_only_one(marks, at, result.size + 1) }
   }
 
   var ranking = List<Candidate>()

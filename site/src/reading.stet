@@ -78,7 +78,8 @@ pub fn read_ballots(text: Str) -> Reading {
 // A grid's first paper is a row of numbers. A "Rejected:" with nothing after it is no paper.
 fn opens_grid(lines: [Line]) -> Bool {
   if lines.is_empty() or lines[0].is_rejected { return false }
-  lines[1..].first_where(it => not has_only_blanks(it.text)) is some(row) and is_row_of_numbers(row.text)
+  lines[1..].first_where(it => not has_only_blanks(it.text)) is some(row)
+    and is_row_of_numbers(row.text)
 }
 
 fn lines_with_content(text: Str) -> List<Line> {

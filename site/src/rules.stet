@@ -10,14 +10,14 @@ pub view Rules() {
     <h2 id="rules-title">"The rules at this table"</h2>
     <ol>
       <Rule title="Quota">
-        "Divide the papers by one more than the seats, drop any fraction, and add one. Here, "
+        "Divide the valid papers by one more than the seats, drop any fraction, and add one. Here, "
         <span id="quota-sum">
           "{papers} ÷ {session.contest.seats + 1} gives a quota of {brief(session.count.quota)}"
         </span>
         "."
       </Rule>
       <Rule title="Election">
-        "Each paper starts with its first choice, and is worth one vote. At the end of a round, everyone"
+        "Each valid paper starts with its first choice, and is worth one vote. At the end of a round, everyone"
         " who has a quota is elected."
       </Rule>
       <Rule title="Surplus">
@@ -34,7 +34,7 @@ pub view Rules() {
       </Rule>
       <Rule title="Rounding">
         "A paper's value is rounded down to three decimal places. What that loses is shown, so each round"
-        " adds up to the number of papers."
+        " adds up to the number of valid papers."
       </Rule>
       <Rule title="Ties">
         "Whoever had more votes in the latest round that parted them is ahead. If none did, whoever is"
@@ -43,6 +43,10 @@ pub view Rules() {
       <Rule title="The end">
         "The count stops when every seat is filled. If a round ends with only as many continuing"
         " candidates as empty seats, they're all elected."
+      </Rule>
+      <Rule title="Doubtful papers">
+        "A paper counts up to its first skipped or repeated number. With no first choice, it's rejected."
+        " A rejected paper has no value, and no parcel goes to that column."
       </Rule>
     </ol>
     <p>

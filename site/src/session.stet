@@ -38,6 +38,7 @@ pub live last_own = @kept.value.last_own()
 pub live saved_entry = @work.entry
 pub live (entry, contest) = countable(@saved_entry)
 pub live names = @contest.names
+pub live rejected = @contest.rejected_papers()
 
 // The count as it will be at the end, as it was after the latest round, and as it is now.
 pub live complete = Count.complete(@contest)

@@ -55,6 +55,7 @@ pub fn Totals.new(board: Board) -> Totals {
     match bundle.column {
       :candidate(holder) => candidates[holder].add(bundle.papers, bundle.worth())
       :exhausted => exhausted.add(bundle.papers, bundle.worth())
+      :rejected => panic("the board has only valid papers")
     }
   }
 
@@ -68,8 +69,13 @@ fn Tally.add(edit self, papers: Size, votes: Thousandths) {
 
 pub fn Totals.votes(self, candidate: Candidate) -> Thousandths { @candidates[candidate].votes }
 
-pub fn Totals.at(self, column: Column) -> Tally {
-  if column is :candidate(candidate) { @candidates[candidate] } else { @exhausted }
+// The rejected papers are no part of the totals.
+pub fn Totals.at(self, column: Column) -> Tally? {
+  match column {
+    :candidate(candidate) => @candidates[candidate]
+    :exhausted => @exhausted
+    :rejected => none
+  }
 }
 
 // The votes in all the columns, without those lost to rounding.

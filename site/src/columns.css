@@ -3,6 +3,7 @@
 .columns-of-papers {
   --smallest-name: 0.68rem;
   --room-for-word: min(var(--word) * var(--smallest-name) + 0.4rem, 9rem);
+  position: relative;
   display: grid;
   grid-template-columns: repeat(auto-fit, minmax(max(4.75rem, var(--digits) * 0.56rem, var(--room-for-word)), 1fr));
   gap: 0.5rem;
@@ -151,9 +152,42 @@ header:has(.seated) { background: var(--brass) }
 .crowded .stack-of-piles { height: 3.5rem }
 .crowded .pile span { display: none }
 
+/* Exhausted and Rejected take their height from the candidates beside them. In a row of their own
+   they have hardly any, so they lie flat along the whole of it. */
+.last-place {
+  --flat: 2.5rem;
+  container: last-place / size;
+  grid-column: span var(--columns);
+  gap: inherit;
+  min-height: var(--flat);
+}
+
+.set-aside { display: flex; gap: inherit; height: 100% }
+.set-aside .column { flex: 1 }
+
+@container last-place (height < 6rem) {
+  .set-aside { position: absolute; inset: auto 0 0; height: var(--flat) }
+  .set-aside .column { flex-direction: row; align-items: center; gap: 0.5rem; padding: 0 }
+
+  header {
+    flex: 0 0 6rem;
+    align-self: stretch;
+    padding-block: 0.1rem;
+    border-top: 0;
+    border-left: 0.3rem solid var(--tint);
+    border-radius: 0.5rem 0 0 0.5rem;
+  }
+
+  h3 { font-size: 0.85rem }
+  .stack-of-piles, .no-votes { display: none }
+  .action { flex: 0 0 4.25rem; margin: 0 0.35rem 0 auto }
+}
+
 @media (width < 40rem) {
   .columns-of-papers { grid-template-columns: repeat(auto-fit, minmax(max(4.5rem, var(--digits) * 0.5rem), 1fr)); gap: 0.3rem }
   .stack-of-piles { height: 3.5rem }
   .pile span { display: none }
+  .last-place { --flat: calc(var(--columns) * 2.8rem - 0.3rem) }
+  @container last-place (height < 6rem) { .set-aside { flex-direction: column } }
   .votes, .no-votes { font-size: 0.8rem }
 }

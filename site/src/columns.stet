@@ -32,8 +32,12 @@ pub view Columns() {
     for candidate, _ in session.names key candidate {
       <PaperColumn column={:candidate(candidate)}/>
     }
-    <PaperColumn column={:exhausted}/>
-    if session.rejected > 0 { <PaperColumn column={:rejected}/> }
+    <div class="last-place" style.--columns={if session.rejected > 0 { 2 } else { 1 }}>
+      <div class="set-aside">
+        <PaperColumn column={:exhausted}/>
+        if session.rejected > 0 { <PaperColumn column={:rejected}/> }
+      </div>
+    </div>
   </div>
 }
 

@@ -1,5 +1,5 @@
 import test_tabs { BoundingBox, BrowserTab, css, open_tab }
-import ./page_helpers { start_ballots }
+import ./page_helpers { start_ballots, store_ballots }
 
 with test_tabs
 
@@ -128,4 +128,49 @@ test "the form fits a phone when my last contest has the longest title" {
   start_ballots(tab, "W".repeat(60), 1, "4 x Ann\n3 x Bob")
   tab.click("Paste ballots")
   expect tab.is_visible(css(".own button")) and not tab.overflows_horizontally(css("dialog"))
+}
+
+const ten_names: List<Text> = [
+  "Ann SUTHERLAND", "Bob REID", "Cat KERR", "Dan BOYD", "Eve ROSS", "Fay HILL", "Gus BELL",
+  "Hal GRAY", "Ida WOOD", "Jon KING",
+]
+
+fn with_one_rejected(names: [Text], width: Int) -> BrowserTab {
+  lines = List.filled_by(names.size, at => "{20 - at} x {names[at]}")
+  tab = open_tab("/")
+  tab.resize(width, 900)
+  store_ballots(tab, min(3, names.size - 1), "{lines.join("\n")}\nRejected: {names[0]}")
+  tab
+}
+
+test "ten candidates, Exhausted, Rejected and a parcel are in view together" {
+  tab = with_one_rejected(ten_names, 1440)
+  tab.click("Show me")
+  for at, name in ten_names + ["Exhausted", "Rejected"] {
+    expect_whole(tab, name, "#column-{at} h3", "#column-{at} header")
+  }
+
+  boxes = tab.bounding_boxes(css(".column, .parcel"))
+  expect boxes.size == 13 and boxes.all(box => box.y >= 0.0 and box.y + box.height <= 900.0)
+  expect boxes[..10].all(box => box.y == boxes[0].y) and boxes[10..12].all(box => box.height < 50.0)
+  tab.click("Carry to Exhausted")
+  expect tab.texts(css("#column-10 .votes")) == ["11.000"]
+}
+
+test "Exhausted and Rejected stand beside the candidates, or else lie flat" {
+  set_time_limit(120s)
+  candidates = each(2, 7, 9, 10)
+  tab = with_one_rejected(ten_names[..candidates], 1440)
+  for width in [360, 700, 1100, 1280, 1440, 2400] {
+    tab.resize(width, 900)
+    boxes = tab.bounding_boxes(css(".column"))
+    last = boxes[candidates - 1]
+    for box in boxes[candidates..] {
+      if box.y == last.y {
+        expect box.height == last.height and (box.width - last.width).abs() < 1.0
+      } else {
+        expect box.height < 50.0 and box.width > 280.0
+      }
+    }
+  }
 }

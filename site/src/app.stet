@@ -16,10 +16,7 @@ view Page() {
     <Masthead/>
     <CountingTable/>
     <WatchList/>
-    <section id="sheet" aria-labelledby="sheet-title">
-      <h2 id="sheet-title">"Count sheet"</h2>
-      <CountSheet count={session.count} names={session.names} label="Count sheet"/>
-    </section>
+    <Sheet/>
     <Rules/>
     <Editor/>
     <Inspector/>
@@ -54,4 +51,25 @@ view Masthead() {
       </p>
     }
   </header>
+}
+
+// It's further than any sheet can scroll.
+const far_right = 1_000_000
+
+view Sheet() {
+  task show_latest_round {
+    restart on session.count.rounds
+
+    await next_draw()
+    loop {
+      Window.scroll("sheet-rounds", far_right, 0)
+      width = Window.size().0
+      while Window.size().0 == width { await Window.wait_for(["resize"]) }
+    }
+  }
+
+  <section id="sheet" aria-labelledby="sheet-title">
+    <h2 id="sheet-title">"Count sheet"</h2>
+    <CountSheet id="sheet-rounds" count={session.count} names={session.names} label="Count sheet"/>
+  </section>
 }

@@ -9,7 +9,7 @@ import ./votes { exact }
 // The longest sheet fits on one page of this size.
 const whole_sheet = data_table.Query { page_size: 50 }
 
-pub view CountSheet(count: Count, names: List<Text>, label: Str) {
+pub view CountSheet(count: Count, names: List<Text>, label: Str, ...div) {
   live columns = [data_table.column("label", "Round", sortable: false)] + List.filled_by(
     count.rounds.size,
     at => data_table.column(
@@ -23,7 +23,7 @@ pub view CountSheet(count: Count, names: List<Text>, label: Str) {
     data_table.table(lines_of(count, names), line => "{line.place}", @columns, whole_sheet)
 
   <div class="count-sheet">
-    <data_table.Table table={@table} label={label} cards={false} class="pin-first">
+    <data_table.Table table={@table} label={label} cards={false} class="pin-first" ...>
       view cell(line, field) {
         if field.to_int() is some(at) {
           if line.figures.get(at) is some(figure) { <Amount figure={figure}/> }

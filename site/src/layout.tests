@@ -174,3 +174,26 @@ test "Exhausted and Rejected stand beside the candidates, or else lie flat" {
     }
   }
 }
+
+fn expect_latest_round_in_view(tab: BrowserTab) {
+  frame = tab.bounding_box(css("#sheet-rounds"))
+  names = tab.bounding_box(css("#sheet tbody tr:first-child td:first-child"))
+  latest = tab.bounding_box(css("#sheet th:last-child"))
+  expect is_within(names, frame) and names.x + names.width <= latest.x
+  expect latest.x + latest.width < frame.x + frame.width + 1.0
+}
+
+test "the sheet keeps its latest round in view, with the names" {
+  set_time_limit(120s)
+  tab = with_one_rejected(ten_names, 1440)
+  tab.click("Go to the end of round 7")
+  expect_latest_round_in_view(tab)
+  tab.click("Finish round")
+  expect tab.texts(css("#sheet th:last-child")) == ["8. Dan BOYD out"]
+  expect tab.overflows_horizontally(css("#sheet-rounds"))
+  expect_latest_round_in_view(tab)
+  tab.reload()
+  expect_latest_round_in_view(tab)
+  tab.resize(390, 900)
+  expect_latest_round_in_view(tab)
+}

@@ -1,7 +1,8 @@
 // Puts margins and challenges into words for a scrutineer.
 import ./challenges { Challenge, Lookout }
+import ./changes { Change }
 import ./commentary { in_series, listed }
-import ./contest { Candidate }
+import ./contest { Candidate, Paper }
 import ./margins { Margin }
 import ./preferences { Preference }
 import ./votes { Thousandths, in_words }
@@ -44,6 +45,17 @@ pub fn as_marked(marks: [Preference], names: [Text]) -> Text {
   }
 
   words
+}
+
+pub fn paper_in_words(paper: Paper, names: [Text]) -> Text {
+  match paper {
+    :valid(ranking) => marks_of(ranking, names)
+    :rejected(marks) => as_marked(marks, names)
+  }
+}
+
+pub fn change_in_words(change: Change, names: [Text]) -> Text {
+  "{change.papers.with_commas()} × {paper_in_words(change.from, names)}"
 }
 
 pub fn consequence(challenge: Challenge, names: [Text]) -> Text {

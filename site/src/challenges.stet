@@ -1,17 +1,17 @@
 // Finds the rounds where a few challenged papers could matter. The search only proposes papers to
-// rule out. What they would change is always found by counting the whole contest again without
-// them.
-import ./contest { Ballot, Candidate, Contest, papers_marked }
+// challenge. What they would change is always found by counting the whole contest again.
+import ./changes { Change, amended, made_into, papers_in, taken_from }
+import ./contest { Candidate, Contest, papers_marked }
 import ./count { Count }
 import ./margins { Margin, margin_of }
 import ./round { Round, Step }
 import ./trials { Few }
 import ./votes { Thousandths, one_vote }
 
-// Papers whose loss changes who is eliminated when, or who is elected. `round` is the first round
+// Papers whose challenge changes who is eliminated when, or who is elected. `round` is the first round
 // after which the recount takes another turn.
 pub data Challenge {
-  papers: List<Ballot>,
+  papers: List<Change>,
   round: Size,
   // What follows that round in the count, and what follows it in the recount.
   replaces: Step,
@@ -22,7 +22,7 @@ pub data Challenge {
 
 pub fn Challenge.changes_seat(self) -> Bool { not @seated.is_empty() }
 
-pub fn Challenge.size(self) -> Size { @papers.sum(ballot => ballot.papers) }
+pub fn Challenge.size(self) -> Size { papers_in(@papers) }
 
 // One round as a scrutineer sees it. Its challenges are the smallest that was found, and then the
 // smallest that changes a seat if that's another one.
@@ -84,18 +84,18 @@ fn best_of(challenges: [Challenge]) -> List<Challenge> {
   [smallest, for_seat]
 }
 
-// The whole count again. It has every paper that was cast apart from those that are ruled out, and
-// the quota for that many.
-pub fn recount_without(contest: Contest, struck: [Ballot]) -> Count {
+// The whole count again. It has every paper that's valid after these changes, and the quota for
+// that many.
+pub fn recount_with(contest: Contest, papers: [Change]) -> Count {
   claim result.is_over() and result.seats == contest.seats
   claim result.board.standings.size == contest.names.size
   claim result.quota == (result.board.cast / (contest.seats + 1) + 1) * one_vote
   claim every ranking: List<Candidate> {
     result.board.bundles.sum(bundle => if bundle.ranking == ranking { bundle.papers } else { 0 })
-      == papers_marked(contest.ballots, ranking) - papers_marked(struck, ranking)
+      == papers_marked(contest.ballots, ranking) - taken_from(papers, :valid(ranking)) + made_into(papers, :valid(ranking))
   }
 
-  Count.complete(contest.without(struck))
+  Count.complete(amended(contest, papers))
 }
 
 // Two counts differ if their winners do, or if at some turn they eliminate different people.
@@ -122,9 +122,9 @@ spec fn changes_seats_as_said(challenge: Challenge, official: Count, recount: Co
   }
 }
 
-// It's none if ruling these papers out wouldn't matter.
-pub fn try_challenge(contest: Contest, official: Count, papers: [Ballot]) -> Challenge? {
-  spec again = recount_without(contest, papers)
+// It's none if challenging these papers wouldn't matter.
+pub fn try_challenge(contest: Contest, official: Count, papers: [Change]) -> Challenge? {
+  spec again = recount_with(contest, papers)
   claim (result is not none) == (again.board.cast > 0 and differ(official, again))
   claim if result is some(challenge) {
     challenge.papers == papers
@@ -132,7 +132,7 @@ pub fn try_challenge(contest: Contest, official: Count, papers: [Ballot]) -> Cha
       and changes_seats_as_said(challenge, official, again)
   }
 
-  recount = recount_without(contest, papers)
+  recount = recount_with(contest, papers)
   if recount.board.cast == 0 { return none }
   seated = recount.winners().filter(it => not official.winners().has(it))
   unseated = official.winners().filter(it => not recount.winners().has(it))

@@ -1,9 +1,11 @@
+import ./changes { ruled_out }
+import ./contest { Ballot }
 import ./entry { harbour, riverside }
 import ./helpers { City, Drawn, Ward, contest_of }
-import ./plain { Plain, plain_count, plain_without }
+import ./plain { Plain, plain_amended, plain_count, plain_without }
 import ./trials { all_tried_up_to, likely_trials, trials }
 
-fn search_among(proposed: [List<Ballot>], contest: Contest) -> List<Lookout> {
+fn search_among(proposed: [List<Change>], contest: Contest) -> List<Lookout> {
   official = Count.complete(contest)
   lookouts(official, proposed.filter_map(papers => try_challenge(contest, official, papers)))
 }
@@ -65,7 +67,7 @@ test "ruling out the only paper is no challenge" {
 
 test "a recount leaves out the challenged papers, and none that only begin like them" {
   contest = contest_of(3, 1, [(3, "AB"), (2, "A"), (1, "ABC"), (4, "B"), (2, "CA")])
-  recount = recount_without(contest, contest_of(3, 1, [(2, "A"), (1, "B"), (1, "B")]).ballots)
+  recount = recount_with(contest, contest_of(3, 1, [(2, "A"), (1, "B"), (1, "B")]).ballots.map(ruled_out))
   expect recount.board.bundles.map(it => Ballot { ranking: it.ranking, papers: it.papers })
     == contest_of(3, 1, [(3, "AB"), (1, "ABC"), (2, "B"), (2, "CA")]).ballots
   expect recount.quota == 5000
@@ -78,10 +80,10 @@ fn differs(official: Plain, recount: Plain) -> Bool {
     or List.filled_by(min(ours.size, theirs.size), at => ours[at] != theirs[at]).has(true)
 }
 
-// Both counts are the plain ones, and the papers are left out in the plain way.
+// Both counts are the plain ones, and the papers are changed in the plain way.
 fn does_what_it_says(contest: Contest, challenge: Challenge) {
   official = plain_count(contest)
-  recount = plain_count(plain_without(contest, challenge.papers))
+  recount = plain_count(plain_amended(contest, challenge.papers) else panic("they weren't cast"))
   expect differs(official, recount)
   expect challenge.seated == recount.winners.filter(it => not official.winners.has(it))
   expect challenge.unseated == official.winners.filter(it => not recount.winners.has(it))
@@ -91,7 +93,7 @@ fn does_what_it_says(contest: Contest, challenge: Challenge) {
   expect (challenge.replaces, challenge.instead) == (official.steps[at], recount.steps[at])
   expect challenge.replaces != challenge.instead or challenge.instead == :declare
 
-  shown = recount_without(contest, challenge.papers)
+  shown = recount_with(contest, challenge.papers)
   expect shown.rounds.map(round => round.totals.candidates.map(it => Int(it.votes)))
     == recount.sheet
 }
@@ -221,7 +223,7 @@ test "in a city, a seat that a few papers decide is listed, however wide its mar
   listed = search(contest, few).flat_map(it => it.challenges).filter(it => it.changes_seat())
   for ballot in contest.ballots[..3] {
     for papers in 1..=few {
-      recount = recount_without(contest, [Ballot { ..ballot, papers }])
+      recount = recount_with(contest, [ruled_out(Ballot { ..ballot, papers })])
       if recount.winners().sorted() != official.winners().sorted() {
         expect listed.any(challenge => challenge.size() <= papers)
       }
@@ -246,7 +248,7 @@ test "a margin of exactly a few votes is close, even with no challenge" {
 
 fn made_up(papers: Int, seated: List<Candidate>) -> Challenge {
   Challenge {
-    papers: [Ballot { ranking: [0], papers }],
+    papers: [ruled_out(Ballot { ranking: [0], papers })],
     round: 1,
     replaces: :eliminate(1),
     instead: :eliminate(0),

@@ -1,4 +1,5 @@
 // An election as it stands before the count: who is standing, for how many seats, on which papers.
+import json { Json }
 import ./preferences { Marks }
 import ./votes { Thousandths, one_vote }
 
@@ -11,6 +12,10 @@ pub type Candidate = Size
 
 // Some papers that are all marked alike. The ranking has the voter's first choice first.
 pub data Ballot { ranking: List<Candidate>, papers: Papers }
+
+// How a paper counts.
+pub type Paper = valid(List<Candidate>) | rejected(Marks)
+pub Paper is Json
 
 // The ballots are the valid papers. The rejected ones take no part in the count.
 pub data Contest {
@@ -33,30 +38,67 @@ pub spec fn papers_marked(ballots: [Ballot], ranking: [Candidate]) -> Int {
   ballots.sum(ballot => if ballot.ranking == ranking { ballot.papers } else { 0 })
 }
 
-// The same contest with some of its papers ruled out.
-pub fn Contest.without(self, struck: [Ballot]) -> Contest {
-  claim result.names == @names and result.seats == @seats
-  claim every ranking: List<Candidate> {
-    papers_marked(result.ballots, ranking)
-      == papers_marked(@ballots, ranking) - papers_marked(struck, ranking)
+pub spec fn Contest.all_papers(self) -> Int {
+  @ballots.sum(ballot => ballot.papers) + @rejected.values().sum(papers => papers)
+}
+
+pub spec fn Contest.alike(self, paper: Paper) -> Int {
+  match paper {
+    :valid(ranking) => papers_marked(@ballots, ranking)
+    :rejected(marks) => if @rejected.get(marks) is some(papers) { papers } else { 0 }
   }
+}
 
-  var ballots = @ballots
-  for done, gone in struck {
-    for taken in 0..gone.papers {
-      invariant every ranking: List<Candidate> {
-        papers_marked(ballots, ranking)
-          == papers_marked(@ballots, ranking)
-            - papers_marked(struck[..done], ranking)
-            - if gone.ranking == ranking { taken } else { 0 }
+pub fn Contest.number_of(self, paper: Paper) -> Size {
+  claim result == @alike(paper)
+
+  match paper {
+    :valid(ranking) => @ballots.sum(it => if it.ranking == ranking { Int(it.papers) } else { 0 })
+    :rejected(marks) => if @rejected.get(marks) is some(papers) { papers } else { 0 }
+  }
+}
+
+// There are this many more of these papers, and nothing else has changed.
+spec fn only_gains(before: Contest, after: Contest, paper: Paper, papers: Int) -> Bool {
+  after.names == before.names
+    and after.seats == before.seats
+    and after.all_papers() == before.all_papers() + papers
+    and every other: Paper {
+      after.alike(other) == before.alike(other) + if other == paper { papers } else { 0 }
+    }
+}
+
+pub fn Contest.remove(edit self, paper: Paper, papers: Papers) {
+  claim only_gains(old self, self, paper, -papers)
+
+  match paper {
+    :valid(ranking) => {
+      var wanted = Size(papers)
+      while wanted > 0 {
+        at = @ballots.find_where(it => it.ranking == ranking) else panic("no such paper was cast")
+        taken = min(wanted, @ballots[at].papers)
+        if taken == @ballots[at].papers { _ = @ballots.remove(at) } else { @ballots[at].papers -= taken }
+        wanted -= taken
       }
-
-      at = ballots.find_where(it => it.ranking == gone.ranking) else panic("no such paper was cast")
-      if ballots[at].papers == 1 { _ = ballots.remove(at) } else { ballots[at].papers -= 1 }
+    }
+    :rejected(marks) => {
+      had = @rejected.get(marks) else panic("no such paper was cast")
+      if had == papers { _ = @rejected.swap_remove(marks) } else { @rejected[marks] = had - papers }
     }
   }
+}
 
-  Contest { ..self, ballots }
+pub fn Contest.add(edit self, paper: Paper, papers: Papers) {
+  claim only_gains(old self, self, paper, papers)
+
+  match paper {
+    :valid(ranking) => if @ballots.find_where(it => it.ranking == ranking) is some(at) {
+      @ballots[at].papers += papers
+    } else {
+      @ballots.push(Ballot { ranking, papers })
+    }
+    :rejected(marks) => @rejected[marks] = @number_of(paper) + papers
+  }
 }
 
 // The Droop quota: the fewest whole votes that too many candidates can't all reach.

@@ -1,6 +1,7 @@
 // The rules as the page prints them, followed one paper at a time. Other tests compare with this,
 // so it uses the page's types and none of its functions.
-import ./contest { Ballot, Candidate, Contest }
+import ./changes { Change }
+import ./contest { Ballot, Candidate, Contest, Paper }
 import ./round { Step }
 
 // The sheet has each candidate's votes in each round.
@@ -14,11 +15,11 @@ pub data Plain {
   eliminated: List<Candidate> = [],
 }
 
-data Paper { marks: List<Candidate>, value: Int, holder: Candidate? }
+data Held { marks: List<Candidate>, value: Int, holder: Candidate? }
 
 pub fn plain_count(contest: Contest) -> Plain {
   everyone = List.filled_by(contest.names.size, it => Candidate(it))
-  var papers = contest.ballots.flat_map(ballot => List.filled(ballot.papers, Paper {
+  var papers = contest.ballots.flat_map(ballot => List.filled(ballot.papers, Held {
     marks: ballot.ranking,
     value: 1000,
     holder: ballot.ranking[0],
@@ -84,4 +85,32 @@ pub fn plain_without(contest: Contest, struck: [Ballot]) -> Contest {
 
 fn singly(ballots: [Ballot]) -> List<Ballot> {
   ballots.flat_map(ballot => List.filled(ballot.papers, Ballot { ..ballot, papers: 1 }))
+}
+
+pub fn each_paper(contest: Contest) -> List<Paper> {
+  var papers = singly(contest.ballots).map(ballot => Paper.valid(ballot.ranking))
+  for marks, copies in contest.rejected { papers.append(List.filled(copies, Paper.rejected(marks))) }
+  papers
+}
+
+// Lays out the papers singly, and marks each challenged one again. It's none if there are too few,
+// as no paper is marked again twice.
+pub fn plain_amended(contest: Contest, asked: [Change]) -> Contest? {
+  var left = each_paper(contest), changed = List<Paper>()
+  for change in asked {
+    for _ in 0..change.papers {
+      _ = left.remove(try left.find(change.from))
+      changed.push(change.to)
+    }
+  }
+
+  var ballots = List<Ballot>(), again = Contest { names: contest.names, seats: contest.seats, ballots: [] }
+  for paper in left + changed {
+    match paper {
+      :valid(ranking) => ballots.push(Ballot { ranking, papers: 1 })
+      :rejected(marks) => again.rejected[marks] = again.rejected.get(marks).map(it => it + 1) else 1
+    }
+  }
+
+  Contest { ..again, ballots }
 }

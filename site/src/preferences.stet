@@ -1,7 +1,9 @@
 // The numbers that a voter wrote, and how many of them count.
+import json { Json }
 import ./contest { Candidate }
 
 pub data Preference { number: Int, candidate: Candidate }
+pub Preference is Json
 
 // All that's on a paper, in order of number and then of candidate. So papers that are marked alike
 // have equal marks.
@@ -39,4 +41,11 @@ pub fn up_to_break(marks: [Preference]) -> List<Candidate> {
   }
 
   ranking
+}
+
+pub fn numbered(ranking: [Candidate]) -> Marks {
+  claim result.size == ranking.size
+  claim every at, mark in result { mark.number == at + 1 and mark.candidate == ranking[at] }
+
+  List.filled_by(ranking.size, at => Preference { number: at + 1, candidate: ranking[at] })
 }

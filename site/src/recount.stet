@@ -1,16 +1,16 @@
 // The whole count as it would go without some challenged papers.
 import widgets/dialog
-import ./advice { marks_of }
-import ./challenges { Challenge, recount_without }
+import ./advice { change_in_words }
+import ./challenges { Challenge, recount_with }
 import ./commentary { are_elected, papers_in_words }
 import ./count_sheet { CountSheet }
 import ./session
 import ./votes { brief }
 
 pub view Recount(challenge: Challenge, on.close) {
-  live recount = recount_without(session.contest, challenge.papers)
+  live recount = recount_with(session.contest, challenge.papers)
   live struck =
-    challenge.papers.map(ballot => "{ballot.papers} × {marks_of(ballot.ranking, session.names)}")
+    challenge.papers.map(change => change_in_words(change, session.names))
 
   <dialog.Dialog class="recount" aria-labelledby="recount-title" on.close={on.close()}>
     <h2 id="recount-title">"The recount, with {papers_in_words(challenge.size())} ruled out"</h2>

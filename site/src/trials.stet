@@ -1,4 +1,5 @@
 // Proposes sets of papers to challenge. They needn't matter, since challenges.stet tries each one.
+import ./changes { Change, ruled_out }
 import ./contest { Ballot, Candidate, Contest }
 import ./count { Count }
 import ./margins { margin_of }
@@ -13,18 +14,18 @@ pub const max_few = 10
 // their square, and is some seconds here.
 pub const all_tried_up_to = 2000
 
-spec fn are_within(trials: [List<Ballot>], few: Few) -> Bool {
-  every papers in trials { papers.sum(ballot => ballot.papers) <= few }
+spec fn are_within(trials: [List<Change>], few: Few) -> Bool {
+  every papers in trials { papers.sum(change => change.papers) <= few }
 }
 
 // Each ranking is tried with one of its papers, with two, and so on up to a few.
-spec fn try_each(trials: [List<Ballot>], ballots: [Ballot], few: Few) -> Bool {
+spec fn try_each(trials: [List<Change>], ballots: [Ballot], few: Few) -> Bool {
   every ballot in ballots {
-    every papers in 1..=min(few, ballot.papers) { trials.has([Ballot { ..ballot, papers }]) }
+    every papers in 1..=min(few, ballot.papers) { trials.has([ruled_out(Ballot { ..ballot, papers })]) }
   }
 }
 
-pub fn trials(contest: Contest, few: Few) -> List<List<Ballot>> {
+pub fn trials(contest: Contest, few: Few) -> List<List<Change>> {
   claim are_within(result, few)
 
   // Challenges are shown as they're found, so the likeliest papers go first.
@@ -38,26 +39,26 @@ pub fn trials(contest: Contest, few: Few) -> List<List<Ballot>> {
 }
 
 // These are tried in a contest of any size.
-pub fn likely_trials(contest: Contest, few: Few) -> List<List<Ballot>> {
+pub fn likely_trials(contest: Contest, few: Few) -> List<List<Change>> {
   claim are_within(result, few)
 
   without_repeats(trials_at_margins(contest, few) + trials_of_first_choices(contest, few))
 }
 
-spec fn are_distinct(trials: [List<Ballot>]) -> Bool {
+spec fn are_distinct(trials: [List<Change>]) -> Bool {
   every later in 0..trials.size {
     every earlier in 0..later { trials[earlier] != trials[later] }
   }
 }
 
-fn without_repeats(trials: [List<Ballot>]) -> List<List<Ballot>> {
-  claim every papers: List<Ballot> { result.has(papers) == trials.has(papers) }
+fn without_repeats(trials: [List<Change>]) -> List<List<Change>> {
+  claim every papers: List<Change> { result.has(papers) == trials.has(papers) }
   claim are_distinct(result)
   claim every size in 0..=trials.size {
     if are_distinct(trials[..size]) { result.starts_with(trials[..size]) }
   }
 
-  var seen = Set<List<Ballot>>(), distinct = List<List<Ballot>>()
+  var seen = Set<List<Change>>(), distinct = List<List<Change>>()
   for papers in trials {
     if seen.add(papers) { distinct.push(papers) }
   }
@@ -66,10 +67,10 @@ fn without_repeats(trials: [List<Ballot>]) -> List<List<Ballot>> {
 }
 
 // Takes papers from each candidate who is just above a round's margin.
-fn trials_at_margins(contest: Contest, few: Few) -> List<List<Ballot>> {
+fn trials_at_margins(contest: Contest, few: Few) -> List<List<Change>> {
   claim are_within(result, few)
 
-  var trials = List<List<Ballot>>(), count = Count(contest)
+  var trials = List<List<Change>>(), count = Count(contest)
   loop {
     for suspect in suspects(count, few) {
       held = weightiest_papers(count, suspect)
@@ -104,14 +105,14 @@ fn weightiest_papers(count: Count, candidate: Candidate) -> List<Bundle> {
   held.sorted_by(bundle => (-bundle.value, -count.round_of_arrival(bundle.sender)))
 }
 
-fn first_papers(bundles: [Bundle], size: Size) -> List<Ballot> {
-  claim result.sum(ballot => ballot.papers) <= size
+fn first_papers(bundles: [Bundle], size: Size) -> List<Change> {
+  claim result.sum(change => change.papers) <= size
 
-  var chosen = List<Ballot>(), wanted = size
+  var chosen = List<Change>(), wanted = size
   for bundle in bundles {
     if wanted == 0 { break }
     papers = min(wanted, bundle.papers)
-    chosen.push(Ballot { ranking: bundle.ranking, papers })
+    chosen.push(ruled_out(Ballot { ranking: bundle.ranking, papers }))
     wanted -= papers
   }
 
@@ -119,12 +120,12 @@ fn first_papers(bundles: [Bundle], size: Size) -> List<Ballot> {
 }
 
 // Any paper can matter through the quota or a surplus, wherever it lies.
-fn trials_of_one_ranking(contest: Contest, few: Few) -> List<List<Ballot>> {
+fn trials_of_one_ranking(contest: Contest, few: Few) -> List<List<Change>> {
   claim are_within(result, few) and try_each(result, contest.ballots, few)
 
-  var trials = List<List<Ballot>>()
+  var trials = List<List<Change>>()
   for ballot in contest.ballots {
-    for papers in 1..=min(few, ballot.papers) { trials.push([Ballot { ..ballot, papers }]) }
+    for papers in 1..=min(few, ballot.papers) { trials.push([ruled_out(Ballot { ..ballot, papers })]) }
   }
 
   trials
@@ -133,10 +134,10 @@ fn trials_of_one_ranking(contest: Contest, few: Few) -> List<List<Ballot>> {
 // A paper of any candidate's can turn a round whose margin is wide. It can lower the quota to a
 // total that's just short of it. Or it can tip a surplus's rounded value by a thousandth, which
 // moves a vote for each thousand of the winner's papers.
-fn trials_of_first_choices(contest: Contest, few: Few) -> List<List<Ballot>> {
+fn trials_of_first_choices(contest: Contest, few: Few) -> List<List<Change>> {
   claim are_within(result, few)
 
-  var trials = List<List<Ballot>>()
+  var trials = List<List<Change>>()
   first_count = Count(contest)
   for candidate in 0..contest.names.size {
     held = weightiest_papers(first_count, candidate)

@@ -1,6 +1,6 @@
 // The list of rounds where a few challenged papers could matter.
 import icons { Icon }
-import ./advice { consequence, margin_in_words, marks_of, stake_of }
+import ./advice { change_in_words, consequence, margin_in_words, stake_of }
 import ./challenges { Challenge, Lookout }
 import ./commentary { papers_in_words }
 import ./hand
@@ -105,8 +105,8 @@ view Suggestion(challenge: Challenge) {
       {consequence(challenge, session.names)}
     </p>
     <ul class="struck-papers">
-      for at, ballot in challenge.papers key at {
-        <li>"{ballot.papers} × {marks_of(ballot.ranking, session.names)}"</li>
+      for at, change in challenge.papers key at {
+        <li>{change_in_words(change, session.names)}</li>
       }
     </ul>
     if session.watched is some(watched) and stake_of(watched, challenge) is some(stake) {

@@ -121,8 +121,7 @@ test "a search that goes in slices lists what one that didn't pause would" {
   start_count(tab, contest)
   expect tab.count(css("progress")) == 1
   expect becomes_true(5s, () => tab.count(css("progress")) == 0)
-  expect tab.texts(css(".struck-papers li"))
-    == struck.map(it => "{it.papers} × {marks_of(it.ranking, contest.names)}")
+  expect tab.texts(css(".struck-papers li")) == struck.map(it => change_in_words(it, contest.names))
 }
 
 // Each ranking of three people from A to M has 3 papers. Yan has 3 too, and Zed has 2.
@@ -168,7 +167,7 @@ fn shown_in(tab: BrowserTab) -> List<Text> {
 }
 
 fn as_shown(challenge: Challenge, names: [Text]) -> Text {
-  papers = challenge.papers.map(it => "{it.papers} × {marks_of(it.ranking, names)}")
+  papers = challenge.papers.map(it => change_in_words(it, names))
   words = "End of round {challenge.round} With {papers_in_words(challenge.size())} ruled out:"
     + " {consequence(challenge, names)} {papers.join(" ")} See the recount"
   words.words().list().join("")

@@ -8,8 +8,8 @@ import ./round { Round, Step }
 import ./trials { Few }
 import ./votes { Thousandths, one_vote }
 
-// Papers whose challenge changes who is eliminated when, or who is elected. `round` is the first round
-// after which the recount takes another turn.
+// Papers whose challenge changes who is eliminated when, or who is elected. `round` is the first
+// round after which the recount takes another turn.
 pub data Challenge {
   papers: List<Change>,
   round: Size,
@@ -92,7 +92,9 @@ pub fn recount_with(contest: Contest, papers: [Change]) -> Count {
   claim result.quota == (result.board.cast / (contest.seats + 1) + 1) * one_vote
   claim every ranking: List<Candidate> {
     result.board.bundles.sum(bundle => if bundle.ranking == ranking { bundle.papers } else { 0 })
-      == papers_marked(contest.ballots, ranking) - taken_from(papers, :valid(ranking)) + made_into(papers, :valid(ranking))
+      == papers_marked(contest.ballots, ranking)
+        - taken_from(papers, :valid(ranking))
+        + made_into(papers, :valid(ranking))
   }
 
   Count.complete(amended(contest, papers))

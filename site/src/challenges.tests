@@ -67,7 +67,8 @@ test "ruling out the only paper is no challenge" {
 
 test "a recount leaves out the challenged papers, and none that only begin like them" {
   contest = contest_of(3, 1, [(3, "AB"), (2, "A"), (1, "ABC"), (4, "B"), (2, "CA")])
-  recount = recount_with(contest, contest_of(3, 1, [(2, "A"), (1, "B"), (1, "B")]).ballots.map(ruled_out))
+  recount =
+    recount_with(contest, contest_of(3, 1, [(2, "A"), (1, "B"), (1, "B")]).ballots.map(ruled_out))
   expect recount.board.bundles.map(it => Ballot { ranking: it.ranking, papers: it.papers })
     == contest_of(3, 1, [(3, "AB"), (1, "ABC"), (2, "B"), (2, "CA")]).ballots
   expect recount.quota == 5000

@@ -38,8 +38,10 @@ pub spec fn papers_marked(ballots: [Ballot], ranking: [Candidate]) -> Int {
   ballots.sum(ballot => if ballot.ranking == ranking { ballot.papers } else { 0 })
 }
 
+pub spec fn Contest.valid_papers(self) -> Int { @ballots.sum(ballot => ballot.papers) }
+
 pub spec fn Contest.all_papers(self) -> Int {
-  @ballots.sum(ballot => ballot.papers) + @rejected.values().sum(papers => papers)
+  @valid_papers() + @rejected.values().sum(papers => papers)
 }
 
 pub spec fn Contest.alike(self, paper: Paper) -> Int {
@@ -63,6 +65,8 @@ spec fn only_gains(before: Contest, after: Contest, paper: Paper, papers: Int) -
   after.names == before.names
     and after.seats == before.seats
     and after.all_papers() == before.all_papers() + papers
+    and after.valid_papers()
+      == before.valid_papers() + (if paper is :valid(_) { papers } else { 0 })
     and every other: Paper {
       after.alike(other) == before.alike(other) + if other == paper { papers } else { 0 }
     }
@@ -77,7 +81,12 @@ pub fn Contest.remove(edit self, paper: Paper, papers: Papers) {
       while wanted > 0 {
         at = @ballots.find_where(it => it.ranking == ranking) else panic("no such paper was cast")
         taken = min(wanted, @ballots[at].papers)
-        if taken == @ballots[at].papers { _ = @ballots.remove(at) } else { @ballots[at].papers -= taken }
+        if taken == @ballots[at].papers {
+          _ = @ballots.remove(at)
+        } else {
+          @ballots[at].papers -= taken
+        }
+
         wanted -= taken
       }
     }

@@ -1,6 +1,7 @@
 // Contests for the other tests to share.
 import random
 import ./contest { Ballot, Candidate, Contest }
+import ./preferences { numbered }
 
 // Builds a contest from lines such as (3, "AB"), which is three papers for A and then B.
 pub fn contest_of(candidates: Size, seats: Size, lines: [(Int, Str)]) -> Contest {
@@ -33,6 +34,18 @@ pub fn Drawn.contest(self) -> Contest {
   })
 
   Contest { ..contest_of(size, @seats % (size - 1) + 1, []), ballots }
+}
+
+// The same papers as they'd be read, but with some rejected. Half of those skip their last number.
+pub fn with_rejected(contest: Contest) -> Contest {
+  var cast = Contest { ..contest, ballots: [] }
+  for at, ballot in contest.ballots {
+    var marks = numbered(ballot.ranking)
+    if at % 6 == 4 { marks[marks.size - 1].number += 1 }
+    cast.add(if at % 3 == 1 { :rejected(marks) } else { :valid(ballot.ranking) }, ballot.papers)
+  }
+
+  cast
 }
 
 type Field = Int where 6 <= it <= 24

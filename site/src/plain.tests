@@ -89,7 +89,10 @@ fn singly(ballots: [Ballot]) -> List<Ballot> {
 
 pub fn each_paper(contest: Contest) -> List<Paper> {
   var papers = singly(contest.ballots).map(ballot => Paper.valid(ballot.ranking))
-  for marks, copies in contest.rejected { papers.append(List.filled(copies, Paper.rejected(marks))) }
+  for marks, copies in contest.rejected {
+    papers.append(List.filled(copies, Paper.rejected(marks)))
+  }
+
   papers
 }
 
@@ -104,7 +107,8 @@ pub fn plain_amended(contest: Contest, asked: [Change]) -> Contest? {
     }
   }
 
-  var ballots = List<Ballot>(), again = Contest { names: contest.names, seats: contest.seats, ballots: [] }
+  var ballots = List<Ballot>()
+  var again = Contest { names: contest.names, seats: contest.seats, ballots: [] }
   for paper in left + changed {
     match paper {
       :valid(ranking) => ballots.push(Ballot { ranking, papers: 1 })

@@ -9,8 +9,7 @@ import ./votes { brief }
 
 pub view Recount(challenge: Challenge, on.close) {
   live recount = recount_with(session.contest, challenge.papers)
-  live struck =
-    challenge.papers.map(change => change_in_words(change, session.names))
+  live struck = challenge.papers.map(change => change_in_words(change, session.names))
 
   <dialog.Dialog class="recount" aria-labelledby="recount-title" on.close={on.close()}>
     <h2 id="recount-title">"The recount, with {papers_in_words(challenge.size())} ruled out"</h2>

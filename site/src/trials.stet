@@ -21,7 +21,9 @@ spec fn are_within(trials: [List<Change>], few: Few) -> Bool {
 // Each ranking is tried with one of its papers, with two, and so on up to a few.
 spec fn try_each(trials: [List<Change>], ballots: [Ballot], few: Few) -> Bool {
   every ballot in ballots {
-    every papers in 1..=min(few, ballot.papers) { trials.has([ruled_out(Ballot { ..ballot, papers })]) }
+    every papers in 1..=min(few, ballot.papers) {
+      trials.has([ruled_out(Ballot { ..ballot, papers })])
+    }
   }
 }
 
@@ -125,7 +127,9 @@ fn trials_of_one_ranking(contest: Contest, few: Few) -> List<List<Change>> {
 
   var trials = List<List<Change>>()
   for ballot in contest.ballots {
-    for papers in 1..=min(few, ballot.papers) { trials.push([ruled_out(Ballot { ..ballot, papers })]) }
+    for papers in 1..=min(few, ballot.papers) {
+      trials.push([ruled_out(Ballot { ..ballot, papers })])
+    }
   }
 
   trials

@@ -1,10 +1,11 @@
-// Puts margins and challenges into words for a scrutineer.
+// Puts margins, challenges and rulings into words for a scrutineer.
 import ./challenges { Challenge, Lookout }
-import ./changes { Change }
-import ./commentary { in_series, listed }
+import ./changes { Change, papers_in }
+import ./commentary { in_series, listed, papers_in_words }
 import ./contest { Candidate, Paper }
 import ./margins { Margin }
 import ./preferences { Preference }
+import ./rulings { Objection }
 import ./votes { Thousandths, in_words }
 
 pub fn margin_in_words(margin: Margin, gap: Thousandths, names: [Text]) -> Text {
@@ -55,7 +56,44 @@ pub fn paper_in_words(paper: Paper, names: [Text]) -> Text {
 }
 
 pub fn change_in_words(change: Change, names: [Text]) -> Text {
-  "{change.papers.with_commas()} × {paper_in_words(change.from, names)}"
+  papers = "{change.papers.with_commas()} × {paper_in_words(change.from, names)}"
+  :valid(ranking) = change.to else return papers
+  "{papers} {if change.from is :valid(_) { "read" } else { "admitted" }} as {marks_of(ranking, names)}"
+}
+
+// As in "2 papers ruled out". A challenge asks for one kind of change.
+pub fn demand(papers: [Change]) -> Text {
+  verb = match (papers.first()?.from, papers.first()?.to) {
+    (some(:rejected(_)), _) => "admitted"
+    (_, some(:valid(_))) => "reread"
+    else => "ruled out"
+  }
+
+  "{papers_in_words(papers_in(papers))} {verb}"
+}
+
+pub fn objection_in_words(objection: Objection) -> Text {
+  match objection {
+    :not_a_ranking => "A ranking needs one or more of the candidates, with none twice."
+    :same_ranking => "That's how these papers are read already. Give another ranking."
+    :too_few(0) => "All of these papers have a ruling, and a paper can have only one."
+    :too_few(1) => "Only 1 of these papers has no ruling, so no more can be challenged."
+    :too_few(free) =>
+      "Only {free.with_commas()} of these papers have no ruling, so no more can be challenged."
+    :no_valid_paper => "That would leave no valid paper to count."
+  }
+}
+
+fn in_place_of(seated: [Candidate], unseated: [Candidate], names: [Text]) -> Text {
+  verb = if seated.size == 1 { "wins" } else { "win" }
+  "{listed(seated, names)} {verb} in place of {listed(unseated, names)}"
+}
+
+// It's none if the winners are the same.
+pub fn change_of_winners(before: [Candidate], after: [Candidate], names: [Text]) -> Text? {
+  seated = after.filter(it => not before.has(it))
+  if seated.is_empty() { return none }
+  in_place_of(seated, before.filter(it => not after.has(it)), names)
 }
 
 pub fn consequence(challenge: Challenge, names: [Text]) -> Text {
@@ -69,8 +107,7 @@ pub fn consequence(challenge: Challenge, names: [Text]) -> Text {
     return "{turn}. The order of elimination changes, but not the winners."
   }
 
-  verb = if challenge.seated.size == 1 { "wins" } else { "win" }
-  "{turn}, and {listed(challenge.seated, names)} {verb} in place of {listed(challenge.unseated, names)}."
+  "{turn}, and {in_place_of(challenge.seated, challenge.unseated, names)}."
 }
 
 // It's shown before the next step is called, so it names nobody.

@@ -22,7 +22,9 @@ h1 span { color: var(--primary-text); font-style: italic; font-weight: 400 }
 
 #facts { margin: 0; color: var(--muted-foreground); overflow-wrap: anywhere }
 #facts b { color: var(--foreground) }
-#unread { flex-basis: 100%; margin: 0; overflow-wrap: anywhere }
+#unread, #unruled { flex-basis: 100%; margin: 0; overflow-wrap: anywhere }
+
+.beside { display: grid; gap: 1.25rem; outline: none }
 
 #sheet {
   --background: var(--card);
@@ -38,6 +40,6 @@ h1 span { color: var(--primary-text); font-style: italic; font-weight: 400 }
 @media (width >= 70rem) {
   main { grid-template-columns: minmax(0, 1fr) clamp(18rem, 24vw, 23rem) }
   .masthead, main > :global(#rules) { grid-column: 1 / -1 }
-  main > :global(aside) { grid-row: span 2 }
+  .beside { grid-row: span 2 }
   main { grid-template-rows: auto auto 1fr }
 }

@@ -7,6 +7,7 @@ import ./counting_table { CountingTable }
 import ./editor { Editor }
 import ./inspector { Inspector }
 import ./rules { Rules }
+import ./ruling_list { RulingList }
 import ./session
 import ./votes { brief }
 import ./watch_list { WatchList }
@@ -15,7 +16,10 @@ view Page() {
   <main on.keydown={commands.press(event)}>
     <Masthead/>
     <CountingTable/>
-    <WatchList/>
+    <div class="beside" tabindex="-1">
+      if not session.ruled.rulings.is_empty() { <RulingList/> }
+      <WatchList/>
+    </div>
     <Sheet/>
     <Rules/>
     <Editor/>
@@ -48,6 +52,11 @@ view Masthead() {
       <p id="unread" class="danger">
         "The ballots saved as “{session.saved_entry.title}” can't be counted as they're written, so this"
         " is a sample. Press Paste ballots to mend them."
+      </p>
+    }
+    if session.saved_rulings != session.ruled.rulings {
+      <p id="unruled" class="danger">
+        "The saved rulings don't fit these ballots, so this count has none."
       </p>
     }
   </header>

@@ -11,13 +11,13 @@ fn search_among(proposed: [List<Change>], contest: Contest) -> List<Lookout> {
 }
 
 fn search(contest: Contest, few: Few) -> List<Lookout> {
-  search_among(trials(contest, few), contest)
+  search_among(trials(contest, contest, few), contest)
 }
 
 // The search as it is when there are too many rankings to try each one. It's tested on wards, which
 // are small enough for the plain count.
 fn short_search(contest: Contest, few: Few) -> List<Lookout> {
-  search_among(likely_trials(contest, few), contest)
+  search_among(likely_trials(contest, contest, few), contest)
 }
 
 fn close_rounds(contest: Contest, few: Few) -> List<Size> {
@@ -268,7 +268,7 @@ test "keeping only the best so far ends in the same list as keeping all" (drawn:
   contest = drawn.contest()
   official = Count.complete(contest)
   var best = List<Challenge>()
-  for papers in trials(contest, few) {
+  for papers in trials(contest, contest, few) {
     challenge = try_challenge(contest, official, papers) else continue
     best = shortlist(official, best + [challenge])
   }

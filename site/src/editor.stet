@@ -142,6 +142,11 @@ pub view Editor() {
         <Formats/>
       </div>
       <Verdict/>
+      if not session.ruled.rulings.is_empty() {
+        <p id="dropped" class="alert warning">
+          "Starting a count drops your {session.ruled.rulings.size.with_noun("ruling", "rulings")}."
+        </p>
+      }
       <footer>
         <button type="button" on.click={close(keeps_draft: false)}>"Cancel"</button>
         <button class="primary" disabled={@obstacle is not none}>"Start the count"</button>

@@ -2,11 +2,13 @@
 import json { Json }
 import ./entry { Entry, samples }
 import ./progress { Progress }
+import ./rulings { Ruling }
 
 // Their own contest is set aside only while another is on the table, so a large one is saved once.
 pub type Kept {
   pub readonly entry: Entry,
   pub readonly progress: Progress,
+  pub readonly rulings: List<Ruling> = [],
   set_aside: Entry? = none,
 }
 
@@ -26,22 +28,23 @@ pub fn Kept.last_own(self) -> Entry? {
 }
 
 pub fn Kept.start(edit self, entry: Entry) {
-  claim @entry == entry and @progress == Progress {}
+  claim @entry == entry and @progress == Progress {} and @rulings.is_empty()
   claim @last_own() == if is_own(entry) { some(entry) } else { old @last_own() }
 
-  @show(entry, Progress {})
+  @show(entry, Progress {}, [])
   if is_own(entry) { @set_aside = none }
 }
 
-// A move, an Undo or a Redo starts nothing.
-pub fn Kept.show(edit self, entry: Entry, progress: Progress) {
-  claim @entry == entry and @progress == progress
+// A move, a ruling, an Undo or a Redo starts nothing.
+pub fn Kept.show(edit self, entry: Entry, progress: Progress, upheld: List<Ruling>) {
+  claim @entry == entry and @progress == progress and @rulings == upheld
   claim if old @last_own() is not none or not is_own(entry) { @last_own() == old @last_own() }
 
   own = @last_own()
   self = Kept {
     entry,
     progress,
+    rulings: upheld,
     set_aside: if own == entry and is_own(entry) { none } else { own },
   }
 }

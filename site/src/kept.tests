@@ -11,7 +11,7 @@ test "ballots are my own as soon as they differ from a sample's" {
 test "my own ballots are saved once, whether or not they're on the table" {
   var kept = Kept(book_club, Progress {})
   for entry in [north, book_club, north] {
-    if each(true, false) { kept.start(entry) } else { kept.show(entry, Progress {}) }
+    if each(true, false) { kept.start(entry) } else { kept.show(entry, Progress {}, []) }
     expect json.encode(kept).count("4 x Ann") == 1
   }
 }

@@ -5,6 +5,7 @@ import ./contest { Contest }
 import ./entry { Entry }
 import ./kept { Kept }
 import ./progress { Progress }
+import ./rulings { Ruling }
 
 // The total at the foot of each column, from left to right.
 pub fn votes_in(tab: BrowserTab) -> Text { tab.texts(css(".column .votes")).join(" ") }
@@ -23,9 +24,11 @@ pub fn store_count(tab: BrowserTab, contest: Contest) {
   store_ballots(tab, contest.seats, written(contest))
 }
 
-pub fn store_ballots(tab: BrowserTab, seats: Int, ballots: Str) {
+pub fn store_ballots(tab: BrowserTab, seats: Int, ballots: Str, upheld: List<Ruling> = []) {
   entry = Entry { title: "Mine", seats, ballots }
-  tab.store(:local, "count", json.encode(Kept(entry, Progress {})))
+  var saved = Kept(entry, Progress {})
+  saved.show(entry, Progress {}, upheld)
+  tab.store(:local, "count", json.encode(saved))
 }
 
 // Puts a contest on the table by way of the form.

@@ -23,10 +23,10 @@ pub fn open_recount(take challenge: Challenge?) { @opened = challenge }
 
 // A task restarts before the page is drawn again, so nothing shows from an earlier search.
 task find_challenges {
-  restart on session.contest, session.few
+  restart on session.ruled, session.few
 
   (@found, @opened) = ([], none)
-  proposed = trials(session.contest, session.few)
+  proposed = trials(session.contest, session.ruled.free, session.few)
   slice = max(looks_in_a_slice / (session.contest.ballots.size * session.names.size), 1)
   for at, papers in proposed {
     if try_challenge(session.contest, session.complete, papers) is some(challenge) {

@@ -1,4 +1,5 @@
-// The contest that's on the table, and how far its count has got. It's saved in the browser.
+// The contest that's on the table, its rulings, and how far its count has got. It's saved in the
+// browser.
 import json { Json }
 import storage
 import extra/undo
@@ -11,11 +12,12 @@ import ./papers { Column }
 import ./piles { tallest_column }
 import ./progress { Progress, after_call, after_round }
 import ./round { Step }
+import ./rulings { Objection, Ruled, Ruling, objection_to, withdrawn }
 import ./totals { Totals }
 import ./trials { Few }
 
 // The part of the session that Undo covers.
-data Work { entry: Entry, progress: Progress }
+data Work { entry: Entry, progress: Progress, rulings: List<Ruling> = [] }
 
 // A candidate is watched by name, so that they still are after the ballots are edited.
 data Interests { few: Few = 3, watched: Text? = none }
@@ -32,11 +34,18 @@ pub var revision = 0
 live kept = storage.slot("count", first_visit, on.outside_change: adopt_other_tab())
 live interests = storage.slot("interests", Interests {})
 
-live work = Work { entry: @kept.value.entry, progress: @kept.value.progress }
+live work = Work {
+  entry: @kept.value.entry,
+  progress: @kept.value.progress,
+  rulings: @kept.value.rulings,
+}
 
 pub live last_own = @kept.value.last_own()
 pub live saved_entry = @work.entry
-pub live (entry, contest) = countable(@saved_entry)
+pub live saved_rulings = @work.rulings
+pub live (entry, as_cast) = countable(@saved_entry)
+pub live ruled = under(@as_cast, @saved_rulings)
+pub live contest = @ruled.contest
 pub live names = @contest.names
 pub live rejected = @contest.rejected_papers()
 
@@ -63,6 +72,13 @@ fn countable(entry: Entry) -> (Entry, Contest) {
   (entry, entry.contest() catch _ { return countable(harbour) })
 }
 
+// Rulings that were saved by hand may not fit the ballots. The count then goes without any.
+fn under(cast: Contest, saved: List<Ruling>) -> Ruled {
+  Ruled(cast, saved) catch _ {
+    Ruled(cast, []) catch _ { panic("a contest that can be counted has a valid paper") }
+  }
+}
+
 fn save(work: Work) {
   if work == @work { return }
   @history.record(@work)
@@ -70,7 +86,7 @@ fn save(work: Work) {
 }
 
 fn show(work: Work) {
-  @kept.change(it => it.show(work.entry, work.progress))
+  @kept.change(it => it.show(work.entry, work.progress, work.rulings))
   @revision += 1
 }
 
@@ -80,7 +96,7 @@ fn adopt_other_tab() {
   @revision += 1
 }
 
-fn advance(progress: Progress) { save(Work { entry: @saved_entry, progress }) }
+fn advance(progress: Progress) { save(Work { ..@work, progress }) }
 
 // These two fail, and change nothing, if the move is refused.
 pub fn call(step: Step) { advance(after_call(@count, step)) }
@@ -90,6 +106,20 @@ pub fn carry(parcel: Parcel, to: Column) { advance(@work.progress.after_carry(@c
 pub fn finish_round() { advance(after_round(@count)) }
 
 pub fn go_to(round: Size) { advance(Progress { rounds_done: round }) }
+
+// These two change nothing if there's an objection.
+pub fn uphold(ruling: Ruling) -> Objection? { restart_under(@ruled.rulings + [ruling]) }
+
+pub fn withdraw(at: Size) -> Objection? { restart_under(withdrawn(@ruled.rulings, at)) }
+
+fn restart_under(upheld: List<Ruling>) -> Objection? {
+  objection = objection_to(@as_cast, upheld)
+  if objection is none {
+    save(Work { ..@work, progress: Progress {}, rulings: upheld })
+  }
+
+  objection
+}
 
 pub fn lay_out(entry: Entry) {
   if @work != Work { entry, progress: Progress {} } { @history.record(@work) }

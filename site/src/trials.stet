@@ -27,24 +27,27 @@ spec fn try_each(trials: [List<Change>], ballots: [Ballot], few: Few) -> Bool {
   }
 }
 
-pub fn trials(contest: Contest, few: Few) -> List<List<Change>> {
+// `free` has those of the contest's papers that have no ruling. No others are tried.
+pub fn trials(contest: Contest, free: Contest, few: Few) -> List<List<Change>> {
   claim are_within(result, few)
 
   // Challenges are shown as they're found, so the likeliest papers go first.
-  claim result.starts_with(likely_trials(contest, few))
+  claim result.starts_with(likely_trials(contest, free, few))
 
   // In a contest the size of a council ward, no paper goes untried.
-  claim if contest.ballots.size <= 2000 { try_each(result, contest.ballots, few) }
+  claim if free.ballots.size <= 2000 { try_each(result, free.ballots, few) }
 
-  if contest.ballots.size > all_tried_up_to { return likely_trials(contest, few) }
-  without_repeats(likely_trials(contest, few) + trials_of_one_ranking(contest, few))
+  if free.ballots.size > all_tried_up_to { return likely_trials(contest, free, few) }
+  without_repeats(likely_trials(contest, free, few) + trials_of_one_ranking(free, few))
 }
 
 // These are tried in a contest of any size.
-pub fn likely_trials(contest: Contest, few: Few) -> List<List<Change>> {
+pub fn likely_trials(contest: Contest, free: Contest, few: Few) -> List<List<Change>> {
   claim are_within(result, few)
 
-  without_repeats(trials_at_margins(contest, few) + trials_of_first_choices(contest, few))
+  without_repeats(
+    trials_at_margins(contest, free, few) + trials_of_first_choices(contest, free, few)
+  )
 }
 
 spec fn are_distinct(trials: [List<Change>]) -> Bool {
@@ -69,13 +72,13 @@ fn without_repeats(trials: [List<Change>]) -> List<List<Change>> {
 }
 
 // Takes papers from each candidate who is just above a round's margin.
-fn trials_at_margins(contest: Contest, few: Few) -> List<List<Change>> {
+fn trials_at_margins(contest: Contest, free: Contest, few: Few) -> List<List<Change>> {
   claim are_within(result, few)
 
   var trials = List<List<Change>>(), count = Count(contest)
   loop {
     for suspect in suspects(count, few) {
-      held = weightiest_papers(count, suspect)
+      held = free_among(weightiest_papers(count, suspect), free, few)
       for size in 1..=few { trials.push(first_papers(held, size)) }
     }
 
@@ -107,14 +110,28 @@ fn weightiest_papers(count: Count, candidate: Candidate) -> List<Bundle> {
   held.sorted_by(bundle => (-bundle.value, -count.round_of_arrival(bundle.sender)))
 }
 
-fn first_papers(bundles: [Bundle], size: Size) -> List<Change> {
+// Papers with a ruling lie in the same bundle as the others that are marked alike.
+fn free_among(bundles: [Bundle], free: Contest, few: Few) -> List<Change> {
+  var found = List<Change>()
+  for bundle in bundles {
+    if found.size == few { break }
+    papers = min(bundle.papers, free.number_of(:valid(bundle.ranking)))
+    if papers > 0 {
+      found.push(ruled_out(Ballot { ranking: bundle.ranking, papers }))
+    }
+  }
+
+  found
+}
+
+fn first_papers(options: [Change], size: Size) -> List<Change> {
   claim result.sum(change => change.papers) <= size
 
   var chosen = List<Change>(), wanted = size
-  for bundle in bundles {
+  for option in options {
     if wanted == 0 { break }
-    papers = min(wanted, bundle.papers)
-    chosen.push(ruled_out(Ballot { ranking: bundle.ranking, papers }))
+    papers = min(wanted, option.papers)
+    chosen.push(Change { ..option, papers })
     wanted -= papers
   }
 
@@ -122,14 +139,13 @@ fn first_papers(bundles: [Bundle], size: Size) -> List<Change> {
 }
 
 // Any paper can matter through the quota or a surplus, wherever it lies.
-fn trials_of_one_ranking(contest: Contest, few: Few) -> List<List<Change>> {
-  claim are_within(result, few) and try_each(result, contest.ballots, few)
+fn trials_of_one_ranking(free: Contest, few: Few) -> List<List<Change>> {
+  claim are_within(result, few) and try_each(result, free.ballots, few)
 
   var trials = List<List<Change>>()
-  for ballot in contest.ballots {
-    for papers in 1..=min(few, ballot.papers) {
-      trials.push([ruled_out(Ballot { ..ballot, papers })])
-    }
+  for ballot in free.ballots {
+    option = ruled_out(ballot)
+    for papers in 1..=min(few, ballot.papers) { trials.push([Change { ..option, papers }]) }
   }
 
   trials
@@ -138,13 +154,13 @@ fn trials_of_one_ranking(contest: Contest, few: Few) -> List<List<Change>> {
 // A paper of any candidate's can turn a round whose margin is wide. It can lower the quota to a
 // total that's just short of it. Or it can tip a surplus's rounded value by a thousandth, which
 // moves a vote for each thousand of the winner's papers.
-fn trials_of_first_choices(contest: Contest, few: Few) -> List<List<Change>> {
+fn trials_of_first_choices(contest: Contest, free: Contest, few: Few) -> List<List<Change>> {
   claim are_within(result, few)
 
   var trials = List<List<Change>>()
   first_count = Count(contest)
   for candidate in 0..contest.names.size {
-    held = weightiest_papers(first_count, candidate)
+    held = free_among(weightiest_papers(first_count, candidate), free, few)
     for size in 1..=few { trials.push(first_papers(held, size)) }
   }
 

@@ -114,7 +114,7 @@ test "a search that goes in slices lists what one that didn't pause would" {
   ward = Ward { seed: 6, candidates: 8, seats: 3, rankings: 101 }.contest()
   contest = Contest { ..ward, ballots: ward.ballots[..100].list() }
   official = Count.complete(contest)
-  found = trials(contest, 3).filter_map(papers => try_challenge(contest, official, papers))
+  found = trials(contest, contest, 3).filter_map(papers => try_challenge(contest, official, papers))
   struck = lookouts(official, found).flat_map(it => it.challenges).flat_map(it => it.papers)
 
   tab = open_tab("/")
@@ -176,7 +176,7 @@ fn as_shown(challenge: Challenge, names: [Text]) -> Text {
 // Reads the page at each pause, up to a limit. The progress bar says how many have been tried.
 fn follow_search(tab: BrowserTab, contest: Contest, few: Few, pauses: Int) {
   official = Count.complete(contest)
-  outcomes = trials(contest, few).map(papers => try_challenge(contest, official, papers))
+  outcomes = trials(contest, contest, few).map(papers => try_challenge(contest, official, papers))
   found = outcomes.filter_map(it => it)
   allowed = Set.of(found.filter(it => it.size() <= few).map(it => as_shown(it, contest.names)))
   expect is_searching(tab)

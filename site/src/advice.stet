@@ -3,6 +3,7 @@ import ./challenges { Challenge, Lookout }
 import ./changes { Change, papers_in }
 import ./commentary { in_series, listed, papers_in_words }
 import ./contest { Candidate, Paper }
+import ./count { Count }
 import ./margins { Margin }
 import ./preferences { Preference }
 import ./rulings { Objection }
@@ -94,6 +95,35 @@ pub fn change_of_winners(before: [Candidate], after: [Candidate], names: [Text])
   seated = after.filter(it => not before.has(it))
   if seated.is_empty() { return none }
   in_place_of(seated, before.filter(it => not after.has(it)), names)
+}
+
+// Whether and how a recount changes the order of elimination and the seats. One that just stops
+// sooner or later has the same order.
+pub fn comparison(official: Count, recount: Count, names: [Text]) -> Text {
+  (before, after) = (official.eliminated(), recount.eliminated())
+  winners = change_of_winners(official.winners(), recount.winners(), names)
+  if not (before.starts_with(after) or after.starts_with(before)) {
+    return "The order of elimination changes from {in_turn(before, names)} to {in_turn(after, names)}."
+      + " {winners else "No seat changes"}."
+  }
+
+  verdict = match winners {
+    some(words) => "{words}. The order of elimination doesn't change."
+    none if official.seats == 1 => "Neither the order of elimination nor the seat changes."
+    none => "Neither the order of elimination nor any seat changes."
+  }
+
+  if after.size < before.size {
+    "{verdict} The count ends without eliminating {listed(before[after.size..], names)}."
+  } else if after.size > before.size {
+    "{verdict} The count goes on to eliminate {in_turn(after[before.size..], names)}."
+  } else {
+    verdict
+  }
+}
+
+fn in_turn(candidates: [Candidate], names: [Text]) -> Text {
+  candidates.map(candidate => names[candidate]).join(" then ")
 }
 
 pub fn consequence(challenge: Challenge, names: [Text]) -> Text {

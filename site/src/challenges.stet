@@ -134,7 +134,18 @@ pub fn try_challenge(contest: Contest, official: Count, papers: [Change]) -> Cha
       and changes_seats_as_said(challenge, official, again)
   }
 
-  recount = recount_with(contest, papers)
+  challenge_from(official, recount_with(contest, papers), papers)
+}
+
+// The same, given the recount with these papers.
+pub fn challenge_from(official: Count, recount: Count, papers: [Change]) -> Challenge? {
+  claim (result is not none) == (recount.board.cast > 0 and differ(official, recount))
+  claim if result is some(challenge) {
+    challenge.papers == papers
+      and turns_at(challenge, official.rounds, recount.rounds)
+      and changes_seats_as_said(challenge, official, recount)
+  }
+
   if recount.board.cast == 0 { return none }
   seated = recount.winners().filter(it => not official.winners().has(it))
   unseated = official.winners().filter(it => not recount.winners().has(it))

@@ -25,6 +25,10 @@ test "a challenge's recount can be read in full, and leaves the table alone" {
     "Without 2 × Bruno › Esme › Dev, the quota is 68, and the count takes another turn after round 6."
       + " Amara, Greta and Farid are elected.",
   ]
+  expect tab.texts(css("#recount-changes")) == [
+    "The order of elimination changes from Esme then Bruno then Cleo then Farid to Esme then Bruno"
+      + " then Cleo then Dev. Farid wins in place of Dev.",
+  ]
   expect tab.texts(css("dialog td:nth-child(7) .amount")).join(" ")
     == "68.000 0.000 0.000 58.500 0.000 58.813 68.000 14.589 0.098 268.000"
   tab.click("Close")

@@ -1,32 +1,36 @@
-// The whole count as it would go without some challenged papers.
+// The whole count as it would go if a challenge were upheld.
 import widgets/dialog
-import ./advice { change_in_words, objection_in_words }
-import ./challenges { Challenge, recount_with }
-import ./commentary { are_elected, papers_in_words }
+import ./advice { change_in_words, comparison, demand, objection_in_words }
+import ./challenges { challenge_from, recount_with }
+import ./commentary { are_elected }
 import ./count_sheet { CountSheet }
-import ./rulings { Objection }
+import ./rulings { Objection, Ruling }
 import ./session
 import ./votes { brief }
 
-pub view Recount(challenge: Challenge, on.close) {
+// Whoever draws this has to stop when the contest or its rulings change, as they do on upholding.
+pub view Recount(papers: Ruling, on.close) {
   var objection: Objection? = none
 
-  live recount = recount_with(session.contest, challenge.papers)
-  live struck = challenge.papers.map(change => change_in_words(change, session.names))
+  live recount = recount_with(session.contest, papers)
+  live turn = challenge_from(session.complete, @recount, papers)?.round
+  live changes = papers.map(change => change_in_words(change, session.names))
+  live opening = if papers.all(change => change.to is :rejected(_)) { "Without" } else { "With" }
 
-  // Whoever opened the recount closes it when the rulings change.
   fn uphold() {
-    @objection = session.uphold(challenge.papers)
+    @objection = session.uphold(papers)
     Window.scroll_into_view("table")
   }
 
   <dialog.Dialog class="recount" aria-labelledby="recount-title" on.close={on.close()}>
-    <h2 id="recount-title">"The recount, with {papers_in_words(challenge.size())} ruled out"</h2>
+    <h2 id="recount-title">"The recount, with {demand(papers)}"</h2>
     <p id="recount-summary">
-      "Without {@struck.join(" and ")}, the quota is {brief(@recount.quota)}, and the count takes"
-      " another turn after round {challenge.round}. "
+      "{@opening} {@changes.join(" and ")}, the quota is {brief(@recount.quota)}"
+      if @turn is some(round) { ", and the count takes another turn after round {round}" }
+      ". "
       <b>"{are_elected(@recount.winners(), session.names)}."</b>
     </p>
+    <p id="recount-changes">{comparison(session.complete, @recount, session.names)}</p>
     <CountSheet count={@recount} names={session.names} label="Recount sheet"/>
     if @objection is some(objection) {
       <p class="danger" role="alert">{objection_in_words(objection)}</p>

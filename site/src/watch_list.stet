@@ -40,7 +40,7 @@ pub view WatchList() {
       ". Another mix of papers could matter too."
     </p>
     if search.opened is some(challenge) {
-      <Recount challenge={challenge} on.close={search.open_recount(none)}/>
+      <Recount papers={challenge.papers} on.close={search.open_recount(none)}/>
     }
   </aside>
 }

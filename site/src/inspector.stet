@@ -1,23 +1,25 @@
-// A look through all the papers in one column.
+// A look through all the papers in one column, any of which can be challenged.
 import fields
 import extra/data_table { DataTable }
 import widgets/dialog
 import ./advice { as_marked, marks_of }
+import ./challenge_form { ChallengeForm }
 import ./commentary { papers_in_words }
+import ./contest { Paper }
 import ./papers { Column }
 import ./session
 import ./votes { exact, in_words }
 
-data Row { id: Int, marks: Text, papers: Int, value: Int, round: Int? }
+data Row { id: Int, paper: Paper, marks: Text, papers: Int, value: Int, round: Int? }
 Row is fields.Fields
 
 var inspected: Column? = none
 
 pub fn inspect(column: Column) { @inspected = column }
 
-// Another tab may put a different contest on the table.
+// A ruling, or another tab, may put different papers on the table.
 task close_on_new_contest {
-  restart on session.contest
+  restart on session.ruled
 
   @inspected = none
 }
@@ -27,6 +29,8 @@ pub view Inspector() {
 }
 
 view Papers(column: Column) {
+  var challenged: Paper? = none
+
   live rows = rows_in(column)
   live is_rejected = column == :rejected
   live columns = [
@@ -34,6 +38,7 @@ view Papers(column: Column) {
     data_table.column("papers", "Papers", searchable: false),
     data_table.column("value", "Value of each", hidden: @is_rejected, searchable: false),
     data_table.column("round", "Came in round", hidden: @is_rejected, searchable: false),
+    data_table.actions_column("Challenge", width: 120),
   ]
   live table = data_table.table(@rows, row => "{row.id}", @columns, default_sort: "-papers")
 
@@ -46,14 +51,28 @@ view Papers(column: Column) {
         " worth {in_words(@rows.sum(row => row.papers * row.value))}"
       }
     </h2>
-    <data_table.Search table={@table} label="Find a ranking"/>
-    <data_table.Table table={@table} label="Papers">
-      view cell(row, field) {
-        if field == "value" { {exact(row.value)} } else { {@table.cell_text(row, field)} }
-      }
-    </data_table.Table>
-    <data_table.Footer table={@table}/>
-    <footer><button on.click={@inspected = none}>"Close"</button></footer>
+    if @challenged is some(paper) {
+      <ChallengeForm paper={paper} on.back={@challenged = none}/>
+    } else {
+      <data_table.Search table={@table} label="Find a ranking"/>
+      <data_table.Table table={@table} label="Papers">
+        view cell(row, field) {
+          match field {
+            "value" => "{exact(row.value)}"
+            "actions" => <button
+              class="small"
+              aria-label="Challenge {row.marks}"
+              on.click={@challenged = row.paper}
+            >
+              "Challenge"
+            </button>
+            else => "{@table.cell_text(row, field)}"
+          }
+        }
+      </data_table.Table>
+      <data_table.Footer table={@table}/>
+      <footer><button on.click={@inspected = none}>"Close"</button></footer>
+    }
   </dialog.Dialog>
 }
 
@@ -63,6 +82,7 @@ fn rows_in(column: Column) -> List<Row> {
     for marks, papers in session.contest.rejected {
       rows.push(Row {
         id: rows.size,
+        paper: :rejected(marks),
         marks: as_marked(marks, session.names),
         papers,
         value: 0,
@@ -75,6 +95,7 @@ fn rows_in(column: Column) -> List<Row> {
     if bundle.column != column { continue }
     rows.push(Row {
       id: rows.size,
+      paper: :valid(bundle.ranking),
       marks: marks_of(bundle.ranking, session.names),
       papers: bundle.papers,
       value: bundle.value,

@@ -9,11 +9,12 @@ test "a column's papers can be looked through, which moves nothing" {
   before = votes_in(tab)
   tab.click("29 papers with Esme")
   expect tab.texts(css("dialog h2")) == ["Esme: 29 papers, worth 23.876 votes"]
-  expect tab.texts(css("dialog tbody td")).chunks(4).map(row => row.join(" | ")) == [
-    "Esme › Dev › Bruno › Farid | 18 | 1.000 | 1",
-    "Amara › Esme › Greta | 7 | 0.268 | 2",
-    "Esme › Farid | 4 | 1.000 | 1",
-  ]
+  expect tab.texts(css("dialog tbody td:not(:last-child)")).chunks(4).map(row => row.join(" | "))
+    == [
+      "Esme › Dev › Bruno › Farid | 18 | 1.000 | 1",
+      "Amara › Esme › Greta | 7 | 0.268 | 2",
+      "Esme › Farid | 4 | 1.000 | 1",
+    ]
   tab.click("Close")
   expect votes_in(tab) == before and tab.is_visible("Round 2 is counted")
 }
@@ -27,11 +28,12 @@ test "the rejected papers are listed as they're marked" {
   )
   tab.click("6 papers with Rejected")
   expect tab.texts(css("dialog h2")) == ["Rejected: 6 papers, with no value"]
-  expect tab.texts(css("dialog tbody td")).chunks(2).map(row => row.join(" | ")) == [
-    "Bob (2), Cat (3) | 2",
-    "Ann = Bob › Cat | 1",
-    "No marks | 1",
-    "Cat › Ann | 1",
-    "Ann (1), Bob (3) | 1",
-  ]
+  expect tab.texts(css("dialog tbody td:not(:last-child)")).chunks(2).map(row => row.join(" | "))
+    == [
+      "Bob (2), Cat (3) | 2",
+      "Ann = Bob › Cat | 1",
+      "No marks | 1",
+      "Cat › Ann | 1",
+      "Ann (1), Bob (3) | 1",
+    ]
 }

@@ -107,6 +107,10 @@ pub fn finish_round() { advance(after_round(@count)) }
 
 pub fn go_to(round: Size) { advance(Progress { rounds_done: round }) }
 
+pub fn objection_to_upholding(ruling: Ruling) -> Objection? {
+  objection_to(@as_cast, @ruled.rulings + [ruling])
+}
+
 // These two change nothing if there's an objection.
 pub fn uphold(ruling: Ruling) -> Objection? { restart_under(@ruled.rulings + [ruling]) }
 

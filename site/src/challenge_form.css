@@ -1,4 +1,4 @@
-form { display: grid; grid-template-columns: minmax(0, 1fr); gap: 0.85rem; max-width: none; overflow-wrap: anywhere }
+form { display: grid; grid-template-columns: minmax(0, 1fr); gap: 0.85rem; max-width: none; margin: 0; overflow-wrap: anywhere }
 h3 { margin: 0; font-weight: 400 }
 p { margin: 0 }
 input { max-width: 9rem }

@@ -21,7 +21,9 @@ p { margin: 0 }
 pre { margin: 0.25rem 0 0.65rem; padding: 0.35rem 0.5rem; color: var(--foreground); font-size: 0.75rem }
 
 #verdict { min-height: 1.5rem; overflow-wrap: anywhere }
+#dropped { font-weight: 600 }
 
 @media (width >= 45rem) {
-  .paste { grid-template-columns: minmax(0, 1fr) 15rem }
+  .paste { grid-template-columns: minmax(0, 1fr) 15rem; row-gap: 0.5rem }
+  div.formats { grid-row: span 2 }
 }

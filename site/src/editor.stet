@@ -140,10 +140,11 @@ pub view Editor() {
           marks={marks_for(@reading.problems, @ballots)}
         />
         <Formats/>
+        <DoubtfulFormats/>
       </div>
       <Verdict/>
       if not session.ruled.rulings.is_empty() {
-        <p id="dropped" class="alert warning">
+        <p id="dropped" class="warning">
           "Starting a count drops your {session.ruled.rulings.size.with_noun("ruling", "rulings")}."
         </p>
       }
@@ -214,9 +215,15 @@ view Formats() {
     <pre>"Candidates: Ann, Bob, Cat"</pre>
     <p>"Or paste a spreadsheet with names across the top and a paper in each row."</p>
     <pre>"Ann, Bob, Cat\n2,   1,   3"</pre>
-    <p>"A paper counts up to a tie or a skipped number. With no first choice, it's rejected."</p>
-    <pre>"Ann > Bob = Cat\nRejected: 4 x Cat > Ann"</pre>
   </div>
+}
+
+view DoubtfulFormats() {
+  <p class="formats">
+    "A paper counts up to a skipped number or a tie, as in " <code>"Ann > Bob = Cat"</code>
+    ". It's rejected if that leaves no first choice, or if its line begins "
+    <code>"Rejected:"</code>
+  </p>
 }
 
 view Verdict() {

@@ -1,4 +1,4 @@
-import test_tabs { BoundingBox, BrowserTab, css, open_tab }
+import test_tabs { BoundingBox, BrowserTab, css, open_tab, wait }
 import ./page_helpers { start_ballots, store_ballots }
 
 with test_tabs
@@ -196,4 +196,19 @@ test "the sheet keeps its latest round in view, with the names" {
   expect_latest_round_in_view(tab)
   tab.resize(390, 900)
   expect_latest_round_in_view(tab)
+}
+
+test "the form and its warning fit a laptop, and my recount is in the middle of it" {
+  tab = open_tab("/")
+  tab.resize(1280, 800)
+  for label in ["22 papers with Esme", "Challenge Esme › Farid", "Show the recount"] {
+    tab.click(label)
+  }
+
+  wait(1s)
+  recount = tab.bounding_box(css(".recount"))
+  expect (recount.y + recount.height / 2.0 - 400.0).abs() < 1.0
+  tab.click("Uphold")
+  tab.click("Paste ballots")
+  expect is_within(tab.bounding_box("Start the count"), tab.bounding_box(css("dialog")))
 }

@@ -1,3 +1,3 @@
-.recount { width: min(68rem, 96vw); max-width: none }
+.recount { width: min(68rem, 96vw); max-width: none; margin: auto }
 h2 { font-family: var(--font-heading) }
 footer { display: flex; justify-content: end; gap: 0.5rem; margin-top: 1rem }

@@ -1,8 +1,10 @@
 import ./changes { ruled_out }
-import ./contest { Ballot }
+import ./contest { Ballot, Paper }
 import ./entry { harbour, riverside }
-import ./helpers { City, Drawn, Ward, contest_of }
+import ./helpers { City, Drawn, Ward, contest_of, with_rejected }
+import ./kinds { Kind }
 import ./plain { Plain, plain_amended, plain_count, plain_without }
+import ./rulings { Ruled, objection_to }
 import ./trials { all_tried_up_to, likely_trials, trials }
 
 fn search_among(proposed: [List<Change>], contest: Contest) -> List<Lookout> {
@@ -10,14 +12,14 @@ fn search_among(proposed: [List<Change>], contest: Contest) -> List<Lookout> {
   lookouts(official, proposed.filter_map(papers => try_challenge(contest, official, papers)))
 }
 
-fn search(contest: Contest, few: Few) -> List<Lookout> {
-  search_among(trials(contest, contest, few), contest)
+fn search(contest: Contest, few: Few, kind: Kind = :ruling_out) -> List<Lookout> {
+  search_among(trials(contest, contest, kind, few), contest)
 }
 
 // The search as it is when there are too many rankings to try each one. It's tested on wards, which
 // are small enough for the plain count.
-fn short_search(contest: Contest, few: Few) -> List<Lookout> {
-  search_among(likely_trials(contest, contest, few), contest)
+fn short_search(contest: Contest, few: Few, kind: Kind = :ruling_out) -> List<Lookout> {
+  search_among(likely_trials(contest, contest, kind, few), contest)
 }
 
 fn close_rounds(contest: Contest, few: Few) -> List<Size> {
@@ -268,10 +270,83 @@ test "keeping only the best so far ends in the same list as keeping all" (drawn:
   contest = drawn.contest()
   official = Count.complete(contest)
   var best = List<Challenge>()
-  for papers in trials(contest, contest, few) {
+  for papers in trials(contest, contest, :ruling_out, few) {
     challenge = try_challenge(contest, official, papers) else continue
     best = shortlist(official, best + [challenge])
   }
 
   expect lookouts(official, best) == search(contest, few)
+}
+
+// Each single paper that could be swapped or admitted, from the ticket's words.
+fn single_changes(contest: Contest, kind: Kind) -> List<Change> {
+  var singles = List<Change>()
+  if kind == :rereading {
+    for ballot in contest.ballots {
+      [first, second, ..] = ballot.ranking else continue
+      ranking = [second, first].list() + ballot.ranking[2..].list()
+      singles.push(Change { papers: 1, from: :valid(ballot.ranking), to: :valid(ranking) })
+    }
+  } else {
+    for marks, _ in contest.rejected {
+      // Only the last number is ever skipped in these contests.
+      ranking = marks.filter(it => it.number <= marks.size).map(it => it.candidate)
+      if ranking != [] {
+        singles.push(Change { papers: 1, from: :rejected(marks), to: :valid(ranking) })
+      }
+    }
+  }
+
+  singles
+}
+
+test "rereadings and admissions are of their kind and true, and no single one is missed" (
+  drawn: Drawn,
+  few: Few,
+) {
+  (contest, kind) = (with_rejected(drawn.contest()), each(Kind.rereading, :admitting))
+  found = search(contest, few, kind: kind)
+  lists_only_true_challenges(found, contest, few)
+  (listed, singles) = (found.flat_map(it => it.challenges), single_changes(contest, kind))
+  expect listed.flat_map(it => it.papers).all(it => singles.has(Change { ..it, papers: 1 }))
+  official = plain_count(contest)
+  recounts = singles.filter_map(it => plain_amended(contest, [it])).map(plain_count)
+  expect listed.any(it => it.size() == 1) == recounts.any(it => differs(official, it))
+}
+
+test "whatever is found can be upheld, however many rulings there are already" (
+  drawn: Drawn,
+  kinds: [Kind; 4],
+  few: Few,
+) {
+  cast = with_rejected(drawn.contest())
+  if cast.ballots.is_empty() { return }
+  var ruled = Ruled(cast, [])
+  for kind in kinds {
+    official = Count.complete(ruled.contest)
+    found = trials(ruled.contest, ruled.free, kind, few)
+      .filter(it => try_challenge(ruled.contest, official, it) is not none)
+    expect found.all(papers => objection_to(cast, ruled.rulings + [papers]) is none)
+    if found.first() is some(papers) { ruled = Ruled(cast, ruled.rulings + [papers]) }
+  }
+}
+
+test "the shorter search mixes the papers that close a later margin fastest" {
+  // D goes out, and then C on 8 with B on 11. Swapping BC or BCD closes that gap by 2, but a
+  // swapped BDC comes back to B.
+  contest =
+    contest_of(4, 1, [(15, "A"), (8, "BA"), (1, "BDC"), (1, "BC"), (1, "BCD"), (7, "C"), (1, "DC")])
+  expect short_search(contest, 3, kind: :rereading)[1].challenges
+      .map(it => it.papers.map(change => change.to))
+    == [[Paper.valid([2, 1]), :valid([2, 1, 3])]]
+
+  // Without these, C is on 7 with B on 9, and only a mix of them would pass B.
+  doubtful = contest_of(4, 1, [(1, "A"), (2, "CA"), (2, "DC")]).ballots
+  cast = Contest {
+    ..contest,
+    ballots: contest_of(4, 1, [(15, "A"), (9, "B"), (7, "C")]).ballots + doubtful,
+  }
+
+  found = short_search(amended(cast, doubtful.map(ruled_out)), 3, kind: :admitting)
+  expect found[1].challenges.map(it => (it.size(), it.instead)) == [(3, Step.eliminate(1))]
 }

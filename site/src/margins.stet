@@ -29,16 +29,19 @@ pub fn margin_of(round: Round, quota: Thousandths) -> Margin? {
 
 // The total that the margin is measured from.
 pub fn Margin.floor(self, round: Round, quota: Thousandths) -> Thousandths {
-  match self {
-    :elimination(_, behind) | :surpluses(_, behind) | :last_seat(_, behind) =>
-      round.totals.votes(behind)
-    :quota(_) => quota
-  }
+  if @trailer() is some(behind) { round.totals.votes(behind) } else { quota }
 }
 
 pub fn Margin.leader(self) -> Candidate {
   match self {
     :elimination(ahead, _) | :quota(ahead) | :surpluses(ahead, _) | :last_seat(ahead, _) => ahead
+  }
+}
+
+pub fn Margin.trailer(self) -> Candidate? {
+  match self {
+    :elimination(_, behind) | :surpluses(_, behind) | :last_seat(_, behind) => behind
+    :quota(_) => none
   }
 }
 

@@ -23,11 +23,12 @@ pub fn open_recount(take challenge: Challenge?) { @opened = challenge }
 
 // A task restarts before the page is drawn again, so nothing shows from an earlier search.
 task find_challenges {
-  restart on session.ruled, session.few
+  restart on session.ruled, session.kind, session.few
 
   (@found, @opened) = ([], none)
-  proposed = trials(session.contest, session.ruled.free, session.few)
-  slice = max(looks_in_a_slice / (session.contest.ballots.size * session.names.size), 1)
+  proposed = trials(session.contest, session.ruled.free, session.kind, session.few)
+  rankings = session.contest.ballots.size + session.contest.rejected.size
+  slice = max(looks_in_a_slice / (rankings * session.names.size), 1)
   for at, papers in proposed {
     if try_challenge(session.contest, session.complete, papers) is some(challenge) {
       @found = shortlist(session.complete, @found + [challenge])

@@ -8,6 +8,7 @@ import ./contest { Candidate, Contest }
 import ./count { Count }
 import ./entry { Entry, harbour }
 import ./kept { Kept }
+import ./kinds { Kind }
 import ./papers { Column }
 import ./piles { tallest_column }
 import ./progress { Progress, after_call, after_round }
@@ -20,7 +21,7 @@ import ./trials { Few }
 data Work { entry: Entry, progress: Progress, rulings: List<Ruling> = [] }
 
 // A candidate is watched by name, so that they still are after the ballots are edited.
-data Interests { few: Few = 3, watched: Text? = none }
+data Interests { few: Few = 3, watched: Text? = none, kind: Kind = :ruling_out }
 Interests is Json
 
 // A first visit opens with parcels ready to carry.
@@ -59,6 +60,7 @@ pub live totals = Totals(@count.board)
 pub live tallest = tallest_column(@complete)
 
 pub live few = @interests.value.few
+pub live kind = @interests.value.kind
 
 pub live watched =
   @names.find_where(name => name == @interests.value.watched).map(at => Candidate(at))
@@ -142,6 +144,8 @@ pub fn step_forward() {
 }
 
 pub fn set_few(few: Few) { @interests.set(Interests { ..@interests.value, few }) }
+
+pub fn set_kind(kind: Kind) { @interests.set(Interests { ..@interests.value, kind }) }
 
 // A number that's no candidate's stands for nobody in particular.
 pub fn watch(candidate: Int) {

@@ -1,12 +1,14 @@
 // Proposes sets of papers to challenge. They needn't matter, since challenges.stet tries each one.
-import ./changes { Change, ruled_out }
-import ./contest { Ballot, Candidate, Contest }
+import ./changes { Change }
+import ./contest { Candidate, Contest, Paper }
 import ./count { Count }
+import ./kinds { Kind }
 import ./margins { margin_of }
-import ./papers { Bundle }
+import ./papers { Bundle, Standing }
+import ./preferences { up_to_break }
 import ./votes { Thousandths, one_vote }
 
-// The most papers that a scrutineer hopes to have ruled out.
+// The most papers that a scrutineer would challenge.
 pub type Few = Int where 1 <= it <= max_few
 pub const max_few = 10
 
@@ -19,34 +21,46 @@ spec fn are_within(trials: [List<Change>], few: Few) -> Bool {
 }
 
 // Each ranking is tried with one of its papers, with two, and so on up to a few.
-spec fn try_each(trials: [List<Change>], ballots: [Ballot], few: Few) -> Bool {
-  every ballot in ballots {
-    every papers in 1..=min(few, ballot.papers) {
-      trials.has([ruled_out(Ballot { ..ballot, papers })])
-    }
+spec fn try_each(trials: [List<Change>], options: [Change], few: Few) -> Bool {
+  every option in options {
+    every papers in 1..=min(few, option.papers) { trials.has([Change { ..option, papers }]) }
   }
 }
 
 // `free` has those of the contest's papers that have no ruling. No others are tried.
-pub fn trials(contest: Contest, free: Contest, few: Few) -> List<List<Change>> {
+pub fn trials(contest: Contest, free: Contest, kind: Kind, few: Few) -> List<List<Change>> {
   claim are_within(result, few)
 
   // Challenges are shown as they're found, so the likeliest papers go first.
-  claim result.starts_with(likely_trials(contest, free, few))
+  claim result.starts_with(likely_trials(contest, free, kind, few))
 
-  // In a contest the size of a council ward, no paper goes untried.
-  claim if free.ballots.size <= 2000 { try_each(result, free.ballots, few) }
+  // In a contest the size of a council ward, no paper that suits the kind goes untried.
+  claim if different_rankings(free) <= 2000 { try_each(result, kind.options_in(free), few) }
 
-  if free.ballots.size > all_tried_up_to { return likely_trials(contest, free, few) }
-  without_repeats(likely_trials(contest, free, few) + trials_of_one_ranking(free, few))
+  likely = likely_trials(contest, free, kind, few)
+  if different_rankings(free) > all_tried_up_to { return likely }
+  without_repeats(likely + trials_of_one_ranking(kind.options_in(free), few))
+}
+
+// A ranking that's on both valid and rejected papers counts once.
+pub fn different_rankings(contest: Contest) -> Size {
+  claim result <= contest.ballots.size + contest.rejected.size
+
+  valid = Set.of(contest.ballots.map(ballot => ballot.ranking))
+  contest.ballots.size + contest.rejected.count((marks, _) => {
+    ranking = up_to_break(marks)
+    ranking.size < marks.size or not valid.has(ranking)
+  })
 }
 
 // These are tried in a contest of any size.
-pub fn likely_trials(contest: Contest, free: Contest, few: Few) -> List<List<Change>> {
+pub fn likely_trials(contest: Contest, free: Contest, kind: Kind, few: Few) -> List<List<Change>> {
   claim are_within(result, few)
 
+  options = kind.options_in(free)
   without_repeats(
-    trials_at_margins(contest, free, few) + trials_of_first_choices(contest, free, few)
+    trials_at_margins(contest, options, kind, few)
+      + trials_of_first_choices(contest, options, kind, few)
   )
 }
 
@@ -71,15 +85,21 @@ fn without_repeats(trials: [List<Change>]) -> List<List<Change>> {
   distinct
 }
 
-// Takes papers from each candidate who is just above a round's margin.
-fn trials_at_margins(contest: Contest, free: Contest, few: Few) -> List<List<Change>> {
+// Narrows the lead of each candidate who is just above a round's margin.
+fn trials_at_margins(
+  contest: Contest,
+  options: [Change],
+  kind: Kind,
+  few: Few,
+) -> List<List<Change>> {
   claim are_within(result, few)
 
   var trials = List<List<Change>>(), count = Count(contest)
   loop {
+    behind = margin_of(count.latest(), count.quota)?.trailer()
     for suspect in suspects(count, few) {
-      held = free_among(weightiest_papers(count, suspect), free, few)
-      for size in 1..=few { trials.push(first_papers(held, size)) }
+      best = likeliest(options, kind, count, suspect, behind)
+      for size in 1..=few { trials.push(first_papers(best, size)) }
     }
 
     if count.is_over() { return trials }
@@ -110,18 +130,49 @@ fn weightiest_papers(count: Count, candidate: Candidate) -> List<Bundle> {
   held.sorted_by(bundle => (-bundle.value, -count.round_of_arrival(bundle.sender)))
 }
 
-// Papers with a ruling lie in the same bundle as the others that are marked alike.
-fn free_among(bundles: [Bundle], free: Contest, few: Few) -> List<Change> {
+// The options that take from `ahead` or give to `behind`, with those that do most first.
+fn likeliest(
+  options: [Change],
+  kind: Kind,
+  count: Count,
+  ahead: Candidate?,
+  behind: Candidate?,
+) -> List<Change> {
+  if kind == :ruling_out {
+    return options_among(weightiest_papers(count, ahead else return []), options)
+  }
+
+  standings = count.board.standings
+  options
+    .filter(option => pull(option, standings, ahead, behind) > 0)
+    .sorted_by(option => -pull(option, standings, ahead, behind))
+}
+
+// A bundle may hold papers with a ruling too, which its option leaves out.
+fn options_among(bundles: [Bundle], options: [Change]) -> List<Change> {
   var found = List<Change>()
   for bundle in bundles {
-    if found.size == few { break }
-    papers = min(bundle.papers, free.number_of(:valid(bundle.ranking)))
-    if papers > 0 {
-      found.push(ruled_out(Ballot { ranking: bundle.ranking, papers }))
-    }
+    if found.size == max_few { break }
+    paper = Paper.valid(bundle.ranking)
+    option = options.first_where(it => it.from == paper) else continue
+    found.push(Change { ..option, papers: min(option.papers, bundle.papers) })
   }
 
   found
+}
+
+// Roughly how much of the gap between two candidates one such paper would close.
+fn pull(option: Change, standings: [Standing], ahead: Candidate?, behind: Candidate?) -> Int {
+  gained = weight_with(behind, option.to, standings) - weight_with(behind, option.from, standings)
+  gained + weight_with(ahead, option.from, standings) - weight_with(ahead, option.to, standings)
+}
+
+// It's 2 if the paper would lie with this candidate at full value, and 1 if by way of a surplus.
+fn weight_with(candidate: Candidate?, paper: Paper, standings: [Standing]) -> Int {
+  :valid(ranking) = paper else return 0
+  at = ranking.find_where(choice => not standings[choice].lets_papers_go()) else return 0
+  if candidate != ranking[at] { return 0 }
+  if ranking[..at].any(choice => standings[choice].has_seat()) { 1 } else { 2 }
 }
 
 fn first_papers(options: [Change], size: Size) -> List<Change> {
@@ -139,13 +190,12 @@ fn first_papers(options: [Change], size: Size) -> List<Change> {
 }
 
 // Any paper can matter through the quota or a surplus, wherever it lies.
-fn trials_of_one_ranking(free: Contest, few: Few) -> List<List<Change>> {
-  claim are_within(result, few) and try_each(result, free.ballots, few)
+fn trials_of_one_ranking(options: [Change], few: Few) -> List<List<Change>> {
+  claim are_within(result, few) and try_each(result, options, few)
 
   var trials = List<List<Change>>()
-  for ballot in free.ballots {
-    option = ruled_out(ballot)
-    for papers in 1..=min(few, ballot.papers) { trials.push([Change { ..option, papers }]) }
+  for option in options {
+    for papers in 1..=min(few, option.papers) { trials.push([Change { ..option, papers }]) }
   }
 
   trials
@@ -154,14 +204,23 @@ fn trials_of_one_ranking(free: Contest, few: Few) -> List<List<Change>> {
 // A paper of any candidate's can turn a round whose margin is wide. It can lower the quota to a
 // total that's just short of it. Or it can tip a surplus's rounded value by a thousandth, which
 // moves a vote for each thousand of the winner's papers.
-fn trials_of_first_choices(contest: Contest, free: Contest, few: Few) -> List<List<Change>> {
+fn trials_of_first_choices(
+  contest: Contest,
+  options: [Change],
+  kind: Kind,
+  few: Few,
+) -> List<List<Change>> {
   claim are_within(result, few)
 
   var trials = List<List<Change>>()
   first_count = Count(contest)
   for candidate in 0..contest.names.size {
-    held = free_among(weightiest_papers(first_count, candidate), free, few)
-    for size in 1..=few { trials.push(first_papers(held, size)) }
+    losses = likeliest(options, kind, first_count, candidate, none)
+    gains = likeliest(options, kind, first_count, none, candidate)
+    for size in 1..=few {
+      trials.push(first_papers(losses, size))
+      trials.push(first_papers(gains, size))
+    }
   }
 
   trials

@@ -7,6 +7,7 @@ ol { gap: 0.6rem; grid-template-columns: repeat(auto-fit, minmax(min(17rem, 100%
 
 .settings { display: grid; grid-template-columns: repeat(2, minmax(0, 12rem)); gap: 0.6rem }
 .settings label { gap: 0.15rem; font-size: 0.8rem }
+.settings .kind { grid-column: 1 / -1 }
 
 .close-round {
   display: grid;

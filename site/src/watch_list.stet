@@ -1,23 +1,25 @@
 // The list of rounds where a few challenged papers could matter.
 import icons { Icon }
-import ./advice { change_in_words, consequence, margin_in_words, stake_of }
+import ./advice { change_in_words, consequence, demand, margin_in_words, stake_of }
 import ./challenges { Challenge, Lookout }
 import ./commentary { papers_in_words }
 import ./hand
+import ./kinds { Kind }
 import ./recount { Recount }
 import ./search
 import ./session
-import ./trials { Few, all_tried_up_to, max_few }
+import ./trials { Few, all_tried_up_to, different_rankings, max_few }
 
 pub view WatchList() {
   live close = search.lookouts.filter(lookout => lookout.is_close(session.few))
+  live tries_each = different_rankings(session.ruled.free) <= all_tried_up_to
 
   <aside class="watch-list" aria-labelledby="watch-title">
     <h2 id="watch-title">"Where to look"</h2>
     <Settings/>
     if search.percent_done is some(percent) {
       <label>
-        "Still looking. Recounting without each set of papers…"
+        "Still looking. Recounting for each set of papers…"
         <progress max="100" value={percent}></progress>
       </label>
     } else if @close.is_empty() {
@@ -30,19 +32,27 @@ pub view WatchList() {
       for lookout in @close { <CloseRound lookout={lookout}/> }
     </ol>
     <p class="small-print">
-      "Each challenge is checked by a full recount without those papers. The search tries the papers"
-      " just above each margin, and some of each candidate's first choices"
-      if session.contest.ballots.size <= all_tried_up_to {
+      "Each challenge is checked by a full recount. The search tries the papers that would close"
+      " each margin, and some of each candidate's first choices"
+      if @tries_each {
         ". It also tries each ranking by itself"
       } else {
         ". There are too many rankings here to try each one"
       }
       ". Another mix of papers could matter too."
+      if not session.ruled.rulings.is_empty() { " Papers that have a ruling are left out." }
+      " To make a challenge of your own, press the number of papers under any column."
     </p>
     if search.opened is some(challenge) {
       <Recount papers={challenge.papers} on.close={search.open_recount(none)}/>
     }
   </aside>
+}
+
+table label_of(kind: Kind) -> Str {
+  :ruling_out => "Ruling papers out"
+  :rereading  => "Rereading, first two choices swapped"
+  :admitting  => "Admitting rejected papers"
 }
 
 view Settings() {
@@ -63,6 +73,12 @@ view Settings() {
         on.change={if Few.of(value) is some(few) { session.set_few(few) }}
       >
         for few in 1..=max_few { <option value="{few}">{papers_in_words(few)}</option> }
+      </select>
+    </label>
+    <label class="kind">
+      "Kind of challenge"
+      <select value={session.kind} on.change={session.set_kind(value)}>
+        for kind in Kind.all { <option value={kind.name}>{label_of(kind)}</option> }
       </select>
     </label>
   </div>
@@ -99,9 +115,15 @@ view CloseRound(lookout: Lookout) {
 }
 
 view Suggestion(challenge: Challenge) {
+  which = if session.kind == :ruling_out {
+    "without {papers_in_words(challenge.size())}"
+  } else {
+    "with {demand(challenge.papers)}"
+  }
+
   <div class="challenge">
     <p>
-      <b>"With {papers_in_words(challenge.size())} ruled out: "</b>
+      <b>"With {demand(challenge.papers)}: "</b>
       {consequence(challenge, session.names)}
     </p>
     <ul class="struck-papers">
@@ -116,7 +138,7 @@ view Suggestion(challenge: Challenge) {
     }
     <button
       class="link"
-      aria-label="See the recount without {papers_in_words(challenge.size())}, for round {challenge.round}"
+      aria-label="See the recount {which}, for round {challenge.round}"
       on.click={search.open_recount(challenge)}
     >
       "See the recount"

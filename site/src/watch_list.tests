@@ -2,8 +2,8 @@ import test_tabs { BrowserTab, becomes_true, css, open_tab, wait }
 import ./challenges { lookouts, try_challenge }
 import ./contest { Ballot, Contest }
 import ./count { Count }
-import ./helpers { City, Ward, contest_of }
-import ./page_helpers { start_count, store_count, votes_in }
+import ./helpers { City, Ward, contest_of, mill_ward }
+import ./page_helpers { start_count, store_ballots, store_count, votes_in }
 import ./trials { trials }
 
 with test_tabs
@@ -114,7 +114,8 @@ test "a search that goes in slices lists what one that didn't pause would" {
   ward = Ward { seed: 6, candidates: 8, seats: 3, rankings: 101 }.contest()
   contest = Contest { ..ward, ballots: ward.ballots[..100].list() }
   official = Count.complete(contest)
-  found = trials(contest, contest, 3).filter_map(papers => try_challenge(contest, official, papers))
+  found = trials(contest, contest, :ruling_out, 3)
+    .filter_map(papers => try_challenge(contest, official, papers))
   struck = lookouts(official, found).flat_map(it => it.challenges).flat_map(it => it.papers)
 
   tab = open_tab("/")
@@ -176,7 +177,8 @@ fn as_shown(challenge: Challenge, names: [Text]) -> Text {
 // Reads the page at each pause, up to a limit. The progress bar says how many have been tried.
 fn follow_search(tab: BrowserTab, contest: Contest, few: Few, pauses: Int) {
   official = Count.complete(contest)
-  outcomes = trials(contest, contest, few).map(papers => try_challenge(contest, official, papers))
+  outcomes = trials(contest, contest, :ruling_out, few)
+    .map(papers => try_challenge(contest, official, papers))
   found = outcomes.filter_map(it => it)
   allowed = Set.of(found.filter(it => it.size() <= few).map(it => as_shown(it, contest.names)))
   expect is_searching(tab)
@@ -240,4 +242,51 @@ test "a recount that's open goes when another tab would challenge fewer papers" 
   expect first.count(css("dialog")) == 1
   second.type("Challenging up to", "1 paper")
   expect first.count(css("dialog")) == 0
+}
+
+test "the search is for the kind of challenge that I choose, which is remembered" {
+  tab = open_tab("/")
+  store_ballots(tab, 1, mill_ward)
+  expect tab.value("Kind of challenge") == "ruling_out" and tab.count(css(".challenge")) == 0
+  tab.type("Kind of challenge", "Admitting rejected papers")
+  expect tab.count(css(".challenge")) == 0 and not is_searching(tab)
+  tab.type("Kind of challenge", "Rereading, first two choices swapped")
+  tab.reload()
+  expect tab.texts(css(".close-round.seat h3, .challenge > p, .struck-papers li")) == [
+    "End of round 1",
+    "With 2 papers reread: Bob goes out next instead, and Cat wins in place of Bob.",
+    "2 × Bob › Cat read as Cat › Bob",
+  ]
+  tab.click("See the recount with 2 papers reread, for round 1")
+  tab.click("Uphold")
+  expect votes_in(tab) == "9.000 6.000 7.000 0.000"
+  expect tab.texts(css(".struck-papers li")) == ["1 × Cat › Bob read as Bob › Cat"]
+}
+
+test "admitting four of Mill Ward's papers raises the quota and changes the seat" {
+  tab = open_tab("/")
+  store_ballots(tab, 1, mill_ward)
+
+  // An earlier version saved no kind.
+  tab.store(:local, "interests", `{"few":4}`)
+  tab.type("Kind of challenge", "Admitting rejected papers")
+  expect tab.texts(css(".struck-papers li")) == ["4 × Cat › Ann admitted as Cat › Ann"]
+  tab.click("See the recount with 4 papers admitted, for round 1")
+  expect tab.texts(css("#recount-summary")) == [
+    "With 4 × Cat › Ann admitted as Cat › Ann, the quota is 14, and the count takes another turn"
+      + " after round 1. Cat is elected.",
+  ]
+  expect tab.texts(css("dialog [data-mark=elected] .amount")) == ["17.000"]
+}
+
+test "the search leaves out papers that have a ruling" {
+  tab = open_tab("/")
+  store_ballots(tab, 1, "2 x Ann\n3 x Bob")
+  expect tab.texts(css(".struck-papers li")) == ["1 × Bob"]
+  store_ballots(tab, 1, "2 x Ann\nRejected: 3 x Bob")
+  tab.type("Kind of challenge", "Admitting rejected papers")
+  tab.click("See the recount with 3 papers admitted, for round 1")
+  tab.click("Uphold")
+  tab.type("Kind of challenge", "Ruling papers out")
+  expect votes_in(tab) == "2.000 3.000 0.000" and tab.texts(css(".struck-papers li")) == []
 }

@@ -8,6 +8,9 @@ pub data Change { papers: Papers, from: Paper, to: Paper }
 pub Change is Json
 
 pub fn ruled_out(ballot: Ballot) -> Change {
+  claim result.papers == ballot.papers and result.from == :valid(ballot.ranking)
+  claim result.to is :rejected(marks) and marks == numbered(ballot.ranking)
+
   Change {
     papers: ballot.papers,
     from: :valid(ballot.ranking),

@@ -31,7 +31,11 @@ fn is_valid(ballot: Ballot, candidates: Size) -> Bool {
 
 pub fn Contest.papers(self) -> Size { @ballots.sum(ballot => Int(ballot.papers)) }
 
-pub fn Contest.rejected_papers(self) -> Size { @rejected.values().sum(papers => Int(papers)) }
+pub fn Contest.rejected_papers(self) -> Size {
+  claim result == @all_papers() - @valid_papers()
+
+  @rejected.values().sum(papers => Int(papers))
+}
 
 // How many of these papers are marked with just this ranking.
 pub spec fn papers_marked(ballots: [Ballot], ranking: [Candidate]) -> Int {
@@ -79,6 +83,8 @@ pub fn Contest.remove(edit self, paper: Paper, papers: Papers) {
     :valid(ranking) => {
       var wanted = Size(papers)
       while wanted > 0 {
+        invariant only_gains(old self, self, paper, wanted - papers)
+
         at = @ballots.find_where(it => it.ranking == ranking) else panic("no such paper was cast")
         taken = min(wanted, @ballots[at].papers)
         if taken == @ballots[at].papers {

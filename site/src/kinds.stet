@@ -40,6 +40,11 @@ pub fn Kind.options_in(self, contest: Contest) -> List<Change> {
 }
 
 fn swapped(ballot: Ballot) -> Change {
+  proved require ballot.ranking.size >= 2
+  spec was = ballot.ranking
+  claim result.papers == ballot.papers and result.from == :valid(ballot.ranking)
+  claim result.to is :valid(now) and now == [was[1], was[0]] + was[2..]
+
   var ranking = ballot.ranking
   ranking.swap(0, 1)
   Change { papers: ballot.papers, from: :valid(ballot.ranking), to: :valid(ranking) }

@@ -2,6 +2,7 @@
 // cast and the whole list of rulings, so nothing is left of one that's withdrawn.
 import ./changes { Change, amended, is_amended, taken_from, valid_gained }
 import ./contest { Candidate, Contest, Paper }
+import ./count { Count, is_count_of }
 import ./preferences { numbered }
 
 // One from the search may cover papers that are marked differently.
@@ -71,6 +72,9 @@ pub fn objection_to(cast: Contest, rulings: List<Ruling>) -> Objection? {
 }
 
 pub fn withdrawn(take rulings: List<Ruling>, at: Size) -> List<Ruling> {
+  require at < rulings.size
+  claim result == (old rulings)[..at] + (old rulings)[at + 1..]
+
   _ = rulings.remove(at)
   rulings
 }
@@ -108,4 +112,40 @@ fn free_of(cast: Contest, changes: [Change]) -> Contest {
   }
 
   free
+}
+
+// Under any rulings, each paper that was cast is in one column of each round, counting Rejected,
+// and the votes add up to the valid papers.
+pub proof fn every_paper_is_counted(
+  cast: Contest,
+  asked: [Change],
+  contest: Contest,
+  counted: Count,
+) {
+  require is_amended(cast, contest, asked) and is_count_of(counted, contest)
+  claim every round in counted.rounds {
+    totals = round.totals
+    totals.candidates.sum(it => it.papers)
+          + totals.exhausted.papers
+          + contest.rejected.values().sum(it => it)
+        == cast.all_papers()
+      and totals.candidates.sum(it => it.votes) + totals.exhausted.votes + totals.lost
+        == contest.valid_papers() * 1000
+  }
+
+  prove counted.board.bundles.map(it => it.papers) == contest.ballots.map(it => it.papers)
+  prove counted.board.cast == contest.valid_papers()
+}
+
+// A recount amends the papers on the table, where upholding starts again from those that were cast.
+// Both end with the same papers.
+pub proof fn upholding_matches_recount(
+  cast: Contest,
+  earlier: [Change],
+  on_table: Contest,
+  ruling: [Change],
+  recounted: Contest,
+) {
+  require is_amended(cast, on_table, earlier) and is_amended(on_table, recounted, ruling)
+  claim is_amended(cast, recounted, earlier + ruling)
 }

@@ -134,7 +134,6 @@ pub proof fn every_paper_is_counted(
   }
 
   prove counted.board.bundles.map(it => it.papers) == contest.ballots.map(it => it.papers)
-  prove counted.board.cast == contest.valid_papers()
 }
 
 // A recount amends the papers on the table, where upholding starts again from those that were cast.

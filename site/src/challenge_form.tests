@@ -1,4 +1,4 @@
-import test_tabs { BrowserTab, css, open_tab }
+import test_tabs { BrowserTab, css, open_tab, wait }
 import ./entry { book_club }
 import ./helpers { mill_ward }
 import ./page_helpers { start_offer, store_ballots, votes_in }
@@ -175,4 +175,43 @@ test "choices can be put in another order, on a phone too" {
   tab.press("space")
   expect tab.texts(css(".choice")) == ["1. Cat", "2. Bob"] and tab.count(css(".recount")) == 0
   expect not tab.overflows_horizontally(css("dialog"))
+}
+
+test "a choice can be dragged, and leaving the recount goes back to my challenge as it was" {
+  set_time_limit(120s)
+  tab = table_with(mill_ward)
+  tab.resize(1280, 800)
+  pick(tab, "Bob", "Bob › Cat", 2)
+  tab.click("Reread")
+  wait(1s)
+  tab.point_at(css(".ranking"), 150.0, 20.0)
+  tab.pointer_down()
+  for down in [40.0, 85.0] {
+    tab.point_at(css(".ranking"), 150.0, down)
+    wait(100ms)
+  }
+
+  tab.pointer_up()
+  wait(1s)
+  press_each(tab, ["Show the recount", "Close", "Show the recount"])
+  tab.press("escape")
+  expect tab.count(css(".recount")) == 0 and tab.value("Number of papers") == "2"
+  expect tab.texts(css(".choice")) == ["1. Cat", "2. Bob"]
+}
+
+test "nothing that I do at random with a challenge breaks the page" {
+  set_time_limit(120s)
+  tab = table_with(mill_ward)
+  pick(tab, "Bob", "Bob › Cat", 2)
+  press_each(tab, ["Show the recount", "Uphold"])
+  pick(tab, "Rejected", "Cat › Ann", 2)
+  tab.run_random_steps(60)
+}
+
+test "an open challenge doesn't outlive its contest, when another tab replaces that" {
+  tab = table_with(mill_ward)
+  pick(tab, "Rejected", "Cat › Ann", 2)
+  tab.click("Show the recount")
+  store_ballots(tab, 1, "2 x Dan\nEve")
+  expect tab.count(css("dialog")) == 0 and votes_in(tab) == "2.000 1.000 0.000"
 }

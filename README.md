@@ -78,6 +78,9 @@ has a button too. They all go when the form closes, and a reload loses ballots t
 - **A paper with no first choice is rejected.** So is a ranking or a row that follows `Rejected:` on its
   line, though its marks are kept. All of their names are read as usual, as are those after a break,
   and other mistakes are still refused. A contest needs a valid paper.
+- An `=` has to stand between two names in a ranking, so `Ann => Bob` is refused. So is a `Rejected:` with
+  no marks after it, which might be meant as a heading. In a spreadsheet, `Rejected:` goes in the row's
+  first cell, before any number that's there.
 - Names are parted by arrows, commas, semicolons or tabs. The arrows `>`, `›`, `→` and `->` are one
   kind of mark. A ranking or a `Candidates:` line that parts its names by more than one kind is
   refused. A mark before the first name, such as the one after a number of papers, doesn't count, and
@@ -118,16 +121,17 @@ a surplus that's shared among all of the winner's papers, at a value rounded dow
 
 **Proved,** for every contest and every order of moves:
 
-- Every paper is in exactly one column, counting the exhausted one, and the columns' paper counts add
-  up to the number cast. The parcels in the tray are still in the column that they're leaving.
+- Every paper is in exactly one column, counting Exhausted and Rejected, and the columns' paper counts
+  add up to the number cast. The parcels in the tray are still in the column that they're leaving,
+  and none goes to Rejected.
 - A paper only leaves someone who is elected or eliminated, and never goes to such a person. It goes
   to the voter's highest continuing choice, and is exhausted only if there's none.
 - The board accepts a waiting parcel at that column and at no other. A refused move changes nothing.
 - A surplus marks each of the winner's papers down to value × surplus ÷ total, and no other paper.
   Rounding never makes a vote, and loses at most 0.001 for each of those papers.
 - Each candidate's total is the value of their papers plus any quota that they've kept. With the
-  exhausted papers and the loss to rounding, the totals make one vote for each paper, at the end of
-  each round and in the middle of one.
+  exhausted papers and the loss to rounding, the totals make one vote for each valid paper, at the
+  end of each round and in the middle of one.
 - The quota is the fewest whole votes that one more candidate than there are seats can't all reach.
 - A round ends when its last parcel is carried, and never while one is waiting. The totals that it
   records are the board's at that moment, and no later move changes them.
@@ -140,39 +144,54 @@ a surplus that's shared among all of the winner's papers, at a value rounded dow
 **Proved** of the figures that the page is given to draw:
 
 - The count sheet has each round's recorded totals and their changes, and its last line is one vote
-  for each paper.
-- A column's piles have all of its papers and their value. Each has just the papers that came from
-  its sender at its value.
+  for each valid paper.
+- A column's piles have all of its valid papers and their value. Each has just the papers that came
+  from its sender at its value.
 - Every waiting paper is in exactly one of the tray's parcels, and each parcel has the number that
   it says. The paper on top is one of its own, so its next choice is the whole parcel's.
 
 **Proved** of the challenges:
 
-- A recount has every paper that was cast except those that are challenged, and the quota for that
+- A recount has just the papers that would be valid if the challenge stood, and the quota for that
   many. It's a full count, so all of the rules above hold for it.
 - A set of papers that's tried is a challenge just when its recount, with some paper left, changes a
   winner or the order of elimination. The round, the steps and the seats that it names are the
   recount's. No set that's tried has more papers than you'd challenge.
-- With at most 2,000 different rankings, each is tried with one of its papers, with two, and so on up
-  to the number that you'd challenge. So no single paper goes untried. The sets that are picked as
-  likely are tried first. How well they're picked is only tested.
+- With at most 2,000 different rankings, valid and rejected together, each that suits the kind is
+  tried with one of its papers, with two, and so on up to the number that you'd challenge. So no
+  single paper that suits it and has no ruling goes untried. The sets that are picked as likely are
+  tried first. How well they're picked is only tested, and so is leaving out other papers.
 - Each round lists only challenges that were found for it. They include the smallest, and the
   smallest that changes a seat. Keeping just those as the search goes on is only tested.
 
+**Proved** of rulings:
+
+- A list of rulings stands just when each rules valid papers out or gives papers another proper
+  ranking, no paper needs two rulings, and a valid paper is left.
+- No ruling makes or loses a paper, or changes the candidates, their order or the seats. Just the
+  papers that it names change, and just as it says. Those that are ruled out keep their ranking.
+- Upholding a challenge leaves the same papers as its recount had. That the two counts then have the
+  same figures, and those of ballots that were marked that way, is only tested, on drawn rulings.
+- A withdrawal takes out just that ruling, and with none left the contest is exactly as it was cast.
+
+**Proved** of a paper's numbers, once they've been read: the choices that it keeps are just those before
+the first number that's skipped or repeated.
+
 **Proved** of the record that's saved:
 
+- A contest that's started has no rulings.
 - Starting a contest of your own makes it your last. Starting a sample, or putting back any contest
   as Undo does, leaves your last one as it was. Saving that record and offering it are only tested.
 
-The claims are in the files of rules and of close rounds below, and in piles, sheet and kept.
+The claims are in the files of rules, rulings and close rounds below, and in piles, sheet and kept.
 Apart from those on moves, they cover the calls that return, and not one that panics. They take
 Stet's own library on trust. No claim covers the page's state or its views, so it's only tested that
 these functions are given the right contest, and that their answers are drawn.
 
 **Checked on every call,** with a panic if it's false:
 
-- A contest has at most 10,000,000 papers, fewer seats than candidates, and no mark for someone who
-  isn't standing. The form refuses one that doesn't.
+- A contest has at most 10,000,000 valid papers, fewer seats than candidates, and no choice of someone
+  who isn't standing. The form refuses one that doesn't, and counts rejected papers toward the limit.
 - A challenged paper is one that was cast.
 
 **Only tested:**
@@ -190,8 +209,9 @@ these functions are given the right contest, and that their answers are drawn.
 - That the reason given for an election is true of each person it names. Whoever has a quota is said
   to have reached it, and only the others to be elected for want of rivals. All other wording, too.
 - The sheet's marks, the chart's lines, the order of piles, and the list of a column's papers.
-- Reading the pasted ballots, which includes spotting row numbers and headings, and replaying a saved
-  count. Bringing back what was typed, and a file's title.
+- Reading the pasted ballots, which includes rejecting papers and spotting row numbers and headings,
+  and replaying a saved count. Bringing back what was typed, and a file's title.
+- Saving, sharing and undoing rulings, and that some withdrawal is always allowed.
 - All that's drawn, and the dragging, which have been tried only in Chromium and Stet's simulated
   browser. One test counts a ward by reading the page alone, and adds up what it shows in each round.
 
@@ -203,13 +223,13 @@ The owner has settled these.
   another candidate, and so is a heading that the rule above can't catch. The form lists whom it
   found and how many papers, so read that before you start.
 - Of your own contests, only the last is kept.
-- **The search can miss a challenge.** It tries the papers of the candidates just above each margin,
+- **The search can miss a challenge.** It tries the papers that would close each margin,
   and some of each candidate's first choices. If there are at most 2,000 different rankings, it also
   tries each ranking by itself, which takes some seconds near that limit, and up to a minute with 24
   candidates and ten papers to challenge. It doesn't try every mix of rankings. Each challenge that
   it does list has been checked by a full recount. So look at a round that's marked Narrow too.
-  - Two differently marked papers could change a seat in 510 of 1,000 generated contests of 40
-    rankings. In 19 of those no seat was marked as at stake, though some round was listed.
+  - Ruling out two differently marked papers could change a seat in 510 of 1,000 generated contests
+    of 40 rankings. In 19 of those no seat was marked as at stake, though some round was listed.
   - Above 2,000 rankings a single paper can be missed too. On smaller wards, that shorter search
     missed 22 of 456 such seats.
 - A tie that no earlier round parts goes by the order of the candidates, where a real count would
@@ -225,6 +245,20 @@ The owner has settled these.
   number of papers that you'd challenge. A challenge belongs to the round after which the recount
   first takes another turn.
 - A blank line or row isn't a paper.
+- A paper that's cut short is marked alike with any other that has the same choices up to the break.
+  If it's ruled out, Rejected lists just those choices.
+- A rejected paper with a skipped number is listed with its numbers, as in `Bob (2), Cat (3)`.
+- With no rejected papers, the heading gives one number, as does the form if none is cut short either.
+- A first ranking that follows `Rejected:` isn't taken for a heading.
+- **A spreadsheet's column of serial numbers is read as a candidate,** now that skipped numbers aren't
+  refused. The form shows that name, and how many papers were cut short.
+- Rereading papers as the ranking that they already have is refused.
+- A recount that only stops sooner or later has the same order of elimination. It says whom that
+  spares or puts out.
+- A listed challenge becomes one ruling, even if its papers are marked differently.
+- Toward the search's 2,000 rankings, one that's on both valid and rejected papers counts once, and
+  papers with a ruling don't count.
+- If saved rulings don't fit the ballots, the page says so and counts without any.
 
 ## The code
 
@@ -232,15 +266,16 @@ It's all in site/src, with each file's tests and styles beside it.
 
 | | |
 |-|-|
-| The rules | votes, contest, papers, surplus, board, totals, round, count |
+| The rules | votes, preferences, contest, papers, surplus, board, totals, round, count |
 | Reading ballots | spelling, cells, lines, doubts, reading, entry |
-| Close rounds | margins, trials, challenges |
+| Rulings | changes, rulings |
+| Close rounds | margins, kinds, trials, challenges |
 | Figures and words to show | piles, sheet, race, commentary, advice, hues, lettering |
 | State | progress, kept, session, hand, search |
 | Views | app, and the rest |
 
 It uses Stet's look, data tables, dialogs, tooltips, shortcuts, icons, code field, file button and
-undo history, and extra/sortable's `dragging`. It leaves these parts:
+undo history, and extra/sortable's list and `dragging`. It leaves these parts:
 
 - extra/sortable's board puts rows in order and takes any drop. A parcel has one right place, where
   it joins a pile.

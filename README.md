@@ -37,7 +37,7 @@ margins decide it. It's a web page with no server, written in Stet, whose pages 
 With up to ten candidates in a window 1440 wide, a name of up to 20 characters is whole at the head of
 its column, on the papers and in the chart. Longer ones wrap, except in the chart, which cuts them.
 Where Exhausted and Rejected don't fit beside the candidates, they share a low strip below them. The
-count sheet scrolls to its latest round, and keeps the names in view.
+count sheet scrolls to its latest round, and keeps the names in view, with nothing to their left.
 
 The count and its rulings are saved in the browser and shared by its tabs. Undo goes back through the
 last 200 moves, rulings, withdrawals and changes of contest, until the page is reloaded or another tab
@@ -52,6 +52,23 @@ another of your own replaces it, and Undo and Redo don't.
 If Clear, a sample, your last contest or a file replaces ballots that you've typed or pasted, *Bring
 back what I typed* restores the title, seats and ballots. If that happens again, each earlier draft
 has a button too. They all go when the form closes, and a reload loses ballots that weren't counted.
+
+## Whole votes
+
+The *Whole votes* switch by the count sheet is off at first. It's remembered, and isn't a step of Undo.
+It changes only what's shown, and the count always goes by the exact figures. When it's on:
+
+- The count sheet, a recount's sheet, the total under each column and the sum at the foot of the table
+  show their figures to the nearest whole vote. A half goes up, so someone can read as having a quota
+  and still be continuing.
+- A change on a sheet is the difference between the two figures as they're shown, and isn't shown if
+  that's 0.
+- A paper's value keeps its places. Margins, reasons and refusals keep their exact figures.
+- **Each round still adds up.** Figures that are rounded one by one may not: 2.500 and 2.500 make 5, but
+  read 3 and 3. The difference is then shown as *Whole-vote rounding,* here −1, apart from the value
+  that the count lost. A sheet has that line only if one of its rounds needs it. The sum at the foot
+  of the table has it only while it's needed, and its "in the columns" is the sum of the totals as
+  they're shown above it.
 
 ## Challenges and rulings
 
@@ -110,6 +127,14 @@ has a button too. They all go when the form closes, and a reload loses ballots t
   arrows, one below the first ranking, or one that shares a name with another line, as when it's
   pasted twice. **Those are counted as papers,** unless there's a `Candidates:` line.
 - Neither of those two rules touches a spreadsheet of preference numbers.
+- **A spreadsheet's column of serial numbers is refused.** With three or more papers, that's any column
+  in which more than half of the papers have a number that's larger than the number of columns.
+  Rejected papers count toward both. The first such column is named, for you to remove. This can't
+  catch a spreadsheet of one or two papers, or a column in which half or more of the papers have a
+  blank or a number that could be a preference. So it misses papers numbered from 1 unless there are
+  more than twice as many as there are columns, and it can miss numbers that keep starting again, or
+  those of a few boxes. **Such a column is counted as a candidate,** so check the names that the form
+  gives.
 - A line that begins with `#` and a space is a note, and so is one that's nothing but `#` marks. Any
   other line that begins with `#` is refused, so put quotes round a name such as `"#Yes"`.
 - Where a sentence lists names and one of them holds a comma, semicolons part them.
@@ -250,8 +275,6 @@ The owner has settled these.
 - A rejected paper with a skipped number is listed with its numbers, as in `Bob (2), Cat (3)`.
 - With no rejected papers, the heading gives one number, as does the form if none is cut short either.
 - A first ranking that follows `Rejected:` isn't taken for a heading.
-- **A spreadsheet's column of serial numbers is read as a candidate,** now that skipped numbers aren't
-  refused. The form shows that name, and how many papers were cut short.
 - Rereading papers as the ranking that they already have is refused.
 - A recount that only stops sooner or later has the same order of elimination. It says whom that
   spares or puts out.

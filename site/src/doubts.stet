@@ -1,9 +1,9 @@
 // Some lines can be read in two ways, and only the rest of the text shows that they've been read
 // wrongly.
-import ./cells { cells_of }
+import ./cells { Cell, cells_of }
 import ./contest { Candidate }
 import ./lines {
-  Line, Mistake, Problem, bare_number, cells_after_number, is_row_of_names, listed_in,
+  Line, Mistake, Problem, bare_number, cells_after_number, is_filled, is_number_above, is_row_of_names, listed_in,
 }
 import ./spelling { key_of }
 
@@ -13,7 +13,12 @@ pub data Taken { line: Size, ranking: List<Candidate>, may_open_with_sign: Bool 
 // A name such as "SMITH, Ann", whose parts have been read as candidates too.
 data Split { name: Text, parts: List<Candidate> }
 
+// A grid's papers, and how many of them have a number in each column that's too high to be a
+// preference.
+pub type HighNumbers { papers: Size, in_column: List<Size> }
+
 const fewest_row_numbers = 3
+const fewest_serial_papers = 3
 const zeros = ascii_set("0")
 
 // If the numbers in front of these rankings look like row numbers, it's the first line with one.
@@ -33,6 +38,26 @@ pub fn first_row_number(rankings: [Line]) -> Size? {
   }
 
   if seen >= fewest_row_numbers { first } else { none }
+}
+
+pub fn HighNumbers.new(columns: Size) -> HighNumbers {
+  HighNumbers { papers: 0, in_column: List.filled(columns, 0) }
+}
+
+pub fn HighNumbers.add(edit self, row: [Cell]) {
+  columns = @in_column.size
+  @papers += 1
+
+  // A row that runs past the headings may have its serial number under a candidate's name.
+  if row.size > columns and row[columns..].any(is_filled) { return }
+  for column, cell in row {
+    if is_number_above(cell, columns) { @in_column[column] += 1 }
+  }
+}
+
+pub fn HighNumbers.first_serial_column(self) -> Size? {
+  if @papers < fewest_serial_papers { return none }
+  @in_column.find_where(high => 2 * high > @papers)
 }
 
 // The names on lines that are refused count too, since a heading's can use up the room for theirs.

@@ -419,3 +419,13 @@ test "rankings count up to a tie, and a count needs a valid paper" {
   expect tab.texts(css(".legend")) == ["Quota 5"] and votes_in(tab) == "0.000 4.000 0.000 5.000"
   expect tab.texts(css("#result")) == ["Bob is elected."]
 }
+
+test "a spreadsheet is refused until its column of serial numbers is removed" {
+  tab = open_editor()
+  paste(tab, "Paper,Ann,Bob\n1,2,1\n2,,1\n3,,1\n4,,1\n5,1,\n6,1,\n7,1,", "1")
+  expect verdict(tab) == ["Line 1: The column “Paper” looks like serial numbers. Remove it."]
+  expect tab.is_disabled("Start the count")
+  tab.type("Ballots", "Ann,Bob\n2,1\n,1\n,1\n,1\n1,\n1,\n1,")
+  tab.click("Start the count")
+  expect votes_in(tab) == "3.000 4.000 0.000" and tab.texts(css("#result")) == ["Bob is elected."]
+}

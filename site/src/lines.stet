@@ -14,6 +14,7 @@ pub type Mistake =
   | split_name(Text)
   | row_numbers
   | heading
+  | serial_numbers(Text)
   | unclosed_quote
   | mixed_separators
   | stray_equals
@@ -89,7 +90,7 @@ fn names_parted_alike(cells: [Cell]) -> List<Text> {
   names
 }
 
-fn is_filled(cell: Cell) -> Bool { not cell.text.is_empty() }
+pub fn is_filled(cell: Cell) -> Bool { not cell.text.is_empty() }
 
 // An = goes with any other mark.
 fn is_mixed(cells: [Cell]) -> Bool {
@@ -211,8 +212,8 @@ pub fn names_above_grid(line: Str) -> List<Text> {
   names_in(line)
 }
 
-// The numbers in a grid's row, such as "2,,1". A 0 is no mark.
-pub fn numbers_in(line: Str, separator: Separator?, candidates: Size) -> List<Preference> {
+// The cells of a grid's row, such as "2,,1".
+pub fn cells_of_row(line: Str, separator: Separator?) -> List<Cell> {
   cells = cells_of(line.trim_end(), only: separator)
 
   // A tab beside a comma may end a blank cell, or may only line the row up.
@@ -220,6 +221,17 @@ pub fn numbers_in(line: Str, separator: Separator?, candidates: Size) -> List<Pr
     fail Mistake.uncertain_column
   }
 
+  cells
+}
+
+// A serial number may not fit an Int.
+pub fn is_number_above(cell: Cell, limit: Size) -> Bool {
+  if cell.text.to_int() is some(number) { return number > limit }
+  is_filled(cell) and cell.text.trim_chars(digits).is_empty()
+}
+
+// The numbers in a grid's row. A 0 is no mark.
+pub fn numbers_in(cells: [Cell], candidates: Size) -> List<Preference> {
   var marks = List<Preference>()
   for candidate, cell in cells {
     if not is_filled(cell) { continue }

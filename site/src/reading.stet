@@ -2,11 +2,11 @@
 // which has a row of names and then a row of preference numbers for each paper.
 import ./cells { Separator }
 import ./contest { Ballot, Candidate, Papers, max_papers }
-import ./doubts { Taken, doubts, first_row_number, looks_like_heading }
+import ./doubts { HighNumbers, Taken, doubts, first_row_number, looks_like_heading }
 import ./lines {
-  Line, Mistake, Problem, choices_in, has_only_blanks, headings_in, is_note, is_row_of_numbers,
-  lines_in, listed_in, may_open_with_sign, names_above_grid, names_in, numbers_in,
-  separator_of_grid, split_copies,
+  Line, Mistake, Problem, cells_of_row, choices_in, has_only_blanks, headings_in, is_note,
+  is_row_of_numbers, lines_in, listed_in, may_open_with_sign, names_above_grid, names_in,
+  numbers_in, separator_of_grid, split_copies,
 }
 import ./preferences { Marks, Preference, in_order, up_to_break }
 import ./spelling { as_seen, key_of }
@@ -31,6 +31,7 @@ type Reader {
   is_list_closed: Bool = false,
   // A grid's headings decide what parts the cells below them.
   separator: Separator? = none,
+  high_numbers: HighNumbers = HighNumbers(0),
   piles: Map<List<Candidate>, Papers> = Map(),
   rejected: Map<Marks, Papers> = Map(),
   papers: Size = 0,
@@ -54,6 +55,10 @@ pub fn read_ballots(text: Str) -> Reading {
   }
 
   if not is_grid and first_row_number(lines) is some(line) { mistakes[line] = :row_numbers }
+  if reader.high_numbers.first_serial_column() is some(column) {
+    mistakes[lines[0].number] = :serial_numbers(reader.names[column])
+  }
+
   if not reader.is_list_closed {
     if lines.first() is some(first)
         and not mistakes.has(first.number)
@@ -103,7 +108,9 @@ fn Reader.read_line(edit self, line: Line, is_grid: Bool) {
     @separator = separator_of_grid(text)
     @list_candidates(headings_in(text, @separator))
   } else if is_grid {
-    @add(numbers_in(text, @separator, @names.size), 1, line.is_rejected)
+    row = cells_of_row(text, @separator)
+    @high_numbers.add(row)
+    @add(numbers_in(row, @names.size), 1, line.is_rejected)
   } else {
     (copies, choices) = split_copies(text)
     (names, places) = choices_in(choices)
@@ -119,6 +126,7 @@ fn Reader.list_candidates(edit self, names: [Text]) {
   if not @names.is_empty() { fail Mistake.late_list }
   _ = @ranking_of(names)
   @is_list_closed = true
+  @high_numbers = HighNumbers(names.size)
 }
 
 fn Reader.ranking_of(edit self, names: [Text]) -> List<Candidate> {
@@ -167,6 +175,7 @@ pub fn explain(mistake: Mistake) -> Text {
     :split_name(name) => "{name} is one name on another line, so put quotes round it here too."
     :row_numbers => "These look like row numbers. Remove them, or write 12 x for several papers."
     :heading => "This looks like a heading. Remove it, or else list the candidates first."
+    :serial_numbers(name) => "The column “{name}” looks like serial numbers. Remove it."
     :unclosed_quote => "A name opens with a quote, and has none to close it."
     :mixed_separators => "These names are parted by more than one kind of mark. Put quotes round a name that holds a comma, as in \"SMITH, Ann\"."
     :stray_equals => "An = can only join two names in a ranking, as in Ann > Bob = Cat."

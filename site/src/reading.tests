@@ -1,3 +1,4 @@
+import random
 import ./advice { marks_of }
 import ./contest { Contest }
 import ./helpers { Drawn, Oddity }
@@ -432,6 +433,69 @@ test "a candidate called X doesn't hide row numbers, and a doubtful x isn't call
 test "a spreadsheet's rising preference numbers aren't row numbers" {
   expect summary("{each("", "Candidates: ")}Ann,Bob,Cat\n1,2,3\n2,1,3\n3,2,1")
     == ["1 Ann>Bob>Cat", "1 Bob>Ann>Cat", "1 Cat>Bob>Ann"]
+}
+
+test "a column of serial numbers is named wherever it is, in any order of rows" (seed: u32) {
+  var rows = [(1, "2,1"), (2, ",1"), (3, ",1"), (4, ",1"), (5, "1,"), (6, "1,"), (7, "1,")]
+  var rng = random.new(seed)
+  rng.shuffle(edit rows)
+  first = rows.map(((serial, marks)) => "{serial},{marks}").join("\n")
+  last = rows.map(((serial, marks)) => "{marks},{serial}").join("\n")
+  expect problems(each("Paper,Ann,Bob\n{first}", "Ann,Bob,Paper\n{last}"))
+    == [(1, :serial_numbers("Paper"))]
+}
+
+test "high numbers on just half of the papers, or on only two papers, are counted" {
+  two = "Ann,Bob,Cat\n1,2,9\n2,1,9"
+  four = "{two}\n1,2,3\n1,,2"
+  expect summary(four) == ["1 Ann>Bob", "1 Bob>Ann", "1 Ann>Bob>Cat", "1 Ann>Cat"]
+  expect read_ballots(four).cut_short == 2
+  expect problems("{two}\n1,2,3") == [(1, :serial_numbers("Cat"))]
+  expect summary(two) == ["1 Ann>Bob", "1 Bob>Ann"]
+}
+
+type Numeral = Int where 0 <= it <= 7
+data Numbered { numbers: [Numeral; 3], is_rejected: Bool }
+
+test "a spreadsheet is refused just when most of some column's numbers are too high" (
+  papers: List<Numbered>,
+  parting: Parting,
+) {
+  rows = papers.first_items(each(2, 3, 4, 5, 9))
+  names = ["A", "B", "C"]
+  var text = "# A note\n{each("", "Candidates: ")}{names.join(parting.written)}"
+  for at, row in rows {
+    cells = row.numbers.map(it => if it == 0 and at % 2 == 0 and row.numbers.sum() > 0 {
+      ""
+    } else {
+      "{it}"
+    })
+
+    text.add("\n{if row.is_rejected { "Rejected: " } else { "" }}{cells.join(parting.written)}")
+
+    // A blank row isn't a paper.
+    text.add("\n{parting.written}")
+  }
+
+  serial = [0, 1, 2].filter(
+    at => rows.count(row => row.numbers[at] > 3) > rows.count(row => row.numbers[at] <= 3)
+  )
+  if rows.size >= 3 and serial.first() is some(column) {
+    expect problems(text) == [(2, :serial_numbers(names[column]))]
+  } else {
+    expect problems(text) == []
+  }
+}
+
+test "serial numbers are named even where their rows can't be read" {
+  long = "9".repeat(20)
+  expect problems("Ann,Bob,Code\n1,2,{long}1\n2,1,{long}2\n1,x,7")
+    == [(1, :serial_numbers("Code")), (2, :bad_numbers), (3, :bad_numbers), (4, :bad_numbers)]
+}
+
+test "a candidate isn't named for serial numbers that have no heading" {
+  expect problems("Ann,Bob\n7,1,2\n8,2,1\n9,1,2")
+    == [(2, :too_many_cells), (3, :too_many_cells), (4, :too_many_cells)]
 }
 
 type Columns = Int where 1 <= it <= 4

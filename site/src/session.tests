@@ -128,9 +128,10 @@ test "a half-carried round goes on when its ballots are now read another way" {
   expect votes_in(tab) == "4.000 5.000 1.000 0.000"
 }
 
-test "saved ballots with row numbers or a heading are kept in the form to be mended" {
+test "saved ballots with row numbers, serial numbers or a heading are kept in the form to be mended" {
   (ballots, advice) = each(
     ("1,Ann\n2,Ann\n3,Bob", "Line 1: These look like row numbers."),
+    ("Paper,Ann,Bob\n4,1,2\n5,1,\n6,,1", "Line 1: The column “Paper” looks like serial numbers."),
     ("First,Second\nAnn\nBob", "Line 1: This looks like a heading."),
   )
   tab = open_blank_tab()

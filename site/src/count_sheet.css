@@ -2,6 +2,10 @@
 .count-sheet :global(td) { height: 2.5rem; padding-block: 0.15rem }
 .count-sheet :global(tbody tr:last-child) { --row-background: var(--muted); font-weight: 700 }
 
+/* Earlier rounds would scroll into the box's own padding, so the names take that room instead. */
+.count-sheet :global(.pin-first) { padding-inline-start: 0 }
+.count-sheet :global(tr > :first-child) { padding-inline-start: 0.625rem }
+
 .line-label.candidate::before {
   content: "";
   display: inline-block;

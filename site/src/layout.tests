@@ -1,5 +1,5 @@
 import test_tabs { BoundingBox, BrowserTab, css, open_tab, wait }
-import ./page_helpers { start_ballots, store_ballots }
+import ./page_helpers { start_ballots, start_offer, store_ballots }
 
 with test_tabs
 
@@ -196,6 +196,30 @@ test "the sheet keeps its latest round in view, with the names" {
   expect_latest_round_in_view(tab)
   tab.resize(390, 900)
   expect_latest_round_in_view(tab)
+}
+
+// Earlier rounds would show in any gap between the names and the edge of the box that scrolls.
+fn expect_names_at_edge(tab: BrowserTab, sheet: Str) {
+  frame = css("{sheet} .pin-first")
+  expect tab.bounding_box(css("{sheet} table")).x < tab.bounding_box(frame).x
+  names = tab.bounding_boxes(css("{sheet} tr > :first-child"))
+  expect names.size == 13 and names.all(name => name.x <= tab.bounding_box(frame).x)
+}
+
+test "nothing shows to the left of the names on a sheet that's scrolled" {
+  set_time_limit(120s)
+  tab = open_tab("/")
+  tab.resize(each(1024, 390), 800)
+  start_offer(tab, "Riverside Council")
+  tab.click("Go to the end of round 9")
+  expect tab.texts(css("#sheet th:last-child")) == ["9. Lindqvist out"]
+  expect_latest_round_in_view(tab)
+  expect_names_at_edge(tab, "#sheet")
+  tab.click("See the recount without 3 papers, for round 8")
+  wait(1s)
+  tab.scroll_by(css(".recount .pin-first"), 100.0, 0.0)
+  wait(1s)
+  expect_names_at_edge(tab, ".recount")
 }
 
 test "the form and its warning fit a laptop, and my recount is in the middle of it" {

@@ -35,7 +35,16 @@ h1 span { color: var(--primary-text); font-style: italic; font-weight: 400 }
   background: var(--card);
 }
 
-#sheet h2 { margin: 0 0 0.6rem; font: 700 1.3rem / 1.2 var(--font-heading) }
+#sheet header {
+  display: flex;
+  flex-wrap: wrap;
+  justify-content: space-between;
+  align-items: center;
+  gap: 0.4rem 1rem;
+  margin-bottom: 0.6rem;
+}
+
+#sheet h2 { margin: 0; font: 700 1.3rem / 1.2 var(--font-heading) }
 
 @media (width >= 70rem) {
   main { grid-template-columns: minmax(0, 1fr) clamp(18rem, 24vw, 23rem) }

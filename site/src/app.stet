@@ -67,7 +67,7 @@ const far_right = 1_000_000
 
 view Sheet() {
   task show_latest_round {
-    restart on session.count.rounds
+    restart on session.count.rounds, session.precision
 
     await next_draw()
     loop {
@@ -78,7 +78,24 @@ view Sheet() {
   }
 
   <section id="sheet" aria-labelledby="sheet-title">
-    <h2 id="sheet-title">"Count sheet"</h2>
-    <CountSheet id="sheet-rounds" count={session.count} names={session.names} label="Count sheet"/>
+    <header>
+      <h2 id="sheet-title">"Count sheet"</h2>
+      <label>
+        <input
+          type="checkbox"
+          role="switch"
+          checked={session.precision == :whole}
+          on.change={session.show_whole_votes(checked)}
+        />
+        "Whole votes"
+      </label>
+    </header>
+    <CountSheet
+      id="sheet-rounds"
+      count={session.count}
+      names={session.names}
+      precision={session.precision}
+      label="Count sheet"
+    />
   </section>
 }

@@ -4,12 +4,12 @@ import extra/data_table
 import ./count { Count }
 import ./hues { hue_of }
 import ./sheet { Figure, Line, caption, lines_of, signed }
-import ./votes { exact }
+import ./votes { Precision }
 
 // The longest sheet fits on one page of this size.
 const whole_sheet = data_table.Query { page_size: 50 }
 
-pub view CountSheet(count: Count, names: List<Text>, label: Str, ...div) {
+pub view CountSheet(count: Count, names: List<Text>, precision: Precision, label: Str, ...div) {
   live columns = [data_table.column("label", "Round", sortable: false)] + List.filled_by(
     count.rounds.size,
     at => data_table.column(
@@ -19,14 +19,20 @@ pub view CountSheet(count: Count, names: List<Text>, label: Str, ...div) {
       has_data: false,
     ),
   )
-  live table =
-    data_table.table(lines_of(count, names), line => "{line.place}", @columns, whole_sheet)
+  live table = data_table.table(
+    lines_of(count, names, precision),
+    line => "{line.place}",
+    @columns,
+    whole_sheet,
+  )
 
   <div class="count-sheet">
     <data_table.Table table={@table} label={label} cards={false} class="pin-first" ...>
       view cell(line, field) {
         if field.to_int() is some(at) {
-          if line.figures.get(at) is some(figure) { <Amount figure={figure}/> }
+          if line.figures.get(at) is some(figure) {
+            <Amount figure={figure} precision={precision}/>
+          }
         } else {
           <Label line={line}/>
         }
@@ -45,16 +51,18 @@ view Label(line: Line) {
   </span>
 }
 
-view Amount(figure: Figure) {
+view Amount(figure: Figure, precision: Precision) {
   <span class="figure" class.nothing={figure.votes == 0} data-mark={figure.mark}>
-    if figure.change != 0 { <small class="change">{signed(figure.change)}</small> " " }
+    if figure.change != 0 {
+      <small class="change">{signed(figure.change, precision)}</small> " "
+    }
     <span class="amount">
       match figure.mark {
         some(:elected) => <Icon name={icons.award} role="img" aria-label="Elected"/>
         some(:last) => <Icon name={icons.x} role="img" aria-label="Eliminated"/>
         none => {}
       }
-      {exact(figure.votes)}
+      {precision.write(figure.votes)}
     </span>
   </span>
 }

@@ -3,7 +3,8 @@
 import ./cells { Cell, cells_of }
 import ./contest { Candidate }
 import ./lines {
-  Line, Mistake, Problem, bare_number, cells_after_number, is_filled, is_number_above, is_row_of_names, listed_in,
+  Line, Mistake, Problem, bare_number, cells_after_number, is_filled, is_number_above,
+  is_row_of_names, listed_in,
 }
 import ./spelling { key_of }
 

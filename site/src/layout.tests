@@ -196,6 +196,10 @@ test "the sheet keeps its latest round in view, with the names" {
   expect_latest_round_in_view(tab)
   tab.resize(390, 900)
   expect_latest_round_in_view(tab)
+  for _ in 0..2 {
+    tab.click("Whole votes")
+    expect_latest_round_in_view(tab)
+  }
 }
 
 // Earlier rounds would show in any gap between the names and the edge of the box that scrolls.

@@ -31,7 +31,12 @@ pub view Recount(papers: Ruling, on.close) {
       <b>"{are_elected(@recount.winners(), session.names)}."</b>
     </p>
     <p id="recount-changes">{comparison(session.complete, @recount, session.names)}</p>
-    <CountSheet count={@recount} names={session.names} label="Recount sheet"/>
+    <CountSheet
+      count={@recount}
+      names={session.names}
+      precision={session.precision}
+      label="Recount sheet"
+    />
     if @objection is some(objection) {
       <p class="danger" role="alert">{objection_in_words(objection)}</p>
     }

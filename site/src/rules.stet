@@ -35,6 +35,10 @@ pub view Rules() {
       <Rule title="Rounding">
         "A paper's value is rounded down to three decimal places. What that loses is shown, so each round"
         " adds up to the number of valid papers."
+        if session.precision == :whole {
+          " Totals are shown to the nearest whole vote, but the count goes by the exact ones. If whole"
+          " votes don't add up, the difference is shown as whole-vote rounding."
+        }
       </Rule>
       <Rule title="Ties">
         "Whoever had more votes in the latest round that parted them is ahead. If none did, whoever is"

@@ -16,12 +16,19 @@ import ./round { Step }
 import ./rulings { Objection, Ruled, Ruling, objection_to, withdrawn }
 import ./totals { Totals }
 import ./trials { Few }
+import ./votes { Precision }
 
 // The part of the session that Undo covers.
 data Work { entry: Entry, progress: Progress, rulings: List<Ruling> = [] }
 
 // A candidate is watched by name, so that they still are after the ballots are edited.
-data Interests { few: Few = 3, watched: Text? = none, kind: Kind = :ruling_out }
+data Interests {
+  few: Few = 3,
+  watched: Text? = none,
+  kind: Kind = :ruling_out,
+  shows_whole_votes: Bool = false,
+}
+
 Interests is Json
 
 // A first visit opens with parcels ready to carry.
@@ -61,6 +68,12 @@ pub live tallest = tallest_column(@complete)
 
 pub live few = @interests.value.few
 pub live kind = @interests.value.kind
+
+pub live precision = if @interests.value.shows_whole_votes {
+  Precision.whole
+} else {
+  Precision.exact
+}
 
 pub live watched =
   @names.find_where(name => name == @interests.value.watched).map(at => Candidate(at))
@@ -146,6 +159,10 @@ pub fn step_forward() {
 pub fn set_few(few: Few) { @interests.set(Interests { ..@interests.value, few }) }
 
 pub fn set_kind(kind: Kind) { @interests.set(Interests { ..@interests.value, kind }) }
+
+pub fn show_whole_votes(is_on: Bool) {
+  @interests.set(Interests { ..@interests.value, shows_whole_votes: is_on })
+}
 
 // A number that's no candidate's stands for nobody in particular.
 pub fn watch(candidate: Int) {

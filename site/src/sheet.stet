@@ -2,8 +2,8 @@
 import fields
 import ./contest { Candidate }
 import ./count { Count }
-import ./round { Round }
-import ./votes { exact, one_vote }
+import ./totals { Totals }
+import ./votes { Precision, one_vote }
 
 pub type Mark = elected | last
 
@@ -13,26 +13,52 @@ pub data Figure { votes: Int, change: Int, mark: Mark? }
 pub data Line { place: Int, label: Text, candidate: Candidate?, figures: List<Figure> }
 pub Line is fields.Fields
 
-// What belongs on this line for a round. The total is one vote for each paper that was cast.
-spec fn amount_on(place: Int, round: Round, cast: Size) -> Int {
-  candidates = round.totals.candidates
-  if 0 <= place < candidates.size { return candidates[place].votes }
-  if place == candidates.size { return round.totals.exhausted.votes }
-  if place == candidates.size + 1 { round.totals.lost } else { cast * one_vote }
+// Whole votes don't always add up, and the sheet then has a line for the difference.
+fn falls_short(count: Count, precision: Precision) -> Bool {
+  count.rounds.any(round => round.totals.shortfall(precision) != 0)
 }
 
-pub fn lines_of(count: Count, names: [Text]) -> List<Line> {
+// What belongs on this line for a round. The total is one vote for each paper that was cast.
+spec fn amount_on(place: Int, totals: Totals, precision: Precision, has_shortfall: Bool) -> Int {
+  candidates = totals.candidates
+  if 0 <= place < candidates.size { return precision.round(candidates[place].votes) }
+  if place == candidates.size { return precision.round(totals.exhausted.votes) }
+  if place == candidates.size + 1 { return precision.round(totals.lost) }
+  if place == candidates.size + 2 and has_shortfall { return totals.shortfall(precision) }
+  totals.cast * one_vote
+}
+
+pub fn lines_of(count: Count, names: [Text], precision: Precision) -> List<Line> {
   require names.size == count.board.standings.size
-  claim result.map(line => line.label) == names + ["Exhausted", "Lost to rounding", "Total"]
+  spec is_short = falls_short(count, precision)
+  claim if precision == :exact { not is_short }
+  claim result.map(line => line.label)
+    == names
+      + if is_short {
+        ["Exhausted", "Lost to rounding", "Whole-vote rounding", "Total"]
+      } else {
+        ["Exhausted", "Lost to rounding", "Total"]
+      }
+
   claim every place, line in result {
     line.figures.size == count.rounds.size and every at, figure in line.figures {
-      figure.votes == amount_on(place, count.rounds[at], count.board.cast)
+      figure.votes == amount_on(place, count.rounds[at].totals, precision, is_short)
         and figure.change == if at == 0 { 0 } else { figure.votes - line.figures[at - 1].votes }
     }
   }
 
-  labels = names + ["Exhausted", "Lost to rounding", "Total"]
-  amounts = count.rounds.map(amounts_in)
+  // Someone who adds up a round as it's shown gets its last line, and a vote for each paper.
+  claim every at in 0..count.rounds.size {
+    total = result[result.size - 1].figures[at].votes
+    total == count.board.cast * one_vote
+      and total == result[..result.size - 1].sum(line => line.figures[at].votes)
+  }
+
+  has_shortfall = falls_short(count, precision)
+  var labels = names + ["Exhausted", "Lost to rounding"]
+  if has_shortfall { labels.push("Whole-vote rounding") }
+  labels.push("Total")
+  amounts = count.rounds.map(round => amounts_in(round.totals, precision, has_shortfall))
   List.filled_by(labels.size, place => Line {
     place,
     label: labels[place],
@@ -45,13 +71,18 @@ pub fn lines_of(count: Count, names: [Text]) -> List<Line> {
   })
 }
 
-fn amounts_in(round: Round) -> List<Int> {
-  claim result.size == round.totals.candidates.size + 3
-  claim every place, amount in result { amount == amount_on(place, round, round.totals.cast) }
+fn amounts_in(totals: Totals, precision: Precision, has_shortfall: Bool) -> List<Int> {
+  proved require has_shortfall or totals.shortfall(precision) == 0
+  claim result.size == totals.candidates.size + if has_shortfall { 4 } else { 3 }
+  claim every place, amount in result {
+    amount == amount_on(place, totals, precision, has_shortfall)
+  }
 
-  totals = round.totals
-  parts = totals.candidates.map(tally => Int(tally.votes))
-    + [Int(totals.exhausted.votes), Int(totals.lost)]
+  claim result[..result.size - 1].sum() == totals.cast * one_vote
+
+  var parts = totals.candidates.map(tally => precision.round(tally.votes))
+    + [precision.round(totals.exhausted.votes), precision.round(totals.lost)]
+  if has_shortfall { parts.push(totals.shortfall(precision)) }
   parts + [parts.sum()]
 }
 
@@ -73,6 +104,6 @@ pub fn caption(count: Count, round: Size, names: [Text]) -> Text {
   }
 }
 
-pub fn signed(change: Int) -> Text {
-  if change > 0 { "+{exact(change)}" } else { exact(change) }
+pub fn signed(change: Int, precision: Precision) -> Text {
+  if change > 0 { "+{precision.write(change)}" } else { precision.write(change) }
 }

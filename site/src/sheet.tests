@@ -6,7 +6,7 @@ test "the sheet marks each winner and each loser once, in the round that decided
 ) {
   contest = drawn.contest()
   plain = plain_count(contest)
-  lines = lines_of(Count.complete(contest), contest.names)
+  lines = lines_of(Count.complete(contest), contest.names, each(Precision.exact, Precision.whole))
   for place, line in lines {
     marks = line.figures.map(figure => figure.mark)
     expect marks.count(mark => mark is not none) <= 1
@@ -25,6 +25,27 @@ test "the sheet marks each winner and each loser once, in the round that decided
 
 test "the sheet doesn't mark a loser before their round is counted" (drawn: Drawn) {
   contest = drawn.contest()
-  lines = lines_of(Count(contest), contest.names)
+  lines = lines_of(Count(contest), contest.names, :exact)
   expect lines.all(line => line.figures[0].mark != :last)
+}
+
+fn nearest(thousandths: Int) -> Int {
+  thousandths / 1000 + if thousandths % 1000 >= 500 { 1 } else { 0 }
+}
+
+test "a sheet of whole votes has the plain count's figures, and each round adds up" (drawn: Drawn) {
+  contest = drawn.contest()
+  plain = plain_count(contest)
+  rounds = List.filled_by(
+    plain.sheet.size,
+    at => (plain.sheet[at] + [plain.exhausted[at], plain.lost[at]]).map(nearest),
+  )
+  all_add_up = rounds.all(round => round.sum() == contest.papers())
+  lines = lines_of(Count.complete(contest), contest.names, :whole)
+  for at, round in rounds {
+    var expected = copy round
+    if not all_add_up { expected.push(contest.papers() - round.sum()) }
+    expected.push(contest.papers())
+    expect lines.map(line => line.figures[at].votes) == expected.map(votes => votes * 1000)
+  }
 }

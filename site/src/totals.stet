@@ -2,7 +2,7 @@
 import ./board { Board }
 import ./contest { Candidate }
 import ./papers { Column }
-import ./votes { Thousandths, one_vote }
+import ./votes { Precision, Thousandths, one_vote }
 
 pub data Tally { papers: Size, votes: Thousandths }
 
@@ -83,4 +83,22 @@ pub fn Totals.in_columns(self) -> Thousandths {
   claim result + @lost == @cast * one_vote
 
   @candidates.sum(tally => tally.votes) + @exhausted.votes
+}
+
+// What has to be added to the figures as they're shown, for them to make one vote for each paper.
+pub fn Totals.shortfall(self, precision: Precision) -> Int {
+  claim result
+      + @candidates.sum(tally => precision.round(tally.votes))
+      + precision.round(@exhausted.votes)
+      + precision.round(@lost)
+    == @cast * one_vote
+  claim if precision == :exact { result == 0 }
+
+  // It can't hide more than half a vote for each figure.
+  claim 2 * result.abs() <= (@candidates.size + 2) * one_vote
+
+  @cast * one_vote
+    - @candidates.sum(tally => precision.round(tally.votes))
+    - precision.round(@exhausted.votes)
+    - precision.round(@lost)
 }

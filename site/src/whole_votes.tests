@@ -1,0 +1,115 @@
+// The Whole votes switch, as it reads on the page.
+import test_tabs { BrowserTab, css, open_tab }
+import ./helpers { mill_ward }
+import ./page_helpers { store_ballots }
+
+with test_tabs
+
+fn in_whole_votes(ballots: Str, seats: Int = 1) -> BrowserTab {
+  tab = open_tab("/")
+  store_ballots(tab, seats, ballots)
+  tab.click("Whole votes")
+  tab
+}
+
+// A round from top to bottom, with each change before its figure.
+fn round_on(tab: BrowserTab, round: Int, sheet: Str = "#sheet") -> Text {
+  tab.texts(css("{sheet} td:nth-child({round + 1})")).join(", ")
+}
+
+test "the switch is remembered, and isn't a step of Undo" {
+  tab = open_tab("/")
+  store_ballots(tab, 1, mill_ward)
+  expect not tab.is_checked("Whole votes")
+  tab.click("Finish round")
+  tab.click("Whole votes")
+  expect round_on(tab, 1) == "9, 8, 5, 0, 0, 22" and round_on(tab, 2) == "9, +5 13, −5 0, 0, 0, 22"
+  tab.click("Undo")
+  expect round_on(tab, 2) == "" and tab.is_checked("Whole votes") and tab.is_disabled("Undo")
+  tab.reload()
+  expect round_on(tab, 1) == "9, 8, 5, 0, 0, 22" and tab.is_checked("Whole votes")
+  tab.click("Whole votes")
+  expect round_on(tab, 1) == "9.000, 8.000, 5.000, 0.000, 0.000, 22.000"
+}
+
+test "the switch joins the settings that an earlier version saved, and is shared by tabs" {
+  (tab, other) = (open_tab("/"), open_tab("/"))
+  tab.store(:local, "interests", `{"few":4,"kind":"rereading"}`)
+  expect not tab.is_checked("Whole votes")
+  tab.click("Whole votes")
+  other.type("I'm watching for", "Dev")
+  expect tab.is_checked("Whole votes") and other.is_checked("Whole votes")
+  expect (tab.value("Challenging up to"), tab.value("Kind of challenge")) == ("4", "rereading")
+}
+
+test "a paper's value, a reason and a margin keep their places" {
+  tab = in_whole_votes("7 x Ann > Bob\n3 x Ann > Cat\n6 x Bob\n5 x Cat", seats: 2)
+  tab.click("Share Ann's surplus")
+  expect tab.texts(css(".slip")) == ["7 papers at 0.200", "3 papers at 0.200"]
+  tab.click("Finish round")
+  expect round_on(tab, 2) == "−2 8, +1 7, +1 6, 0, 0, 21"
+  expect tab.texts(css(".margin")).has("Cat goes out, 1.800 votes behind Bob.")
+  tab.click("Eliminate Cat")
+  expect tab.has_text(css("#working"), "Cat is last, with 5.600 votes.")
+  tab.click("Finish round")
+  expect round_on(tab, 3) == "8, 7, −6 0, +6 6, 0, 21"
+  expect tab.texts(css("#result")) == ["Ann and Bob are elected."]
+}
+
+test "a half goes up, but doesn't make a quota" {
+  tab = in_whole_votes("2 x Ann > Bob\nAnn > Cat > Bob\nAnn\n2 x Bob\n2 x Cat > Bob", seats: 2)
+  tab.click("Finish round")
+  expect tab.texts(css(".legend")) == ["Quota 3"] and round_on(tab, 2) == "−1 3, +1 3, 2, 0, 0, 8"
+  expect tab.texts(css("#column-1 .standing")) == ["Continuing"]
+  tab.click("Eliminate Bob")
+  expect tab.texts(css(".refusal")) == ["Bob has 2.500 votes, and someone else has fewer."]
+  tab.click("Eliminate Cat")
+  tab.click("Finish round")
+  expect round_on(tab, 3) == "3, +2 5, −2 0, 0, 0, 8"
+  expect tab.texts(css("#result")) == ["Ann and Bob are elected."]
+}
+
+test "a recount is in whole votes too, and upholding it leaves the switch on" {
+  tab = in_whole_votes(mill_ward)
+  tab.click("8 papers with Bob")
+  tab.click("Challenge Bob › Cat")
+  tab.type("Number of papers", "2")
+  for label in ["Reread", "Remove Bob", "Add Bob", "Show the recount"] { tab.click(label) }
+  expect round_on(tab, 1, sheet: ".recount") == "9, 6, 7, 0, 0, 22"
+  expect round_on(tab, 2, sheet: ".recount") == "9, −6 0, +6 13, 0, 0, 22"
+  tab.click("Uphold")
+  expect tab.is_checked("Whole votes") and round_on(tab, 1) == "9, 6, 7, 0, 0, 22"
+}
+
+test "thousands keep their commas" {
+  tab = in_whole_votes("4000000 x Ann\n3500000 x Bob\n2499999 x Cat > Bob")
+  tab.click("Finish round")
+  expect round_on(tab, 2) == "4,000,000, +2,499,999 5,999,999, −2,499,999 0, 0, 0, 9,999,999"
+}
+
+// Ann's surplus leaves Bob and Cat on 2.500 each.
+const two_halves = "2 x Ann > Bob\n2 x Ann > Cat\n2 x Bob\n2 x Cat > Bob"
+
+test "a sheet whose whole votes don't add up has a line for the difference" {
+  tab = in_whole_votes(two_halves, seats: 2)
+  expect tab.texts(css("#sheet .line-label"))[4..] == ["Lost to rounding", "Total"]
+  tab.click("Go to the end of round 3")
+  expect tab.texts(css("#sheet .line-label"))[4..]
+    == ["Lost to rounding", "Whole-vote rounding", "Total"]
+  expect round_on(tab, 1) == "4, 2, 2, 0, 0, 0, 8"
+  expect round_on(tab, 2) == "−1 3, +1 3, +1 3, 0, 0, −1 −1, 8"
+  expect round_on(tab, 3) == "3, +2 5, −3 0, +1 1, 0, −1, 8"
+  expect tab.has_text(css("#rules"), "whole-vote rounding")
+  tab.click("Whole votes")
+  expect round_on(tab, 2) == "−1.000 3.000, +0.500 2.500, +0.500 2.500, 0.000, 0.000, 8.000"
+  expect not tab.has_text(css("#rules"), "whole-vote rounding")
+}
+
+test "the switch changes nothing that's counted, found or saved of the count" {
+  tab = open_tab("/")
+  tab.click("Carry to Farid")
+  said = css("#facts, #tray, .watch-list, .standing, .papers")
+  (before, saved) = (tab.texts(said), tab.stored(:local, "count"))
+  tab.click("Whole votes")
+  expect tab.texts(said) == before and tab.stored(:local, "count") == saved
+}

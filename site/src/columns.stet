@@ -73,7 +73,7 @@ view PaperColumn(column: Column) {
     </header>
     <Stack column={column} kept={@standing?.kept() else 0}/>
     if @tally is some(tally) {
-      <p class="votes">{exact(tally.votes)}</p>
+      <p class="votes">{session.precision.write(session.precision.round(tally.votes))}</p>
     } else {
       <p class="no-votes" aria-hidden="true">"–"</p>
     }

@@ -6,7 +6,7 @@ import ./flight { FlyingParcel }
 import ./round_track { RoundTrack }
 import ./session
 import ./tray { Tray }
-import ./votes { brief, exact }
+import ./votes { brief }
 
 pub view CountingTable() {
   <section id="table" class="counting-table dark" aria-label="Counting table" tabindex="-1">
@@ -23,13 +23,19 @@ pub view CountingTable() {
 }
 
 view Ledger() {
-  totals = session.totals
+  (totals, precision) = (session.totals, session.precision)
+  shortfall = totals.shortfall(precision)
 
   <footer>
     <p class="legend">"Quota {brief(session.count.quota)}"</p>
     <p id="ledger">
-      <b>{exact(totals.in_columns())}</b> " in the columns + " <b>{exact(totals.lost)}</b>
-      " lost to rounding = " <b>{totals.cast.with_commas()}</b>
+      <b>{precision.write(totals.in_columns(precision))}</b> " in the columns + "
+      <b>{precision.write(precision.round(totals.lost))}</b> " lost to rounding"
+      if shortfall != 0 {
+        if shortfall > 0 { " + " } else { " − " }
+        <b>{precision.write(shortfall.abs())}</b> " from whole-vote rounding"
+      }
+      " = " <b>{totals.cast.with_commas()}</b>
     </p>
   </footer>
 }

@@ -78,27 +78,22 @@ pub fn Totals.at(self, column: Column) -> Tally? {
   }
 }
 
-// The votes in all the columns, without those lost to rounding.
-pub fn Totals.in_columns(self) -> Thousandths {
-  claim result + @lost == @cast * one_vote
+// The votes in all the columns as they're shown, without those lost to rounding.
+pub fn Totals.in_columns(self, precision: Precision) -> Int {
+  claim result
+    == @candidates.sum(tally => precision.round(tally.votes)) + precision.round(@exhausted.votes)
+  claim if precision == :exact { result + @lost == @cast * one_vote }
 
-  @candidates.sum(tally => tally.votes) + @exhausted.votes
+  @candidates.sum(tally => precision.round(tally.votes)) + precision.round(@exhausted.votes)
 }
 
 // What has to be added to the figures as they're shown, for them to make one vote for each paper.
 pub fn Totals.shortfall(self, precision: Precision) -> Int {
-  claim result
-      + @candidates.sum(tally => precision.round(tally.votes))
-      + precision.round(@exhausted.votes)
-      + precision.round(@lost)
-    == @cast * one_vote
+  claim @in_columns(precision) + precision.round(@lost) + result == @cast * one_vote
   claim if precision == :exact { result == 0 }
 
   // It can't hide more than half a vote for each figure.
   claim 2 * result.abs() <= (@candidates.size + 2) * one_vote
 
-  @cast * one_vote
-    - @candidates.sum(tally => precision.round(tally.votes))
-    - precision.round(@exhausted.votes)
-    - precision.round(@lost)
+  @cast * one_vote - @in_columns(precision) - precision.round(@lost)
 }

@@ -1,7 +1,7 @@
 // The Whole votes switch, as it reads on the page.
 import test_tabs { BrowserTab, css, open_tab }
 import ./helpers { mill_ward }
-import ./page_helpers { store_ballots }
+import ./page_helpers { store_ballots, votes_in }
 
 with test_tabs
 
@@ -17,6 +17,8 @@ fn round_on(tab: BrowserTab, round: Int, sheet: Str = "#sheet") -> Text {
   tab.texts(css("{sheet} td:nth-child({round + 1})")).join(", ")
 }
 
+fn sum_in(tab: BrowserTab) -> Text { tab.texts(css("#ledger")).join("") }
+
 test "the switch is remembered, and isn't a step of Undo" {
   tab = open_tab("/")
   store_ballots(tab, 1, mill_ward)
@@ -24,12 +26,14 @@ test "the switch is remembered, and isn't a step of Undo" {
   tab.click("Finish round")
   tab.click("Whole votes")
   expect round_on(tab, 1) == "9, 8, 5, 0, 0, 22" and round_on(tab, 2) == "9, +5 13, −5 0, 0, 0, 22"
+  expect votes_in(tab) == "9 13 0 0"
   tab.click("Undo")
   expect round_on(tab, 2) == "" and tab.is_checked("Whole votes") and tab.is_disabled("Undo")
   tab.reload()
   expect round_on(tab, 1) == "9, 8, 5, 0, 0, 22" and tab.is_checked("Whole votes")
   tab.click("Whole votes")
   expect round_on(tab, 1) == "9.000, 8.000, 5.000, 0.000, 0.000, 22.000"
+  expect votes_in(tab) == "9.000 8.000 5.000 0.000"
 }
 
 test "the switch joins the settings that an earlier version saved, and is shared by tabs" {
@@ -47,7 +51,7 @@ test "a paper's value, a reason and a margin keep their places" {
   tab.click("Share Ann's surplus")
   expect tab.texts(css(".slip")) == ["7 papers at 0.200", "3 papers at 0.200"]
   tab.click("Finish round")
-  expect round_on(tab, 2) == "−2 8, +1 7, +1 6, 0, 0, 21"
+  expect round_on(tab, 2) == "−2 8, +1 7, +1 6, 0, 0, 21" and votes_in(tab) == "8 7 6 0"
   expect tab.texts(css(".margin")).has("Cat goes out, 1.800 votes behind Bob.")
   tab.click("Eliminate Cat")
   expect tab.has_text(css("#working"), "Cat is last, with 5.600 votes.")
@@ -85,6 +89,8 @@ test "thousands keep their commas" {
   tab = in_whole_votes("4000000 x Ann\n3500000 x Bob\n2499999 x Cat > Bob")
   tab.click("Finish round")
   expect round_on(tab, 2) == "4,000,000, +2,499,999 5,999,999, −2,499,999 0, 0, 0, 9,999,999"
+  expect votes_in(tab) == "4,000,000 5,999,999 0 0"
+  expect sum_in(tab) == "9,999,999 in the columns + 0 lost to rounding = 9,999,999"
 }
 
 // Ann's surplus leaves Bob and Cat on 2.500 each.
@@ -103,6 +109,41 @@ test "a sheet whose whole votes don't add up has a line for the difference" {
   tab.click("Whole votes")
   expect round_on(tab, 2) == "−1.000 3.000, +0.500 2.500, +0.500 2.500, 0.000, 0.000, 8.000"
   expect not tab.has_text(css("#rules"), "whole-vote rounding")
+}
+
+test "the sum at the foot of the table adds up the totals as they're shown, even in mid round" {
+  tab = in_whole_votes(two_halves, seats: 2)
+  tab.click("Finish round")
+  expect votes_in(tab) == "3 3 3 0"
+  expect sum_in(tab) == "9 in the columns + 0 lost to rounding − 1 from whole-vote rounding = 8"
+
+  // Ann's surplus of one vote is shared three ways, at 0.166 a paper.
+  store_ballots(tab, 2, "2 x Ann > Bob\n2 x Ann > Cat\n2 x Ann\n3 x Bob\n3 x Cat")
+  tab.click("Share Ann's surplus")
+  tab.click("Show me")
+  expect votes_in(tab) == "6 3 3 0" and sum_in(tab) == "12 in the columns + 0 lost to rounding = 12"
+  tab.click("Show me")
+  expect votes_in(tab) == "5 3 3 0"
+  expect sum_in(tab) == "11 in the columns + 0 lost to rounding + 1 from whole-vote rounding = 12"
+  tab.click("Whole votes")
+  expect sum_in(tab) == "11.996 in the columns + 0.004 lost to rounding = 12"
+}
+
+test "a loss of just half a vote goes up, and the sum still holds" {
+  // Ann's 1,500 papers move at 0.333, and have a surplus of 500 to share.
+  tab = in_whole_votes("1500 x Ann > Bob\n749 x Bob\n750 x Cat", seats: 2)
+  tab.click("Finish round")
+  expect round_on(tab, 2) == "−500 1,000, +500 1,249, 750, 0, +1 1, −1 −1, 2,999"
+  expect sum_in(tab)
+    == "2,999 in the columns + 1 lost to rounding − 1 from whole-vote rounding = 2,999"
+}
+
+test "the keys still work while the switch has the focus" {
+  tab = in_whole_votes(mill_ward)
+  tab.press_in("Whole votes", "f")
+  expect votes_in(tab) == "9 13 0 0"
+  tab.press_in("Whole votes", "ctrl+z")
+  expect votes_in(tab) == "9 8 5 0"
 }
 
 test "the switch changes nothing that's counted, found or saved of the count" {

@@ -2,7 +2,7 @@
 import fields
 import ./contest { Candidate }
 import ./count { Count }
-import ./totals { Totals }
+import ./totals { Totals, shortfall_in }
 import ./votes { Precision, one_vote }
 
 pub type Mark = elected | last
@@ -13,25 +13,22 @@ pub data Figure { votes: Int, change: Int, mark: Mark? }
 pub data Line { place: Int, label: Text, candidate: Candidate?, figures: List<Figure> }
 pub Line is fields.Fields
 
-// Whole votes don't always add up, and the sheet then has a line for the difference.
-fn falls_short(count: Count, precision: Precision) -> Bool {
-  count.rounds.any(round => round.totals.shortfall(precision) != 0)
-}
-
 // What belongs on this line for a round. The total is one vote for each paper that was cast.
 spec fn amount_on(place: Int, totals: Totals, precision: Precision, has_shortfall: Bool) -> Int {
   candidates = totals.candidates
   if 0 <= place < candidates.size { return precision.round(candidates[place].votes) }
   if place == candidates.size { return precision.round(totals.exhausted.votes) }
   if place == candidates.size + 1 { return precision.round(totals.lost) }
-  if place == candidates.size + 2 and has_shortfall { return totals.shortfall(precision) }
+  if place == candidates.size + 2 and has_shortfall { return shortfall_in(totals, precision) }
   totals.cast * one_vote
 }
 
 pub fn lines_of(count: Count, names: [Text], precision: Precision) -> List<Line> {
   require names.size == count.board.standings.size
-  spec is_short = falls_short(count, precision)
-  claim if precision == :exact { not is_short }
+
+  // Whole votes don't always add up, and the sheet then has a line for the difference.
+  spec is_short = any round in count.rounds { shortfall_in(round.totals, precision) != 0 }
+  claim if precision == :exact { result.size == names.size + 3 }
   claim result.map(line => line.label)
     == names
       + if is_short {
@@ -54,7 +51,7 @@ pub fn lines_of(count: Count, names: [Text], precision: Precision) -> List<Line>
       and total == result[..result.size - 1].sum(line => line.figures[at].votes)
   }
 
-  has_shortfall = falls_short(count, precision)
+  has_shortfall = count.rounds.any(round => round.totals.shortfall(precision) != 0)
   var labels = names + ["Exhausted", "Lost to rounding"]
   if has_shortfall { labels.push("Whole-vote rounding") }
   labels.push("Total")
@@ -72,7 +69,7 @@ pub fn lines_of(count: Count, names: [Text], precision: Precision) -> List<Line>
 }
 
 fn amounts_in(totals: Totals, precision: Precision, has_shortfall: Bool) -> List<Int> {
-  proved require has_shortfall or totals.shortfall(precision) == 0
+  proved require has_shortfall or shortfall_in(totals, precision) == 0
   claim result.size == totals.candidates.size + if has_shortfall { 4 } else { 3 }
   claim every place, amount in result {
     amount == amount_on(place, totals, precision, has_shortfall)

@@ -78,18 +78,23 @@ pub fn Totals.at(self, column: Column) -> Tally? {
   }
 }
 
+// What has to be added to the figures as they're shown, for them to make one vote for each paper.
+pub spec fn shortfall_in(totals: Totals, precision: Precision) -> Int {
+  totals.cast * one_vote
+    - totals.candidates.sum(tally => precision.round(tally.votes))
+    - precision.round(totals.exhausted.votes)
+    - precision.round(totals.lost)
+}
+
 // The votes in all the columns as they're shown, without those lost to rounding.
 pub fn Totals.in_columns(self, precision: Precision) -> Int {
-  claim result
-    == @candidates.sum(tally => precision.round(tally.votes)) + precision.round(@exhausted.votes)
-  claim if precision == :exact { result + @lost == @cast * one_vote }
+  claim result + precision.round(@lost) + shortfall_in(self, precision) == @cast * one_vote
 
   @candidates.sum(tally => precision.round(tally.votes)) + precision.round(@exhausted.votes)
 }
 
-// What has to be added to the figures as they're shown, for them to make one vote for each paper.
 pub fn Totals.shortfall(self, precision: Precision) -> Int {
-  claim @in_columns(precision) + precision.round(@lost) + result == @cast * one_vote
+  claim result == shortfall_in(self, precision)
   claim if precision == :exact { result == 0 }
 
   // It can't hide more than half a vote for each figure.

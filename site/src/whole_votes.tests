@@ -154,3 +154,12 @@ test "the switch changes nothing that's counted, found or saved of the count" {
   tab.click("Whole votes")
   expect tab.texts(said) == before and tab.stored(:local, "count") == saved
 }
+
+// A search that started again would close the recount.
+test "a recount stays open when another tab turns the switch on" {
+  (tab, other) = (open_tab("/"), open_tab("/"))
+  tab.click("See the recount without 2 papers, for round 6")
+  other.click("Whole votes")
+  expect tab.texts(css(".recount td:nth-child(7) .amount")).join(" ")
+    == "68 0 0 59 0 59 68 15 0 −1 268"
+}

@@ -168,8 +168,12 @@ a surplus that's shared among all of the winner's papers, at a value rounded dow
 
 **Proved** of the figures that the page is given to draw:
 
-- The count sheet has each round's recorded totals and their changes, and its last line is one vote
-  for each valid paper.
+- The count sheet has each round's recorded totals, either exactly or to the nearest whole vote with a
+  half going up. Each change is the difference between two of its figures. Either way, each round's
+  lines add up to the last, which is one vote for each valid paper.
+- The sheet has a line for whole-vote rounding just when some round needs one, and never with exact
+  figures. That rounding is at most half a vote for each figure above it.
+- The sum at the foot of the table has the columns' totals as they're shown, and adds up too.
 - A column's piles have all of its valid papers and their value. Each has just the papers that came
   from its sender at its value.
 - Every waiting paper is in exactly one of the tray's parcels, and each parcel has the number that
@@ -218,6 +222,7 @@ these functions are given the right contest, and that their answers are drawn.
 - A contest has at most 10,000,000 valid papers, fewer seats than candidates, and no choice of someone
   who isn't standing. The form refuses one that doesn't, and counts rejected papers toward the limit.
 - A challenged paper is one that was cast.
+- A figure that's written as whole votes has no fraction left.
 
 **Only tested:**
 
@@ -234,8 +239,10 @@ these functions are given the right contest, and that their answers are drawn.
 - That the reason given for an election is true of each person it names. Whoever has a quota is said
   to have reached it, and only the others to be elected for want of rivals. All other wording, too.
 - The sheet's marks, the chart's lines, the order of piles, and the list of a column's papers.
-- Reading the pasted ballots, which includes rejecting papers and spotting row numbers and headings,
-  and replaying a saved count. Bringing back what was typed, and a file's title.
+- Reading the pasted ballots, which includes rejecting papers and spotting row numbers, headings and
+  serial numbers, and replaying a saved count. Bringing back what was typed, and a file's title.
+- That the Whole votes switch is remembered, and changes only the figures that it should. The code
+  that counts, searches and rules is never given it.
 - Saving, sharing and undoing rulings, and that some withdrawal is always allowed.
 - All that's drawn, and the dragging, which have been tried only in Chromium and Stet's simulated
   browser. One test counts a ward by reading the page alone, and adds up what it shows in each round.
@@ -275,6 +282,9 @@ The owner has settled these.
 - A rejected paper with a skipped number is listed with its numbers, as in `Bob (2), Cat (3)`.
 - With no rejected papers, the heading gives one number, as does the form if none is cut short either.
 - A first ranking that follows `Rejected:` isn't taken for a heading.
+- A row that runs past a spreadsheet's headings is refused for that, and its numbers aren't taken for
+  serial numbers. A spreadsheet whose headings are refused, as 25 of them are, isn't searched for any.
+- With whole votes, the worth of a parcel that's been carried or of a column's list stays exact.
 - Rereading papers as the ranking that they already have is refused.
 - A recount that only stops sooner or later has the same order of elimination. It says whom that
   spares or puts out.

@@ -144,7 +144,11 @@ It changes only what's shown, and the count always goes by the exact figures. Wh
 The page prints its counting rules. They're a simplified single transferable vote: a Droop quota, and
 a surplus that's shared among all of the winner's papers, at a value rounded down to three places.
 
-**Proved,** for every contest and every order of moves:
+**The proofs cover the middle of the job.** They start from the papers as they were read, and end at
+the figures that the page is given to draw. Reading the ballots, breaking ties, keeping track of your
+moves, saving and drawing are only tested. So a misread paper is counted faithfully, but as misread.
+
+**Proved** of the count, for every contest and every order of moves:
 
 - Every paper is in exactly one column, counting Exhausted and Rejected, and the columns' paper counts
   add up to the number cast. The parcels in the tray are still in the column that they're leaving,
@@ -157,65 +161,74 @@ a surplus that's shared among all of the winner's papers, at a value rounded dow
 - Each candidate's total is the value of their papers plus any quota that they've kept. With the
   exhausted papers and the loss to rounding, the totals make one vote for each valid paper, at the
   end of each round and in the middle of one.
-- The quota is the fewest whole votes that one more candidate than there are seats can't all reach.
+- The quota is the valid papers ÷ (seats + 1), rounded down, plus one. So no more candidates can reach
+  it than there are seats.
 - A round ends when its last parcel is carried, and never while one is waiting. The totals that it
   records are the board's at that moment, and no later move changes them.
-- Everyone who has a quota at the end of a round is elected, and anyone else only if no rival is
-  left. The largest surplus is shared first. Only if there's none is anyone eliminated, and then
-  nobody who's continuing has fewer votes. That step is accepted, and no other.
-- There are never more winners than seats. The count ends, and it ends just when every seat is
-  filled. Once the papers are laid out, no move can panic.
+- Everyone who has a quota at the end of a round is elected, and anyone else only if no rival is left.
+- The largest surplus is shared first. If there's none, a continuing candidate with the fewest votes
+  is eliminated. The board refuses any other step.
+- There are never more winners than seats. The count always ends, and does so just when every seat is
+  filled.
 
-**Proved** of the figures that the page is given to draw:
+**Proved** of the figures:
 
 - The count sheet has each round's recorded totals, either exactly or to the nearest whole vote with a
-  half going up. Each change is the difference between two of its figures. Either way, each round's
-  lines add up to the last, which is one vote for each valid paper.
+  half going up. Each change is a figure less the one in the round before. Each round's lines add up
+  to its Total, which is one vote for each valid paper.
 - The sheet has a line for whole-vote rounding just when some round needs one, and never with exact
   figures. That rounding is at most half a vote for each figure above it.
-- The sum at the foot of the table has the columns' totals as they're shown, and adds up too.
-- A column's piles have all of its valid papers and their value. Each has just the papers that came
-  from its sender at its value.
-- Every waiting paper is in exactly one of the tray's parcels, and each parcel has the number that
+- The sum at the foot of the table is made from the columns' totals as they're shown, and it too comes
+  to one vote for each valid paper.
+- A column's piles have all of its valid papers and their value. Each pile has just the papers that
+  came from one place at one value.
+- Every waiting paper is in exactly one of the tray's parcels, and each parcel has as many papers as
   it says. The paper on top is one of its own, so its next choice is the whole parcel's.
 
 **Proved** of the challenges:
 
 - A recount has just the papers that would be valid if the challenge stood, and the quota for that
   many. It's a full count, so all of the rules above hold for it.
-- A set of papers that's tried is a challenge just when its recount, with some paper left, changes a
-  winner or the order of elimination. The round, the steps and the seats that it names are the
-  recount's. No set that's tried has more papers than you'd challenge.
-- With at most 2,000 different rankings, valid and rejected together, each that suits the kind is
-  tried with one of its papers, with two, and so on up to the number that you'd challenge. So no
-  single paper that suits it and has no ruling goes untried. The sets that are picked as likely are
-  tried first. How well they're picked is only tested, and so is leaving out other papers.
-- Each round lists only challenges that were found for it. They include the smallest, and the
-  smallest that changes a seat. Keeping just those as the search goes on is only tested.
+- A set of papers that's tried becomes a challenge just when it leaves a valid paper, and its recount
+  changes a winner or the order of elimination. The round, the next step and the seats that the
+  challenge names are the recount's.
+- The search draws up a plan of sets to try. None has more papers than you'd challenge, and those that
+  it picks as likely come first.
+- If the valid and the rejected papers have at most 2,000 rankings between them, the plan has each
+  ranking that suits your kind of challenge. It has one paper of it, two, and so on up to your number,
+  as far as there are papers with no ruling. That a ranking in both groups counts once is only tested.
+- Of any challenges that it's given for a round, the list picks a smallest one, and a smallest that
+  changes a seat. It adds none of its own.
+
+**It isn't proved that "Where to look" shows every round that matters.** It's only tested that the
+search gets through its plan, keeps the best of what it finds and shows those rounds, and that the
+plan has only your kind of challenge and no paper with a ruling. The plan can also miss a challenge,
+as "Limits" says.
 
 **Proved** of rulings:
 
-- A list of rulings stands just when each rules valid papers out or gives papers another proper
-  ranking, no paper needs two rulings, and a valid paper is left.
-- No ruling makes or loses a paper, or changes the candidates, their order or the seats. Just the
-  papers that it names change, and just as it says. Those that are ruled out keep their ranking.
-- Upholding a challenge leaves the same papers as its recount had. That the two counts then have the
-  same figures, and those of ballots that were marked that way, is only tested, on drawn rulings.
+- Rulings are accepted just when each one rules valid papers out or gives papers a new ranking, no
+  paper needs two rulings, and a valid paper is left. A ranking has one or more of the candidates, and
+  none twice.
+- No ruling makes or loses a paper, or changes the candidates, their order or the number of seats. Just
+  the papers that it names change, and just as it says. Those that are ruled out keep their ranking.
+- Upholding a challenge leaves the same papers as its recount had. It's only tested that the new count
+  then has the recount's figures, and those of ballots that were marked that way from the start.
 - A withdrawal takes out just that ruling, and with none left the contest is exactly as it was cast.
 
-**Proved** of a paper's numbers, once they've been read: the choices that it keeps are just those before
+**Proved** of a misnumbered paper, once its numbers have been read: it keeps just the choices before
 the first number that's skipped or repeated.
 
-**Proved** of the record that's saved:
+**Proved** of changing contests:
 
 - A contest that's started has no rulings.
 - Starting a contest of your own makes it your last. Starting a sample, or putting back any contest
-  as Undo does, leaves your last one as it was. Saving that record and offering it are only tested.
+  as Undo does, doesn't replace your last one. It isn't proved to outlast a reload, and a browser won't
+  save more than about 5 MB of ballots.
 
-The claims are in the files of rules, rulings and close rounds below, and in piles, sheet and kept.
-Apart from those on moves, they cover the calls that return, and not one that panics. They take
-Stet's own library on trust. No claim covers the page's state or its views, so it's only tested that
-these functions are given the right contest, and that their answers are drawn.
+It's proved that the board can't panic as it makes a move. The other proofs say nothing about a call
+that panics, and all of them take Stet's own library on trust. The claims are in the files of rules,
+rulings and close rounds below, and in piles, sheet and kept.
 
 **Checked on every call,** with a panic if it's false:
 
@@ -226,10 +239,12 @@ these functions are given the right contest, and that their answers are drawn.
 
 **Only tested:**
 
-- The breaking of ties, and the order in which winners and losers are listed. The claims on challenges
-  take the order of elimination from that list of losers. Whole counts are compared with a plain one
+- The breaking of ties, and the order in which winners and losers are listed. The proofs on challenges
+  take that list of losers to be the order of elimination. Whole counts are compared with a plain one
   in plain.tests, which goes one paper at a time and shares no code with the page. Those contests
   have up to 24 candidates and 300 rankings.
+- That the proved code is given the right contest, rulings and moves. The page works out the board by
+  replaying your moves, after each one and after a reload.
 - The margins, and how much the search finds. Listed challenges are compared with the plain count
   too. In small contests and in wards, if any one paper matters, a challenge is listed. The shorter
   search for more than 2,000 rankings finds papers for a narrow elimination that comes before anyone
@@ -238,9 +253,10 @@ these functions are given the right contest, and that their answers are drawn.
   the number of papers that you've chosen, and ends as it would have without pausing.
 - That the reason given for an election is true of each person it names. Whoever has a quota is said
   to have reached it, and only the others to be elected for want of rivals. All other wording, too.
-- The sheet's marks, the chart's lines, the order of piles, and the list of a column's papers.
+- Writing a figure in digits, the sheet's marks, the chart's lines, the order of piles, and the list
+  of a column's papers.
 - Reading the pasted ballots, which includes rejecting papers and spotting row numbers, headings and
-  serial numbers, and replaying a saved count. Bringing back what was typed, and a file's title.
+  serial numbers. Bringing back what was typed, offering your last contest, and a file's title.
 - That the Whole votes switch is remembered, and changes only the figures that it should. The code
   that counts, searches and rules is never given it.
 - Saving, sharing and undoing rulings, and that some withdrawal is always allowed.

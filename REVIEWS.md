@@ -78,3 +78,82 @@ These follow from rules or gaps that README.md gives. Each was tried, and can mi
 - **In whole votes, "in the columns" isn't always the nearest whole vote.** With two seats and
   `2 x Ann > Bob` / `2 x Ann > Cat` / `2 x Bob` / `2 x Cat > Bob`, round 2 has exactly 8 and reads 9, less 1
   "from whole-vote rounding".
+
+## 2027-01-09, of a99f2b1
+
+A second look at the same code, where the review above didn't go. Five more bugs were found, again none
+in the count itself. Below, ⇥ is a tab character, as in rows that are copied from a spreadsheet.
+
+### What was tried
+
+All of it was on the built site, in Chromium.
+
+- The form by real keys and the clipboard, about 50 more odd pastes, and files that are empty, in other
+  encodings or opened twice. Wrong files of 50,000 papers, such as a sideways sheet, are refused in 1 s.
+- 300 random contests against a count written afresh, for the words this time. All 470 listed margins,
+  908 lists of a column's papers and 1,365 choices of whose seat to watch matched, and no narrow round
+  was left out.
+- 4,400 random clicks and keys, with no panic, no paper lost and nothing changed by a reload.
+- Dragging by touch, reordering a challenge's ranking, and challenging one of 25,000 rejected papers.
+- Short windows, dark and high-contrast colors, and Hebrew names. Storage that's blocked or damaged, and
+  going Back to the page after another tab has changed the contest.
+
+### Bugs
+
+1. **Enter in the ballots moves the next paper's marks to other candidates, which changes the winner.**
+   - Input: paste `Ann⇥Bob⇥Cat` / `1⇥2⇥` / `1⇥2⇥` / `⇥1⇥2` / `⇥1⇥2`, with no line break at the end. Press
+     Enter, and paste one more row, `1⇥2⇥`, as you would a second box of papers.
+   - Right: Ann wins by 3 to 2. That row has a 1 for Ann and a 2 for Bob, and README.md says that a
+     number counts for the candidate whose heading is above it.
+   - Seen: the row becomes `⇥1⇥2⇥`, a paper for Bob and then Cat. The form says "5 papers for 3
+     candidates", with no warning, and Bob wins by 3 to 2.
+
+2. **Tab and Shift+Tab don't leave the ballots, and can change a vote.**
+   - Input: paste `Ann⇥Bob` / `1⇥2` / `1⇥2` / `2⇥1` / `2⇥1` / `⇥1`. Press Shift+Tab, to go back to Seats,
+     and then start the count.
+   - Right: the focus moves, the ballots stay as they were pasted, and Bob wins by 3 to 2.
+   - Seen: the last row becomes `1`, and Ann wins by 3 to 2, with no warning. So she does if that row is
+     typed, as Tab and then 1. With all of the text selected, Shift+Tab shifts every such row. Tab never
+     gets from the ballots to *Start the count,* and Escape closes the form.
+
+3. **Tabbing past a sample loses your last contest.**
+   - Input: count a contest of your own. Open the form, press Book club, click in Seats, and press Tab
+     twice to go on toward the buttons. Click *Start the count,* and reload.
+   - Right: your contest is still offered. README.md says "Samples never cost you your last contest",
+     and nothing was typed.
+   - Seen: the second Tab adds two spaces to the sample. The form then offers "Book club (yours)" as
+     your last contest, and your ballots are no longer saved anywhere.
+
+4. **Some characters that don't show, and one curly apostrophe, make another candidate.**
+   - Input: `3 x Ann` / `3 x Ann` / `4 x Bob`, with U+200C, U+200D or U+FE0F after the second Ann. Or
+     `3 x van 't Hart` / `3 x van ‘t Hart` / `4 x Bob`, as a word processor curls it after a space.
+   - Right: two candidates, and Bob loses by 6 to 4. README.md says that names are one candidate's if
+     they differ only "in a curly or a straight apostrophe, or in characters that don't show".
+   - Seen: "10 papers for 3 candidates: Ann, Ann, Bob", and "Bob is elected." The apostrophe elects him
+     too. Under `Candidates: Ann, Bob`, the line is refused: "Ann isn't in the list of candidates."
+
+5. **"Find a ranking" finds nothing for a ranking that's written as the form teaches.**
+   - Input: on a first visit, press "93 papers" under Amara, and search for `Amara > Dev > Farid`.
+   - Right: the 17 papers that are marked so. It's how Harbour Ward's own ballots write them.
+   - Seen: no results, as if there were no such papers to challenge. `Amara, Dev` finds none either.
+     `Amara Dev Farid` finds them, below two rankings that have those names in another order.
+
+### For the owner to decide
+
+- **"I'm watching for" can be silent when that candidate's seat is at stake.** With two seats and
+  `5 x Ann` / `5 x Bob` / `3 x Cat`, watch for Ann. The list has only "Cat wins in place of Bob", though
+  ruling out 3 of Ann's papers unseats her just the same. A round lists one change of seat, whoever is
+  watched. In the random contests, up to three papers marked alike could win or lose someone a seat 309
+  times, and for 19 of those the list said nothing of that seat.
+- **The all-clear can show for a winner with no vote to spare.** In `51 x Ann` / `30 x Bob` /
+  `20 x Cat > Bob`, Ann has exactly the quota, and ruling out 2 of her papers elects Bob. Her margin is
+  taken to be 21. So if the remembered kind is rereading or admitting, no round is marked Narrow, and the
+  list says "Every margin is wider than 3 votes".
+- **Two more lines aren't read as their writer would mean them,** unless there's a `Candidates:` line:
+  - `Rejected:` after the number of papers is part of a name, and the papers count. `4 x Ann` / `3 x Bob` /
+    `2 x Rejected: Cat > Bob` elects Bob, and not Ann.
+  - A longer arrow leaves its dash on the name. `3 x Ann --> Bob` / `3 x Ann` / `5 x Bob` has a candidate
+    called "Ann -", and elects Bob. `–>` and `—>` leave theirs too.
+- **A recount can open scrolled past its verdict,** to a sheet that doesn't say it's a recount. In a window
+  1366 by 650, Riverside Council's heading is out of sight, and with 14 candidates so is the whole verdict.
+  At 360 by 560, Riverside Council's is too.

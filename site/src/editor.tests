@@ -429,3 +429,29 @@ test "a spreadsheet is refused until its column of serial numbers is removed" {
   tab.click("Start the count")
   expect votes_in(tab) == "3.000 4.000 0.000" and tab.texts(css("#result")) == ["Bob is elected."]
 }
+
+test "Enter between two pastes leaves the next paper's marks under their own candidates" {
+  rows = "Ann\tBob\tCat\n1\t2\t\n1\t2\t\n\t1\t2\n\t1\t2"
+  tab = open_editor()
+  paste(tab, rows, "1")
+  tab.press_in("Ballots", "enter")
+  tab.paste("Ballots", "1\t2\t")
+  expect tab.value("Ballots") == "{rows}\n1\t2\t"
+  tab.click("Start the count")
+  expect votes_in(tab) == "3.000 2.000 0.000 0.000"
+  expect tab.texts(css("#result")) == ["Ann is elected."]
+}
+
+test "Tab and Shift+Tab leave the ballots as they were pasted" {
+  rows = "Ann\tBob\n1\t2\n1\t2\n2\t1\n2\t1\n\t1"
+  (key, next) = each(("shift+tab", "Seats"), ("tab", "Cancel"))
+  tab = open_editor()
+  tab.type("Seats", "1")
+  tab.click("Clear")
+  tab.paste("Ballots", rows)
+  if each(false, true) { tab.press("ctrl+a") }
+  tab.press(key)
+  expect tab.value("Ballots") == rows and tab.is_focused(next)
+  tab.click("Start the count")
+  expect votes_in(tab) == "2.000 3.000 0.000" and tab.texts(css("#result")) == ["Bob is elected."]
+}

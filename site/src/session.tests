@@ -274,3 +274,15 @@ test "a sample doesn't cost me a contest that another tab has only just started"
   start_offer(tab, "Mine")
   expect tab.texts(css("#facts")) == ["Mine · 1 seat · 7 papers · quota 4"]
 }
+
+test "tabbing past a sample doesn't cost me my last contest" {
+  tab = open_tab("/")
+  start_ballots(tab, "Mine", 1, "5 x Ann\n4 x Bob")
+  for label in ["Paste ballots", "Book club", "Seats"] { tab.click(label) }
+  for _ in 0..3 { tab.press("tab") }
+  expect tab.is_focused("Start the count")
+  tab.press("enter")
+  tab.reload()
+  tab.click("Paste ballots")
+  expect offers_in(tab) == sample_titles + ["Mine"]
+}

@@ -33,6 +33,8 @@ margins decide it. It's a web page with no server, written in Stet, whose pages 
   that are copied from a spreadsheet need none. **If no line has `SMITH, Ann` in quotes, it can't be
   told from two choices, and is read as two.** Once any line has, those that lack them are refused.
   The page prints names without quotes, so add them to a paper that you copy from it.
+- **A key changes only what you type.** In the ballots, Enter adds a line break and nothing else. Tab
+  and Shift+Tab move the focus, so a tab character can be pasted but not typed.
 
 With up to ten candidates in a window 1440 wide, a name of up to 20 characters is whole at the head of
 its column, on the papers and in the chart. Longer ones wrap, except in the chart, which cuts them.
@@ -257,6 +259,7 @@ rulings and close rounds below, and in piles, sheet and kept.
   of a column's papers.
 - Reading the pasted ballots, which includes rejecting papers and spotting row numbers, headings and
   serial numbers. Bringing back what was typed, offering your last contest, and a file's title.
+- That a key in the ballots changes only what's typed, and that moving about the form changes nothing.
 - That the Whole votes switch is remembered, and changes only the figures that it should. The code
   that counts, searches and rules is never given it.
 - Saving, sharing and undoing rulings, and that some withdrawal is always allowed.

@@ -1,4 +1,5 @@
 // The form where ballots are pasted. Nothing reaches the table until all of it can be read.
+import browser
 import icons { Icon }
 import uploads
 import extra/code_view { CodeField, Mark }
@@ -110,6 +111,12 @@ action open_file(file: File) {
 
 fn title_for(file_name: Str) -> Text { file_name.cut_last('.').0.first_chars(longest_title) }
 
+// A code field indents on Enter, Tab and Shift+Tab, and here a tab moves a mark to the next
+// candidate. So keys are stopped on their way down to it, and do what they do in any other field.
+fn leave_keys_to_browser(around_field: HTMLElement) {
+  around_field.on_keydown(key => key.stop_propagation(), capture: true)
+}
+
 pub view Editor() {
   if not @is_open { return }
   <dialog.AlertDialog
@@ -132,7 +139,7 @@ pub view Editor() {
         </label>
         <label>"Seats" <input inputmode="numeric" value={edit @seats}/></label>
       </div>
-      <div class="paste">
+      <div class="paste" on.mount={leave_keys_to_browser(element)}>
         <CodeField
           id="ballots"
           aria-label="Ballots"

@@ -455,3 +455,12 @@ test "Tab and Shift+Tab leave the ballots as they were pasted" {
   tab.click("Start the count")
   expect votes_in(tab) == "2.000 3.000 0.000" and tab.texts(css("#result")) == ["Bob is elected."]
 }
+
+test "YILMAZ and Yılmaz are one candidate, who wins" {
+  tab = open_editor()
+  paste(tab, "3 x YILMAZ\n3 x Yılmaz\n4 x Bob", "1")
+  expect verdict(tab) == ["10 papers for 2 candidates: YILMAZ, Bob."]
+  tab.click("Start the count")
+  expect votes_in(tab) == "6.000 4.000 0.000"
+  expect tab.texts(css("#result")) == ["YILMAZ is elected."]
+}

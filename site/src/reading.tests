@@ -664,3 +664,18 @@ test "the limit on papers covers the rejected ones" {
   expect problems("9999999 x Ann\nRejected: Bob") == []
   expect problems("Rejected: 9999999 x Ann\nBob\nAnn = Bob") == [(3, :too_many_papers)]
 }
+
+test "a Turkish name in capitals, a curled apostrophe or a joiner doesn't make another candidate" {
+  (first, second) = each(
+    ("YILMAZ", "Yılmaz"),
+    ("IŞIK", "Işık"),
+    ("ALİ", "Ali"),
+    ("van 't Hart", "van ‘t Hart"),
+    ("Ann", "Ann\u{200c}"),
+    ("Ann", "Ann\u{200d}"),
+    ("Ann", "Ann\u{fe0f}"),
+  )
+  (shown, other) = each((first, second), (second, first))
+  list = each("", "Candidates: {shown}, Bob\n")
+  expect summary("{list}3 x {shown}\n3 x {other}\n4 x Bob") == ["6 {shown}", "4 Bob"]
+}

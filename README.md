@@ -112,7 +112,9 @@ It changes only what's shown, and the count always goes by the exact figures. Wh
   heading is above it, or else its line is refused. So a blank heading is refused, even in a
   `Candidates:` line above the rows, and so is a row that mixes marks and has a blank before a number.
 - Names are one candidate's if they differ only in case, in the spaces between their words, in a curly
-  or a straight apostrophe, or in characters that don't show.
+  or a straight apostrophe, or in characters that don't show. **The letters i, ı, I and İ are taken for
+  one,** so `YILMAZ` is `Yılmaz`. Accents still part names, so `José` isn't `Jose`. A name is shown as it's
+  first written.
 - In `12,x,Ann` or `12 X`, the x may be a times sign or a name. Such a line is refused unless another
   line shows that it's a candidate, or an arrow follows it.
 - **Row numbers are refused.** If three or more rankings begin with a number that has no `x` or `×`

@@ -464,3 +464,35 @@ test "YILMAZ and Yılmaz are one candidate, who wins" {
   expect votes_in(tab) == "6.000 4.000 0.000"
   expect tab.texts(css("#result")) == ["YILMAZ is elected."]
 }
+
+test "the dashes of a long arrow aren't part of the name before it" {
+  tab = open_editor()
+  paste(tab, "3 x Ann {each("-->", "–>", "—>", "--->")} Bob\n3 x Ann\n5 x Bob", "1")
+  expect verdict(tab) == ["11 papers for 2 candidates: Ann, Bob."]
+  tab.click("Start the count")
+  expect votes_in(tab) == "6.000 5.000 0.000" and tab.texts(css("#result")) == ["Ann is elected."]
+}
+
+test "a name with a stray mark is given, and stops the count" {
+  tab = open_editor()
+  for (line, name) in [
+    ("2 x Rejected: Cat > Bob", "Rejected: Cat"),
+    (`"Rejected: Ann","Bob"`, "Rejected: Ann"),
+    ("Seats: 2", "Seats: 2"),
+    ("Bob x 12", "Bob x 12"),
+    ("Bob x12", "Bob x12"),
+    ("Bob # note", "Bob # note"),
+  ] {
+    paste(tab, "4 x Ann\n3 x Bob\n{line}", "1")
+    expect verdict(tab)
+      == ["Line 3: “{name}” doesn't look like a name. Mend it, or else list the candidates first."]
+    expect tab.is_disabled("Start the count")
+  }
+}
+
+test "a name may hold a colon once the candidates are listed" {
+  tab = open_editor()
+  paste(tab, "Candidates: Plan A: Park, Plan B: Pool\n3 x Plan A: Park\n2 x Plan B: Pool", "1")
+  tab.click("Start the count")
+  expect tab.texts(css("#result")) == ["Plan A: Park is elected."]
+}

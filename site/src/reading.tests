@@ -679,3 +679,14 @@ test "a Turkish name in capitals, a curled apostrophe or a joiner doesn't make a
   list = each("", "Candidates: {shown}, Bob\n")
   expect summary("{list}3 x {shown}\n3 x {other}\n4 x Bob") == ["6 {shown}", "4 Bob"]
 }
+
+test "a hyphen inside a name isn't part of the arrow after it" {
+  expect summary("Anne-Marie --> Bob > Cat") == ["1 Anne-Marie>Bob>Cat"]
+}
+
+test "a colon, a # or an x that's in its place isn't a stray mark" {
+  text = "4 x Ann\n3 x Bob\n12: Ann > Bob\n3 x \"#Yes\"\n2 x Malcolm X\nPlan #2"
+    + "\nRejected: 2 x Cat > Bob"
+  expect summary(text) == ["4 Ann", "3 Bob", "12 Ann>Bob", "3 #Yes", "2 Malcolm X", "1 Plan #2"]
+  expect rejected_rows(read_ballots(text)) == List.filled(2, [0, 2, 0, 0, 0, 1].list())
+}

@@ -137,6 +137,7 @@ table Parting | written: Str | kind: Str {
   chevron     | "›"          | "arrow"
   arrow       | "→"          | "arrow"
   dart        | "->"         | "arrow"
+  long_dart   | "-->"        | "arrow"
 }
 
 fn quoted(name: Str) -> Text { "\"{name.replace("\"", "\"\"")}\"" }
@@ -689,4 +690,86 @@ test "a colon, a # or an x that's in its place isn't a stray mark" {
     + "\nRejected: 2 x Cat > Bob"
   expect summary(text) == ["4 Ann", "3 Bob", "12 Ann>Bob", "3 #Yes", "2 Malcolm X", "1 Plan #2"]
   expect rejected_rows(read_ballots(text)) == List.filled(2, [0, 2, 0, 0, 0, 1].list())
+}
+
+table Dash    | written: Str {
+  hyphen      | "-"
+  true_hyphen | "\u{2010}"
+  no_break    | "\u{2011}"
+  figure      | "\u{2012}"
+  en          | "–"
+  em          | "—"
+  bar         | "\u{2015}"
+  minus       | "−"
+  full_width  | "\u{ff0d}"
+}
+
+test "any run of dashes before a > reads as the > alone" (dashes: List<Dash>, inside: Dash) {
+  name = "Anne{inside.written}Marie"
+  text = each(
+    "3 x {name} > Bob > Cat\n2 x Bob>{name}>",
+    "3>\"{name}\">“Bob” > Cat\n> Bob",
+    "Candidates: {name} > Bob\nRejected: Bob > {name}\nBob",
+    "{name}>Bob\n2>1\n>1",
+  )
+  reading = read_ballots(text.replace(">", "{dashes.map(it => it.written).join("")}>"))
+  expect reading == read_ballots(text) and reading.problems == [] and reading.names[0] == name
+}
+
+// What may follow the first word of a name.
+table Tail      | written: Str | is_stray: Bool {
+  nothing       | ""           | false
+  colon         | ":"          | true
+  label         | ": Cat"      | true
+  tight_label   | ":2"         | true
+  hash          | " #"         | true
+  note          | " # a note"  | true
+  number_sign   | " #2"        | false
+  sharp         | "# minor"    | false
+  hashes        | " ## 2"      | false
+  times         | " x 12"      | true
+  tight_times   | " x12"       | true
+  capital_times | " X 1"       | true
+  sign          | "  ×  007"   | true
+  tight_sign    | " Lee ×3"    | true
+  fraction      | " x 1.5"     | true
+  initial       | " X"         | false
+  number        | " 12"        | false
+  word_in_x     | "x 12"       | false
+  word_with_x   | " Rex 2"     | false
+  between       | " x 12 Cat"  | false
+  letters       | " x 2b"      | false
+  two_numbers   | " x 1 2"     | false
+}
+
+test "a line is refused just when a name in it has a stray mark, and nobody is listed" (
+  parting: Parting,
+  is_quoted: Bool,
+) {
+  tail = Tail.all[each(0..Tail.all.size)]
+  name = "Bob{tail.written}"
+  written = if is_quoted { quoted(name) } else { name }
+  line = each(
+    written,
+    "2 x {written}{parting.written}Ann",
+    "Ann{parting.written}{written}",
+    "Ann = {written}",
+    "Rejected: 2: {written}",
+  )
+  unlisted = read_ballots("4 x Ann\n{line}")
+  if tail.is_stray {
+    expect unlisted.problems.map(it => it.line) == [2]
+    expect explain(unlisted.problems[0].mistake).contains(name)
+  } else {
+    expect unlisted.problems == [] and unlisted.names == ["Ann", name]
+  }
+
+  listed = read_ballots(each("Candidates: Ann, {written}\n{line}", "Ann\t{written}\n2\t1"))
+  expect listed.problems == [] and listed.names == ["Ann", name]
+}
+
+test "each line with a stray mark is refused for that, however many there are" {
+  reading = read_ballots(List.filled_by(30, at => "Bob x {at + 1}").join("\n") + "\nAnn")
+  expect reading.problems.size == 30
+  expect reading.problems.all(it => explain(it.mistake).contains("“Bob x {it.line}”"))
 }

@@ -54,7 +54,7 @@ test "a name is one candidate's whichever way its apostrophe curls" {
 // Between them, these have every mark that a line can.
 const every_mark: List<Text> = [
   "# A note\n\n12 x Ann Lee > Bob\n3× “Li, Jo” → Ann Lee › X\nRejected: 2X \"Bob\"->X\n4: Bob = X",
-  "Candidates: Ann Lee; Bob\n2 * Bob, Ann Lee,\nBob",
+  "Candidates: Ann Lee; Bob\n2 * Bob, Ann Lee,\nBob –-> Ann Lee",
   "Ann Lee\tBob\n1\t2\n\t1\nRejected: 1\t\n\t",
 ]
 

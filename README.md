@@ -100,10 +100,17 @@ It changes only what's shown, and the count always goes by the exact figures. Wh
 - An `=` has to stand between two names in a ranking, so `Ann => Bob` is refused. So is a `Rejected:` with
   no marks after it, which might be meant as a heading. In a spreadsheet, `Rejected:` goes in the row's
   first cell, before any number that's there.
-- Names are parted by arrows, commas, semicolons or tabs. The arrows `>`, `›`, `→` and `->` are one
-  kind of mark. A ranking or a `Candidates:` line that parts its names by more than one kind is
-  refused. A mark before the first name, such as the one after a number of papers, doesn't count, and
-  nor does one after the last.
+- Names are parted by arrows, commas, semicolons or tabs. The arrows `>`, `›` and `→` are one kind of
+  mark, and any hyphens or dashes straight before a `>` are part of it, as in `-->`. A ranking or a
+  `Candidates:` line that parts its names by more than one kind is refused. A mark before the first
+  name, such as the one after a number of papers, doesn't count, and nor does one after the last.
+- **A name with a stray mark is refused,** quoted or not, unless a `Candidates:` line or a spreadsheet's
+  headings list the candidates. That's a name that holds a colon, has `#` as a word by itself, or ends
+  in a space, x or ×, and a number, as `Seats: 2`, `Bob # note` and `Bob x12` do. Mend it, or list the
+  candidates first. This can't catch a label, a note or a number that has none of those marks, as in
+  `Seats 2`, `Rejected Cat`, `Bob #note`, `Bob (12)`, `Bob 12`, `Bob×12`, `Bob x 12 papers` or `Bob, x12`. Nor
+  can it catch a dash that isn't straight before a `>`, as in `Ann - > Bob`. **Those are counted as
+  names,** so check the ones that the form gives.
 - A name in double quotes, straight or curly, is one name, and two quotes inside it stand for one. A
   name that opens a quote and doesn't close it is refused. A quote in the middle of a name opens
   nothing.
@@ -259,8 +266,9 @@ rulings and close rounds below, and in piles, sheet and kept.
   to have reached it, and only the others to be elected for want of rivals. All other wording, too.
 - Writing a figure in digits, the sheet's marks, the chart's lines, the order of piles, and the list
   of a column's papers.
-- Reading the pasted ballots, which includes rejecting papers and spotting row numbers, headings and
-  serial numbers. Bringing back what was typed, offering your last contest, and a file's title.
+- Reading the pasted ballots, which includes rejecting papers and spotting row numbers, headings,
+  serial numbers and stray marks, and telling names apart. Bringing back what was typed, offering your
+  last contest, and a file's title.
 - That a key in the ballots changes only what's typed, and that moving about the form changes nothing.
 - That the Whole votes switch is remembered, and changes only the figures that it should. The code
   that counts, searches and rules is never given it.
@@ -303,6 +311,8 @@ The owner has settled these.
 - A rejected paper with a skipped number is listed with its numbers, as in `Bob (2), Cat (3)`.
 - With no rejected papers, the heading gives one number, as does the form if none is cut short either.
 - A first ranking that follows `Rejected:` isn't taken for a heading.
+- `Bob X 12` and `Bob x 1.5` are refused as `Bob x 12` is. The minus sign `−` is a dash, and `ʼ` and `‛` are
+  curly apostrophes.
 - A row that runs past a spreadsheet's headings is refused for that, and its numbers aren't taken for
   serial numbers. A spreadsheet whose headings are refused, as 25 of them are, isn't searched for any.
 - With whole votes, the worth of a parcel that's been carried or of a column's list stays exact.

@@ -1,14 +1,15 @@
 // Cuts a line of pasted ballots into cells, at the marks that are outside quotes.
 import unicode
 import ./lines { Mistake }
+import ./spelling { is_dash }
 
 pub type Separator = arrow | comma | semicolon | tab | equals
 
 // The last cell of a line has no separator after it.
 pub data Cell { text: Text, ended_by: Separator? }
 
-// The last two begin with the byte 0xe2.
-const long_arrows: List<Text> = ["->", "›", "→"]
+// Both begin with the byte 0xe2.
+const other_arrows: List<Text> = ["›", "→"]
 const quotes = ascii_set("\"")
 
 // An = is ordinary text here. With `only`, so are the other separators.
@@ -77,9 +78,18 @@ fn closing_quote(text: Str, from: Size, quoting: Quoting) -> Size {
 }
 
 fn find_separator(text: Str, from: Size, separators: [Separator]) -> Found? {
-  for start in from..text.size {
-    (separator, size) = separator_at(text, start) else continue
-    if separators.has(separator) { return Found { separator, start, end: start + size } }
+  for at in from..text.size {
+    (separator, size) = separator_at(text, at) else continue
+    if not separators.has(separator) { continue }
+
+    // Any dashes straight before a > are part of the arrow.
+    dashes = if text[at] == '>' {
+      unicode.split_suffix_where(text[from..at], is_dash).1
+    } else {
+      ""
+    }
+
+    return Found { separator, start: at - dashes.size, end: at + size }
   }
 
   none
@@ -93,11 +103,11 @@ fn separator_at(text: Str, at: Size) -> (Separator, Size)? {
     ';' => (:semicolon, 1)
     '\t' => (:tab, 1)
     '=' => (:equals, 1)
-    '-' | 0xe2 => (:arrow, (try long_arrows.first_where(it => text[at..].starts_with(it))).size)
+    0xe2 => (:arrow, (try other_arrows.first_where(it => text[at..].starts_with(it))).size)
     else => none
   }
 }
 
 pub fn starts_with_separator(text: Str) -> Bool {
-  not text.is_empty() and separator_at(text, 0) is not none
+  find_separator(text, 0, Separator.all)?.start == 0
 }

@@ -9,6 +9,7 @@ import ./spelling { key_of }
 pub type Mistake =
   | no_names
   | not_a_name(Text)
+  | stray_mark(Text)
   | note_or_paper
   | sign_or_name(Text)
   | split_name(Text)
@@ -36,6 +37,7 @@ pub data Problem { line: Size, mistake: Mistake }
 
 const digits = ascii_set("0123456789")
 const hashes = ascii_set("#")
+const parts_of_number = ascii_set("0123456789.,")
 
 // A line ends at LF, at CR LF or at CR alone, as it does in the form's field.
 pub fn lines_in(text: Str) -> List<Text> {
@@ -115,6 +117,18 @@ fn names_among(cells: [Cell]) -> List<Text> {
   }
 
   names
+}
+
+// A label, a note or a number of papers that's out of place would be read as part of a name.
+pub fn has_stray_mark(name: Str) -> Bool {
+  name.has(':') or (name.has('#') and name.words().list().has("#")) or ends_in_copies(name)
+}
+
+// As in "Bob x 12" or "Bob ×12".
+fn ends_in_copies(name: Str) -> Bool {
+  if name.trim_end_chars(digits) == name { return false }
+  before = name.trim_end_chars(parts_of_number).trim_end()
+  [" x", " X", " ×"].any(sign => before.ends_with(sign))
 }
 
 // The digits that a line begins with, and what follows them.

@@ -4,8 +4,8 @@ import ./cells { Separator }
 import ./contest { Ballot, Candidate, Papers, max_papers }
 import ./doubts { HighNumbers, Taken, doubts, first_row_number, looks_like_heading }
 import ./lines {
-  Line, Mistake, Problem, cells_of_row, choices_in, has_only_blanks, headings_in, is_note,
-  is_row_of_numbers, lines_in, listed_in, may_open_with_sign, names_above_grid, names_in,
+  Line, Mistake, Problem, cells_of_row, choices_in, has_only_blanks, has_stray_mark, headings_in,
+  is_note, is_row_of_numbers, lines_in, listed_in, may_open_with_sign, names_above_grid, names_in,
   numbers_in, separator_of_grid, split_copies,
 }
 import ./preferences { Marks, Preference, in_order, up_to_break }
@@ -114,6 +114,10 @@ fn Reader.read_line(edit self, line: Line, is_grid: Bool) {
   } else {
     (copies, choices) = split_copies(text)
     (names, places) = choices_in(choices)
+    if not @is_list_closed and names.first_where(it => has_stray_mark(it)) is some(name) {
+      fail Mistake.stray_mark(name)
+    }
+
     ranking = @ranking_of(names)
     numbers =
       List.filled_by(ranking.size, at => Preference { number: places[at], candidate: ranking[at] })
@@ -168,6 +172,8 @@ pub fn explain(mistake: Mistake) -> Text {
   match mistake {
     :no_names => "There are no names here."
     :not_a_name(text) => "“{text}” isn't a name. Write a line like 12 x Ann > Bob."
+    :stray_mark(name) =>
+      "“{name}” doesn't look like a name. Mend it, or else list the candidates first."
     :note_or_paper =>
       "Put a space after the # to make this a note, or quotes round a name that begins with #."
     :sign_or_name(name) =>

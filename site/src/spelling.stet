@@ -25,8 +25,14 @@ pub fn as_seen(line: Str) -> Text {
 // keeps them. After anything that could be one of a line's own marks, they would only hide it.
 fn changes_drawing_of(previous: Char, invisible: Char) -> Bool {
   is_mark = previous is 'x' | 'X' | '×' | '›' | '→' | '“' | '”'
+    or is_dash(previous)
     or (previous <= '\u{7f}' and not unicode.is_letter(previous))
   not is_mark and invisible is '\u{200c}' | '\u{200d}' | '\u{fe00}'..='\u{fe0f}'
+}
+
+// Hyphens count too, and so does the minus sign, which looks the same.
+pub fn is_dash(character: Char) -> Bool {
+  unicode.category(character) == :dash_punctuation or character == '−'
 }
 
 // Names that have the same key are one candidate's.

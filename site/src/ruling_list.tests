@@ -93,3 +93,16 @@ test "the form warns that starting a count drops the rulings, even with the same
   tab.click("Undo")
   expect votes_in(tab) == without_two
 }
+
+const now_refused = "4 x Ann\n3 x Bob\n2 x Cat\nSeats: 2"
+
+test "a refused contest's ruling doesn't touch the sample that stands in for it" {
+  tab = open_tab("/")
+  store_ballots(tab, 1, now_refused, upheld: [[ruled_out(Ballot { ranking: [2], papers: 1 })]])
+  tab.reload()
+  expect tab.texts(css("#facts")) == ["Harbour Ward · 3 seats · 270 papers · quota 68"]
+  expect votes_in(tab) == as_cast and tab.count(css("#rulings")) == 0
+  expect tab.has_text(css("#unread"), "Mine")
+  tab.click("Paste ballots")
+  expect tab.value("Ballots") == now_refused and tab.has_text(css("#verdict"), "Line 4: “Seats: 2”")
+}

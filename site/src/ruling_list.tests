@@ -1,6 +1,7 @@
 import test_tabs { BrowserTab, css, open_tab }
-import ./changes { ruled_out }
+import ./changes { Change, ruled_out }
 import ./contest { Ballot }
+import ./entry { harbour }
 import ./helpers { mill_ward }
 import ./page_helpers { store_ballots, votes_in }
 
@@ -105,4 +106,40 @@ test "a refused contest's ruling doesn't touch the sample that stands in for it"
   expect tab.has_text(css("#unread"), "Mine")
   tab.click("Paste ballots")
   expect tab.value("Ballots") == now_refused and tab.has_text(css("#verdict"), "Line 4: “Seats: 2”")
+}
+
+test "whatever rulings a refused contest had, the page is as it would be with none" {
+  set_time_limit(120s)
+  (seats, ballots) = each((1, now_refused), (1, "1,Ann\n2,Ann\n3,Bob"), (9, harbour.ballots[..]))
+  tab = open_tab("/")
+  store_ballots(tab, seats, ballots)
+  with_none = tab.screen()
+
+  // Each of these would fit the sample.
+  for at, ballot in harbour.contest().ballots {
+    reread = Change { ..ruled_out(ballot), to: :valid([(ballot.ranking[0] + 1) % 7]) }
+    store_ballots(tab, seats, ballots, upheld: [
+      [if at % 2 == 0 { ruled_out(ballot) } else { reread }],
+    ])
+    expect tab.screen() == with_none
+  }
+}
+
+test "the sample that stands in takes rulings of its own, and the ballots stay to be mended" {
+  tab = open_tab("/")
+  store_ballots(tab, 1, now_refused, upheld: [[ruled_out(Ballot { ranking: [2], papers: 1 })]])
+  uphold_listed(tab)
+  tab.reload()
+  expect votes_in(tab) == without_two and tab.count(css(".ruling")) == 1
+  tab.click("Withdraw ruling 1")
+  expect votes_in(tab) == as_cast and tab.count(css("#rulings, #unruled")) == 0
+  tab.click("Undo")
+  expect votes_in(tab) == without_two
+  tab.click("Paste ballots")
+  expect tab.value("Ballots") == now_refused
+  tab.type("Ballots", "4 x Ann\n3 x Bob\n2 x Cat")
+  tab.click("Start the count")
+  expect votes_in(tab) == "4.000 3.000 2.000 0.000" and tab.count(css("#rulings, #unruled")) == 0
+  tab.click("Undo")
+  expect votes_in(tab) == without_two and tab.has_text(css("#unread"), "Mine")
 }

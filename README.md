@@ -44,7 +44,8 @@ count sheet scrolls to its latest round, and keeps the names in view, with nothi
 The count and its rulings are saved in the browser and shared by its tabs. Undo goes back through the
 last 200 moves, rulings, withdrawals and changes of contest, until the page is reloaded or another tab
 makes a move. If saved ballots can't be counted, the page says so and shows a sample, and keeps them
-in the form to be mended.
+in the form to be mended. Their rulings don't touch the sample, which can take rulings of its own, and
+the mended count starts with none.
 
 **Samples never cost you your last contest.** The form offers the last one of your own that you
 started, beside the samples, with its title, seats and ballots. Its count starts afresh. A contest is
@@ -272,7 +273,8 @@ rulings and close rounds below, and in piles, sheet and kept.
 - That a key in the ballots changes only what's typed, and that moving about the form changes nothing.
 - That the Whole votes switch is remembered, and changes only the figures that it should. The code
   that counts, searches and rules is never given it.
-- Saving, sharing and undoing rulings, and that some withdrawal is always allowed.
+- Saving, sharing and undoing rulings, and that some withdrawal is always allowed. That a refused
+  contest's rulings stay off the sample that stands in.
 - All that's drawn, and the dragging, which have been tried only in Chromium and Stet's simulated
   browser. One test counts a ward by reading the page alone, and adds up what it shows in each round.
 

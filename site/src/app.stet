@@ -48,7 +48,7 @@ view Masthead() {
         <Icon name={icons.clipboard_paste}/> "Paste ballots"
       </button>
     </div>
-    if session.saved_entry != session.entry {
+    if session.has_stand_in {
       <p id="unread" class="danger">
         "The ballots saved as “{session.saved_entry.title}” can't be counted as they're written, so this"
         " is a sample. Press Paste ballots to mend them."

@@ -9,6 +9,8 @@ pub type Kept {
   pub readonly entry: Entry,
   pub readonly progress: Progress,
   pub readonly rulings: List<Ruling> = [],
+  // Those made on the sample that stands in, if the entry can't be counted.
+  pub readonly stand_in_rulings: List<Ruling> = [],
   set_aside: Entry? = none,
 }
 
@@ -28,7 +30,8 @@ pub fn Kept.last_own(self) -> Entry? {
 }
 
 pub fn Kept.start(edit self, entry: Entry) {
-  claim @entry == entry and @progress == Progress {} and @rulings.is_empty()
+  claim @entry == entry and @progress == Progress {}
+  claim @rulings.is_empty() and @stand_in_rulings.is_empty()
   claim @last_own() == if is_own(entry) { some(entry) } else { old @last_own() }
 
   @show(entry, Progress {}, [])
@@ -36,8 +39,15 @@ pub fn Kept.start(edit self, entry: Entry) {
 }
 
 // A move, a ruling, an Undo or a Redo starts nothing.
-pub fn Kept.show(edit self, entry: Entry, progress: Progress, upheld: List<Ruling>) {
-  claim @entry == entry and @progress == progress and @rulings == upheld
+pub fn Kept.show(
+  edit self,
+  entry: Entry,
+  progress: Progress,
+  upheld: List<Ruling>,
+  on_stand_in: List<Ruling> = [],
+) {
+  claim @entry == entry and @progress == progress
+  claim @rulings == upheld and @stand_in_rulings == on_stand_in
   claim if old @last_own() is not none or not is_own(entry) { @last_own() == old @last_own() }
 
   own = @last_own()
@@ -45,6 +55,7 @@ pub fn Kept.show(edit self, entry: Entry, progress: Progress, upheld: List<Rulin
     entry,
     progress,
     rulings: upheld,
+    stand_in_rulings: on_stand_in,
     set_aside: if own == entry and is_own(entry) { none } else { own },
   }
 }

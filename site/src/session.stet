@@ -19,7 +19,12 @@ import ./trials { Few }
 import ./votes { Precision }
 
 // The part of the session that Undo covers.
-data Work { entry: Entry, progress: Progress, rulings: List<Ruling> = [] }
+data Work {
+  entry: Entry,
+  progress: Progress,
+  rulings: List<Ruling> = [],
+  stand_in_rulings: List<Ruling> = [],
+}
 
 // A candidate is watched by name, so that they still are after the ballots are edited.
 data Interests {
@@ -46,12 +51,14 @@ live work = Work {
   entry: @kept.value.entry,
   progress: @kept.value.progress,
   rulings: @kept.value.rulings,
+  stand_in_rulings: @kept.value.stand_in_rulings,
 }
 
 pub live last_own = @kept.value.last_own()
 pub live saved_entry = @work.entry
-pub live saved_rulings = @work.rulings
 pub live (entry, as_cast) = countable(@saved_entry)
+pub live has_stand_in = @entry != @saved_entry
+pub live saved_rulings = if @has_stand_in { @work.stand_in_rulings } else { @work.rulings }
 pub live ruled = under(@as_cast, @saved_rulings)
 pub live contest = @ruled.contest
 pub live names = @contest.names
@@ -101,7 +108,7 @@ fn save(work: Work) {
 }
 
 fn show(work: Work) {
-  @kept.change(it => it.show(work.entry, work.progress, work.rulings))
+  @kept.change(it => it.show(work.entry, work.progress, work.rulings, work.stand_in_rulings))
   @revision += 1
 }
 
@@ -134,7 +141,9 @@ pub fn withdraw(at: Size) -> Objection? { restart_under(withdrawn(@ruled.rulings
 fn restart_under(upheld: List<Ruling>) -> Objection? {
   objection = objection_to(@as_cast, upheld)
   if objection is none {
-    save(Work { ..@work, progress: Progress {}, rulings: upheld })
+    var restarted = Work { ..@work, progress: Progress {} }
+    if @has_stand_in { restarted.stand_in_rulings = upheld } else { restarted.rulings = upheld }
+    save(restarted)
   }
 
   objection

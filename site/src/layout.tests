@@ -240,3 +240,32 @@ test "the form and its warning fit a laptop, and my recount is in the middle of 
   tab.click("Paste ballots")
   expect is_within(tab.bounding_box("Start the count"), tab.bounding_box(css("dialog")))
 }
+
+// A round's figures, once it's seen that no name covers them and no edge cuts them off.
+fn figures_in_view(tab: BrowserTab, round: Int, sheet: Str = "#sheet") -> List<Text> {
+  frame = tab.bounding_box(css("{sheet} .pin-first"))
+  names = tab.bounding_box(css("{sheet} th:first-child"))
+  cells = "{sheet} td:nth-child({round + 1})"
+  for figure in tab.bounding_boxes(css("{cells} .figure")) {
+    expect names.x + names.width <= figure.x and figure.x + figure.width <= frame.x + frame.width
+  }
+
+  tab.texts(css("{cells} .amount"))
+}
+
+test "on a phone, a long name doesn't cover the sheet's figures" {
+  set_time_limit(120s)
+  name = each(
+    "Aileen MacDonald (Liberal Democrats)".text(),
+    "Aileen MacDonald (Scottish Conservative and Unionist)".text(),
+    "W".repeat(40),
+  )
+  tab = open_tab("/")
+  tab.resize(360, 800)
+  store_ballots(tab, 1, "1900 x {name}\n1800 x Bob\n500 x Cat > Bob")
+  tab.click("Finish round")
+  expect figures_in_view(tab, 2).join(" ") == "1,900.000 2,300.000 0.000 0.000 0.000 4,200.000"
+  tab.scroll_by(css("#sheet-rounds"), -1000.0, 0.0)
+  wait(1s)
+  expect figures_in_view(tab, 1).join(" ") == "1,900.000 1,800.000 500.000 0.000 0.000 4,200.000"
+}

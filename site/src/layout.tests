@@ -269,3 +269,59 @@ test "on a phone, a long name doesn't cover the sheet's figures" {
   wait(1s)
   expect figures_in_view(tab, 1).join(" ") == "1,900.000 1,800.000 500.000 0.000 0.000 4,200.000"
 }
+
+// It scrolls to each round in turn, which has to fit beside the names with its heading.
+fn expect_each_round_readable(tab: BrowserTab, sheet: Str, names: [Text], width: Int) {
+  box = css("{sheet} .pin-first")
+  frame = tab.bounding_box(box)
+  expect frame.x >= 0.0 and frame.x + frame.width <= F64(width)
+  for round in 1..tab.count(css("{sheet} th")) {
+    heading = tab.bounding_box(css("{sheet} th:nth-child({round + 1})"))
+    tab.scroll_by(box, heading.x + heading.width - frame.x - frame.width, 0.0)
+    wait(1s)
+    expect figures_in_view(tab, round, sheet).size >= names.size + 3
+    expect heading.width + tab.bounding_box(css("{sheet} th:first-child")).width <= frame.width
+  }
+
+  for at, name in names {
+    cell = "{sheet} tbody tr:nth-of-type({at + 1}) td:first-child"
+    expect_whole(tab, name, "{cell} .line-label", cell)
+  }
+}
+
+test "each round of a sheet or a recount can be read, whatever the names, figures and window" {
+  set_time_limit(120s)
+  (width, rest, is_whole) = each(
+    (360, "W".repeat(39), false),
+    (360, " MacDonald (Scottish Conservative and Unionist)".text(), true),
+    (520, "語".repeat(30), false),
+    (800, " Mary-Margaret".repeat(8), false),
+    (1200, "m".repeat(120), true),
+  )
+  names = names_ending(rest, 3) + ["Bob", "Cat"]
+  tab = open_tab("/")
+  tab.resize(width, 800)
+
+  // These are the widest figures that there can be, and the winner's has a mark beside it.
+  store_ballots(
+    tab,
+    2,
+    "9999990 x {names[0]}\n4 x {names[1]}\n{names[2]}\n3 x Bob\n2 x Cat > {names[1]}",
+  )
+  if is_whole { tab.click("Whole votes") }
+  tab.click("Go to the end of round 5")
+  expect_latest_round_in_view(tab)
+  expect_each_round_readable(tab, "#sheet", names, width)
+  for label in [
+    "Go to the end of round 1",
+    "3 papers with Bob",
+    "Challenge Bob",
+    "Show the recount",
+  ] {
+    tab.click(label)
+  }
+
+  wait(1s)
+  expect_each_round_readable(tab, ".recount", names, width)
+  expect not tab.overflows_horizontally(css(".recount"))
+}

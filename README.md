@@ -39,7 +39,8 @@ margins decide it. It's a web page with no server, written in Stet, whose pages 
 With up to ten candidates in a window 1440 wide, a name of up to 20 characters is whole at the head of
 its column, on the papers and in the chart. Longer ones wrap, except in the chart, which cuts them.
 Where Exhausted and Rejected don't fit beside the candidates, they share a low strip below them. The
-count sheet scrolls to its latest round, and keeps the names in view, with nothing to their left.
+count sheet scrolls to its latest round, and keeps the names in view, with nothing to their left. In any
+window from 360 wide, long names wrap, so that each round of a sheet or a recount fits beside them.
 
 The count and its rulings are saved in the browser and shared by its tabs. Undo goes back through the
 last 200 moves, rulings, withdrawals and changes of contest, until the page is reloaded or another tab

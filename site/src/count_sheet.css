@@ -1,10 +1,21 @@
-.count-sheet { min-width: 0; font-variant-numeric: tabular-nums }
+.count-sheet { container-type: inline-size; min-width: 0; font-variant-numeric: tabular-nums }
 .count-sheet :global(td) { height: 2.5rem; padding-block: 0.15rem }
 .count-sheet :global(tbody tr:last-child) { --row-background: var(--muted); font-weight: 700 }
 
 /* Earlier rounds would scroll into the box's own padding, so the names take that room instead. */
 .count-sheet :global(.pin-first) { padding-inline-start: 0 }
 .count-sheet :global(tr > :first-child) { padding-inline-start: 0.625rem }
+
+/* The names wrap, and so do the rounds' headings, so that any round fits whole beside the names. */
+.line-label, .count-sheet :global(th > span) {
+  display: inline-block;
+  width: max-content;
+  white-space: normal;
+  overflow-wrap: anywhere;
+}
+
+.line-label { max-width: calc(50cqi - 2.5rem) }
+.count-sheet :global(th > span) { max-width: calc(50cqi - 0.75rem) }
 
 .line-label.candidate::before {
   content: "";

@@ -275,12 +275,13 @@ fn expect_each_round_readable(tab: BrowserTab, sheet: Str, names: [Text], width:
   box = css("{sheet} .pin-first")
   frame = tab.bounding_box(box)
   expect frame.x >= 0.0 and frame.x + frame.width <= F64(width)
+  pinned = tab.bounding_box(css("{sheet} th:first-child"))
   for round in 1..tab.count(css("{sheet} th")) {
     heading = tab.bounding_box(css("{sheet} th:nth-child({round + 1})"))
-    tab.scroll_by(box, heading.x + heading.width - frame.x - frame.width, 0.0)
+    tab.scroll_by(box, heading.x - frame.x - pinned.width, 0.0)
     wait(1s)
     expect figures_in_view(tab, round, sheet).size >= names.size + 3
-    expect heading.width + tab.bounding_box(css("{sheet} th:first-child")).width <= frame.width
+    expect pinned.width + heading.width <= frame.width
   }
 
   for at, name in names {

@@ -1,5 +1,6 @@
 // The Whole votes switch, as it reads on the page.
 import test_tabs { BrowserTab, css, open_tab }
+import ./entry { riverside }
 import ./helpers { mill_ward }
 import ./page_helpers { store_ballots, votes_in }
 
@@ -162,4 +163,32 @@ test "a recount stays open when another tab turns the switch on" {
   other.click("Whole votes")
   expect tab.texts(css(".recount td:nth-child(7) .amount")).join(" ")
     == "68 0 0 59 0 59 68 15 0 −1 268"
+}
+
+const loses_a_little = "7 x Ann > Bob\n2 x Bob\n3 x Cat"
+
+test "a loss that reads 0 is given exactly too" {
+  tab = in_whole_votes(loses_a_little, seats: 2)
+  expect sum_in(tab) == "12 in the columns + 0 lost to rounding = 12"
+  tab.click("Finish round")
+  expect round_on(tab, 1) == "7, 2, 3, 0, 0, 12"
+  expect round_on(tab, 2) == "−2 5, +2 4, 3, 0, 0 exactly 0.005, 12"
+  expect sum_in(tab) == "12 in the columns + 0 lost to rounding (exactly 0.005) = 12"
+  tab.click("Whole votes")
+  expect round_on(tab, 2) == "−2.000 5.000, +1.995 3.995, 3.000, 0.000, +0.005 0.005, 12.000"
+  expect sum_in(tab) == "11.995 in the columns + 0.005 lost to rounding = 12"
+}
+
+test "a recount's loss is given exactly too" {
+  tab = in_whole_votes("{loses_a_little}\nCat", seats: 2)
+  for label in ["4 papers with Cat", "Challenge Cat", "Show the recount"] { tab.click(label) }
+  expect round_on(tab, 1, sheet: ".recount") == "7, 2, 3, 0, 0, 12"
+  expect round_on(tab, 2, sheet: ".recount") == "−2 5, +2 4, 3, 0, 0 exactly 0.005, 12"
+}
+
+test "Riverside Council ends with exactly 0.402 lost" {
+  tab = in_whole_votes(riverside.ballots, seats: riverside.seats)
+  tab.click("Go to the end of round {tab.count(css(".round-track button"))}")
+  expect sum_in(tab).contains(" + 0 lost to rounding (exactly 0.402) ")
+  expect tab.texts(css("#sheet td:last-child")).has("0 exactly 0.402")
 }

@@ -1,8 +1,8 @@
 // The Whole votes switch, as it reads on the page.
 import test_tabs { BrowserTab, css, open_tab }
 import ./entry { riverside }
-import ./helpers { mill_ward }
-import ./page_helpers { store_ballots, votes_in }
+import ./helpers { Drawn, mill_ward }
+import ./page_helpers { store_ballots, store_count, votes_in }
 
 with test_tabs
 
@@ -191,4 +191,46 @@ test "Riverside Council ends with exactly 0.402 lost" {
   tab.click("Go to the end of round {tab.count(css(".round-track button"))}")
   expect sum_in(tab).contains(" + 0 lost to rounding (exactly 0.402) ")
   expect tab.texts(css("#sheet td:last-child")).has("0 exactly 0.402")
+}
+
+// The loss in each round of the sheet, and then at the foot of the table, without any change.
+fn losses_in(tab: BrowserTab, candidates: Size) -> List<Text> {
+  cells = "#sheet tbody tr:nth-of-type({candidates + 2}) td"
+  in_sum = sum_in(tab).cut_text(" lost to rounding")
+  note = (in_sum.1 else panic("the sum has a loss")).cut('(').1.map(it => " {it.cut(')').0}")
+  tab.texts(css(cells))[1..]
+      .map(cell => cell.words().list().filter(word => not word.starts_with("+")).join(" "))
+    + ["{in_sum.0.cut_last(' ').1 else ""}{note else ""}"]
+}
+
+type Moves = Int where 0 <= it <= 12
+
+table Crowd | times: Int {
+  small     | 1
+  middling  | 137
+  large     | 1000
+}
+
+test "whatever loss shows with the switch off can be read with it on, even in mid round" (
+  drawn: Drawn,
+  crowd: Crowd,
+  moves: Moves,
+) {
+  set_time_limit(120s)
+  var contest = drawn.contest()
+  if contest.ballots.is_empty() { return }
+  for edit ballot in contest.ballots { ballot.papers *= crowd.times }
+  tab = open_tab("/")
+  store_count(tab, contest)
+  for move in 0..moves {
+    tab.press(if move % 3 == 2 { "f" } else { "s" })
+  }
+
+  exact = losses_in(tab, contest.names.size)
+  tab.click("Whole votes")
+  expect losses_in(tab, contest.names.size) == exact.map(figure => {
+    thousandths = figure.replace(".", "").to_int() else panic("it's a figure")
+    whole = (thousandths + 500) / 1000
+    if figure.ends_with(".000") { "{whole}" } else { "{whole} exactly {figure}" }
+  })
 }

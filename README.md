@@ -65,6 +65,8 @@ It changes only what's shown, and the count always goes by the exact figures. Wh
 - The count sheet, a recount's sheet, the total under each column and the sum at the foot of the table
   show their figures to the nearest whole vote. A half goes up, so someone can read as having a quota
   and still be continuing.
+- **A loss to rounding that isn't a whole number is given exactly too,** on both sheets and at the foot
+  of the table, as in "0 lost to rounding (exactly 0.402)". It's the whole figure that's added up.
 - A change on a sheet is the difference between the two figures as they're shown, and isn't shown if
   that's 0.
 - A paper's value keeps its places. Margins, reasons and refusals keep their exact figures.
@@ -189,6 +191,9 @@ moves, saving and drawing are only tested. So a misread paper is counted faithfu
 - The count sheet has each round's recorded totals, either exactly or to the nearest whole vote with a
   half going up. Each change is a figure less the one in the round before. Each round's lines add up
   to its Total, which is one vote for each valid paper.
+- The sheet has each round's loss to rounding to the last place. With whole votes, the exact figure is
+  there as well, just when the loss isn't a whole number. That the foot of the table has it too is
+  only tested.
 - The sheet has a line for whole-vote rounding just when some round needs one, and never with exact
   figures. That rounding is at most half a vote for each figure above it.
 - The sum at the foot of the table is made from the columns' totals as they're shown, and it too comes

@@ -29,6 +29,7 @@
 
 .figure { display: inline-grid; justify-items: end; line-height: 1.15; vertical-align: middle }
 .change { color: var(--muted-foreground); font-size: 0.7rem }
+.exactly { font-size: 0.7rem }
 .amount { display: flex; align-items: center; gap: 0.2rem }
 .nothing .amount { color: var(--muted-foreground) }
 

@@ -4,7 +4,7 @@ import extra/data_table
 import ./count { Count }
 import ./hues { hue_of }
 import ./sheet { Figure, Line, caption, lines_of, signed }
-import ./votes { Precision }
+import ./votes { Precision, exact }
 
 // The longest sheet fits on one page of this size.
 const whole_sheet = data_table.Query { page_size: 50 }
@@ -64,5 +64,8 @@ view Amount(figure: Figure, precision: Precision) {
       }
       {precision.write(figure.votes)}
     </span>
+    if figure.exactly is some(amount) {
+      " " <small class="exactly">"exactly {exact(amount)}"</small>
+    }
   </span>
 }

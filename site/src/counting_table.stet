@@ -6,7 +6,7 @@ import ./flight { FlyingParcel }
 import ./round_track { RoundTrack }
 import ./session
 import ./tray { Tray }
-import ./votes { brief }
+import ./votes { brief, exact }
 
 pub view CountingTable() {
   <section id="table" class="counting-table dark" aria-label="Counting table" tabindex="-1">
@@ -31,6 +31,7 @@ view Ledger() {
     <p id="ledger">
       <b>{precision.write(totals.in_columns(precision))}</b> " in the columns + "
       <b>{precision.write(precision.round(totals.lost))}</b> " lost to rounding"
+      if precision.exactly(totals.lost) is some(lost) { " (exactly " <b>{exact(lost)}</b> ")" }
       if shortfall != 0 {
         if shortfall > 0 { " + " } else { " − " }
         <b>{precision.write(shortfall.abs())}</b> " from whole-vote rounding"

@@ -3,12 +3,12 @@ import fields
 import ./contest { Candidate }
 import ./count { Count }
 import ./totals { Totals, shortfall_in }
-import ./votes { Precision, one_vote }
+import ./votes { Precision, Thousandths, one_vote }
 
 pub type Mark = elected | last
 
-// `change` is from the round before.
-pub data Figure { votes: Int, change: Int, mark: Mark? }
+// `change` is from the round before. Only a loss that has been rounded is given `exactly` too.
+pub data Figure { votes: Int, change: Int, exactly: Thousandths?, mark: Mark? }
 
 pub data Line { place: Int, label: Text, candidate: Candidate?, figures: List<Figure> }
 pub Line is fields.Fields
@@ -44,6 +44,13 @@ pub fn lines_of(count: Count, names: [Text], precision: Precision) -> List<Line>
     }
   }
 
+  // The value that's lost can always be read to the last place.
+  claim every at, figure in result[names.size + 1].figures {
+    lost = count.rounds[at].totals.lost
+    (figure.exactly else figure.votes) == lost
+      and (figure.exactly is none) == (precision == :exact or lost % one_vote == 0)
+  }
+
   // Someone who adds up a round as it's shown gets its last line, and a vote for each paper.
   claim every at in 0..count.rounds.size {
     total = result[result.size - 1].figures[at].votes
@@ -63,6 +70,11 @@ pub fn lines_of(count: Count, names: [Text], precision: Precision) -> List<Line>
     figures: List.filled_by(amounts.size, at => Figure {
       votes: amounts[at][place],
       change: if at == 0 { 0 } else { amounts[at][place] - amounts[at - 1][place] },
+      exactly: if place == names.size + 1 {
+        precision.exactly(count.rounds[at].totals.lost)
+      } else {
+        none
+      },
       mark: mark_for(place, count, at),
     }),
   })

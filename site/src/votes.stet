@@ -43,6 +43,14 @@ pub fn Precision.round(self, amount: Thousandths) -> Int {
   }
 }
 
+// The amount itself, if it reads as another.
+pub fn Precision.exactly(self, amount: Thousandths) -> Thousandths? {
+  claim (result else @round(amount)) == amount
+  claim (result is none) == (self == :exact or amount % one_vote == 0)
+
+  if @round(amount) == amount { none } else { amount }
+}
+
 // The amount has been rounded already, or is a sum or a difference of such amounts.
 pub fn Precision.write(self, amount: Int) -> Text {
   require self == :exact or amount % one_vote == 0

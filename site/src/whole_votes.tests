@@ -122,10 +122,12 @@ test "the sum at the foot of the table adds up the totals as they're shown, even
   store_ballots(tab, 2, "2 x Ann > Bob\n2 x Ann > Cat\n2 x Ann\n3 x Bob\n3 x Cat")
   tab.click("Share Ann's surplus")
   tab.click("Show me")
-  expect votes_in(tab) == "6 3 3 0" and sum_in(tab) == "12 in the columns + 0 lost to rounding = 12"
+  expect votes_in(tab) == "6 3 3 0"
+  expect sum_in(tab) == "12 in the columns + 0 lost to rounding (exactly 0.004) = 12"
   tab.click("Show me")
   expect votes_in(tab) == "5 3 3 0"
-  expect sum_in(tab) == "11 in the columns + 0 lost to rounding + 1 from whole-vote rounding = 12"
+  expect sum_in(tab)
+    == "11 in the columns + 0 lost to rounding (exactly 0.004) + 1 from whole-vote rounding = 12"
   tab.click("Whole votes")
   expect sum_in(tab) == "11.996 in the columns + 0.004 lost to rounding = 12"
 }
@@ -134,9 +136,9 @@ test "a loss of just half a vote goes up, and the sum still holds" {
   // Ann's 1,500 papers move at 0.333, and have a surplus of 500 to share.
   tab = in_whole_votes("1500 x Ann > Bob\n749 x Bob\n750 x Cat", seats: 2)
   tab.click("Finish round")
-  expect round_on(tab, 2) == "−500 1,000, +500 1,249, 750, 0, +1 1, −1 −1, 2,999"
+  expect round_on(tab, 2) == "−500 1,000, +500 1,249, 750, 0, +1 1 exactly 0.500, −1 −1, 2,999"
   expect sum_in(tab)
-    == "2,999 in the columns + 1 lost to rounding − 1 from whole-vote rounding = 2,999"
+    == "2,999 in the columns + 1 lost to rounding (exactly 0.500) − 1 from whole-vote rounding = 2,999"
 }
 
 test "the keys still work while the switch has the focus" {
@@ -216,7 +218,6 @@ test "whatever loss shows with the switch off can be read with it on, even in mi
   crowd: Crowd,
   moves: Moves,
 ) {
-  set_time_limit(120s)
   var contest = drawn.contest()
   if contest.ballots.is_empty() { return }
   for edit ballot in contest.ballots { ballot.papers *= crowd.times }

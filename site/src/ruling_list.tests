@@ -97,9 +97,15 @@ test "the form warns that starting a count drops the rulings, even with the same
 
 const now_refused = "4 x Ann\n3 x Bob\n2 x Cat\nSeats: 2"
 
+// As an earlier version saved those ballots, with one paper for Cat ruled out.
+const saved_before_refusal =
+  `{"entry":{"title":"Mine","seats":1,"ballots":"4 x Ann\n3 x Bob\n2 x Cat\nSeats: 2"},`
+    + `"progress":{"rounds_done":1},"rulings":[[{"papers":1,"from":{"valid":[2]},`
+    + `"to":{"rejected":[{"number":1,"candidate":2}]}}]]}`
+
 test "a refused contest's ruling doesn't touch the sample that stands in for it" {
   tab = open_tab("/")
-  store_ballots(tab, 1, now_refused, upheld: [[ruled_out(Ballot { ranking: [2], papers: 1 })]])
+  tab.store(:local, "count", saved_before_refusal)
   tab.reload()
   expect tab.texts(css("#facts")) == ["Harbour Ward · 3 seats · 270 papers · quota 68"]
   expect votes_in(tab) == as_cast and tab.count(css("#rulings")) == 0

@@ -66,7 +66,7 @@ It changes only what's shown, and the count always goes by the exact figures. Wh
   show their figures to the nearest whole vote. A half goes up, so someone can read as having a quota
   and still be continuing.
 - **A loss to rounding that isn't a whole number is given exactly too,** on both sheets and at the foot
-  of the table, as in "0 lost to rounding (exactly 0.402)". It's the whole figure that's added up.
+  of the table, as in "0 lost to rounding (exactly 0.402)". The sums use the rounded figure.
 - A change on a sheet is the difference between the two figures as they're shown, and isn't shown if
   that's 0.
 - A paper's value keeps its places. Margins, reasons and refusals keep their exact figures.
@@ -331,6 +331,9 @@ The owner has settled these.
 - Toward the search's 2,000 rankings, one that's on both valid and rejected papers counts once, and
   papers with a ruling don't count.
 - If saved rulings don't fit the ballots, the page says so and counts without any.
+- A saved ruling knows its candidates by their order. So if an earlier version counted one candidate as
+  two, **a ruling that it saved may now fall on another candidate's papers.** The list of rulings shows
+  whose, and starting the count from the form clears them.
 
 ## The code
 
@@ -347,7 +350,8 @@ It's all in site/src, with each file's tests and styles beside it.
 | Views | app, and the rest |
 
 It uses Stet's look, data tables, dialogs, tooltips, shortcuts, icons, code field, file button and
-undo history, and extra/sortable's list and `dragging`. It leaves these parts:
+undo history, and extra/sortable's list and `dragging`. The code field is there for its line numbers and
+marks, and is kept from hearing any key, since it would indent. It leaves these parts:
 
 - extra/sortable's board puts rows in order and takes any drop. A parcel has one right place, where
   it joins a pile.

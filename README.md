@@ -307,6 +307,17 @@ The owner has settled these.
 - A line that can't be read stops the count until it's mended.
 - The page prints names without quotes. Even in quotes, a name can't hold `=`, or begin with a digit,
   `-`, `+`, `.`, or `#` and a space.
+- A blank first choice among names is passed over, so `,Bob,Ann` counts for Bob.
+- Under a `Candidates:` line, `2 > 3 > 1` is a spreadsheet's row, whose first choice is the third
+  candidate.
+- A round lists one change of seat, whoever is watched. So the list may say nothing of a challenge
+  that would seat or unseat your own candidate.
+- A winner with exactly a quota can get the all-clear, though they have no vote to spare.
+- **Ballots over about 5 MB aren't saved.** The page warns you, but once that warning is dismissed,
+  later counts go unsaved without another.
+- **Escape after pressing a sample loses typed ballots,** since it closes the form.
+- "Find a ranking" takes names parted by spaces, in any order. It finds nothing for `Amara > Dev`.
+- In a short window, a recount opens scrolled past its verdict.
 
 ## Where the brief was silent
 

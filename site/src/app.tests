@@ -1,6 +1,6 @@
 import test_tabs { css, open_tab, wait }
 import ./helpers { mill_ward }
-import ./page_helpers { remark_in, store_ballots, votes_in }
+import ./page_helpers { remark_in, start_offer, table_with, votes_in }
 
 with test_tabs
 
@@ -118,9 +118,7 @@ test "the piles and the quota line are drawn to one scale" {
 
 test "whoever is still standing at the end is not elected" {
   tab = open_tab("/")
-  tab.click("Paste ballots")
-  tab.click("Book club")
-  tab.click("Start the count")
+  start_offer(tab, "Book club")
   expect tab.texts(css(".standing"))
     == ["Elected", "Continuing", "Continuing", "Continuing", "No choices left"]
   tab.click("Go to the end of round 3")
@@ -129,8 +127,7 @@ test "whoever is still standing at the end is not elected" {
 }
 
 test "rejected papers have a column, but no value, no part in the quota and no parcels" {
-  tab = open_tab("/")
-  store_ballots(tab, 1, mill_ward)
+  tab = table_with(mill_ward)
   expect tab.texts(css("#facts")) == ["Mine · 1 seat · 22 valid papers · 4 rejected · quota 12"]
   expect tab.texts(css(".column h3")) == ["Ann", "Bob", "Cat", "Exhausted", "Rejected"]
   expect tab.has_text(css("#rules"), "Divide the valid papers")

@@ -1,24 +1,14 @@
 import test_tabs { BrowserTab, css, open_tab, wait }
 import ./entry { book_club }
 import ./helpers { mill_ward }
-import ./page_helpers { start_offer, store_ballots, votes_in }
+import ./page_helpers { press_each, start_offer, store_ballots, table_with, votes_in }
 
 with test_tabs
-
-fn table_with(ballots: Str, seats: Int = 1) -> BrowserTab {
-  tab = open_tab("/")
-  store_ballots(tab, seats, ballots)
-  tab
-}
 
 fn pick(tab: BrowserTab, column: Str, marks: Str, papers: Int) {
   tab.click(css(".column[aria-label={column}] .papers button"))
   tab.click("Challenge {marks}")
   tab.type("Number of papers", "{papers}")
-}
-
-fn press_each(tab: BrowserTab, labels: [Str]) {
-  for label in labels { tab.click(label) }
 }
 
 fn refusal_in(tab: BrowserTab) -> Text { tab.texts(css("p.danger[role=alert]")).join("") }

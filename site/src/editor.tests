@@ -1,5 +1,5 @@
 import test_tabs { BrowserTab, css, open_tab, wait }
-import ./page_helpers { remark_in, start_ballots, votes_in }
+import ./page_helpers { fill_form, remark_in, start_ballots, start_offer, votes_in }
 
 with test_tabs
 
@@ -9,17 +9,11 @@ fn open_editor() -> BrowserTab {
   tab
 }
 
-fn paste(tab: BrowserTab, ballots: Str, seats: Str) {
-  tab.click("Clear")
-  tab.paste("Ballots", ballots)
-  tab.type("Seats", seats)
-}
-
 fn verdict(tab: BrowserTab) -> List<Text> { tab.texts(css("#verdict p")) }
 
 test "pasted ballots replace the contest, and start at the first round" {
   tab = open_editor()
-  paste(tab, "30 x Ann > Bob\n8 x Bob\n20 x Cat\nann", "2")
+  fill_form(tab, 2, "30 x Ann > Bob\n8 x Bob\n20 x Cat\nann")
   expect verdict(tab) == ["59 papers for 3 candidates: Ann, Bob, Cat."]
   tab.click("Start the count")
   expect tab.texts(css("#facts")) == ["Your contest · 2 seats · 59 papers · quota 20"]
@@ -30,7 +24,7 @@ test "pasted ballots replace the contest, and start at the first round" {
 
 test "lines that can't be read are named, and stop the count" {
   tab = open_editor()
-  paste(tab, "Candidates: Ann, Bob\nAnn > Bbo\nBob > Bob\nAnn", "1")
+  fill_form(tab, 1, "Candidates: Ann, Bob\nAnn > Bbo\nBob > Bob\nAnn")
   expect verdict(tab)
     == ["Line 2: Bbo isn't in the list of candidates.", "Line 3: Bob appears twice."]
   expect tab.is_disabled("Start the count")
@@ -47,7 +41,7 @@ test "the seats have to leave someone to lose" {
 
 test "Escape keeps a half-filled form, and Cancel drops it" {
   tab = open_editor()
-  paste(tab, "Ann > Bob", "1")
+  fill_form(tab, 1, "Ann > Bob")
   tab.press("escape")
   tab.click("Paste ballots")
   expect tab.value("Ballots") == "Ann > Bob"
@@ -59,9 +53,7 @@ test "Escape keeps a half-filled form, and Cancel drops it" {
 test "a sample replaces the contest, and the candidate who was being watched" {
   tab = open_tab("/")
   tab.type("I'm watching for", "Bruno")
-  tab.click("Paste ballots")
-  tab.click("Book club")
-  tab.click("Start the count")
+  start_offer(tab, "Book club")
   expect tab.texts(css("#facts")) == ["Book club · 2 seats · 20 papers · quota 7"]
   expect tab.count(css(".watched")) == 0
 }
@@ -78,7 +70,7 @@ test "a file can be opened" {
 
 test "a candidate with no papers goes out with nothing to carry" {
   tab = open_editor()
-  paste(tab, "Candidates: Ann, Bob, Cat\n20 x Ann\n20 x Bob", "1")
+  fill_form(tab, 1, "Candidates: Ann, Bob, Cat\n20 x Ann\n20 x Bob")
   tab.click("Start the count")
   tab.click("Eliminate Cat")
   expect remark_in(tab) == "Cat is eliminated, with no papers to carry."
@@ -87,14 +79,14 @@ test "a candidate with no papers goes out with nothing to carry" {
 
 test "a landslide has nowhere to look" {
   tab = open_editor()
-  paste(tab, "90 x Ann\n20 x Bob", "1")
+  fill_form(tab, 1, "90 x Ann\n20 x Bob")
   tab.click("Start the count")
   expect tab.count(css(".close-round")) == 0 and tab.is_visible(css(".all-clear"))
 }
 
 test "the largest contest adds up too" {
   tab = open_editor()
-  paste(tab, "7000001 x Ann > Bob\n999999 x Bob\n2000000 x Cat", "2")
+  fill_form(tab, 2, "7000001 x Ann > Bob\n999999 x Bob\n2000000 x Cat")
   tab.click("Start the count")
   tab.click("Finish round")
 
@@ -112,7 +104,7 @@ test "a spreadsheet with surnames first gives each candidate their own votes" {
   )
   rows = "\n1 2 3".repeat(2) + "\n2 1 3".repeat(3) + "\n3 2 1".repeat(4)
   tab = open_editor()
-  paste(tab, "{headings}{rows.replace(" ", mark)}", "1")
+  fill_form(tab, 1, "{headings}{rows.replace(" ", mark)}")
   expect verdict(tab) == ["9 papers for 3 candidates: SMITH, Ann; JONES, Bob; LEE, Cat."]
   tab.click("Start the count")
   expect tab.texts(css(".column h3")) == ["SMITH, Ann", "JONES, Bob", "LEE, Cat", "Exhausted"]
@@ -131,7 +123,7 @@ const quoted_rankings = """
 
 test "a name in quotes is one name in a ranking" {
   tab = open_editor()
-  paste(tab, quoted_rankings, "1")
+  fill_form(tab, 1, quoted_rankings)
   tab.click("Start the count")
   expect votes_in(tab) == "4.000 3.000 2.000 0.000"
   tab.click("Finish round")
@@ -141,7 +133,7 @@ test "a name in quotes is one name in a ranking" {
 
 test "a ranking that mixes commas with arrows is refused, and told to use quotes" {
   tab = open_editor()
-  paste(tab, quoted_rankings.replace("\"", ""), "1")
+  fill_form(tab, 1, quoted_rankings.replace("\"", ""))
   advice = "These names are parted by more than one kind of mark. Put quotes round a name that"
     + ` holds a comma, as in "SMITH, Ann".`
   expect verdict(tab) == ["Line 1: {advice}", "Line 3: {advice}"]
@@ -150,7 +142,7 @@ test "a ranking that mixes commas with arrows is refused, and told to use quotes
 
 test "the comma after a number of papers doesn't part names" {
   tab = open_editor()
-  paste(tab, "12, Ann > Bob\nBob, Ann", "1")
+  fill_form(tab, 1, "12, Ann > Bob\nBob, Ann")
   expect verdict(tab) == ["13 papers for 2 candidates: Ann, Bob."]
   tab.click("Start the count")
   expect votes_in(tab) == "12.000 1.000 0.000"
@@ -158,7 +150,7 @@ test "the comma after a number of papers doesn't part names" {
 
 test "semicolons part the names in a sentence if one of them holds a comma" {
   tab = open_editor()
-  paste(tab, "9 x Ann > Bob > Dan\n8 x Bob > \"LEE, Cat\"\n7 x \"LEE, Cat\"\nDan\nEve", "4")
+  fill_form(tab, 4, "9 x Ann > Bob > Dan\n8 x Bob > \"LEE, Cat\"\n7 x \"LEE, Cat\"\nDan\nEve")
   expect verdict(tab) == ["26 papers for 5 candidates: Ann; Bob; Dan; LEE, Cat; Eve."]
   tab.click("Start the count")
   expect tab.texts(css("#outcome"))
@@ -173,7 +165,7 @@ test "semicolons part the names in a sentence if one of them holds a comma" {
 
 test "every kind of arrow parts names" {
   tab = open_editor()
-  paste(tab, "4 × Ann › Bob\n3 x Bob -> Ann\n2 x Cat → Bob > Ann", "1")
+  fill_form(tab, 1, "4 × Ann › Bob\n3 x Bob -> Ann\n2 x Cat → Bob > Ann")
   expect verdict(tab) == ["9 papers for 3 candidates: Ann, Bob, Cat."]
   tab.click("Start the count")
   tab.click("Finish round")
@@ -183,7 +175,7 @@ test "every kind of arrow parts names" {
 
 test "a winner with a quota is said to have reached it, even beside one who hasn't" {
   tab = open_editor()
-  paste(tab, "6 x Ann\n5 x Bob\n4 x Cat > Ann\n3 x Dan", "2")
+  fill_form(tab, 2, "6 x Ann\n5 x Bob\n4 x Cat > Ann\n3 x Dan")
   tab.click("Start the count")
   tab.click("Go to the end of round 3")
   expect tab.texts(css("#facts")) == ["Your contest · 2 seats · 18 papers · quota 7"]
@@ -206,7 +198,7 @@ test "a file whose lines end in a carriage return is counted as the form shows i
 
 test "quoting just the lines that were refused doesn't leave a name in two" {
   tab = open_editor()
-  paste(tab, quoted_rankings.replace(`3 x "JONES, Bob"`, "3 x JONES, Bob"), "1")
+  fill_form(tab, 1, quoted_rankings.replace(`3 x "JONES, Bob"`, "3 x JONES, Bob"))
   expect verdict(tab)
     == ["Line 2: JONES, Bob is one name on another line, so put quotes round it here too."]
   expect tab.is_disabled("Start the count")
@@ -218,7 +210,7 @@ test "row numbers are refused, and not counted as papers" {
   (list, line) = each(("", 1), ("Candidates: Ann, Bob\n", 2))
   rows = "1,Ann,Bob\n2,Ann,Bob\n3,Ann,Bob\n4,Ann,Bob\n5,Bob,Ann\n6,Bob,Ann\n7,Bob,Ann"
   tab = open_editor()
-  paste(tab, "{list}{rows}", "1")
+  fill_form(tab, 1, "{list}{rows}")
   expect verdict(tab)
     == ["Line {line}: These look like row numbers. Remove them, or write 12 x for several papers."]
   expect tab.is_disabled("Start the count")
@@ -231,7 +223,7 @@ test "row numbers are refused, and not counted as papers" {
 test "a heading is refused, and not counted as a paper" {
   rows = "Ann\nAnn\nAnn\nBob\nBob\nCat"
   tab = open_editor()
-  paste(tab, "First,Second\n{rows}", "2")
+  fill_form(tab, 2, "First,Second\n{rows}")
   expect verdict(tab)
     == ["Line 1: This looks like a heading. Remove it, or else list the candidates first."]
   expect tab.is_disabled("Start the count")
@@ -276,7 +268,7 @@ fn choose_file(tab: BrowserTab, name: Str) {
 test "whatever replaces typed ballots, and whatever follows it, one press brings them back" {
   set_time_limit(120s)
   tab = open_tab("/")
-  start_ballots(tab, "North Ward", 1, "4 x Ann\n3 x Bob")
+  start_ballots(tab, 1, "4 x Ann\n3 x Bob", title: "North Ward")
   tab.click("Paste ballots")
   sources = tab.texts(css(".sources button")).map(label => label.trim().text())
   expect sources.size >= 6
@@ -338,7 +330,7 @@ test "a file gives the contest its name, unless I've typed a title" {
 test "no title outlasts a file but one that I've typed since the form opened" {
   set_time_limit(120s)
   tab = open_tab("/")
-  start_ballots(tab, "North Ward", 1, "4 x Ann\n3 x Bob")
+  start_ballots(tab, 1, "4 x Ann\n3 x Bob", title: "North Ward")
   for at, (steps, stays) in [
     ("", false),
     ("Book club", false),
@@ -391,7 +383,7 @@ test "a file's title has all of its name but the ending, up to 60 characters" {
 test "a spreadsheet's misnumbered rows count up to the break" {
   rows = "Ann,Bob,Cat\n1,2,3\n1,2,2\n1,,3\n2,1,\n0,1,0\n3,1,2\n2,4,1\n1,1,2\n,2,3\n0,0,0"
   tab = open_editor()
-  paste(tab, "{rows}\n1,yes,2", "1")
+  fill_form(tab, 1, "{rows}\n1,yes,2")
   expect verdict(tab)
     == ["Line 12: Number the choices 1, 2, 3 and so on, and leave the rest blank or 0."]
   tab.type("Ballots", "{rows}\n,,")
@@ -406,7 +398,7 @@ test "a spreadsheet's misnumbered rows count up to the break" {
 
 test "rankings count up to a tie, and a count needs a valid paper" {
   tab = open_editor()
-  paste(tab, "Ann = Bob", "1")
+  fill_form(tab, 1, "Ann = Bob")
   expect verdict(tab)
     == ["There are 0 valid papers (0 cut short) and 1 rejected. A count needs a valid paper."]
   expect tab.is_disabled("Start the count")
@@ -422,7 +414,7 @@ test "rankings count up to a tie, and a count needs a valid paper" {
 
 test "a spreadsheet is refused until its column of serial numbers is removed" {
   tab = open_editor()
-  paste(tab, "Paper,Ann,Bob\n1,2,1\n2,,1\n3,,1\n4,,1\n5,1,\n6,1,\n7,1,", "1")
+  fill_form(tab, 1, "Paper,Ann,Bob\n1,2,1\n2,,1\n3,,1\n4,,1\n5,1,\n6,1,\n7,1,")
   expect verdict(tab) == ["Line 1: The column “Paper” looks like serial numbers. Remove it."]
   expect tab.is_disabled("Start the count")
   tab.type("Ballots", "Ann,Bob\n2,1\n,1\n,1\n,1\n1,\n1,\n1,")
@@ -433,7 +425,7 @@ test "a spreadsheet is refused until its column of serial numbers is removed" {
 test "Enter between two pastes leaves the next paper's marks under their own candidates" {
   rows = "Ann\tBob\tCat\n1\t2\t\n1\t2\t\n\t1\t2\n\t1\t2"
   tab = open_editor()
-  paste(tab, rows, "1")
+  fill_form(tab, 1, rows)
   tab.press_in("Ballots", "enter")
   tab.paste("Ballots", "1\t2\t")
   expect tab.value("Ballots") == "{rows}\n1\t2\t"
@@ -446,9 +438,7 @@ test "Tab and Shift+Tab leave the ballots as they were pasted" {
   rows = "Ann\tBob\n1\t2\n1\t2\n2\t1\n2\t1\n\t1"
   (key, next) = each(("shift+tab", "Seats"), ("tab", "Cancel"))
   tab = open_editor()
-  tab.type("Seats", "1")
-  tab.click("Clear")
-  tab.paste("Ballots", rows)
+  fill_form(tab, 1, rows)
   if each(false, true) { tab.press("ctrl+a") }
   tab.press(key)
   expect tab.value("Ballots") == rows and tab.is_focused(next)
@@ -458,7 +448,7 @@ test "Tab and Shift+Tab leave the ballots as they were pasted" {
 
 test "YILMAZ and Yılmaz are one candidate, who wins" {
   tab = open_editor()
-  paste(tab, "3 x YILMAZ\n3 x Yılmaz\n4 x Bob", "1")
+  fill_form(tab, 1, "3 x YILMAZ\n3 x Yılmaz\n4 x Bob")
   expect verdict(tab) == ["10 papers for 2 candidates: YILMAZ, Bob."]
   tab.click("Start the count")
   expect votes_in(tab) == "6.000 4.000 0.000"
@@ -467,7 +457,7 @@ test "YILMAZ and Yılmaz are one candidate, who wins" {
 
 test "the dashes of a long arrow aren't part of the name before it" {
   tab = open_editor()
-  paste(tab, "3 x Ann {each("-->", "–>", "—>", "--->")} Bob\n3 x Ann\n5 x Bob", "1")
+  fill_form(tab, 1, "3 x Ann {each("-->", "–>", "—>", "--->")} Bob\n3 x Ann\n5 x Bob")
   expect verdict(tab) == ["11 papers for 2 candidates: Ann, Bob."]
   tab.click("Start the count")
   expect votes_in(tab) == "6.000 5.000 0.000" and tab.texts(css("#result")) == ["Ann is elected."]
@@ -483,7 +473,7 @@ test "a name with a stray mark is given, and stops the count" {
     ("Bob x12", "Bob x12"),
     ("Bob # note", "Bob # note"),
   ] {
-    paste(tab, "4 x Ann\n3 x Bob\n{line}", "1")
+    fill_form(tab, 1, "4 x Ann\n3 x Bob\n{line}")
     expect verdict(tab)
       == ["Line 3: “{name}” doesn't look like a name. Mend it, or else list the candidates first."]
     expect tab.is_disabled("Start the count")
@@ -492,7 +482,7 @@ test "a name with a stray mark is given, and stops the count" {
 
 test "a name may hold a colon once the candidates are listed" {
   tab = open_editor()
-  paste(tab, "Candidates: Plan A: Park, Plan B: Pool\n3 x Plan A: Park\n2 x Plan B: Pool", "1")
+  fill_form(tab, 1, "Candidates: Plan A: Park, Plan B: Pool\n3 x Plan A: Park\n2 x Plan B: Pool")
   tab.click("Start the count")
   expect tab.texts(css("#result")) == ["Plan A: Park is elected."]
 }

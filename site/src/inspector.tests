@@ -1,5 +1,5 @@
 import test_tabs { css, open_tab }
-import ./page_helpers { store_ballots, votes_in }
+import ./page_helpers { table_with, votes_in }
 
 with test_tabs
 
@@ -20,12 +20,7 @@ test "a column's papers can be looked through, which moves nothing" {
 }
 
 test "the rejected papers are listed as they're marked" {
-  tab = open_tab("/")
-  store_ballots(
-    tab,
-    1,
-    "Ann,Bob,Cat\n1,2,3\n1,1,2\n,2,3\n0,2,3\n0,0,0\nRejected: 2,,1\nRejected: 1,3,",
-  )
+  tab = table_with("Ann,Bob,Cat\n1,2,3\n1,1,2\n,2,3\n0,2,3\n0,0,0\nRejected: 2,,1\nRejected: 1,3,")
   tab.click("6 papers with Rejected")
   expect tab.texts(css("dialog h2")) == ["Rejected: 6 papers, with no value"]
   expect tab.texts(css("dialog tbody td:not(:last-child)")).chunks(2).map(row => row.join(" | "))

@@ -1,5 +1,5 @@
 import test_tabs { BoundingBox, BrowserTab, css, open_tab, wait }
-import ./page_helpers { start_ballots, start_offer, store_ballots }
+import ./page_helpers { press_each, start_ballots, start_offer, store_ballots }
 
 with test_tabs
 
@@ -31,11 +31,7 @@ fn table_for(names: [Text], width: Int) -> BrowserTab {
   )
   tab = open_tab("/")
   tab.resize(width, 900)
-  tab.click("Paste ballots")
-  tab.click("Clear")
-  tab.paste("Ballots", lines.join("\n"))
-  tab.type("Seats", "1")
-  tab.click("Start the count")
+  start_ballots(tab, 1, lines.join("\n"))
   tab
 }
 
@@ -125,7 +121,7 @@ test "long names fit a phone" {
 test "the form fits a phone when my last contest has the longest title" {
   tab = open_tab("/")
   tab.resize(360, 800)
-  start_ballots(tab, "W".repeat(60), 1, "4 x Ann\n3 x Bob")
+  start_ballots(tab, 1, "4 x Ann\n3 x Bob", title: "W".repeat(60))
   tab.click("Paste ballots")
   expect tab.is_visible(css(".own button")) and not tab.overflows_horizontally(css("dialog"))
 }
@@ -229,10 +225,7 @@ test "nothing shows to the left of the names on a sheet that's scrolled" {
 test "the form and its warning fit a laptop, and my recount is in the middle of it" {
   tab = open_tab("/")
   tab.resize(1280, 800)
-  for label in ["22 papers with Esme", "Challenge Esme › Farid", "Show the recount"] {
-    tab.click(label)
-  }
-
+  press_each(tab, ["22 papers with Esme", "Challenge Esme › Farid", "Show the recount"])
   wait(1s)
   recount = tab.bounding_box(css(".recount"))
   expect (recount.y + recount.height / 2.0 - 400.0).abs() < 1.0
@@ -313,15 +306,8 @@ test "each round of a sheet or a recount can be read, whatever the names, figure
   tab.click("Go to the end of round 5")
   expect_latest_round_in_view(tab)
   expect_each_round_readable(tab, "#sheet", names, width)
-  for label in [
-    "Go to the end of round 1",
-    "3 papers with Bob",
-    "Challenge Bob",
-    "Show the recount",
-  ] {
-    tab.click(label)
-  }
-
+  tab.click("Go to the end of round 1")
+  press_each(tab, ["3 papers with Bob", "Challenge Bob", "Show the recount"])
   wait(1s)
   expect_each_round_readable(tab, ".recount", names, width)
   expect not tab.overflows_horizontally(css(".recount"))

@@ -1,11 +1,10 @@
 import test_tabs { BrowserTab, css, open_tab, wait }
 import ./helpers { mill_ward }
-import ./page_helpers { remark_in, store_ballots, votes_in }
+import ./page_helpers { remark_in, store_ballots, untouched, votes_in }
 
 with test_tabs
 
 const for_dev = "20 papers at 0.268, marked Amara, Dev, Farid"
-const untouched = "92.924 27.000 28.000 28.000 22.000 32.000 40.000 0.000"
 
 fn open_table() -> BrowserTab {
   tab = open_tab("/")

@@ -3,7 +3,7 @@ import ./changes { Change, ruled_out }
 import ./contest { Ballot }
 import ./entry { harbour }
 import ./helpers { mill_ward }
-import ./page_helpers { store_ballots, votes_in }
+import ./page_helpers { store_ballots, table_with, votes_in }
 
 with test_tabs
 
@@ -117,8 +117,7 @@ test "a refused contest's ruling doesn't touch the sample that stands in for it"
 test "whatever rulings a refused contest had, the page is as it would be with none" {
   set_time_limit(120s)
   (seats, ballots) = each((1, now_refused), (1, "1,Ann\n2,Ann\n3,Bob"), (9, harbour.ballots[..]))
-  tab = open_tab("/")
-  store_ballots(tab, seats, ballots)
+  tab = table_with(ballots, seats: seats)
   with_none = tab.screen()
 
   // Each of these would fit the sample.

@@ -1,10 +1,11 @@
 import random
 import test_tabs { css, open_blank_tab, open_tab }
-import ./page_helpers { offers_in, remark_in, start_ballots, start_offer, votes_in }
+import ./page_helpers {
+  offers_in, press_each, remark_in, start_ballots, start_offer, untouched, votes_in,
+}
 
 with test_tabs
 
-const untouched = "92.924 27.000 28.000 28.000 22.000 32.000 40.000 0.000"
 const after_one = "86.224 27.000 28.000 28.000 22.000 38.700 40.000 0.000"
 
 test "a reload keeps a half-carried round, and what's being watched" {
@@ -35,9 +36,7 @@ test "moves can be undone and redone, and a refused one leaves nothing to undo" 
 test "Undo brings back a contest that was replaced" {
   tab = open_tab("/")
   tab.press("s")
-  tab.click("Paste ballots")
-  tab.click("Book club")
-  tab.click("Start the count")
+  start_offer(tab, "Book club")
   tab.click("Undo")
   expect tab.has_text(css("#facts"), "Harbour Ward") and votes_in(tab) == after_one
 }
@@ -156,7 +155,7 @@ test "a first visit offers only the samples" {
 
 test "my own contest is offered after samples and a reload" {
   tab = open_tab("/")
-  start_ballots(tab, "North Ward", 1, "4 x Ann > Bob\n3 x Bob")
+  start_ballots(tab, 1, "4 x Ann > Bob\n3 x Bob", title: "North Ward")
   start_offer(tab, "Book club")
   start_offer(tab, "Riverside Council")
   tab.reload()
@@ -194,7 +193,7 @@ fn expect_own_after(visits: [Visit]) {
     match visit {
       :north | :south => {
         ballots = "{step + 2} x Ann > Bob\n{step + 2} x Bob\nCat"
-        start_ballots(tab, visit.name, 1, ballots)
+        start_ballots(tab, 1, ballots, title: visit.name)
         own = (visit.name, ballots)
       }
       :sample => start_offer(tab, "Book club")
@@ -248,7 +247,7 @@ test "Undo, a renamed sample and another tab don't change which contest is my la
 
 test "my own contest can be told from the sample whose title it has" {
   tab = open_tab("/")
-  start_ballots(tab, "Harbour Ward", 1, "4 x Ann\n3 x Bob")
+  start_ballots(tab, 1, "4 x Ann\n3 x Bob", title: "Harbour Ward")
   start_offer(tab, "Harbour Ward")
   expect tab.has_text(css("#facts"), "270 papers")
   start_offer(tab, "Harbour Ward (yours)")
@@ -258,7 +257,7 @@ test "my own contest can be told from the sample whose title it has" {
 test "my own contest outlasts a sample when storage is full" {
   tab = open_tab("/")
   tab.set_storage_full(true)
-  start_ballots(tab, "North Ward", 1, "4 x Ann\n3 x Bob")
+  start_ballots(tab, 1, "4 x Ann\n3 x Bob", title: "North Ward")
   start_offer(tab, "Book club")
   tab.press("s")
   start_offer(tab, "North Ward")
@@ -277,8 +276,8 @@ test "a sample doesn't cost me a contest that another tab has only just started"
 
 test "tabbing past a sample doesn't cost me my last contest" {
   tab = open_tab("/")
-  start_ballots(tab, "Mine", 1, "5 x Ann\n4 x Bob")
-  for label in ["Paste ballots", "Book club", "Seats"] { tab.click(label) }
+  start_ballots(tab, 1, "5 x Ann\n4 x Bob", title: "Mine")
+  press_each(tab, ["Paste ballots", "Book club", "Seats"])
   for _ in 0..3 { tab.press("tab") }
   expect tab.is_focused("Start the count")
   tab.press("enter")

@@ -1,6 +1,7 @@
 // The form under real keys, beside a model of a plain field.
 import random
 import test_tabs { css, open_tab }
+import ./page_helpers { press_each }
 
 with test_tabs
 
@@ -44,7 +45,7 @@ test "wherever the caret or the selection is, a key changes only what's typed" {
   var rng = random.new(u32(each(0..4))), pressed = keys + keys + keys
   rng.shuffle(edit pressed)
   tab = open_tab("/")
-  for label in ["Paste ballots", "Clear"] { tab.click(label) }
+  press_each(tab, ["Paste ballots", "Clear"])
   tab.paste("Ballots", indented_rows)
   var field = Field { text: indented_rows, anchor: indented_rows.size, caret: indented_rows.size }
   for typed in pressed + ["ctrl+a", "tab", "shift+tab", "enter"] {
@@ -60,7 +61,7 @@ test "wherever the caret or the selection is, a key changes only what's typed" {
 
 test "Tab and Shift+Tab go through all of the form, and change nothing in it" {
   tab = open_tab("/")
-  for label in ["Paste ballots", "Book club"] { tab.click(label) }
+  press_each(tab, ["Paste ballots", "Book club"])
   fields = ["Contest", "Seats", "Ballots"]
   before = fields.map(field => tab.value(field))
   (key, first, last) =

@@ -3,7 +3,7 @@ import ./challenges { lookouts, try_challenge }
 import ./contest { Ballot, Contest }
 import ./count { Count }
 import ./helpers { City, Ward, contest_of, mill_ward }
-import ./page_helpers { start_count, store_ballots, store_count, votes_in }
+import ./page_helpers { start_count, start_offer, store_ballots, store_count, table_with, votes_in }
 import ./trials { trials }
 
 with test_tabs
@@ -65,9 +65,7 @@ test "a listed round can be put on the table" {
 test "a long search says that it's under way, and starts again for a new contest" {
   tab = open_tab("/")
   tab.type("Challenging up to", "10 papers")
-  tab.click("Paste ballots")
-  tab.click("Riverside Council")
-  tab.click("Start the count")
+  start_offer(tab, "Riverside Council")
   expect tab.count(css("progress")) == 1 and tab.count(css(".harmless, .all-clear")) == 0
   expect tab.has_text(css(".watch-list"), "Still looking.")
   expect becomes_true(5s, () => tab.count(css("progress")) == 0)
@@ -245,8 +243,7 @@ test "a recount that's open goes when another tab would challenge fewer papers" 
 }
 
 test "the search is for the kind of challenge that I choose, which is remembered" {
-  tab = open_tab("/")
-  store_ballots(tab, 1, mill_ward)
+  tab = table_with(mill_ward)
   expect tab.value("Kind of challenge") == "ruling_out" and tab.count(css(".challenge")) == 0
   tab.type("Kind of challenge", "Admitting rejected papers")
   expect tab.count(css(".challenge")) == 0 and not is_searching(tab)
@@ -264,8 +261,7 @@ test "the search is for the kind of challenge that I choose, which is remembered
 }
 
 test "admitting four of Mill Ward's papers raises the quota and changes the seat" {
-  tab = open_tab("/")
-  store_ballots(tab, 1, mill_ward)
+  tab = table_with(mill_ward)
 
   // An earlier version saved no kind.
   tab.store(:local, "interests", `{"few":4}`)
@@ -280,8 +276,7 @@ test "admitting four of Mill Ward's papers raises the quota and changes the seat
 }
 
 test "the search leaves out papers that have a ruling" {
-  tab = open_tab("/")
-  store_ballots(tab, 1, "2 x Ann\n3 x Bob")
+  tab = table_with("2 x Ann\n3 x Bob")
   expect tab.texts(css(".struck-papers li")) == ["1 × Bob"]
   store_ballots(tab, 1, "2 x Ann\nRejected: 3 x Bob")
   tab.type("Kind of challenge", "Admitting rejected papers")

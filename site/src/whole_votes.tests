@@ -2,13 +2,12 @@
 import test_tabs { BrowserTab, css, open_tab }
 import ./entry { riverside }
 import ./helpers { Drawn, mill_ward }
-import ./page_helpers { store_ballots, store_count, votes_in }
+import ./page_helpers { press_each, store_ballots, store_count, table_with, votes_in }
 
 with test_tabs
 
 fn in_whole_votes(ballots: Str, seats: Int = 1) -> BrowserTab {
-  tab = open_tab("/")
-  store_ballots(tab, seats, ballots)
+  tab = table_with(ballots, seats: seats)
   tab.click("Whole votes")
   tab
 }
@@ -21,8 +20,7 @@ fn round_on(tab: BrowserTab, round: Int, sheet: Str = "#sheet") -> Text {
 fn sum_in(tab: BrowserTab) -> Text { tab.texts(css("#ledger")).join("") }
 
 test "the switch is remembered, and isn't a step of Undo" {
-  tab = open_tab("/")
-  store_ballots(tab, 1, mill_ward)
+  tab = table_with(mill_ward)
   expect not tab.is_checked("Whole votes")
   tab.click("Finish round")
   tab.click("Whole votes")
@@ -79,7 +77,7 @@ test "a recount is in whole votes too, and upholding it leaves the switch on" {
   tab.click("8 papers with Bob")
   tab.click("Challenge Bob › Cat")
   tab.type("Number of papers", "2")
-  for label in ["Reread", "Remove Bob", "Add Bob", "Show the recount"] { tab.click(label) }
+  press_each(tab, ["Reread", "Remove Bob", "Add Bob", "Show the recount"])
   expect round_on(tab, 1, sheet: ".recount") == "9, 6, 7, 0, 0, 22"
   expect round_on(tab, 2, sheet: ".recount") == "9, −6 0, +6 13, 0, 0, 22"
   tab.click("Uphold")
@@ -183,7 +181,7 @@ test "a loss that reads 0 is given exactly too" {
 
 test "a recount's loss is given exactly too" {
   tab = in_whole_votes("{loses_a_little}\nCat", seats: 2)
-  for label in ["4 papers with Cat", "Challenge Cat", "Show the recount"] { tab.click(label) }
+  press_each(tab, ["4 papers with Cat", "Challenge Cat", "Show the recount"])
   expect round_on(tab, 1, sheet: ".recount") == "7, 2, 3, 0, 0, 12"
   expect round_on(tab, 2, sheet: ".recount") == "−2 5, +2 4, 3, 0, 0 exactly 0.005, 12"
 }

@@ -1,6 +1,6 @@
 // Ways to set up the page and to read it, for the page tests to share.
 import json
-import test_tabs { BrowserTab, css, open_tab }
+import test_tabs { BrowserTab, css, open_blank_tab, open_tab }
 import ./contest { Contest }
 import ./entry { Entry }
 import ./kept { Kept }
@@ -24,12 +24,19 @@ pub fn press_each(tab: BrowserTab, labels: [Str]) {
   for label in labels { tab.click(label) }
 }
 
-// Puts a contest on the table as another tab would, which needs no Chromium.
-pub fn store_ballots(tab: BrowserTab, seats: Int, ballots: Str, upheld: List<Ruling> = []) {
+// Puts a contest on the table as another tab would, which needs no Chromium. Unless it `is_heard`,
+// this tab doesn't know of it yet.
+pub fn store_ballots(
+  tab: BrowserTab,
+  seats: Int,
+  ballots: Str,
+  upheld: List<Ruling> = [],
+  is_heard: Bool = true,
+) {
   entry = Entry { title: "Mine", seats, ballots }
   var saved = Kept(entry, Progress {})
   saved.show(entry, Progress {}, upheld)
-  tab.store(:local, "count", json.encode(saved))
+  tab.store(:local, "count", json.encode(saved), is_heard: is_heard)
 }
 
 pub fn store_count(tab: BrowserTab, contest: Contest) {
@@ -39,6 +46,14 @@ pub fn store_count(tab: BrowserTab, contest: Contest) {
 pub fn table_with(ballots: Str, seats: Int = 1) -> BrowserTab {
   tab = open_tab("/")
   store_ballots(tab, seats, ballots)
+  tab
+}
+
+// Opens the page in a browser that has this text saved as its count.
+pub fn open_saved(count: Str) -> BrowserTab {
+  tab = open_blank_tab()
+  tab.store(:local, "count", count)
+  tab.visit("/")
   tab
 }
 

@@ -1,9 +1,10 @@
 import test_tabs { BrowserTab, css, open_tab }
 import ./changes { Change, ruled_out }
 import ./contest { Ballot }
+import ./earlier_saves
 import ./entry { harbour }
 import ./helpers { mill_ward }
-import ./page_helpers { store_ballots, table_with, votes_in }
+import ./page_helpers { open_saved, store_ballots, table_with, votes_in }
 
 with test_tabs
 
@@ -56,8 +57,7 @@ test "tabs share rulings, and a recount closes when another tab's ruling makes i
 
 test "a ruling isn't put on a contest that another tab has only just started" {
   tab = open_tab("/")
-  mine = `{"entry":{"title":"Mine","seats":1,"ballots":"4 x Ann\n3 x Bob"},"progress":{}}`
-  tab.store(:local, "count", mine, is_heard: false)
+  store_ballots(tab, 1, "4 x Ann\n3 x Bob", is_heard: false)
   uphold_listed(tab)
   tab.reload()
   expect votes_in(tab) == without_two
@@ -97,16 +97,8 @@ test "the form warns that starting a count drops the rulings, even with the same
 
 const now_refused = "4 x Ann\n3 x Bob\n2 x Cat\nSeats: 2"
 
-// As an earlier version saved those ballots, with one paper for Cat ruled out.
-const saved_before_refusal =
-  `{"entry":{"title":"Mine","seats":1,"ballots":"4 x Ann\n3 x Bob\n2 x Cat\nSeats: 2"},`
-    + `"progress":{"rounds_done":1},"rulings":[[{"papers":1,"from":{"valid":[2]},`
-    + `"to":{"rejected":[{"number":1,"candidate":2}]}}]]}`
-
 test "a refused contest's ruling doesn't touch the sample that stands in for it" {
-  tab = open_tab("/")
-  tab.store(:local, "count", saved_before_refusal)
-  tab.reload()
+  tab = open_saved(earlier_saves.refused_count_with_ruling)
   expect tab.texts(css("#facts")) == ["Harbour Ward · 3 seats · 270 papers · quota 68"]
   expect votes_in(tab) == as_cast and tab.count(css("#rulings")) == 0
   expect tab.has_text(css("#unread"), "Mine")

@@ -1,7 +1,9 @@
 import random
-import test_tabs { css, open_blank_tab, open_tab }
+import test_tabs { css, open_tab }
+import ./earlier_saves
 import ./page_helpers {
-  offers_in, press_each, remark_in, start_ballots, start_offer, untouched, votes_in,
+  offers_in, open_saved, press_each, remark_in, start_ballots, start_offer, store_ballots,
+  untouched, votes_in,
 }
 
 with test_tabs
@@ -72,18 +74,19 @@ test "the count goes on when storage is full" {
 }
 
 test "saved text that's damaged can't break the table" {
-  tab = open_blank_tab()
-  tab.store(
-    :local,
-    "count",
+  tab = open_saved(
     each(
       "not JSON",
       `{"entry":{"title":"Bad","seats":9,"ballots":"Ann"},"progress":{"rounds_done":99}}`,
       `{"entry":{"title":"Bad","seats":9,"ballots":""},"progress":{"rounds_done":0,"carried":[{"from":40,"next":"exhausted","value":1}]}}`,
-    ),
+    )
   )
-  tab.visit("/")
   expect tab.has_text(css("#facts"), "Harbour Ward") and tab.has_text(css("#ledger"), "= 270")
+}
+
+test "saved progress that has been emptied by hand is that of the first round" {
+  tab = open_saved(`{"entry":{"title":"Mine","seats":1,"ballots":"Ann\nBob\nCat"},"progress":{}}`)
+  expect tab.has_text(css("#facts"), "Mine") and tab.is_visible("Round 1 is counted")
 }
 
 test "nothing that a person does at random breaks the page" {
@@ -92,13 +95,7 @@ test "nothing that a person does at random breaks the page" {
 }
 
 test "saved ballots that are now refused are kept until they're mended or replaced" {
-  tab = open_blank_tab()
-  tab.store(
-    :local,
-    "count",
-    `{"entry":{"title":"Mine","seats":1,"ballots":"2 x Ann > Bob, Cat\nBob"},"progress":{"rounds_done":1}}`,
-  )
-  tab.visit("/")
+  tab = open_saved(earlier_saves.count_without_rulings("2 x Ann > Bob, Cat\nBob"))
   tab.click("Show me")
   tab.reload()
   expect tab.has_text(css("#unread"), "Mine") and votes_in(tab) == untouched
@@ -111,17 +108,7 @@ test "saved ballots that are now refused are kept until they're mended or replac
 }
 
 test "a half-carried round goes on when its ballots are now read another way" {
-  // When names were split at their commas, this parcel went from LEE to Cat.
-  ballots =
-    `4 x \"SMITH, Ann\"\n3 x \"JONES, Bob\"\n2 x \"LEE, Cat\" > \"JONES, Bob\"\n\"LEE, Cat\"`
-  progress = `{"rounds_done":1,"carried":[{"from":4,"next":{"candidate":5},"value":1000}]}`
-  tab = open_blank_tab()
-  tab.store(
-    :local,
-    "count",
-    `{"entry":{"title":"Mine","seats":1,"ballots":"` + ballots + `"},"progress":` + progress + "}",
-  )
-  tab.visit("/")
+  tab = open_saved(earlier_saves.count_with_split_names)
   expect tab.is_visible("Round 2: LEE, Cat is eliminated")
   tab.click("Carry to JONES, Bob")
   expect votes_in(tab) == "4.000 5.000 1.000 0.000"
@@ -133,13 +120,7 @@ test "saved ballots with row numbers, serial numbers or a heading are kept in th
     ("Paper,Ann,Bob\n4,1,2\n5,1,\n6,,1", "Line 1: The column “Paper” looks like serial numbers."),
     ("First,Second\nAnn\nBob", "Line 1: This looks like a heading."),
   )
-  tab = open_blank_tab()
-  tab.store(
-    :local,
-    "count",
-    `{"entry":{"title":"Mine","seats":1,"ballots":` + json.encode(ballots) + `},"progress":{}}`,
-  )
-  tab.visit("/")
+  tab = open_saved(earlier_saves.count_without_rulings(ballots))
   expect tab.has_text(css("#unread"), "Mine") and tab.has_text(css("#facts"), "Harbour Ward")
   tab.click("Paste ballots")
   expect tab.value("Ballots") == ballots and tab.has_text(css("#verdict"), advice)
@@ -168,13 +149,7 @@ test "my own contest is offered after samples and a reload" {
 
 test "a contest that an earlier version saved outlasts a sample, even if it's now refused" {
   ballots = each("4 x Ann\n3 x Bob", "1,Ann\n2,Ann\n3,Bob")
-  tab = open_blank_tab()
-  tab.store(
-    :local,
-    "count",
-    `{"entry":{"title":"Mine","seats":1,"ballots":` + json.encode(ballots) + `},"progress":{}}`,
-  )
-  tab.visit("/")
+  tab = open_saved(earlier_saves.count_without_rulings(ballots))
   start_offer(tab, "Book club")
   tab.reload()
   tab.click("Paste ballots")
@@ -266,8 +241,7 @@ test "my own contest outlasts a sample when storage is full" {
 
 test "a sample doesn't cost me a contest that another tab has only just started" {
   tab = open_tab("/")
-  mine = `{"entry":{"title":"Mine","seats":1,"ballots":"4 x Ann\n3 x Bob"},"progress":{}}`
-  tab.store(:local, "count", mine, is_heard: false)
+  store_ballots(tab, 1, "4 x Ann\n3 x Bob", is_heard: false)
   if each(true, false) { start_offer(tab, "Book club") } else { tab.click("Show me") }
   tab.reload()
   start_offer(tab, "Mine")

@@ -2,6 +2,7 @@ import test_tabs { BrowserTab, becomes_true, css, open_tab, wait }
 import ./challenges { lookouts, try_challenge }
 import ./contest { Ballot, Contest }
 import ./count { Count }
+import ./earlier_saves
 import ./helpers { City, Ward, contest_of, mill_ward }
 import ./page_helpers { start_count, start_offer, store_ballots, store_count, table_with, votes_in }
 import ./trials { trials }
@@ -262,9 +263,7 @@ test "the search is for the kind of challenge that I choose, which is remembered
 
 test "admitting four of Mill Ward's papers raises the quota and changes the seat" {
   tab = table_with(mill_ward)
-
-  // An earlier version saved no kind.
-  tab.store(:local, "interests", `{"few":4}`)
+  tab.store(:local, "interests", earlier_saves.interests_without_kind)
   tab.type("Kind of challenge", "Admitting rejected papers")
   expect tab.texts(css(".struck-papers li")) == ["4 × Cat › Ann admitted as Cat › Ann"]
   tab.click("See the recount with 4 papers admitted, for round 1")

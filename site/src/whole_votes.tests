@@ -1,5 +1,6 @@
 // The Whole votes switch, as it reads on the page.
 import test_tabs { BrowserTab, css, open_tab }
+import ./earlier_saves
 import ./entry { riverside }
 import ./helpers { Drawn, mill_ward }
 import ./page_helpers { press_each, store_ballots, store_count, table_with, votes_in }
@@ -37,7 +38,7 @@ test "the switch is remembered, and isn't a step of Undo" {
 
 test "the switch joins the settings that an earlier version saved, and is shared by tabs" {
   (tab, other) = (open_tab("/"), open_tab("/"))
-  tab.store(:local, "interests", `{"few":4,"kind":"rereading"}`)
+  tab.store(:local, "interests", earlier_saves.interests_without_switch)
   expect not tab.is_checked("Whole votes")
   tab.click("Whole votes")
   other.type("I'm watching for", "Dev")

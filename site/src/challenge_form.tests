@@ -144,6 +144,16 @@ test "a challenge needs a number of papers, and a rereading needs another rankin
   expect refusal_in(tab) == "Only 8 of these papers have no ruling, so no more can be challenged."
 }
 
+test "a single paper that has no ruling is spoken of as one" {
+  tab = table_with("5 x Ann\n2 x Bob")
+  pick(tab, "Bob", "Bob", 1)
+  press_each(tab, ["Show the recount", "Uphold"])
+  pick(tab, "Bob", "Bob", 2)
+  expect tab.texts(css("#free")) == ["Of 1 paper, 1 has no ruling."]
+  tab.click("Show the recount")
+  expect refusal_in(tab) == "Only 1 of these papers has no ruling, so no more can be challenged."
+}
+
 test "my challenge closes when another tab rules on the papers first" {
   (first, second) = (table_with(mill_ward), open_tab("/"))
   for tab in [first, second] {

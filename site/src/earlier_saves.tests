@@ -21,5 +21,13 @@ pub const refused_count_with_ruling =
     + `"progress":{"rounds_done":1},"rulings":[[{"papers":1,"from":{"valid":[2]},`
     + `"to":{"rejected":[{"number":1,"candidate":2}]}}]]}`
 
+// The same once it was refused, and two papers were ruled out of the sample that stood in.
+pub const refused_count_with_stand_in =
+  `{"entry":{"title":"Mine","seats":1,"ballots":"4 x Ann\n3 x Bob\n2 x Cat\nSeats: 2"},`
+    + `"progress":{"rounds_done":2},"rulings":[[{"papers":1,"from":{"valid":[2]},`
+    + `"to":{"rejected":[{"number":1,"candidate":2}]}}]],"stand_in_rulings":[[{"papers":2,`
+    + `"from":{"valid":[1,4,3]},"to":{"rejected":[{"number":1,"candidate":1},`
+    + `{"number":2,"candidate":4},{"number":3,"candidate":3}]}}]]}`
+
 pub const interests_without_kind = `{"few":4}`
 pub const interests_without_switch = `{"few":4,"kind":"rereading"}`

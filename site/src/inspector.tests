@@ -1,5 +1,5 @@
-import test_tabs { css, open_tab }
-import ./page_helpers { table_with, votes_in }
+import test_tabs { css, open_tab, wait }
+import ./page_helpers { press_each, table_with, votes_in }
 
 with test_tabs
 
@@ -17,6 +17,19 @@ test "a column's papers can be looked through, which moves nothing" {
     ]
   tab.click("Close")
   expect votes_in(tab) == before and tab.is_visible("Round 2 is counted")
+}
+
+test "finding a ranking leaves its rows, under the whole column's heading" {
+  tab = open_tab("/")
+  tab.click("93 papers with Amara")
+  tab.type("Find a ranking", "Esme")
+  wait(1s)
+  expect tab.texts(css("dialog tbody td:not(:last-child)"))
+    == ["Amara › Esme › Greta", "7", "0.268", "1"]
+  expect tab.texts(css("dialog h2")) == ["Amara: 93 papers, worth 24.924 votes"]
+  press_each(tab, ["Close", "Go to the end of round 3"])
+  expect tab.texts(css("#warning"))
+    == ["Look closely: 1 challenged paper could change the order of elimination here."]
 }
 
 test "the rejected papers are listed as they're marked" {

@@ -1,6 +1,6 @@
 import test_tabs { BrowserTab, css, open_tab, wait }
 import ./helpers { mill_ward }
-import ./page_helpers { remark_in, store_ballots, untouched, votes_in }
+import ./page_helpers { remark_in, store_ballots, table_with, untouched, votes_in }
 
 with test_tabs
 
@@ -91,4 +91,16 @@ test "a parcel dropped on the rejected papers is refused" {
   tab.pointer_up()
   expect remark_in(tab) == "These papers are valid. No parcel goes to Rejected."
   expect votes_in(tab) == "9.000 8.000 5.000 0.000"
+}
+
+test "with more than ten candidates, the paper on a parcel has only those whom it numbers" {
+  nine = "20 x Ann\n19 x Bob\n18 x Cat\n17 x Dan\n16 x Eve\n15 x Fay\n14 x Gus\n13 x Hal\n12 x Ida"
+  tab = table_with("{nine}\n11 x Jon\n2 x Kit > Cat")
+  tab.click("Show me")
+  expect tab.texts(css(".parcel .name")) == ["Cat", "Kit"]
+  expect tab.texts(css(".parcel .box")) == ["2", "1"]
+  store_ballots(tab, 1, "{nine}\n2 x Kit > Cat")
+  tab.click("Show me")
+  expect tab.texts(css(".parcel .name")).join(" ") == "Ann Bob Cat Dan Eve Fay Gus Hal Ida Kit"
+  expect tab.texts(css(".parcel .box")) == ["", "", "2", "", "", "", "", "", "", "1"]
 }

@@ -140,3 +140,21 @@ test "the sample that stands in takes rulings of its own, and the ballots stay t
   tab.click("Undo")
   expect votes_in(tab) == without_two and tab.has_text(css("#unread"), "Mine")
 }
+
+test "a saved stand-in opens with its own ruling, and not the refused contest's" {
+  tab = open_saved(earlier_saves.refused_count_with_stand_in)
+  expect tab.is_visible("Round 2 is counted")
+  expect tab.texts(css("#facts"))
+    == ["Harbour Ward · 3 seats · 268 valid papers · 2 rejected · quota 68"]
+  expect tab.texts(css(".ruling")) == ["2 papers ruled out: 2 × Bruno › Esme › Dev"]
+  tab.click("Paste ballots")
+  expect tab.value("Contest") == "Mine" and tab.value("Ballots") == now_refused
+}
+
+test "a move and its Undo save both lists of rulings just as they were" {
+  tab = open_saved(earlier_saves.refused_count_with_stand_in)
+  tab.click("Finish round")
+  expect tab.stored(:local, "count") != earlier_saves.refused_count_with_stand_in
+  tab.click("Undo")
+  expect tab.stored(:local, "count") == earlier_saves.refused_count_with_stand_in
+}

@@ -4,7 +4,9 @@ import ./contest { Ballot, Contest }
 import ./count { Count }
 import ./earlier_saves
 import ./helpers { City, Ward, contest_of, mill_ward }
-import ./page_helpers { start_count, start_offer, store_ballots, store_count, table_with, votes_in }
+import ./page_helpers {
+  start_ballots, start_count, start_offer, store_ballots, store_count, table_with, votes_in,
+}
 import ./trials { trials }
 
 with test_tabs
@@ -25,6 +27,28 @@ test "the close rounds are listed with their margins and the papers to challenge
   expect tab.texts(css(".struck-papers li"))
     == ["1 × Cleo › Greta › Farid", "2 × Bruno › Esme › Dev"]
   expect tab.texts(css(".round-track .close")) == ["3", "5", "6"]
+}
+
+test "a tie between surpluses and a tie for last place are listed, with the seat that each decides" {
+  tab = open_tab("/")
+  start_ballots(tab, 3, "8 x Ann > Cat\n8 x Bob > Dan\n2 x Cat\n2 x Dan")
+  expect tab.texts(css("#facts")) == ["Your contest · 3 seats · 20 papers · quota 6"]
+  expect tab.texts(css(".close-round :is(h3, .badge, .margin), .challenge > p, .struck-papers li"))
+    == [
+      "End of round 1",
+      "A seat at stake",
+      "Ann's surplus moves first, on a tie with Bob's.",
+      "With 1 paper ruled out: Bob's surplus moves next instead, and Dan wins in place of Cat.",
+      "1 × Ann › Cat",
+      "End of round 2",
+      "Narrow",
+      "Bob is over the quota by 2 votes.",
+      "End of round 3",
+      "A seat at stake",
+      "Dan goes out on a tie with Cat.",
+      "With 1 paper ruled out: The count ends here, and Dan wins in place of Cat.",
+      "1 × Cat",
+    ]
 }
 
 test "a smaller challenge has fewer places to look" {

@@ -1,6 +1,6 @@
 // Cuts a line of pasted ballots into cells, at the marks that are outside quotes.
 import unicode
-import ./lines { Mistake }
+import ./mistakes { Mistake }
 import ./spelling { is_dash }
 
 pub type Separator = arrow | comma | semicolon | tab | equals
@@ -11,6 +11,7 @@ pub data Cell { text: Text, ended_by: Separator? }
 // Both begin with the byte 0xe2.
 const other_arrows: List<Text> = ["›", "→"]
 const quotes = ascii_set("\"")
+pub const digits = ascii_set("0123456789")
 
 // An = is ordinary text here. With `only`, so are the other separators.
 pub fn cells_of(line: Str, only: Separator? = none) -> List<Cell> {
@@ -20,6 +21,18 @@ pub fn cells_of(line: Str, only: Separator? = none) -> List<Cell> {
 
 // In a ranking, an = parts names too.
 pub fn cells_of_ranking(line: Str) -> List<Cell> { cut_at(line, Separator.all) }
+
+pub fn is_filled(cell: Cell) -> Bool { not cell.text.is_empty() }
+
+pub fn has_only_blanks(line: Str) -> Bool {
+  not (cells_of(line) catch _ { return false }).any(is_filled)
+}
+
+// An = goes with any other mark.
+pub fn is_mixed(cells: [Cell]) -> Bool {
+  first = cells.first_where(cell => cell.ended_by != :equals) else return false
+  cells.any(cell => cell.ended_by != :equals and cell.ended_by != first.ended_by)
+}
 
 fn cut_at(line: Str, separators: [Separator]) -> List<Cell> {
   var cells = List<Cell>(), rest = line

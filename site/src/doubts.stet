@@ -1,11 +1,11 @@
 // Some lines can be read in two ways, and only the rest of the text shows that they've been read
 // wrongly.
-import ./cells { Cell, cells_of }
+import ./cells { Cell, cells_of, is_filled }
 import ./contest { Candidate }
-import ./lines {
-  Line, Mistake, Problem, bare_number, cells_after_number, is_filled, is_number_above,
-  is_row_of_names, listed_in,
-}
+import ./grids { is_number_above }
+import ./lines { Line, listed_in }
+import ./mistakes { Mistake, Problem }
+import ./rankings { bare_number, cells_after_number, is_row_of_names }
 import ./spelling { key_of }
 
 // How a line was read. Its ranking has every name as it was written, even after a break.

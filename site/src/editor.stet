@@ -6,8 +6,9 @@ import extra/code_view { CodeField, Mark }
 import widgets/dialog
 import ./commentary { in_series, papers_in_words }
 import ./entry { Entry, Obstacle, contest_from, samples }
-import ./lines { Problem, lines_in }
-import ./reading { Reading, explain, read_ballots }
+import ./lines { lines_in }
+import ./mistakes { Problem, explain }
+import ./reading { Reading, read_ballots }
 import ./session
 
 const most_problems_shown = 4

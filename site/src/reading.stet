@@ -1,14 +1,16 @@
 // Reads pasted ballots. They're either rankings, such as "12 x Ann > Bob", or a spreadsheet's grid,
 // which has a row of names and then a row of preference numbers for each paper.
-import ./cells { Separator }
+import ./cells { Separator, has_only_blanks }
 import ./contest { Ballot, Candidate, Papers, max_papers }
 import ./doubts { HighNumbers, Taken, doubts, first_row_number, looks_like_heading }
-import ./lines {
-  Line, Mistake, Problem, cells_of_row, choices_in, has_only_blanks, has_stray_mark, headings_in,
-  is_note, is_row_of_numbers, lines_in, listed_in, may_open_with_sign, names_above_grid, names_in,
-  numbers_in, separator_of_grid, split_copies,
+import ./grids {
+  cells_of_row, headings_in, names_above_grid, numbers_in, opens_grid, separator_of_grid,
 }
+import ./lines { Line, lines_with_content, listed_in }
+import ./mistakes { Mistake, Problem }
+import ./names { has_stray_mark, names_in }
 import ./preferences { Marks, Preference, in_order, up_to_break }
+import ./rankings { choices_in, may_open_with_sign, split_copies }
 import ./spelling { as_seen, key_of }
 
 pub const max_candidates = 24
@@ -78,20 +80,6 @@ pub fn read_ballots(text: Str) -> Reading {
     rejected: reader.rejected,
     problems,
   }
-}
-
-// A grid's first paper is a row of numbers. A "Rejected:" with nothing after it is no paper.
-fn opens_grid(lines: [Line]) -> Bool {
-  if lines.is_empty() or lines[0].is_rejected { return false }
-  lines[1..].first_where(it => not has_only_blanks(it.text)) is some(row)
-    and is_row_of_numbers(row.text)
-}
-
-fn lines_with_content(text: Str) -> List<Line> {
-  lines = lines_in(text)
-  List
-    .filled_by(lines.size, at => Line(at + 1, as_seen(lines[at])))
-    .filter(line => line.is_rejected or not (has_only_blanks(line.text) or is_note(line.text)))
 }
 
 fn Reader.read_line(edit self, line: Line, is_grid: Bool) {
@@ -165,37 +153,5 @@ fn Reader.add(edit self, numbers: [Preference], copies: Papers, is_rejected: Boo
   } else {
     @piles[ranking] = (@piles.get(ranking).map(papers => Int(papers)) else 0) + copies
     if ranking.size < marks.size { @cut_short += copies }
-  }
-}
-
-pub fn explain(mistake: Mistake) -> Text {
-  match mistake {
-    :no_names => "There are no names here."
-    :not_a_name(text) => "“{text}” isn't a name. Write a line like 12 x Ann > Bob."
-    :stray_mark(name) =>
-      "“{name}” doesn't look like a name. Mend it, or else list the candidates first."
-    :note_or_paper =>
-      "Put a space after the # to make this a note, or quotes round a name that begins with #."
-    :sign_or_name(name) =>
-      "Is “{name}” a candidate? If so, list the candidates first. If not, write 12 x Ann > Bob."
-    :split_name(name) => "{name} is one name on another line, so put quotes round it here too."
-    :row_numbers => "These look like row numbers. Remove them, or write 12 x for several papers."
-    :heading => "This looks like a heading. Remove it, or else list the candidates first."
-    :serial_numbers(name) => "The column “{name}” looks like serial numbers. Remove it."
-    :unclosed_quote => "A name opens with a quote, and has none to close it."
-    :mixed_separators => "These names are parted by more than one kind of mark. Put quotes round a name that holds a comma, as in \"SMITH, Ann\"."
-    :stray_equals => "An = can only join two names in a ranking, as in Ann > Bob = Cat."
-    :nothing_rejected => "Put a ranking or a row after Rejected:, on the same line."
-    :repeated(name) => "{name} appears twice."
-    :unknown(name) => "{name} isn't in the list of candidates."
-    :late_list => "The candidates can be listed only once, above the papers."
-    :blank_heading => "Each column needs a candidate's name at its top."
-    :uncertain_column =>
-      "It isn't clear whose columns these numbers are in. Part them by one kind of mark."
-    :bad_numbers => "Number the choices 1, 2, 3 and so on, and leave the rest blank or 0."
-    :too_many_cells => "There's a number here with no candidate above it."
-    :no_copies => "The number of papers has to be at least 1."
-    :too_many_papers => "The table holds at most {max_papers.with_commas()} papers."
-    :too_many_candidates => "The table holds at most {max_candidates} candidates."
   }
 }

@@ -2,6 +2,7 @@ import random
 import ./advice { marks_of }
 import ./contest { Contest }
 import ./helpers { Drawn, Oddity }
+import ./mistakes { explain }
 
 fn summary(text: Str) -> List<Text> {
   reading = read_ballots(text)

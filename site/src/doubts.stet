@@ -5,7 +5,7 @@ import ./contest { Candidate }
 import ./grids { is_number_above }
 import ./lines { Line, listed_in }
 import ./mistakes { Mistake, Problem }
-import ./rankings { bare_number, cells_after_number, is_row_of_names }
+import ./rankings { RankingLine }
 import ./spelling { key_of }
 
 // How a line was read. Its ranking has every name as it was written, even after a break.
@@ -26,8 +26,10 @@ const zeros = ascii_set("0")
 pub fn first_row_number(rankings: [Line]) -> Size? {
   var first: Size? = none, previous = "", seen = 0
   for line in rankings {
+    written = RankingLine(line.text) catch _ { continue }
+
     // They're compared as digits, since a paper's serial number may not fit an Int.
-    number = (bare_number(line.text) else continue).trim_start_chars(zeros)
+    number = (written.bare_number() else continue).trim_start_chars(zeros)
     if seen == 0 {
       first = line.number
     } else if (number.size, number) <= (previous.size, previous[..]) {
@@ -61,17 +63,22 @@ pub fn HighNumbers.first_serial_column(self) -> Size? {
   @in_column.find_where(high => 2 * high > @papers)
 }
 
-// The names on lines that are refused count too, since a heading's can use up the room for theirs.
 pub fn looks_like_heading(first: Line, others: [Line]) -> Bool {
-  if others.is_empty() or first.is_rejected or not is_row_of_names(first.text) { return false }
-  keys = (cells_after_number(first.text) catch _ { return false }).map(cell => key_of(cell.text))
+  if others.is_empty() or first.is_rejected { return false }
+
+  // There's no telling who is on a line with an unclosed quote, until it's mended.
+  is_row_of_strangers(first, others) catch _ { false }
+}
+
+// The names on lines that are refused count too, since a heading's can use up the room for theirs.
+fn is_row_of_strangers(first: Line, others: [Line]) -> Bool {
+  row = RankingLine(first.text)
+  if not row.is_row_of_names() { return false }
+  keys = row.filled_cells().map(cell => key_of(cell.text))
   var seen = Set<Text>()
   for line in others {
     if listed_in(line.text) is not none { return false }
-
-    // There's no telling who is on a line with an unclosed quote, until it's mended.
-    cells = cells_after_number(line.text) catch _ { return false }
-    for cell in cells {
+    for cell in RankingLine(line.text).filled_cells() {
       if seen.add(cell.text) and keys.has(key_of(cell.text)) { return false }
     }
   }

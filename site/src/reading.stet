@@ -10,7 +10,7 @@ import ./lines { Line, lines_with_content, listed_in }
 import ./mistakes { Mistake, Problem }
 import ./names { has_stray_mark, names_in }
 import ./preferences { Marks, Preference, in_order, up_to_break }
-import ./rankings { choices_in, may_open_with_sign, split_copies }
+import ./rankings { RankingLine }
 import ./spelling { as_seen, key_of }
 
 pub const max_candidates = 24
@@ -100,8 +100,9 @@ fn Reader.read_line(edit self, line: Line, is_grid: Bool) {
     @high_numbers.add(row)
     @add(numbers_in(row, @names.size), 1, line.is_rejected)
   } else {
-    (copies, choices) = split_copies(text)
-    (names, places) = choices_in(choices)
+    written = RankingLine(text)
+    copies = written.copies()
+    (names, places) = written.choices()
     if not @is_list_closed and names.first_where(it => has_stray_mark(it)) is some(name) {
       fail Mistake.stray_mark(name)
     }
@@ -110,7 +111,11 @@ fn Reader.read_line(edit self, line: Line, is_grid: Bool) {
     numbers =
       List.filled_by(ranking.size, at => Preference { number: places[at], candidate: ranking[at] })
     @add(numbers, copies, line.is_rejected)
-    @taken.push(Taken { line: line.number, ranking, may_open_with_sign: may_open_with_sign(text) })
+    @taken.push(Taken {
+      line: line.number,
+      ranking,
+      may_open_with_sign: written.may_open_with_sign(),
+    })
   }
 }
 

@@ -22,8 +22,8 @@ const fewest_row_numbers = 3
 const fewest_serial_papers = 3
 const zeros = ascii_set("0")
 
-// If the numbers in front of these rankings look like row numbers, it's the first line with one.
-pub fn first_row_number(rankings: [Line]) -> Size? {
+// If these rankings' numbers look like row numbers, the first line that has one is refused.
+pub fn row_numbers(rankings: [Line]) -> List<Problem> {
   var first: Size? = none, previous = "", seen = 0
   for line in rankings {
     written = RankingLine(line.text) catch _ { continue }
@@ -33,14 +33,15 @@ pub fn first_row_number(rankings: [Line]) -> Size? {
     if seen == 0 {
       first = line.number
     } else if (number.size, number) <= (previous.size, previous[..]) {
-      return none
+      return []
     }
 
     previous = number
     seen += 1
   }
 
-  if seen >= fewest_row_numbers { first } else { none }
+  line = first else return []
+  if seen >= fewest_row_numbers { [Problem { line, mistake: :row_numbers }] } else { [] }
 }
 
 pub fn HighNumbers.new(columns: Size) -> HighNumbers {
@@ -63,11 +64,13 @@ pub fn HighNumbers.first_serial_column(self) -> Size? {
   @in_column.find_where(high => 2 * high > @papers)
 }
 
-pub fn looks_like_heading(first: Line, others: [Line]) -> Bool {
-  if others.is_empty() or first.is_rejected { return false }
+// The first of these rankings is refused if it looks like a heading.
+pub fn heading(rankings: [Line]) -> List<Problem> {
+  if rankings.size < 2 or rankings[0].is_rejected { return [] }
 
   // There's no telling who is on a line with an unclosed quote, until it's mended.
-  is_row_of_strangers(first, others) catch _ { false }
+  is_heading = is_row_of_strangers(rankings[0], rankings[1..]) catch _ { false }
+  if is_heading { [Problem { line: rankings[0].number, mistake: :heading }] } else { [] }
 }
 
 // The names on lines that are refused count too, since a heading's can use up the room for theirs.
@@ -86,8 +89,8 @@ fn is_row_of_strangers(first: Line, others: [Line]) -> Bool {
   true
 }
 
-// A list of the candidates leaves none of these doubts about names.
-pub fn doubts(lines: [Taken], names: [Text]) -> List<Problem> {
+// The lines where a times sign may have been read as a name, or one name as several.
+pub fn misread_names(lines: [Taken], names: [Text]) -> List<Problem> {
   surely_named = surely_named_in(lines)
   splits = names.filter_map(name => split_of(name, names))
   lines.filter_map(taken => {

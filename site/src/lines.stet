@@ -1,5 +1,6 @@
 // Cuts pasted ballots into lines, and knows the notes and labels that a line can begin with.
 import ./cells { has_only_blanks }
+import ./mistakes { Mistake }
 import ./spelling { as_seen, key_of }
 
 // Lines count from 1. If one begins with "Rejected:", its text is what follows that.
@@ -34,6 +35,15 @@ fn after_label(line: Str, key: Str) -> Str? {
 pub fn Line.new(number: Size, text: Str) -> Line {
   paper = after_label(text, "rejected")
   Line { number, text: paper else text, is_rejected: paper is not none }
+}
+
+// It fails if the line opens in a way that leaves in doubt whether it's a paper.
+pub fn Line.check_opening(self) {
+  if @is_rejected {
+    if has_only_blanks(@text) or listed_in(@text) is not none { fail Mistake.nothing_rejected }
+  } else if @text.trim().starts_with("#") {
+    fail Mistake.note_or_paper
+  }
 }
 
 // What follows "Candidates:", if the line begins with that.

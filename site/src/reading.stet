@@ -1,8 +1,8 @@
 // Reads pasted ballots. They're either rankings, such as "12 x Ann > Bob", or a spreadsheet's grid,
 // which has a row of names and then a row of preference numbers for each paper.
-import ./cells { Separator, has_only_blanks }
+import ./cells { Separator }
 import ./contest { Ballot, Candidate, Papers, max_papers }
-import ./doubts { HighNumbers, Taken, doubts, first_row_number, looks_like_heading }
+import ./doubts { HighNumbers, Taken, heading, misread_names, row_numbers }
 import ./grids {
   cells_of_row, headings_in, names_above_grid, numbers_in, opens_grid, separator_of_grid,
 }
@@ -11,7 +11,7 @@ import ./mistakes { Mistake, Problem }
 import ./names { has_stray_mark, names_in }
 import ./preferences { Marks, Preference, in_order, up_to_break }
 import ./rankings { RankingLine }
-import ./spelling { as_seen, key_of }
+import ./spelling { key_of }
 
 pub const max_candidates = 24
 
@@ -31,47 +31,16 @@ type Reader {
   keys: List<Text> = [],
   // Once the candidates have been listed, any other name is taken for a slip.
   is_list_closed: Bool = false,
-  // A grid's headings decide what parts the cells below them.
-  separator: Separator? = none,
-  high_numbers: HighNumbers = HighNumbers(0),
   piles: Map<List<Candidate>, Papers> = Map(),
   rejected: Map<Marks, Papers> = Map(),
   papers: Size = 0,
   cut_short: Size = 0,
-  taken: List<Taken> = [],
 }
 
 pub fn read_ballots(text: Str) -> Reading {
   lines = lines_with_content(text)
-  is_grid = opens_grid(lines)
-
-  // A line is refused for one reason, which is the last that's found.
-  var reader = Reader {}, mistakes = Map<Size, Mistake>()
-  for line in lines {
-    reader.read_line(line, is_grid) catch mistake {
-      mistakes[line.number] = mistake
-
-      // Without its headings, nothing in a grid can be read.
-      if is_grid and not reader.is_list_closed { break }
-    }
-  }
-
-  if not is_grid and first_row_number(lines) is some(line) { mistakes[line] = :row_numbers }
-  if reader.high_numbers.first_serial_column() is some(column) {
-    mistakes[lines[0].number] = :serial_numbers(reader.names[column])
-  }
-
-  if not reader.is_list_closed {
-    if lines.first() is some(first)
-        and not mistakes.has(first.number)
-        and looks_like_heading(first, lines[1..]) {
-      mistakes[first.number] = :heading
-    }
-
-    for doubt in doubts(reader.taken, reader.names) { mistakes[doubt.line] = doubt.mistake }
-  }
-
-  problems = mistakes.map((line, mistake) => Problem { line, mistake }).sorted_by(it => it.line)
+  var reader = Reader {}
+  problems = if opens_grid(lines) { reader.read_grid(lines) } else { reader.read_rankings(lines) }
   ballots = reader.piles.map((ranking, papers) => Ballot { ranking, papers })
   Reading {
     names: reader.names,
@@ -82,48 +51,86 @@ pub fn read_ballots(text: Str) -> Reading {
   }
 }
 
-fn Reader.read_line(edit self, line: Line, is_grid: Bool) {
-  text = line.text
-  if line.is_rejected {
-    if has_only_blanks(text) or listed_in(text) is not none { fail Mistake.nothing_rejected }
-  } else if text.trim().starts_with("#") {
-    fail Mistake.note_or_paper
-  }
+fn Reader.read_grid(edit self, lines: [Line]) -> List<Problem> {
+  top = lines[0]
 
-  if listed_in(text) is some(names) {
-    @list_candidates(if is_grid { names_above_grid(names) } else { names_in(names) })
-  } else if is_grid and not @is_list_closed {
-    @separator = separator_of_grid(text)
-    @list_candidates(headings_in(text, @separator))
-  } else if is_grid {
-    row = cells_of_row(text, @separator)
-    @high_numbers.add(row)
-    @add(numbers_in(row, @names.size), 1, line.is_rejected)
-  } else {
-    written = RankingLine(text)
-    copies = written.copies()
-    (names, places) = written.choices()
-    if not @is_list_closed and names.first_where(it => has_stray_mark(it)) is some(name) {
-      fail Mistake.stray_mark(name)
+  // Without its headings, nothing in a grid can be read.
+  separator = @read_headings(top) catch mistake { return [Problem { line: top.number, mistake }] }
+  var problems = List<Problem>(), high_numbers = HighNumbers(@names.size)
+  for line in lines[1..] {
+    @read_row(line, separator, edit high_numbers) catch mistake {
+      problems.push(Problem { line: line.number, mistake })
     }
-
-    ranking = @ranking_of(names)
-    numbers =
-      List.filled_by(ranking.size, at => Preference { number: places[at], candidate: ranking[at] })
-    @add(numbers, copies, line.is_rejected)
-    @taken.push(Taken {
-      line: line.number,
-      ranking,
-      may_open_with_sign: written.may_open_with_sign(),
-    })
   }
+
+  if high_numbers.first_serial_column() is some(column) {
+    problems.insert(0, Problem { line: top.number, mistake: :serial_numbers(@names[column]) })
+  }
+
+  problems
+}
+
+// Returns what parts the cells below them, which is none if any mark does.
+fn Reader.read_headings(edit self, line: Line) -> Separator? {
+  line.check_opening()
+  if listed_in(line.text) is some(list) {
+    @list_candidates(names_above_grid(list))
+    return none
+  }
+
+  separator = separator_of_grid(line.text)
+  @list_candidates(headings_in(line.text, separator))
+  separator
+}
+
+fn Reader.read_row(edit self, line: Line, separator: Separator?, edit high_numbers: HighNumbers) {
+  line.check_opening()
+  if listed_in(line.text) is some(list) { return @list_candidates(names_above_grid(list)) }
+  row = cells_of_row(line.text, separator)
+  high_numbers.add(row)
+  @add(numbers_in(row, @names.size), 1, line.is_rejected)
+}
+
+fn Reader.read_rankings(edit self, lines: [Line]) -> List<Problem> {
+  var taken = List<Taken>(), unread = List<Problem>()
+  for line in lines {
+    @read_ranking(line, edit taken) catch mistake {
+      unread.push(Problem { line: line.number, mistake })
+    }
+  }
+
+  // A list of the candidates leaves no doubt about names, or about a heading.
+  if @is_list_closed { return first_for_each_line(row_numbers(lines) + unread) }
+  first_for_each_line(misread_names(taken, @names) + row_numbers(lines) + unread + heading(lines))
+}
+
+// A line is refused for one reason, which is the first of its problems in this list.
+fn first_for_each_line(problems: [Problem]) -> List<Problem> {
+  var refused = Set<Size>()
+  problems.filter(problem => refused.add(problem.line)).sorted_by(problem => problem.line)
+}
+
+fn Reader.read_ranking(edit self, line: Line, edit taken: List<Taken>) {
+  line.check_opening()
+  if listed_in(line.text) is some(list) { return @list_candidates(names_in(list)) }
+  written = RankingLine(line.text)
+  copies = written.copies()
+  (names, places) = written.choices()
+  if not @is_list_closed and names.first_where(it => has_stray_mark(it)) is some(name) {
+    fail Mistake.stray_mark(name)
+  }
+
+  ranking = @ranking_of(names)
+  numbers =
+    List.filled_by(ranking.size, at => Preference { number: places[at], candidate: ranking[at] })
+  @add(numbers, copies, line.is_rejected)
+  taken.push(Taken { line: line.number, ranking, may_open_with_sign: written.may_open_with_sign() })
 }
 
 fn Reader.list_candidates(edit self, names: [Text]) {
   if not @names.is_empty() { fail Mistake.late_list }
   _ = @ranking_of(names)
   @is_list_closed = true
-  @high_numbers = HighNumbers(names.size)
 }
 
 fn Reader.ranking_of(edit self, names: [Text]) -> List<Candidate> {

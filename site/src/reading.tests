@@ -540,6 +540,10 @@ test "a heading is named even if it leaves no room for the candidates" {
   expect problems("{heading}\nAnn\tBob") == [(1, :heading), (2, :too_many_candidates)]
 }
 
+test "a name that has lost its quotes isn't called a heading" {
+  expect problems("SMITH, Ann\n\"SMITH, Ann\"\nBob") == [(1, :split_name("SMITH, Ann"))]
+}
+
 test "a real paper isn't called a heading because the lines that share its names are refused" {
   other = each("Cat > Dan, Ann", "0 x Ann", `"Ann`, "Candidates: Cat")
   expect lines_refused("Ann,Bob\n{other}\nCat") == [2]

@@ -1,5 +1,9 @@
-// Which names are one candidate's, for every character that Unicode has.
+// Which names are one candidate's.
+import ./advice { marks_of }
+import ./contest { Contest }
+import ./helpers { Drawn }
 import ./reading { read_ballots }
+import ./reading_helpers { expect_to_read_as, summary }
 
 fn characters_with(property: Str) -> List<Char> {
   var found = List<Char>()
@@ -78,4 +82,57 @@ test "no character that doesn't show changes whose papers they are, wherever it'
 test "a name keeps the joiners and selectors that change how it's drawn" {
   name = each("علی\u{200c}رضا", "ശങ്കരന്\u{200d}", "❤\u{fe0f}\u{200d}🔥", "Plan 1\u{fe0f}\u{20e3}")
   expect candidates_among([name]) == [name.text()]
+}
+
+test "a Turkish name in capitals, a curled apostrophe or a joiner doesn't make another candidate" {
+  (first, second) = each(
+    ("YILMAZ", "Yılmaz"),
+    ("IŞIK", "Işık"),
+    ("ALİ", "Ali"),
+    ("van 't Hart", "van ‘t Hart"),
+    ("Ann", "Ann\u{200c}"),
+    ("Ann", "Ann\u{200d}"),
+    ("Ann", "Ann\u{fe0f}"),
+  )
+  (shown, other) = each((first, second), (second, first))
+  list = each("", "Candidates: {shown}, Bob\n")
+  expect summary("{list}3 x {shown}\n3 x {other}\n4 x Bob") == ["6 {shown}", "4 Bob"]
+}
+
+test "names that look the same on the page are one candidate" {
+  expect summary("3 x Ann Lee\n3 x Ann  Lee\n3 x Ann\u{a0}Lee\n4 x Bob\nBob\u{200b}")
+    == ["9 Ann Lee", "5 Bob"]
+  expect summary("O'Neil\nO’Neil") == ["2 O'Neil"]
+  expect summary("\u{200e}12 x Ann\n\u{200b}\n3 x\u{a0}Ann") == ["15 Ann"]
+}
+
+// What takes the place of a space, and looks like one.
+table Gap  | written: Str {
+  doubled  | "  "
+  no_break | "\u{a0}"
+  narrow   | "\u{202f}"
+  marked   | "\u{200e} \u{200b}"
+}
+
+// What shows as nothing at the start or the end of a line.
+table Margin  | written: Str {
+  nothing     | ""
+  no_break    | "\u{a0}"
+  zero_width  | "\u{200b}"
+  direction   | "\u{200f}"
+  soft_hyphen | "\u{ad}"
+}
+
+test "what can't be seen in a line doesn't change whose papers they are" (
+  drawn: Drawn,
+  disguises: List<(Gap, Margin)>,
+) {
+  contest = Contest { ..drawn.contest(), names: drawn.contest().names.map(it => "Mary Jo {it}") }
+  var lines = contest.ballots.map(it => "{it.papers} x {marks_of(it.ranking, contest.names)}")
+    + ["", "# A note"]
+  for at, (gap, margin) in disguises.first_items(lines.size) {
+    lines[at] = "{margin.written}{lines[at].replace(" ", gap.written)}{margin.written}"
+  }
+
+  expect_to_read_as("Candidates: {contest.names.join(", ")}\n{lines.join("\n")}", contest)
 }

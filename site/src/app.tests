@@ -1,6 +1,8 @@
 import test_tabs { css, open_tab, wait }
 import ./helpers { mill_ward }
-import ./page_helpers { remark_in, start_offer, table_with, votes_in }
+import ./page_helpers {
+  fill_form, open_editor, remark_in, start_offer, table_with, verdict_in, votes_in,
+}
 
 with test_tabs
 
@@ -79,6 +81,15 @@ test "the wrong candidate can't be eliminated" {
   expect tab.is_visible("Round 6: Greta's surplus")
 }
 
+test "a candidate with no papers goes out with nothing to carry" {
+  tab = open_editor()
+  fill_form(tab, 1, "Candidates: Ann, Bob, Cat\n20 x Ann\n20 x Bob")
+  tab.click("Start the count")
+  tab.click("Eliminate Cat")
+  expect remark_in(tab) == "Cat is eliminated, with no papers to carry."
+  expect tab.is_visible("Round 2 is counted")
+}
+
 test "a double click makes one move" {
   tab = open_tab("/")
   tab.double_click("Carry to Farid")
@@ -94,6 +105,18 @@ test "Show me plays the whole count" {
   expect tab.texts(css("#ledger")) == ["269.902 in the columns + 0.098 lost to rounding = 270"]
   tab.click("Count it again")
   expect tab.is_visible("Round 1 is counted")
+}
+
+test "the largest contest adds up too" {
+  tab = open_editor()
+  fill_form(tab, 2, "7000001 x Ann > Bob\n999999 x Bob\n2000000 x Cat")
+  tab.click("Start the count")
+  tab.click("Finish round")
+
+  // The quota is 3,333,334, so each of Ann's papers moves at 0.523.
+  expect votes_in(tab) == "3,333,334.000 4,660,999.523 2,000,000.000 0.000"
+  expect tab.texts(css("#ledger"))
+    == ["9,994,333.523 in the columns + 5,666.477 lost to rounding = 10,000,000"]
 }
 
 test "a later surplus states its own loss, and each parcel has its hardest paper on top" {
@@ -124,6 +147,34 @@ test "whoever is still standing at the end is not elected" {
   tab.click("Go to the end of round 3")
   expect tab.texts(css(".standing"))
     == ["Elected", "Not elected", "Elected", "Eliminated", "No choices left"]
+}
+
+test "a winner with a quota is said to have reached it, even beside one who hasn't" {
+  tab = open_editor()
+  fill_form(tab, 2, "6 x Ann\n5 x Bob\n4 x Cat > Ann\n3 x Dan")
+  tab.click("Start the count")
+  tab.click("Go to the end of round 3")
+  expect tab.texts(css("#facts")) == ["Your contest · 2 seats · 18 papers · quota 7"]
+  expect votes_in(tab) == "10.000 5.000 0.000 0.000 3.000"
+  expect tab.texts(css("#outcome")) == [
+    "Ann is elected, having reached the quota."
+      + " Bob is elected, as there are only as many candidates left as seats.",
+  ]
+}
+
+test "semicolons part the names in a sentence if one of them holds a comma" {
+  tab = open_editor()
+  fill_form(tab, 4, "9 x Ann > Bob > Dan\n8 x Bob > \"LEE, Cat\"\n7 x \"LEE, Cat\"\nDan\nEve")
+  expect verdict_in(tab) == ["26 papers for 5 candidates: Ann; Bob; Dan; LEE, Cat; Eve."]
+  tab.click("Start the count")
+  expect tab.texts(css("#outcome"))
+    == ["Ann; Bob and LEE, Cat are elected, having reached the quota."]
+  tab.click("Show me")
+  expect tab.is_visible("9 papers at 0.333, marked Ann, Bob, Dan")
+  for _ in 0..2 { tab.click("Show me") }
+  expect tab.is_visible("8 papers at 0.250, marked Bob; LEE, Cat")
+  while tab.is_enabled("Finish round") { tab.click("Finish round") }
+  expect tab.texts(css("#result")) == ["Ann; Bob; LEE, Cat and Dan are elected."]
 }
 
 test "rejected papers have a column, but no value, no part in the quota and no parcels" {

@@ -1,4 +1,6 @@
+import test_tabs { css }
 import ./helpers { Drawn, Oddity }
+import ./page_helpers { fill_form, open_editor, verdict_in, votes_in }
 import ./reading { read_ballots }
 import ./reading_helpers { Parting, expect_to_read_as, problems, quoted, summary }
 
@@ -32,6 +34,24 @@ test "any run of dashes before a > reads as the > alone" (dashes: List<Dash>, in
   )
   reading = read_ballots(text.replace(">", "{dashes.map(it => it.written).join("")}>"))
   expect reading == read_ballots(text) and reading.problems == [] and reading.names[0] == name
+}
+
+test "every kind of arrow parts names" with test_tabs {
+  tab = open_editor()
+  fill_form(tab, 1, "4 × Ann › Bob\n3 x Bob -> Ann\n2 x Cat → Bob > Ann")
+  expect verdict_in(tab) == ["9 papers for 3 candidates: Ann, Bob, Cat."]
+  tab.click("Start the count")
+  tab.click("Finish round")
+  expect votes_in(tab) == "4.000 5.000 0.000 0.000"
+  expect tab.texts(css("#result")) == ["Bob is elected."]
+}
+
+test "the dashes of a long arrow aren't part of the name before it" with test_tabs {
+  tab = open_editor()
+  fill_form(tab, 1, "3 x Ann {each("-->", "–>", "—>", "--->")} Bob\n3 x Ann\n5 x Bob")
+  expect verdict_in(tab) == ["11 papers for 2 candidates: Ann, Bob."]
+  tab.click("Start the count")
+  expect votes_in(tab) == "6.000 5.000 0.000" and tab.texts(css("#result")) == ["Ann is elected."]
 }
 
 test "any name in quotes reads back from a ranking" (
@@ -82,4 +102,37 @@ test "a name is the same in straight quotes, in curly ones, or in none if it nee
     == ["3 {marked}>Bob"]
   expect problems("{opening}{marked} > Bob") == [(1, :unclosed_quote)]
   expect problems("{opening}{marked} > {opening}Bob{closing}") == [(1, :unclosed_quote)]
+}
+
+const quoted_rankings = """
+  4 x "SMITH, Ann" > "JONES, Bob"
+  3 x "JONES, Bob"
+  2 x "LEE, Cat" > "JONES, Bob"
+  """
+
+test "a name in quotes is one name in a ranking" with test_tabs {
+  tab = open_editor()
+  fill_form(tab, 1, quoted_rankings)
+  tab.click("Start the count")
+  expect votes_in(tab) == "4.000 3.000 2.000 0.000"
+  tab.click("Finish round")
+  expect votes_in(tab) == "4.000 5.000 0.000 0.000"
+  expect tab.texts(css("#result")) == ["JONES, Bob is elected."]
+}
+
+test "a ranking that mixes commas with arrows is refused, and told to use quotes" with test_tabs {
+  tab = open_editor()
+  fill_form(tab, 1, quoted_rankings.replace("\"", ""))
+  advice = "These names are parted by more than one kind of mark. Put quotes round a name that"
+    + ` holds a comma, as in "SMITH, Ann".`
+  expect verdict_in(tab) == ["Line 1: {advice}", "Line 3: {advice}"]
+  expect tab.is_disabled("Start the count")
+}
+
+test "quoting just the lines that were refused doesn't leave a name in two" with test_tabs {
+  tab = open_editor()
+  fill_form(tab, 1, quoted_rankings.replace(`3 x "JONES, Bob"`, "3 x JONES, Bob"))
+  expect verdict_in(tab)
+    == ["Line 2: JONES, Bob is one name on another line, so put quotes round it here too."]
+  expect tab.is_disabled("Start the count")
 }

@@ -278,7 +278,7 @@ test "keeping only the best so far ends in the same list as keeping all" (drawn:
   expect lookouts(official, best) == search(contest, few)
 }
 
-// Each single paper that could be swapped or admitted, from the ticket's words.
+// Each single paper that could be swapped or admitted, worked out apart from `Kind.options_in`.
 fn single_changes(contest: Contest, kind: Kind) -> List<Change> {
   var singles = List<Change>()
   if kind == :rereading {

@@ -1,6 +1,8 @@
 import random
+import test_tabs { css }
 import ./advice { marks_of }
 import ./helpers { Drawn }
+import ./page_helpers { fill_form, open_editor, verdict_in, votes_in }
 import ./reading { read_ballots }
 import ./reading_helpers { Parting, lines_refused, problems, quoted, summary }
 
@@ -74,6 +76,22 @@ test "a spreadsheet's rising preference numbers aren't row numbers" {
     == ["1 Ann>Bob>Cat", "1 Bob>Ann>Cat", "1 Cat>Bob>Ann"]
 }
 
+const unnumbered_rows = "Ann,Bob\nAnn,Bob\nAnn,Bob\nAnn,Bob\nBob,Ann\nBob,Ann\nBob,Ann"
+
+test "row numbers are refused, and not counted as papers" with test_tabs {
+  (list, line) = each(("", 1), ("Candidates: Ann, Bob\n", 2))
+  rows = "1,Ann,Bob\n2,Ann,Bob\n3,Ann,Bob\n4,Ann,Bob\n5,Bob,Ann\n6,Bob,Ann\n7,Bob,Ann"
+  tab = open_editor()
+  fill_form(tab, 1, "{list}{rows}")
+  expect verdict_in(tab)
+    == ["Line {line}: These look like row numbers. Remove them, or write 12 x for several papers."]
+  expect tab.is_disabled("Start the count")
+  tab.type("Ballots", "{list}{unnumbered_rows}")
+  tab.click("Start the count")
+  expect tab.texts(css("#facts")) == ["Your contest · 1 seat · 7 papers · quota 4"]
+  expect tab.texts(css("#result")) == ["Ann is elected."]
+}
+
 test "a heading and the row numbers below it are both named" {
   expect problems("ID,First,Second\n1,Ann,Bob\n2,Bob,Ann\n3,Ann,")
     == [(1, :heading), (2, :row_numbers)]
@@ -125,6 +143,21 @@ test "a heading is named even if it leaves no room for the candidates" {
 test "a real paper isn't called a heading because the lines that share its names are refused" {
   other = each("Cat > Dan, Ann", "0 x Ann", `"Ann`, "Candidates: Cat")
   expect lines_refused("Ann,Bob\n{other}\nCat") == [2]
+}
+
+test "a heading is refused, and not counted as a paper" with test_tabs {
+  rows = "Ann\nAnn\nAnn\nBob\nBob\nCat"
+  tab = open_editor()
+  fill_form(tab, 2, "First,Second\n{rows}")
+  expect verdict_in(tab)
+    == ["Line 1: This looks like a heading. Remove it, or else list the candidates first."]
+  expect tab.is_disabled("Start the count")
+  tab.type("Ballots", rows)
+  expect verdict_in(tab) == ["6 papers for 3 candidates: Ann, Bob, Cat."]
+  tab.click("Start the count")
+  expect tab.texts(css("#facts")) == ["Your contest · 2 seats · 6 papers · quota 3"]
+  tab.click("Finish round")
+  expect tab.texts(css("#result")) == ["Ann and Bob are elected."]
 }
 
 test "a name that has lost its quotes isn't called a heading" {
@@ -215,4 +248,14 @@ test "serial numbers are named even where their rows can't be read" {
 test "a candidate isn't named for serial numbers that have no heading" {
   expect problems("Ann,Bob\n7,1,2\n8,2,1\n9,1,2")
     == [(2, :too_many_cells), (3, :too_many_cells), (4, :too_many_cells)]
+}
+
+test "a spreadsheet is refused until its column of serial numbers is removed" with test_tabs {
+  tab = open_editor()
+  fill_form(tab, 1, "Paper,Ann,Bob\n1,2,1\n2,,1\n3,,1\n4,,1\n5,1,\n6,1,\n7,1,")
+  expect verdict_in(tab) == ["Line 1: The column “Paper” looks like serial numbers. Remove it."]
+  expect tab.is_disabled("Start the count")
+  tab.type("Ballots", "Ann,Bob\n2,1\n,1\n,1\n,1\n1,\n1,\n1,")
+  tab.click("Start the count")
+  expect votes_in(tab) == "3.000 4.000 0.000" and tab.texts(css("#result")) == ["Bob is elected."]
 }

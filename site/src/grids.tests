@@ -1,4 +1,6 @@
+import test_tabs { css }
 import ./helpers { Drawn, Oddity }
+import ./page_helpers { fill_form, open_editor, verdict_in, votes_in }
 import ./reading { read_ballots }
 import ./reading_helpers { Parting, expect_to_read_as, one_by_one, problems, quoted, summary }
 
@@ -41,6 +43,25 @@ test "each number in a spreadsheet counts for the heading above it" (
   }
 
   if not contest.ballots.is_empty() { expect_to_read_as(text, contest) }
+}
+
+test "a spreadsheet with surnames first gives each candidate their own votes" with test_tabs {
+  (headings, mark) = each(
+    ("SMITH, Ann\tJONES, Bob\tLEE, Cat", "\t"),
+    (`"SMITH, Ann","JONES, Bob","LEE, Cat"`, ","),
+    ("SMITH, Ann;JONES, Bob;LEE, Cat", ";"),
+  )
+  rows = "\n1 2 3".repeat(2) + "\n2 1 3".repeat(3) + "\n3 2 1".repeat(4)
+  tab = open_editor()
+  fill_form(tab, 1, "{headings}{rows.replace(" ", mark)}")
+  expect verdict_in(tab) == ["9 papers for 3 candidates: SMITH, Ann; JONES, Bob; LEE, Cat."]
+  tab.click("Start the count")
+  expect tab.texts(css(".column h3")) == ["SMITH, Ann", "JONES, Bob", "LEE, Cat", "Exhausted"]
+  expect tab.texts(css("#facts")) == ["Your contest · 1 seat · 9 papers · quota 5"]
+  expect votes_in(tab) == "2.000 3.000 4.000 0.000"
+  tab.click("Finish round")
+  expect votes_in(tab) == "0.000 5.000 4.000 0.000"
+  expect tab.texts(css("#result")) == ["JONES, Bob is elected."]
 }
 
 test "a blank cell can't shift a number to the next candidate" {

@@ -52,7 +52,7 @@ type Field = Int where 6 <= it <= 24
 type Seats = Int where 1 <= it <= 23
 type Rankings = Int where 101 <= it <= 300
 
-// A contest the size of a real one, with more different rankings than the search tries one by one.
+// A contest the size of a council ward. It has few enough rankings for the search to try each one.
 pub data Ward { seed: u32, candidates: Field, seats: Seats, rankings: Rankings }
 
 // Some candidates are far more popular than others, so there are surpluses as well as near ties.

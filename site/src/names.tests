@@ -1,4 +1,6 @@
+import test_tabs { css }
 import ./mistakes { explain }
+import ./page_helpers { fill_form, open_editor, verdict_in }
 import ./reading { read_ballots }
 import ./reading_helpers { Parting, quoted, rejected_rows, summary }
 
@@ -79,4 +81,28 @@ test "each line with a stray mark is refused for that, however many there are" {
   reading = read_ballots(List.filled_by(30, at => "Bob x {at + 1}").join("\n") + "\nAnn")
   expect reading.problems.size == 30
   expect reading.problems.all(it => explain(it.mistake).contains("“Bob x {it.line}”"))
+}
+
+test "a name with a stray mark is given, and stops the count" with test_tabs {
+  tab = open_editor()
+  for (line, name) in [
+    ("2 x Rejected: Cat > Bob", "Rejected: Cat"),
+    (`"Rejected: Ann","Bob"`, "Rejected: Ann"),
+    ("Seats: 2", "Seats: 2"),
+    ("Bob x 12", "Bob x 12"),
+    ("Bob x12", "Bob x12"),
+    ("Bob # note", "Bob # note"),
+  ] {
+    fill_form(tab, 1, "4 x Ann\n3 x Bob\n{line}")
+    expect verdict_in(tab)
+      == ["Line 3: “{name}” doesn't look like a name. Mend it, or else list the candidates first."]
+    expect tab.is_disabled("Start the count")
+  }
+}
+
+test "a name may hold a colon once the candidates are listed" with test_tabs {
+  tab = open_editor()
+  fill_form(tab, 1, "Candidates: Plan A: Park, Plan B: Pool\n3 x Plan A: Park\n2 x Plan B: Pool")
+  tab.click("Start the count")
+  expect tab.texts(css("#result")) == ["Plan A: Park is elected."]
 }

@@ -15,6 +15,9 @@ pub const untouched = "92.924 27.000 28.000 28.000 22.000 32.000 40.000 0.000"
 
 pub fn remark_in(tab: BrowserTab) -> Text { tab.texts(css("#remark")).join("") }
 
+// What the form says of its ballots.
+pub fn verdict_in(tab: BrowserTab) -> List<Text> { tab.texts(css("#verdict p")) }
+
 // The buttons in the form that fill it with a contest.
 pub fn offers_in(tab: BrowserTab) -> List<Text> {
   tab.texts(css(".sources button")).map(label => label.trim().text())[2..].list()
@@ -54,6 +57,12 @@ pub fn open_saved(count: Str) -> BrowserTab {
   tab = open_blank_tab()
   tab.store(:local, "count", count)
   tab.visit("/")
+  tab
+}
+
+pub fn open_editor() -> BrowserTab {
+  tab = open_tab("/")
+  tab.click("Paste ballots")
   tab
 }
 

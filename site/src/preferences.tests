@@ -1,3 +1,5 @@
+import test_tabs { css }
+import ./page_helpers { fill_form, open_editor, verdict_in, votes_in }
 import ./reading { read_ballots }
 import ./reading_helpers { Parting, lines_refused, one_by_one, problems, rejected_rows }
 
@@ -39,6 +41,22 @@ test "any row of numbers counts up to its break, or is rejected as marked" (
   if not rows.is_empty() { expect_to_count_up_to_break(text, rows) }
 }
 
+test "a spreadsheet's misnumbered rows count up to the break" with test_tabs {
+  rows = "Ann,Bob,Cat\n1,2,3\n1,2,2\n1,,3\n2,1,\n0,1,0\n3,1,2\n2,4,1\n1,1,2\n,2,3\n0,0,0"
+  tab = open_editor()
+  fill_form(tab, 1, "{rows}\n1,yes,2")
+  expect verdict_in(tab)
+    == ["Line 12: Number the choices 1, 2, 3 and so on, and leave the rest blank or 0."]
+  tab.type("Ballots", "{rows}\n,,")
+  expect verdict_in(tab)
+    == ["7 valid papers (3 cut short) and 3 rejected for 3 candidates: Ann, Bob, Cat."]
+  tab.click("Start the count")
+  expect tab.texts(css(".legend")) == ["Quota 4"] and votes_in(tab) == "3.000 3.000 1.000 0.000"
+  tab.click("Finish round")
+  expect votes_in(tab) == "4.000 3.000 0.000 0.000"
+  expect tab.texts(css("#result")) == ["Ann is elected."]
+}
+
 test "any ranking counts up to its first tie, or is rejected as marked" (
   papers: List<Doubtful>,
   parting: Parting,
@@ -63,6 +81,22 @@ test "any ranking counts up to its first tie, or is rejected as marked" (
   }
 
   expect_to_count_up_to_break(text, rows)
+}
+
+test "rankings count up to a tie, and a count needs a valid paper" with test_tabs {
+  tab = open_editor()
+  fill_form(tab, 1, "Ann = Bob")
+  expect verdict_in(tab)
+    == ["There are 0 valid papers (0 cut short) and 1 rejected. A count needs a valid paper."]
+  expect tab.is_disabled("Start the count")
+  tab.type("Ballots", "3 x Ann > Bob = Cat\n4 x Bob\n2 x Cat\n5 x Ann = Cat > Bob")
+  expect verdict_in(tab)
+    == ["9 valid papers (3 cut short) and 5 rejected for 3 candidates: Ann, Bob, Cat."]
+  tab.click("Start the count")
+  tab.click("Go to the end of round 3")
+  expect tab.texts(css("#sheet th"))[2..] == ["2. Cat out", "3. Ann out"]
+  expect tab.texts(css(".legend")) == ["Quota 5"] and votes_in(tab) == "0.000 4.000 0.000 5.000"
+  expect tab.texts(css("#result")) == ["Bob is elected."]
 }
 
 test "the names after a break or on a rejected paper are read as usual" {

@@ -1,3 +1,5 @@
+import test_tabs { css }
+import ./page_helpers { fill_form, open_editor, verdict_in, votes_in }
 import ./reading { read_ballots }
 import ./reading_helpers { lines_refused, problems, summary }
 
@@ -12,6 +14,14 @@ test "a ranking can be written in several ways" {
     `12,"Ann","Bob"`,
   )
   expect summary(line) == ["12 Ann>Bob"]
+}
+
+test "the comma after a number of papers doesn't part names" with test_tabs {
+  tab = open_editor()
+  fill_form(tab, 1, "12, Ann > Bob\nBob, Ann")
+  expect verdict_in(tab) == ["13 papers for 2 candidates: Ann, Bob."]
+  tab.click("Start the count")
+  expect votes_in(tab) == "12.000 1.000 0.000"
 }
 
 test "an x can be a name or begin one" {

@@ -1,7 +1,9 @@
 // Which names are one candidate's.
+import test_tabs { css }
 import ./advice { marks_of }
 import ./contest { Contest }
 import ./helpers { Drawn }
+import ./page_helpers { fill_form, open_editor, verdict_in, votes_in }
 import ./reading { read_ballots }
 import ./reading_helpers { expect_to_read_as, summary }
 
@@ -97,6 +99,15 @@ test "a Turkish name in capitals, a curled apostrophe or a joiner doesn't make a
   (shown, other) = each((first, second), (second, first))
   list = each("", "Candidates: {shown}, Bob\n")
   expect summary("{list}3 x {shown}\n3 x {other}\n4 x Bob") == ["6 {shown}", "4 Bob"]
+}
+
+test "YILMAZ and Yılmaz are one candidate, who wins" with test_tabs {
+  tab = open_editor()
+  fill_form(tab, 1, "3 x YILMAZ\n3 x Yılmaz\n4 x Bob")
+  expect verdict_in(tab) == ["10 papers for 2 candidates: YILMAZ, Bob."]
+  tab.click("Start the count")
+  expect votes_in(tab) == "6.000 4.000 0.000"
+  expect tab.texts(css("#result")) == ["YILMAZ is elected."]
 }
 
 test "names that look the same on the page are one candidate" {

@@ -1,7 +1,7 @@
 // The form under real keys, beside a model of a plain field.
 import random
 import test_tabs { css, open_tab }
-import ./page_helpers { press_each }
+import ./page_helpers { fill_form, open_editor, press_each, votes_in }
 
 with test_tabs
 
@@ -57,6 +57,30 @@ test "wherever the caret or the selection is, a key changes only what's typed" {
       expect tab.is_focused("Ballots") == not key.ends_with("tab")
     }
   }
+}
+
+test "Enter between two pastes leaves the next paper's marks under their own candidates" {
+  rows = "Ann\tBob\tCat\n1\t2\t\n1\t2\t\n\t1\t2\n\t1\t2"
+  tab = open_editor()
+  fill_form(tab, 1, rows)
+  tab.press_in("Ballots", "enter")
+  tab.paste("Ballots", "1\t2\t")
+  expect tab.value("Ballots") == "{rows}\n1\t2\t"
+  tab.click("Start the count")
+  expect votes_in(tab) == "3.000 2.000 0.000 0.000"
+  expect tab.texts(css("#result")) == ["Ann is elected."]
+}
+
+test "Tab and Shift+Tab leave the ballots as they were pasted" {
+  rows = "Ann\tBob\n1\t2\n1\t2\n2\t1\n2\t1\n\t1"
+  (key, next) = each(("shift+tab", "Seats"), ("tab", "Cancel"))
+  tab = open_editor()
+  fill_form(tab, 1, rows)
+  if each(false, true) { tab.press("ctrl+a") }
+  tab.press(key)
+  expect tab.value("Ballots") == rows and tab.is_focused(next)
+  tab.click("Start the count")
+  expect votes_in(tab) == "2.000 3.000 0.000" and tab.texts(css("#result")) == ["Bob is elected."]
 }
 
 test "Tab and Shift+Tab go through all of the form, and change nothing in it" {

@@ -5,7 +5,8 @@ import ./count { Count }
 import ./earlier_saves
 import ./helpers { City, Ward, contest_of, mill_ward }
 import ./page_helpers {
-  start_ballots, start_count, start_offer, store_ballots, store_count, table_with, votes_in,
+  fill_form, open_editor, start_ballots, start_count, start_offer, store_ballots, store_count,
+  table_with, votes_in,
 }
 import ./trials { trials }
 
@@ -55,6 +56,13 @@ test "a smaller challenge has fewer places to look" {
   tab = open_tab("/")
   tab.type("Challenging up to", "1 paper")
   expect tab.texts(css(".close-round h3")) == ["End of round 3"]
+}
+
+test "a landslide has nowhere to look" {
+  tab = open_editor()
+  fill_form(tab, 1, "90 x Ann\n20 x Bob")
+  tab.click("Start the count")
+  expect tab.count(css(".close-round")) == 0 and tab.is_visible(css(".all-clear"))
 }
 
 test "a scrutineer is told what's at stake for their own candidate" {

@@ -6,6 +6,7 @@ import ./count_sheet { CountSheet }
 import ./counting_table { CountingTable }
 import ./editor { Editor }
 import ./inspector { Inspector }
+import ./interests
 import ./rules { Rules }
 import ./ruling_list { RulingList }
 import ./session
@@ -67,7 +68,7 @@ const far_right = 1_000_000
 
 view Sheet() {
   task show_latest_round {
-    restart on session.count.rounds, session.precision
+    restart on session.count.rounds, interests.precision
 
     await next_draw()
     loop {
@@ -84,8 +85,8 @@ view Sheet() {
         <input
           type="checkbox"
           role="switch"
-          checked={session.precision == :whole}
-          on.change={session.show_whole_votes(checked)}
+          checked={interests.precision == :whole}
+          on.change={interests.show_whole_votes(checked)}
         />
         "Whole votes"
       </label>
@@ -94,7 +95,7 @@ view Sheet() {
       id="sheet-rounds"
       count={session.count}
       names={session.names}
-      precision={session.precision}
+      precision={interests.precision}
       label="Count sheet"
     />
   </section>

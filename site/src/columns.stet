@@ -5,6 +5,7 @@ import ./commentary { papers_in_words }
 import ./hand
 import ./hues { hue_of }
 import ./inspector { inspect }
+import ./interests
 import ./lettering { widest_word }
 import ./papers { Column, Standing }
 import ./piles { Pile, piles_in }
@@ -60,7 +61,7 @@ view PaperColumn(column: Column) {
     class.neutral={@owner is none}
     class.out={@standing == :eliminated}
     class.source={@is_source}
-    class.watched={@owner is not none and @owner == session.watched}
+    class.watched={@owner is not none and @owner == interests.watched}
     class.aimed={hand.aimed == column}
     class.refused={hand.remark?.refused_at == column}
     style.--hue={hue_of(@owner)}
@@ -73,7 +74,7 @@ view PaperColumn(column: Column) {
     </header>
     <Stack column={column} kept={@standing?.kept() else 0}/>
     if @tally is some(tally) {
-      <p class="votes">{session.precision.write(session.precision.round(tally.votes))}</p>
+      <p class="votes">{interests.precision.write(interests.precision.round(tally.votes))}</p>
     } else {
       <p class="no-votes" aria-hidden="true">"–"</p>
     }

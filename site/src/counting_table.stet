@@ -3,6 +3,7 @@ import ./columns { Columns }
 import ./commands { Controls }
 import ./commentary { heading }
 import ./flight { FlyingParcel }
+import ./interests
 import ./round_track { RoundTrack }
 import ./session
 import ./tray { Tray }
@@ -23,7 +24,7 @@ pub view CountingTable() {
 }
 
 view Ledger() {
-  (totals, precision) = (session.totals, session.precision)
+  (totals, precision) = (session.totals, interests.precision)
   shortfall = totals.shortfall(precision)
 
   <footer>

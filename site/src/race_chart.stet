@@ -1,6 +1,7 @@
 // A chart of the count so far. The count sheet has the same figures as text.
 import unicode
 import ./hues { hue_of }
+import ./interests
 import ./lettering { ems_of }
 import ./race { Run, runs_of, spread }
 import ./search
@@ -45,7 +46,7 @@ pub view RaceChart() {
       x = x_of(lookout.round)
       <line
         class="round"
-        class.close={lookout.is_close(session.few)}
+        class.close={lookout.is_close(interests.few)}
         x1={x}
         x2={x}
         y1={top}

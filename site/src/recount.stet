@@ -4,6 +4,7 @@ import ./advice { change_in_words, comparison, demand, objection_in_words }
 import ./challenges { challenge_from, recount_with }
 import ./commentary { are_elected }
 import ./count_sheet { CountSheet }
+import ./interests
 import ./rulings { Objection, Ruling }
 import ./session
 import ./votes { brief }
@@ -34,7 +35,7 @@ pub view Recount(papers: Ruling, on.close) {
     <CountSheet
       count={@recount}
       names={session.names}
-      precision={session.precision}
+      precision={interests.precision}
       label="Recount sheet"
     />
     if @objection is some(objection) {

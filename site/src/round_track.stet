@@ -1,6 +1,7 @@
 // A button for the end of each round, with a flag on those that are close.
 import ./challenges { Lookout }
 import ./hand
+import ./interests
 import ./search
 import ./session
 
@@ -14,7 +15,7 @@ view RoundButton(lookout: Lookout) {
   round = lookout.round
   done = session.count.rounds.size
   current = if session.count.is_carrying() { done + 1 } else { done }
-  is_close = lookout.is_close(session.few)
+  is_close = lookout.is_close(interests.few)
 
   <button
     class.done={round <= done}

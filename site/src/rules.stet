@@ -1,5 +1,6 @@
 // The rules of the count, as the page prints them. plain.tests follows these words in its plain
 // count.
+import ./interests
 import ./session
 import ./votes { brief }
 
@@ -35,7 +36,7 @@ pub view Rules() {
       <Rule title="Rounding">
         "A paper's value is rounded down to three decimal places. What that loses is shown, so each round"
         " adds up to the number of valid papers."
-        if session.precision == :whole {
+        if interests.precision == :whole {
           " Totals are shown to the nearest whole vote, but the count goes by the exact ones. If whole"
           " votes don't add up, the difference is shown as whole-vote rounding."
         }

@@ -1,6 +1,7 @@
 // Runs the search for challenges. A large contest needs thousands of recounts, so it goes in slices
 // and the table can be used meanwhile.
 import ./challenges { Challenge, shortlist, try_challenge }
+import ./interests
 import ./session
 import ./trials { trials }
 
@@ -23,10 +24,10 @@ pub fn open_recount(take challenge: Challenge?) { @opened = challenge }
 
 // A task restarts before the page is drawn again, so nothing shows from an earlier search.
 task find_challenges {
-  restart on session.ruled, session.kind, session.few
+  restart on session.ruled, interests.kind, interests.few
 
   (@found, @opened) = ([], none)
-  proposed = trials(session.contest, session.ruled.free, session.kind, session.few)
+  proposed = trials(session.contest, session.ruled.free, interests.kind, interests.few)
   rankings = session.contest.ballots.size + session.contest.rejected.size
   slice = max(looks_in_a_slice / (rankings * session.names.size), 1)
   for at, papers in proposed {

@@ -1,22 +1,18 @@
 // The contest that's on the table, its rulings, and how far its count has got. It's saved in the
 // browser.
-import json { Json }
 import storage
 import extra/undo
 import ./board { Parcel }
-import ./contest { Candidate, Contest }
+import ./contest { Contest }
 import ./count { Count }
 import ./entry { Entry, harbour }
 import ./kept { Kept }
-import ./kinds { Kind }
 import ./papers { Column }
 import ./piles { tallest_column }
 import ./progress { Progress, after_call, after_round }
 import ./round { Step }
 import ./rulings { Objection, Ruled, Ruling, objection_to, withdrawn }
 import ./totals { Totals }
-import ./trials { Few }
-import ./votes { Precision }
 
 // The part of the session that Undo covers.
 data Work {
@@ -25,16 +21,6 @@ data Work {
   rulings: List<Ruling> = [],
   stand_in_rulings: List<Ruling> = [],
 }
-
-// A candidate is watched by name, so that they still are after the ballots are edited.
-data Interests {
-  few: Few = 3,
-  watched: Text? = none,
-  kind: Kind = :ruling_out,
-  shows_whole_votes: Bool = false,
-}
-
-Interests is Json
 
 // A first visit opens with parcels ready to carry.
 const first_visit = Kept(harbour, Progress { carried: some([]) })
@@ -45,7 +31,6 @@ var history = undo.History<Work>.new(max_steps: 200)
 pub var revision = 0
 
 live kept = storage.slot("count", first_visit, on.outside_change: adopt_other_tab())
-live interests = storage.slot("interests", Interests {})
 
 live work = Work {
   entry: @kept.value.entry,
@@ -72,18 +57,6 @@ pub live count = @work.progress.resume(@between_rounds)
 
 pub live totals = Totals(@count.board)
 pub live tallest = tallest_column(@complete)
-
-pub live few = @interests.value.few
-pub live kind = @interests.value.kind
-
-pub live precision = if @interests.value.shows_whole_votes {
-  Precision.whole
-} else {
-  Precision.exact
-}
-
-pub live watched =
-  @names.find_where(name => name == @interests.value.watched).map(at => Candidate(at))
 
 pub live can_undo = @history.can_undo()
 pub live can_redo = @history.can_redo()
@@ -163,17 +136,4 @@ pub fn step_back() {
 pub fn step_forward() {
   var restored = copy @work
   if @history.redo(edit restored) { show(restored) }
-}
-
-pub fn set_few(few: Few) { @interests.set(Interests { ..@interests.value, few }) }
-
-pub fn set_kind(kind: Kind) { @interests.set(Interests { ..@interests.value, kind }) }
-
-pub fn show_whole_votes(is_on: Bool) {
-  @interests.set(Interests { ..@interests.value, shows_whole_votes: is_on })
-}
-
-// A number that's no candidate's stands for nobody in particular.
-pub fn watch(candidate: Int) {
-  @interests.set(Interests { ..@interests.value, watched: @names.get(candidate) })
 }

@@ -4,6 +4,7 @@ import ./advice { change_in_words, consequence, demand, margin_in_words, stake_o
 import ./challenges { Challenge, Lookout }
 import ./commentary { papers_in_words }
 import ./hand
+import ./interests
 import ./kinds { Kind }
 import ./recount { Recount }
 import ./search
@@ -11,7 +12,7 @@ import ./session
 import ./trials { Few, all_tried_up_to, different_rankings, max_few }
 
 pub view WatchList() {
-  live close = search.lookouts.filter(lookout => lookout.is_close(session.few))
+  live close = search.lookouts.filter(lookout => lookout.is_close(interests.few))
   live tries_each = different_rankings(session.ruled.free) <= all_tried_up_to
 
   <aside class="watch-list" aria-labelledby="watch-title">
@@ -24,7 +25,7 @@ pub view WatchList() {
       </label>
     } else if @close.is_empty() {
       <p class="all-clear">
-        "Every margin is wider than {session.few.with_noun("vote", "votes")}, and no challenge that was"
+        "Every margin is wider than {interests.few.with_noun("vote", "votes")}, and no challenge that was"
         " tried changed the order of elimination or the winners."
       </p>
     }
@@ -59,7 +60,7 @@ view Settings() {
   <div class="settings">
     <label>
       "I'm watching for"
-      <select value={session.watched else -1} on.change={session.watch(value)}>
+      <select value={interests.watched else -1} on.change={interests.watch(value)}>
         <option value="-1">"Everyone"</option>
         for candidate, name in session.names key candidate {
           <option value="{candidate}">{name}</option>
@@ -69,15 +70,15 @@ view Settings() {
     <label>
       "Challenging up to"
       <select
-        value={Int(session.few)}
-        on.change={if Few.of(value) is some(few) { session.set_few(few) }}
+        value={Int(interests.few)}
+        on.change={if Few.of(value) is some(few) { interests.set_few(few) }}
       >
         for few in 1..=max_few { <option value="{few}">{papers_in_words(few)}</option> }
       </select>
     </label>
     <label class="kind">
       "Kind of challenge"
-      <select value={session.kind} on.change={session.set_kind(value)}>
+      <select value={interests.kind} on.change={interests.set_kind(value)}>
         for kind in Kind.all { <option value={kind.name}>{label_of(kind)}</option> }
       </select>
     </label>
@@ -115,7 +116,7 @@ view CloseRound(lookout: Lookout) {
 }
 
 view Suggestion(challenge: Challenge) {
-  which = if session.kind == :ruling_out {
+  which = if interests.kind == :ruling_out {
     "without {papers_in_words(challenge.size())}"
   } else {
     "with {demand(challenge.papers)}"
@@ -131,7 +132,7 @@ view Suggestion(challenge: Challenge) {
         <li>{change_in_words(change, session.names)}</li>
       }
     </ul>
-    if session.watched is some(watched) and stake_of(watched, challenge) is some(stake) {
+    if interests.watched is some(watched) and stake_of(watched, challenge) is some(stake) {
       <p class="stake" class.success={stake.is_welcome} class.danger={not stake.is_welcome}>
         <Icon name={icons.eye}/> "{session.names[watched]} {stake.words}."
       </p>

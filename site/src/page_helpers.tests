@@ -6,6 +6,7 @@ import ./entry { Entry }
 import ./kept { Kept }
 import ./progress { Progress }
 import ./rulings { Ruling }
+import ./work { Work }
 
 // The total at the foot of each column, from left to right.
 pub fn votes_in(tab: BrowserTab) -> Text { tab.texts(css(".column .votes")).join(" ") }
@@ -37,8 +38,7 @@ pub fn store_ballots(
   is_heard: Bool = true,
 ) {
   entry = Entry { title: "Mine", seats, ballots }
-  var saved = Kept(entry, Progress {})
-  saved.show(entry, Progress {}, upheld)
+  saved = Kept(Work { entry, progress: Progress {}, rulings: upheld })
   tab.store(:local, "count", json.encode(saved), is_heard: is_heard)
 }
 

@@ -13,17 +13,10 @@ import ./progress { Progress, after_call, after_round }
 import ./round { Step }
 import ./rulings { Objection, Ruled, Ruling, objection_to, withdrawn }
 import ./totals { Totals }
-
-// The part of the session that Undo covers.
-data Work {
-  entry: Entry,
-  progress: Progress,
-  rulings: List<Ruling> = [],
-  stand_in_rulings: List<Ruling> = [],
-}
+import ./work { Work }
 
 // A first visit opens with parcels ready to carry.
-const first_visit = Kept(harbour, Progress { carried: some([]) })
+const first_visit = Kept(Work { entry: harbour, progress: Progress { carried: some([]) } })
 
 var history = undo.History<Work>.new(max_steps: 200)
 
@@ -31,19 +24,13 @@ var history = undo.History<Work>.new(max_steps: 200)
 pub var revision = 0
 
 live kept = storage.slot("count", first_visit, on.outside_change: adopt_other_tab())
-
-live work = Work {
-  entry: @kept.value.entry,
-  progress: @kept.value.progress,
-  rulings: @kept.value.rulings,
-  stand_in_rulings: @kept.value.stand_in_rulings,
-}
+live work = @kept.value.work()
 
 pub live last_own = @kept.value.last_own()
 pub live saved_entry = @work.entry
 pub live (entry, as_cast) = countable(@saved_entry)
 pub live has_stand_in = @entry != @saved_entry
-pub live saved_rulings = if @has_stand_in { @work.stand_in_rulings } else { @work.rulings }
+pub live saved_rulings = @work.rulings_on_table(@has_stand_in)
 pub live ruled = under(@as_cast, @saved_rulings)
 pub live contest = @ruled.contest
 pub live names = @contest.names
@@ -81,7 +68,7 @@ fn save(work: Work) {
 }
 
 fn show(work: Work) {
-  @kept.change(it => it.show(work.entry, work.progress, work.rulings, work.stand_in_rulings))
+  @kept.change(it => it.show(work))
   @revision += 1
 }
 
@@ -115,7 +102,7 @@ fn restart_under(upheld: List<Ruling>) -> Objection? {
   objection = objection_to(@as_cast, upheld)
   if objection is none {
     var restarted = Work { ..@work, progress: Progress {} }
-    if @has_stand_in { restarted.stand_in_rulings = upheld } else { restarted.rulings = upheld }
+    restarted.rulings_on_table(@has_stand_in) = upheld
     save(restarted)
   }
 

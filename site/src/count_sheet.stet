@@ -3,7 +3,7 @@ import icons { Icon }
 import extra/data_table
 import ./count { Count }
 import ./hues { hue_of }
-import ./sheet { Figure, Line, caption, lines_of, signed }
+import ./sheet { Figure, Row, caption, rows_of, signed }
 import ./votes { Precision, exact }
 
 // The longest sheet fits on one page of this size.
@@ -19,35 +19,31 @@ pub view CountSheet(count: Count, names: List<Text>, precision: Precision, label
       has_data: false,
     ),
   )
-  live table = data_table.table(
-    lines_of(count, names, precision),
-    line => "{line.place}",
-    @columns,
-    whole_sheet,
-  )
+  live table =
+    data_table.table(rows_of(count, names, precision), row => "{row.place}", @columns, whole_sheet)
 
   <div class="count-sheet">
     <data_table.Table table={@table} label={label} cards={false} class="pin-first" ...>
-      view cell(line, field) {
+      view cell(row, field) {
         if field.to_int() is some(at) {
-          if line.figures.get(at) is some(figure) {
+          if row.figures.get(at) is some(figure) {
             <Amount figure={figure} precision={precision}/>
           }
         } else {
-          <Label line={line}/>
+          <Label row={row}/>
         }
       }
     </data_table.Table>
   </div>
 }
 
-view Label(line: Line) {
+view Label(row: Row) {
   <span
     class="line-label tinted"
-    class.candidate={line.candidate is not none}
-    style.--hue={hue_of(line.candidate)}
+    class.candidate={row.candidate is not none}
+    style.--hue={hue_of(row.candidate)}
   >
-    {line.label}
+    {row.label}
   </span>
 }
 

@@ -1,4 +1,4 @@
-// The count sheet's figures: a line for each column, then the loss to rounding, then their total.
+// The count sheet's figures: a row for each column, then the loss to rounding, then their total.
 import fields
 import ./contest { Candidate }
 import ./count { Count }
@@ -10,10 +10,14 @@ pub type Mark = elected | last
 // `change` is from the round before. Only a loss that has been rounded is given `exactly` too.
 pub data Figure { votes: Int, change: Int, exactly: Thousandths?, mark: Mark? }
 
-pub data Line { place: Int, label: Text, candidate: Candidate?, figures: List<Figure> }
-pub Line is fields.Fields
+// What a row's figures are of. The shortfall is what whole votes need in order to add up.
+type Subject = candidate(Candidate) | exhausted | lost | shortfall | total
 
-// What belongs on this line for a round. The total is one vote for each paper that was cast.
+pub data Row { place: Int, label: Text, candidate: Candidate?, figures: List<Figure> }
+pub Row is fields.Fields
+
+// What belongs in a round, this far down the sheet. It goes by place and not by Subject, so that it
+// checks their order too.
 spec fn amount_on(place: Int, totals: Totals, precision: Precision, has_shortfall: Bool) -> Int {
   candidates = totals.candidates
   if 0 <= place < candidates.size { return precision.round(candidates[place].votes) }
@@ -23,13 +27,13 @@ spec fn amount_on(place: Int, totals: Totals, precision: Precision, has_shortfal
   totals.cast * one_vote
 }
 
-pub fn lines_of(count: Count, names: [Text], precision: Precision) -> List<Line> {
+pub fn rows_of(count: Count, names: [Text], precision: Precision) -> List<Row> {
   require names.size == count.board.standings.size
 
-  // Whole votes don't always add up, and the sheet then has a line for the difference.
+  // Whole votes don't always add up, and the sheet then has a row for the difference.
   spec is_short = any round in count.rounds { shortfall_in(round.totals, precision) != 0 }
   claim if precision == :exact { result.size == names.size + 3 }
-  claim result.map(line => line.label)
+  claim result.map(row => row.label)
     == names
       + if is_short {
         ["Exhausted", "Lost to rounding", "Whole-vote rounding", "Total"]
@@ -37,10 +41,10 @@ pub fn lines_of(count: Count, names: [Text], precision: Precision) -> List<Line>
         ["Exhausted", "Lost to rounding", "Total"]
       }
 
-  claim every place, line in result {
-    line.figures.size == count.rounds.size and every at, figure in line.figures {
+  claim every place, row in result {
+    row.figures.size == count.rounds.size and every at, figure in row.figures {
       figure.votes == amount_on(place, count.rounds[at].totals, precision, is_short)
-        and figure.change == if at == 0 { 0 } else { figure.votes - line.figures[at - 1].votes }
+        and figure.change == if at == 0 { 0 } else { figure.votes - row.figures[at - 1].votes }
     }
   }
 
@@ -51,55 +55,101 @@ pub fn lines_of(count: Count, names: [Text], precision: Precision) -> List<Line>
       and (figure.exactly is none) == (precision == :exact or lost % one_vote == 0)
   }
 
-  // Someone who adds up a round as it's shown gets its last line, and a vote for each paper.
+  // Someone who adds up a round as it's shown gets its last row, and a vote for each paper.
   claim every at in 0..count.rounds.size {
     total = result[result.size - 1].figures[at].votes
     total == count.board.cast * one_vote
-      and total == result[..result.size - 1].sum(line => line.figures[at].votes)
+      and total == result[..result.size - 1].sum(row => row.figures[at].votes)
   }
 
-  has_shortfall = count.rounds.any(round => round.totals.shortfall(precision) != 0)
-  var labels = names + ["Exhausted", "Lost to rounding"]
-  if has_shortfall { labels.push("Whole-vote rounding") }
-  labels.push("Total")
-  amounts = count.rounds.map(round => amounts_in(round.totals, precision, has_shortfall))
-  List.filled_by(labels.size, place => Line {
+  subjects = subjects_in(count, precision)
+  rows = List.filled_by(subjects.size, place => Row {
     place,
-    label: labels[place],
-    candidate: if place < names.size { Candidate(place) } else { none },
-    figures: List.filled_by(amounts.size, at => Figure {
-      votes: amounts[at][place],
-      change: if at == 0 { 0 } else { amounts[at][place] - amounts[at - 1][place] },
-      exactly: if place == names.size + 1 {
-        precision.exactly(count.rounds[at].totals.lost)
-      } else {
-        none
-      },
-      mark: mark_for(place, count, at),
-    }),
+    label: subjects[place].label(names),
+    candidate: if subjects[place] is :candidate(candidate) { candidate } else { none },
+    figures: subjects[place].figures(count, precision),
+  })
+
+  prove every at in 0..count.rounds.size {
+    rows[..rows.size - 1].sum(row => row.figures[at].votes) == count.board.cast * one_vote
+  } by {
+    round_adds_up(rows, at, count.rounds[at].totals, precision, is_short)
+  }
+
+  rows
+}
+
+proof fn round_adds_up(
+  rows: [Row],
+  at: Int,
+  totals: Totals,
+  precision: Precision,
+  has_shortfall: Bool,
+) {
+  require has_shortfall or shortfall_in(totals, precision) == 0
+  require rows.size == totals.candidates.size + if has_shortfall { 4 } else { 3 }
+  require every place, row in rows {
+    0 <= at < row.figures.size
+      and row.figures[at].votes == amount_on(place, totals, precision, has_shortfall)
+  }
+
+  claim rows[..rows.size - 1].sum(row => row.figures[at].votes) == totals.cast * one_vote
+
+  prove rows[..totals.candidates.size].map(row => row.figures[at].votes)
+    == totals.candidates.map(tally => precision.round(tally.votes))
+  prove rows[..rows.size - 1]
+    == rows[..totals.candidates.size] + rows[totals.candidates.size..rows.size - 1]
+}
+
+// The sheet's rows, from top to bottom.
+fn subjects_in(count: Count, precision: Precision) -> List<Subject> {
+  candidates = List.filled_by(count.board.standings.size, it => Subject.candidate(it))
+  if count.rounds.any(round => round.totals.shortfall(precision) != 0) {
+    candidates + [:exhausted, :lost, :shortfall, :total]
+  } else {
+    candidates + [:exhausted, :lost, :total]
+  }
+}
+
+fn Subject.label(self, names: [Text]) -> Text {
+  match self {
+    :candidate(candidate) => names[candidate]
+    :exhausted => "Exhausted"
+    :lost => "Lost to rounding"
+    :shortfall => "Whole-vote rounding"
+    :total => "Total"
+  }
+}
+
+fn Subject.amount(self, totals: Totals, precision: Precision) -> Int {
+  match self {
+    :candidate(candidate) => precision.round(totals.votes(candidate))
+    :exhausted => precision.round(totals.exhausted.votes)
+    :lost => precision.round(totals.lost)
+    :shortfall => totals.shortfall(precision)
+    :total => totals.cast * one_vote
+  }
+}
+
+fn Subject.exactly(self, totals: Totals, precision: Precision) -> Thousandths? {
+  if self == :lost { precision.exactly(totals.lost) } else { none }
+}
+
+fn Subject.figures(self, count: Count, precision: Precision) -> List<Figure> {
+  amounts = count.rounds.map(round => @amount(round.totals, precision))
+  List.filled_by(amounts.size, at => Figure {
+    votes: amounts[at],
+    change: if at == 0 { 0 } else { amounts[at] - amounts[at - 1] },
+    exactly: @exactly(count.rounds[at].totals, precision),
+    mark: if self is :candidate(candidate) { mark_for(candidate, count, at) } else { none },
   })
 }
 
-fn amounts_in(totals: Totals, precision: Precision, has_shortfall: Bool) -> List<Int> {
-  proved require has_shortfall or shortfall_in(totals, precision) == 0
-  claim result.size == totals.candidates.size + if has_shortfall { 4 } else { 3 }
-  claim every place, amount in result {
-    amount == amount_on(place, totals, precision, has_shortfall)
-  }
-
-  claim result[..result.size - 1].sum() == totals.cast * one_vote
-
-  var parts = totals.candidates.map(tally => precision.round(tally.votes))
-    + [precision.round(totals.exhausted.votes), precision.round(totals.lost)]
-  if has_shortfall { parts.push(totals.shortfall(precision)) }
-  parts + [parts.sum()]
-}
-
 // The sheet doesn't give away an elimination before its round has been counted.
-fn mark_for(place: Size, count: Count, at: Size) -> Mark? {
+fn mark_for(candidate: Candidate, count: Count, at: Size) -> Mark? {
   round = count.rounds[at]
-  if round.elected.has(place) { return :elected }
-  if round.next == :eliminate(place) and at + 1 < count.rounds.size { return :last }
+  if round.elected.has(candidate) { return :elected }
+  if round.next == :eliminate(candidate) and at + 1 < count.rounds.size { return :last }
   none
 }
 

@@ -26,26 +26,6 @@ h1 span { color: var(--primary-text); font-style: italic; font-weight: 400 }
 
 .beside { display: grid; gap: 1.25rem; outline: none }
 
-#sheet {
-  --background: var(--card);
-  margin-top: 0.5rem;
-  padding: 0.85rem 1.1rem;
-  border: 1px solid var(--border);
-  border-radius: 0.75rem;
-  background: var(--card);
-}
-
-#sheet header {
-  display: flex;
-  flex-wrap: wrap;
-  justify-content: space-between;
-  align-items: center;
-  gap: 0.4rem 1rem;
-  margin-bottom: 0.6rem;
-}
-
-#sheet h2 { margin: 0; font: 700 1.3rem / 1.2 var(--font-heading) }
-
 @media (width >= 70rem) {
   main { grid-template-columns: minmax(0, 1fr) clamp(18rem, 24vw, 23rem) }
   .masthead, main > :global(#rules) { grid-column: 1 / -1 }

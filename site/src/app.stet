@@ -2,11 +2,10 @@
 import icons { Icon }
 import widgets/tooltips
 import ./commands
-import ./count_sheet { CountSheet }
+import ./count_sheet { SheetPanel }
 import ./counting_table { CountingTable }
 import ./editor { Editor }
 import ./inspector { Inspector }
-import ./interests
 import ./rules { Rules }
 import ./ruling_list { RulingList }
 import ./session
@@ -21,7 +20,7 @@ view Page() {
       if not session.ruled.rulings.is_empty() { <RulingList/> }
       <WatchList/>
     </div>
-    <Sheet/>
+    <SheetPanel/>
     <Rules/>
     <Editor/>
     <Inspector/>
@@ -61,42 +60,4 @@ view Masthead() {
       </p>
     }
   </header>
-}
-
-// It's further than any sheet can scroll.
-const far_right = 1_000_000
-
-view Sheet() {
-  task show_latest_round {
-    restart on session.count.rounds, interests.precision
-
-    await next_draw()
-    loop {
-      Window.scroll("sheet-rounds", far_right, 0)
-      width = Window.size().0
-      while Window.size().0 == width { await Window.wait_for(["resize"]) }
-    }
-  }
-
-  <section id="sheet" aria-labelledby="sheet-title">
-    <header>
-      <h2 id="sheet-title">"Count sheet"</h2>
-      <label>
-        <input
-          type="checkbox"
-          role="switch"
-          checked={interests.precision == :whole}
-          on.change={interests.show_whole_votes(checked)}
-        />
-        "Whole votes"
-      </label>
-    </header>
-    <CountSheet
-      id="sheet-rounds"
-      count={session.count}
-      names={session.names}
-      precision={interests.precision}
-      label="Count sheet"
-    />
-  </section>
 }

@@ -1,3 +1,23 @@
+#sheet {
+  --background: var(--card);
+  margin-top: 0.5rem;
+  padding: 0.85rem 1.1rem;
+  border: 1px solid var(--border);
+  border-radius: 0.75rem;
+  background: var(--card);
+}
+
+#sheet header {
+  display: flex;
+  flex-wrap: wrap;
+  justify-content: space-between;
+  align-items: center;
+  gap: 0.4rem 1rem;
+  margin-bottom: 0.6rem;
+}
+
+#sheet h2 { margin: 0; font: 700 1.3rem / 1.2 var(--font-heading) }
+
 .count-sheet { container-type: inline-size; min-width: 0; font-variant-numeric: tabular-nums }
 .count-sheet :global(td) { height: 2.5rem; padding-block: 0.15rem }
 .count-sheet :global(tbody tr:last-child) { --row-background: var(--muted); font-weight: 700 }

@@ -3,11 +3,52 @@ import icons { Icon }
 import extra/data_table
 import ./count { Count }
 import ./hues { hue_of }
+import ./interests
+import ./session
 import ./sheet { Figure, Row, caption, rows_of, signed }
 import ./votes { Precision, exact }
 
 // The longest sheet fits on one page of this size.
 const whole_sheet = data_table.Query { page_size: 50 }
+
+// It's further than any sheet can scroll.
+const far_right = 1_000_000
+
+// The sheet of the count that's on the table, which keeps its latest round in view.
+pub view SheetPanel() {
+  task show_latest_round {
+    restart on session.count.rounds, interests.precision
+
+    await next_draw()
+    loop {
+      Window.scroll("sheet-rounds", far_right, 0)
+      width = Window.size().0
+      while Window.size().0 == width { await Window.wait_for(["resize"]) }
+    }
+  }
+
+  <section id="sheet" aria-labelledby="sheet-title">
+    <header>
+      <h2 id="sheet-title">"Count sheet"</h2>
+      <label>
+        <input
+          type="checkbox"
+          role="switch"
+          checked={interests.precision == :whole}
+          on.change={interests.show_whole_votes(checked)}
+        />
+        "Whole votes"
+      </label>
+    </header>
+    <CountSheet
+      id="sheet-rounds"
+      count={session.count}
+      names={session.names}
+      precision={interests.precision}
+      label="Count sheet"
+    />
+  </section>
+}
 
 pub view CountSheet(count: Count, names: List<Text>, precision: Precision, label: Str, ...div) {
   live columns = [data_table.column("label", "Round", sortable: false)] + List.filled_by(

@@ -4,6 +4,7 @@ import ./changes { Change, papers_in }
 import ./commentary { in_series, listed, papers_in_words }
 import ./contest { Candidate, Paper }
 import ./count { Count }
+import ./difference { Difference }
 import ./margins { Margin }
 import ./preferences { Preference }
 import ./rulings { Objection }
@@ -91,18 +92,17 @@ fn in_place_of(seated: [Candidate], unseated: [Candidate], names: [Text]) -> Tex
 }
 
 // It's none if the winners are the same.
-pub fn change_of_winners(before: [Candidate], after: [Candidate], names: [Text]) -> Text? {
-  seated = after.filter(it => not before.has(it))
-  if seated.is_empty() { return none }
-  in_place_of(seated, before.filter(it => not after.has(it)), names)
+pub fn change_of_winners(difference: Difference, names: [Text]) -> Text? {
+  if difference.seated.is_empty() { return none }
+  in_place_of(difference.seated, difference.unseated, names)
 }
 
-// Whether and how a recount changes the order of elimination and the seats. One that just stops
-// sooner or later has the same order.
+// Whether and how a recount changes the order of elimination and the seats.
 pub fn comparison(official: Count, recount: Count, names: [Text]) -> Text {
   (before, after) = (official.eliminated(), recount.eliminated())
-  winners = change_of_winners(official.winners(), recount.winners(), names)
-  if not (before.starts_with(after) or after.starts_with(before)) {
+  difference = Difference(official, recount)
+  winners = change_of_winners(difference, names)
+  if not difference.keeps_order {
     return "The order of elimination changes from {in_turn(before, names)} to {in_turn(after, names)}."
       + " {winners else "No seat changes"}."
   }

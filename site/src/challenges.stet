@@ -3,6 +3,7 @@
 import ./changes { Change, amended, made_into, papers_in, taken_from }
 import ./contest { Candidate, Contest, papers_marked }
 import ./count { Count }
+import ./difference { Difference }
 import ./margins { Margin, margin_of }
 import ./round { Round, Step }
 import ./trials { Few }
@@ -147,12 +148,8 @@ pub fn challenge_from(official: Count, recount: Count, papers: [Change]) -> Chal
   }
 
   if recount.board.cast == 0 { return none }
-  seated = recount.winners().filter(it => not official.winners().has(it))
-  unseated = official.winners().filter(it => not recount.winners().has(it))
-
-  // A count that just stops sooner or later has eliminated the same people in the same order.
-  (before, after) = (official.eliminated(), recount.eliminated())
-  if seated.is_empty() and (before.starts_with(after) or after.starts_with(before)) { return none }
+  Difference { seated, unseated, keeps_order } = Difference(official, recount)
+  if seated.is_empty() and keeps_order { return none }
 
   var round = 1
   while round < official.rounds.size

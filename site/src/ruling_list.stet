@@ -1,17 +1,18 @@
 // The challenges that a person has upheld, and what they've done to the result.
 import ./advice { change_in_words, change_of_winners, demand, objection_in_words }
 import ./count { Count }
+import ./difference { Difference }
 import ./rulings { Objection, Ruling }
 import ./session
 
 pub view RulingList() {
-  live winners_with_none = Count.complete(session.as_cast).winners()
-  live difference = change_of_winners(@winners_with_none, session.complete.winners(), session.names)
+  live with_none = Count.complete(session.as_cast)
+  live effect = change_of_winners(Difference(@with_none, session.complete), session.names)
 
   <section id="rulings" aria-labelledby="rulings-title">
     <h2 id="rulings-title">"Your rulings"</h2>
     <p id="rulings-effect">
-      "Compared with no rulings, {@difference else "the winners are the same"}."
+      "Compared with no rulings, {@effect else "the winners are the same"}."
     </p>
     <ol>
       for at, ruling in session.ruled.rulings key at { <RulingCard at={at} ruling={ruling}/> }

@@ -26,7 +26,7 @@ pub fn margin_in_words(margin: Margin, gap: Thousandths, names: [Text]) -> Text 
   }
 }
 
-pub fn marks_of(ranking: [Candidate], names: [Text]) -> Text {
+pub fn ranking_in_words(ranking: [Candidate], names: [Text]) -> Text {
   ranking.map(choice => names[choice]).join(" › ")
 }
 
@@ -52,7 +52,7 @@ pub fn as_marked(marks: [Preference], names: [Text]) -> Text {
 
 pub fn paper_in_words(paper: Paper, names: [Text]) -> Text {
   match paper {
-    :valid(ranking) => marks_of(ranking, names)
+    :valid(ranking) => ranking_in_words(ranking, names)
     :rejected(marks) => as_marked(marks, names)
   }
 }
@@ -60,18 +60,18 @@ pub fn paper_in_words(paper: Paper, names: [Text]) -> Text {
 pub fn change_in_words(change: Change, names: [Text]) -> Text {
   papers = "{change.papers.with_commas()} × {paper_in_words(change.from, names)}"
   :valid(ranking) = change.to else return papers
-  "{papers} {if change.from is :valid(_) { "read" } else { "admitted" }} as {marks_of(ranking, names)}"
+  "{papers} {if change.from is :valid(_) { "read" } else { "admitted" }} as {ranking_in_words(ranking, names)}"
 }
 
 // As in "2 papers ruled out". A challenge asks for one kind of change.
-pub fn demand(papers: [Change]) -> Text {
-  verb = match (papers.first()?.from, papers.first()?.to) {
+pub fn demand(changes: [Change]) -> Text {
+  verb = match (changes.first()?.from, changes.first()?.to) {
     (some(:rejected(_)), _) => "admitted"
     (_, some(:valid(_))) => "reread"
     else => "ruled out"
   }
 
-  "{papers_in_words(papers_in(papers))} {verb}"
+  "{papers_in_words(papers_in(changes))} {verb}"
 }
 
 pub fn objection_in_words(objection: Objection) -> Text {

@@ -81,7 +81,7 @@ pub view ChallengeForm(paper: Paper, on.back) {
       <button class="primary">"Show the recount"</button>
     </footer>
   </form>
-  if @asked is some(change) { <Recount papers={[change]} on.close={@asked = none}/> }
+  if @asked is some(change) { <Recount changes={[change]} on.close={@asked = none}/> }
 }
 
 fn starting_ranking(paper: Paper) -> List<Candidate> {

@@ -12,7 +12,7 @@ import ./votes { Thousandths, one_vote }
 // Papers whose challenge changes who is eliminated when, or who is elected. `round` is the first
 // round after which the recount takes another turn.
 pub data Challenge {
-  papers: List<Change>,
+  changes: List<Change>,
   round: Size,
   // What follows that round in the count, and what follows it in the recount.
   replaces: Step,
@@ -23,7 +23,7 @@ pub data Challenge {
 
 pub fn Challenge.changes_seat(self) -> Bool { not @seated.is_empty() }
 
-pub fn Challenge.size(self) -> Size { papers_in(@papers) }
+pub fn Challenge.size(self) -> Size { papers_in(@changes) }
 
 // One round as a scrutineer sees it. Its challenges are the smallest that was found, and then the
 // smallest that changes a seat if that's another one.
@@ -87,18 +87,18 @@ fn best_of(challenges: [Challenge]) -> List<Challenge> {
 
 // The whole count again. It has every paper that's valid after these changes, and the quota for
 // that many.
-pub fn recount_with(contest: Contest, papers: [Change]) -> Count {
+pub fn recount_with(contest: Contest, changes: [Change]) -> Count {
   claim result.is_over() and result.seats == contest.seats
   claim result.board.standings.size == contest.names.size
   claim result.quota == (result.board.cast / (contest.seats + 1) + 1) * one_vote
   claim every ranking: List<Candidate> {
     result.board.bundles.sum(bundle => if bundle.ranking == ranking { bundle.papers } else { 0 })
       == papers_marked(contest.ballots, ranking)
-        - taken_from(papers, :valid(ranking))
-        + made_into(papers, :valid(ranking))
+        - taken_from(changes, :valid(ranking))
+        + made_into(changes, :valid(ranking))
   }
 
-  Count.complete(amended(contest, papers))
+  Count.complete(amended(contest, changes))
 }
 
 // Two counts differ if their winners do, or if at some turn they eliminate different people.
@@ -125,24 +125,24 @@ spec fn changes_seats_as_said(challenge: Challenge, official: Count, recount: Co
   }
 }
 
-// It's none if challenging these papers wouldn't matter.
-pub fn try_challenge(contest: Contest, official: Count, papers: [Change]) -> Challenge? {
-  spec again = recount_with(contest, papers)
+// It's none if these changes wouldn't matter.
+pub fn try_challenge(contest: Contest, official: Count, changes: [Change]) -> Challenge? {
+  spec again = recount_with(contest, changes)
   claim (result is not none) == (again.board.cast > 0 and differ(official, again))
   claim if result is some(challenge) {
-    challenge.papers == papers
+    challenge.changes == changes
       and turns_at(challenge, official.rounds, again.rounds)
       and changes_seats_as_said(challenge, official, again)
   }
 
-  challenge_from(official, recount_with(contest, papers), papers)
+  challenge_from(official, recount_with(contest, changes), changes)
 }
 
-// The same, given the recount with these papers.
-pub fn challenge_from(official: Count, recount: Count, papers: [Change]) -> Challenge? {
+// The same, given the recount with these changes.
+pub fn challenge_from(official: Count, recount: Count, changes: [Change]) -> Challenge? {
   claim (result is not none) == (recount.board.cast > 0 and differ(official, recount))
   claim if result is some(challenge) {
-    challenge.papers == papers
+    challenge.changes == changes
       and turns_at(challenge, official.rounds, recount.rounds)
       and changes_seats_as_said(challenge, official, recount)
   }
@@ -158,5 +158,5 @@ pub fn challenge_from(official: Count, recount: Count, papers: [Change]) -> Chal
   }
 
   (replaces, instead) = (official.rounds[round - 1].next, recount.rounds[round - 1].next)
-  Challenge { papers, round, replaces, instead, seated, unseated }
+  Challenge { changes, round, replaces, instead, seated, unseated }
 }

@@ -9,7 +9,7 @@ import ./trials { all_tried_up_to, likely_trials, trials }
 
 fn search_among(proposed: [List<Change>], contest: Contest) -> List<Lookout> {
   official = Count.complete(contest)
-  lookouts(official, proposed.filter_map(papers => try_challenge(contest, official, papers)))
+  lookouts(official, proposed.filter_map(changes => try_challenge(contest, official, changes)))
 }
 
 fn search(contest: Contest, few: Few, kind: Kind = :ruling_out) -> List<Lookout> {
@@ -86,7 +86,7 @@ fn differs(official: Plain, recount: Plain) -> Bool {
 // Both counts are the plain ones, and the papers are changed in the plain way.
 fn does_what_it_says(contest: Contest, challenge: Challenge) {
   official = plain_count(contest)
-  recount = plain_count(plain_amended(contest, challenge.papers) else panic("they weren't cast"))
+  recount = plain_count(plain_amended(contest, challenge.changes) else panic("they weren't cast"))
   expect differs(official, recount)
   expect challenge.seated == recount.winners.filter(it => not official.winners.has(it))
   expect challenge.unseated == official.winners.filter(it => not recount.winners.has(it))
@@ -96,7 +96,7 @@ fn does_what_it_says(contest: Contest, challenge: Challenge) {
   expect (challenge.replaces, challenge.instead) == (official.steps[at], recount.steps[at])
   expect challenge.replaces != challenge.instead or challenge.instead == :declare
 
-  shown = recount_with(contest, challenge.papers)
+  shown = recount_with(contest, challenge.changes)
   expect shown.rounds.map(round => round.totals.candidates.map(it => Int(it.votes)))
     == recount.sheet
 }
@@ -251,7 +251,7 @@ test "a margin of exactly a few votes is close, even with no challenge" {
 
 fn made_up(papers: Int, seated: List<Candidate>) -> Challenge {
   Challenge {
-    papers: [ruled_out(Ballot { ranking: [0], papers })],
+    changes: [ruled_out(Ballot { ranking: [0], papers })],
     round: 1,
     replaces: :eliminate(1),
     instead: :eliminate(0),
@@ -270,8 +270,8 @@ test "keeping only the best so far ends in the same list as keeping all" (drawn:
   contest = drawn.contest()
   official = Count.complete(contest)
   var best = List<Challenge>()
-  for papers in trials(contest, contest, :ruling_out, few) {
-    challenge = try_challenge(contest, official, papers) else continue
+  for changes in trials(contest, contest, :ruling_out, few) {
+    challenge = try_challenge(contest, official, changes) else continue
     best = shortlist(official, best + [challenge])
   }
 
@@ -308,7 +308,7 @@ test "rereadings and admissions are of their kind and true, and no single one is
   found = search(contest, few, kind: kind)
   lists_only_true_challenges(found, contest, few)
   (listed, singles) = (found.flat_map(it => it.challenges), single_changes(contest, kind))
-  expect listed.flat_map(it => it.papers).all(it => singles.has(Change { ..it, papers: 1 }))
+  expect listed.flat_map(it => it.changes).all(it => singles.has(Change { ..it, papers: 1 }))
   official = plain_count(contest)
   recounts = singles.filter_map(it => plain_amended(contest, [it])).map(plain_count)
   expect listed.any(it => it.size() == 1) == recounts.any(it => differs(official, it))
@@ -326,8 +326,8 @@ test "whatever is found can be upheld, however many rulings there are already" (
     official = Count.complete(ruled.contest)
     found = trials(ruled.contest, ruled.free, kind, few)
       .filter(it => try_challenge(ruled.contest, official, it) is not none)
-    expect found.all(papers => objection_to(cast, ruled.rulings + [papers]) is none)
-    if found.first() is some(papers) { ruled = Ruled(cast, ruled.rulings + [papers]) }
+    expect found.all(changes => objection_to(cast, ruled.rulings + [changes]) is none)
+    if found.first() is some(changes) { ruled = Ruled(cast, ruled.rulings + [changes]) }
   }
 }
 
@@ -337,7 +337,7 @@ test "the shorter search mixes the papers that close a later margin fastest" {
   contest =
     contest_of(4, 1, [(15, "A"), (8, "BA"), (1, "BDC"), (1, "BC"), (1, "BCD"), (7, "C"), (1, "DC")])
   expect short_search(contest, 3, kind: :rereading)[1].challenges
-      .map(it => it.papers.map(change => change.to))
+      .map(it => it.changes.map(change => change.to))
     == [[Paper.valid([2, 1]), :valid([2, 1, 3])]]
 
   // Without these, C is on 7 with B on 9, and only a mix of them would pass B.

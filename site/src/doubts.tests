@@ -1,6 +1,6 @@
 import random
 import test_tabs { css }
-import ./advice { marks_of }
+import ./advice { ranking_in_words }
 import ./helpers { Drawn }
 import ./page_helpers { fill_form, open_editor, verdict_in, votes_in }
 import ./reading { read_ballots }
@@ -118,7 +118,8 @@ test "a first ranking is refused just when it has every sign of a heading" (
   contest = drawn.contest()
   (has_list, copies) = each((false, ""), (false, "1 x "), (false, "1,"), (true, ""))
   names = List.filled_by(columns, at => "Choice {at}")
-  var others = contest.ballots.map(it => "{it.papers} x {marks_of(it.ranking, contest.names)}")
+  var others =
+    contest.ballots.map(it => "{it.papers} x {ranking_in_words(it.ranking, contest.names)}")
   if names.get(echo) is some(name) {
     others.push("{each("", "2 x ", "2 A;")}{quoted(name.upper_ascii())}")
   }

@@ -2,7 +2,7 @@
 import fields
 import extra/data_table { DataTable }
 import widgets/dialog
-import ./advice { as_marked, marks_of }
+import ./advice { as_marked, ranking_in_words }
 import ./challenge_form { ChallengeForm }
 import ./commentary { papers_in_words }
 import ./contest { Paper }
@@ -96,7 +96,7 @@ fn rows_in(column: Column) -> List<Row> {
     rows.push(Row {
       id: rows.size,
       paper: :valid(bundle.ranking),
-      marks: marks_of(bundle.ranking, session.names),
+      marks: ranking_in_words(bundle.ranking, session.names),
       papers: bundle.papers,
       value: bundle.value,
       round: session.count.round_of_arrival(bundle.sender),

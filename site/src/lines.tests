@@ -1,4 +1,4 @@
-import ./advice { marks_of }
+import ./advice { ranking_in_words }
 import ./helpers { Drawn }
 import ./reading { read_ballots }
 import ./reading_helpers { lines_refused, problems, summary }
@@ -14,7 +14,7 @@ test "papers and problems are the same however each line ends" (
   endings: List<Ending>,
 ) {
   contest = drawn.contest()
-  lines = contest.ballots.map(it => "{it.papers} × {marks_of(it.ranking, contest.names)}")
+  lines = contest.ballots.map(it => "{it.papers} × {ranking_in_words(it.ranking, contest.names)}")
     + ["# A note", "0 x A", "B"]
   var text = ""
   for at, line in lines { text.add("{line}{endings.get(at)?.written else "\n"}") }

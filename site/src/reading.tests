@@ -1,4 +1,4 @@
-import ./advice { marks_of }
+import ./advice { ranking_in_words }
 import ./helpers { Drawn }
 import ./reading_helpers { expect_to_read_as, problems, summary }
 
@@ -49,7 +49,7 @@ test "written ballots read back with every paper" (drawn: Drawn) {
 
 test "papers read back as the page prints them" (drawn: Drawn) {
   contest = drawn.contest()
-  papers = contest.ballots.map(it => "{it.papers} × {marks_of(it.ranking, contest.names)}")
+  papers = contest.ballots.map(it => "{it.papers} × {ranking_in_words(it.ranking, contest.names)}")
   expect_to_read_as("Candidates: {contest.names.join(", ")}\n{papers.join("\n")}", contest)
 }
 

@@ -10,23 +10,23 @@ import ./session
 import ./votes { brief }
 
 // Whoever draws this has to stop when the contest or its rulings change, as they do on upholding.
-pub view Recount(papers: Ruling, on.close) {
+pub view Recount(changes: Ruling, on.close) {
   var objection: Objection? = none
 
-  live recount = recount_with(session.contest, papers)
-  live turn = challenge_from(session.complete, @recount, papers)?.round
-  live changes = papers.map(change => change_in_words(change, session.names))
-  live opening = if papers.all(change => change.to is :rejected(_)) { "Without" } else { "With" }
+  live recount = recount_with(session.contest, changes)
+  live turn = challenge_from(session.complete, @recount, changes)?.round
+  live asked = changes.map(change => change_in_words(change, session.names))
+  live opening = if changes.all(change => change.to is :rejected(_)) { "Without" } else { "With" }
 
   fn uphold() {
-    @objection = session.uphold(papers)
+    @objection = session.uphold(changes)
     Window.scroll_into_view("table")
   }
 
   <dialog.Dialog class="recount" aria-labelledby="recount-title" on.close={on.close()}>
-    <h2 id="recount-title">"The recount, with {demand(papers)}"</h2>
+    <h2 id="recount-title">"The recount, with {demand(changes)}"</h2>
     <p id="recount-summary">
-      "{@opening} {@changes.join(" and ")}, the quota is {brief(@recount.quota)}"
+      "{@opening} {@asked.join(" and ")}, the quota is {brief(@recount.quota)}"
       if @turn is some(round) { ", and the count takes another turn after round {round}" }
       ". "
       <b>"{are_elected(@recount.winners(), session.names)}."</b>

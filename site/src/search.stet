@@ -30,8 +30,8 @@ task find_challenges {
   proposed = trials(session.contest, session.ruled.free, interests.kind, interests.few)
   rankings = session.contest.ballots.size + session.contest.rejected.size
   slice = max(looks_in_a_slice / (rankings * session.names.size), 1)
-  for at, papers in proposed {
-    if try_challenge(session.contest, session.complete, papers) is some(challenge) {
+  for at, changes in proposed {
+    if try_challenge(session.contest, session.complete, changes) is some(challenge) {
       @found = shortlist(session.complete, @found + [challenge])
     }
 

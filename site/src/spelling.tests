@@ -1,6 +1,6 @@
 // Which names are one candidate's.
 import test_tabs { css }
-import ./advice { marks_of }
+import ./advice { ranking_in_words }
 import ./contest { Contest }
 import ./helpers { Drawn }
 import ./page_helpers { fill_form, open_editor, verdict_in, votes_in }
@@ -139,8 +139,9 @@ test "what can't be seen in a line doesn't change whose papers they are" (
   disguises: List<(Gap, Margin)>,
 ) {
   contest = Contest { ..drawn.contest(), names: drawn.contest().names.map(it => "Mary Jo {it}") }
-  var lines = contest.ballots.map(it => "{it.papers} x {marks_of(it.ranking, contest.names)}")
-    + ["", "# A note"]
+  var lines = contest.ballots.map(
+    it => "{it.papers} x {ranking_in_words(it.ranking, contest.names)}"
+  ) + ["", "# A note"]
   for at, (gap, margin) in disguises.first_items(lines.size) {
     lines[at] = "{margin.written}{lines[at].replace(" ", gap.written)}{margin.written}"
   }

@@ -17,7 +17,7 @@ pub const max_few = 10
 pub const all_tried_up_to = 2000
 
 spec fn are_within(trials: [List<Change>], few: Few) -> Bool {
-  every papers in trials { papers.sum(change => change.papers) <= few }
+  every changes in trials { changes.sum(change => change.papers) <= few }
 }
 
 // Each ranking is tried with one of its papers, with two, and so on up to a few.
@@ -34,7 +34,8 @@ pub fn trials(contest: Contest, free: Contest, kind: Kind, few: Few) -> List<Lis
   // Challenges are shown as they're found, so the likeliest papers go first.
   claim result.starts_with(likely_trials(contest, free, kind, few))
 
-  // In a contest the size of a council ward, no paper that suits the kind goes untried.
+  // In a contest the size of a council ward, no paper that suits the kind goes untried. The 2000 is
+  // README.md's promise. It's written out, so that lowering `all_tried_up_to` breaks this claim.
   claim if different_rankings(free) <= 2000 { try_each(result, kind.options_in(free), few) }
 
   likely = likely_trials(contest, free, kind, few)
@@ -71,15 +72,15 @@ spec fn are_distinct(trials: [List<Change>]) -> Bool {
 }
 
 fn without_repeats(trials: [List<Change>]) -> List<List<Change>> {
-  claim every papers: List<Change> { result.has(papers) == trials.has(papers) }
+  claim every changes: List<Change> { result.has(changes) == trials.has(changes) }
   claim are_distinct(result)
   claim every size in 0..=trials.size {
     if are_distinct(trials[..size]) { result.starts_with(trials[..size]) }
   }
 
   var seen = Set<List<Change>>(), distinct = List<List<Change>>()
-  for papers in trials {
-    if seen.add(papers) { distinct.push(papers) }
+  for changes in trials {
+    if seen.add(changes) { distinct.push(changes) }
   }
 
   distinct

@@ -45,7 +45,7 @@ pub view WatchList() {
       " To make a challenge of your own, press the number of papers under any column."
     </p>
     if search.opened is some(challenge) {
-      <Recount papers={challenge.papers} on.close={search.open_recount(none)}/>
+      <Recount changes={challenge.changes} on.close={search.open_recount(none)}/>
     }
   </aside>
 }
@@ -119,16 +119,16 @@ view Suggestion(challenge: Challenge) {
   which = if interests.kind == :ruling_out {
     "without {papers_in_words(challenge.size())}"
   } else {
-    "with {demand(challenge.papers)}"
+    "with {demand(challenge.changes)}"
   }
 
   <div class="challenge">
     <p>
-      <b>"With {demand(challenge.papers)}: "</b>
+      <b>"With {demand(challenge.changes)}: "</b>
       {consequence(challenge, session.names)}
     </p>
     <ul class="struck-papers">
-      for at, change in challenge.papers key at {
+      for at, change in challenge.changes key at {
         <li>{change_in_words(change, session.names)}</li>
       }
     </ul>

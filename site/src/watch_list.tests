@@ -146,8 +146,8 @@ test "a search that goes in slices lists what one that didn't pause would" {
   contest = Contest { ..ward, ballots: ward.ballots[..100].list() }
   official = Count.complete(contest)
   found = trials(contest, contest, :ruling_out, 3)
-    .filter_map(papers => try_challenge(contest, official, papers))
-  struck = lookouts(official, found).flat_map(it => it.challenges).flat_map(it => it.papers)
+    .filter_map(changes => try_challenge(contest, official, changes))
+  struck = lookouts(official, found).flat_map(it => it.challenges).flat_map(it => it.changes)
 
   tab = open_tab("/")
   start_count(tab, contest)
@@ -199,7 +199,7 @@ fn shown_in(tab: BrowserTab) -> List<Text> {
 }
 
 fn as_shown(challenge: Challenge, names: [Text]) -> Text {
-  papers = challenge.papers.map(it => change_in_words(it, names))
+  papers = challenge.changes.map(it => change_in_words(it, names))
   words = "End of round {challenge.round} With {papers_in_words(challenge.size())} ruled out:"
     + " {consequence(challenge, names)} {papers.join(" ")} See the recount"
   words.words().list().join("")
@@ -209,7 +209,7 @@ fn as_shown(challenge: Challenge, names: [Text]) -> Text {
 fn follow_search(tab: BrowserTab, contest: Contest, few: Few, pauses: Int) {
   official = Count.complete(contest)
   outcomes = trials(contest, contest, :ruling_out, few)
-    .map(papers => try_challenge(contest, official, papers))
+    .map(changes => try_challenge(contest, official, changes))
   found = outcomes.filter_map(it => it)
   allowed = Set.of(found.filter(it => it.size() <= few).map(it => as_shown(it, contest.names)))
   expect is_searching(tab)

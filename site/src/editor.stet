@@ -4,14 +4,14 @@ import icons { Icon }
 import uploads
 import extra/code_view { CodeField, Mark }
 import widgets/dialog
-import ./commentary { in_series, papers_in_words }
 import ./entry { Entry, Obstacle, contest_from, samples }
+import ./formats { Formats }
 import ./lines { lines_in }
-import ./mistakes { Problem, explain }
+import ./mistakes { Problem }
 import ./reading { Reading, read_ballots }
 import ./session
+import ./verdict { Verdict }
 
-const most_problems_shown = 4
 const longest_title = 60
 
 var is_open = false
@@ -148,9 +148,8 @@ pub view Editor() {
           marks={marks_for(@reading.problems, @ballots)}
         />
         <Formats/>
-        <DoubtfulFormats/>
       </div>
-      <Verdict/>
+      <Verdict reading={@reading} obstacle={@obstacle} file_problem={@file_problem}/>
       if not session.ruled.rulings.is_empty() {
         <p id="dropped" class="warning">
           "Starting a count drops your {session.ruled.rulings.size.with_noun("ruling", "rulings")}."
@@ -211,64 +210,6 @@ view WaysBack() {
       </button>
     }
   </div>
-}
-
-view Formats() {
-  <div class="formats">
-    <p>"Put one ranking on each line, with a number in front for several papers alike."</p>
-    <pre>"12 x Ann > Bob > Cat\nBob, Ann"</pre>
-    <p>"Put quotes round a name that holds a comma."</p>
-    <pre>`"SMITH, Ann" > "JONES, Bob"`</pre>
-    <p>"To catch misspelled names, list the candidates first."</p>
-    <pre>"Candidates: Ann, Bob, Cat"</pre>
-    <p>"Or paste a spreadsheet with names across the top and a paper in each row."</p>
-    <pre>"Ann, Bob, Cat\n2,   1,   3"</pre>
-  </div>
-}
-
-view DoubtfulFormats() {
-  <p class="formats">
-    "A paper counts up to a skipped number or a tie, as in " <code>"Ann > Bob = Cat"</code>
-    ". It's rejected if that leaves no first choice, or if its line begins "
-    <code>"Rejected:"</code>
-  </p>
-}
-
-view Verdict() {
-  problems = @reading.problems
-
-  <div id="verdict" role="status">
-    if @file_problem is some(words) { <p class="danger">{words}</p> }
-    for problem in problems.first_items(most_problems_shown) key problem.line {
-      <p class="danger">"Line {problem.line}: {explain(problem.mistake)}"</p>
-    }
-    match @obstacle {
-      none => <p class="success">
-        "{papers_read(@reading)} for {@reading.names.size} candidates: {in_series(@reading.names)}."
-      </p>
-      some(:unread_lines) => if problems.size > most_problems_shown {
-        <p class="danger">
-          "And {(problems.size - most_problems_shown).with_noun("more line", "more lines")}."
-        </p>
-      }
-      some(:no_papers) => <p>"Paste some ballots to count."</p>
-      some(:all_rejected) => <p class="danger">
-        "There are {papers_read(@reading)}. A count needs a valid paper."
-      </p>
-      some(:one_candidate) => <p class="danger">"A contest needs at least two candidates."</p>
-      some(:seats(most)) => <p class="danger">
-        "There has to be at least 1 seat, and fewer seats than the {most + 1} candidates."
-      </p>
-    }
-  </div>
-}
-
-fn papers_read(reading: Reading) -> Text {
-  valid = reading.ballots.sum(ballot => ballot.papers)
-  rejected = reading.rejected.values().sum()
-  if reading.cut_short == 0 and rejected == 0 { return papers_in_words(valid) }
-  "{valid.with_noun("valid paper", "valid papers")} ({reading.cut_short.with_commas()} cut short)"
-    + " and {rejected.with_commas()} rejected"
 }
 
 fn marks_for(problems: [Problem], text: Str) -> List<Mark> {

@@ -4,6 +4,7 @@ import icons { Icon }
 import uploads
 import extra/code_view { CodeField, Mark }
 import widgets/dialog
+import ./draft { Draft, blank_draft, longest_title }
 import ./entry { Entry, Obstacle, contest_from, samples }
 import ./formats { Formats }
 import ./lines { lines_in }
@@ -12,26 +13,19 @@ import ./reading { Reading, read_ballots }
 import ./session
 import ./verdict { Verdict }
 
-const longest_title = 60
-
 var is_open = false
-
-// Escape closes the form but keeps what was typed. Only Cancel throws that away.
-var has_draft = false
-var title = ""
-var seats: Int? = none
-var ballots = ""
+var draft = blank_draft
 var file_problem: Text? = none
 
-// A file's name doesn't replace a title that has been typed since the form was opened.
-var is_title_typed = false
+// Escape closes the form but keeps what was typed. Only Cancel throws that away.
+var is_draft_kept = false
 
-// The ballots that the form was last filled with. Any others in it have been typed or pasted.
-var filled_with = ""
+// The draft as it was each time that typed ballots were replaced, with the latest last.
+var replaced = List<Draft>()
 
-// The form as it was each time that typed ballots were replaced, with the latest last.
-data Replaced { title: Text, is_title_typed: Bool, seats: Int?, ballots: Text }
-var replaced = List<Replaced>()
+// These keep the ballots from being read again whenever another field changes.
+live ballots = @draft.ballots
+live seats = @draft.seats
 
 live reading = read_ballots(@ballots)
 live obstacle = obstacle_to(@reading, @seats else 0)
@@ -42,75 +36,44 @@ fn obstacle_to(reading: Reading, seats: Int) -> Obstacle? {
 }
 
 pub fn open() {
-  if not @has_draft { fill(session.saved_entry) }
-  @is_title_typed = false
+  if not @is_draft_kept { fill(Draft(session.saved_entry)) }
+  @draft.is_title_typed = false
   @is_open = true
 }
 
-fn fill(entry: Entry) {
-  (@title, @seats, @ballots) = (entry.title, entry.seats, entry.ballots)
-  (@filled_with, @file_problem) = (entry.ballots, none)
-  @is_title_typed = false
-}
+fn fill(take next: Draft) { (@draft, @file_problem) = (next, none) }
 
-fn keep_what_was_typed() {
-  if @ballots == @filled_with or @ballots.is_blank() { return }
-  @replaced.push(Replaced {
-    title: @title,
-    is_title_typed: @is_title_typed,
-    seats: @seats,
-    ballots: @ballots,
-  })
-}
-
-fn replace_with(entry: Entry) {
-  keep_what_was_typed()
-  fill(entry)
+fn replace_with(take next: Draft) {
+  if @draft.to_bring_back() is some(typed) { @replaced.push(typed) }
+  fill(next)
 }
 
 fn bring_back(at: Size) {
-  form = @replaced.remove(at)
-  keep_what_was_typed()
-  (@title, @seats, @ballots) = (form.title, form.seats, form.ballots)
-  (@filled_with, @file_problem) = ("", none)
-  @is_title_typed = form.is_title_typed
+  replace_with(@replaced.remove(at))
   Window.focus("ballots")
-}
-
-fn close(keeps_draft: Bool) {
-  @has_draft = keeps_draft and draft() != session.saved_entry
-  @replaced = []
-  @is_open = false
-}
-
-fn draft() -> Entry {
-  Entry {
-    title: if @title.is_blank() { "Your contest" } else { @title.trim() },
-    seats: @seats else 0,
-    ballots: @ballots,
-  }
-}
-
-fn submit() {
-  if @obstacle is not none { return }
-  session.lay_out(draft())
-  close(keeps_draft: false)
 }
 
 action open_file(file: File) {
   restart if running
 
   if await Files.read_text(file) is some(text) {
-    keep_what_was_typed()
-    @ballots = lines_in(text).join("\n")
-    (@filled_with, @file_problem) = (@ballots, none)
-    if not @is_title_typed { @title = title_for(Files.name(file)) }
+    replace_with(@draft.with_file(Files.name(file), text))
   } else {
     @file_problem = "That file isn't UTF-8 text. Save it as CSV or plain text, and try again."
   }
 }
 
-fn title_for(file_name: Str) -> Text { file_name.cut_last('.').0.first_chars(longest_title) }
+fn close(keeps_draft: Bool) {
+  @is_draft_kept = keeps_draft and @draft.entry() != session.saved_entry
+  @replaced = []
+  @is_open = false
+}
+
+fn submit() {
+  if @obstacle is not none { return }
+  session.lay_out(@draft.entry())
+  close(keeps_draft: false)
+}
 
 // A code field indents on Enter, Tab and Shift+Tab, and here a tab moves a mark to the next
 // candidate. So keys are stopped on their way down to it, and do what they do in any other field.
@@ -134,17 +97,17 @@ pub view Editor() {
           "Contest"
           <input
             maxlength={longest_title}
-            value={edit @title}
-            on.input={@is_title_typed = not value.is_blank()}
+            value={edit @draft.title}
+            on.input={@draft.is_title_typed = not value.is_blank()}
           />
         </label>
-        <label>"Seats" <input inputmode="numeric" value={edit @seats}/></label>
+        <label>"Seats" <input inputmode="numeric" value={edit @draft.seats}/></label>
       </div>
       <div class="paste" on.mount={leave_keys_to_browser(element)}>
         <CodeField
           id="ballots"
           aria-label="Ballots"
-          value={edit @ballots}
+          value={edit @draft.ballots}
           marks={marks_for(@reading.problems, @ballots)}
         />
         <Formats/>
@@ -168,7 +131,7 @@ view Sources() {
     <button
       type="button"
       class="small"
-      on.click={replace_with(Entry { title: "", seats: @seats else 2, ballots: "" })}
+      on.click={replace_with(Draft(Entry { title: "", seats: @seats else 2, ballots: "" }))}
     >
       <Icon name={icons.eraser}/> "Clear"
     </button>
@@ -182,12 +145,14 @@ view Sources() {
     </uploads.FileButton>
     <span class="muted">"or a made-up sample:"</span>
     for sample in samples key sample.title {
-      <button type="button" class="small" on.click={replace_with(sample)}>{sample.title}</button>
+      <button type="button" class="small" on.click={replace_with(Draft(sample))}>
+        {sample.title}
+      </button>
     }
     if session.last_own is some(own) {
       <div class="own">
         <span class="muted">"or your last contest:"</span>
-        <button type="button" class="small" on.click={replace_with(own)}>
+        <button type="button" class="small" on.click={replace_with(Draft(own))}>
           {own.title}
           if samples.any(sample => sample.title == own.title) { " (yours)" }
         </button>

@@ -99,6 +99,20 @@ test "a second draft doesn't cost me the first, and nor does bringing one back" 
   expect form_in(tab) == ("Two", "1", "Two > Bob")
 }
 
+test "ballots that are brought back stay mine, even if I edit them into the sample that they were" {
+  set_time_limit(120s)
+  tab = open_editor()
+  tab.click("Book club")
+  sample = tab.value("Ballots")
+  tab.type("Ballots", "{sample}Dev")
+  tab.click("Clear")
+  tab.click(bring_back_label)
+  tab.type("Ballots", sample)
+  tab.click("Clear")
+  tab.click(bring_back_label)
+  expect tab.value("Ballots") == sample
+}
+
 test "only typed ballots are there to bring back, and only while the form stays open" {
   tab = open_editor()
   tab.click("Book club")

@@ -1,12 +1,66 @@
 # Preference Count Practice Table
 
-A counting table for ranked ballots, where scrutineers can practice a count and see which small
-margins decide it. It's a web page with no server, written in Stet, whose pages are experimental.
+This is a web page for practicing the count of an election in which voters rank the candidates. It's
+for scrutineers, who watch a count for their candidate and need to know where to look. You move the
+papers yourself, and the page checks each move. It also lists the rounds where challenging a few papers
+could change who goes out or who wins.
 
-    stet run --watch    # serves it at http://127.0.0.1:8080, and needs Node 22.15 or later
-    stet test           # runs the tests, some of them in Chromium
-    stet prove          # proves the claims
-    stet release        # writes the site to site/dist
+Each paper starts in the column of its first choice, and is worth one vote.
+
+- The **quota** is the number of votes that elects a candidate.
+- A **surplus** is what a winner has above the quota. It's passed on by moving all of the winner's papers
+  to their next choices, at a reduced value. When nobody has a surplus, the candidate with the fewest
+  votes is eliminated, and their papers move instead.
+- A **parcel** is a group of papers that move together, because they have the same value and go from the
+  same candidate to the same next choice. Papers with no choices left go to a column called Exhausted.
+
+## Count a contest
+
+The page is written in Stet, whose pages are experimental, and it has no server of its own. With Node
+22.15 or later installed, run this command and open http://127.0.0.1:8080.
+
+    stet run --watch
+
+Press *Paste ballots,* and then *Clear.* Set *Seats* to 2, paste these lines, and press *Start the count.*
+The first line stands for 8 papers that put Ann first and Bob second.
+
+    8 x Ann > Bob
+    3 x Ann > Cat
+    5 x Bob
+    7 x Cat
+    3 x Dan > Bob
+
+1. The page counts the first choices, under the heading "Your contest · 2 seats · 26 papers · quota 9".
+   Ann has 11 votes, so she is elected with a surplus of 2.
+2. Press Ann's column to share that surplus. Each of her papers is now worth 2 ÷ 11, rounded down to
+   0.181. Drag the parcel of 8 papers to Bob, and the parcel of 3 to Cat.
+3. Nobody has a surplus now, and Dan has the fewest votes. Press his column to eliminate him, and drag
+   his parcel to Bob. That takes Bob past the quota, and the page says "Ann and Bob are elected."
+
+The count sheet below the table then has these totals.
+
+| Round | 1. First choices | 2. Ann's surplus | 3. Dan out |
+|-|-:|-:|-:|
+| Ann | 11.000 | 9.000 | 9.000 |
+| Bob | 5.000 | 6.448 | 9.448 |
+| Cat | 7.000 | 7.543 | 7.543 |
+| Dan | 3.000 | 3.000 | 0.000 |
+| Exhausted | 0.000 | 0.000 | 0.000 |
+| Lost to rounding | 0.000 | 0.009 | 0.009 |
+| Total | 26.000 | 26.000 | 26.000 |
+
+Beside the table, "Where to look" says that round 3 has a seat at stake. For `2 × Bob`, it says "With 2
+papers ruled out: Bob goes out next instead, and Cat wins in place of Bob."
+
+## How far to trust it
+
+**The count itself is proved,** for every contest and every order of moves. Every paper is in exactly one
+column, no parcel goes to someone who is elected or eliminated, and each round adds up. It's also
+proved that a recount or a ruling changes just the papers that were challenged.
+
+**Reading the ballots, breaking ties, keeping track of your moves, saving and drawing are only tested.**
+So a misread paper is counted faithfully, but as misread. How much "Where to look" finds is only tested
+too, and it can miss a challenge. "What is proved and what is tested", below, has the full lists.
 
 ## Using it
 
@@ -154,7 +208,7 @@ It changes only what's shown, and the count always goes by the exact figures. Wh
   other line that begins with `#` is refused, so put quotes round a name such as `"#Yes"`.
 - Where a sentence lists names and one of them holds a comma, semicolons part them.
 
-## The rules that it keeps
+## What is proved and what is tested
 
 The page prints its counting rules. They're a simplified single transferable vote: a Droop quota, and
 a surplus that's shared among all of the winner's papers, at a value rounded down to three places.
@@ -347,6 +401,10 @@ The owner has settled these.
   whose, and starting the count from the form clears them.
 
 ## The code
+
+    stet test       # runs the tests, some of them in Chromium
+    stet prove      # proves the claims
+    stet release    # writes the site to site/dist
 
 It's all in site/src, with each file's tests and styles beside it.
 

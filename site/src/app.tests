@@ -1,7 +1,8 @@
 import test_tabs { css, open_tab, wait }
 import ./helpers { mill_ward }
 import ./page_helpers {
-  fill_form, open_editor, remark_in, start_offer, table_with, verdict_in, votes_in,
+  fill_form, open_editor, press_each, remark_in, start_ballots, start_offer, table_with, verdict_in,
+  votes_in,
 }
 
 with test_tabs
@@ -22,6 +23,34 @@ test "the table opens with the first surplus ready to carry" {
   // The parcels count as Amara's until they're carried.
   expect votes_in(tab) == "92.924 27.000 28.000 28.000 22.000 32.000 40.000 0.000"
   expect tab.texts(css("#ledger")) == ["269.924 in the columns + 0.076 lost to rounding = 270"]
+}
+
+test "the example in README.md goes as it says" {
+  tab = open_tab("/")
+  start_ballots(tab, 2, "8 x Ann > Bob\n3 x Ann > Cat\n5 x Bob\n7 x Cat\n3 x Dan > Bob")
+  expect tab.texts(css("#facts")) == ["Your contest · 2 seats · 26 papers · quota 9"]
+  tab.click(css("#column-0 h3"))
+  expect tab.texts(css(".slip")) == ["8 papers at 0.181", "3 papers at 0.181"]
+  press_each(tab, ["Carry to Bob", "Carry to Cat", "Eliminate Dan", "Carry to Bob"])
+  expect tab.texts(css("#result")) == ["Ann and Bob are elected."]
+  expect tab.texts(css("#sheet :is(th, td:first-child, .amount)"))
+      .chunks(4)
+      .map(it => it.join(" | "))
+    == [
+      "Round | 1. First choices | 2. Ann's surplus | 3. Dan out",
+      "Ann | 11.000 | 9.000 | 9.000",
+      "Bob | 5.000 | 6.448 | 9.448",
+      "Cat | 7.000 | 7.543 | 7.543",
+      "Dan | 3.000 | 3.000 | 0.000",
+      "Exhausted | 0.000 | 0.000 | 0.000",
+      "Lost to rounding | 0.000 | 0.009 | 0.009",
+      "Total | 26.000 | 26.000 | 26.000",
+    ]
+  expect tab.texts(css(".close-round.seat h3, .challenge > p, .struck-papers li")) == [
+    "End of round 3",
+    "With 2 papers ruled out: Bob goes out next instead, and Cat wins in place of Bob.",
+    "2 × Bob",
+  ]
 }
 
 test "a parcel is picked and carried, and the round still adds up" {

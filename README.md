@@ -196,6 +196,7 @@ papers, so read that before you start.**
   copied from a spreadsheet need none. **If no line has `SMITH, Ann` in quotes, it can't be told from two
   choices, and is read as two.** Once any line has, those that lack them are refused. The page prints
   names without quotes, so add them to a paper that you copy from it.
+- Where a sentence lists names and one of them holds a comma, semicolons part them.
 - **A name with a stray mark is refused,** quoted or not, unless a `Candidates:` line or a spreadsheet's
   headings list the candidates. That's a name that holds a colon, has `#` as a word by itself, or ends
   in a space, an x, X or ×, and a number, as `Seats: 2`, `Bob # note`, `Bob x12` and `Bob x 1.5` do. Mend it,
